@@ -1,0 +1,39 @@
+// Runs of whole days. Days are numbered, so that comparing and counting them is plain arithmetic.
+import time { Date, DayNumber }
+
+// Both ends are included, as they are when a curator writes "1 March to 31 May".
+pub data Span { first: DayNumber, last: DayNumber } where first <= last
+
+// Returns none if the dates are the wrong way round.
+pub fn Span.between(first: Date, last: Date) -> Span? {
+  Span.of_days(first.day_number(), last.day_number())
+}
+
+// Returns none if there are no such days, or they run off the calendar.
+pub fn Span.of_days(first: Int, last: Int) -> Span? {
+  claim if result is some(span) { span.first == first and span.last == last }
+
+  if first > last { return none }
+  Span { first: try DayNumber.of(first), last: try DayNumber.of(last) }
+}
+
+pub fn Span.size(self) -> Int { @last - @first + 1 }
+pub fn Span.first_date(self) -> Date { Date.from_day_number(@first) }
+pub fn Span.last_date(self) -> Date { Date.from_day_number(@last) }
+pub fn Span.has(self, day: Int) -> Bool { @first <= day <= @last }
+pub fn Span.contains(self, other: Span) -> Bool { @first <= other.first and other.last <= @last }
+
+pub fn Span.overlaps(self, other: Span) -> Bool {
+  claim result == any day: Int { @has(day) and other.has(day) }
+
+  spec later_start = max(@first, other.first)
+  prove if @first <= other.last and other.first <= @last {
+    @has(later_start) and other.has(later_start)
+  }
+
+  @first <= other.last and other.first <= @last
+}
+
+pub Span is Shown {
+  fn text(self) -> Text { "{@first_date()} to {@last_date()}" }
+}
