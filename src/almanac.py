@@ -9,6 +9,13 @@ def each_day(first: date, last: date):
     return map(date.fromordinal, range(first.toordinal(), last.toordinal() + 1))
 
 
+def open_minutes(first: date, last: date, week: list[int], exceptions: dict[date, int]) -> list[int]:
+    return [
+        exceptions.get(day, week[calendar.weekday(day.year, day.month, day.day)])
+        for day in each_day(first, last)
+    ]
+
+
 def window_end(start: date, months: int) -> date:
     year, month_index = divmod(start.year * 12 + start.month - 1 + months, 12)
     month = month_index + 1

@@ -12,7 +12,14 @@ pub table CalendarError | message: Str {
   wrong_answer          | "Python's calendar gave an answer that failed its check"
 }
 
+pub type Minutes = Int where 0 <= it <= 24 * 60
+
 pub port Almanac {
+  // Returns how long a gallery is open on each day from `first` through `last`. `week` starts on
+  // Monday, and `exceptions` overrides it.
+  open_minutes(first: Date, last: Date, week: [Minutes], exceptions: Map<Date, Minutes>) readonly
+    -> List<Minutes>
+
   // Returns the last day of the window of `months` months that opens on each day from `first`
   // through `last`.
   window_ends(first: Date, last: Date, months: Int) readonly -> List<Date>

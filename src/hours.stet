@@ -1,0 +1,89 @@
+// When a gallery's lights are on.
+import json { Json }
+import time { Date }
+import ./almanac { Almanac, CalendarError, Minutes, known_days }
+import ./days { Span }
+
+// One day's hours, written as "10:00-17:30" or "closed". The times are minutes since midnight.
+pub data Hours { opens: Minutes, closes: Minutes } where opens <= closes
+
+const closed = Hours { opens: 0, closes: 0 }
+
+fn Hours.minutes(self) -> Minutes { @closes - @opens }
+
+fn read_time(text: Str) -> Minutes? {
+  (hour, some(minute)) = text.cut(':') else return none
+  if not (1 <= hour.size <= 2) or minute.size != 2 { return none }
+  past_the_hour = try minute.parse_digits(10)
+  if past_the_hour >= 60 { return none }
+  whole_hours = try hour.parse_digits(10)
+  Minutes.of(60 * whole_hours + past_the_hour)
+}
+
+fn time_text(time_of_day: Minutes) -> Text {
+  "{(time_of_day / 60).zero_pad(2)}:{(time_of_day % 60).zero_pad(2)}"
+}
+
+pub Hours is Shown {
+  fn text(self) -> Text {
+    if @opens == @closes { "closed" } else { "{time_text(@opens)}-{time_text(@closes)}" }
+  }
+}
+
+pub Hours is FromText {
+  misfit = "must be hours within one day, such as 10:00-17:30, or closed"
+
+  fn read(text: Str) -> Hours? {
+    if text == "closed" { return closed }
+    (from, some(to)) = text.cut('-') else return none
+    opens = try read_time(from)
+    closes = try read_time(to)
+
+    // "00:00-00:00" might mean all day, so it mustn't be taken for no light at all.
+    if opens < closes { Hours { opens, closes } } else { none }
+  }
+}
+
+pub data Week is Json {
+  monday: Hours = closed,
+  tuesday: Hours = closed,
+  wednesday: Hours = closed,
+  thursday: Hours = closed,
+  friday: Hours = closed,
+  saturday: Hours = closed,
+  sunday: Hours = closed,
+}
+
+pub type Timetable { week: List<Minutes>, exceptions: Map<Date, Minutes> }
+
+pub fn Timetable.new(week: Week, exceptions: Map<Date, Hours>) -> Timetable {
+  weekdays = [
+    week.monday,
+    week.tuesday,
+    week.wednesday,
+    week.thursday,
+    week.friday,
+    week.saturday,
+    week.sunday,
+  ]
+
+  Timetable {
+    week: weekdays.map(hours => hours.minutes()),
+    exceptions: Map.of_pairs(exceptions.map((day, hours) => (day, hours.minutes()))),
+  }
+}
+
+// Returns how long the lights are on, for each of the days.
+pub fn Timetable.minutes_lit(self, days: Span) -> List<Minutes> {
+  claim if succeeds { result.size == days.size() }
+
+  if not known_days.contains(days) { fail CalendarError.out_of_range }
+
+  // Python takes a year 0 for an error, even among exceptions that it wouldn't look at.
+  var exceptions = copy @exceptions
+  exceptions.retain((day, _) => days.has(day.day_number()))
+
+  minutes = Almanac.open_minutes(days.first_date(), days.last_date(), @week, exceptions)
+  if minutes.size != days.size() { fail CalendarError.wrong_answer }
+  minutes
+}

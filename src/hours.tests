@@ -1,0 +1,54 @@
+import ./helpers { date, span }
+
+fn hours(text: Str) -> Hours { Hours.read(text) else panic("a test's hours are valid") }
+
+expect hours("10:00-17:30").minutes() == 450
+expect hours("9:05-9:06").minutes() == 1
+expect hours("00:00-24:00").minutes() == 1440
+expect hours("closed").minutes() == 0
+
+test "hours that are malformed, empty or overnight are refused" {
+  text = each(
+    "",
+    "10-17",
+    "10:00",
+    "10:60-17:00",
+    "10:00-24:01",
+    "22:00-02:00",
+    "00:00-00:00",
+    "10:0-17:00",
+    "+1:00-17:00",
+    "99999999999999999:00-17:00",
+  )
+
+  expect Hours.read(text) is none
+}
+
+test "hours read back as they're written" (written: Hours) {
+  expect hours("{written}").minutes() == written.minutes()
+}
+
+test "each day gets its weekday's hours, unless it's an exception" {
+  week = json.decode<Week>("""
+    \{"monday": "10:00-11:00", "tuesday": "10:00-12:00", "wednesday": "10:00-13:00",
+     "thursday": "10:00-14:00", "friday": "10:00-15:00", "saturday": "10:00-16:00"}
+    """)
+  exceptions = Map.of_pairs([
+    (date("2028-02-29"), closed),
+    (date("2028-03-05"), hours("18:00-18:30")),
+    (date("0000-01-01"), closed),
+  ])
+
+  // This starts on a Sunday.
+  expect Timetable(week, exceptions).minutes_lit(span("2028-02-27", "2028-03-07"))
+    == [0, 60, 0, 180, 240, 300, 360, 30, 60, 120]
+}
+
+test "an answer that skips a day is refused" {
+  Almanac.open_minutes.answer_next([60])
+  expect Timetable(Week {}, Map()).minutes_lit(span("2027-01-01", "2027-01-02")) fails :wrong_answer
+}
+
+test "days before the calendar begins are refused" {
+  expect Timetable(Week {}, Map()).minutes_lit(span("0000-12-31", "0001-01-01")) fails :out_of_range
+}
