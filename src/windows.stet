@@ -17,6 +17,9 @@ pub type Windows {
   claim @spans.size == longest_month * @months + @reach.size()
   claim every at, span in @spans { span.first == @reach.first - longest_month * @months + at }
   claim every span in @spans { is_window(span.first_date(), span.last_date(), @months) }
+  claim every i in 0..@spans.size {
+    every j in i..@spans.size { @spans[i].last <= @spans[j].last }
+  }
 
 // A window ends on the day before the same date, `months` later. If that month is too short to have
 // the date, the window takes in all of it.
@@ -45,7 +48,8 @@ pub fn Windows.covering(reach: Span, months: Months) -> Windows {
   var spans = List<Span>()
   for at, end in ends {
     span = Span.of_days(openings.first + at, end.day_number()) else fail CalendarError.wrong_answer
-    if not is_window(span.first_date(), span.last_date(), months) {
+    is_in_order = at == 0 or spans[at - 1].last <= span.last
+    if not is_in_order or not is_window(span.first_date(), span.last_date(), months) {
       fail CalendarError.wrong_answer
     }
 

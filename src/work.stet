@@ -1,0 +1,123 @@
+// A work on paper, and whether it can take one more display.
+import ./days { Span }
+import ./light { Display }
+import ./windows { Windows }
+
+pub type LuxHours = Int where it >= 0
+
+pub table CommitmentKind | phrase: Str {
+  shown                  | "on display in"
+  loan                   | "on loan to"
+}
+
+// A display that the plan can't change, because it's in the history or has been promised.
+pub data Commitment { kind: CommitmentKind, gallery: Text, display: Display }
+
+pub data Work {
+  id: Text,
+  title: Text,
+  allowance: LuxHours,
+  windows: Frozen<Windows>,
+  commitments: List<Commitment>,
+}
+
+// All the light that the work gets in a window, if it also hangs for the `planned` displays.
+pub spec fn Work.exposure_in(self, planned: [Display], window: Span) -> Int {
+  @commitments.sum(commitment => commitment.display.exposure_in(window))
+    + planned.sum(display => display.exposure_in(window))
+}
+
+fn Work.exposure(self, planned: [Display], window: Span) -> Int {
+  claim result == @exposure_in(planned, window)
+
+  @commitments.sum(commitment => commitment.display.exposure(window))
+    + planned.sum(display => display.exposure(window))
+}
+
+pub spec fn Work.is_uncommitted(self, days: Span) -> Bool {
+  every commitment in @commitments { not commitment.display.days.overlaps(days) }
+}
+
+// The work is nowhere else on those days, and no window that includes one of them goes over.
+pub spec fn Work.fits(self, planned: [Display], extra: Display) -> Bool {
+  @is_uncommitted(extra.days)
+    and every display in planned { not display.days.overlaps(extra.days) }
+    and every window in @windows.spans {
+      if window.overlaps(extra.days) {
+        @exposure_in(planned, window) + extra.exposure_in(window) <= @allowance
+      }
+    }
+}
+
+pub fn Work.can_take(self, planned: [Display], extra: Display) -> Bool {
+  require @windows.reach.contains(extra.days)
+  claim result == @fits(planned, extra)
+
+  @commitment_during(extra.days) is none
+    and not planned.any(display => display.days.overlaps(extra.days))
+    and @has_room(planned, extra, 0, @windows.spans.size)
+}
+
+pub fn Work.commitment_during(self, days: Span) -> read Commitment? {
+  @commitments.first_where(commitment => commitment.display.days.overlaps(days))
+}
+
+// Checks the windows in `from..to`. The planner asks this very often, and thousands of windows
+// include each day. So a run of them passes at once if all of its days together are within the
+// allowance, and otherwise it's split in two.
+fn Work.has_room(self, planned: [Display], extra: Display, from: Int, to: Int) -> Bool {
+  require 0 <= from < to <= @windows.spans.size
+  decreases to - from
+  claim result == every at in from..to {
+    if @windows.spans[at].overlaps(extra.days) {
+      @exposure_in(planned, @windows.spans[at]) + extra.exposure_in(@windows.spans[at])
+        <= @allowance
+    }
+  }
+
+  run = Span { first: @windows.spans[from].first, last: @windows.spans[to - 1].last }
+  if not run.overlaps(extra.days) { return true }
+  if @exposure(planned, run) + extra.exposure(run) <= @allowance {
+    prove every at in from..to {
+      @exposure_in(planned, @windows.spans[at]) + extra.exposure_in(@windows.spans[at])
+        <= @allowance
+    } by {
+      more_days_give_more_light(self, planned, @windows.spans[at], run)
+    }
+
+    return true
+  }
+
+  if to - from == 1 { return false }
+  middle = from + (to - from) / 2
+  @has_room(planned, extra, from, middle) and @has_room(planned, extra, middle, to)
+}
+
+proof fn more_days_give_more_light(work: Work, planned: [Display], inner: Span, outer: Span) {
+  require outer.contains(inner)
+  claim work.exposure_in(planned, inner) <= work.exposure_in(planned, outer)
+
+  sum_le(work.commitments, c => c.display.exposure_in(inner), c => c.display.exposure_in(outer))
+  sum_le(planned, display => display.exposure_in(inner), display => display.exposure_in(outer))
+}
+
+pub data Peak { window: Span, lux_hours: Int }
+
+// Returns the window with the most light of those that include one of `days`, or the first to tie.
+pub fn Work.peak(self, planned: [Display], days: Span) -> Peak {
+  require @windows.reach.contains(days)
+  claim result.lux_hours == @exposure_in(planned, result.window)
+  claim every window in @windows.spans {
+    if window.overlaps(days) { @exposure_in(planned, window) <= result.lux_hours }
+  }
+
+  var peak: Peak? = none
+  for window in @windows.spans {
+    if not window.overlaps(days) { continue }
+    lux_hours = @exposure(planned, window)
+    if peak is some(highest) and highest.lux_hours >= lux_hours { continue }
+    peak = Peak { window, lux_hours }
+  }
+
+  peak else panic("a window opens on each of the days")
+}
