@@ -21,10 +21,13 @@ pub data Work {
   commitments: List<Commitment>,
 }
 
+pub spec fn Work.committed_exposure(self, window: Span) -> Int {
+  @commitments.sum(commitment => commitment.display.exposure_in(window))
+}
+
 // All the light that the work gets in a window, if it also hangs for the `planned` displays.
 pub spec fn Work.exposure_in(self, planned: [Display], window: Span) -> Int {
-  @commitments.sum(commitment => commitment.display.exposure_in(window))
-    + planned.sum(display => display.exposure_in(window))
+  @committed_exposure(window) + planned.sum(display => display.exposure_in(window))
 }
 
 fn Work.exposure(self, planned: [Display], window: Span) -> Int {

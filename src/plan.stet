@@ -1,0 +1,156 @@
+// A hanging plan that can't break the rules. The planner may try anything, since the only way to
+// hang a work is through `try_hang`.
+import ./days { Span }
+import ./light { Display }
+import ./work { Work }
+
+// One wall position, from one changeover to the next. `choices` index the works, best first.
+pub data Slot { display: Display, choices: List<Size> }
+
+// `hung` has the work in each slot, or none if it's empty.
+pub type Plan {
+  pub readonly works: List<Work>,
+  pub readonly slots: List<Slot>,
+  pub readonly hung: List<Size?>,
+}
+  claim @hung.size == @slots.size
+  // A position only gets one of its own choices.
+  claim every slot, chosen in @hung {
+    if chosen is some(work) { work < @works.size and @slots[slot].choices.has(work) }
+  }
+  // A work is never in two places at once.
+  claim every slot, chosen in @hung {
+    if chosen is some(work) {
+      @works[work].is_uncommitted(@slots[slot].display.days) and every other in 0..@slots.size {
+        if other != slot and @hung[other] == chosen {
+          not @slots[other].display.days.overlaps(@slots[slot].display.days)
+        }
+      }
+    }
+  }
+  // No window that includes a planned day is over the work's allowance.
+  claim every slot, chosen in @hung {
+    if chosen is some(work) {
+      @works[work].windows.reach.contains(@slots[slot].display.days)
+        and every window in @works[work].windows.spans {
+          if window.overlaps(@slots[slot].display.days) {
+            @works[work].committed_exposure(window) + planned_exposure(@slots, @hung, work, window)
+              <= @works[work].allowance
+          }
+        }
+    }
+  }
+
+spec fn exposure_from(slots: [Slot], hung: [Size?], slot: Int, work: Int, window: Span) -> Int {
+  claim result >= 0
+
+  if 0 <= slot < min(slots.size, hung.size) and hung[slot] is some(chosen) and chosen == work {
+    slots[slot].display.exposure_in(window)
+  } else {
+    0
+  }
+}
+
+spec fn planned_exposure(slots: [Slot], hung: [Size?], work: Int, window: Span) -> Int {
+  range_list(0, slots.size).sum(slot => exposure_from(slots, hung, slot, work, window))
+}
+
+pub fn Plan.empty(take works: List<Work>, take slots: List<Slot>) -> Plan {
+  hung = List.filled<Size?>(slots.size, none)
+  Plan { works, slots, hung }
+}
+
+// The work is nowhere else during the slot, and has light to spare for it.
+pub spec fn Plan.is_free(self, work: Size, display: Display) -> Bool {
+  days = display.days
+  work < @works.size
+    and @works[work].is_uncommitted(days)
+    and every slot in 0..@slots.size {
+      if @hung[slot] == work { not @slots[slot].display.days.overlaps(days) }
+    }
+    and every window in @works[work].windows.spans {
+      if window.overlaps(days) {
+        @works[work].committed_exposure(window)
+            + planned_exposure(@slots, @hung, work, window)
+            + display.exposure_in(window)
+          <= @works[work].allowance
+      }
+    }
+}
+
+pub fn Plan.displays_of(self, work: Size) -> List<Display> {
+  claim every window: Span {
+    result.sum(display => display.exposure_in(window))
+      == planned_exposure(@slots, @hung, work, window)
+  }
+
+  claim every slot in 0..@slots.size {
+    if @hung[slot] == work { result.has(@slots[slot].display) }
+  }
+
+  claim every display in result {
+    any slot in 0..@slots.size { @hung[slot] == work and @slots[slot].display == display }
+  }
+
+  var displays = List<Display>()
+  for at, chosen in @hung {
+    invariant every window: Span {
+      displays.sum(display => display.exposure_in(window))
+        == range_list(0, at).sum(slot => exposure_from(@slots, @hung, slot, work, window))
+    }
+
+    invariant every slot in 0..at {
+      if @hung[slot] == work { displays.has(@slots[slot].display) }
+    }
+
+    invariant every display in displays {
+      any slot in 0..at { @hung[slot] == work and @slots[slot].display == display }
+    }
+
+    if chosen == work { displays.push(@slots[at].display) }
+  }
+
+  displays
+}
+
+// Hangs the work in place of whatever is in the slot, if it's free. Returns whether it did.
+pub fn Plan.try_hang(edit self, slot: Size, work: Size) -> Bool {
+  require slot < @slots.size and work < @works.size and @slots[slot].choices.has(work)
+  claim identical(@works, old @works) and identical(@slots, old @slots)
+  claim result == old @is_free(work, @slots[slot].display)
+  claim @hung == if result { (old @hung).with_item_at(slot, work) } else { old @hung }
+
+  if not @works[work].can_take(@displays_of(work), @slots[slot].display) { return false }
+  proof hanging_moves_the_light(@slots, @hung, slot, work)
+  @hung[slot] = work
+  true
+}
+
+pub fn Plan.take_down(edit self, slot: Size) {
+  require slot < @slots.size
+  claim identical(@works, old @works) and identical(@slots, old @slots)
+  claim @hung == (old @hung).with_item_at(slot, none)
+
+  proof hanging_moves_the_light(@slots, @hung, slot, none)
+  @hung[slot] = none
+}
+
+// A change to one slot takes its light from the work that was there, and gives it to the new one.
+proof fn hanging_moves_the_light(slots: [Slot], hung: [Size?], slot: Size, chosen: Size?) {
+  require slot < slots.size == hung.size
+
+  spec after = hung.with_item_at(slot, chosen)
+  claim every work: Size, window: Span {
+    planned_exposure(slots, after, work, window)
+      == planned_exposure(slots, hung, work, window)
+        - exposure_from(slots, hung, slot, work, window)
+        + exposure_from(slots, after, slot, work, window)
+  } by {
+    sum_differs_at(
+      range_list(0, slots.size),
+      slot,
+      at => exposure_from(slots, hung, at, work, window),
+      at => exposure_from(slots, after, at, work, window),
+    )
+  }
+}
