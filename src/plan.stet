@@ -60,6 +60,14 @@ pub fn Plan.empty(take works: List<Work>, take slots: List<Slot>) -> Plan {
   Plan { works, slots, hung }
 }
 
+// How many of the slot's choices were passed over, which is all of them if it's empty.
+pub fn Plan.rank(self, slot: Size) -> Size {
+  require slot < @slots.size
+
+  choices = @slots[slot].choices
+  choices.find_where(work => @hung[slot] == work) else choices.size
+}
+
 // The work is nowhere else during the slot, and has light to spare for it.
 pub spec fn Plan.is_free(self, work: Size, display: Display) -> Bool {
   days = display.days
@@ -115,7 +123,8 @@ pub fn Plan.displays_of(self, work: Size) -> List<Display> {
 
 // Hangs the work in place of whatever is in the slot, if it's free. Returns whether it did.
 pub fn Plan.try_hang(edit self, slot: Size, work: Size) -> Bool {
-  require slot < @slots.size and work < @works.size and @slots[slot].choices.has(work)
+  require slot < @slots.size and work < @works.size
+  proved require @slots[slot].choices.has(work)
   claim identical(@works, old @works) and identical(@slots, old @slots)
   claim result == old @is_free(work, @slots[slot].display)
   claim @hung == if result { (old @hung).with_item_at(slot, work) } else { old @hung }
