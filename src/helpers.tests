@@ -28,3 +28,27 @@ pub fn drawing(allowance: LuxHours, months: Months = 1, loans: [Display] = []) -
     commitments: loans.map(display => Commitment { kind: :loan, gallery: "Abroad", display }),
   }
 }
+
+// A museum file with two galleries. Hall gives 100 lux-hours every day, and Abroad gives 350 on
+// Mondays alone.
+pub fn museum_file(works: Str, exhibitions: Str = "") -> Text {
+  every_day = ["monday", "tuesday", "wednesday", "thursday", "friday", "saturday", "sunday"]
+    .map(day => "\"{day}\": \"10:00-12:00\"")
+    .join(", ")
+
+  """
+    \{"as_of": "2027-01-01",
+     "galleries": [\{"name": "Hall", "lux": 50, "hours": \{{every_day}}},
+                   \{"name": "Abroad", "lux": 50, "hours": \{"monday": "10:00-17:00"}}],
+     "works": [{works}],
+     "exhibitions": [{exhibitions}]}
+    """
+}
+
+// A work in a museum file. `more` holds any other fields.
+pub fn work_json(id: Str, allowance: Int = 10_000, more: Str = "") -> Text {
+  rest = if more.is_empty() { "" } else { ", {more}" }
+  """
+    \{"id": "{id}", "title": "Study {id}", "allowance": {allowance}, "window_months": 12{rest}}
+    """
+}

@@ -5,7 +5,7 @@ import ./days { Span }
 
 pub type Months = Int where 1 <= it <= 12 * 9999  // No longer one fits in the calendar.
 
-const longest_month = 31
+pub const longest_month = 31
 
 // Every window that includes a day of `reach`, in order, after a few that end just before it.
 pub type Windows {

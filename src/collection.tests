@@ -1,0 +1,51 @@
+import ./helpers { museum_file, span, work_json }
+
+fn read_works(file: Str) -> List<Work> { works_of(Museum.read(file), 0) }
+
+fn mistake_in(file: Str) -> Text {
+  _ = read_works(file) catch Mistake(mistake) { return mistake.message }
+  "no mistake"
+}
+
+const shown = `"history": [{"gallery": "Hall", "from": "2026-12-01", "to": "2026-12-10"}]`
+
+test "history and loans are lit by their galleries, unless they have their own lux" {
+  loans = `"loans": [{"gallery": "Abroad", "from": "2027-03-01", "to": "2027-03-14"},`
+    + `{"gallery": "Hall", "from": "2027-02-01", "to": "2027-02-02", "lux": 7}]`
+  work = read_works(museum_file(work_json("A", more: "{shown}, {loans}")))[0]
+  all_time = span("2000-01-01", "2100-01-01")
+  expect work.commitments.map(each => (each.kind, each.display.exposure(all_time)))
+    == [(:shown, 1000), (:loan, 28), (:loan, 700)]
+  expect work.windows.reach.contains(span("2027-01-01", "2028-03-21"))
+}
+
+test "a work that's already in two places is refused" {
+  loans = `"loans": [{"gallery": "Abroad", "from": "2026-12-10", "to": "2027-03-14"}]`
+  expect mistake_in(museum_file(work_json("A", more: "{shown}, {loans}")))
+    == "A is in two places at once: 2026-12-01 to 2026-12-10, and 2026-12-10 to 2027-03-14"
+}
+
+test "names have to be known and unique" {
+  file = museum_file(work_json("A", more: shown.replace("Hall", "Attic")))
+  expect mistake_in(file) == "A: there's no gallery named Attic"
+  expect mistake_in(file.replace("Abroad", "Hall")) == "Hall is listed twice in the galleries"
+  expect mistake_in(museum_file("{work_json("A")}, {work_json("A")}"))
+    == "A is listed twice in the works"
+}
+
+test "a bad value is refused, with where it is" {
+  (good, bad, place) = each(
+    ("history", "histroy", "histroy"),
+    ("monday", "mondy", "mondy"),
+    ("10:00-17:00", "17:00-10:00", "galleries[1].hours.monday"),
+    (`"lux": 50`, `"lux": -1`, "galleries[0].lux"),
+    (`"lux": 50`, `"lux": 49.5`, "galleries[0].lux"),
+    ("10000", "-1", "works[0].allowance"),
+    (`"window_months": 12`, `"window_months": 0`, "works[0].window_months"),
+    ("2026-12-10", "2027-02-29", "works[0].history[0].to"),
+    ("2026-12-10", "2026-11-30", "ends before it begins"),
+    ("Study A", `Study\nA`, "works[0].title"),
+  )
+
+  expect mistake_in(museum_file(work_json("A", more: shown)).replace(good, bad)).contains(place)
+}
