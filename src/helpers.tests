@@ -3,6 +3,7 @@ import time { Date }
 import ./almanac { Minutes }
 import ./days { Span }
 import ./light { Display, Lux }
+import ./plan { Slot, Wall }
 import ./windows { Months, Windows }
 import ./work { Commitment, LuxHours, Work }
 
@@ -29,6 +30,14 @@ pub fn drawing(allowance: LuxHours, months: Months = 1, loans: [Display] = []) -
   }
 }
 
+pub fn slot(days: Span, choices: [Size]) -> Slot {
+  Slot {
+    wall: Wall { exhibition: "Show", gallery: "Hall", name: "North" },
+    display: lit(days),
+    choices,
+  }
+}
+
 // A museum file with two galleries. Hall gives 100 lux-hours every day, and Abroad gives 350 on
 // Mondays alone.
 pub fn museum_file(works: Str, exhibitions: Str = "") -> Text {
@@ -50,5 +59,19 @@ pub fn work_json(id: Str, allowance: Int = 10_000, more: Str = "") -> Text {
   rest = if more.is_empty() { "" } else { ", {more}" }
   """
     \{"id": "{id}", "title": "Study {id}", "allowance": {allowance}, "window_months": 12{rest}}
+    """
+}
+
+// An exhibition in Hall from January to March 2027, with a changeover on the first of each month.
+// Each position is a name and its choices, as in ("North", "A B").
+pub fn exhibition_json(positions: [(Str, Str)]) -> Text {
+  listed = positions.map(((name, choices)) => {
+    ids = choices.words().map(id => "\"{id}\"").join(", ")
+    "\{\"name\": \"{name}\", \"gallery\": \"Hall\", \"choices\": [{ids}]}"
+  })
+
+  """
+    \{"name": "Winter", "from": "2027-01-01", "to": "2027-03-31",
+     "changeover_days": ["2027-03-01", "2027-02-01"], "positions": [{listed.join(", ")}]}
     """
 }

@@ -4,8 +4,15 @@ import ./days { Span }
 import ./light { Display }
 import ./work { Work }
 
+// A wall position in an exhibition.
+pub data Wall { exhibition: Text, gallery: Text, name: Text }
+
+pub Wall is Shown {
+  fn text(self) -> Text { "{@gallery}, {@name}" }
+}
+
 // One wall position, from one changeover to the next. `choices` index the works, best first.
-pub data Slot { display: Display, choices: List<Size> }
+pub data Slot { wall: Wall, display: Display, choices: List<Size> }
 
 // `hung` has the work in each slot, or none if it's empty.
 pub type Plan {

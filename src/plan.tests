@@ -1,11 +1,11 @@
-import ./helpers { drawing, lit, span }
+import ./helpers { drawing, slot, span }
 
-fn slot(first: Str, last: Str) -> Slot { Slot { display: lit(span(first, last)), choices: [0, 1] } }
+fn either_work(first: Str, last: Str) -> Slot { slot(span(first, last), [0, 1]) }
 
 test "a work can't hang in two slots that share a day" {
   var plan = Plan.empty(
     [drawing(99), drawing(99)],
-    [slot("2027-03-01", "2027-03-10"), slot("2027-03-10", "2027-03-20")],
+    [either_work("2027-03-01", "2027-03-10"), either_work("2027-03-10", "2027-03-20")],
   )
 
   expect plan.try_hang(0, 0)
@@ -16,7 +16,7 @@ test "a work can't hang in two slots that share a day" {
 test "planned displays use up the allowance, until they're taken down or replaced" {
   var plan = Plan.empty(
     [drawing(19), drawing(19)],
-    [slot("2027-03-01", "2027-03-10"), slot("2027-03-11", "2027-03-20")],
+    [either_work("2027-03-01", "2027-03-10"), either_work("2027-03-11", "2027-03-20")],
   )
 
   expect plan.try_hang(1, 0)

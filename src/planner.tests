@@ -1,10 +1,9 @@
 import ./days { Span }
-import ./helpers { drawing, lit, span }
+import ./helpers { drawing, lit, slot, span }
 
 fn january() -> Span { span("2027-01-01", "2027-01-31") }
 fn february() -> Span { span("2027-02-01", "2027-02-28") }
 fn march() -> Span { span("2027-03-01", "2027-03-31") }
-fn slot(days: Span, choices: [Size]) -> Slot { Slot { display: lit(days), choices } }
 
 test "a first choice stays up while it has light, and then a substitute takes over" {
   works = [drawing(60, 12), drawing(99, 12)]
