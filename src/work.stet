@@ -21,6 +21,8 @@ pub data Work {
   commitments: List<Commitment>,
 }
 
+pub fn Work.label(self) -> Text { "{@id} {@title}" }
+
 pub spec fn Work.committed_exposure(self, window: Span) -> Int {
   @commitments.sum(commitment => commitment.display.exposure_in(window))
 }

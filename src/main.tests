@@ -1,0 +1,59 @@
+import system { FakeDisk, FakeEnv, FakeLog, FakeStdout }
+import ./almanac { Almanac }
+import ./helpers { exhibition_json, museum_file, work_json }
+
+with Env = FakeEnv.new(),
+  Fs, Disk = FakeDisk.new(),
+  Log = FakeLog.new(),
+  Stdout, Console = FakeStdout.new()
+
+fn run(file: Str, options: [Str] = []) -> u8 {
+  Fs.files["museum.json"] = copy file.bytes
+  Env.arguments = ["museum.json"]
+  for option in options { Env.arguments.push(option) }
+  main()
+}
+
+// A has light for two of the three months.
+fn winter(choices: Str) -> Text {
+  museum_file("{work_json("A", 6000)}, {work_json("B")}", exhibition_json([("North", choices)]))
+}
+
+test "a substitute takes over at a changeover" {
+  expect run(winter("A B")) == 0
+  expect Stdout.out == """
+    Hanging plan as of 2027-01-01
+
+    Winter, 2027-01-01 to 2027-03-31
+      Position     From        To          Work       Days lit  Lux-hours
+      Hall, North  2027-01-01  2027-02-28  A Study A        59      5,900
+      Hall, North  2027-03-01  2027-03-31  B Study B        31      3,100
+
+    """
+}
+
+test "a gap is shown, and the exit code is 1" {
+  expect run(winter("A")) == 1
+  expect Stdout.out.contains("Hall, North  2027-03-01  2027-03-31  EMPTY\n")
+}
+
+test "the plan says when periods were left out" {
+  expect run(winter("A").replace(`"as_of": "2027-01-01"`, `"as_of": "2027-03-02"`)) == 0
+  expect Stdout.out.contains("Periods that began before 2027-03-02 aren't planned.")
+  expect not Stdout.out.contains("Hall, North")
+}
+
+test "a mistake in the file gives a message and no plan" {
+  expect run(winter("A Z")) == 2 and Stdout.out == ""
+  expect Log.lines == ["light-budget: Hall, North: there's no work with the id Z"]
+}
+
+test "dates beyond the calendar are a mistake in the file" {
+  expect run(winter("A").replace("2027", each("0000", "0001", "9999"))) == 2
+  expect Log.lines == ["light-budget: the dates and windows must stay within the years 1 to 9999"]
+}
+
+test "a wrong answer from Python gives no plan" {
+  Almanac.window_ends.answer_next([])
+  expect run(winter("A B")) == 3 and Stdout.out == ""
+}
