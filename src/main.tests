@@ -29,12 +29,34 @@ test "a substitute takes over at a changeover" {
       Hall, North  2027-01-01  2027-02-28  A Study A        59      5,900
       Hall, North  2027-03-01  2027-03-31  B Study B        31      3,100
 
+      Swaps
+        2027-03-01  Hall, North  take down A, hang B
+
+      Higher choices passed over
+        Hall, North  2027-03-01  A would get 9,000 lux-hours in 2026-04-01 to 2027-03-31, and is allowed 6,000
+
     """
 }
 
 test "a gap is shown, and the exit code is 1" {
   expect run(winter("A")) == 1
   expect Stdout.out.contains("Hall, North  2027-03-01  2027-03-31  EMPTY\n")
+  expect Stdout.out.contains("2027-03-01  Hall, North  take down A\n")
+}
+
+test "the plan says where a choice is instead" {
+  loan = `"loans": [{"gallery": "Abroad", "from": "2027-02-27", "to": "2027-02-28"}]`
+  works = [work_json("A", more: loan), work_json("B"), work_json("C")].join(", ")
+  expect run(museum_file(works, exhibition_json([("North", "A B C"), ("South", "B")]))) == 0
+  expect Stdout.out.contains("""
+      Swaps
+        2027-02-01  Hall, North  take down A, hang C
+        2027-03-01  Hall, North  take down C, hang A
+
+      Higher choices passed over
+        Hall, North  2027-02-01  A is on loan to Abroad, 2027-02-27 to 2027-02-28
+        Hall, North  2027-02-01  B hangs at Hall, South
+    """)
 }
 
 test "the plan says when periods were left out" {

@@ -1,6 +1,7 @@
 // Writes a plan out for the curators.
 import unicode
 import ./days { Span }
+import ./light { Display }
 import ./museum { Exhibition, Museum }
 import ./plan { Plan, Wall }
 
@@ -26,16 +27,27 @@ pub fn hanging_plan(museum: Museum, plan: Plan) -> Text {
 }
 
 fn exhibition_text(exhibition: Exhibition, plan: Plan, slots_at: Map<Wall, List<Size>>) -> Text {
-  var rows = List<List<Text>>()
+  var rows = List<List<Text>>(), swaps = List<List<Text>>(), passed_over = List<List<Text>>()
   for position in exhibition.positions {
     wall = Wall { exhibition: exhibition.name, gallery: position.gallery, name: position.name }
     slots = slots_at.get(wall) else continue  // All of its periods have begun.
-    for stay in stays_in(plan, slots) { rows.push(stay_row(plan, wall, stay)) }
+    stays = stays_in(plan, slots)
+    for at, stay in stays {
+      rows.push(stay_row(plan, wall, stay))
+      if at > 0 { swaps.push(swap_row(plan, wall, stays[at - 1], stay)) }
+    }
+
+    for slot in slots { passed_over.append(passed_over_rows(plan, slot)) }
   }
 
   if rows.is_empty() { return "" }
   rows.insert(0, ["Position", "From", "To", "Work", "Days lit", "Lux-hours"])
-  indented(unicode.format_table(rows, [:left, :left, :left, :left, :right, :right]))
+  swaps.sort_by(row => row[0])
+  indented(
+    unicode.format_table(rows, [:left, :left, :left, :left, :right, :right])
+      + section("Swaps", swaps)
+      + section("Higher choices passed over", passed_over)
+  )
 }
 
 // `slots` are one position's, in order.
@@ -60,4 +72,43 @@ fn stay_row(plan: Plan, wall: Wall, stay: Stay) -> List<Text> {
   when + [plan.works[work].label(), "{stay.lit_days}", stay.lux_hours.with_commas()]
 }
 
-fn indented(text: Str) -> Text { text.lines().map(line => "  {line}\n").join("") }
+fn swap_row(plan: Plan, wall: Wall, outgoing: Stay, incoming: Stay) -> List<Text> {
+  var jobs = List<Text>()
+  if outgoing.work is some(work) { jobs.push("take down {plan.works[work].id}") }
+  if incoming.work is some(work) { jobs.push("hang {plan.works[work].id}") }
+  ["{incoming.days.first_date()}", "{wall}", jobs.join(", ")]
+}
+
+fn passed_over_rows(plan: Plan, index: Size) -> List<List<Text>> {
+  slot = plan.slots[index]
+  slot.choices[..plan.rank(index)].map(work => {
+    reason = why_not(plan, work, slot.display)
+    ["{slot.wall}", "{slot.display.days.first_date()}", "{plan.works[work].id} {reason}"]
+  })
+}
+
+// The planner only passes over a choice that isn't free, so one of these reasons applies.
+fn why_not(plan: Plan, index: Size, display: Display) -> Text {
+  work = plan.works[index]
+  if work.commitment_during(display.days) is some(commitment) {
+    return "is {commitment.kind.phrase} {commitment.gallery}, {commitment.display.days}"
+  }
+
+  for at, slot in plan.slots {
+    if plan.hung[at] == index and slot.display.days.overlaps(display.days) {
+      return "hangs at {slot.wall}"
+    }
+  }
+
+  peak = work.peak(plan.displays_of(index) + [display], display.days)
+  "would get {peak.lux_hours.with_commas()} lux-hours in {peak.window}, "
+    + "and is allowed {work.allowance.with_commas()}"
+}
+
+fn section(title: Str, rows: [List<Text>]) -> Text {
+  if rows.is_empty() { "" } else { "\n{title}\n" + indented(unicode.format_table(rows, [])) }
+}
+
+fn indented(text: Str) -> Text {
+  text.lines().map(line => if line.is_empty() { "\n" } else { "  {line}\n" }).join("")
+}
