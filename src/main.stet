@@ -1,20 +1,29 @@
-// light-budget FILE
+// light-budget FILE [--days N] [--gallery NAME]
 //
 // Plans which works on paper hang where, keeping each within its rolling light allowance.
 import cli
 import io
 import system
 import ./almanac { CalendarError }
+import ./availability { Days }
 import ./collection
 import ./exhibitions
 import ./museum { Mistake, Museum }
 import ./planner
 import ./report
+import ./work_report
 
-// Prints a hanging plan that keeps each work within its light allowance.
-data Options { file: cli.File }
+// Prints a hanging plan that keeps each work within its light allowance, and when each work is
+// next available.
+data Options {
+  file: cli.File,
+  days: Days = 90,  // a work is available when it could hang for this many days
+  gallery: Text?,   // the gallery that it would hang in, if not the first in the file
+}
 
-Options is cli.Cli { file as "FILE" }
+Options is cli.Cli {
+  file as "FILE", days as "--days N", gallery as "--gallery NAME"
+}
 
 table Exit   | code: u8 {
   complete   | 0
@@ -25,11 +34,14 @@ table Exit   | code: u8 {
 
 data Outcome { text: Text, exit: Exit }
 
-fn plan_file(source: [u8]) -> Outcome {
+fn plan_file(source: [u8], options: Options) -> Outcome {
   museum = Museum.read(source)
-  plan = planner.arrange(collection.works_of(museum, 0), exhibitions.slots_of(museum))
+  gallery = museum.gallery(options.gallery else museum.galleries[0].name, "--gallery")
+  plan = planner.arrange(collection.works_of(museum, options.days), exhibitions.slots_of(museum))
   Outcome {
-    text: report.hanging_plan(museum, plan),
+    text: report.hanging_plan(museum, plan)
+      + work_report.availability_table(plan, gallery, options.days)
+      + work_report.overexposure_warnings(plan),
     exit: if plan.hung.has(none) { :has_gaps } else { :complete },
   }
 }
@@ -41,7 +53,7 @@ fn report_error(exit: Exit, message: Str) -> u8 {
 fn main() -> u8 {
   options = cli.read<Options>("light-budget") catch e { return cli.report(e) }
   source = io.read(options.file.path()) catch e { return report_error(:bad_input, "{e}") }
-  outcome = plan_file(source) catch e {
+  outcome = plan_file(source, options) catch e {
     return match e {
       Mistake(mistake) => report_error(:bad_input, mistake.message)
       CalendarError(problem) => match problem {

@@ -35,6 +35,11 @@ test "a substitute takes over at a changeover" {
       Higher choices passed over
         Hall, North  2027-03-01  A would get 9,000 lux-hours in 2026-04-01 to 2027-03-31, and is allowed 6,000
 
+    Availability for 90 days in Hall at 50 lux
+      Work       On 2027-01-01       Next available     Last booked day  Available after that
+      A Study A  hanging as planned  not by 2028-04-14  2027-02-28       not by 2028-04-14
+      B Study B  resting             2027-12-23         2027-03-31       2027-12-23
+
     """
 }
 
@@ -56,6 +61,32 @@ test "the plan says where a choice is instead" {
       Higher choices passed over
         Hall, North  2027-02-01  A is on loan to Abroad, 2027-02-27 to 2027-02-28
         Hall, North  2027-02-01  B hangs at Hall, South
+    """)
+}
+
+test "the options say what a work has to be available for" {
+  expect run(winter("A B"), ["--days", "7", "--gallery", "Abroad"]) == 0
+  expect Stdout.out.ends_with("""
+    Availability for 7 days in Abroad at 50 lux
+      Work       On 2027-01-01       Next available  Last booked day  Available after that
+      A Study A  hanging as planned  2027-12-28      2027-02-28       2027-12-28
+      B Study B  resting             2027-01-01      2027-03-31       2027-04-01
+
+    """)
+}
+
+test "bad options are refused" {
+  expect run(winter("A B"), each(["--days", "0"], ["--gallery", "Attic"])) == 2 and Stdout.out == ""
+}
+
+test "a loan that's already too much gets a warning" {
+  loan = `"loans": [{"gallery": "Abroad", "from": "2027-01-01", "to": "2027-01-31"}]`
+  expect run(museum_file(work_json("A", 1399, loan))) == 0
+  expect Stdout.out.contains("A Study A  on loan to Abroad")
+  expect Stdout.out.ends_with("""
+    Warning: over the allowance from history and loans alone
+      A gets 1,400 lux-hours in 2026-01-26 to 2027-01-25, and is allowed 1,399
+
     """)
 }
 

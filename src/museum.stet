@@ -14,9 +14,11 @@ pub type Name = Text
   where not it.is_blank() and not it.chars.any(c => c.is_unsafe_to_print()),
     "must be one line of text, and not blank"
 
+pub type Galleries = List<Gallery> where not it.is_empty(), "must have a gallery"
+
 pub data Museum is Json {
   as_of: Date,
-  galleries: List<Gallery>,
+  galleries: Galleries,
   works: List<WorkRecord>,
   exhibitions: List<Exhibition> = [],
 }
