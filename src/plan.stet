@@ -93,6 +93,15 @@ pub spec fn Plan.is_free(self, work: Size, display: Display) -> Bool {
     }
 }
 
+pub fn Plan.slots_with(self, work: Size) -> List<Size> {
+  var found = List<Size>()
+  for slot, chosen in @hung {
+    if chosen == work { found.push(slot) }
+  }
+
+  found
+}
+
 pub fn Plan.displays_of(self, work: Size) -> List<Display> {
   claim every window: Span {
     result.sum(display => display.exposure_in(window))

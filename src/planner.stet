@@ -1,4 +1,5 @@
 // Chooses the work for each slot. Slots that come first in the list win ties.
+import ./gaps
 import ./plan { Plan, Slot }
 import ./work { Work }
 
@@ -8,7 +9,11 @@ pub fn arrange(take works: List<Work>, take slots: List<Slot>) -> Plan {
 
   var plan = Plan.empty(works, slots)
   settle(edit plan)
-  plan
+  loop {
+    has_filled = gaps.fill(edit plan)
+    settle(edit plan)
+    if not has_filled { return plan }
+  }
 }
 
 // A choice that's free to hang in a slot is never passed over for a lower one, or for an empty

@@ -28,3 +28,54 @@ test "a slot is left empty rather than overexpose a work" {
 }
 
 expect arrange([], []).hung == []
+
+test "a position gives up its first choice to one that has no other" {
+  works = [drawing(99), drawing(99)]
+  expect arrange(works, [slot(january(), [0, 1]), slot(january(), [0])]).hung == [1, 0]
+}
+
+test "a chain of positions moves along to fill a gap" {
+  works = List.filled(41, drawing(99))
+  slots = List.filled_by(40, at => slot(january(), [at, at + 1])) + [slot(january(), [0])]
+  expect arrange(works, slots).hung == List.filled_by<Size?>(41, at => (at + 1) % 41)
+}
+
+test "light is saved for the period when the substitute is away" {
+  works = [drawing(60, 12), drawing(99, 12, [lit(march())])]
+  slots = [january(), february(), march()].map(days => slot(days, [0, 1]))
+  expect arrange(works, slots).hung == [1, 0, 0]
+}
+
+test "two short periods give up a work for a long one" {
+  works = [drawing(61, 12), drawing(99, 12)]
+  spring = span("2027-04-01", "2027-05-31")
+  slots = [slot(january(), [0, 1]), slot(february(), [0, 1]), slot(spring, [0])]
+  expect arrange(works, slots).hung == [1, 1, 0]
+}
+
+test "nothing moves if the gap would only move too" {
+  works = [drawing(99), drawing(99)]
+  slots = [slot(january(), [0, 1]), slot(january(), [1, 0]), slot(january(), [0, 1])]
+  expect arrange(works, slots).hung == [0, 1, none]
+}
+
+type Choice = Int where 0 <= it < 5
+
+// Tries every way to give the positions different works.
+fn most_fillable(positions: [List<Size>], taken: [Size]) -> Int {
+  choices = positions.first() else return 0
+  var best = most_fillable(positions[1..], taken)
+  for work in choices {
+    if not taken.has(work) {
+      best = max(best, 1 + most_fillable(positions[1..], taken + [work]))
+    }
+  }
+
+  best
+}
+
+test "in a single period, as many positions are filled as can be" (wanted: [(Choice, Choice); 6]) {
+  positions = wanted.map(((first, second)) => Set.of<Size>([first, second]).keys())
+  plan = arrange(List.filled(5, drawing(99)), positions.map(choices => slot(january(), choices)))
+  expect plan.hung.count(work => work is not none) == most_fillable(positions, [])
+}
