@@ -1,0 +1,59 @@
+#!/usr/bin/env python3
+"""Plans three years for a large print room, with more positions than its favorite works can fill."""
+import json
+import os
+import random
+import subprocess
+import time
+from datetime import date, timedelta
+
+WORKS, EXHIBITIONS, POSITIONS = 3000, 12, 80
+rng = random.Random(1)
+
+
+def day(offset):
+    return str(date(2027, 1, 7) + timedelta(offset))
+
+
+def showings(starts, count):
+    return [
+        {"gallery": f"Room {rng.randrange(4)}", "from": day(start), "to": day(start + rng.randrange(30, 100))}
+        for start in rng.sample(starts, count)
+    ]
+
+
+week = dict.fromkeys("tuesday wednesday thursday friday saturday sunday".split(), "10:00-17:30")
+closures = {f"{year}-12-25": "closed" for year in range(2000, 2040)}
+museum = {
+    "as_of": day(0),
+    "galleries": [{"name": f"Room {n}", "lux": 50, "hours": week, "exceptions": closures} for n in range(4)],
+    "works": [
+        {"id": f"W{n}", "title": "Study", "allowance": rng.randrange(50_000, 150_000),
+         "window_months": rng.choice([36, 60, 120]),
+         "history": showings(range(-7300, -100, 120), 6),
+         "loans": showings(range(0, 1100, 120), rng.randrange(2))}
+        for n in range(WORKS)
+    ],
+    "exhibitions": [
+        {"name": f"Show {n}", "from": day(n // 4 * 365), "to": day(n // 4 * 365 + 359),
+         "changeover_days": [day(n // 4 * 365 + 60 * k + n % 4) for k in range(1, 6)],
+         "positions": [
+             {"name": f"Wall {k}", "gallery": f"Room {n % 4}",
+              "choices": [f"W{w}" for w in rng.sample(range(WORKS // 2), 8)]}
+             for k in range(POSITIONS)
+         ]}
+        for n in range(EXHIBITIONS)
+    ],
+}
+
+with open("museum.json", "w") as file:
+    json.dump(museum, file)
+
+started = time.monotonic()
+run = subprocess.run([os.environ["PROGRAM"], "museum.json"], capture_output=True, text=True, timeout=120)
+print(f"{time.monotonic() - started:.1f} s, {run.stdout.count('EMPTY')} gaps")
+assert (run.returncode, run.stderr) == (1, ""), run.stderr
+
+plan, availability = run.stdout.split("\nAvailability")
+assert all(f"\n  W{n} Study " in availability for n in range(WORKS))
+assert all(plan.count(f"\n  Room {n % 4}, Wall {POSITIONS - 1}  {day(n // 4 * 365)}") == 1 for n in range(EXHIBITIONS))
