@@ -14,3 +14,14 @@
 6. A work really could hang from the date given as available, and from no earlier one.
 
 ## Other rules
+- A swap is made before opening, so the incoming work gets the changeover day's light. A work may move to another wall that day.
+- A work stays up for a whole period, from one changeover to the next, or doesn't hang in it. It may come back in a later period.
+- A contested work goes to the position that ranks it higher, then to the earlier period, then to the position listed first.
+- Lights are on during opening hours only. Each day's exposure is rounded up by itself.
+- Hours lie within one day, and may end at 24:00. For a gallery whose weekly hours have changed, list the old hours as another gallery.
+- No days are set aside for travel. To block some, add a loan with a `lux` of 0.
+- A window that's over from history and loans alone gets a warning if it reaches `as_of` or later. No planned day falls in it, and the exit code doesn't change.
+- A period that began before `as_of` isn't planned, and the plan says so.
+- Every work is listed under availability, and not only the resting ones. "not by DATE" means that the work couldn't take that display even once all its other light had left its windows.
+- These are refused: overlapping showings of one work, one position in two exhibitions at once, a changeover day outside its exhibition, and a name, id or choice that's repeated or unknown. Names are compared exactly.
+- Brightness is a whole number of lux, up to 1,000,000. Dates, with a window on either side of them, must stay within the years 1 to 9999, so an open-ended loan needs a real end date.
