@@ -117,7 +117,13 @@ pub fn Work.peak(self, planned: [Display], days: Span) -> Peak {
   }
 
   var peak: Peak? = none
-  for window in @windows.spans {
+  for at, window in @windows.spans {
+    invariant every seen in @windows.spans[..at] {
+      if seen.overlaps(days) {
+        peak is some(highest) and @exposure_in(planned, seen) <= highest.lux_hours
+      }
+    }
+
     if not window.overlaps(days) { continue }
     lux_hours = @exposure(planned, window)
     if peak is some(highest) and highest.lux_hours >= lux_hours { continue }
