@@ -26,11 +26,6 @@ pub fn Span.contains(self, other: Span) -> Bool { @first <= other.first and othe
 pub fn Span.overlaps(self, other: Span) -> Bool {
   claim result == any day: Int { @has(day) and other.has(day) }
 
-  spec later_start = max(@first, other.first)
-  prove if @first <= other.last and other.first <= @last {
-    @has(later_start) and other.has(later_start)
-  }
-
   @first <= other.last and other.first <= @last
 }
 

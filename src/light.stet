@@ -24,12 +24,7 @@ pub fn Display.new(days: Span, lux: Lux, minutes: [Minutes]) -> Display {
   claim every at, lit in minutes { result.exposure_on(days.first + at) == lux_hours(lux, lit) }
 
   var totals: List<Int> = [0]
-  for at, lit in minutes {
-    invariant totals.size == at + 1 and totals.is_sorted()
-    invariant every i in 0..at { totals[i + 1] - totals[i] == lux_hours(lux, minutes[i]) }
-
-    totals.push(totals[at] + lux_hours(lux, lit))
-  }
+  for at, lit in minutes { totals.push(totals[at] + lux_hours(lux, lit)) }
 
   Display { days, origin: days.first, totals: Frozen.of(totals) }
 }

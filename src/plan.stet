@@ -123,14 +123,6 @@ pub fn Plan.displays_of(self, work: Size) -> List<Display> {
         == range_list(0, at).sum(slot => exposure_from(@slots, @hung, slot, work, window))
     }
 
-    invariant every slot in 0..at {
-      if @hung[slot] == work { displays.has(@slots[slot].display) }
-    }
-
-    invariant every display in displays {
-      any slot in 0..at { @hung[slot] == work and @slots[slot].display == display }
-    }
-
     if chosen == work { displays.push(@slots[at].display) }
   }
 

@@ -38,11 +38,8 @@ fn settle(edit plan: Plan) {
 
   ranks = plan.slots.map(slot => slot.choices.size).max() else return
   loop {
-    invariant identical(plan.works, old plan.works) and identical(plan.slots, old plan.slots)
-
     var has_changed = false
     for rank in 0..ranks {
-      invariant identical(plan.works, old plan.works) and identical(plan.slots, old plan.slots)
       invariant has_changed or every done in 0..rank { is_rank_settled(plan, done) }
 
       if promote(edit plan, rank) { has_changed = true }
@@ -66,7 +63,6 @@ fn promote(edit plan: Plan, rank: Size) -> Bool {
 
   var has_changed = false
   for slot in 0..plan.slots.size {
-    invariant identical(plan.works, old plan.works) and identical(plan.slots, old plan.slots)
     invariant has_changed or identical(plan, old plan)
     invariant has_changed or every done in 0..slot {
       if rank < plan.slots[done].choices.size { not is_wrongly_passed_over(plan, done, rank) }

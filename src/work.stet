@@ -101,9 +101,6 @@ fn Work.has_room(self, planned: [Display], extra: Display, from: Int, to: Int) -
 proof fn more_days_give_more_light(work: Work, planned: [Display], inner: Span, outer: Span) {
   require outer.contains(inner)
   claim work.exposure_in(planned, inner) <= work.exposure_in(planned, outer)
-
-  sum_le(work.commitments, c => c.display.exposure_in(inner), c => c.display.exposure_in(outer))
-  sum_le(planned, display => display.exposure_in(inner), display => display.exposure_in(outer))
 }
 
 pub data Peak { window: Span, lux_hours: Int }
