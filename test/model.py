@@ -1,26 +1,56 @@
 #!/usr/bin/env python3
 """Runs the built program on random museums, and checks what it prints against NOTES.md's rules.
 
-The model adds up light a day at a time, and shares no code with the program."""
+The model reads which work hangs where, checks that, and works out every other line for itself. It
+goes through every day and every window, and shares no code with the program. Days are ordinals."""
 import json
 import os
 import random
 import re
 import subprocess
-from datetime import date, timedelta
+from bisect import bisect_left
+from collections import Counter
+from datetime import date
 from functools import cache
-from itertools import count, takewhile
+from itertools import accumulate, groupby, pairwise
 
+MUSEUMS = 150
 WEEKDAYS = "monday tuesday wednesday thursday friday saturday sunday".split()
-AS_OF = date(2027, 12, 20)  # The plans cross a new year and a leap day.
-TRIAL_DAYS = 12
+
+# The plans cross month ends, a new year, a leap day, and a February of 2100 that has none.
+AS_OF_DATES = ["2027-12-20", "2027-01-31", "2028-02-29", "2099-12-31"]
+
+# Each of these has to be printed for several museums, or the check of it would mean little.
+RARE_LINES = [
+    "aren't planned", "EMPTY", r"take down \w+, hang", r"take down \w+\n", "  hang W", "is on loan to",
+    "is on display in", "hangs at", "would get", "  on loan to", "  on display in", "hanging as planned",
+    "not by", "Warning",
+]
 
 
-def day(offset):
-    return str(AS_OF + timedelta(offset))
+def iso(day):
+    return date.fromordinal(day).isoformat()
+
+
+def ordinal(text):
+    return date.fromisoformat(text).toordinal()
+
+
+def days_of(record):
+    return range(ordinal(record["from"]), ordinal(record["to"]) + 1)
+
+
+def dates(days):
+    return f"{iso(days[0])} to {iso(days[-1])}"
 
 
 def random_museum(rng):
+    as_of = ordinal(rng.choice(AS_OF_DATES))
+    window_lengths = rng.choice([[1, 2, 3, 4], [1, 2, 3, 4], [1, 6, 11, 12, 18], [1, 12, 36, 60, 120]])
+
+    def day(offset):
+        return iso(as_of + offset)
+
     def hours():
         return rng.choice(["closed", "10:00-17:00", "09:30-17:10", "00:00-24:00"])
 
@@ -35,134 +65,267 @@ def random_museum(rng):
 
     works = []
     for number in range(5):
-        starts = rng.sample(range(-90, 150, 20), rng.randrange(4))
-        showings = [{"from": day(start), "to": day(start + rng.randrange(20)), **place()} for start in starts]
-        works.append({
-            "id": f"W{number}", "title": "Study", "allowance": rng.randrange(30_000),
-            "window_months": rng.randint(1, 4),
-            "history": [showing for showing in showings if showing["from"] < day(0)],
-            "loans": [showing for showing in showings if showing["from"] >= day(0)],
-        })
+        months = rng.choice(window_lengths)
+        starts = rng.sample(range(-100, 150, 20), rng.randrange(4))
+
+        # These are about a window away, so that they only just count, or only just don't.
+        if months > 6:
+            starts += rng.sample([-30 * months + rng.randrange(-60, 60), 30 * months], rng.randrange(3))
+
+        work = {"id": f"W{number}", "title": "Study", "allowance": rng.randrange(rng.choice([30_000, 90_000])),
+                "window_months": months, "history": [], "loans": []}
+        for start in starts:
+            showing = {"from": day(start), "to": day(start + rng.randrange(20)), **place()}
+            is_history = start < 0 if rng.random() < 0.8 else start >= 0
+            work["history" if is_history else "loans"].append(showing)
+        works.append(work)
 
     exhibitions = []
     for name in "AB":
-        start, length = rng.randrange(60), rng.randrange(2, 90)
+        start = rng.choice([0, -rng.randrange(1, 40), rng.randrange(60), rng.randrange(60)])
+        length = rng.randrange(90)
+        changeovers = [start + rng.randint(0, length) for _ in range(rng.randrange(4))]
+        if start <= 0 <= start + length and rng.random() < 0.3:
+            changeovers.append(0)
         exhibitions.append({
             "name": name, "from": day(start), "to": day(start + length),
-            "changeover_days": [day(start + rng.randint(0, length)) for _ in range(rng.randrange(4))],
+            "changeover_days": [day(offset) for offset in changeovers],
             "positions": [
-                {"name": f"{name}{number}", "choices": [w["id"] for w in rng.sample(works, 3)], **place()}
-                for number in range(rng.randint(1, 2))
+                {"name": f"{name}{number}", **place(),
+                 "choices": [work["id"] for work in rng.sample(works, rng.choice([0, 1, 2, 3, 3, 3, 5]))]}
+                for number in range(rng.randint(1, 3))
             ],
         })
 
     return {"as_of": day(0), "galleries": galleries, "works": works, "exhibitions": exhibitions}
 
 
-def days_from(first):
-    return (first + timedelta(offset) for offset in count())
-
-
-def days_between(first, last):
-    return list(takewhile(lambda each: str(each) <= last, days_from(date.fromisoformat(first))))
+def month_and_day(day):
+    when = date.fromordinal(day)
+    return when.year * 12 + when.month, when.day
 
 
 @cache
 def window(start, months):
     """The days before the same date `months` later, whether or not there is such a date."""
-    limit = (start.year * 12 + start.month + months, start.day)
-    return list(takewhile(lambda each: (each.year * 12 + each.month, each.day) < limit, days_from(start)))
+    month, day = month_and_day(start)
+    days = range(start, start + 40 * months)
+    return days[:bisect_left(days, (month + months, day), key=month_and_day)]
+
+
+@cache
+def minutes_in(hours):
+    h1, m1, h2, m2 = map(int, re.findall(r"\d+", hours) or [0] * 4)
+    return (h2 - h1) * 60 + m2 - m1
 
 
 def light(museum, place, days):
     """Returns the lux-hours on each day."""
     gallery = next(each for each in museum["galleries"] if each["name"] == place["gallery"])
     result = {}
-    for each in days:
-        hours = gallery["exceptions"].get(str(each), gallery["hours"][WEEKDAYS[each.weekday()]])
-        h1, m1, h2, m2 = map(int, re.findall(r"\d+", hours) or [0] * 4)
-        result[each] = (place.get("lux", gallery["lux"]) * ((h2 - h1) * 60 + m2 - m1) + 59) // 60
+    for day in days:
+        hours = gallery["exceptions"].get(iso(day), gallery["hours"][WEEKDAYS[date.fromordinal(day).weekday()]])
+        result[day] = (place.get("lux", gallery["lux"]) * minutes_in(hours) + 59) // 60
     return result
 
 
-def fits(work, so_far, extra):
-    if so_far.keys() & extra.keys():
-        return False
-    both, first, last = so_far | extra, min(extra), max(extra)
-    for back in count():
-        days = window(last - timedelta(back), work["window_months"])
-        if days[-1] < first:
-            return True
-        if sum(both.get(each, 0) for each in days) > work["allowance"]:
-            return False
+def adder(by_day):
+    """Returns a function that adds up the light in a run of days."""
+    days = sorted(by_day)
+    totals = [0, *accumulate(by_day[day] for day in days)]
+    return lambda run: totals[bisect_left(days, run.stop)] - totals[bisect_left(days, run.start)]
 
 
-def check(museum, output, exit_code):
-    rows = [re.split(r"  +", line.strip()) for line in output.splitlines()]
-    works = {work["id"]: work for work in museum["works"]}
-    exposure = {name: {} for name in works}
-    for name, work in works.items():
-        for showing in work["history"] + work["loans"]:
-            exposure[name] |= light(museum, showing, days_between(showing["from"], showing["to"]))
+class Work:
+    def __init__(self, museum, record):
+        self.id, self.allowance, self.months = record["id"], record["allowance"], record["window_months"]
+        self.exposure, self.light_in = {}, adder({})
+        self.showing_on = {}  # the phrase and the days, for each day of history or loan
+        self.wall_on = {}
+        for kind, phrase in ("history", "on display in"), ("loans", "on loan to"):
+            for showing in record[kind]:
+                days = days_of(showing)
+                self.add(light(museum, showing, days))
+                self.showing_on |= dict.fromkeys(days, (f"{phrase} {showing['gallery']}", days))
 
-    passed_over, has_gap = [], False
+    def add(self, extra):
+        self.exposure |= extra
+        self.light_in = cache(adder(self.exposure))
+
+    def windows(self, first, last):
+        """Every window that includes a day from `first` through `last`."""
+        starts = range(first - 40 * self.months, last + 1)
+        too_early = bisect_left(starts, first, key=lambda start: window(start, self.months)[-1])
+        return (window(start, self.months) for start in starts[too_early:])
+
+    def fits(self, extra):
+        extra_in = adder(extra)
+        return not any(day in self.exposure for day in extra) and all(
+            self.light_in(days) + extra_in(days) <= self.allowance for days in self.windows(min(extra), max(extra)))
+
+    def overspend(self, first, last, extra):
+        """Describes the first of the fullest windows, if it's over the allowance."""
+        extra_in = adder(extra)
+        days = max(self.windows(first, last), key=lambda days: self.light_in(days) + extra_in(days))
+        total = self.light_in(days) + extra_in(days)
+        if total > self.allowance:
+            return f"{total:,} lux-hours in {dates(days)}, and is allowed {self.allowance:,}"
+
+
+def wall_of(position):
+    return f"{position['gallery']}, {position['name']}"
+
+
+def periods_to_plan(museum, exhibition):
+    cuts = {*map(ordinal, [exhibition["from"], *exhibition["changeover_days"]]), ordinal(exhibition["to"]) + 1}
+    return [range(start, stop) for start, stop in pairwise(sorted(cuts)) if start >= ordinal(museum["as_of"])]
+
+
+def hang_as_printed(museum, works, rows):
+    """Returns the id, or EMPTY, for each wall and period. Each work has to fit where it's hung."""
+    hung = {}
     for exhibition in museum["exhibitions"]:
-        starts = {exhibition["from"], *exhibition["changeover_days"]}
         for position in exhibition["positions"]:
-            covered = []
-            for _, first, last, label, *figures in (r for r in rows if r[0].endswith(f", {position['name']}")
-                                                    and len(r) > 3):
-                assert first in starts, "a swap isn't on a changeover day"
-                days, name = days_between(first, last), label.split()[0]
-                covered += days
-                if name == "EMPTY":
-                    has_gap, higher = True, position["choices"]
-                else:
-                    higher = position["choices"][:position["choices"].index(name)]
-                    extra = light(museum, position, days)
-                    assert fits(works[name], exposure[name], extra), f"{name} can't hang from {first}"
-                    assert figures == [str(sum(map(bool, extra.values()))), f"{sum(extra.values()):,}"]
-                    exposure[name] |= extra
-
-                cuts = [at for at, each in enumerate(days) if str(each) in starts] + [len(days)]
-                for start, end in zip(cuts, cuts[1:]):
-                    passed_over += [(other, light(museum, position, days[start:end])) for other in higher]
-            assert covered == days_between(exhibition["from"], exhibition["to"])
-
-    assert exit_code == int(has_gap)
-    for name, extra in passed_over:
-        assert not fits(works[name], exposure[name], extra), f"{name} was free from {min(extra)}"
-
-    for name, work in works.items():
-        row = next(row for row in rows if row[0] == f"{name} Study")
-        assert (row[1] == "resting") == (AS_OF not in exposure[name])
-        check_available(museum, work, exposure[name], AS_OF, row[2])
-        last = max(exposure[name], default=date.min)
-        assert row[3:4] == ([str(last)] if last >= AS_OF else [])
-        if last >= AS_OF:
-            check_available(museum, work, exposure[name], last + timedelta(1), row[4])
+            wall = wall_of(position)
+            stays = [row for row in rows if row[0] == wall and len(row) > 3]
+            for period in periods_to_plan(museum, exhibition):
+                [name] = [row[3].split()[0] for row in stays if row[1] <= iso(period[0]) <= row[2]]
+                hung[wall, period] = name
+                if name != "EMPTY":
+                    extra = light(museum, position, period)
+                    assert name in position["choices"], f"{name} isn't a choice for {wall}"
+                    assert works[name].fits(extra), f"{name} can't hang from {iso(period[0])}"
+                    works[name].add(extra)
+                    works[name].wall_on |= dict.fromkeys(period, (period[0], len(hung), wall))
+    return hung
 
 
-def check_available(museum, work, so_far, first, printed):
-    starts = days_between(str(first), printed.removeprefix("not by "))
-    for start in starts:
-        trial = light(museum, {"gallery": "G"}, [start + timedelta(n) for n in range(TRIAL_DAYS)])
-        assert fits(work, so_far, trial) == (str(start) == printed), f"{work['id']} on {start}"
-    assert starts
+def why_not(work, period, extra):
+    if shared := [work.showing_on[day] for day in period if day in work.showing_on]:
+        where, days = shared[0]
+        return f"is {where}, {dates(days)}"
+    if shared := [work.wall_on[day] for day in period if day in work.wall_on]:
+        return f"hangs at {min(shared)[-1]}"
+    overspend = work.overspend(period[0], period[-1], extra)
+    assert overspend, f"{work.id} was free from {iso(period[0])}"
+    return f"would get {overspend}"
+
+
+def section(title, rows):
+    return [title, *rows] if rows else []
+
+
+def exhibition_rows(museum, works, hung, exhibition):
+    stays, swaps, passed_over = [], [], []
+    periods = periods_to_plan(museum, exhibition)
+    for position in exhibition["positions"]:
+        wall, choices, outgoing = wall_of(position), position["choices"], None
+        for name, run in groupby(periods, lambda period: hung[wall, period]):
+            days = [day for period in run for day in period]
+            lit = light(museum, position, days).values()
+            what = [name] if name == "EMPTY" else [f"{name} Study", str(sum(map(bool, lit))), f"{sum(lit):,}"]
+            stays.append([wall, iso(days[0]), iso(days[-1]), *what])
+            if outgoing:
+                jobs = [job for job in (f"take down {outgoing}", f"hang {name}") if "EMPTY" not in job]
+                swaps.append([iso(days[0]), wall, ", ".join(jobs)])
+            outgoing = name
+
+        for period in periods:
+            for name in choices[:[*choices, "EMPTY"].index(hung[wall, period])]:
+                reason = why_not(works[name], period, light(museum, position, period))
+                passed_over.append([wall, iso(period[0]), f"{name} {reason}"])
+
+    rows = [[f"{exhibition['name']}, {dates(days_of(exhibition))}"]]
+    if exhibition["from"] < museum["as_of"]:
+        rows.append([f"Periods that began before {museum['as_of']} aren't planned. "
+                     "What hung in them must be in the histories."])
+    return (rows + section(["Position", "From", "To", "Work", "Days lit", "Lux-hours"], stays)
+            + section(["Swaps"], sorted(swaps, key=lambda swap: swap[0]))
+            + section(["Higher choices passed over"], passed_over))
+
+
+def checked_availability(work, trial_from, first, printed):
+    last = ordinal(printed.removeprefix("not by "))
+    assert first <= last
+    for start in range(first, last + 1):
+        assert work.fits(trial_from(start)) == (iso(start) == printed), f"{work.id} on {iso(start)}"
+
+    # A search may only give up once the work has been tried, fully rested, on each day of the week.
+    if printed.startswith("not by "):
+        assert first <= last - 6
+        assert all(day < next(work.windows(last - 6, last))[0] for day in work.exposure), f"{work.id} gave up early"
+    return printed
+
+
+def availability_row(as_of, work, trial_from, rows):
+    [printed] = [row for row in rows if row[0] == f"{work.id} Study"]
+    if as_of in work.showing_on:
+        where = work.showing_on[as_of][0]
+    else:
+        where = "hanging as planned" if as_of in work.wall_on else "resting"
+
+    row = [f"{work.id} Study", where, checked_availability(work, trial_from, as_of, printed[2])]
+    last_booked = max(work.exposure, default=0)
+    if last_booked >= as_of:
+        row += [iso(last_booked), checked_availability(work, trial_from, last_booked + 1, printed[4])]
+    return row
+
+
+def check(museum, trial_days, gallery, output, exit_code):
+    rows = [re.split(r"  +", line.strip()) for line in output.splitlines() if line]
+    as_of = ordinal(museum["as_of"])
+    works = {record["id"]: Work(museum, record) for record in museum["works"]}
+
+    # These leave the plan out, so they're worked out before it's hung.
+    warnings = [
+        [f"{work.id} gets {overspend}"] for work in works.values()
+        if (overspend := work.overspend(as_of, max([as_of, *work.exposure]), {}))
+    ]
+
+    hung = hang_as_printed(museum, works, rows)
+    assert exit_code == int("EMPTY" in hung.values())
+
+    @cache
+    def trial_from(start):
+        return light(museum, {"gallery": gallery["name"]}, range(start, start + trial_days))
+
+    expected = [[f"Hanging plan as of {museum['as_of']}"]]
+    for exhibition in museum["exhibitions"]:
+        expected += exhibition_rows(museum, works, hung, exhibition)
+    expected += [
+        [f"Availability for {trial_days} day{'s' * (trial_days > 1)} in {gallery['name']} at {gallery['lux']} lux"],
+        ["Work", f"On {museum['as_of']}", "Next available", "Last booked day", "Available after that"],
+        *(availability_row(as_of, work, trial_from, rows) for work in works.values()),
+        *section(["Warning: over the allowance from history and loans alone"], warnings),
+    ]
+
+    for printed, row in zip(rows, expected, strict=True):
+        assert printed == row, f"printed {printed}, and not {row}"
 
 
 def main():
-    for seed in range(60):
-        museum = random_museum(random.Random(seed))
+    seen = Counter()
+    for seed in range(MUSEUMS):
+        rng = random.Random(seed)
+        museum = random_museum(rng)
         with open("museum.json", "w") as file:
             json.dump(museum, file)
-        command = [os.environ["PROGRAM"], "museum.json", "--days", str(TRIAL_DAYS)]
-        run = subprocess.run(command, capture_output=True, text=True)
+
+        trial_days, gallery = rng.choice([1, 12, 12, 12, 40]), rng.choice(museum["galleries"])
+        command = [os.environ["PROGRAM"], "museum.json", "--days", str(trial_days)]
+        if gallery is not museum["galleries"][0]:
+            command += ["--gallery", gallery["name"]]
+
+        run = subprocess.run(command, capture_output=True, text=True, timeout=60)
         try:
-            check(museum, run.stdout, run.returncode)
+            assert run.stderr == ""
+            check(museum, trial_days, gallery, run.stdout, run.returncode)
         except Exception:
             print(f"seed {seed}\n{run.stdout}{run.stderr}")
             raise
+        seen.update(line for line in RARE_LINES if re.search(line, run.stdout))
+
+    assert all(seen[line] >= 5 for line in RARE_LINES), seen
 
 
 if __name__ == "__main__":
