@@ -1,6 +1,6 @@
 // When a gallery's lights are on.
 import json { Json }
-import time { Date }
+import time { Date, DayNumber }
 import ./almanac { Almanac, CalendarError, Minutes, known_days }
 import ./days { Span }
 
@@ -54,36 +54,60 @@ pub data Week is Json {
   sunday: Hours = closed,
 }
 
-pub type Timetable { week: List<Minutes>, exceptions: Map<Date, Minutes> }
-
-pub fn Timetable.new(week: Week, exceptions: Map<Date, Hours>) -> Timetable {
-  weekdays = [
-    week.monday,
-    week.tuesday,
-    week.wednesday,
-    week.thursday,
-    week.friday,
-    week.saturday,
-    week.sunday,
-  ]
-
-  Timetable {
-    week: weekdays.map(hours => hours.minutes()),
-    exceptions: Map.of_pairs(exceptions.map((day, hours) => (day, hours.minutes()))),
-  }
+// Monday comes first.
+fn Week.days(self) -> [Hours; 7] {
+  [@monday, @tuesday, @wednesday, @thursday, @friday, @saturday, @sunday]
 }
 
-// Returns how long the lights are on, for each of the days.
+pub data Timetable { week: Week, exceptions: Map<Date, Hours> }
+
+// A date's own hours come before its weekday's. Day 0, which is 1 January 1970, was a Thursday.
+pub spec fn Timetable.minutes_on(self, day: Int) -> Int {
+  claim 0 <= result <= 24 * 60
+
+  hours = @exceptions.get(time.date_of_epoch_day(day)) else match day.floor_mod(7) {
+    0 => @week.thursday
+    1 => @week.friday
+    2 => @week.saturday
+    3 => @week.sunday
+    4 => @week.monday
+    5 => @week.tuesday
+    else => @week.wednesday
+  }
+
+  hours.closes - hours.opens
+}
+
+// Returns how long the lights are on, for each of the days. A figure that's too low would hide
+// light, so each of Python's is checked.
 pub fn Timetable.minutes_lit(self, days: Span) -> List<Minutes> {
   claim if succeeds { result.size == days.size() }
+  claim if succeeds {
+    every at, lit in result { lit == @minutes_on(days.first + at) }
+  }
 
   if not known_days.contains(days) { fail CalendarError.out_of_range }
 
   // Python takes a year 0 for an error, even among exceptions that it wouldn't look at.
-  var exceptions = copy @exceptions
-  exceptions.retain((day, _) => days.has(day.day_number()))
+  var exceptions = Map<Date, Minutes>()
+  for date, hours in @exceptions {
+    if days.has(date.day_number()) { exceptions[date] = hours.minutes() }
+  }
 
-  minutes = Almanac.open_minutes(days.first_date(), days.last_date(), @week, exceptions)
+  week = @week.days().map(hours => hours.minutes())
+  minutes = Almanac.open_minutes(days.first_date(), days.last_date(), week, exceptions)
   if minutes.size != days.size() { fail CalendarError.wrong_answer }
+  for at, lit in minutes {
+    if lit != @hours_on(days.first + at).minutes() { fail CalendarError.wrong_answer }
+  }
+
   minutes
+}
+
+fn Timetable.hours_on(self, day: DayNumber) -> Hours {
+  claim result.minutes() == @minutes_on(day)
+
+  date = Date.from_day_number(day)
+  proof time.date_round_trip_from_day(day)
+  @exceptions.get(date) else @week.days()[date.weekday() - 1]
 }

@@ -2,6 +2,8 @@ import ./helpers { date, span }
 
 fn hours(text: Str) -> Hours { Hours.read(text) else panic("a test's hours are valid") }
 
+fn never_open() -> Timetable { Timetable { week: Week {}, exceptions: Map() } }
+
 expect hours("10:00-17:30").minutes() == 450
 expect hours("9:05-9:06").minutes() == 1
 expect hours("00:00-24:00").minutes() == 1440
@@ -40,15 +42,37 @@ test "each day gets its weekday's hours, unless it's an exception" {
   ])
 
   // This starts on a Sunday.
-  expect Timetable(week, exceptions).minutes_lit(span("2028-02-27", "2028-03-07"))
+  expect Timetable { week, exceptions }.minutes_lit(span("2028-02-27", "2028-03-07"))
     == [0, 60, 0, 180, 240, 300, 360, 30, 60, 120]
 }
 
 test "an answer that skips a day is refused" {
   Almanac.open_minutes.answer_next([60])
-  expect Timetable(Week {}, Map()).minutes_lit(span("2027-01-01", "2027-01-02")) fails :wrong_answer
+  expect never_open().minutes_lit(span("2027-01-01", "2027-01-02")) fails :wrong_answer
+}
+
+test "an answer with a wrong figure for any day is refused" {
+  timetable = Timetable {
+    week: Week { friday: hours("10:00-17:00"), sunday: hours("10:00-11:00") },
+    exceptions: Map.of_pairs([(date("2027-01-02"), hours("10:00-12:00"))]),
+  }
+
+  friday_to_sunday = span("2027-01-01", "2027-01-03")
+  var minutes = timetable.minutes_lit(friday_to_sunday)
+  expect minutes == [420, 120, 60]
+
+  minutes[each(0..3)] += each(-60, -1, 1)
+  Almanac.open_minutes.answer_next(minutes)
+  expect timetable.minutes_lit(friday_to_sunday) fails :wrong_answer
+}
+
+test "Python passes the check anywhere in its calendar" (week: Week, first: DayNumber) {
+  days = Span.of_days(first, first + 20) else return
+  if not known_days.contains(days) { return }
+  exceptions = Map.of_pairs([(days.last_date(), hours("00:00-24:00"))])
+  expect Timetable { week, exceptions }.minutes_lit(days).last() == 1440
 }
 
 test "days before the calendar begins are refused" {
-  expect Timetable(Week {}, Map()).minutes_lit(span("0000-12-31", "0001-01-01")) fails :out_of_range
+  expect never_open().minutes_lit(span("0000-12-31", "0001-01-01")) fails :out_of_range
 }

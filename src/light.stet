@@ -5,8 +5,14 @@ import ./days { Span }
 pub type Lux = Int where 0 <= it <= 1_000_000  // Direct sunlight is about a tenth of this.
 
 // Part of a lux-hour counts as a whole one, so that rounding never hides any light.
-fn lux_hours(lux: Lux, minutes: Minutes) -> Int {
+pub spec fn whole_lux_hours(lux: Int, minutes: Int) -> Int {
   claim 60 * (result - 1) < lux * minutes <= 60 * result
+
+  (lux * minutes + 59).floor_div(60)
+}
+
+fn lux_hours(lux: Lux, minutes: Minutes) -> Int {
+  claim result == whole_lux_hours(lux, minutes)
 
   (lux * minutes).ceil_div(60)
 }
@@ -21,7 +27,9 @@ pub type Display { pub readonly days: Span, origin: Int, totals: Frozen<List<Int
 pub fn Display.new(days: Span, lux: Lux, minutes: [Minutes]) -> Display {
   require minutes.size == days.size()
   claim result.days == days
-  claim every at, lit in minutes { result.exposure_on(days.first + at) == lux_hours(lux, lit) }
+  claim every at, lit in minutes {
+    result.exposure_on(days.first + at) == whole_lux_hours(lux, lit)
+  }
 
   var totals: List<Int> = [0]
   for at, lit in minutes { totals.push(totals[at] + lux_hours(lux, lit)) }

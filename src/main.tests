@@ -110,3 +110,8 @@ test "a wrong answer from Python gives no plan" {
   Almanac.window_ends.answer_next([])
   expect run(winter("A B")) == 3 and Stdout.out == ""
 }
+
+test "too little light from Python gives no plan" {
+  Almanac.open_minutes.answer_next(List.filled(31, 119))
+  expect run(winter("A B")) == 3 and Stdout.out == ""
+}

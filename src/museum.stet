@@ -3,7 +3,7 @@ import json { Json }
 import time { Date }
 import ./days { Span }
 import ./hours { Hours, Timetable, Week }
-import ./light { Display, Lux }
+import ./light { Display, Lux, whole_lux_hours }
 import ./windows { Months }
 import ./work { LuxHours }
 
@@ -79,8 +79,21 @@ pub fn Museum.gallery(self, name: Str, used_by: Str) -> read Gallery {
 }
 
 // A work may be lit more or less brightly than the rest of its gallery.
-pub fn Gallery.display(self, days: Span, own_lux: Lux? = none) -> Display {
-  claim if succeeds { result.days == days }
+pub spec fn Gallery.light_on(self, day: Int, own_lux: Lux?) -> Int {
+  timetable = Timetable { week: @hours, exceptions: @exceptions }
+  whole_lux_hours(own_lux else @lux, timetable.minutes_on(day))
+}
 
-  Display(days, own_lux else @lux, Timetable(@hours, @exceptions).minutes_lit(days))
+// Each day of the display has the light that the file gives this gallery on that day.
+pub spec fn Gallery.lights(self, display: Display, own_lux: Lux?) -> Bool {
+  every day in display.days.first..=display.days.last {
+    display.exposure_on(day) == @light_on(day, own_lux)
+  }
+}
+
+pub fn Gallery.display(self, days: Span, own_lux: Lux? = none) -> Display {
+  claim if succeeds { result.days == days and @lights(result, own_lux) }
+
+  timetable = Timetable { week: @hours, exceptions: @exceptions }
+  Display(days, own_lux else @lux, timetable.minutes_lit(days))
 }
