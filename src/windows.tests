@@ -32,10 +32,11 @@ test "a wrong answer from Python is refused" {
   var ends = Windows.covering(reach, 1).spans.map(window => window.last_date())
   expect ends[3] == date("2027-02-28")  // This window opens on 31 January.
 
-  match each("short", "long", "backward", "missing") {
+  match each("short", "long", "backward", "endless", "missing") {
     "short" => ends[3] = date("2027-02-27")
     "long" => ends[3] = date("2027-03-02")
     "backward" => ends[3] = date("2026-02-28")
+    "endless" => ends[3] = date("9999-12-31")
     else => _ = ends.pop()
   }
 

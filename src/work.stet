@@ -108,6 +108,7 @@ pub data Peak { window: Span, lux_hours: Int }
 // Returns the window with the most light of those that include one of `days`, or the first to tie.
 pub fn Work.peak(self, planned: [Display], days: Span) -> Peak {
   require @windows.reach.contains(days)
+  claim @windows.spans.has(result.window) and result.window.overlaps(days)
   claim result.lux_hours == @exposure_in(planned, result.window)
   claim every window in @windows.spans {
     if window.overlaps(days) { @exposure_in(planned, window) <= result.lux_hours }
