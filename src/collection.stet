@@ -1,16 +1,85 @@
 // Turns the curators' records into works, with the light of each past display and promised loan.
+part proofs/collection
+
+import time
 import ./almanac { CalendarError }
 import ./days { Span }
-import ./museum { Mistake, Museum, WorkRecord }
+import ./museum { Mistake, Museum, Showing, WorkRecord, exposure_is_the_files }
 import ./windows { Months, Windows, longest_month }
 import ./work { Commitment, CommitmentKind, Work }
+
+// The work has the record's allowance and windows, and all of its showings.
+pub spec fn is_work_for(museum: Museum, record: WorkRecord, work: Work) -> Bool {
+  work.id == record.id
+    and work.title == record.title
+    and work.allowance == record.allowance
+    and work.windows.months == record.window_months
+    and work.windows.reach.first == time.epoch_day(museum.as_of)
+    and are_commitments_for(museum, record, work.commitments)
+}
+
+spec fn are_commitments_for(museum: Museum, record: WorkRecord, commitments: [Commitment]) -> Bool {
+  opaque
+  commitments.size == record.history.size + record.loans.size
+    and every showing in record.history {
+      any commitment in commitments { is_commitment_for(museum, :shown, showing, commitment) }
+    }
+    and every showing in record.loans {
+      any commitment in commitments { is_commitment_for(museum, :loan, showing, commitment) }
+    }
+    and every window: Span {
+      commitments.sum(commitment => commitment.display.exposure_in(window))
+        == recorded_light(museum, record, window)
+    }
+}
+
+spec fn is_commitment_for(
+  museum: Museum,
+  kind: CommitmentKind,
+  showing: Showing,
+  commitment: Commitment,
+) -> Bool {
+  commitment.kind == kind
+    and commitment.gallery == showing.gallery
+    and commitment.display.days.first == time.epoch_day(showing.from)
+    and commitment.display.days.last == time.epoch_day(showing.to)
+    and museum.lights(commitment.display, showing.gallery, showing.lux)
+}
+
+// The light of a work's history and loans in a window, worked out from the file alone.
+pub spec fn recorded_light(museum: Museum, record: WorkRecord, window: Span) -> Int {
+  record.history.sum(showing => showing_light(museum, showing, window))
+    + record.loans.sum(showing => showing_light(museum, showing, window))
+}
+
+spec fn showing_light(museum: Museum, showing: Showing, window: Span) -> Int {
+  museum.light_in(
+    window,
+    time.epoch_day(showing.from),
+    time.epoch_day(showing.to),
+    showing.gallery,
+    showing.lux,
+  )
+}
 
 // Each work's windows reach far enough for it to recover from everything in the file, and then
 // hang for `spare_days`, starting on any day of the week.
 pub fn works_of(museum: Museum, spare_days: Size) -> List<Work> {
+  claim if succeeds {
+    result.size == museum.works.size
+      and every at, work in result { is_work_for(museum, museum.works[at], work) }
+  }
+
   last_day = last_day_in(museum)
   var works = List<Work>(), windows_by_months = Map<Months, Frozen<Windows>>()
-  for record in museum.works {
+  for at, record in museum.works {
+    invariant every months, windows in windows_by_months {
+      windows.months == months and windows.reach.first == time.epoch_day(museum.as_of)
+    }
+
+    invariant works.size == at
+    invariant every done, work in works { is_work_for(museum, museum.works[done], work) }
+
     months = record.window_months
     if not windows_by_months.has(months) {
       horizon = last_day + longest_month * months + 7 + spare_days
@@ -42,12 +111,27 @@ fn last_day_in(museum: Museum) -> Int {
 
 // Returns them in order of date.
 fn commitments_of(museum: Museum, record: WorkRecord) -> List<Commitment> {
-  var showings = record.history.map(showing => (CommitmentKind.shown, showing))
-    + record.loans.map(showing => (CommitmentKind.loan, showing))
-  showings.sort_by(((_, showing)) => showing.from)
+  claim if succeeds { are_commitments_for(museum, record, result) }
 
+  // A file that has the work in two places at once is refused.
+  claim if succeeds {
+    every at, later in result {
+      every earlier in result[..at] { earlier.display.days.last < later.display.days.first }
+    }
+  }
+
+  showings = showings_by_date(record)
   var commitments = List<Commitment>()
-  for (kind, showing) in showings {
+  for at, (kind, showing) in showings {
+    invariant commitments.size == at
+    invariant every done, commitment in commitments {
+      is_commitment_for(museum, showings[done].0, showings[done].1, commitment)
+    }
+
+    invariant every done, later in commitments {
+      every earlier in commitments[..done] { earlier.display.days.last < later.display.days.first }
+    }
+
     days = showing.days()
     if commitments.last() is some(previous) and previous.display.days.overlaps(days) {
       fail Mistake {
@@ -59,5 +143,23 @@ fn commitments_of(museum: Museum, record: WorkRecord) -> List<Commitment> {
     commitments.push(Commitment { kind, gallery: showing.gallery, display })
   }
 
+  proof commitments_match_the_record(museum, record, showings, commitments)
   commitments
+}
+
+spec fn all_showings(record: WorkRecord) -> [(CommitmentKind, Showing)] {
+  record.history.map(showing => (CommitmentKind.shown, showing))
+    + record.loans.map(showing => (CommitmentKind.loan, showing))
+}
+
+fn showings_by_date(record: WorkRecord) -> List<(CommitmentKind, Showing)> {
+  claim is_permutation(result, all_showings(record))
+  claim every at in 1..result.size {
+    time.epoch_day(result[at - 1].1.from) <= time.epoch_day(result[at].1.from)
+  }
+
+  var showings = record.history.map(showing => (CommitmentKind.shown, showing))
+    + record.loans.map(showing => (CommitmentKind.loan, showing))
+  showings.sort_by(((_, showing)) => showing.from.day_number())
+  showings
 }

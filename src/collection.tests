@@ -25,6 +25,11 @@ test "a work that's already in two places is refused" {
     == "A is in two places at once: 2026-12-01 to 2026-12-10, and 2026-12-10 to 2027-03-14"
 }
 
+test "a list that's given twice is refused, since one would go uncounted" {
+  expect mistake_in(museum_file(work_json("A", more: "{shown}, \"history\": []")))
+    == `"works[0].history": appears twice`
+}
+
 test "names have to be known and unique" {
   file = museum_file(work_json("A", more: shown.replace("Hall", "Attic")))
   expect mistake_in(file) == "A: there's no gallery named Attic"

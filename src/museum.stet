@@ -48,22 +48,37 @@ pub data Exhibition is Json {
 pub data Position is Json { name: Name, gallery: Name, lux: Lux?, choices: List<Name> }
 
 pub fn Showing.days(self) -> Span {
+  claim result.first == time.epoch_day(@from) and result.last == time.epoch_day(@to)
+
   Span.between(@from, @to) else panic("its dates are in order")
 }
 
 pub fn Exhibition.days(self) -> Span {
+  claim result.first == time.epoch_day(@from) and result.last == time.epoch_day(@to)
+
   Span.between(@from, @to) else panic("its dates are in order")
 }
 
 // An unknown field is refused, since a misspelled "loans" would leave their light uncounted.
 pub fn Museum.read(source: [u8]) -> Museum {
+  claim if succeeds {
+    has_no_repeats(result.galleries.map(gallery => gallery.name))
+      and has_no_repeats(result.works.map(record => record.id))
+  }
+
   museum = json.decode_strict<Museum>(source) catch e { fail Mistake { message: "{e}" } }
   refuse_repeats(museum.galleries.map(gallery => gallery.name), "the galleries")
   refuse_repeats(museum.works.map(record => record.id), "the works")
   museum
 }
 
+pub spec fn has_no_repeats(names: [Name]) -> Bool {
+  every at, name in names { not names[..at].has(name) }
+}
+
 pub fn refuse_repeats(names: [Name], among: Str) {
+  claim succeeds == has_no_repeats(names)
+
   var seen = Set<Text>()
   for name in names {
     if not seen.add(name) {
@@ -72,8 +87,55 @@ pub fn refuse_repeats(names: [Name], among: Str) {
   }
 }
 
+// The light that the file gives a work on one day in the named gallery, if there is one.
+pub spec fn Museum.light_on(self, day: Int, name: Str, own_lux: Lux?) -> Int {
+  at = @galleries.find_where(gallery => gallery.name == name) else return 0
+  @galleries[at].light_on(day, own_lux)
+}
+
+pub spec fn Museum.lights(self, display: Display, name: Str, own_lux: Lux?) -> Bool {
+  @galleries.any(gallery => gallery.name == name)
+    and every day in display.days.first..=display.days.last {
+      display.exposure_on(day) == @light_on(day, name, own_lux)
+    }
+}
+
+// The light of a display from `first` through `last` that falls in the window, a day at a time.
+pub spec fn Museum.light_in(
+  self,
+  window: Span,
+  first: Int,
+  last: Int,
+  name: Str,
+  own_lux: Lux?,
+) -> Int {
+  range_list(window.first, window.last + 1)
+    .sum(day => if first <= day <= last { @light_on(day, name, own_lux) } else { 0 })
+}
+
+pub proof fn exposure_is_the_files(
+  museum: Museum,
+  display: Display,
+  name: Str,
+  own_lux: Lux?,
+  window: Span,
+) {
+  require museum.lights(display, name, own_lux)
+  claim display.exposure_in(window)
+    == museum.light_in(window, display.days.first, display.days.last, name, own_lux)
+
+  light.exposure_adds_up_the_days(display, window)
+}
+
 // `used_by` says who named it, for the message if there's no such gallery.
 pub fn Museum.gallery(self, name: Str, used_by: Str) -> read Gallery {
+  claim succeeds == @galleries.any(gallery => gallery.name == name)
+  claim if succeeds {
+    every display: Display, own_lux: Lux? {
+      if result.lights(display, own_lux) { @lights(display, name, own_lux) }
+    }
+  }
+
   @galleries.first_where(gallery => gallery.name == name)
     else fail Mistake { message: "{used_by}: there's no gallery named {name}" }
 }
