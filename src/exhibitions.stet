@@ -4,32 +4,191 @@ import ./days { Span }
 import ./museum { Exhibition, Mistake, Museum, Position, refuse_repeats }
 import ./plan { Slot, Wall }
 
-// Returns the slots in order of their first days, and then in the file's order. A period that began
-// before `as_of` gets none, since what hung then is a matter of record.
+spec fn is_changeover(exhibition: Exhibition, day: Int) -> Bool {
+  any date in exhibition.changeover_days { time.epoch_day(date) == day }
+}
+
+// A period runs from the opening or a changeover, until the next changeover or the close.
+pub spec fn is_period_of(exhibition: Exhibition, days: Span) -> Bool {
+  opens = time.epoch_day(exhibition.from)
+  closes = time.epoch_day(exhibition.to)
+  opens <= days.first
+    and days.last <= closes
+    and (days.first == opens or is_changeover(exhibition, days.first))
+    and (days.last == closes or is_changeover(exhibition, days.last + 1))
+    and every day in days.first + 1..days.last + 1 { not is_changeover(exhibition, day) }
+}
+
+// A period that began before `as_of` isn't planned, since what hung then is a matter of record.
+pub spec fn is_to_plan(museum: Museum, exhibition: Exhibition, days: Span) -> Bool {
+  opaque
+  is_period_of(exhibition, days) and days.first >= time.epoch_day(museum.as_of)
+}
+
+// The slot has the position's name and light, and its choices in their order.
+pub spec fn is_slot_for(
+  museum: Museum,
+  exhibition: Exhibition,
+  position: Position,
+  slot: Slot,
+) -> Bool {
+  opaque
+  slot.wall.exhibition == exhibition.name
+    and slot.wall.gallery == position.gallery
+    and slot.wall.name == position.name
+    and museum.lights(slot.display, position.gallery, position.lux)
+    and slot.choices.size == position.choices.size
+    and every rank, work in slot.choices {
+      work < museum.works.size and museum.works[work].id == position.choices[rank]
+    }
+}
+
+// The slot is one of the exhibition's positions, for one of the periods to plan.
+pub spec fn is_slot_in(museum: Museum, exhibition: Exhibition, slot: Slot) -> Bool {
+  is_to_plan(museum, exhibition, slot.display.days)
+    and any position in exhibition.positions { is_slot_for(museum, exhibition, position, slot) }
+}
+
+spec fn has_every_period(
+  museum: Museum,
+  exhibition: Exhibition,
+  position: Position,
+  slots: [Slot],
+) -> Bool {
+  every days: Span {
+    if is_to_plan(museum, exhibition, days) {
+      any slot in slots {
+        slot.display.days == days and is_slot_for(museum, exhibition, position, slot)
+      }
+    }
+  }
+}
+
+// Every position has a slot for each period to plan, and there are no other slots.
+pub spec fn are_slots_for(museum: Museum, slots: [Slot]) -> Bool {
+  every slot in slots {
+    any exhibition in museum.exhibitions { is_slot_in(museum, exhibition, slot) }
+  }
+    and every exhibition in museum.exhibitions {
+      every position in exhibition.positions {
+        has_every_period(museum, exhibition, position, slots)
+      }
+    }
+}
+
+// Returns the slots in order of their first days, and then in the file's order.
 pub fn slots_of(museum: Museum) -> List<Slot> {
+  claim if succeeds { are_slots_for(museum, result) }
+  claim if succeeds {
+    every at in 1..result.size {
+      result[at - 1].display.days.first <= result[at].display.days.first
+    }
+  }
+
   refuse_repeats(museum.exhibitions.map(exhibition => exhibition.name), "the exhibitions")
   refuse_shared_positions(museum.exhibitions)
 
   var work_index = Map<Text, Size>()
-  for index, record in museum.works { work_index[record.id] = index }
+  for index, record in museum.works {
+    invariant indexes_works(museum, work_index)
+
+    work_index[record.id] = index
+  }
 
   var slots = List<Slot>()
-  for exhibition in museum.exhibitions {
-    to_plan = periods(exhibition.days(), changeovers_of(exhibition))
-      .filter(period => period.first_date() >= museum.as_of)
-
-    for position in exhibition.positions {
-      wall = Wall { exhibition: exhibition.name, gallery: position.gallery, name: position.name }
-      gallery = museum.gallery(position.gallery, "{exhibition.name}, {position.name}")
-      choices = choices_of(position, wall, work_index)
-      for period in to_plan {
-        slots.push(Slot { wall, display: gallery.display(period, position.lux), choices })
-      }
+  for at, exhibition in museum.exhibitions {
+    invariant every slot in slots {
+      any other in museum.exhibitions { is_slot_in(museum, other, slot) }
     }
+
+    invariant every done in museum.exhibitions[..at] {
+      every position in done.positions { has_every_period(museum, done, position, slots) }
+    }
+
+    slots.append(exhibition_slots(museum, exhibition, work_index))
   }
 
   slots.sort_by(slot => slot.display.days.first)
   slots
+}
+
+spec fn indexes_works(museum: Museum, work_index: Map<Text, Size>) -> Bool {
+  every id, index in work_index { index < museum.works.size and museum.works[index].id == id }
+}
+
+fn exhibition_slots(
+  museum: Museum,
+  exhibition: Exhibition,
+  work_index: Map<Text, Size>,
+) -> List<Slot> {
+  proved require indexes_works(museum, work_index)
+  claim if succeeds {
+    every slot in result { is_slot_in(museum, exhibition, slot) }
+  }
+
+  claim if succeeds {
+    every position in exhibition.positions {
+      has_every_period(museum, exhibition, position, result)
+    }
+  }
+
+  to_plan = periods_to_plan(museum, exhibition)
+  var slots = List<Slot>()
+  for at, position in exhibition.positions {
+    invariant every slot in slots { is_slot_in(museum, exhibition, slot) }
+    invariant every done in exhibition.positions[..at] {
+      has_every_period(museum, exhibition, done, slots)
+    }
+
+    slots.append(position_slots(museum, exhibition, position, to_plan, work_index))
+  }
+
+  slots
+}
+
+fn position_slots(
+  museum: Museum,
+  exhibition: Exhibition,
+  position: Position,
+  to_plan: [Span],
+  work_index: Map<Text, Size>,
+) -> List<Slot> {
+  proved require indexes_works(museum, work_index)
+  claim if succeeds {
+    result.size == to_plan.size and every at, slot in result {
+      slot.display.days == to_plan[at] and is_slot_for(museum, exhibition, position, slot)
+    }
+  }
+
+  wall = Wall { exhibition: exhibition.name, gallery: position.gallery, name: position.name }
+  gallery = museum.gallery(position.gallery, "{exhibition.name}, {position.name}")
+  choices = choices_of(position, wall, work_index)
+  to_plan.map(period => Slot { wall, display: gallery.display(period, position.lux), choices })
+}
+
+fn periods_to_plan(museum: Museum, exhibition: Exhibition) -> List<Span> {
+  claim if succeeds {
+    every days: Span { result.has(days) == is_to_plan(museum, exhibition, days) }
+  }
+
+  changeovers = changeovers_of(exhibition)
+  all = periods(exhibition.days(), changeovers)
+  prove every days in all { is_period_of(exhibition, days) }
+  prove every days: Span {
+    if is_period_of(exhibition, days) { all.has(days) }
+  } by {
+    if all.first_where(period => period.has(days.first)) is some(period) {
+      periods_are_apart(exhibition, days, period)
+    }
+  }
+
+  all.filter(period => period.first >= museum.as_of.day_number())
+}
+
+spec fn are_in_order(spans: [Span]) -> Bool {
+  every at, later in spans {
+    every earlier in spans[..at] { earlier.last < later.first }
+  }
 }
 
 // Swaps are made before the doors open, so a changeover day is the first of its period.
@@ -40,8 +199,17 @@ fn periods(run: Span, changeovers: Set<DayNumber>) -> List<Span> {
     and result[result.size - 1].last == run.last
   claim every at in 1..result.size { result[at].first == result[at - 1].last + 1 }
 
+  claim every period in result { run.contains(period) }
+  claim every day in run.first..=run.last { result.any(period => period.has(day)) }
+  claim are_in_order(result)
+
   // Each later period starts on a changeover day.
   claim every at in 1..result.size { changeovers.has(result[at].first) }
+
+  // No changeover day is missed.
+  claim every period in result {
+    every day in period.first + 1..period.last + 1 { not changeovers.has(day) }
+  }
 
   var ended = List<Span>(), first = run.first
   for day in run.first + 1..run.last + 1 {
@@ -55,6 +223,10 @@ fn periods(run: Span, changeovers: Set<DayNumber>) -> List<Span> {
 }
 
 fn changeovers_of(exhibition: Exhibition) -> Set<DayNumber> {
+  claim if succeeds {
+    every day: DayNumber { result.has(day) == is_changeover(exhibition, day) }
+  }
+
   for day in exhibition.changeover_days {
     if not exhibition.days().has(day.day_number()) {
       fail Mistake { message: "{exhibition.name}: the changeover day {day} is outside its run" }
@@ -65,6 +237,11 @@ fn changeovers_of(exhibition: Exhibition) -> Set<DayNumber> {
 }
 
 fn choices_of(position: Position, wall: Wall, work_index: Map<Text, Size>) -> List<Size> {
+  claim if succeeds {
+    result.size == position.choices.size
+      and every rank, work in result { work_index.get(position.choices[rank]) == work }
+  }
+
   refuse_repeats(position.choices, "the choices for {wall}")
   position.choices.map(id => {
     work_index.get(id) else fail Mistake { message: "{wall}: there's no work with the id {id}" }
@@ -85,4 +262,9 @@ fn refuse_shared_positions(exhibitions: [Exhibition]) {
       runs.push(exhibition.days())
     }
   }
+}
+
+proof fn periods_are_apart(exhibition: Exhibition, a: Span, b: Span) {
+  require is_period_of(exhibition, a) and is_period_of(exhibition, b) and a.overlaps(b)
+  claim a == b
 }
