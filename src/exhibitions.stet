@@ -1,5 +1,8 @@
 // Cuts each exhibition's wall positions into slots, at its changeover days.
+part proofs/exhibitions
+
 import time { DayNumber }
+import ./bookings { can_run_together, has_distinct_positions, refuse_shared_positions }
 import ./days { Span }
 import ./museum { Exhibition, Mistake, Museum, Position, refuse_repeats }
 import ./plan { Slot, Wall }
@@ -76,9 +79,25 @@ pub spec fn are_slots_for(museum: Museum, slots: [Slot]) -> Bool {
     }
 }
 
+// No position has two slots that share a day, so it never gets two works at once.
+pub spec fn has_no_double_booking(slots: [Slot]) -> Bool {
+  every at, later in slots {
+    every before in 0..at { not is_double_booking(slots[before], later) }
+  }
+}
+
+spec fn is_double_booking(a: Slot, b: Slot) -> Bool {
+  a.wall.gallery == b.wall.gallery
+    and a.wall.name == b.wall.name
+    and a.display.days.overlaps(b.display.days)
+}
+
 // Returns the slots in order of their first days, and then in the file's order.
 pub fn slots_of(museum: Museum) -> List<Slot> {
-  claim if succeeds { are_slots_for(museum, result) }
+  claim if succeeds {
+    are_slots_for(museum, result) and has_no_double_booking(result)
+  }
+
   claim if succeeds {
     every at in 1..result.size {
       result[at - 1].display.days.first <= result[at].display.days.first
@@ -97,15 +116,18 @@ pub fn slots_of(museum: Museum) -> List<Slot> {
 
   var slots = List<Slot>()
   for at, exhibition in museum.exhibitions {
+    invariant has_no_double_booking(slots)
     invariant every slot in slots {
-      any other in museum.exhibitions { is_slot_in(museum, other, slot) }
+      any done in 0..at { is_slot_in(museum, museum.exhibitions[done], slot) }
     }
 
     invariant every done in museum.exhibitions[..at] {
       every position in done.positions { has_every_period(museum, done, position, slots) }
     }
 
-    slots.append(exhibition_slots(museum, exhibition, work_index))
+    added = exhibition_slots(museum, exhibition, work_index)
+    proof exhibitions_keep_apart(museum, at, slots, added)
+    slots.append(added)
   }
 
   slots.sort_by(slot => slot.display.days.first)
@@ -121,7 +143,8 @@ fn exhibition_slots(
   exhibition: Exhibition,
   work_index: Map<Text, Size>,
 ) -> List<Slot> {
-  proved require indexes_works(museum, work_index)
+  proved require indexes_works(museum, work_index) and has_distinct_positions(exhibition)
+  claim if succeeds { has_no_double_booking(result) }
   claim if succeeds {
     every slot in result { is_slot_in(museum, exhibition, slot) }
   }
@@ -135,7 +158,13 @@ fn exhibition_slots(
   to_plan = periods_to_plan(museum, exhibition)
   var slots = List<Slot>()
   for at, position in exhibition.positions {
-    invariant every slot in slots { is_slot_in(museum, exhibition, slot) }
+    invariant has_no_double_booking(slots)
+    invariant every slot in slots {
+      is_to_plan(museum, exhibition, slot.display.days) and any done in 0..at {
+        is_slot_for(museum, exhibition, exhibition.positions[done], slot)
+      }
+    }
+
     invariant every done in exhibition.positions[..at] {
       has_every_period(museum, exhibition, done, slots)
     }
@@ -167,6 +196,7 @@ fn position_slots(
 }
 
 fn periods_to_plan(museum: Museum, exhibition: Exhibition) -> List<Span> {
+  claim if succeeds { are_in_order(result) }
   claim if succeeds {
     every days: Span { result.has(days) == is_to_plan(museum, exhibition, days) }
   }
@@ -178,7 +208,7 @@ fn periods_to_plan(museum: Museum, exhibition: Exhibition) -> List<Span> {
     if is_period_of(exhibition, days) { all.has(days) }
   } by {
     if all.first_where(period => period.has(days.first)) is some(period) {
-      periods_are_apart(exhibition, days, period)
+      overlapping_periods_are_one(exhibition, days, period)
     }
   }
 
@@ -246,25 +276,4 @@ fn choices_of(position: Position, wall: Wall, work_index: Map<Text, Size>) -> Li
   position.choices.map(id => {
     work_index.get(id) else fail Mistake { message: "{wall}: there's no work with the id {id}" }
   })
-}
-
-fn refuse_shared_positions(exhibitions: [Exhibition]) {
-  var bookings = Map<(Text, Text), List<Span>>()
-  for exhibition in exhibitions {
-    for position in exhibition.positions {
-      edit runs = bookings.get_or_insert((position.gallery, position.name), [])
-      if runs.any(run => run.overlaps(exhibition.days())) {
-        fail Mistake {
-          message: "{exhibition.name}: {position.gallery}, {position.name} is used twice at once",
-        }
-      }
-
-      runs.push(exhibition.days())
-    }
-  }
-}
-
-proof fn periods_are_apart(exhibition: Exhibition, a: Span, b: Span) {
-  require is_period_of(exhibition, a) and is_period_of(exhibition, b) and a.overlaps(b)
-  claim a == b
 }

@@ -64,3 +64,15 @@ test "a position can be used again, but not at the same time" {
   expect mistake_in("{winter}, {winter.replace("Winter", "Other").replace("2027", "2028")}")
     == "no mistake"
 }
+
+test "a position can't be listed twice, or be shared for a single day" {
+  expect mistake_in(exhibition_json([("North", "A"), ("South", "A"), ("North", "B")]))
+    == "Winter: Hall, North is used twice at once"
+
+  winter = exhibition_json([("North", "A")])
+  spring = `{"name": "Spring", "from": "2027-03-31", "to": "2027-04-30",`
+    + ` "positions": [{"name": "North", "gallery": "Hall", "choices": ["B"]}]}`
+  expect mistake_in("{spring}, {winter}") == "Winter: Hall, North is used twice at once"
+  expect mistake_in("{spring.replace("03-31", "04-01")}, {winter}") == "no mistake"
+  expect mistake_in("{spring.replace("Hall", "Abroad")}, {winter}") == "no mistake"
+}
