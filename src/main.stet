@@ -6,10 +6,8 @@ import io
 import system
 import ./almanac { CalendarError }
 import ./availability { Days }
-import ./collection
-import ./exhibitions
+import ./budget
 import ./museum { Mistake, Museum }
-import ./planner
 import ./report
 import ./work_report
 
@@ -37,7 +35,7 @@ data Outcome { text: Text, exit: Exit }
 fn plan_file(source: [u8], options: Options) -> Outcome {
   museum = Museum.read(source)
   gallery = museum.gallery(options.gallery else museum.galleries[0].name, "--gallery")
-  plan = planner.arrange(collection.works_of(museum, options.days), exhibitions.slots_of(museum))
+  plan = budget.plan_for(museum, options.days)
   Outcome {
     text: report.hanging_plan(museum, plan)
       + work_report.availability_table(plan, gallery, options.days)

@@ -58,7 +58,7 @@ spec fn exposure_from(slots: [Slot], hung: [Size?], slot: Int, work: Int, window
   }
 }
 
-spec fn planned_exposure(slots: [Slot], hung: [Size?], work: Int, window: Span) -> Int {
+pub spec fn planned_exposure(slots: [Slot], hung: [Size?], work: Int, window: Span) -> Int {
   range_list(0, slots.size).sum(slot => exposure_from(slots, hung, slot, work, window))
 }
 

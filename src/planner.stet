@@ -18,7 +18,7 @@ pub fn arrange(take works: List<Work>, take slots: List<Slot>) -> Plan {
 
 // A choice that's free to hang in a slot is never passed over for a lower one, or for an empty
 // wall.
-spec fn is_settled(plan: Plan) -> Bool {
+pub spec fn is_settled(plan: Plan) -> Bool {
   every slot in 0..plan.slots.size {
     every rank in 0..plan.slots[slot].choices.size { not is_wrongly_passed_over(plan, slot, rank) }
   }

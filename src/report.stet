@@ -1,5 +1,6 @@
 // Writes a plan out for the curators.
 import unicode
+import ./budget { keeps_the_rules }
 import ./days { Span }
 import ./light { Display }
 import ./museum { Exhibition, Museum }
@@ -9,6 +10,8 @@ import ./plan { Plan, Wall }
 type Stay { days: Span, work: Size?, lit_days: Int, lux_hours: Int }
 
 pub fn hanging_plan(museum: Museum, plan: Plan) -> Text {
+  proved require keeps_the_rules(museum, plan)
+
   var slots_at = Map<Wall, List<Size>>()
   for index, slot in plan.slots { slots_at.get_or_insert(slot.wall, []).push(index) }
 

@@ -1,0 +1,79 @@
+// Plans a museum's file. The claims here state the rules in the file's own terms, so a slip in any
+// step between reading and printing would break them.
+import time
+import ./collection { is_work_for, recorded_light }
+import ./days { Span }
+import ./exhibitions { are_slots_for, has_no_double_booking }
+import ./museum { Museum, WorkRecord }
+import ./plan { Plan, planned_exposure }
+import ./planner { is_settled }
+import ./windows { every_window_is_listed, is_rolling_window }
+
+// The plan has the file's works, in order, and the file's positions and periods.
+pub spec fn is_plan_for(museum: Museum, plan: Plan) -> Bool {
+  plan.works.size == museum.works.size
+    and every at, work in plan.works { is_work_for(museum, museum.works[at], work) }
+    and are_slots_for(museum, plan.slots)
+    and has_no_double_booking(plan.slots)
+}
+
+pub spec fn keeps_the_rules(museum: Museum, plan: Plan) -> Bool {
+  is_plan_for(museum, plan) and is_settled(plan) and every slot, chosen in plan.hung {
+    if chosen is some(work) {
+      is_within_allowance(museum, plan, work, plan.slots[slot].display.days)
+        and has_no_showing_during(museum.works[work], plan.slots[slot].display.days)
+    }
+  }
+}
+
+// This is about every rolling window in the calendar, and not just those that the planner listed.
+spec fn is_within_allowance(museum: Museum, plan: Plan, work: Size, days: Span) -> Bool {
+  work < museum.works.size and every window: Span {
+    if is_rolling_window(window, museum.works[work].window_months) and window.overlaps(days) {
+      recorded_light(museum, museum.works[work], window)
+          + planned_exposure(plan.slots, plan.hung, work, window)
+        <= museum.works[work].allowance
+    }
+  }
+}
+
+// No history entry or loan has the work anywhere else on those days.
+spec fn has_no_showing_during(record: WorkRecord, days: Span) -> Bool {
+  every showing in record.history + record.loans {
+    time.epoch_day(showing.to) < days.first or days.last < time.epoch_day(showing.from)
+  }
+}
+
+// `spare_days` is the length of the display that availability will be asked about.
+pub fn plan_for(museum: Museum, spare_days: Size) -> Plan {
+  claim if succeeds { keeps_the_rules(museum, result) }
+
+  plan = planner.arrange(collection.works_of(museum, spare_days), exhibitions.slots_of(museum))
+  prove is_plan_for(museum, plan)
+  prove every slot, chosen in plan.hung {
+    if chosen is some(work) {
+      is_within_allowance(museum, plan, work, plan.slots[slot].display.days)
+        and has_no_showing_during(museum.works[work], plan.slots[slot].display.days)
+    }
+  } by {
+    if chosen is some(work) { hung_work_is_safe(museum, plan, slot, work) }
+  }
+
+  plan
+}
+
+proof fn hung_work_is_safe(museum: Museum, plan: Plan, slot: Size, work: Size) {
+  require slot < plan.slots.size and plan.hung[slot] == work and work < museum.works.size
+  require is_work_for(museum, museum.works[work], plan.works[work])
+  claim has_no_showing_during(museum.works[work], plan.slots[slot].display.days)
+  claim is_within_allowance(museum, plan, work, plan.slots[slot].display.days)
+
+  prove every window: Span {
+    if is_rolling_window(window, museum.works[work].window_months)
+        and window.overlaps(plan.slots[slot].display.days) {
+      plan.works[work].windows.spans.has(window)
+    }
+  } by {
+    every_window_is_listed(plan.works[work].windows.value, window)
+  }
+}
