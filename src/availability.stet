@@ -1,32 +1,191 @@
 // When a work can next be shown, on top of its history, its loans and the plan.
+part proofs/availability
+
+import time { DayNumber }
 import ./days { Span }
 import ./light { Display }
+import ./museum { Gallery }
+import ./plan { Plan }
+import ./windows { every_window_is_listed, is_rolling_window, longest_month }
 import ./work { Work }
 
-// The display that a work must have light for, to count as available: a number of days in one
-// gallery. `lighting` is that gallery's light on all of the days that it might take.
-pub data Trial { lighting: Display, days: Days }
+// The display that a work must have light for, to count as available.
+pub data Trial { gallery: Gallery, days: Days }
 
 pub type Days = Int where 1 <= it <= 366 * 9999  // No more fit in the calendar.
 
-fn Trial.starting(self, day: Int) -> Display {
-  require @lighting.days.has(day) and @lighting.days.has(day + @days - 1)
+pub type Availability = from(DayNumber) | not_by(DayNumber)
 
-  @lighting.part(Span { first: day, last: day + @days - 1 })
+// `last_booking` is none if the work has nothing booked from the plan's date on.
+pub data Outlook { next: Availability, last_booking: LastBooking? }
+pub data LastBooking { day: DayNumber, then: Availability }
+
+// The light that the trial adds to a window, if it starts on this day.
+spec fn Trial.light_in(self, start: Int, window: Span) -> Int {
+  range_list(window.first, window.last + 1)
+    .sum(day => if start <= day < start + @days { @gallery.light_on(day, none) } else { 0 })
 }
 
-// Returns the first of `starts` on which the work could begin the trial display.
-pub fn first_available(work: Work, planned: [Display], trial: Trial, starts: Span) -> Int? {
-  require trial.lighting.days.has(starts.first)
-  require trial.lighting.days.has(starts.last + trial.days - 1)
-  claim if result is some(day) { starts.has(day) and work.fits(planned, trial.starting(day)) }
-  claim every day in starts.first..(result else starts.last + 1) {
-    not work.fits(planned, trial.starting(day))
+spec fn Trial.is_in_window(self, start: Int, window: Span, months: Int) -> Bool {
+  is_rolling_window(window, months) and start <= window.last and window.first < start + @days
+}
+
+spec fn is_booked(work: Work, planned: [Display], day: Int) -> Bool {
+  any commitment in work.commitments { commitment.display.days.has(day) }
+    or any display in planned { display.days.has(day) }
+}
+
+// The work is nowhere else for the trial, and no window that includes a day of it goes over.
+spec fn could_hang(work: Work, planned: [Display], trial: Trial, start: Int) -> Bool {
+  opaque
+  every day in start..start + trial.days { not is_booked(work, planned, day) }
+    and every window: Span {
+      if trial.is_in_window(start, window, work.windows.months) {
+        work.exposure_in(planned, window) + trial.light_in(start, window) <= work.allowance
+      }
+    }
+}
+
+// All of the work's other light has left its windows, and the trial is still too much for it.
+spec fn is_too_much_alone(work: Work, planned: [Display], trial: Trial, start: Int) -> Bool {
+  opaque
+  every window: Span {
+    if trial.is_in_window(start, window, work.windows.months) {
+      work.exposure_in(planned, window) == 0
+    }
+  }
+    and any window: Span {
+      trial.is_in_window(start, window, work.windows.months)
+        and trial.light_in(start, window) > work.allowance
+    }
+}
+
+// A search only gives up once it has tried the rested work on each day of the week.
+spec fn is_answer(
+  work: Work,
+  planned: [Display],
+  trial: Trial,
+  first: Int,
+  answer: Availability,
+) -> Bool {
+  match answer {
+    :from(day) => first <= day
+      and could_hang(work, planned, trial, day)
+      and every start in first..day { not could_hang(work, planned, trial, start) }
+    :not_by(day) => first <= day - 6
+      and every start in first..=day { not could_hang(work, planned, trial, start) }
+      and every start in day - 6..=day { is_too_much_alone(work, planned, trial, start) }
+  }
+}
+
+// One search starts on the plan's date, and the other on the day after the last booked one.
+pub spec fn is_outlook(
+  work: Work,
+  planned: [Display],
+  trial: Trial,
+  today: Int,
+  outlook: Outlook,
+) -> Bool {
+  is_answer(work, planned, trial, today, outlook.next) and match outlook.last_booking {
+    none => is_free_after(work, planned, today - 1)
+    some(last) => last.day >= today
+      and is_booked(work, planned, last.day)
+      and is_free_after(work, planned, last.day)
+      and is_answer(work, planned, trial, last.day + 1, last.then)
+  }
+}
+
+pub spec fn is_free_after(work: Work, planned: [Display], day: Int) -> Bool {
+  every commitment in work.commitments { commitment.display.days.last <= day }
+    and every display in planned { display.days.last <= day }
+}
+
+// The work's windows start today, and reach far enough for it to recover from all of its bookings.
+pub spec fn has_time_to_rest(work: Work, planned: [Display], today: Int, days: Int) -> Bool {
+  work.windows.reach.first == today
+    and today <= work.rests_from(days)
+    and is_free_after(work, planned, work.rests_from(days))
+}
+
+// Returns an outlook for each of the plan's works.
+pub fn outlooks(plan: Plan, trial: Trial, today: DayNumber) -> List<Outlook> {
+  proved require every index, work in plan.works {
+    has_time_to_rest(work, plan.displays_of(index), today, trial.days)
   }
 
-  for day in starts.first..starts.last + 1 {
-    if work.can_take(planned, trial.starting(day)) { return day }
+  claim if succeeds {
+    result.size == plan.works.size and every index, work in plan.works {
+      is_outlook(work, plan.displays_of(index), trial, today, result[index])
+    }
   }
 
-  none
+  // Every work's reach starts today, so the longest one covers the others.
+  longest = plan.works.max_by(work => work.windows.reach.last) else return []
+  lighting = trial.gallery.display(longest.windows.reach)
+
+  var found = List<Outlook>()
+  for index, work in plan.works {
+    found.push(outlook_of(work, plan.displays_of(index), trial, lighting))
+  }
+
+  found
+}
+
+// `lighting` is the trial gallery's light on all of the days that the trial might take.
+spec fn is_lighting_for(work: Work, trial: Trial, lighting: Display) -> Bool {
+  lighting.days.contains(work.windows.reach) and trial.gallery.lights(lighting, none)
+}
+
+fn outlook_of(work: Work, planned: [Display], trial: Trial, lighting: Display) -> Outlook {
+  proved require is_lighting_for(work, trial, lighting)
+  proved require has_time_to_rest(work, planned, work.windows.reach.first, trial.days)
+  claim is_outlook(work, planned, trial, work.windows.reach.first, result)
+
+  today = work.windows.reach.first
+  next = first_available(work, planned, trial, lighting, today)
+  if last_booked_day(work, planned) is some(day) and day >= today {
+    then = first_available(work, planned, trial, lighting, day + 1)
+    return Outlook { next, last_booking: LastBooking { day, then } }
+  }
+
+  Outlook { next, last_booking: none }
+}
+
+fn last_booked_day(work: Work, planned: [Display]) -> DayNumber? {
+  claim match result {
+    none => work.commitments.is_empty() and planned.is_empty()
+    some(day) => is_booked(work, planned, day) and is_free_after(work, planned, day)
+  }
+
+  ends = planned.map(display => display.days.last)
+    + work.commitments.map(commitment => commitment.display.days.last)
+  ends.max()
+}
+
+fn first_available(
+  work: Work,
+  planned: [Display],
+  trial: Trial,
+  lighting: Display,
+  first: Int,
+) -> Availability {
+  proved require is_lighting_for(work, trial, lighting)
+  proved require is_free_after(work, planned, work.rests_from(trial.days))
+  proved require work.windows.reach.first <= first <= work.rests_from(trial.days) + 1
+  claim is_answer(work, planned, trial, first, result)
+
+  last = work.windows.reach.last - trial.days + 1
+  for start in first..last + 1 {
+    invariant every earlier in first..start { not could_hang(work, planned, trial, earlier) }
+
+    display = lighting.part(Span { first: start, last: start + trial.days - 1 })
+    proof fits_if_it_could_hang(work, planned, trial, display)
+    if work.can_take(planned, display) { return :from(start) }
+  }
+
+  prove every start in last - 6..=last { is_too_much_alone(work, planned, trial, start) } by {
+    only_the_trial_is_left(work, planned, trial, start)
+  }
+
+  :not_by(last)
 }

@@ -1,6 +1,7 @@
 // Plans a museum's file. The claims here state the rules in the file's own terms, so a slip in any
 // step between reading and printing would break them.
 import time
+import ./availability { has_time_to_rest }
 import ./collection { is_work_for, recorded_light }
 import ./days { Span }
 import ./exhibitions { are_slots_for, has_no_double_booking }
@@ -47,6 +48,11 @@ spec fn has_no_showing_during(record: WorkRecord, days: Span) -> Bool {
 // `spare_days` is the length of the display that availability will be asked about.
 pub fn plan_for(museum: Museum, spare_days: Size) -> Plan {
   claim if succeeds { keeps_the_rules(museum, result) }
+  claim if succeeds {
+    every index, work in result.works {
+      has_time_to_rest(work, result.displays_of(index), time.epoch_day(museum.as_of), spare_days)
+    }
+  }
 
   plan = planner.arrange(collection.works_of(museum, spare_days), exhibitions.slots_of(museum))
   prove is_plan_for(museum, plan)

@@ -27,6 +27,11 @@ spec fn are_commitments_for(museum: Museum, record: WorkRecord, commitments: [Co
     and every showing in record.loans {
       any commitment in commitments { is_commitment_for(museum, :loan, showing, commitment) }
     }
+    and every commitment in commitments {
+      any showing in record.history + record.loans {
+        commitment.display.days.last == time.epoch_day(showing.to)
+      }
+    }
     and every window: Span {
       commitments.sum(commitment => commitment.display.exposure_in(window))
         == recorded_light(museum, record, window)
@@ -70,14 +75,21 @@ pub fn works_of(museum: Museum, spare_days: Size) -> List<Work> {
       and every at, work in result { is_work_for(museum, museum.works[at], work) }
   }
 
+  claim if succeeds {
+    every work in result { is_over_by(museum, work.rests_from(spare_days)) }
+  }
+
   last_day = last_day_in(museum)
   var works = List<Work>(), windows_by_months = Map<Months, Frozen<Windows>>()
   for at, record in museum.works {
     invariant every months, windows in windows_by_months {
-      windows.months == months and windows.reach.first == time.epoch_day(museum.as_of)
+      windows.months == months
+        and windows.reach.first == time.epoch_day(museum.as_of)
+        and windows.reach.last == last_day + longest_month * months + 7 + spare_days
     }
 
     invariant works.size == at
+    invariant every work in works { work.rests_from(spare_days) == last_day }
     invariant every done, work in works { is_work_for(museum, museum.works[done], work) }
 
     months = record.window_months
@@ -99,14 +111,25 @@ pub fn works_of(museum: Museum, spare_days: Size) -> List<Work> {
   works
 }
 
+// No date in the file is later than this day, apart from the galleries' exceptions.
+pub spec fn is_over_by(museum: Museum, day: Int) -> Bool {
+  time.epoch_day(museum.as_of) <= day
+    and every exhibition in museum.exhibitions { time.epoch_day(exhibition.to) <= day }
+    and every record in museum.works {
+      every showing in record.history + record.loans { time.epoch_day(showing.to) <= day }
+    }
+}
+
 fn last_day_in(museum: Museum) -> Int {
-  var last = museum.as_of
-  for exhibition in museum.exhibitions { last = max(last, exhibition.to) }
+  claim is_over_by(museum, result)
+
+  var last = museum.as_of.day_number()
+  for exhibition in museum.exhibitions { last = max(last, exhibition.to.day_number()) }
   for record in museum.works {
-    for showing in record.history + record.loans { last = max(last, showing.to) }
+    for showing in record.history + record.loans { last = max(last, showing.to.day_number()) }
   }
 
-  last.day_number()
+  last
 }
 
 // Returns them in order of date.

@@ -5,7 +5,7 @@ import cli
 import io
 import system
 import ./almanac { CalendarError }
-import ./availability { Days }
+import ./availability { Days, Trial }
 import ./budget
 import ./museum { Mistake, Museum }
 import ./report
@@ -36,9 +36,11 @@ fn plan_file(source: [u8], options: Options) -> Outcome {
   museum = Museum.read(source)
   gallery = museum.gallery(options.gallery else museum.galleries[0].name, "--gallery")
   plan = budget.plan_for(museum, options.days)
+  trial = Trial { gallery, days: options.days }
+  outlooks = availability.outlooks(plan, trial, museum.as_of.day_number())
   Outcome {
     text: report.hanging_plan(museum, plan)
-      + work_report.availability_table(plan, gallery, options.days)
+      + work_report.availability_table(museum, plan, trial, outlooks)
       + work_report.overexposure_warnings(plan),
     exit: if plan.hung.has(none) { :has_gaps } else { :complete },
   }

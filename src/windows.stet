@@ -74,13 +74,20 @@ pub fn Windows.covering(reach: Span, months: Months) -> Windows {
   Windows { months, reach, spans }
 }
 
+pub proof fn no_window_is_longer(window: Span, months: Int) {
+  require is_rolling_window(window, months)
+  claim window.size() <= longest_month * months
+
+  dates_keep_up_with_days(window.first, window.last)
+}
+
 // No window that includes a day of the reach is left out of the list. None is longer than the
 // list's head start, and only one opens on each day.
 pub proof fn every_window_is_listed(windows: Windows, window: Span) {
   require is_rolling_window(window, windows.months) and window.overlaps(windows.reach)
   claim windows.spans.has(window)
 
-  dates_keep_up_with_days(window.first, window.last)
+  no_window_is_longer(window, windows.months)
   spec listed = windows.spans[window.first - windows.spans[0].first]
   prove listed.first == window.first
   if listed.last < window.last { dates_keep_up_with_days(listed.last + 1, window.last) }

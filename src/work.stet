@@ -1,7 +1,7 @@
 // A work on paper, and whether it can take one more display.
 import ./days { Span }
 import ./light { Display }
-import ./windows { Windows }
+import ./windows { Windows, longest_month }
 
 pub type LuxHours = Int where it >= 0
 
@@ -22,6 +22,12 @@ pub data Work {
 }
 
 pub fn Work.label(self) -> Text { "{@id} {@title}" }
+
+// After this day, the work's windows have room for a whole one to pass, and then for a display of
+// `days` that starts on any day of the week.
+pub spec fn Work.rests_from(self, days: Int) -> Int {
+  @windows.reach.last - days - 7 - longest_month * @windows.months
+}
 
 pub spec fn Work.committed_exposure(self, window: Span) -> Int {
   @commitments.sum(commitment => commitment.display.exposure_in(window))

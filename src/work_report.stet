@@ -1,43 +1,38 @@
 // Writes out where each work is, when it's next available, and any that are already overcommitted.
 import time { Date }
 import unicode
-import ./availability { Days, Trial, first_available }
+import ./availability { Availability, Outlook, Trial, is_outlook }
 import ./days { Span }
 import ./light { Display }
-import ./museum { Gallery }
+import ./museum { Museum }
 import ./plan { Plan }
 import ./work { Work }
 
-pub fn availability_table(plan: Plan, gallery: Gallery, days: Days) -> Text {
-  // Every work's reach starts on the plan's date, so the longest one covers the others.
-  longest = plan.works.max_by(work => work.windows.reach.last) else return ""
-  trial = Trial { lighting: gallery.display(longest.windows.reach), days }
-  as_of = longest.windows.reach.first_date()
+pub fn availability_table(museum: Museum, plan: Plan, trial: Trial, outlooks: [Outlook]) -> Text {
+  proved require outlooks.size == plan.works.size and every index, work in plan.works {
+    is_outlook(work, plan.displays_of(index), trial, time.epoch_day(museum.as_of), outlooks[index])
+  }
 
+  if plan.works.is_empty() { return "" }
   var rows: List<List<Text>> = [
-    ["Work", "On {as_of}", "Next available", "Last booked day", "Available after that"],
+    ["Work", "On {museum.as_of}", "Next available", "Last booked day", "Available after that"],
   ]
 
-  for index, work in plan.works { rows.push(work_row(work, plan.displays_of(index), trial)) }
+  today = Span { first: museum.as_of.day_number(), last: museum.as_of.day_number() }
+  for index, work in plan.works {
+    place = whereabouts(work, plan.displays_of(index), today)
+    rows.push([work.label(), place] + outlook_cells(outlooks[index]))
+  }
 
-  "\nAvailability for {days.with_noun("day", "days")} in {gallery.name} at {gallery.lux} lux\n"
+  length = trial.days.with_noun("day", "days")
+  "\nAvailability for {length} in {trial.gallery.name} at {trial.gallery.lux} lux\n"
     + unicode.format_table(rows, []).lines().map(line => "  {line}\n").join("")
 }
 
-fn work_row(work: Work, planned: [Display], trial: Trial) -> List<Text> {
-  today = work.windows.reach.first
-  row: List<Text> = [
-    work.label(),
-    whereabouts(work, planned, Span { first: today, last: today }),
-    available_text(work, planned, trial, today),
-  ]
-
-  ends = planned.map(display => display.days.last)
-    + work.commitments.map(commitment => commitment.display.days.last)
-
-  last_booked = ends.filter(day => day >= today).max() else return row
-  row
-    + ["{Date.from_day_number(last_booked)}", available_text(work, planned, trial, last_booked + 1)]
+fn outlook_cells(outlook: Outlook) -> List<Text> {
+  next = available_text(outlook.next)
+  last = outlook.last_booking else return [next]
+  [next, "{Date.from_day_number(last.day)}", available_text(last.then)]
 }
 
 fn whereabouts(work: Work, planned: [Display], day: Span) -> Text {
@@ -48,14 +43,11 @@ fn whereabouts(work: Work, planned: [Display], day: Span) -> Text {
   if planned.any(display => display.days.overlaps(day)) { "hanging as planned" } else { "resting" }
 }
 
-// The search goes on until all of the work's other light has left its windows. If it isn't
-// available by then, the display alone is too much for it.
-fn available_text(work: Work, planned: [Display], trial: Trial, from: Int) -> Text {
-  starts = Span.of_days(from, work.windows.reach.last - trial.days + 1)
-    else panic("a work's windows reach past its last booking")
-
-  day = first_available(work, planned, trial, starts) else return "not by {starts.last_date()}"
-  "{Date.from_day_number(day)}"
+fn available_text(availability: Availability) -> Text {
+  match availability {
+    :from(day) => "{Date.from_day_number(day)}"
+    :not_by(day) => "not by {Date.from_day_number(day)}"
+  }
 }
 
 // The plan never adds to a window that's over, but it can't undo the history or break a promise.

@@ -1,0 +1,40 @@
+part of availability
+
+proof fn fits_if_it_could_hang(work: Work, planned: [Display], trial: Trial, display: Display) {
+  require display.days.size() == trial.days and trial.gallery.lights(display, none)
+  require work.windows.reach.contains(display.days)
+  claim work.fits(planned, display) == could_hang(work, planned, trial, display.days.first)
+
+  spec start = display.days.first
+  prove every window: Span { display.exposure_in(window) == trial.light_in(start, window) } by {
+    light.exposure_adds_up_the_days(display, window)
+  }
+
+  prove every window: Span {
+    if trial.is_in_window(start, window, work.windows.months) { work.windows.spans.has(window) }
+  } by {
+    every_window_is_listed(work.windows.value, window)
+  }
+
+  prove every window in work.windows.spans {
+    window.overlaps(display.days) == trial.is_in_window(start, window, work.windows.months)
+  }
+
+  prove (work.is_uncommitted(display.days)
+      and every other in planned { not other.days.overlaps(display.days) })
+    == every day in start..start + trial.days { not is_booked(work, planned, day) }
+}
+
+proof fn only_the_trial_is_left(work: Work, planned: [Display], trial: Trial, start: Int) {
+  require is_free_after(work, planned, start - longest_month * work.windows.months)
+  require not could_hang(work, planned, trial, start)
+  claim is_too_much_alone(work, planned, trial, start)
+
+  prove every window: Span {
+    if trial.is_in_window(start, window, work.windows.months) {
+      work.exposure_in(planned, window) == 0
+    }
+  } by {
+    windows.no_window_is_longer(window, work.windows.months)
+  }
+}
