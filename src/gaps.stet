@@ -1,24 +1,66 @@
 // Fills empty slots by moving works that other slots can do without. It's a search that may miss a
 // way, since packing displays into allowances is as hard as bin packing.
-import ./plan { Plan }
+import ./plan { Plan, fits_where_it_hung, keeps_filled }
 
 // Short chains of moves are tried first, since each move may cost a position a higher choice.
 const chain_lengths = [1, 2, 4, 16, 256]
 
-// What was in a slot before a change.
-data Change { slot: Size, was: Size? }
+// What was in a slot before a change. Only the proofs keep the whole plan.
+data Change { slot: Size, was: Size?, before: ProofOnly<Plan> }
 
 // A slot is only refilled once in each pass over the gaps, which keeps a pass from trying every
 // combination of moves.
 type Pass { is_visited: List<Bool>, changes: List<Change> = [] }
 
-// Returns whether it filled any. A slot that had a work always ends up with one.
+// What was hung when there had been only `count` of the changes that led to `plan`.
+spec fn hung_after(changes: [Change], plan: Plan, count: Int) -> [Size?] {
+  if 0 <= count < changes.size { changes[count].before.hung } else { plan.hung }
+}
+
+// No change to the plan is missing from the list, so undoing them goes back through valid plans.
+spec fn lead_to(changes: [Change], plan: Plan) -> Bool {
+  every at, change in changes { is_step(change, plan, hung_after(changes, plan, at + 1)) }
+}
+
+spec fn is_step(change: Change, plan: Plan, after: [Size?]) -> Bool {
+  identical(change.before.works, plan.works)
+    and identical(change.before.slots, plan.slots)
+    and change.slot < change.before.hung.size == after.size
+    and change.before.hung[change.slot] == change.was
+    and after == change.before.hung.with_item_at(change.slot, after[change.slot])
+    and (change.was is none or after[change.slot] != change.was)
+}
+
+// `changes` carries on from `kept`, which led to `earlier`, so undoing the rest would restore that.
+spec fn follows(changes: [Change], plan: Plan, kept: [Change], earlier: Plan) -> Bool {
+  identical(plan.works, earlier.works)
+    and identical(plan.slots, earlier.slots)
+    and lead_to(changes, plan)
+    and kept.size <= changes.size
+    and every count in 0..=kept.size {
+      hung_after(changes, plan, count) == hung_after(kept, earlier, count)
+    }
+}
+
+// Returns whether it filled any.
 pub fn fill(edit plan: Plan) -> Bool {
+  claim terminates
   claim identical(plan.works, old plan.works) and identical(plan.slots, old plan.slots)
+  claim keeps_filled(old plan.hung, plan.hung)
+  claim if result { plan.gap_count() < (old plan).gap_count() } else { plan.hung == old plan.hung }
 
   for moves in chain_lengths {
+    invariant plan.hung == old plan.hung
+
     var pass = Pass { is_visited: List.filled(plan.slots.size, false) }, has_filled = false
     for slot in 0..plan.slots.size {
+      invariant lead_to(pass.changes, plan) and keeps_filled(old plan.hung, plan.hung)
+      invariant if has_filled {
+        plan.gap_count() < (old plan).gap_count()
+      } else {
+        plan.hung == old plan.hung
+      }
+
       if plan.hung[slot] is none and pass.refill(edit plan, slot, moves) { has_filled = true }
     }
 
@@ -30,16 +72,29 @@ pub fn fill(edit plan: Plan) -> Bool {
 
 // Finds a work for an empty slot, or else leaves the plan as it was.
 fn Pass.refill(edit self, edit plan: Plan, slot: Size, moves: Size) -> Bool {
-  claim identical(plan.works, old plan.works) and identical(plan.slots, old plan.slots)
+  proved require lead_to(@changes, plan)
+  decreases (moves, 1)
+  claim follows(@changes, plan, old @changes, old plan)
+  claim if result {
+    keeps_filled(old plan.hung, plan.hung) and plan.hung[slot] is not none
+  } else {
+    plan.hung == old plan.hung
+  }
+
+  claim if result and old plan.hung[slot] is none { plan.gap_count() < (old plan).gap_count() }
 
   @is_visited[slot] = true
   choices = copy plan.slots[slot].choices
   for work in choices {
+    invariant follows(@changes, plan, old @changes, old plan) and plan.hung == old plan.hung
+
     if @try_hang(edit plan, slot, work) { return true }
   }
 
   if moves == 0 { return false }
   for work in choices {
+    invariant follows(@changes, plan, old @changes, old plan) and plan.hung == old plan.hung
+
     if not plan.works[work].can_take([], plan.slots[slot].display) { continue }
 
     // The slots that share a day with this one must give the work up. The rest may have to, for
@@ -50,6 +105,8 @@ fn Pass.refill(edit self, edit plan: Plan, slot: Size, moves: Size) -> Bool {
     others = holders.filter(holder => not clashing.has(holder) and not @is_visited[holder])
 
     for skipped in 0..max(others.size, 1) {
+      invariant follows(@changes, plan, old @changes, old plan) and plan.hung == old plan.hung
+
       if clashing.any(holder => @is_visited[holder]) { break }
       donors = copy clashing + others[skipped..]
       start = @changes.size
@@ -72,15 +129,25 @@ fn Pass.move_work(
 ) -> Bool {
   require moves > 0
   proved require slot < plan.slots.size and plan.slots[slot].choices.has(work)
-  claim identical(plan.works, old plan.works) and identical(plan.slots, old plan.slots)
+  proved require lead_to(@changes, plan)
+  decreases (moves, 0)
+  claim follows(@changes, plan, old @changes, old plan)
+  claim if result {
+    keeps_filled(old plan.hung, plan.hung) and plan.hung[slot] is not none
+  }
 
   for at, donor in donors {
+    invariant follows(@changes, plan, old @changes, old plan)
+    invariant keeps_filled_except(old plan.hung, plan.hung, donors[..at])
+
     if @is_visited[donor] { return false }
-    @changes.push(Change { slot: donor, was: work })
-    plan.take_down(donor)
+    @take_down(edit plan, donor)
     if not @try_hang(edit plan, slot, work) { continue }
 
-    for emptied in donors[..=at] {
+    for count, emptied in donors[..=at] {
+      invariant follows(@changes, plan, old @changes, old plan) and plan.hung[slot] is not none
+      invariant keeps_filled_except(old plan.hung, plan.hung, donors[count..at + 1])
+
       if not @refill(edit plan, emptied, moves - 1) { return false }
     }
 
@@ -90,21 +157,51 @@ fn Pass.move_work(
   false
 }
 
+spec fn keeps_filled_except(before: [Size?], after: [Size?], emptied: [Size]) -> Bool {
+  every slot, chosen in before {
+    chosen is none or after.get(slot) is some(some(_)) or emptied.has(slot)
+  }
+}
+
 fn Pass.try_hang(edit self, edit plan: Plan, slot: Size, work: Size) -> Bool {
   proved require slot < plan.slots.size and plan.slots[slot].choices.has(work)
+  proved require lead_to(@changes, plan)
+  claim follows(@changes, plan, old @changes, old plan)
+  claim plan.hung == if result { (old plan.hung).with_item_at(slot, work) } else { old plan.hung }
 
+  change = Change { slot, was: plan.hung[slot], before: proof_only(plan) }
   if not plan.try_hang(slot, work) { return false }
-  @changes.push(Change { slot, was: none })
+  @changes.push(change)
   true
 }
 
+fn Pass.take_down(edit self, edit plan: Plan, slot: Size) {
+  proved require lead_to(@changes, plan)
+  claim follows(@changes, plan, old @changes, old plan)
+  claim plan.hung == (old plan.hung).with_item_at(slot, none)
+
+  @changes.push(Change { slot, was: plan.hung[slot], before: proof_only(plan) })
+  plan.take_down(slot)
+}
+
 fn Pass.undo_to(edit self, edit plan: Plan, size: Size) {
-  for change in reverse @changes.split_off(size) {
+  proved require size <= @changes.size and lead_to(@changes, plan)
+  claim @changes.size == size and follows(old @changes, old plan, @changes, plan)
+  claim lead_to(@changes, plan)
+
+  while @changes.size > size {
+    invariant @changes.size >= size and lead_to(@changes, plan)
+    invariant follows(old @changes, old plan, @changes, plan)
+
+    change = @changes.pop() else panic("there are more than `size`")
     match change.was {
       none => plan.take_down(change.slot)
       some(work) => {
-        is_back = plan.slots[change.slot].choices.has(work) and plan.try_hang(change.slot, work)
-        if not is_back { panic("a work fits where it hung before") }
+        proof fits_where_it_hung(change.before, plan, change.slot, work)
+        is_back = plan.try_hang(change.slot, work)
+
+        // Undoing can't be refused, since it only goes back to a plan that kept the rules.
+        prove is_back
       }
     }
   }

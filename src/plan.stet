@@ -75,6 +75,14 @@ pub fn Plan.rank(self, slot: Size) -> Size {
   choices.find_where(work => @hung[slot] == work) else choices.size
 }
 
+// Every slot that has a work in `before` has one in `after`, though it may be another.
+pub spec fn keeps_filled(before: [Size?], after: [Size?]) -> Bool {
+  before.size == after.size
+    and every slot, chosen in before { chosen is none or after[slot] is not none }
+}
+
+pub spec fn Plan.gap_count(self) -> Int { @hung.count(chosen => chosen is none) }
+
 // The work is nowhere else during the slot, and has light to spare for it.
 pub spec fn Plan.is_free(self, work: Size, display: Display) -> Bool {
   days = display.days
@@ -170,4 +178,14 @@ proof fn hanging_moves_the_light(slots: [Slot], hung: [Size?], slot: Size, chose
       at => exposure_from(slots, after, at, work, window),
     )
   }
+}
+
+// A work is free to go back to a slot, if nothing else has changed since it hung there.
+pub proof fn fits_where_it_hung(before: Plan, now: Plan, slot: Size, work: Size) {
+  require identical(now.works, before.works) and identical(now.slots, before.slots)
+  require slot < before.slots.size and before.hung[slot] == work and now.hung[slot] != work
+  require now.hung == before.hung.with_item_at(slot, now.hung[slot])
+  claim now.slots[slot].choices.has(work) and now.is_free(work, now.slots[slot].display)
+
+  hanging_moves_the_light(before.slots, before.hung, slot, now.hung[slot])
 }

@@ -79,3 +79,10 @@ test "in a single period, as many positions are filled as can be" (wanted: [(Cho
   plan = arrange(List.filled(5, drawing(99)), positions.map(choices => slot(january(), choices)))
   expect plan.hung.count(work => work is not none) == most_fillable(positions, [])
 }
+
+test "a chain that runs into a dead end is undone, before another fills the gap" {
+  works = List.filled(5, drawing(99))
+  wanted: List<List<Size>> = [[0, 1], [1, 0], [2, 3], [3, 4], [0, 2]]
+  slots = wanted.map(choices => slot(january(), choices))
+  expect arrange(works, slots).hung == [0, 1, 3, 4, 2]
+}
