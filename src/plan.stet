@@ -68,8 +68,17 @@ pub fn Plan.empty(take works: List<Work>, take slots: List<Slot>) -> Plan {
 }
 
 // How many of the slot's choices were passed over, which is all of them if it's empty.
+pub spec fn Plan.rank_of(self, slot: Int) -> Int {
+  claim result >= 0
+
+  if not (0 <= slot < @slots.size) { return 0 }
+  choices = @slots[slot].choices
+  choices.find_where(work => @hung[slot] == work) else choices.size
+}
+
 pub fn Plan.rank(self, slot: Size) -> Size {
   require slot < @slots.size
+  claim result == @rank_of(slot)
 
   choices = @slots[slot].choices
   choices.find_where(work => @hung[slot] == work) else choices.size

@@ -1,15 +1,18 @@
 // Chooses the work for each slot. Slots that come first in the list win ties.
 import ./gaps
-import ./plan { Plan, Slot }
+import ./plan { Plan, Slot, keeps_filled }
 import ./work { Work }
 
 pub fn arrange(take works: List<Work>, take slots: List<Slot>) -> Plan {
   claim identical(result.works, old works) and identical(result.slots, old slots)
   claim is_settled(result)
+  claim terminates
 
   var plan = Plan.empty(works, slots)
   settle(edit plan)
   loop {
+    decreases plan.gap_count()
+
     has_filled = gaps.fill(edit plan)
     settle(edit plan)
     if not has_filled { return plan }
@@ -30,16 +33,36 @@ spec fn is_wrongly_passed_over(plan: Plan, slot: Int, rank: Int) -> Bool {
     and every higher in 0..=rank { plan.hung[slot] != choices[higher] }
 }
 
+// How many choices are passed over in the whole plan.
+spec fn total_rank(plan: Plan) -> Int {
+  claim result >= 0
+
+  range_list(0, plan.slots.size).sum(slot => plan.rank_of(slot))
+}
+
+// No slot is emptied, or moved down to a lower choice.
+spec fn is_no_worse(before: Plan, after: Plan) -> Bool {
+  keeps_filled(before.hung, after.hung)
+    and every slot in 0..before.slots.size { after.rank_of(slot) <= before.rank_of(slot) }
+}
+
 // Moves slots up to higher choices until none can move. All the first choices are tried before any
 // second choice, so a work isn't used up as a substitute when another position wants it most.
 fn settle(edit plan: Plan) {
   claim identical(plan.works, old plan.works) and identical(plan.slots, old plan.slots)
-  claim is_settled(plan)
+  claim is_settled(plan) and is_no_worse(old plan, plan)
+  claim plan.gap_count() <= (old plan).gap_count()
 
   ranks = plan.slots.map(slot => slot.choices.size).max() else return
   loop {
+    decreases total_rank(plan)
+    invariant is_no_worse(old plan, plan)
+
+    spec at_start = total_rank(plan)
     var has_changed = false
     for rank in 0..ranks {
+      invariant is_no_worse(old plan, plan)
+      invariant total_rank(plan) + Int(has_changed) <= at_start
       invariant has_changed or every done in 0..rank { is_rank_settled(plan, done) }
 
       if promote(edit plan, rank) { has_changed = true }
@@ -60,9 +83,12 @@ spec fn is_rank_settled(plan: Plan, rank: Int) -> Bool {
 fn promote(edit plan: Plan, rank: Size) -> Bool {
   claim identical(plan.works, old plan.works) and identical(plan.slots, old plan.slots)
   claim result or (identical(plan, old plan) and is_rank_settled(plan, rank))
+  claim is_no_worse(old plan, plan) and total_rank(plan) + Int(result) <= total_rank(old plan)
 
   var has_changed = false
   for slot in 0..plan.slots.size {
+    invariant is_no_worse(old plan, plan)
+    invariant has_changed == any done in 0..slot { plan.rank_of(done) < (old plan).rank_of(done) }
     invariant has_changed or identical(plan, old plan)
     invariant has_changed or every done in 0..slot {
       if rank < plan.slots[done].choices.size { not is_wrongly_passed_over(plan, done, rank) }
