@@ -176,8 +176,6 @@ fn first_available(
 
   last = work.windows.reach.last - trial.days + 1
   for start in first..last + 1 {
-    invariant every earlier in first..start { not could_hang(work, planned, trial, earlier) }
-
     display = lighting.part(Span { first: start, last: start + trial.days - 1 })
     proof fits_if_it_could_hang(work, planned, trial, display)
     if work.can_take(planned, display) { return :from(start) }

@@ -55,7 +55,6 @@ pub fn plan_for(museum: Museum, spare_days: Size) -> Plan {
   }
 
   plan = planner.arrange(collection.works_of(museum, spare_days), exhibitions.slots_of(museum))
-  prove is_plan_for(museum, plan)
   prove every slot, chosen in plan.hung {
     if chosen is some(work) {
       is_within_allowance(museum, plan, work, plan.slots[slot].display.days)

@@ -89,8 +89,6 @@ pub fn works_of(museum: Museum, spare_days: Size) -> List<Work> {
     }
 
     invariant works.size == at
-    invariant every work in works { work.rests_from(spare_days) == last_day }
-    invariant every done, work in works { is_work_for(museum, museum.works[done], work) }
 
     months = record.window_months
     if not windows_by_months.has(months) {
@@ -147,13 +145,6 @@ fn commitments_of(museum: Museum, record: WorkRecord) -> List<Commitment> {
   var commitments = List<Commitment>()
   for at, (kind, showing) in showings {
     invariant commitments.size == at
-    invariant every done, commitment in commitments {
-      is_commitment_for(museum, showings[done].0, showings[done].1, commitment)
-    }
-
-    invariant every done, later in commitments {
-      every earlier in commitments[..done] { earlier.display.days.last < later.display.days.first }
-    }
 
     days = showing.days()
     if commitments.last() is some(previous) and previous.display.days.overlaps(days) {

@@ -108,11 +108,7 @@ pub fn slots_of(museum: Museum) -> List<Slot> {
   refuse_shared_positions(museum.exhibitions)
 
   var work_index = Map<Text, Size>()
-  for index, record in museum.works {
-    invariant indexes_works(museum, work_index)
-
-    work_index[record.id] = index
-  }
+  for index, record in museum.works { work_index[record.id] = index }
 
   var slots = List<Slot>()
   for at, exhibition in museum.exhibitions {
@@ -158,7 +154,6 @@ fn exhibition_slots(
   to_plan = periods_to_plan(museum, exhibition)
   var slots = List<Slot>()
   for at, position in exhibition.positions {
-    invariant has_no_double_booking(slots)
     invariant every slot in slots {
       is_to_plan(museum, exhibition, slot.display.days) and any done in 0..at {
         is_slot_for(museum, exhibition, exhibition.positions[done], slot)

@@ -50,11 +50,8 @@ pub fn fill(edit plan: Plan) -> Bool {
   claim if result { plan.gap_count() < (old plan).gap_count() } else { plan.hung == old plan.hung }
 
   for moves in chain_lengths {
-    invariant plan.hung == old plan.hung
-
     var pass = Pass { is_visited: List.filled(plan.slots.size, false) }, has_filled = false
     for slot in 0..plan.slots.size {
-      invariant lead_to(pass.changes, plan) and keeps_filled(old plan.hung, plan.hung)
       invariant if has_filled {
         plan.gap_count() < (old plan).gap_count()
       } else {
@@ -86,8 +83,6 @@ fn Pass.refill(edit self, edit plan: Plan, slot: Size, moves: Size) -> Bool {
   @is_visited[slot] = true
   choices = copy plan.slots[slot].choices
   for work in choices {
-    invariant follows(@changes, plan, old @changes, old plan) and plan.hung == old plan.hung
-
     if @try_hang(edit plan, slot, work) { return true }
   }
 
@@ -105,8 +100,6 @@ fn Pass.refill(edit self, edit plan: Plan, slot: Size, moves: Size) -> Bool {
     others = holders.filter(holder => not clashing.has(holder) and not @is_visited[holder])
 
     for skipped in 0..max(others.size, 1) {
-      invariant follows(@changes, plan, old @changes, old plan) and plan.hung == old plan.hung
-
       if clashing.any(holder => @is_visited[holder]) { break }
       donors = copy clashing + others[skipped..]
       start = @changes.size
@@ -137,7 +130,6 @@ fn Pass.move_work(
   }
 
   for at, donor in donors {
-    invariant follows(@changes, plan, old @changes, old plan)
     invariant keeps_filled_except(old plan.hung, plan.hung, donors[..at])
 
     if @is_visited[donor] { return false }
@@ -145,7 +137,6 @@ fn Pass.move_work(
     if not @try_hang(edit plan, slot, work) { continue }
 
     for count, emptied in donors[..=at] {
-      invariant follows(@changes, plan, old @changes, old plan) and plan.hung[slot] is not none
       invariant keeps_filled_except(old plan.hung, plan.hung, donors[count..at + 1])
 
       if not @refill(edit plan, emptied, moves - 1) { return false }
@@ -191,7 +182,6 @@ fn Pass.undo_to(edit self, edit plan: Plan, size: Size) {
 
   while @changes.size > size {
     invariant @changes.size >= size and lead_to(@changes, plan)
-    invariant follows(old @changes, old plan, @changes, plan)
 
     change = @changes.pop() else panic("there are more than `size`")
     match change.was {

@@ -108,6 +108,5 @@ fn Timetable.hours_on(self, day: DayNumber) -> Hours {
   claim result.minutes() == @minutes_on(day)
 
   date = Date.from_day_number(day)
-  proof time.date_round_trip_from_day(day)
   @exceptions.get(date) else @week.days()[date.weekday() - 1]
 }

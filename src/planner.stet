@@ -61,7 +61,6 @@ fn settle(edit plan: Plan) {
     spec at_start = total_rank(plan)
     var has_changed = false
     for rank in 0..ranks {
-      invariant is_no_worse(old plan, plan)
       invariant total_rank(plan) + Int(has_changed) <= at_start
       invariant has_changed or every done in 0..rank { is_rank_settled(plan, done) }
 

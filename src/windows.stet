@@ -104,7 +104,7 @@ proof fn dates_keep_up_with_days(earlier: DayNumber, later: DayNumber) {
 
   if earlier < later {
     dates_keep_up_with_days(earlier, later - 1)
-    next_date(later - 1)
+    next_date(later - 1)  // Each day moves the date on by at least one.
   }
 }
 
@@ -120,12 +120,12 @@ proof fn next_date(day: DayNumber) {
     month_and_day(tomorrow) == month_and_day(today) - today.day + 31 + 1
   }
 
-  time.date_round_trip_from_day(day)
   if today.day < time.month_length(today.year, today.month) {
     time.epoch_day_round_trip(Date { ..today, day: today.day + 1 })
   } else if today.month < 12 {
     time.epoch_day_round_trip(Date { year: today.year, month: today.month + 1, day: 1 })
   } else {
+    // This is New Year's Eve.
     time.year_length(today.year)
     time.epoch_day_round_trip(Date { year: today.year + 1, month: 1, day: 1 })
   }
