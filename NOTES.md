@@ -4,6 +4,7 @@
 - **Available for what?** A work with one lux-hour to spare isn't usefully available. So the date is the first from which it could hang for 90 days in the first gallery in the file. `--days` and `--gallery` ask about another display.
 - **Where does a window end if its last month is too short?** It runs through that month's last day, so a month from 31 January ends on 28 February and not on the 27th. That's the longer reading, and the safer one for the work.
 - **Does a full wall matter more than a first choice?** We assume so. A position gives up a higher choice if that lets an empty one be filled.
+- **How far should the search for availability go?** It stops a window and a week after the last date of any showing or exhibition, or after `as_of` if that's later. So "not by DATE" doesn't mean never. A display that's only just too much may fit later, in a shorter month or across a closure.
 
 ## Rules that must always hold
 1. No planned display takes a work over its allowance in any rolling window, counting its history and the loans already promised.
@@ -12,6 +13,8 @@
 4. Works are swapped only on permitted changeover days, and a position only gets one of its own choices.
 5. A position isn't left empty, or given a lower choice, while a higher choice is free to hang there.
 6. A work really could hang from the date given as available, and from no earlier one.
+7. A position never has two works at once.
+8. Filling a gap never empties another wall, and the planner always ends.
 
 ## Other rules
 - A swap is made before opening, so the incoming work gets the changeover day's light. A work may move to another wall that day.
@@ -20,8 +23,8 @@
 - Lights are on during opening hours only. Each day's exposure is rounded up by itself.
 - Hours lie within one day, and may end at 24:00. For a gallery whose weekly hours have changed, list the old hours as another gallery.
 - No days are set aside for travel. To block some, add a loan with a `lux` of 0.
-- A window that's over from history and loans alone gets a warning if it reaches `as_of` or later. No planned day falls in it, and the exit code doesn't change.
-- A period that began before `as_of` isn't planned, and the plan says so.
-- Every work is listed under availability, and not only the resting ones. "not by DATE" means that the work couldn't take that display even once all its other light had left its windows.
-- These are refused: overlapping showings of one work, one position in two exhibitions at once, a changeover day outside its exhibition, and a name, id or choice that's repeated or unknown. Names are compared exactly.
+- A work gets a warning if history and loans alone put it over in a window that reaches `as_of` or later. The warning names the first of the fullest. No planned day falls in such a window, and the exit code doesn't change.
+- A period that began before `as_of` isn't planned, and the plan says so. The change from that period to the next isn't listed under swaps, since a history doesn't name positions.
+- Every work is listed under availability, and not only the resting ones. "not by DATE" means that the work couldn't start that display by then, even once all its other light had left its windows, on any day of the week.
+- These are refused: overlapping showings of one work, one position in two exhibitions at once, a changeover day outside its exhibition, a field that's given twice, and a name, id or choice that's repeated or unknown. Names are compared exactly.
 - Brightness is a whole number of lux, up to 1,000,000. Dates, with a window on either side of them, must stay within the years 1 to 9999, so an open-ended loan needs a real end date.

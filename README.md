@@ -55,17 +55,33 @@ It's JSON, as in [examples/museum.json](examples/museum.json). Fields in bracket
 The program saves nothing. Once a period has begun, add what hangs in it to that work's `history` before you move `as_of` past its first day, or its light won't be counted.
 
 ## How sure it is
-**Proved,** given each display's lit minutes and each work's list of windows:
-- No window that includes a planned day is over the work's allowance, counting its history, its loans and the rest of the plan.
+The proofs start from the file's records, once the JSON has been read, and stop at the plan and the dates that are handed over for printing. They hold for every run that gives a plan.
+
+**Proved of the file's light** (src/collection.stet, src/exhibitions.stet, src/museum.stet):
+- A day's exposure is lux times hours lit, rounded up, and a window's is the sum of its days. The hours are the gallery's for that date or else its weekday, and the lux is the showing's or position's own if it has one.
+- Every history entry and loan is counted once, with its own days and light. A file that has a work in two places at once is refused.
+- Each position is planned for each period that hasn't begun, with its own light and its choices in their order, and nothing else is. A period runs from the opening or a changeover day to the next one or the close. No position gets two works at once.
+
+**Proved of the plan** (src/budget.stet, src/plan.stet, src/planner.stet, src/gaps.stet):
+- No rolling window that includes a planned day is over the work's allowance, counting its history, its loans and the rest of the plan. That's every such window in the calendar, however long before `as_of` it opens.
 - A planned display never shares a day with another display or loan of the same work.
-- A day's exposure is lux times hours lit, rounded up, and a window's is the sum of its days.
-- An exhibition's periods cover its run exactly, and each after the first starts on a changeover day. A position only gets its own choices.
-- In each period, no choice is passed over, for a lower one or an empty wall, if it could hang there with the rest of the plan unchanged.
-- The search for an available date gives the first that works among the dates that it's asked about, and finds one if there is one.
+- A position only gets its own choices. In each period, no choice is passed over, for a lower one or an empty wall, if it could hang there with the rest of the plan unchanged.
+- Moving works to fill a gap never empties another wall, and an attempt that fails leaves the plan as it was.
+- The planner can't go on for ever. That says nothing of how long it takes.
 
-**Checked on every run:** Python gives one window for each opening day, each ends on the right date, including at month ends, and there's one figure of lit minutes for each day. Otherwise no plan is printed.
+**Proved of availability** (src/availability.stet):
+- A work could hang from each date given as available, and from no earlier one. One search starts on `as_of`, and the other on the day after the work's last booked day.
+- "not by DATE" means that it can't start on any day from the start of the search through DATE. For the last seven of those days, none of its other light is left in the windows, and the display alone is over its allowance. Nothing is said of later dates.
 
-**Only tested:** reading the file, Python's lit minutes, making each position's periods from the file, that the windows start early enough, which dates are searched for availability, the moves that fill gaps, and all of the printing. test/model.py checks the printed plans of random museums against a separate day-by-day model.
+**Checked on every run:** nothing is proved of the Python code. Stet compares each day's lit minutes and each window's end with its own calendar, and prints no plan if one differs. The checks are proved to let no wrong answer through.
+
+**Only tested:**
+- Reading the JSON and the options, including hours such as `10:00-17:30`, and the other refusals.
+- That a valid file gives a plan, and not an error or a crash.
+- That moving works does fill gaps, and which position wins a tie.
+- All of the printing: the rows and their figures, the swaps, the reasons for passing a choice over, where each work is on `as_of`, the warnings and the exit code.
+
+test/model.py runs the built program on 150 random museums, with windows of up to ten years and exhibitions that are under way. It checks the plan against a separate day-by-day model, and then every printed line.
 
 **Not promised:** the fewest possible gaps. The planner moves works along chains of positions and periods to fill them, but doesn't try every arrangement, so it can miss a full plan when allowances are tight. Another choice or changeover day usually closes the gap.
 

@@ -75,6 +75,13 @@ test "the options say what a work has to be available for" {
     """)
 }
 
+test "a display that's too much by one date may still fit in a shorter month" {
+  file = museum_file(work_json("A", 2800)).replace(`"window_months": 12`, `"window_months": 1`)
+  (as_of, answer) = each(("2027-03-01", "not by 2027-04-09"), ("2028-12-31", "2029-02-01"))
+  expect run(file.replace("2027-01-01", as_of), ["--days", "30"]) == 0
+  expect Stdout.out.contains("resting        {answer}\n")
+}
+
 test "bad options are refused" {
   expect run(winter("A B"), each(["--days", "0"], ["--gallery", "Attic"])) == 2 and Stdout.out == ""
 }
