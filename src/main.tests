@@ -103,6 +103,15 @@ test "the plan says when periods were left out" {
   expect not Stdout.out.contains("Hall, North")
 }
 
+test "the next changeover of an exhibition that's under way is listed" {
+  shown = `"history": [{"gallery": "Hall", "from": "2027-01-01", "to": "2027-02-28"}]`
+  works = "{work_json("A", 6000, shown)}, {work_json("B")}"
+  (choices, jobs) = each(("A B", "take down any other work, hang B"), ("A", "take down any work"))
+  file = museum_file(works, exhibition_json([("North", choices)]))
+  _ = run(file.replace(`"as_of": "2027-01-01"`, `"as_of": "2027-02-15"`))
+  expect Stdout.out.contains("  Swaps\n    2027-03-01  Hall, North  {jobs}\n")
+}
+
 test "a mistake in the file gives a message and no plan" {
   expect run(winter("A Z")) == 2 and Stdout.out == ""
   expect Log.lines == ["light-budget: Hall, North: there's no work with the id Z"]
