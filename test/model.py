@@ -200,6 +200,26 @@ def hang_as_printed(museum, works, rows):
     return hung
 
 
+def follow_swaps(museum, hung, rows):
+    """Staff who do just what the swaps say have to end up with the planned work on each wall."""
+    for exhibition in museum["exhibitions"]:
+        periods = periods_to_plan(museum, exhibition)
+        for wall in map(wall_of, exhibition["positions"]):
+            jobs_on = {row[0]: row[2].split(", ") for row in rows if row[1:2] == [wall]}
+            has_opened = exhibition["from"] < museum["as_of"]
+            on_wall = {"an earlier work"} if has_opened else {hung[wall, periods[0]]} - {"EMPTY"}
+            for period in periods:
+                for job in jobs_on.get(iso(period[0]), []):
+                    match job.split():
+                        case ["take", "down", "any", *_]:
+                            on_wall.clear()
+                        case ["take", "down", name]:
+                            on_wall.remove(name)
+                        case ["hang", name]:
+                            on_wall.add(name)
+                assert on_wall == {hung[wall, period]} - {"EMPTY"}, f"{wall} has {on_wall} on {iso(period[0])}"
+
+
 def why_not(work, period, extra):
     if shared := [work.showing_on[day] for day in period if day in work.showing_on]:
         where, days = shared[0]
@@ -284,6 +304,7 @@ def check(museum, trial_days, gallery, output, exit_code):
 
     hung = hang_as_printed(museum, works, rows)
     assert exit_code == int("EMPTY" in hung.values())
+    follow_swaps(museum, hung, rows)
 
     @cache
     def trial_from(start):
