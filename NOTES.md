@@ -24,7 +24,7 @@
 - Hours lie within one day, and may end at 24:00. For a gallery whose weekly hours have changed, list the old hours as another gallery.
 - No days are set aside for travel. To block some, add a loan with a `lux` of 0.
 - A work gets a warning if history and loans alone put it over in a window that reaches `as_of` or later. The warning names the first of the fullest. No planned day falls in such a window, and the exit code doesn't change.
-- A period that began before `as_of` isn't planned, and the plan says so. The change from that period to the next isn't listed under swaps, since a history doesn't name positions.
+- A period that began before `as_of` isn't planned, and the plan says so. A history doesn't name positions, so the swap that ends that period is listed for every position, and says to take down any other work.
 - Every work is listed under availability, and not only the resting ones. "not by DATE" means that the work couldn't start that display by then, even once all its other light had left its windows, on any day of the week.
 - These are refused: overlapping showings of one work, one position in two exhibitions at once, a changeover day outside its exhibition, a field that's given twice, and a name, id or choice that's repeated or unknown. Names are compared exactly.
 - Brightness is a whole number of lux, up to 1,000,000. Dates, with a window on either side of them, must stay within the years 1 to 9999, so an open-ended loan needs a real end date.

@@ -37,7 +37,9 @@ fn exhibition_text(exhibition: Exhibition, plan: Plan, slots_at: Map<Wall, List<
     stays = stays_in(plan, slots)
     for at, stay in stays {
       rows.push(stay_row(plan, wall, stay))
-      if at > 0 { swaps.push(swap_row(plan, wall, stays[at - 1], stay)) }
+      if stay.days.first > exhibition.days().first {
+        swaps.push(swap_row(plan, wall, stays.get(at - 1), stay))
+      }
     }
 
     for slot in slots { passed_over.append(passed_over_rows(plan, slot)) }
@@ -75,9 +77,16 @@ fn stay_row(plan: Plan, wall: Wall, stay: Stay) -> List<Text> {
   when + [plan.works[work].label(), "{stay.lit_days}", stay.lux_hours.with_commas()]
 }
 
-fn swap_row(plan: Plan, wall: Wall, outgoing: Stay, incoming: Stay) -> List<Text> {
+// `outgoing` is none if that period had already begun. A history doesn't name positions, so what
+// hangs there isn't known, and may even be the incoming work.
+fn swap_row(plan: Plan, wall: Wall, outgoing: Stay?, incoming: Stay) -> List<Text> {
   var jobs = List<Text>()
-  if outgoing.work is some(work) { jobs.push("take down {plan.works[work].id}") }
+  match outgoing {
+    some(stay) => if stay.work is some(work) { jobs.push("take down {plan.works[work].id}") }
+    none if incoming.work is none => jobs.push("take down any work")
+    none => jobs.push("take down any other work")
+  }
+
   if incoming.work is some(work) { jobs.push("hang {plan.works[work].id}") }
   ["{incoming.days.first_date()}", "{wall}", jobs.join(", ")]
 }

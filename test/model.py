@@ -24,7 +24,7 @@ AS_OF_DATES = ["2027-12-20", "2027-01-31", "2028-02-29", "2099-12-31"]
 RARE_LINES = [
     "aren't planned", "EMPTY", r"take down \w+, hang", r"take down \w+\n", "  hang W", "is on loan to",
     "is on display in", "hangs at", "would get", "  on loan to", "  on display in", "hanging as planned",
-    "not by", "Warning",
+    "not by", "Warning", "any work", "any other work",
 ]
 
 
@@ -245,7 +245,8 @@ def exhibition_rows(museum, works, hung, exhibition):
             lit = light(museum, position, days).values()
             what = [name] if name == "EMPTY" else [f"{name} Study", str(sum(map(bool, lit))), f"{sum(lit):,}"]
             stays.append([wall, iso(days[0]), iso(days[-1]), *what])
-            if outgoing:
+            if iso(days[0]) != exhibition["from"]:
+                outgoing = outgoing or ("any work" if name == "EMPTY" else "any other work")
                 jobs = [job for job in (f"take down {outgoing}", f"hang {name}") if "EMPTY" not in job]
                 swaps.append([iso(days[0]), wall, ", ".join(jobs)])
             outgoing = name
