@@ -82,6 +82,15 @@ test "a display that's too much by one date may still fit in a shorter month" {
   expect Stdout.out.contains("resting        {answer}\n")
 }
 
+test "a work that only fits across a later closure gets that date, whatever else is on loan" {
+  loan = `"loans": [{"gallery": "Abroad", "from": "2027-12-01", "to": "2027-12-31"}]`
+  file = museum_file("{work_json("A", 8900)}, {work_json("B", more: each(loan, ""))}")
+    .replace(`"Hall",`, `"Hall", "exceptions": {"2028-12-25": "closed"},`)
+
+  expect run(file) == 0
+  expect Stdout.out.contains("A Study A  resting        2028-09-27\n")
+}
+
 test "bad options are refused" {
   expect run(winter("A B"), each(["--days", "0"], ["--gallery", "Attic"])) == 2 and Stdout.out == ""
 }
