@@ -26,6 +26,11 @@ spec fn Trial.light_in(self, start: Int, window: Span) -> Int {
     .sum(day => if start <= day < start + @days { @gallery.light_on(day, none) } else { 0 })
 }
 
+// The light of all of the trial's days.
+spec fn Trial.total_light(self, start: Int) -> Int {
+  range_list(0, @days).sum(nth => @gallery.light_on(start + nth, none))
+}
+
 spec fn Trial.is_in_window(self, start: Int, window: Span, months: Int) -> Bool {
   is_rolling_window(window, months) and start <= window.last and window.first < start + @days
 }
@@ -60,7 +65,8 @@ spec fn is_too_much_alone(work: Work, planned: [Display], trial: Trial, start: I
     }
 }
 
-// A search only gives up once it has tried the rested work on each day of the week.
+// A search only gives up once it has tried the rested work on each day of the week, and no later
+// start would bring the trial's total light within the allowance.
 spec fn is_answer(
   work: Work,
   planned: [Display],
@@ -75,6 +81,9 @@ spec fn is_answer(
     :not_by(day) => first <= day - 6
       and every start in first..=day { not could_hang(work, planned, trial, start) }
       and every start in day - 6..=day { is_too_much_alone(work, planned, trial, start) }
+      and every start: Int {
+        if start > day { trial.total_light(start) > work.allowance }
+      }
   }
 }
 
