@@ -4,7 +4,7 @@
 - **Available for what?** A work with one lux-hour to spare isn't usefully available. So the date is the first from which it could hang for 90 days in the first gallery in the file. `--days` and `--gallery` ask about another display.
 - **Where does a window end if its last month is too short?** It runs through that month's last day, so a month from 31 January ends on 28 February and not on the 27th. That's the longer reading, and the safer one for the work.
 - **Does a full wall matter more than a first choice?** We assume so. A position gives up a higher choice if that lets an empty one be filled.
-- **How far should the search for availability go?** It stops a window and a week after the last date of any showing or exhibition, or after `as_of` if that's later. So "not by DATE" doesn't mean never. A display that's only just too much may fit later, in a shorter month or across a closure.
+- **How far should the search for availability go?** It stops a window and a week after the last date in the file, counting the galleries' exceptions. That can only miss a date for a display that's longer than a window, which may fit later, in a shorter month. Searching decades of the calendar would find those.
 
 ## Rules that must always hold
 1. No planned display takes a work over its allowance in any rolling window, counting its history and the loans already promised.
@@ -27,4 +27,4 @@
 - A period that began before `as_of` isn't planned, and the plan says so. A history doesn't name positions, so the swap that ends that period is listed for every position, and says to take down any other work.
 - Every work is listed under availability, and not only the resting ones. "not by DATE" means that the work couldn't start that display by then, even once all its other light had left its windows, on any day of the week.
 - These are refused: overlapping showings of one work, one position in two exhibitions at once, a changeover day outside its exhibition, a field that's given twice, and a name, id or choice that's repeated or unknown. Names are compared exactly.
-- Brightness is a whole number of lux, up to 1,000,000. Dates, with a window on either side of them, must stay within the years 1 to 9999, so an open-ended loan needs a real end date.
+- Brightness is a whole number of lux, up to 1,000,000. Dates, with a window on either side of them, must stay within the years 1 to 9999, so an open-ended loan needs a real end date. That goes for a gallery's last exception too.

@@ -71,7 +71,7 @@ The proofs start from the file's records, once the JSON has been read, and stop 
 
 **Proved of availability** (src/availability.stet):
 - A work could hang from each date given as available, and from no earlier one. One search starts on `as_of`, and the other on the day after the work's last booked day.
-- "not by DATE" means that it can't start on any day from the start of the search through DATE. For the last seven of those days, none of its other light is left in the windows, and the display alone is over its allowance. Nothing is said of later dates.
+- "not by DATE" means that it can't start on any day from the start of the search through DATE. For the last seven of those days, none of its other light is left in the windows, and the display alone is over its allowance. From any later date, the display's total light is over the allowance too. So it never fits, unless it's longer than one of the work's windows.
 
 **Checked on every run:** nothing is proved of the Python code. Stet compares each day's lit minutes and each window's end with its own calendar, and prints no plan if one differs. The checks are proved to let no wrong answer through.
 

@@ -120,6 +120,7 @@ pub spec fn has_time_to_rest(work: Work, planned: [Display], today: Int, days: I
 pub fn outlooks(plan: Plan, trial: Trial, today: DayNumber) -> List<Outlook> {
   proved require every index, work in plan.works {
     has_time_to_rest(work, plan.displays_of(index), today, trial.days)
+      and trial.gallery.is_regular_after(work.rests_from(trial.days))
   }
 
   claim if succeeds {
@@ -140,9 +141,12 @@ pub fn outlooks(plan: Plan, trial: Trial, today: DayNumber) -> List<Outlook> {
   found
 }
 
-// `lighting` is the trial gallery's light on all of the days that the trial might take.
+// `lighting` is the trial gallery's light on all of the days that the trial might take, and those
+// run on past the gallery's last exception.
 spec fn is_lighting_for(work: Work, trial: Trial, lighting: Display) -> Bool {
-  lighting.days.contains(work.windows.reach) and trial.gallery.lights(lighting, none)
+  lighting.days.contains(work.windows.reach)
+    and trial.gallery.lights(lighting, none)
+    and trial.gallery.is_regular_after(work.rests_from(trial.days))
 }
 
 fn outlook_of(work: Work, planned: [Display], trial: Trial, lighting: Display) -> Outlook {
@@ -192,6 +196,12 @@ fn first_available(
 
   prove every start in last - 6..=last { is_too_much_alone(work, planned, trial, start) } by {
     only_the_trial_is_left(work, planned, trial, start)
+  }
+
+  prove every start: Int {
+    if start > last { trial.total_light(start) > work.allowance }
+  } by {
+    later_weeks_are_too_much(work, planned, trial, last - (last - start).floor_mod(7), start)
   }
 
   :not_by(last)

@@ -51,6 +51,9 @@ pub fn plan_for(museum: Museum, spare_days: Size) -> Plan {
   claim if succeeds {
     every index, work in result.works {
       has_time_to_rest(work, result.displays_of(index), time.epoch_day(museum.as_of), spare_days)
+        and every gallery in museum.galleries {
+          gallery.is_regular_after(work.rests_from(spare_days))
+        }
     }
   }
 

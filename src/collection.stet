@@ -109,9 +109,10 @@ pub fn works_of(museum: Museum, spare_days: Size) -> List<Work> {
   works
 }
 
-// No date in the file is later than this day, apart from the galleries' exceptions.
+// No date in the file is later than this day.
 pub spec fn is_over_by(museum: Museum, day: Int) -> Bool {
   time.epoch_day(museum.as_of) <= day
+    and every gallery in museum.galleries { gallery.is_regular_after(day) }
     and every exhibition in museum.exhibitions { time.epoch_day(exhibition.to) <= day }
     and every record in museum.works {
       every showing in record.history + record.loans { time.epoch_day(showing.to) <= day }
@@ -122,6 +123,10 @@ fn last_day_in(museum: Museum) -> Int {
   claim is_over_by(museum, result)
 
   var last = museum.as_of.day_number()
+  for gallery in museum.galleries {
+    for date, _ in gallery.exceptions { last = max(last, date.day_number()) }
+  }
+
   for exhibition in museum.exhibitions { last = max(last, exhibition.to.day_number()) }
   for record in museum.works {
     for showing in record.history + record.loans { last = max(last, showing.to.day_number()) }

@@ -146,6 +146,11 @@ pub spec fn Gallery.light_on(self, day: Int, own_lux: Lux?) -> Int {
   whole_lux_hours(own_lux else @lux, timetable.minutes_on(day))
 }
 
+// After this day, only the weekly hours apply.
+pub spec fn Gallery.is_regular_after(self, day: Int) -> Bool {
+  every date, _ in @exceptions { time.epoch_day(date) <= day }
+}
+
 // Each day of the display has the light that the file gives this gallery on that day.
 pub spec fn Gallery.lights(self, display: Display, own_lux: Lux?) -> Bool {
   every day in display.days.first..=display.days.last {

@@ -38,3 +38,48 @@ proof fn only_the_trial_is_left(work: Work, planned: [Display], trial: Trial, st
     windows.no_window_is_longer(window, work.windows.months)
   }
 }
+
+proof fn later_weeks_are_too_much(
+  work: Work,
+  planned: [Display],
+  trial: Trial,
+  tried: Int,
+  later: Int,
+) {
+  require is_too_much_alone(work, planned, trial, tried)
+  require trial.gallery.is_regular_after(tried - 1)
+  require tried <= later and (later - tried).floor_mod(7) == 0
+  claim trial.total_light(later) > work.allowance
+
+  prove every window: Span { trial.light_in(tried, window) <= trial.total_light(tried) } by {
+    no_window_exceeds_the_total(trial, tried, window)
+  }
+
+  prove every nth in 0..trial.days {
+    trial.gallery.light_on(later + nth, none) == trial.gallery.light_on(tried + nth, none)
+  } by {
+    time.date_round_trip_from_day(tried + nth)
+    time.date_round_trip_from_day(later + nth)
+  }
+
+  prove trial.total_light(later) == trial.total_light(tried)
+}
+
+proof fn no_window_exceeds_the_total(trial: Trial, start: Int, window: Span) {
+  decreases trial.days
+  claim trial.light_in(start, window) <= trial.total_light(start)
+
+  spec last = start + trial.days - 1
+  if window.first <= last <= window.last {
+    sum_differs_at(
+      range_list(window.first, window.last + 1),
+      last - window.first,
+      day => if start <= day < last { trial.gallery.light_on(day, none) } else { 0 },
+      day => if start <= day < start + trial.days { trial.gallery.light_on(day, none) } else { 0 },
+    )
+  }
+
+  if trial.days > 1 {
+    no_window_exceeds_the_total(Trial { ..trial, days: trial.days - 1 }, start, window)
+  }
+}
