@@ -160,6 +160,7 @@ fn exhibition_slots(
       }
     }
 
+    // Adding slots never takes a period from an earlier position.
     invariant every done in exhibition.positions[..at] {
       has_every_period(museum, exhibition, done, slots)
     }

@@ -130,6 +130,7 @@ fn Pass.move_work(
   }
 
   for at, donor in donors {
+    // Only the donors so far have been emptied.
     invariant keeps_filled_except(old plan.hung, plan.hung, donors[..at])
 
     if @is_visited[donor] { return false }

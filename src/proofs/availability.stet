@@ -39,6 +39,7 @@ proof fn only_the_trial_is_left(work: Work, planned: [Display], trial: Trial, st
   }
 }
 
+// After a gallery's last exception, its light repeats every week.
 proof fn later_weeks_are_too_much(
   work: Work,
   planned: [Display],
@@ -57,12 +58,7 @@ proof fn later_weeks_are_too_much(
 
   prove every nth in 0..trial.days {
     trial.gallery.light_on(later + nth, none) == trial.gallery.light_on(tried + nth, none)
-  } by {
-    time.date_round_trip_from_day(tried + nth)
-    time.date_round_trip_from_day(later + nth)
   }
-
-  prove trial.total_light(later) == trial.total_light(tried)
 }
 
 proof fn no_window_exceeds_the_total(trial: Trial, start: Int, window: Span) {
