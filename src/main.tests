@@ -109,6 +109,7 @@ test "a loan that's already too much gets a warning" {
 test "the plan says when periods were left out" {
   expect run(winter("A").replace(`"as_of": "2027-01-01"`, `"as_of": "2027-03-02"`)) == 0
   expect Stdout.out.contains("Periods that began before 2027-03-02 aren't planned.")
+  expect Stdout.out.contains("Their works must be in the histories, to each period's last day.\n")
   expect not Stdout.out.contains("Hall, North")
 }
 
