@@ -52,7 +52,7 @@ It's JSON, as in [examples/museum.json](examples/museum.json). Fields in bracket
 | An exhibition | `name`; `from`; `to`; [`changeover_days`]; `positions` |
 | A position | `name`; `gallery`; [`lux`]; `choices`, which are ids of works, best first |
 
-The program saves nothing. Once a period has begun, add what hangs in it to that work's `history` before you move `as_of` past its first day, or its light won't be counted.
+The program saves nothing. Once a period has begun, add what hangs in it to that work's `history` before you move `as_of` past its first day, or its light won't be counted. The entry has to run to the period's last day, even while that's in the future. The program can't tell if it's missing or cut short.
 
 ## How sure it is
 The proofs start from the file's records, once the JSON has been read, and stop at the plan and the dates that are handed over for printing. They hold for every run that gives a plan.

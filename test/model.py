@@ -259,7 +259,7 @@ def exhibition_rows(museum, works, hung, exhibition):
     rows = [[f"{exhibition['name']}, {dates(days_of(exhibition))}"]]
     if exhibition["from"] < museum["as_of"]:
         rows.append([f"Periods that began before {museum['as_of']} aren't planned. "
-                     "What hung in them must be in the histories."])
+                     "Their works must be in the histories, to each period's last day."])
     return (rows + section(["Position", "From", "To", "Work", "Days lit", "Lux-hours"], stays)
             + section(["Swaps"], sorted(swaps, key=lambda swap: swap[0]))
             + section(["Higher choices passed over"], passed_over))
