@@ -1,9 +1,12 @@
 # Notes
 
 ## Open questions
-- **Available for what?** A work with one lux-hour to spare isn't usefully available. So the date is the first from which it could hang for 90 days in the first gallery in the file. `--days` and `--gallery` ask about another display.
+- **Should the file say what's on each wall now?** If a work in a period that has begun is left out of the histories, or its entry stops before the period does, the plan can overexpose it or hang it elsewhere. Today there's only a reminder. If each position had to name its works for those periods, the program could count that light itself, and name the work to take down.
+- **Available for what?** A work with one lux-hour to spare isn't usefully available. So the date is the first from which it could hang for 90 days in the first gallery in the file. `--days` and `--gallery` ask about another display, and a work whose allowance is less than that display gets no date.
+- **Should those 90 days be open days?** They're calendar days, closed or not. So a work with no light left is available for the time that the gallery is shut for a refit. Counting only open days would prevent that.
 - **Where does a window end if its last month is too short?** It runs through that month's last day, so a month from 31 January ends on 28 February and not on the 27th. That's the longer reading, and the safer one for the work.
 - **Does a full wall matter more than a first choice?** We assume so. A position gives up a higher choice if that lets an empty one be filled.
+- **Should positions trade works?** After a gap is filled, two positions can each have the work that the other ranks higher. They stay that way. A trade would suit both, but can add a swap.
 - **How far should the search for availability go?** It stops a window and a week after the last date in the file, counting the galleries' exceptions. That can only miss a date for a display that's longer than a window, which may fit later, in a shorter month. Searching decades of the calendar would find those.
 
 ## Rules that must always hold
@@ -19,7 +22,7 @@
 ## Other rules
 - A swap is made before opening, so the incoming work gets the changeover day's light. A work may move to another wall that day.
 - A work stays up for a whole period, from one changeover to the next, or doesn't hang in it. It may come back in a later period.
-- A contested work goes to the position that ranks it higher, then to the earlier period, then to the position listed first.
+- A contested work goes to the position that ranks it higher, then to the earlier period, then to the position listed first. Filling a gap overrides that order.
 - Lights are on during opening hours only. Each day's exposure is rounded up by itself.
 - Hours lie within one day, and may end at 24:00. For a gallery whose weekly hours have changed, list the old hours as another gallery.
 - No days are set aside for travel. To block some, add a loan with a `lux` of 0.

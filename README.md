@@ -83,6 +83,6 @@ The proofs start from the file's records, once the JSON has been read, and stop 
 
 test/model.py runs the built program on 150 random museums, with windows of up to ten years and exhibitions that are under way. It checks the plan against a separate day-by-day model, and then every printed line.
 
-**Not promised:** the fewest possible gaps. The planner moves works along chains of positions and periods to fill them, but doesn't try every arrangement, so it can miss a full plan when allowances are tight. Another choice or changeover day usually closes the gap.
+**Not promised:** the fewest possible gaps, the fewest swaps or the highest choices overall. The planner moves works along chains of positions and periods to fill them, but doesn't try every arrangement, so it can miss a full plan when allowances are tight. Another choice or changeover day usually closes the gap.
 
-A file of 3,000 works and 960 positions with six periods each takes about ten seconds (test/large.py).
+A file of 3,000 works and 960 positions with six periods each takes 10 to 25 seconds, depending on the machine (test/large.py). Twice the size takes about four times as long.
