@@ -54,9 +54,13 @@ pub fn museum_file(works: Str, exhibitions: Str = "") -> Text {
     """
 }
 
+fn also(fields: Str) -> Text {
+  if fields.is_empty() { "" } else { ", {fields}" }
+}
+
 // A work in a museum file. `more` holds any other fields.
 pub fn work_json(id: Str, allowance: Int = 10_000, more: Str = "") -> Text {
-  rest = if more.is_empty() { "" } else { ", {more}" }
+  rest = also(more)
   """
     \{"id": "{id}", "title": "Study {id}", "allowance": {allowance}, "window_months": 12{rest}}
     """
@@ -73,5 +77,33 @@ pub fn exhibition_json(positions: [(Str, Str)]) -> Text {
   """
     \{"name": "Winter", "from": "2027-01-01", "to": "2027-03-31",
      "changeover_days": ["2027-03-01", "2027-02-01"], "positions": [{listed.join(", ")}]}
+    """
+}
+
+// README.md's example on another date. `north` and `alcove` hold any other fields of its positions.
+pub fn print_room(as_of: Str, north: Str = "", alcove: Str = "") -> Text {
+  """
+    \{"as_of": "{as_of}",
+     "galleries": [
+       \{"name": "Print Room", "lux": 50,
+        "hours": \{"tuesday": "10:00-17:00", "wednesday": "10:00-17:00", "thursday": "10:00-17:00",
+                  "friday": "10:00-20:30", "saturday": "10:00-17:00", "sunday": "11:00-17:00"},
+        "exceptions": \{"2027-03-26": "closed", "2027-05-31": "10:00-17:00"}},
+       \{"name": "Basel", "lux": 40,
+        "hours": \{"thursday": "10:00-18:00", "friday": "10:00-18:00", "saturday": "10:00-18:00"}}],
+     "works": [
+       \{"id": "D1", "title": "Hare", "allowance": 75000, "window_months": 60,
+        "history": [\{"gallery": "Print Room", "from": "2023-09-01", "to": "2023-12-31"}]},
+       \{"id": "D2", "title": "Harbour at Dusk", "allowance": 150000, "window_months": 60,
+        "loans": [\{"gallery": "Basel", "from": "2027-10-01", "to": "2028-01-31"}]},
+       \{"id": "D3", "title": "Study of Hands", "allowance": 100000, "window_months": 36},
+       \{"id": "D4", "title": "Irises", "allowance": 60000, "window_months": 60}],
+     "exhibitions": [
+       \{"name": "Lines of Light", "from": "2027-03-02", "to": "2027-11-28",
+        "changeover_days": ["2027-06-01", "2027-08-31"],
+        "positions": [
+          \{"name": "North", "gallery": "Print Room", "choices": ["D1", "D3"]{also(north)}},
+          \{"name": "Alcove", "gallery": "Print Room", "lux": 35,
+           "choices": ["D2", "D4"]{also(alcove)}}]}]}
     """
 }

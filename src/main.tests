@@ -1,6 +1,6 @@
 import system { FakeDisk, FakeEnv, FakeLog, FakeStdout }
 import ./almanac { Almanac }
-import ./helpers { exhibition_json, museum_file, work_json }
+import ./helpers { exhibition_json, museum_file, print_room, work_json }
 
 with Env = FakeEnv.new(),
   Fs, Disk = FakeDisk.new(),
@@ -120,6 +120,12 @@ test "the next changeover of an exhibition that's under way is listed" {
   file = museum_file(works, exhibition_json([("North", choices)]))
   _ = run(file.replace(`"as_of": "2027-01-01"`, `"as_of": "2027-02-15"`))
   expect Stdout.out.contains("  Swaps\n    2027-03-01  Hall, North  {jobs}\n")
+}
+
+test "replanning is refused until the file says what hung" {
+  expect run(print_room("2027-05-01")) == 2 and Stdout.out == ""
+  expect Log.lines
+    == ["light-budget: Lines of Light: Print Room, North needs an entry in hung for 2027-03-02"]
 }
 
 test "a mistake in the file gives a message and no plan" {
