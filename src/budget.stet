@@ -5,6 +5,7 @@ import ./availability { has_time_to_rest }
 import ./collection { is_work_for, recorded_light }
 import ./days { Span }
 import ./exhibitions { are_slots_for, has_no_double_booking }
+import ./hangings { hung_light, is_on_a_wall, says_what_hung }
 import ./museum { Museum, WorkRecord }
 import ./plan { Plan, planned_exposure }
 import ./planner { is_settled }
@@ -19,12 +20,15 @@ pub spec fn is_plan_for(museum: Museum, plan: Plan) -> Bool {
 }
 
 pub spec fn keeps_the_rules(museum: Museum, plan: Plan) -> Bool {
-  is_plan_for(museum, plan) and is_settled(plan) and every slot, chosen in plan.hung {
-    if chosen is some(work) {
-      is_within_allowance(museum, plan, work, plan.slots[slot].display.days)
-        and has_no_showing_during(museum.works[work], plan.slots[slot].display.days)
+  says_what_hung(museum)
+    and is_plan_for(museum, plan)
+    and is_settled(plan)
+    and every slot, chosen in plan.hung {
+      if chosen is some(work) {
+        is_within_allowance(museum, plan, work, plan.slots[slot].display.days)
+          and has_no_showing_during(museum, museum.works[work], plan.slots[slot].display.days)
+      }
     }
-  }
 }
 
 // This is about every rolling window in the calendar, and not just those that the planner listed.
@@ -32,17 +36,18 @@ spec fn is_within_allowance(museum: Museum, plan: Plan, work: Size, days: Span) 
   work < museum.works.size and every window: Span {
     if is_rolling_window(window, museum.works[work].window_months) and window.overlaps(days) {
       recorded_light(museum, museum.works[work], window)
+          + hung_light(museum, museum.works[work].id, window)
           + planned_exposure(plan.slots, plan.hung, work, window)
         <= museum.works[work].allowance
     }
   }
 }
 
-// No history entry or loan has the work anywhere else on those days.
-spec fn has_no_showing_during(record: WorkRecord, days: Span) -> Bool {
+// No history entry, loan or begun period has the work anywhere else on those days.
+spec fn has_no_showing_during(museum: Museum, record: WorkRecord, days: Span) -> Bool {
   every showing in record.history + record.loans {
     time.epoch_day(showing.to) < days.first or days.last < time.epoch_day(showing.from)
-  }
+  } and every day in days.first..=days.last { not is_on_a_wall(museum, record.id, day) }
 }
 
 // `spare_days` is the length of the display that availability will be asked about.
@@ -61,7 +66,7 @@ pub fn plan_for(museum: Museum, spare_days: Size) -> Plan {
   prove every slot, chosen in plan.hung {
     if chosen is some(work) {
       is_within_allowance(museum, plan, work, plan.slots[slot].display.days)
-        and has_no_showing_during(museum.works[work], plan.slots[slot].display.days)
+        and has_no_showing_during(museum, museum.works[work], plan.slots[slot].display.days)
     }
   } by {
     if chosen is some(work) { hung_work_is_safe(museum, plan, slot, work) }
@@ -73,7 +78,7 @@ pub fn plan_for(museum: Museum, spare_days: Size) -> Plan {
 proof fn hung_work_is_safe(museum: Museum, plan: Plan, slot: Size, work: Size) {
   require slot < plan.slots.size and plan.hung[slot] == work and work < museum.works.size
   require is_work_for(museum, museum.works[work], plan.works[work])
-  claim has_no_showing_during(museum.works[work], plan.slots[slot].display.days)
+  claim has_no_showing_during(museum, museum.works[work], plan.slots[slot].display.days)
   claim is_within_allowance(museum, plan, work, plan.slots[slot].display.days)
 
   prove every window: Span {

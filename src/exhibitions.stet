@@ -1,7 +1,7 @@
 // Cuts each exhibition's wall positions into slots, at its changeover days.
 part proofs/exhibitions
 
-import time { DayNumber }
+import time { Date, DayNumber }
 import ./bookings { can_run_together, has_distinct_positions, refuse_shared_positions }
 import ./days { Span }
 import ./museum { Exhibition, Mistake, Museum, Position, refuse_repeats }
@@ -20,6 +20,18 @@ pub spec fn is_period_of(exhibition: Exhibition, days: Span) -> Bool {
     and (days.first == opens or is_changeover(exhibition, days.first))
     and (days.last == closes or is_changeover(exhibition, days.last + 1))
     and every day in days.first + 1..days.last + 1 { not is_changeover(exhibition, day) }
+}
+
+// The period that starts on `first` is still running on this day.
+pub spec fn is_in_period(exhibition: Exhibition, first: Date, day: Int) -> Bool {
+  time.epoch_day(first) <= day <= time.epoch_day(exhibition.to)
+    and every date in exhibition.changeover_days {
+      not (time.epoch_day(first) < time.epoch_day(date) <= day)
+    }
+}
+
+pub spec fn has_begun(museum: Museum, exhibition: Exhibition, days: Span) -> Bool {
+  is_period_of(exhibition, days) and days.first < time.epoch_day(museum.as_of)
 }
 
 // A period that began before `as_of` isn't planned, since what hung then is a matter of record.

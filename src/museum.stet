@@ -45,7 +45,13 @@ pub data Exhibition is Json {
   positions: List<Position>,
 } where from <= to, "ends before it begins"
 
-pub data Position is Json { name: Name, gallery: Name, lux: Lux?, choices: List<Name> }
+pub data Position is Json {
+  name: Name,
+  gallery: Name,
+  lux: Lux?,
+  choices: List<Name>,
+  hung: Map<Date, Name?> = Map(),  // By each begun period's first day. An empty wall is none.
+}
 
 pub fn Showing.days(self) -> Span {
   claim result.first == time.epoch_day(@from) and result.last == time.epoch_day(@to)
