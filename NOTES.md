@@ -1,7 +1,6 @@
 # Notes
 
 ## Open questions
-- **Should the file say what's on each wall now?** If a work in a period that has begun is left out of the histories, or its entry stops before the period does, the plan can overexpose it or hang it elsewhere. Today there's only a reminder. If each position had to name its works for those periods, the program could count that light itself, and name the work to take down.
 - **Available for what?** A work with one lux-hour to spare isn't usefully available. So the date is the first from which it could hang for 90 days in the first gallery in the file. `--days` and `--gallery` ask about another display, and a work whose allowance is less than that display gets no date.
 - **Should those 90 days be open days?** They're calendar days, closed or not. So a work with no light left is available for the time that the gallery is shut for a refit. Counting only open days would prevent that.
 - **Where does a window end if its last month is too short?** It runs through that month's last day, so a month from 31 January ends on 28 February and not on the 27th. That's the longer reading, and the safer one for the work.
@@ -10,7 +9,7 @@
 - **How far should the search for availability go?** It stops a window and a week after the last date in the file, counting the galleries' exceptions. That can only miss a date for a display that's longer than a window, which may fit later, in a shorter month. Searching decades of the calendar would find those.
 
 ## Rules that must always hold
-1. No planned display takes a work over its allowance in any rolling window, counting its history and the loans already promised.
+1. No planned display takes a work over its allowance in any rolling window, counting its history, its entries in `hung` and the loans already promised.
 2. A work never hangs in two places at once.
 3. Exposure is brightness times hours lit, in whole lux-hours, and is never rounded down.
 4. Works are swapped only on permitted changeover days, and a position only gets one of its own choices.
@@ -18,6 +17,7 @@
 6. A work really could hang from the date given as available, and from no earlier one.
 7. A position never has two works at once.
 8. Filling a gap never empties another wall, and the planner always ends.
+9. No plan is printed unless the file says what hung at every position in every begun period, and all of that light is counted exactly once.
 
 ## Other rules
 - A swap is made before opening, so the incoming work gets the changeover day's light. A work may move to another wall that day.
@@ -26,8 +26,9 @@
 - Lights are on during opening hours only. Each day's exposure is rounded up by itself.
 - Hours lie within one day, and may end at 24:00. For a gallery whose weekly hours have changed, list the old hours as another gallery.
 - No days are set aside for travel. To block some, add a loan with a `lux` of 0.
-- A work gets a warning if history and loans alone put it over in a window that reaches `as_of` or later. The warning names the first of the fullest. No planned day falls in such a window, and the exit code doesn't change.
+- A work gets a warning if history (which includes `hung`) and loans alone put it over in a window that reaches `as_of` or later. The warning names the first of the fullest. No planned day falls in such a window, and the exit code doesn't change.
 - A period that began before `as_of` isn't planned, and the plan says so. A history doesn't name positions, so the swap that ends that period is listed for every position, and says to take down any other work.
+- A `null` in `hung` doesn't change the exit code. Of several missing entries, the message names the earliest at the first such position in the file.
 - Every work is listed under availability, and not only the resting ones. "not by DATE" means that the work couldn't start that display by then, even once all its other light had left its windows, on any day of the week.
 - These are refused: overlapping showings of one work, one position in two exhibitions at once, a changeover day outside its exhibition, a field that's given twice, and a name, id or choice that's repeated or unknown. Names are compared exactly.
 - Brightness is a whole number of lux, up to 1,000,000. Dates, with a window on either side of them, must stay within the years 1 to 9999, so an open-ended loan needs a real end date. That goes for a gallery's last exception too.

@@ -50,20 +50,25 @@ It's JSON, as in [examples/museum.json](examples/museum.json). Fields in bracket
 | A work | `id`; `title`; `allowance`, in lux-hours for any `window_months` months; [`history`] and [`loans`], which are lists of showings |
 | A showing | `gallery`; `from`; `to`; [`lux`], if it differs from the gallery's |
 | An exhibition | `name`; `from`; `to`; [`changeover_days`]; `positions` |
-| A position | `name`; `gallery`; [`lux`]; `choices`, which are ids of works, best first |
+| A position | `name`; `gallery`; [`lux`]; `choices`, which are ids of works, best first; [`hung`], what hung in each period that has begun |
 
-The program saves nothing. Once a period has begun, add what hangs in it to that work's `history` before you move `as_of` past its first day, or its light won't be counted. The entry has to run to the period's last day, even while that's in the future. The program can't tell if it's missing or cut short.
+The program saves nothing, so the file has to say what hung at each position in every period that began before `as_of`, even once the exhibition has closed. Otherwise it's refused. Each key is such a period's first day, and its value is any work's id, or `null` for an empty wall:
+
+    "hung": { "2027-03-02": "D1", "2027-06-01": null }
+
+An entry counts as history for its whole period, with the position's gallery and lux, including the days from `as_of` on. Don't list it in the work's `history` too, since an overlap is refused. If you delete an old exhibition, move its entries to the histories, or their light won't be counted.
 
 ## How sure it is
 The proofs start from the file's records, once the JSON has been read, and stop at the plan and the dates that are handed over for printing. They hold for every run that gives a plan.
 
-**Proved of the file's light** (src/collection.stet, src/exhibitions.stet, src/museum.stet):
+**Proved of the file's light** (src/collection.stet, src/exhibitions.stet, src/hangings.stet, src/museum.stet):
 - A day's exposure is lux times hours lit, rounded up, and a window's is the sum of its days. The hours are the gallery's for that date or else its weekday, and the lux is the showing's or position's own if it has one.
-- Every history entry and loan is counted once, with its own days and light. A file that has a work in two places at once is refused.
+- There's no plan unless each position's `hung` has an entry for every period that has begun, with no other key and no unknown id.
+- Every history entry and loan is counted once, with its own days and light, and so is every entry in `hung`, for its whole period. A file that has a work in two places at once is refused.
 - Each position is planned for each period that hasn't begun, with its own light and its choices in their order, and nothing else is. A period runs from the opening or a changeover day to the next one or the close. No position gets two works at once.
 
 **Proved of the plan** (src/budget.stet, src/plan.stet, src/planner.stet, src/gaps.stet):
-- No rolling window that includes a planned day is over the work's allowance, counting its history, its loans and the rest of the plan. That's every such window in the calendar, however long before `as_of` it opens.
+- No rolling window that includes a planned day is over the work's allowance, counting its history, its entries in `hung`, its loans and the rest of the plan. That's every such window in the calendar, however long before `as_of` it opens.
 - A planned display never shares a day with another display or loan of the same work.
 - A position only gets its own choices. In each period, no choice is passed over, for a lower one or an empty wall, if it could hang there with the rest of the plan unchanged.
 - Moving works to fill a gap never empties another wall, and an attempt that fails leaves the plan as it was.

@@ -4,7 +4,8 @@ part proofs/collection
 import time
 import ./almanac { CalendarError }
 import ./days { Span }
-import ./museum { Mistake, Museum, Showing, WorkRecord, exposure_is_the_files }
+import ./hangings { are_hung_showings, hung_count, hung_light, is_on_a_wall, says_what_hung }
+import ./museum { Mistake, Museum, Showing, WorkRecord, exposure_is_the_files, showing_light }
 import ./windows { Months, Windows, longest_month }
 import ./work { Commitment, CommitmentKind, Work }
 
@@ -20,21 +21,29 @@ pub spec fn is_work_for(museum: Museum, record: WorkRecord, work: Work) -> Bool 
 
 spec fn are_commitments_for(museum: Museum, record: WorkRecord, commitments: [Commitment]) -> Bool {
   opaque
-  commitments.size == record.history.size + record.loans.size
+  commitments.size == record.history.size + record.loans.size + hung_count(museum, record.id)
     and every showing in record.history {
       any commitment in commitments { is_commitment_for(museum, :shown, showing, commitment) }
     }
     and every showing in record.loans {
       any commitment in commitments { is_commitment_for(museum, :loan, showing, commitment) }
     }
-    and every commitment in commitments {
-      any showing in record.history + record.loans {
-        commitment.display.days.last == time.epoch_day(showing.to)
+    and every day: Int {
+      if is_on_a_wall(museum, record.id, day) {
+        any commitment in commitments {
+          commitment.kind == :shown and commitment.display.days.has(day)
+        }
       }
+    }
+    and every commitment in commitments {
+      is_on_a_wall(museum, record.id, commitment.display.days.last)
+        or any showing in record.history + record.loans {
+          commitment.display.days.last == time.epoch_day(showing.to)
+        }
     }
     and every window: Span {
       commitments.sum(commitment => commitment.display.exposure_in(window))
-        == recorded_light(museum, record, window)
+        == recorded_light(museum, record, window) + hung_light(museum, record.id, window)
     }
 }
 
@@ -57,19 +66,10 @@ pub spec fn recorded_light(museum: Museum, record: WorkRecord, window: Span) -> 
     + record.loans.sum(showing => showing_light(museum, showing, window))
 }
 
-spec fn showing_light(museum: Museum, showing: Showing, window: Span) -> Int {
-  museum.light_in(
-    window,
-    time.epoch_day(showing.from),
-    time.epoch_day(showing.to),
-    showing.gallery,
-    showing.lux,
-  )
-}
-
 // Each work's windows reach far enough for it to recover from everything in the file, and then
 // hang for `spare_days`, starting on any day of the week.
 pub fn works_of(museum: Museum, spare_days: Size) -> List<Work> {
+  claim if succeeds { says_what_hung(museum) }
   claim if succeeds {
     result.size == museum.works.size
       and every at, work in result { is_work_for(museum, museum.works[at], work) }
@@ -79,6 +79,7 @@ pub fn works_of(museum: Museum, spare_days: Size) -> List<Work> {
     every work in result { is_over_by(museum, work.rests_from(spare_days)) }
   }
 
+  hangings.check(museum)
   last_day = last_day_in(museum)
   var works = List<Work>(), windows_by_months = Map<Months, Frozen<Windows>>()
   for at, record in museum.works {
@@ -137,6 +138,7 @@ fn last_day_in(museum: Museum) -> Int {
 
 // Returns them in order of date.
 fn commitments_of(museum: Museum, record: WorkRecord) -> List<Commitment> {
+  proved require says_what_hung(museum)
   claim if succeeds { are_commitments_for(museum, record, result) }
 
   // A file that has the work in two places at once is refused.
@@ -146,7 +148,8 @@ fn commitments_of(museum: Museum, record: WorkRecord) -> List<Commitment> {
     }
   }
 
-  showings = showings_by_date(record)
+  hung = hangings.showings_of(museum, record.id)
+  showings = showings_by_date(record, hung)
   var commitments = List<Commitment>()
   for at, (kind, showing) in showings {
     invariant commitments.size == at
@@ -162,23 +165,25 @@ fn commitments_of(museum: Museum, record: WorkRecord) -> List<Commitment> {
     commitments.push(Commitment { kind, gallery: showing.gallery, display })
   }
 
-  proof commitments_match_the_record(museum, record, showings, commitments)
+  proof commitments_match_the_record(museum, record, hung, showings, commitments)
   commitments
 }
 
-spec fn all_showings(record: WorkRecord) -> [(CommitmentKind, Showing)] {
+spec fn all_showings(record: WorkRecord, hung: [Showing]) -> [(CommitmentKind, Showing)] {
   record.history.map(showing => (CommitmentKind.shown, showing))
     + record.loans.map(showing => (CommitmentKind.loan, showing))
+    + hung.map(showing => (CommitmentKind.shown, showing))
 }
 
-fn showings_by_date(record: WorkRecord) -> List<(CommitmentKind, Showing)> {
-  claim is_permutation(result, all_showings(record))
+fn showings_by_date(record: WorkRecord, hung: [Showing]) -> List<(CommitmentKind, Showing)> {
+  claim is_permutation(result, all_showings(record, hung))
   claim every at in 1..result.size {
     time.epoch_day(result[at - 1].1.from) <= time.epoch_day(result[at].1.from)
   }
 
   var showings = record.history.map(showing => (CommitmentKind.shown, showing))
     + record.loans.map(showing => (CommitmentKind.loan, showing))
+    + hung.map(showing => (CommitmentKind.shown, showing))
   showings.sort_by(((_, showing)) => showing.from.day_number())
   showings
 }

@@ -209,6 +209,38 @@ fn periods_to_plan(museum: Museum, exhibition: Exhibition) -> List<Span> {
     every days: Span { result.has(days) == is_to_plan(museum, exhibition, days) }
   }
 
+  periods_of(exhibition).filter(period => period.first >= museum.as_of.day_number())
+}
+
+pub fn begun_periods(museum: Museum, exhibition: Exhibition) -> List<Span> {
+  claim if succeeds {
+    every days: Span { result.has(days) == has_begun(museum, exhibition, days) }
+  }
+
+  periods_of(exhibition).filter(period => period.first < museum.as_of.day_number())
+}
+
+// Returns the last day of the period that starts on `first`.
+pub fn period_end(exhibition: Exhibition, first: Date) -> Date {
+  claim every day: Int {
+    is_in_period(exhibition, first, day) == (time.epoch_day(first) <= day <= time.epoch_day(result))
+  }
+
+  var last = exhibition.to.day_number()
+  for changeover in exhibition.changeover_days {
+    next = changeover.day_number()
+    if first.day_number() < next <= last { last = next - 1 }
+  }
+
+  Date.from_day_number(last)
+}
+
+fn periods_of(exhibition: Exhibition) -> List<Span> {
+  claim if succeeds { are_in_order(result) }
+  claim if succeeds {
+    every days: Span { result.has(days) == is_period_of(exhibition, days) }
+  }
+
   changeovers = changeovers_of(exhibition)
   all = periods(exhibition.days(), changeovers)
   prove every days in all { is_period_of(exhibition, days) }
@@ -220,7 +252,7 @@ fn periods_to_plan(museum: Museum, exhibition: Exhibition) -> List<Span> {
     }
   }
 
-  all.filter(period => period.first >= museum.as_of.day_number())
+  all
 }
 
 spec fn are_in_order(spans: [Span]) -> Bool {

@@ -1,8 +1,8 @@
 // What has hung at each position, in the periods that began before `as_of`.
 import time { Date }
 import ./days { Span }
-import ./exhibitions { has_begun, is_in_period }
-import ./museum { Exhibition, Museum, Name, Position }
+import ./exhibitions { begun_periods, has_begun, is_in_period, period_end }
+import ./museum { Exhibition, Mistake, Museum, Name, Position, Showing, showing_light }
 
 pub spec fn says_what_hung(museum: Museum) -> Bool {
   every exhibition in museum.exhibitions {
@@ -24,9 +24,11 @@ spec fn is_on_record(museum: Museum, exhibition: Exhibition, position: Position)
 
 // Some position has the work for the period that this day is in.
 pub spec fn is_on_a_wall(museum: Museum, id: Name, day: Int) -> Bool {
-  any exhibition in museum.exhibitions {
-    any position in exhibition.positions { is_at(exhibition, position, id, day) }
-  }
+  any exhibition in museum.exhibitions { is_in(exhibition, id, day) }
+}
+
+spec fn is_in(exhibition: Exhibition, id: Name, day: Int) -> Bool {
+  any position in exhibition.positions { is_at(exhibition, position, id, day) }
 }
 
 spec fn is_at(exhibition: Exhibition, position: Position, id: Name, day: Int) -> Bool {
@@ -37,7 +39,11 @@ spec fn is_at(exhibition: Exhibition, position: Position, id: Name, day: Int) ->
 
 // How many entries name the work.
 pub spec fn hung_count(museum: Museum, id: Name) -> Int {
-  museum.exhibitions.sum(exhibition => exhibition.positions.sum(position => count_at(position, id)))
+  museum.exhibitions.sum(exhibition => count_in(exhibition, id))
+}
+
+spec fn count_in(exhibition: Exhibition, id: Name) -> Int {
+  exhibition.positions.sum(position => count_at(position, id))
 }
 
 spec fn count_at(position: Position, id: Name) -> Int {
@@ -46,9 +52,11 @@ spec fn count_at(position: Position, id: Name) -> Int {
 
 // The light that those entries give the work in a window, each for the whole of its period.
 pub spec fn hung_light(museum: Museum, id: Name, window: Span) -> Int {
-  museum.exhibitions.sum(exhibition => {
-    exhibition.positions.sum(position => light_at(museum, exhibition, position, id, window))
-  })
+  museum.exhibitions.sum(exhibition => light_in(museum, exhibition, id, window))
+}
+
+spec fn light_in(museum: Museum, exhibition: Exhibition, id: Name, window: Span) -> Int {
+  exhibition.positions.sum(position => light_at(museum, exhibition, position, id, window))
 }
 
 spec fn light_at(
@@ -77,4 +85,150 @@ spec fn period_light(
       0
     }
   })
+}
+
+pub fn check(museum: Museum) {
+  claim if succeeds { says_what_hung(museum) }
+
+  for exhibition in museum.exhibitions {
+    begun = begun_periods(museum, exhibition)
+    for position in exhibition.positions { check_position(museum, exhibition, position, begun) }
+  }
+}
+
+fn check_position(museum: Museum, exhibition: Exhibition, position: Position, begun: [Span]) {
+  proved require every days: Span { begun.has(days) == has_begun(museum, exhibition, days) }
+  claim if succeeds { is_on_record(museum, exhibition, position) }
+
+  // An unknown gallery is the position's mistake, and not that of a work that hung there.
+  gallery = museum.gallery(position.gallery, "{exhibition.name}, {position.name}")
+  place = "{exhibition.name}: {gallery.name}, {position.name}"
+  for period in begun {
+    if not position.hung.has(period.first_date()) {
+      fail Mistake { message: "{place} needs an entry in hung for {period.first_date()}" }
+    }
+  }
+
+  for first, work in position.hung {
+    if not begun.any(period => period.first == first.day_number()) {
+      fail Mistake {
+        message: "{place} has {first} in hung, "
+          + "which isn't the first day of a period that began before {museum.as_of}",
+      }
+    }
+
+    if work is some(id) and not museum.works.any(record => record.id == id) {
+      fail Mistake { message: "{place} has {id} in hung, but there's no work with that id" }
+    }
+  }
+}
+
+// The showings have just the days and the light of the entries that name the work.
+pub spec fn are_hung_showings(museum: Museum, id: Name, showings: [Showing]) -> Bool {
+  showings.size == hung_count(museum, id)
+    and every day: Int { is_shown_on(showings, day) == is_on_a_wall(museum, id, day) }
+    and every window: Span {
+      showings.sum(showing => showing_light(museum, showing, window))
+        == hung_light(museum, id, window)
+    }
+}
+
+spec fn is_shown_on(showings: [Showing], day: Int) -> Bool {
+  any showing in showings {
+    time.epoch_day(showing.from) <= day <= time.epoch_day(showing.to)
+  }
+}
+
+// Returns a showing for each entry that names the work, as its history would have it.
+pub fn showings_of(museum: Museum, id: Name) -> List<Showing> {
+  proved require says_what_hung(museum)
+  claim are_hung_showings(museum, id, result)
+
+  var showings = List<Showing>()
+  for at, exhibition in museum.exhibitions {
+    invariant showings.size == museum.exhibitions[..at].sum(done => count_in(done, id))
+    invariant every day: Int {
+      is_shown_on(showings, day) == any done in museum.exhibitions[..at] { is_in(done, id, day) }
+    }
+
+    invariant every window: Span {
+      showings.sum(showing => showing_light(museum, showing, window))
+        == museum.exhibitions[..at].sum(done => light_in(museum, done, id, window))
+    }
+
+    showings.append(showings_in(exhibition, id))
+  }
+
+  showings
+}
+
+fn showings_in(exhibition: Exhibition, id: Name) -> List<Showing> {
+  proved require every position in exhibition.positions {
+    every first, _ in position.hung { first <= exhibition.to }
+  }
+
+  claim result.size == count_in(exhibition, id)
+  claim every day: Int { is_shown_on(result, day) == is_in(exhibition, id, day) }
+  claim every museum: Museum, window: Span {
+    result.sum(showing => showing_light(museum, showing, window))
+      == light_in(museum, exhibition, id, window)
+  }
+
+  var showings = List<Showing>()
+  for at, position in exhibition.positions {
+    invariant showings.size == exhibition.positions[..at].sum(done => count_at(done, id))
+    invariant every day: Int {
+      is_shown_on(showings, day)
+        == any done in exhibition.positions[..at] { is_at(exhibition, done, id, day) }
+    }
+
+    invariant every museum: Museum, window: Span {
+      showings.sum(showing => showing_light(museum, showing, window))
+        == exhibition.positions[..at].sum(done => light_at(museum, exhibition, done, id, window))
+    }
+
+    showings.append(showings_at(exhibition, position, id))
+  }
+
+  showings
+}
+
+fn showings_at(exhibition: Exhibition, position: Position, id: Name) -> List<Showing> {
+  proved require every first, _ in position.hung { first <= exhibition.to }
+  claim result.size == count_at(position, id)
+  claim every day: Int {
+    is_shown_on(result, day) == is_at(exhibition, position, id, day)
+  }
+
+  claim every museum: Museum, window: Span {
+    result.sum(showing => showing_light(museum, showing, window))
+      == light_at(museum, exhibition, position, id, window)
+  }
+
+  entries = position.hung.entry_list().filter(entry => entry.value == id)
+  var showings = List<Showing>()
+  for at, entry in entries {
+    invariant showings.size == at
+    invariant every done, showing in showings {
+      showing.gallery == position.gallery
+        and showing.lux == position.lux
+        and showing.from == entries[done].key
+        and every day: Int {
+          is_in_period(exhibition, entries[done].key, day)
+            == (time.epoch_day(showing.from) <= day <= time.epoch_day(showing.to))
+        }
+    }
+
+    to = period_end(exhibition, entry.key)
+    showings.push(Showing { gallery: position.gallery, from: entry.key, to, lux: position.lux })
+  }
+
+  prove every museum: Museum, window: Span {
+    every at, showing in showings {
+      showing_light(museum, showing, window)
+        == period_light(museum, exhibition, position, entries[at].key, window)
+    }
+  }
+
+  showings
 }

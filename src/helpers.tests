@@ -80,6 +80,13 @@ pub fn exhibition_json(positions: [(Str, Str)]) -> Text {
     """
 }
 
+// A museum file on a later date, with these entries in `hung` for each position named North.
+pub fn replanned(file: Str, as_of: Str, hung: Str) -> Text {
+  file
+    .replace(`"as_of": "2027-01-01"`, "\"as_of\": \"{as_of}\"")
+    .replace(`"North",`, "\"North\", \"hung\": \{{hung}},")
+}
+
 // README.md's example on another date. `north` and `alcove` hold any other fields of its positions.
 pub fn print_room(as_of: Str, north: Str = "", alcove: Str = "") -> Text {
   """

@@ -1,6 +1,6 @@
 import system { FakeDisk, FakeEnv, FakeLog, FakeStdout }
 import ./almanac { Almanac }
-import ./helpers { exhibition_json, museum_file, print_room, work_json }
+import ./helpers { exhibition_json, museum_file, print_room, replanned, work_json }
 
 with Env = FakeEnv.new(),
   Fs, Disk = FakeDisk.new(),
@@ -107,18 +107,15 @@ test "a loan that's already too much gets a warning" {
 }
 
 test "the plan says when periods were left out" {
-  expect run(winter("A").replace(`"as_of": "2027-01-01"`, `"as_of": "2027-03-02"`)) == 0
-  expect Stdout.out.contains("Periods that began before 2027-03-02 aren't planned.")
-  expect Stdout.out.contains("Their works must be in the histories, to each period's last day.\n")
+  hung = `"2027-01-01": "A", "2027-02-01": "A", "2027-03-01": null`
+  expect run(replanned(winter("A"), "2027-03-02", hung)) == 0
+  expect Stdout.out.contains("  Periods that began before 2027-03-02 aren't planned.\n")
   expect not Stdout.out.contains("Hall, North")
 }
 
 test "the next changeover of an exhibition that's under way is listed" {
-  shown = `"history": [{"gallery": "Hall", "from": "2027-01-01", "to": "2027-02-28"}]`
-  works = "{work_json("A", 6000, shown)}, {work_json("B")}"
   (choices, jobs) = each(("A B", "take down any other work, hang B"), ("A", "take down any work"))
-  file = museum_file(works, exhibition_json([("North", choices)]))
-  _ = run(file.replace(`"as_of": "2027-01-01"`, `"as_of": "2027-02-15"`))
+  _ = run(replanned(winter(choices), "2027-02-15", `"2027-01-01": "A", "2027-02-01": "A"`))
   expect Stdout.out.contains("  Swaps\n    2027-03-01  Hall, North  {jobs}\n")
 }
 
@@ -126,6 +123,42 @@ test "replanning is refused until the file says what hung" {
   expect run(print_room("2027-05-01")) == 2 and Stdout.out == ""
   expect Log.lines
     == ["light-budget: Lines of Light: Print Room, North needs an entry in hung for 2027-03-02"]
+}
+
+fn print_room_in_may() -> Text {
+  print_room("2027-05-01", `"hung": {"2027-03-02": "D1"}`, `"hung": {"2027-03-02": "D2"}`)
+}
+
+test "a period that's in the history too is refused" {
+  again = `"history": [{"gallery": "Print Room", "from": "2027-03-02", "to": "2027-04-30"}, `
+  expect run(print_room_in_may().replace(`"history": [`, again)) == 2 and Stdout.out == ""
+  expect Log.lines == [
+    "light-budget: D1 is in two places at once: "
+      + "2027-03-02 to 2027-04-30, and 2027-03-02 to 2027-05-31",
+  ]
+}
+
+test "too much light in an exhibition that has closed gets a warning" {
+  north = `"hung": {"2027-03-02": "D1", "2027-06-01": "D1", "2027-08-31": "D3"}`
+  alcove = `"hung": {"2027-03-02": "D2", "2027-06-01": "D2", "2027-08-31": "D4"}`
+  expect run(print_room("2027-12-01", north, alcove)) == 0
+  expect Stdout.out == """
+    Hanging plan as of 2027-12-01
+
+    Lines of Light, 2027-03-02 to 2027-11-28
+      Periods that began before 2027-12-01 aren't planned.
+
+    Availability for 90 days in Print Room at 50 lux
+      Work                On 2027-12-01     Next available  Last booked day  Available after that
+      D1 Hare             resting           2032-01-09
+      D2 Harbour at Dusk  on loan to Basel  2028-02-01      2028-01-31       2028-02-01
+      D3 Study of Hands   resting           2027-12-01
+      D4 Irises           resting           2027-12-01
+
+    Warning: over the allowance from history and loans alone
+      D1 gets 96,675 lux-hours in 2022-12-02 to 2027-12-01, and is allowed 75,000
+
+    """
 }
 
 test "a mistake in the file gives a message and no plan" {

@@ -119,6 +119,16 @@ pub spec fn Museum.light_in(
     .sum(day => if first <= day <= last { @light_on(day, name, own_lux) } else { 0 })
 }
 
+pub spec fn showing_light(museum: Museum, showing: Showing, window: Span) -> Int {
+  museum.light_in(
+    window,
+    time.epoch_day(showing.from),
+    time.epoch_day(showing.to),
+    showing.gallery,
+    showing.lux,
+  )
+}
+
 pub proof fn exposure_is_the_files(
   museum: Museum,
   display: Display,

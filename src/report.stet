@@ -19,8 +19,7 @@ pub fn hanging_plan(museum: Museum, plan: Plan) -> Text {
   for exhibition in museum.exhibitions {
     text.add("\n{exhibition.name}, {exhibition.days()}\n")
     if exhibition.from < museum.as_of {
-      text.add("  Periods that began before {museum.as_of} aren't planned. ")
-      text.add("Their works must be in the histories, to each period's last day.\n")
+      text.add("  Periods that began before {museum.as_of} aren't planned.\n")
     }
 
     text.add(exhibition_text(exhibition, plan, slots_at))

@@ -82,7 +82,7 @@ def random_museum(rng):
 
     exhibitions = []
     for name in "AB":
-        start = rng.choice([0, -rng.randrange(1, 40), rng.randrange(60), rng.randrange(60)])
+        start = rng.choice([0, -rng.randrange(1, 40), -rng.randrange(1, 90), rng.randrange(60), rng.randrange(60)])
         length = rng.randrange(90)
         changeovers = [start + rng.randint(0, length) for _ in range(rng.randrange(4))]
         if start <= 0 <= start + length and rng.random() < 0.3:
@@ -97,7 +97,29 @@ def random_museum(rng):
             ],
         })
 
-    return {"as_of": day(0), "galleries": galleries, "works": works, "exhibitions": exhibitions}
+    museum = {"as_of": day(0), "galleries": galleries, "works": works, "exhibitions": exhibitions}
+    record_what_hung(rng, museum)
+    return museum
+
+
+def record_what_hung(rng, museum):
+    """Gives each begun period an empty wall or any work that was nowhere else, in no order."""
+    begun = begun_periods(museum)
+    for _, position, period in rng.sample(begun, len(begun)):
+        free = [record["id"] for record in museum["works"] if Work(museum, record).exposure.keys().isdisjoint(period)]
+        best = [name for name in position["choices"] if name in free][:1]
+        position.setdefault("hung", {})[iso(period[0])] = rng.choice([None, *free, *best, *best])
+
+
+def periods_of(exhibition):
+    cuts = {*map(ordinal, [exhibition["from"], *exhibition["changeover_days"]]), ordinal(exhibition["to"]) + 1}
+    return [range(start, stop) for start, stop in pairwise(sorted(cuts))]
+
+
+def begun_periods(museum):
+    return [(exhibition, position, period)
+            for exhibition in museum["exhibitions"] for position in exhibition["positions"]
+            for period in periods_of(exhibition) if iso(period[0]) < museum["as_of"]]
 
 
 def month_and_day(day):
@@ -140,10 +162,13 @@ class Work:
     def __init__(self, museum, record):
         self.id, self.allowance, self.months = record["id"], record["allowance"], record["window_months"]
         self.exposure, self.light_in = {}, adder({})
-        self.showing_on = {}  # the phrase and the days, for each day of history or loan
+        self.showing_on = {}  # the phrase and the days, for each day that isn't the plan's
         self.wall_on = {}
-        for kind, phrase in ("history", "on display in"), ("loans", "on loan to"):
-            for showing in record[kind]:
+        hung = [{**position, "from": iso(period[0]), "to": iso(period[-1])}
+                for _, position, period in begun_periods(museum)
+                if position.get("hung", {}).get(iso(period[0])) == self.id]
+        for showings, phrase in (record["history"] + hung, "on display in"), (record["loans"], "on loan to"):
+            for showing in showings:
                 days = days_of(showing)
                 self.add(light(museum, showing, days))
                 self.showing_on |= dict.fromkeys(days, (f"{phrase} {showing['gallery']}", days))
@@ -177,8 +202,7 @@ def wall_of(position):
 
 
 def periods_to_plan(museum, exhibition):
-    cuts = {*map(ordinal, [exhibition["from"], *exhibition["changeover_days"]]), ordinal(exhibition["to"]) + 1}
-    return [range(start, stop) for start, stop in pairwise(sorted(cuts)) if start >= ordinal(museum["as_of"])]
+    return [period for period in periods_of(exhibition) if iso(period[0]) >= museum["as_of"]]
 
 
 def hang_as_printed(museum, works, rows):
@@ -258,8 +282,7 @@ def exhibition_rows(museum, works, hung, exhibition):
 
     rows = [[f"{exhibition['name']}, {dates(days_of(exhibition))}"]]
     if exhibition["from"] < museum["as_of"]:
-        rows.append([f"Periods that began before {museum['as_of']} aren't planned. "
-                     "Their works must be in the histories, to each period's last day."])
+        rows.append([f"Periods that began before {museum['as_of']} aren't planned."])
     return (rows + section(["Position", "From", "To", "Work", "Days lit", "Lux-hours"], stays)
             + section(["Swaps"], sorted(swaps, key=lambda swap: swap[0]))
             + section(["Higher choices passed over"], passed_over))
@@ -325,23 +348,37 @@ def check(museum, trial_days, gallery, output, exit_code):
         assert printed == row, f"printed {printed}, and not {row}"
 
 
+def run_on(museum, options):
+    with open("museum.json", "w") as file:
+        json.dump(museum, file)
+    return subprocess.run([os.environ["PROGRAM"], "museum.json", *options], capture_output=True, text=True, timeout=60)
+
+
+def check_missing_entry(rng, museum):
+    """Takes one entry out of `hung`. There has to be no plan, and a message that says which."""
+    exhibition, position, period = rng.choice(begun_periods(museum))
+    del position["hung"][iso(period[0])]
+    run = run_on(museum, [])
+    message = f"light-budget: {exhibition['name']}: {wall_of(position)} needs an entry in hung for {iso(period[0])}\n"
+    assert (run.returncode, run.stdout, run.stderr) == (2, "", message), run
+
+
 def main():
     seen = Counter()
     for seed in range(MUSEUMS):
         rng = random.Random(seed)
         museum = random_museum(rng)
-        with open("museum.json", "w") as file:
-            json.dump(museum, file)
-
         trial_days, gallery = rng.choice([1, 12, 12, 12, 40]), rng.choice(museum["galleries"])
-        command = [os.environ["PROGRAM"], "museum.json", "--days", str(trial_days)]
+        options = ["--days", str(trial_days)]
         if gallery is not museum["galleries"][0]:
-            command += ["--gallery", gallery["name"]]
+            options += ["--gallery", gallery["name"]]
 
-        run = subprocess.run(command, capture_output=True, text=True, timeout=60)
+        run = run_on(museum, options)
         try:
             assert run.stderr == ""
             check(museum, trial_days, gallery, run.stdout, run.returncode)
+            if begun_periods(museum):
+                check_missing_entry(rng, museum)
         except Exception:
             print(f"seed {seed}\n{run.stdout}{run.stderr}")
             raise
