@@ -18,6 +18,7 @@
 7. A position never has two works at once.
 8. Filling a gap never empties another wall, and the planner always ends.
 9. No plan is printed unless the file says what hung at every position in every begun period, and all of that light is counted exactly once.
+10. Starting from the walls as `hung` gives them, following the printed swaps gives the planned walls.
 
 ## Other rules
 - A swap is made before opening, so the incoming work gets the changeover day's light. A work may move to another wall that day.
@@ -27,7 +28,7 @@
 - Hours lie within one day, and may end at 24:00. For a gallery whose weekly hours have changed, list the old hours as another gallery.
 - No days are set aside for travel. To block some, add a loan with a `lux` of 0.
 - A work gets a warning if history (which includes `hung`) and loans alone put it over in a window that reaches `as_of` or later. The warning names the first of the fullest. No planned day falls in such a window, and the exit code doesn't change.
-- A period that began before `as_of` isn't planned, and the plan says so. A history doesn't name positions, so the swap that ends that period is listed for every position, and says to take down any other work.
+- A period that began before `as_of` gets no rows, and the plan says that it isn't planned. The swap that ends it reads like any other, and there's none if the wall stays as it is. An exhibition's opening and close aren't listed as swaps.
 - A `null` in `hung` doesn't change the exit code. Of several missing entries, the message names the earliest at the first such position in the file.
 - Every work is listed under availability, and not only the resting ones. "not by DATE" means that the work couldn't start that display by then, even once all its other light had left its windows, on any day of the week.
 - These are refused: overlapping showings of one work, one position in two exhibitions at once, a changeover day outside its exhibition, a field that's given twice, and a name, id or choice that's repeated or unknown. Names are compared exactly.

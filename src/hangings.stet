@@ -232,3 +232,9 @@ fn showings_at(exhibition: Exhibition, position: Position, id: Name) -> List<Sho
 
   showings
 }
+
+// Returns the id of the work in the last period to have begun, or none if the wall is empty.
+pub fn latest(position: Position) -> Text? {
+  first = try position.hung.keys().max_by(date => date.day_number())
+  position.hung[first]
+}

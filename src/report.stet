@@ -2,6 +2,7 @@
 import unicode
 import ./budget { keeps_the_rules }
 import ./days { Span }
+import ./hangings
 import ./light { Display }
 import ./museum { Exhibition, Museum }
 import ./plan { Plan, Wall }
@@ -33,12 +34,15 @@ fn exhibition_text(exhibition: Exhibition, plan: Plan, slots_at: Map<Wall, List<
   for position in exhibition.positions {
     wall = Wall { exhibition: exhibition.name, gallery: position.gallery, name: position.name }
     slots = slots_at.get(wall) else continue  // All of its periods have begun.
-    stays = stays_in(plan, slots)
-    for at, stay in stays {
+    var outgoing = hangings.latest(position)
+    for stay in stays_in(plan, slots) {
       rows.push(stay_row(plan, wall, stay))
-      if stay.days.first > exhibition.days().first {
-        swaps.push(swap_row(plan, wall, stays.get(at - 1), stay))
+      incoming = stay.work.map(work => plan.works[work].id)
+      if incoming != outgoing and stay.days.first > exhibition.days().first {
+        swaps.push(["{stay.days.first_date()}", "{wall}", swap_jobs(outgoing, incoming)])
       }
+
+      outgoing = incoming
     }
 
     for slot in slots { passed_over.append(passed_over_rows(plan, slot)) }
@@ -76,18 +80,12 @@ fn stay_row(plan: Plan, wall: Wall, stay: Stay) -> List<Text> {
   when + [plan.works[work].label(), "{stay.lit_days}", stay.lux_hours.with_commas()]
 }
 
-// `outgoing` is none if that period had already begun. A history doesn't name positions, so what
-// hangs there isn't known, and may even be the incoming work.
-fn swap_row(plan: Plan, wall: Wall, outgoing: Stay?, incoming: Stay) -> List<Text> {
+// Each is a work's id, or none for an empty wall.
+fn swap_jobs(outgoing: Text?, incoming: Text?) -> Text {
   var jobs = List<Text>()
-  match outgoing {
-    some(stay) => if stay.work is some(work) { jobs.push("take down {plan.works[work].id}") }
-    none if incoming.work is none => jobs.push("take down any work")
-    none => jobs.push("take down any other work")
-  }
-
-  if incoming.work is some(work) { jobs.push("hang {plan.works[work].id}") }
-  ["{incoming.days.first_date()}", "{wall}", jobs.join(", ")]
+  if outgoing is some(id) { jobs.push("take down {id}") }
+  if incoming is some(id) { jobs.push("hang {id}") }
+  jobs.join(", ")
 }
 
 fn passed_over_rows(plan: Plan, index: Size) -> List<List<Text>> {

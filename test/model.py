@@ -24,7 +24,7 @@ AS_OF_DATES = ["2027-12-20", "2027-01-31", "2028-02-29", "2099-12-31"]
 RARE_LINES = [
     "aren't planned", "EMPTY", r"take down \w+, hang", r"take down \w+\n", "  hang W", "is on loan to",
     "is on display in", "hangs at", "would get", "  on loan to", "  on display in", "hanging as planned",
-    "not by", "Warning", "any work", "any other work",
+    "not by", "Warning",
 ]
 
 
@@ -224,19 +224,24 @@ def hang_as_printed(museum, works, rows):
     return hung
 
 
+def last_hung(position):
+    """The id, or EMPTY, in the last period to have begun."""
+    entries = position.get("hung", {})
+    return entries.get(max(entries, default=None)) or "EMPTY"
+
+
 def follow_swaps(museum, hung, rows):
     """Staff who do just what the swaps say have to end up with the planned work on each wall."""
     for exhibition in museum["exhibitions"]:
         periods = periods_to_plan(museum, exhibition)
-        for wall in map(wall_of, exhibition["positions"]):
+        for position in exhibition["positions"]:
+            wall = wall_of(position)
             jobs_on = {row[0]: row[2].split(", ") for row in rows if row[1:2] == [wall]}
             has_opened = exhibition["from"] < museum["as_of"]
-            on_wall = {"an earlier work"} if has_opened else {hung[wall, periods[0]]} - {"EMPTY"}
+            on_wall = {last_hung(position) if has_opened else hung[wall, periods[0]]} - {"EMPTY"}
             for period in periods:
                 for job in jobs_on.get(iso(period[0]), []):
                     match job.split():
-                        case ["take", "down", "any", *_]:
-                            on_wall.clear()
                         case ["take", "down", name]:
                             on_wall.remove(name)
                         case ["hang", name]:
@@ -263,14 +268,13 @@ def exhibition_rows(museum, works, hung, exhibition):
     stays, swaps, passed_over = [], [], []
     periods = periods_to_plan(museum, exhibition)
     for position in exhibition["positions"]:
-        wall, choices, outgoing = wall_of(position), position["choices"], None
+        wall, choices, outgoing = wall_of(position), position["choices"], last_hung(position)
         for name, run in groupby(periods, lambda period: hung[wall, period]):
             days = [day for period in run for day in period]
             lit = light(museum, position, days).values()
             what = [name] if name == "EMPTY" else [f"{name} Study", str(sum(map(bool, lit))), f"{sum(lit):,}"]
             stays.append([wall, iso(days[0]), iso(days[-1]), *what])
-            if iso(days[0]) != exhibition["from"]:
-                outgoing = outgoing or ("any work" if name == "EMPTY" else "any other work")
+            if iso(days[0]) != exhibition["from"] and name != outgoing:
                 jobs = [job for job in (f"take down {outgoing}", f"hang {name}") if "EMPTY" not in job]
                 swaps.append([iso(days[0]), wall, ", ".join(jobs)])
             outgoing = name
