@@ -1,6 +1,7 @@
 import system { FakeDisk, FakeEnv, FakeLog, FakeStdout }
+import time { Date }
 import ./almanac { Almanac }
-import ./helpers { exhibition_json, museum_file, print_room, replanned, work_json }
+import ./helpers { exhibition_json, museum_file, print_room, replanned, span, work_json }
 
 with Env = FakeEnv.new(),
   Fs, Disk = FakeDisk.new(),
@@ -89,6 +90,59 @@ test "a work that only fits across a later closure gets that date, whatever else
 
   expect run(file) == 0
   expect Stdout.out.contains("A Study A  resting        2028-09-27\n")
+}
+
+// D1 has used all of its allowance. The gallery is shut on Mondays, and for each of the closures.
+fn spent_work(closures: [(Str, Str)]) -> Text {
+  var exceptions = List<Text>()
+  for (first, last) in closures {
+    closure = span(first, last)
+    for day in closure.first..=closure.last {
+      date = Date.from_day_number(day)
+      if date.weekday() != 1 { exceptions.push("\"{date}\": \"closed\"") }
+    }
+  }
+
+  hours = ["tuesday", "wednesday", "thursday", "friday", "saturday", "sunday"].map(
+    day => "\"{day}\": \"10:00-18:00\""
+  )
+
+  """
+    \{"as_of": "2027-01-07",
+     "galleries": [\{"name": "Print Room", "lux": 50, "hours": \{{hours.join(", ")}},
+                    "exceptions": \{{exceptions.join(", ")}}}],
+     "works": [
+       \{"id": "D1", "title": "Hare", "allowance": 40000, "window_months": 36,
+        "history": [\{"gallery": "Print Room", "from": "2026-09-01", "to": "2026-12-25"}]},
+       \{"id": "D2", "title": "Irises", "allowance": 40000, "window_months": 36}]}
+    """
+}
+
+test "a spent work isn't available during a refit" {
+  expect run(spent_work([("2027-02-01", "2027-05-31")])) == 0
+  expect Stdout.out == """
+    Hanging plan as of 2027-01-07
+
+    Availability for 90 days in Print Room at 50 lux
+      Work       On 2027-01-07  Next available  Last booked day  Available after that
+      D1 Hare    resting        2029-09-01
+      D2 Irises  resting        2027-01-07
+
+    """
+}
+
+test "a closure of 15 days is charged, counting its Mondays, and one of 14 isn't" {
+  file = spent_work([("2027-02-01", "2027-02-15"), ("2027-03-03", "2027-03-16")])
+  expect run(file, ["--days", "14"]) == 0
+  expect Stdout.out == """
+    Hanging plan as of 2027-01-07
+
+    Availability for 14 days in Print Room at 50 lux
+      Work       On 2027-01-07  Next available  Last booked day  Available after that
+      D1 Hare    resting        2027-03-03
+      D2 Irises  resting        2027-01-07
+
+    """
 }
 
 test "bad options are refused" {
