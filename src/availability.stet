@@ -20,15 +20,20 @@ pub type Availability = from(DayNumber) | not_by(DayNumber)
 pub data Outlook { next: Availability, last_booking: LastBooking? }
 pub data LastBooking { day: DayNumber, then: Availability }
 
-// The light that the trial adds to a window, if it starts on this day.
+// The light that the trial is charged in a window, if it starts on this day.
 spec fn Trial.light_in(self, start: Int, window: Span) -> Int {
+  // A work that has room for that really could hang, by the gallery's real hours.
+  claim result
+    >= range_list(window.first, window.last + 1)
+      .sum(day => if start <= day < start + @days { @gallery.light_on(day, none) } else { 0 })
+
   range_list(window.first, window.last + 1)
-    .sum(day => if start <= day < start + @days { @gallery.light_on(day, none) } else { 0 })
+    .sum(day => if start <= day < start + @days { @gallery.charge_on(day) } else { 0 })
 }
 
 // The light of all of the trial's days.
 spec fn Trial.total_light(self, start: Int) -> Int {
-  range_list(0, @days).sum(nth => @gallery.light_on(start + nth, none))
+  range_list(0, @days).sum(nth => @gallery.charge_on(start + nth))
 }
 
 spec fn Trial.is_in_window(self, start: Int, window: Span, months: Int) -> Bool {
@@ -141,11 +146,11 @@ pub fn outlooks(plan: Plan, trial: Trial, today: DayNumber) -> List<Outlook> {
   found
 }
 
-// `lighting` is the trial gallery's light on all of the days that the trial might take, and those
-// run on past the gallery's last exception.
+// `lighting` is what the trial is charged on all of the days that it might take, and those run on
+// past the gallery's last exception.
 spec fn is_lighting_for(work: Work, trial: Trial, lighting: Display) -> Bool {
   lighting.days.contains(work.windows.reach)
-    and trial.gallery.lights(lighting, none)
+    and trial.gallery.charges(lighting)
     and trial.gallery.is_regular_after(work.rests_from(trial.days))
 }
 

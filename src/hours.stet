@@ -59,23 +59,50 @@ fn Week.days(self) -> [Hours; 7] {
   [@monday, @tuesday, @wednesday, @thursday, @friday, @saturday, @sunday]
 }
 
-pub data Timetable { week: Week, exceptions: Map<Date, Hours> }
-
-// A date's own hours come before its weekday's. Day 0, which is 1 January 1970, was a Thursday.
-pub spec fn Timetable.minutes_on(self, day: Int) -> Int {
-  claim 0 <= result <= 24 * 60
-
-  hours = @exceptions.get(time.date_of_epoch_day(day)) else match day.floor_mod(7) {
-    0 => @week.thursday
-    1 => @week.friday
-    2 => @week.saturday
-    3 => @week.sunday
-    4 => @week.monday
-    5 => @week.tuesday
-    else => @week.wednesday
+// Day 0, which is 1 January 1970, was a Thursday.
+spec fn Week.minutes_on(self, day: Int) -> Int {
+  hours = match day.floor_mod(7) {
+    0 => @thursday
+    1 => @friday
+    2 => @saturday
+    3 => @sunday
+    4 => @monday
+    5 => @tuesday
+    else => @wednesday
   }
 
   hours.closes - hours.opens
+}
+
+pub data Timetable { week: Week, exceptions: Map<Date, Hours> }
+
+// A date's own hours come before its weekday's.
+pub spec fn Timetable.minutes_on(self, day: Int) -> Int {
+  claim 0 <= result <= 24 * 60
+
+  hours = @exceptions.get(time.date_of_epoch_day(day)) else return @week.minutes_on(day)
+  hours.closes - hours.opens
+}
+
+const longest_short_closure = 14  // days
+
+spec fn Timetable.is_closed_for(self, days: Span) -> Bool {
+  every day in days.first..=days.last { @minutes_on(day) == 0 }
+}
+
+spec fn Timetable.is_in_long_closure(self, day: Int) -> Bool {
+  any closure: Span {
+    closure.first <= day <= closure.last
+      and closure.size() > longest_short_closure
+      and @is_closed_for(closure)
+  }
+}
+
+// Any work could hang in the dark, so availability charges a long closure the usual weekly hours.
+pub spec fn Timetable.minutes_charged_on(self, day: Int) -> Int {
+  claim @minutes_on(day) <= result <= 24 * 60
+
+  if @is_in_long_closure(day) { @week.minutes_on(day) } else { @minutes_on(day) }
 }
 
 // Returns how long the lights are on, for each of the days. A figure that's too low would hide

@@ -162,6 +162,20 @@ pub spec fn Gallery.light_on(self, day: Int, own_lux: Lux?) -> Int {
   whole_lux_hours(own_lux else @lux, timetable.minutes_on(day))
 }
 
+// The light that availability charges for the day. It's never less than a work would really get.
+pub spec fn Gallery.charge_on(self, day: Int) -> Int {
+  claim result >= @light_on(day, none)
+
+  timetable = Timetable { week: @hours, exceptions: @exceptions }
+  whole_lux_hours(@lux, timetable.minutes_charged_on(day))
+}
+
+pub spec fn Gallery.charges(self, display: Display) -> Bool {
+  every day in display.days.first..=display.days.last {
+    display.exposure_on(day) == @charge_on(day)
+  }
+}
+
 // After this day, only the weekly hours apply.
 pub spec fn Gallery.is_regular_after(self, day: Int) -> Bool {
   every date, _ in @exceptions { time.epoch_day(date) <= day }

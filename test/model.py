@@ -12,7 +12,7 @@ from bisect import bisect_left
 from collections import Counter
 from datetime import date
 from functools import cache
-from itertools import accumulate, groupby, pairwise
+from itertools import accumulate, groupby, pairwise, takewhile
 
 MUSEUMS = 150
 WEEKDAYS = "monday tuesday wednesday thursday friday saturday sunday".split()
@@ -62,6 +62,16 @@ def random_museum(rng):
          "exceptions": {day(rng.randrange(-50, 150)): hours() for _ in range(8)}}
         for name in "GH"
     ]
+
+    # Closures of about the limit or far more, some begun before `as_of`. A day may break one.
+    for gallery in galleries:
+        for _ in range(rng.randrange(3)):
+            start, length = rng.choice([-rng.randrange(15), rng.randrange(150)]), rng.choice([12, 13, 14, 15, 16, 60])
+            gallery["exceptions"] |= {
+                day(offset): "closed" for offset in range(start, start + length)
+                if usual_hours(gallery, as_of + offset) != "closed"}
+            if rng.random() < 0.2:
+                gallery["exceptions"][day(start + rng.randrange(length))] = "12:00-12:01"
 
     works = []
     for number in range(5):
@@ -141,12 +151,29 @@ def minutes_in(hours):
     return (h2 - h1) * 60 + m2 - m1
 
 
-def light(museum, place, days):
+def usual_hours(gallery, day):
+    return gallery["hours"][WEEKDAYS[date.fromordinal(day).weekday()]]
+
+
+def real_hours(gallery, day):
+    return gallery["exceptions"].get(iso(day), usual_hours(gallery, day))
+
+
+def charged_hours(gallery, day):
+    """Availability is charged the usual hours where a gallery is closed for over 14 days in a row."""
+    def closed(days):
+        return {*takewhile(lambda each: real_hours(gallery, each) == "closed", days)}
+
+    closure = closed(range(day, day + 20)) | closed(range(day, day - 20, -1))
+    return usual_hours(gallery, day) if len(closure) > 14 else real_hours(gallery, day)
+
+
+def light(museum, place, days, hours_on=real_hours):
     """Returns the lux-hours on each day."""
     gallery = next(each for each in museum["galleries"] if each["name"] == place["gallery"])
     result = {}
     for day in days:
-        hours = gallery["exceptions"].get(iso(day), gallery["hours"][WEEKDAYS[date.fromordinal(day).weekday()]])
+        hours = hours_on(gallery, day)
         result[day] = (place.get("lux", gallery["lux"]) * minutes_in(hours) + 59) // 60
     return result
 
@@ -335,8 +362,12 @@ def check(museum, trial_days, gallery, output, exit_code):
     follow_swaps(museum, hung, rows)
 
     @cache
+    def charge_on(day):
+        return light(museum, {"gallery": gallery["name"]}, [day], charged_hours)[day]
+
+    @cache
     def trial_from(start):
-        return light(museum, {"gallery": gallery["name"]}, range(start, start + trial_days))
+        return {day: charge_on(day) for day in range(start, start + trial_days)}
 
     expected = [[f"Hanging plan as of {museum['as_of']}"]]
     for exhibition in museum["exhibitions"]:

@@ -1,7 +1,7 @@
 part of availability
 
 proof fn fits_if_it_could_hang(work: Work, planned: [Display], trial: Trial, display: Display) {
-  require display.days.size() == trial.days and trial.gallery.lights(display, none)
+  require display.days.size() == trial.days and trial.gallery.charges(display)
   require work.windows.reach.contains(display.days)
   claim work.fits(planned, display) == could_hang(work, planned, trial, display.days.first)
 
@@ -57,7 +57,7 @@ proof fn later_weeks_are_too_much(
   }
 
   prove every nth in 0..trial.days {
-    trial.gallery.light_on(later + nth, none) == trial.gallery.light_on(tried + nth, none)
+    trial.gallery.charge_on(later + nth) == trial.gallery.charge_on(tried + nth)
   }
 }
 
@@ -70,8 +70,8 @@ proof fn no_window_exceeds_the_total(trial: Trial, start: Int, window: Span) {
     sum_differs_at(
       range_list(window.first, window.last + 1),
       last - window.first,
-      day => if start <= day < last { trial.gallery.light_on(day, none) } else { 0 },
-      day => if start <= day < start + trial.days { trial.gallery.light_on(day, none) } else { 0 },
+      day => if start <= day < last { trial.gallery.charge_on(day) } else { 0 },
+      day => if start <= day < start + trial.days { trial.gallery.charge_on(day) } else { 0 },
     )
   }
 
