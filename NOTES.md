@@ -2,7 +2,6 @@
 
 ## Open questions
 - **Available for what?** A work with one lux-hour to spare isn't usefully available. So the date is the first from which it could hang for 90 days in the first gallery in the file. `--days` and `--gallery` ask about another display, and a work whose allowance is less than that display gets no date.
-- **Should those 90 days be open days?** They're calendar days, closed or not. So a work with no light left is available for the time that the gallery is shut for a refit. Counting only open days would prevent that.
 - **Where does a window end if its last month is too short?** It runs through that month's last day, so a month from 31 January ends on 28 February and not on the 27th. That's the longer reading, and the safer one for the work.
 - **Does a full wall matter more than a first choice?** We assume so. A position gives up a higher choice if that lets an empty one be filled.
 - **Should positions trade works?** After a gap is filled, two positions can each have the work that the other ranks higher. They stay that way. A trade would suit both, but can add a swap.
@@ -14,7 +13,7 @@
 3. Exposure is brightness times hours lit, in whole lux-hours, and is never rounded down.
 4. Works are swapped only on permitted changeover days, and a position only gets one of its own choices.
 5. A position isn't left empty, or given a lower choice, while a higher choice is free to hang there.
-6. A work really could hang from the date given as available, and from no earlier one.
+6. A work really could hang from each date given as available, and from no earlier one when closures of more than 14 days are charged the usual weekly hours.
 7. A position never has two works at once.
 8. Filling a gap never empties another wall, and the planner always ends.
 9. No plan is printed unless the file says what hung at every position in every begun period, and all of that light is counted exactly once.

@@ -38,6 +38,8 @@ A work is *available* from the first date on which it could hang for 90 days in 
 
     tmp/main examples/museum.json --days 30 --gallery Basel
 
+Those are calendar days. Where the gallery is closed for more than 14 days in a row, counting its usual closed weekdays and days before `as_of`, that display is charged the usual weekly hours, so a refit doesn't make a spent work available. Shorter closures count as dark. History, loans and the plan always use the real hours.
+
 The exit code is 0 for a full plan, 1 if a position is left `EMPTY`, 2 for a mistake in the file or the options, and 3 if the calendar's answer or the output failed.
 
 ## The file
@@ -74,8 +76,9 @@ The proofs start from the file's records, once the JSON has been read, and stop 
 - Moving works to fill a gap never empties another wall, and an attempt that fails leaves the plan as it was.
 - The planner can't go on for ever. That says nothing of how long it takes.
 
-**Proved of availability** (src/availability.stet):
-- A work could hang from each date given as available, and from no earlier one. One search starts on `as_of`, and the other on the day after the work's last booked day.
+**Proved of availability** (src/availability.stet, src/hours.stet):
+- The display is charged the usual hours on just the days in a closure of more than 14 days, and never less than its real light. The next two rules go by that charge.
+- A work really could hang from each date given as available, and from no earlier one. One search starts on `as_of`, and the other on the day after the work's last booked day.
 - "not by DATE" means that it can't start on any day from the start of the search through DATE. For the last seven of those days, none of its other light is left in the windows, and the display alone is over its allowance. From any later date, the display's total light is over the allowance too. So it never fits, unless it's longer than one of the work's windows.
 
 **Checked on every run:** nothing is proved of the Python code. Stet compares each day's lit minutes and each window's end with its own calendar, and prints no plan if one differs. The checks are proved to let no wrong answer through.
@@ -86,7 +89,7 @@ The proofs start from the file's records, once the JSON has been read, and stop 
 - That moving works does fill gaps, and which position wins a tie.
 - All of the printing: the rows and their figures, the swaps, the reasons for passing a choice over, where each work is on `as_of`, the warnings and the exit code.
 
-test/model.py runs the built program on 150 random museums, with windows of up to ten years and exhibitions that are under way. It checks the plan against a separate day-by-day model, and then every printed line.
+test/model.py runs the built program on 150 random museums, with windows of up to ten years, long closures, and exhibitions that are under way or closed. It checks the plan against a separate day-by-day model, and then every printed line.
 
 **Not promised:** the fewest possible gaps, the fewest swaps or the highest choices overall. The planner moves works along chains of positions and periods to fill them, but doesn't try every arrangement, so it can miss a full plan when allowances are tight. Another choice or changeover day usually closes the gap.
 

@@ -136,7 +136,7 @@ pub fn outlooks(plan: Plan, trial: Trial, today: DayNumber) -> List<Outlook> {
 
   // Every work's reach starts today, so the longest one covers the others.
   longest = plan.works.max_by(work => work.windows.reach.last) else return []
-  lighting = trial.gallery.display(longest.windows.reach)
+  lighting = trial.gallery.charged_display(longest.windows.reach)
 
   var found = List<Outlook>()
   for index, work in plan.works {

@@ -74,6 +74,12 @@ spec fn Week.minutes_on(self, day: Int) -> Int {
   hours.closes - hours.opens
 }
 
+fn Week.hours_on(self, day: DayNumber) -> Hours {
+  claim result.minutes() == @minutes_on(day)
+
+  @days()[Date.from_day_number(day).weekday() - 1]
+}
+
 pub data Timetable { week: Week, exceptions: Map<Date, Hours> }
 
 // A date's own hours come before its weekday's.
@@ -131,9 +137,61 @@ pub fn Timetable.minutes_lit(self, days: Span) -> List<Minutes> {
   minutes
 }
 
+// Returns how long availability takes the lights to be on, for each of the days.
+pub fn Timetable.minutes_charged(self, days: Span) -> List<Minutes> {
+  claim if succeeds { result.size == days.size() }
+  claim if succeeds {
+    every at, charged in result { charged == @minutes_charged_on(days.first + at) }
+  }
+
+  var charged = List<Minutes>()
+  for at, lit in @minutes_lit(days) {
+    day = days.first + at
+    usual = @week.hours_on(day).minutes()
+    charged.push(if lit < usual and @is_long_closed(day) { usual } else { lit })
+  }
+
+  charged
+}
+
+// Any run of closed days that's long enough, and lies this near to the day, includes it.
+fn Timetable.is_long_closed(self, day: DayNumber) -> Bool {
+  claim result == @is_in_long_closure(day)
+
+  var closed_since = day - longest_short_closure
+  for near in day - longest_short_closure..day + longest_short_closure + 1 {
+    invariant day - longest_short_closure
+      <= closed_since
+      <= near
+      <= closed_since + longest_short_closure
+    invariant every seen in closed_since..near {
+      DayNumber.of(seen) is not none and @minutes_on(seen) == 0
+    }
+
+    invariant closed_since == day - longest_short_closure
+      or DayNumber.of(closed_since - 1) is none
+      or @minutes_on(closed_since - 1) > 0
+    invariant every closure: Span {
+      if closure.first <= day <= closure.last
+          and closure.size() > longest_short_closure
+          and @is_closed_for(closure) {
+        closed_since <= max(closure.first, day - longest_short_closure)
+      }
+    }
+
+    is_closed = DayNumber.of(near) is some(known) and @hours_on(known).minutes() == 0
+    if not is_closed { closed_since = near + 1 }
+    if near - closed_since >= longest_short_closure {
+      prove @is_closed_for(Span { first: closed_since, last: near })
+      return true
+    }
+  }
+
+  false
+}
+
 fn Timetable.hours_on(self, day: DayNumber) -> Hours {
   claim result.minutes() == @minutes_on(day)
 
-  date = Date.from_day_number(day)
-  @exceptions.get(date) else @week.days()[date.weekday() - 1]
+  @exceptions.get(Date.from_day_number(day)) else @week.hours_on(day)
 }

@@ -76,3 +76,29 @@ test "Python passes the check anywhere in its calendar" (week: Week, first: DayN
 test "days before the calendar begins are refused" {
   expect never_open().minutes_lit(span("0000-12-31", "0001-01-01")) fails :out_of_range
 }
+
+// Open for an hour on Fridays, except for the two in this closure of 20 days.
+fn closed_2_to_21_january() -> Timetable {
+  exceptions = Map.of_pairs([(date("2027-01-08"), closed), (date("2027-01-15"), closed)])
+  Timetable { week: Week { friday: hours("10:00-11:00") }, exceptions }
+}
+
+test "a closure's length includes its days outside those that are asked about" {
+  friday = each("2027-01-08", "2027-01-15")
+  expect closed_2_to_21_january().minutes_charged(span(friday, friday)) == [60]
+  expect closed_2_to_21_january().minutes_lit(span(friday, friday)) == [0]
+}
+
+test "opening for a minute ends a closure, and that day is charged its own hours" {
+  (opening, total) = each(
+    ("2027-01-06", 121),
+    ("2027-01-07", 1),
+    ("2027-01-08", 1),
+    ("2027-01-16", 1),
+    ("2027-01-17", 121),
+  )
+
+  var timetable = closed_2_to_21_january()
+  timetable.exceptions[date(opening)] = hours("10:00-10:01")
+  expect timetable.minutes_charged(span("2027-01-02", "2027-01-21")).sum() == total
+}

@@ -145,6 +145,12 @@ test "a closure of 15 days is charged, counting its Mondays, and one of 14 isn't
     """
 }
 
+test "a closure's days before as_of count toward its length" {
+  (first, answer) = each(("2026-12-26", "2027-01-11"), ("2026-12-27", "2027-01-07"))
+  expect run(spent_work([(first, "2027-01-09")]), ["--days", "1"]) == 0
+  expect Stdout.out.contains("D1 Hare    resting        {answer}\n")
+}
+
 test "bad options are refused" {
   expect run(winter("A B"), each(["--days", "0"], ["--gallery", "Attic"])) == 2 and Stdout.out == ""
 }

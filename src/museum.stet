@@ -194,3 +194,11 @@ pub fn Gallery.display(self, days: Span, own_lux: Lux? = none) -> Display {
   timetable = Timetable { week: @hours, exceptions: @exceptions }
   Display(days, own_lux else @lux, timetable.minutes_lit(days))
 }
+
+// A display for availability to ask about. History, loans and the plan use the real hours.
+pub fn Gallery.charged_display(self, days: Span) -> Display {
+  claim if succeeds { result.days == days and @charges(result) }
+
+  timetable = Timetable { week: @hours, exceptions: @exceptions }
+  Display(days, @lux, timetable.minutes_charged(days))
+}
