@@ -297,6 +297,40 @@ test "too much light in an exhibition that has closed gets a warning" {
     """
 }
 
+test "direction marks in a title are accepted, and aren't printed" {
+  file = print_room("2027-01-07")
+    .replace("Hare", `Hare\u200f`)
+    .replace("Study of", `\u200eStudy of\u061c`)
+  expect run(file) == 0
+  expect Stdout.out == """
+    Hanging plan as of 2027-01-07
+
+    Lines of Light, 2027-03-02 to 2027-11-28
+      Position            From        To          Work                Days lit  Lux-hours
+      Print Room, North   2027-03-02  2027-05-31  D1 Hare                   78     28,750
+      Print Room, North   2027-06-01  2027-11-28  D3 Study of Hands        156     57,850
+      Print Room, Alcove  2027-03-02  2027-08-30  D2 Harbour at Dusk       156     40,385
+      Print Room, Alcove  2027-08-31  2027-11-28  D4 Irises                 78     20,254
+
+      Swaps
+        2027-06-01  Print Room, North   take down D1, hang D3
+        2027-08-31  Print Room, Alcove  take down D2, hang D4
+
+      Higher choices passed over
+        Print Room, North   2027-06-01  D1 would get 96,675 lux-hours in 2022-08-30 to 2027-08-29, and is allowed 75,000
+        Print Room, North   2027-08-31  D1 would get 96,675 lux-hours in 2022-11-29 to 2027-11-28, and is allowed 75,000
+        Print Room, Alcove  2027-08-31  D2 is on loan to Basel, 2027-10-01 to 2028-01-31
+
+    Availability for 90 days in Print Room at 50 lux
+      Work                On 2027-01-07  Next available  Last booked day  Available after that
+      D1 Hare             resting        2028-08-10      2027-05-31       2028-08-10
+      D2 Harbour at Dusk  resting        2028-02-01      2028-01-31       2028-02-01
+      D3 Study of Hands   resting        2027-01-07      2027-11-28       2027-11-29
+      D4 Irises           resting        2027-01-07      2027-11-28       2027-11-29
+
+    """
+}
+
 test "a mistake in the file gives a message and no plan" {
   expect run(winter("A Z")) == 2 and Stdout.out == ""
   expect Log.lines == ["light-budget: Hall, North: there's no work with the id Z"]
