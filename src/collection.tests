@@ -1,3 +1,4 @@
+import json
 import ./helpers { museum_file, span, work_json }
 
 fn read_works(file: Str) -> List<Work> { works_of(Museum.read(file), 0) }
@@ -53,4 +54,43 @@ test "a bad value is refused, with where it is" {
   )
 
   expect mistake_in(museum_file(work_json("A", more: shown)).replace(good, bad)).contains(place)
+}
+
+// Returns how the work is printed, or none if it's refused.
+fn label_of(id: Str, title: Str) -> Text? {
+  file = museum_file(work_json("A"))
+    .replace(`"A"`, json.quote(id))
+    .replace(`"Study A"`, json.quote(title))
+  works = read_works(file) catch Mistake(_) { return none }
+  works[0].label()
+}
+
+type Treatment = shown | blank | left_out | refused
+
+// The three marks, their neighbours in Unicode, and other kinds of character that get pasted.
+table Pasted         | character: Str | treatment: Treatment {
+  latin              | "x"            | :shown
+  hebrew             | "\u{5d0}"      | :shown
+  arabic_semicolon   | "\u{61b}"      | :shown
+  hyphen             | "\u{2010}"     | :shown
+  space              | " "            | :blank
+  joiner             | "\u{200d}"     | :blank
+  left_to_right_mark | "\u{200e}"     | :left_out
+  right_to_left_mark | "\u{200f}"     | :left_out
+  arabic_letter_mark | "\u{61c}"      | :left_out
+  line_break         | "\n"           | :refused
+  direction_override | "\u{202e}"     | :refused
+  direction_isolate  | "\u{2067}"     | :refused
+}
+
+test "a title prints without its marks, and an id can't have any" (pieces: [Pasted?; 4]) {
+  pasted = pieces.filter_map(piece => piece)
+  text = pasted.map(piece => piece.character).join("")
+  printed =
+    pasted.filter(piece => piece.treatment != :left_out).map(piece => piece.character).join("")
+  treatments = pasted.map(piece => piece.treatment)
+  is_title = treatments.has(:shown) and not treatments.has(:refused)
+
+  expect label_of("A", text) == if is_title { some("A {printed}") } else { none }
+  expect (label_of(text, "Study") is not none) == (is_title and not treatments.has(:left_out))
 }
