@@ -54,6 +54,8 @@ It's JSON, as in [examples/museum.json](examples/museum.json). Fields in bracket
 | An exhibition | `name`; `from`; `to`; [`changeover_days`]; `positions` |
 | A position | `name`; `gallery`; [`lux`]; `choices`, which are ids of works, best first; [`hung`], what hung in each period that has begun |
 
+A title may have the direction marks U+200E, U+200F and U+061C, which aren't printed. One that's blank without them is refused, and so is a name or an id that has any.
+
 The program saves nothing, so the file has to say what hung at each position in every period that began before `as_of`, even once the exhibition has closed. Otherwise it's refused. Each key is such a period's first day, and its value is any work's id, or `null` for an empty wall:
 
     "hung": { "2027-03-02": "D1", "2027-06-01": null }

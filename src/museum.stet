@@ -5,14 +5,19 @@ import ./days { Span }
 import ./hours { Hours, Timetable, Week }
 import ./light { Display, Lux, whole_lux_hours }
 import ./windows { Months }
-import ./work { LuxHours }
+import ./work { LuxHours, without_direction_marks }
 
 // A mistake in the file.
 pub data Mistake { message: Text }
 
-pub type Name = Text
-  where not it.is_blank() and not it.chars.any(c => c.is_unsafe_to_print()),
-    "must be one line of text, and not blank"
+fn is_one_line(text: Str) -> Bool {
+  not text.is_blank() and not text.chars.any(c => c.is_unsafe_to_print())
+}
+
+pub type Name = Text where is_one_line(it), "must be one line of text, and not blank"
+
+pub type Title = Text
+  where is_one_line(without_direction_marks(it)), "must be one line of text, and not blank"
 
 pub type Galleries = List<Gallery> where not it.is_empty(), "must have a gallery"
 
@@ -27,7 +32,7 @@ pub data Gallery is Json { name: Name, lux: Lux, hours: Week, exceptions: Map<Da
 
 pub data WorkRecord is Json {
   id: Name,
-  title: Name,
+  title: Title,
   allowance: LuxHours,
   window_months: Months,
   history: List<Showing> = [],

@@ -21,7 +21,12 @@ pub data Work {
   commitments: List<Commitment>,
 }
 
-pub fn Work.label(self) -> Text { "{@id} {@title}" }
+pub fn Work.label(self) -> Text { "{@id} {without_direction_marks(@title)}" }
+
+// Pasted titles often have these invisible marks, which could reorder the rest of a printed row.
+pub fn without_direction_marks(title: Str) -> Text {
+  title.replace("\u{200e}", "").replace("\u{200f}", "").replace("\u{61c}", "")
+}
 
 // After this day, the work's windows have room for a whole one to pass, and then for a display of
 // `days` that starts on any day of the week.
