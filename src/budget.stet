@@ -1,8 +1,8 @@
 // Plans a museum's file. The claims here state the rules in the file's own terms, so a slip in any
 // step between reading and printing would break them.
 import time
-import ./availability { has_time_to_rest }
-import ./collection { is_work_for, recorded_light }
+import ./availability { has_time_to_rest, is_free_after }
+import ./collection { is_over_by, is_work_for, recorded_light }
 import ./days { Span }
 import ./exhibitions { are_slots_for, has_no_double_booking }
 import ./hangings { hung_light, is_on_a_wall, says_what_hung }
@@ -72,7 +72,19 @@ pub fn plan_for(museum: Museum, spare_days: Size) -> Plan {
     if chosen is some(work) { hung_work_is_safe(museum, plan, slot, work) }
   }
 
+  // Every booking is over before the work's rest begins.
+  prove every index, work in plan.works {
+    is_free_after(work, plan.displays_of(index), work.rests_from(spare_days))
+  } by {
+    bookings_end_with_the_file(museum, plan, index, work.rests_from(spare_days))
+  }
+
   plan
+}
+
+proof fn bookings_end_with_the_file(museum: Museum, plan: Plan, work: Size, day: Int) {
+  require is_plan_for(museum, plan) and work < plan.works.size and is_over_by(museum, day)
+  claim is_free_after(plan.works[work], plan.displays_of(work), day)
 }
 
 proof fn hung_work_is_safe(museum: Museum, plan: Plan, slot: Size, work: Size) {

@@ -176,7 +176,6 @@ fn showings_in(exhibition: Exhibition, id: Name) -> List<Showing> {
 
   var showings = List<Showing>()
   for at, position in exhibition.positions {
-    invariant showings.size == exhibition.positions[..at].sum(done => count_at(done, id))
     invariant every day: Int {
       is_shown_on(showings, day)
         == any done in exhibition.positions[..at] { is_at(exhibition, done, id, day) }

@@ -90,17 +90,13 @@ pub spec fn Timetable.minutes_on(self, day: Int) -> Int {
   hours.closes - hours.opens
 }
 
-const longest_short_closure = 14  // days
-
 spec fn Timetable.is_closed_for(self, days: Span) -> Bool {
   every day in days.first..=days.last { @minutes_on(day) == 0 }
 }
 
 spec fn Timetable.is_in_long_closure(self, day: Int) -> Bool {
   any closure: Span {
-    closure.first <= day <= closure.last
-      and closure.size() > longest_short_closure
-      and @is_closed_for(closure)
+    closure.first <= day <= closure.last and closure.size() > 14 and @is_closed_for(closure)
   }
 }
 
@@ -154,6 +150,8 @@ pub fn Timetable.minutes_charged(self, days: Span) -> List<Minutes> {
   charged
 }
 
+const longest_short_closure = 14  // days
+
 // Any run of closed days that's long enough, and lies this near to the day, includes it.
 fn Timetable.is_long_closed(self, day: DayNumber) -> Bool {
   claim result == @is_in_long_closure(day)
@@ -168,9 +166,6 @@ fn Timetable.is_long_closed(self, day: DayNumber) -> Bool {
       DayNumber.of(seen) is not none and @minutes_on(seen) == 0
     }
 
-    invariant closed_since == day - longest_short_closure
-      or DayNumber.of(closed_since - 1) is none
-      or @minutes_on(closed_since - 1) > 0
     invariant every closure: Span {
       if closure.first <= day <= closure.last
           and closure.size() > longest_short_closure

@@ -125,8 +125,9 @@ proof fn next_date(day: DayNumber) {
   } else if today.month < 12 {
     time.epoch_day_round_trip(Date { year: today.year, month: today.month + 1, day: 1 })
   } else {
-    // This is New Year's Eve, so tomorrow is 1 January.
-    time.year_length(today.year)
+    time.year_length(today.year)  // This is New Year's Eve.
+
+    // So tomorrow is 1 January.
     time.epoch_day_round_trip(Date { year: today.year + 1, month: 1, day: 1 })
   }
 }
