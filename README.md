@@ -95,4 +95,4 @@ test/model.py runs the built program on 150 random museums, with windows of up t
 
 **Not promised:** the fewest possible gaps, the fewest swaps or the highest choices overall. The planner moves works along chains of positions and periods to fill them, but doesn't try every arrangement, so it can miss a full plan when allowances are tight. Another choice or changeover day usually closes the gap.
 
-A file of 3,000 works and 960 positions with six periods each takes 10 to 25 seconds, depending on the machine (test/large.py). Twice the size takes about four times as long.
+A file of 3,000 works and 960 positions with six periods each takes 10 to 25 seconds, depending on the machine (test/large.py). Twice the size takes about four times as long. That script also follows the plan for two years, and replans with what hung.

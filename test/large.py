@@ -3,6 +3,7 @@
 import json
 import os
 import random
+import re
 import subprocess
 import time
 from datetime import date, timedelta
@@ -46,14 +47,34 @@ museum = {
     ],
 }
 
-with open("museum.json", "w") as file:
-    json.dump(museum, file)
 
-started = time.monotonic()
-run = subprocess.run([os.environ["PROGRAM"], "museum.json"], capture_output=True, text=True, timeout=120)
-print(f"{time.monotonic() - started:.1f} s, {run.stdout.count('EMPTY')} gaps")
-assert (run.returncode, run.stderr) == (1, ""), run.stderr
+def plan_museum():
+    with open("museum.json", "w") as file:
+        json.dump(museum, file)
 
-plan, availability = run.stdout.split("\nAvailability")
+    started = time.monotonic()
+    run = subprocess.run([os.environ["PROGRAM"], "museum.json"], capture_output=True, text=True, timeout=120)
+    print(f"{time.monotonic() - started:.1f} s, {run.stdout.count('EMPTY')} gaps")
+    assert (run.returncode, run.stderr) == (1, ""), run.stderr
+    return run.stdout.split("\nAvailability")
+
+
+def warned_of(text):
+    return set(re.findall(r"\n  (W\d+) gets ", text))
+
+
+plan, availability = plan_museum()
 assert all(f"\n  W{n} Study " in availability for n in range(WORKS))
 assert all(plan.count(f"\n  Room {n % 4}, Wall {POSITIONS - 1}  {day(n // 4 * 365)}") == 1 for n in range(EXHIBITIONS))
+
+# Follow that plan for two years and a bit, and then replan. It mustn't have overexposed any work.
+museum["as_of"] = day(800)
+for exhibition, printed in zip(museum["exhibitions"], plan.split("\nShow ")[1:], strict=True):
+    begun = [first for first in [exhibition["from"], *exhibition["changeover_days"]] if first < museum["as_of"]]
+    for position in exhibition["positions"]:
+        stays = re.findall(rf", {position['name']} +([-\d]+)  ([-\d]+)  (\w+)", printed)
+        position["hung"] = {first: None if name == "EMPTY" else name
+                            for first in begun for start, end, name in stays if start <= first <= end}
+
+_, later = plan_museum()
+assert warned_of(later) <= warned_of(availability)
