@@ -1,11 +1,8 @@
 # Notes
 
 ## Open questions
-- **Available for what?** A work with one lux-hour to spare isn't usefully available. So the date is the first from which it could hang for 90 days in the first gallery in the file. `--days` and `--gallery` ask about another display, and a work whose allowance is less than that display gets no date.
-- **Where does a window end if its last month is too short?** It runs through that month's last day, so a month from 31 January ends on 28 February and not on the 27th. That's the longer reading, and the safer one for the work.
-- **Does a full wall matter more than a first choice?** We assume so. A position gives up a higher choice if that lets an empty one be filled.
-- **Should positions trade works?** After a gap is filled, two positions can each have the work that the other ranks higher. They stay that way. A trade would suit both, but can add a swap.
-- **How far should the search for availability go?** It stops a window and a week after the last date in the file, counting the galleries' exceptions. That can only miss a date for a display that's longer than a window, which may fit later, in a shorter month. Searching decades of the calendar would find those.
+- **Should a display with no lit day ever count as available?** A spent work still gets a date if `--days` fits inside a closure of 14 days or fewer, or if the gallery has no weekly hours to charge and opens only by its exceptions.
+- **How should a work that came down partway through a period be recorded?** An entry in `hung` covers the whole period, so a loan in the rest of it is refused. For now, give the period `null`, and put the days that it hung in the work's history. Any work that's still on that wall is then missing from the next swap.
 
 ## Rules that must always hold
 1. No planned display takes a work over its allowance in any rolling window, counting its history, its entries in `hung` and the loans already promised.
@@ -22,6 +19,9 @@
 ## Other rules
 - A swap is made before opening, so the incoming work gets the changeover day's light. A work may move to another wall that day.
 - A work stays up for a whole period, from one changeover to the next, or doesn't hang in it. It may come back in a later period.
+- If a window's last month is too short, the window runs through that month's last day. So a month from 31 January ends on 28 February.
+- A full wall beats a first choice: a position gives up a higher choice if that lets an empty one be filled.
+- Positions don't trade works, even if each has the one that the other ranks higher.
 - A contested work goes to the position that ranks it higher, then to the earlier period, then to the position listed first. Filling a gap overrides that order.
 - Lights are on during opening hours only. Each day's exposure is rounded up by itself.
 - Hours lie within one day, and may end at 24:00. For a gallery whose weekly hours have changed, list the old hours as another gallery.
@@ -29,6 +29,6 @@
 - A work gets a warning if history (which includes `hung`) and loans alone put it over in a window that reaches `as_of` or later. The warning names the first of the fullest. No planned day falls in such a window, and the exit code doesn't change.
 - A period that began before `as_of` gets no rows, and the plan says that it isn't planned. The swap that ends it reads like any other, and there's none if the wall stays as it is. An exhibition's opening and close aren't listed as swaps.
 - A `null` in `hung` doesn't change the exit code. Of several missing entries, the message names the earliest at the first such position in the file.
-- Every work is listed under availability, and not only the resting ones. "not by DATE" means that the work couldn't start that display by then, even once all its other light had left its windows, on any day of the week.
+- Every work is listed under availability, and not only the resting ones. "not by DATE" means that the work couldn't start that display by then, even once all its other light had left its windows, on any day of the week. The search stops a window and a week after the last date in the file, counting the galleries' exceptions. A display that's longer than a window may still fit later, in a shorter month.
 - These are refused: overlapping showings of one work, one position in two exhibitions at once, a changeover day outside its exhibition, a field that's given twice, and a name, id or choice that's repeated or unknown. Names are compared exactly.
 - Brightness is a whole number of lux, up to 1,000,000. Dates, with a window on either side of them, must stay within the years 1 to 9999, so an open-ended loan needs a real end date. That goes for a gallery's last exception too.

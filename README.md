@@ -86,7 +86,7 @@ The proofs start from the file's records, once the JSON has been read, and stop 
 **Checked on every run:** nothing is proved of the Python code. Stet compares each day's lit minutes and each window's end with its own calendar, and prints no plan if one differs. The checks are proved to let no wrong answer through.
 
 **Only tested:**
-- Reading the JSON and the options, including hours such as `10:00-17:30`, and the other refusals.
+- Reading the JSON and the options, including hours such as `10:00-17:30`, the marks in a title, a repeated key in `hung`, and the other refusals.
 - That a valid file gives a plan, and not an error or a crash.
 - That moving works does fill gaps, and which position wins a tie.
 - All of the printing: the rows and their figures, the swaps, the reasons for passing a choice over, where each work is on `as_of`, the warnings and the exit code.
