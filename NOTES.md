@@ -2,7 +2,7 @@
 
 ## Open questions
 - **Should a display with no lit day ever count as available?** A spent work still gets a date if `--days` fits inside a closure of 14 days or fewer, or if the gallery has no weekly hours to charge and opens only by its exceptions.
-- **How should a work that came down partway through a period be recorded?** An entry in `hung` covers the whole period, so a loan in the rest of it is refused. For now, give the period `null`, and put the days that it hung in the work's history. Any work that's still on that wall is then missing from the next swap.
+- **How should a work that came down partway through a period be recorded?** An entry in `hung` covers the whole period, so a loan in the rest of it is refused. For now, give the period `null`, and put the days that it hung in the work's history. If another work replaced it, add that day as a changeover day instead.
 
 ## Rules that must always hold
 1. No planned display takes a work over its allowance in any rolling window, counting its history, its entries in `hung` and the loans already promised.
