@@ -1,34 +1,37 @@
 # Notes
 
 ## Open questions
-- **Should a display with no lit day ever count as available?** A spent work still gets a date if `--days` fits inside a closure of 14 days or fewer, or if the gallery has no weekly hours to charge and opens only by its exceptions.
-- **How should a work that came down partway through a period be recorded?** An entry in `hung` covers the whole period, so a loan in the rest of it is refused. For now, give the period `null`, and put the days that it hung in the work's history. If another work replaced it, add that day as a changeover day instead.
+None.
 
 ## Rules that must always hold
 1. No planned display takes a work over its allowance in any rolling window, counting its history, its entries in `hung` and the loans already promised.
 2. A work never hangs in two places at once.
 3. Exposure is brightness times hours lit, in whole lux-hours, and is never rounded down.
 4. Works are swapped only on permitted changeover days, and a position only gets one of its own choices.
-5. A position isn't left empty, or given a lower choice, while a higher choice is free to hang there.
-6. A work really could hang from each date given as available, and from no earlier one when closures of more than 14 days are charged the usual weekly hours.
+5. A position isn't left empty, or given a lower choice, while a higher choice is free to hang there. It's free if the whole plan would keep every rule with just that period's work replaced.
+6. A work really could hang from each date given as available, keeping rule 11 too, and from no earlier one when closures of more than 14 days are charged the usual weekly hours.
 7. A position never has two works at once.
 8. Filling a gap never empties another wall, and the planner always ends.
 9. No plan is printed unless the file says what hung at every position in every begun period, and all of that light is counted exactly once.
 10. Starting from the walls as `hung` gives them, following the printed swaps gives the planned walls.
+11. No planned day cuts a work's rest short, keeps it on show too long, or falls while it travels, even after works are moved to fill gaps.
 
 ## Other rules
-- A swap is made before opening, so the incoming work gets the changeover day's light. A work may move to another wall that day.
-- A work stays up for a whole period, from one changeover to the next, or doesn't hang in it. It may come back in a later period.
+- A swap is made before opening, so the incoming work gets the changeover day's light. A work that needs no rest may move to another wall that day.
+- A work stays up for a whole period, from one changeover to the next, or doesn't hang in it. It may come back in a later period, once it has had its rest.
 - If a window's last month is too short, the window runs through that month's last day. So a month from 31 January ends on 28 February.
 - A full wall beats a first choice: a position gives up a higher choice if that lets an empty one be filled.
 - Positions don't trade works, even if each has the one that the other ranks higher.
 - A contested work goes to the position that ranks it higher, then to the earlier period, then to the position listed first. Filling a gap overrides that order.
 - Lights are on during opening hours only. Each day's exposure is rounded up by itself.
 - Hours lie within one day, and may end at 24:00. For a gallery whose weekly hours have changed, list the old hours as another gallery.
-- No days are set aside for travel. To block some, add a loan with a `lux` of 0.
+- Rest is counted from each planned day, and not from the start of its stay. So a work that `hung` shows went up too soon may stay up, once `rest_days` have passed since its other stay.
+- Numbers of days are printed with commas, as in `1,095 days`.
+- A display with no lit day may count as available. So a spent work gets a date if its display fits inside a closure of 14 days or fewer, or if the gallery has no weekly hours to charge.
+- An entry in `hung` covers the whole period, so a loan in the rest of it is refused. For a work that came down early, give the period `null`, and put the days that it hung in the work's history. If another work replaced it, add that day as a changeover day instead.
 - A work gets a warning if history (which includes `hung`) and loans alone put it over in a window that reaches `as_of` or later. The warning names the first of the fullest. No planned day falls in such a window, and the exit code doesn't change.
 - A period that began before `as_of` gets no rows, and the plan says that it isn't planned. The swap that ends it reads like any other, and there's none if the wall stays as it is. An exhibition's opening and close aren't listed as swaps.
 - A `null` in `hung` doesn't change the exit code. Of several missing entries, the message names the earliest at the first such position in the file.
-- Every work is listed under availability, and not only the resting ones. "not by DATE" means that the work couldn't start that display by then, even once all its other light had left its windows, on any day of the week. The search stops a window and a week after the last date in the file, counting the galleries' exceptions. A display that's longer than a window may still fit later, in a shorter month.
+- Every work is listed under availability, and not only the resting ones. "not by DATE" means that the work couldn't start that display by then, even once all its other light had left its windows, on any day of the week. The search stops a window and a week after the last date in the file, counting the galleries' exceptions. If the work's `rest_days`, or the `travel_days` of one of its loans, is longer than its window, that takes the window's place. A display that's longer than a window may still fit later, in a shorter month.
 - These are refused: overlapping showings of one work, one position in two exhibitions at once, a changeover day outside its exhibition, a field that's given twice, and a name, id or choice that's repeated or unknown. Names are compared exactly.
 - Brightness is a whole number of lux, up to 1,000,000. Dates, with a window on either side of them, must stay within the years 1 to 9999, so an open-ended loan needs a real end date. That goes for a gallery's last exception too.
