@@ -19,8 +19,11 @@ pub type Plan {
   pub readonly works: List<Work>,
   pub readonly slots: List<Slot>,
   pub readonly hung: List<Size?>,
+  wanted_in: List<List<Size>>,  // For each work, the few slots that it could be in.
 }
   claim @hung.size == @slots.size
+  claim @wanted_in.size == @works.size
+  claim every work, wanted in @wanted_in { wanted == slots_wanting(@slots, work) }
   // A position only gets one of its own choices.
   claim every slot, chosen in @hung {
     if chosen is some(work) { work < @works.size and @slots[slot].choices.has(work) }
@@ -64,7 +67,13 @@ pub spec fn planned_exposure(slots: [Slot], hung: [Size?], work: Int, window: Sp
 
 pub fn Plan.empty(take works: List<Work>, take slots: List<Slot>) -> Plan {
   hung = List.filled<Size?>(slots.size, none)
-  Plan { works, slots, hung }
+  all = List.filled_by<Size>(slots.size, slot => slot)
+  wanted_in = List.filled_by(works.size, work => all.filter(slot => slots[slot].choices.has(work)))
+  Plan { works, slots, hung, wanted_in }
+}
+
+spec fn slots_wanting(slots: [Slot], work: Size) -> [Int] {
+  range_list(0, slots.size).filter(slot => slots[slot].choices.has(work))
 }
 
 // How many of the slot's choices were passed over, which is all of them if it's empty.
@@ -111,15 +120,14 @@ pub spec fn Plan.is_free(self, work: Size, display: Display) -> Bool {
 }
 
 pub fn Plan.slots_with(self, work: Size) -> List<Size> {
-  var found = List<Size>()
-  for slot, chosen in @hung {
-    if chosen == work { found.push(slot) }
-  }
+  require work < @works.size
+  claim result == range_list(0, @slots.size).filter(slot => @hung[slot] == work)
 
-  found
+  @wanted_in[work].filter(slot => @hung[slot] == work)
 }
 
 pub fn Plan.displays_of(self, work: Size) -> List<Display> {
+  require work < @works.size
   claim every window: Span {
     result.sum(display => display.exposure_in(window))
       == planned_exposure(@slots, @hung, work, window)
@@ -133,17 +141,7 @@ pub fn Plan.displays_of(self, work: Size) -> List<Display> {
     any slot in 0..@slots.size { @hung[slot] == work and @slots[slot].display == display }
   }
 
-  var displays = List<Display>()
-  for at, chosen in @hung {
-    invariant every window: Span {
-      displays.sum(display => display.exposure_in(window))
-        == range_list(0, at).sum(slot => exposure_from(@slots, @hung, slot, work, window))
-    }
-
-    if chosen == work { displays.push(@slots[at].display) }
-  }
-
-  displays
+  @slots_with(work).map(slot => @slots[slot].display)
 }
 
 // Hangs the work in place of whatever is in the slot, if it's free. Returns whether it did.
