@@ -45,7 +45,7 @@ spec fn is_within_allowance(museum: Museum, plan: Plan, work: Size, days: Span) 
 
 // No history entry, loan or begun period has the work anywhere else on those days.
 spec fn has_no_showing_during(museum: Museum, record: WorkRecord, days: Span) -> Bool {
-  every showing in record.history + record.loans {
+  every showing in record.history + record.loans.map(loan => loan.showing()) {
     time.epoch_day(showing.to) < days.first or days.last < time.epoch_day(showing.from)
   } and every day in days.first..=days.last { not is_on_a_wall(museum, record.id, day) }
 }

@@ -25,8 +25,10 @@ spec fn are_commitments_for(museum: Museum, record: WorkRecord, commitments: [Co
     and every showing in record.history {
       any commitment in commitments { is_commitment_for(museum, :shown, showing, commitment) }
     }
-    and every showing in record.loans {
-      any commitment in commitments { is_commitment_for(museum, :loan, showing, commitment) }
+    and every loan in record.loans {
+      any commitment in commitments {
+        is_commitment_for(museum, :loan(loan.travel_days), loan.showing(), commitment)
+      }
     }
     and every day: Int {
       if is_on_a_wall(museum, record.id, day) {
@@ -37,9 +39,10 @@ spec fn are_commitments_for(museum: Museum, record: WorkRecord, commitments: [Co
     }
     and every commitment in commitments {
       is_on_a_wall(museum, record.id, commitment.display.days.last)
-        or any showing in record.history + record.loans {
+        or any showing in record.history {
           commitment.display.days.last == time.epoch_day(showing.to)
         }
+        or any loan in record.loans { commitment.display.days.last == time.epoch_day(loan.to) }
     }
     and every window: Span {
       commitments.sum(commitment => commitment.display.exposure_in(window))
@@ -63,7 +66,7 @@ spec fn is_commitment_for(
 // The light of a work's history and loans in a window, worked out from the file alone.
 pub spec fn recorded_light(museum: Museum, record: WorkRecord, window: Span) -> Int {
   record.history.sum(showing => showing_light(museum, showing, window))
-    + record.loans.sum(showing => showing_light(museum, showing, window))
+    + record.loans.sum(loan => showing_light(museum, loan.showing(), window))
 }
 
 // Each work's windows reach far enough for it to recover from everything in the file, and then
@@ -116,7 +119,8 @@ pub spec fn is_over_by(museum: Museum, day: Int) -> Bool {
     and every gallery in museum.galleries { gallery.is_regular_after(day) }
     and every exhibition in museum.exhibitions { time.epoch_day(exhibition.to) <= day }
     and every record in museum.works {
-      every showing in record.history + record.loans { time.epoch_day(showing.to) <= day }
+      every showing in record.history { time.epoch_day(showing.to) <= day }
+        and every loan in record.loans { time.epoch_day(loan.to) <= day }
     }
 }
 
@@ -130,7 +134,8 @@ fn last_day_in(museum: Museum) -> Int {
 
   for exhibition in museum.exhibitions { last = max(last, exhibition.to.day_number()) }
   for record in museum.works {
-    for showing in record.history + record.loans { last = max(last, showing.to.day_number()) }
+    for showing in record.history { last = max(last, showing.to.day_number()) }
+    for loan in record.loans { last = max(last, loan.to.day_number()) }
   }
 
   last
@@ -171,7 +176,7 @@ fn commitments_of(museum: Museum, record: WorkRecord) -> List<Commitment> {
 
 spec fn all_showings(record: WorkRecord, hung: [Showing]) -> [(CommitmentKind, Showing)] {
   record.history.map(showing => (CommitmentKind.shown, showing))
-    + record.loans.map(showing => (CommitmentKind.loan, showing))
+    + record.loans.map(loan => (CommitmentKind.loan(loan.travel_days), loan.showing()))
     + hung.map(showing => (CommitmentKind.shown, showing))
 }
 
@@ -182,7 +187,7 @@ fn showings_by_date(record: WorkRecord, hung: [Showing]) -> List<(CommitmentKind
   }
 
   var showings = record.history.map(showing => (CommitmentKind.shown, showing))
-    + record.loans.map(showing => (CommitmentKind.loan, showing))
+    + record.loans.map(loan => (CommitmentKind.loan(loan.travel_days), loan.showing()))
     + hung.map(showing => (CommitmentKind.shown, showing))
   showings.sort_by(((_, showing)) => showing.from.day_number())
   showings

@@ -16,7 +16,7 @@ test "history and loans are lit by their galleries, unless they have their own l
   work = read_works(museum_file(work_json("A", more: "{shown}, {loans}")))[0]
   all_time = span("2000-01-01", "2100-01-01")
   expect work.commitments.map(each => (each.kind, each.display.exposure(all_time)))
-    == [(:shown, 1000), (:loan, 28), (:loan, 700)]
+    == [(:shown, 1000), (:loan(0), 28), (:loan(0), 700)]
   expect work.windows.reach.contains(span("2027-01-01", "2028-03-21"))
 }
 
@@ -54,6 +54,19 @@ test "a bad value is refused, with where it is" {
   )
 
   expect mistake_in(museum_file(work_json("A", more: shown)).replace(good, bad)).contains(place)
+}
+
+test "a loan's travel_days is a whole number from 0 to 366" {
+  loan = shown.replace("history", "loans").replace("}", `, "travel_days": DAYS}`)
+  file = museum_file(work_json("A", more: loan))
+  expect mistake_in(file.replace("DAYS", each("0", "366"))) == "no mistake"
+  expect mistake_in(file.replace("DAYS", each("-1", "367", "1.5", `"7"`, "null", "true")))
+    .contains("works[0].loans[0].travel_days")
+}
+
+test "a history entry can't have travel_days" {
+  entry = shown.replace("}", ", \"travel_days\": {each("0", "7", "null")}}")
+  expect mistake_in(museum_file(work_json("A", more: entry))).contains("travel_days")
 }
 
 // Returns how the work is printed, or none if it's refused.

@@ -29,6 +29,13 @@ pub fn Span.overlaps(self, other: Span) -> Bool {
   @first <= other.last and other.first <= @last
 }
 
+// The days from `first` through `last` may be none at all, or run off the calendar.
+pub fn Span.has_any_of(self, first: Int, last: Int) -> Bool {
+  claim result == any day in first..=last { @has(day) }
+
+  max(first, @first) <= min(last, @last)
+}
+
 pub Span is Shown {
   fn text(self) -> Text { "{@first_date()} to {@last_date()}" }
 }

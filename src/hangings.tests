@@ -9,7 +9,7 @@ fn winter(more_of_a: Str = "") -> Text {
 fn describe_commitments(file: Str) -> List<Text> {
   works_of(Museum.read(file), 0).flat_map(work => work.commitments.map(commitment => {
     days = commitment.display.days
-    "{work.id} {commitment.kind.phrase} {commitment.gallery} {days} {commitment.display.exposure(days)}"
+    "{work.id} {commitment.kind.phrase()} {commitment.gallery} {days} {commitment.display.exposure(days)}"
   }))
 }
 

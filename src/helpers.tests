@@ -26,7 +26,7 @@ pub fn drawing(allowance: LuxHours, months: Months = 1, loans: [Display] = []) -
     title: "",
     allowance,
     windows: Frozen.of(Windows.covering(span("2027-01-01", "2028-12-31"), months)),
-    commitments: loans.map(display => Commitment { kind: :loan, gallery: "Abroad", display }),
+    commitments: loans.map(display => Commitment { kind: :loan(0), gallery: "Abroad", display }),
   }
 }
 
@@ -113,4 +113,50 @@ pub fn print_room(as_of: Str, north: Str = "", alcove: Str = "") -> Text {
           \{"name": "Alcove", "gallery": "Print Room", "lux": 35,
            "choices": ["D2", "D4"]{also(alcove)}}]}]}
     """
+}
+
+// The galleries of README.md's example, with other works and exhibitions. The works are the first
+// of D1 to D4, each with light to spare and with the fields in its item of `fields`.
+pub fn print_room_with(as_of: Str, fields: [Text], exhibitions: [Text] = []) -> Text {
+  titles = ["Hare", "Harbour at Dusk", "Study of Hands", "Irises"]
+  works = List.filled_by(fields.size, at => {
+    "\{\"id\": \"D{at + 1}\", \"title\": \"{titles[at]}\", "
+      + "\"allowance\": 300000, \"window_months\": 36{also(fields[at])}}"
+  })
+
+  example = print_room(as_of)
+  (start, _) = example.cut_text(`"works"`)
+  "{start}\"works\": [{works.join(", ")}], \"exhibitions\": [{exhibitions.join(", ")}]}"
+}
+
+// A position in the Print Room. `hung` is the id of any work that it has had since 2 March 2027.
+pub fn position_json(name: Str, choices: Str, hung: Str = "") -> Text {
+  ids = choices.words().map(id => "\"{id}\"").join(", ")
+  entry = if hung.is_empty() { "" } else { "\"2027-03-02\": \"{hung}\"" }
+  """
+    \{"name": "{name}", "gallery": "Print Room", "choices": [{ids}], "hung": \{{entry}}}
+    """
+}
+
+// README.md's exhibition, with its three periods.
+pub fn lines_of_light(positions: [Text]) -> Text {
+  """
+    \{"name": "Lines of Light", "from": "2027-03-02", "to": "2027-11-28",
+     "changeover_days": ["2027-06-01", "2027-08-31"], "positions": [{positions.join(", ")}]}
+    """
+}
+
+pub fn one_period(name: Str, from: Str, to: Str, positions: [Text]) -> Text {
+  """
+    \{"name": "{name}", "from": "{from}", "to": "{to}", "positions": [{positions.join(", ")}]}
+    """
+}
+
+// A work's field `loans`. Each is a gallery, its first and last dates, and its travel days.
+pub fn loans_json(loans: [(Str, Str, Str, Int)]) -> Text {
+  listed = loans.map(((gallery, from, to, travel_days)) => """
+    \{"gallery": "{gallery}", "from": "{from}", "to": "{to}", "travel_days": {travel_days}}
+    """)
+
+  "\"loans\": [{listed.join(", ")}]"
 }

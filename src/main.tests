@@ -1,7 +1,10 @@
 import system { FakeDisk, FakeEnv, FakeLog, FakeStdout }
 import time { Date }
 import ./almanac { Almanac }
-import ./helpers { exhibition_json, museum_file, print_room, replanned, span, work_json }
+import ./helpers {
+  exhibition_json, lines_of_light, loans_json, museum_file, position_json, print_room,
+  print_room_with, replanned, span, work_json,
+}
 
 with Env = FakeEnv.new(),
   Fs, Disk = FakeDisk.new(),
@@ -329,6 +332,17 @@ test "direction marks in a title are accepted, and aren't printed" {
       D4 Irises           resting        2027-01-07      2027-11-28       2027-11-29
 
     """
+}
+
+test "of two journeys in a period, the earlier loan's is named" {
+  loans = loans_json([
+    ("Print Room", "2027-06-01", "2027-06-30", 1),
+    ("Basel", "2027-02-01", "2027-03-01", 1),
+  ])
+  expect run(
+    print_room_with("2027-01-07", [loans], [lines_of_light([position_json("North", "D1")])])
+  ) == 1
+  expect Stdout.out.contains("2027-03-02  D1 travels for its loan to Basel\n")
 }
 
 test "a mistake in the file gives a message and no plan" {

@@ -5,7 +5,7 @@ import ./days { Span }
 import ./hours { Hours, Timetable, Week }
 import ./light { Display, Lux, whole_lux_hours }
 import ./windows { Months }
-import ./work { LuxHours, without_direction_marks }
+import ./work { LuxHours, TravelDays, without_direction_marks }
 
 // A mistake in the file.
 pub data Mistake { message: Text }
@@ -36,11 +36,26 @@ pub data WorkRecord is Json {
   allowance: LuxHours,
   window_months: Months,
   history: List<Showing> = [],
-  loans: List<Showing> = [],
+  loans: List<Loan> = [],
 }
 
-pub data Showing is Json { gallery: Name, from: Date, to: Date, lux: Lux? }
-  where from <= to, "ends before it begins"
+pub data Showing is Json {
+  gallery: Name,
+  from: Date,
+  to: Date,
+  lux: Lux?,
+  travel_days: json.RawJson? = none,  // The message for an unknown field wouldn't name it.
+}
+  where from <= to, "ends before it begins",
+    travel_days is none, "isn't a loan, so it can't have travel_days"
+
+pub data Loan is Json {
+  gallery: Name,
+  from: Date,
+  to: Date,
+  lux: Lux?,
+  travel_days: TravelDays = 0,
+} where from <= to, "ends before it begins"
 
 pub data Exhibition is Json {
   name: Name,
@@ -56,6 +71,10 @@ pub data Position is Json {
   lux: Lux?,
   choices: List<Name>,
   hung: Map<Date, Name?> = Map(),  // By each begun period's first day. An empty wall is none.
+}
+
+pub fn Loan.showing(self) -> Showing {
+  Showing { gallery: @gallery, from: @from, to: @to, lux: @lux }
 }
 
 pub fn Showing.days(self) -> Span {

@@ -153,6 +153,7 @@ pub fn Plan.try_hang(edit self, slot: Size, work: Size) -> Bool {
   claim @hung == if result { (old @hung).with_item_at(slot, work) } else { old @hung }
 
   if not @works[work].can_take(@displays_of(work), @slots[slot].display) { return false }
+  if @works[work].journey_during(@slots[slot].display.days) is not none { return false }
   proof hanging_moves_the_light(@slots, @hung, slot, work)
   @hung[slot] = work
   true

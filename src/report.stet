@@ -100,7 +100,7 @@ fn passed_over_rows(plan: Plan, index: Size) -> List<List<Text>> {
 fn why_not(plan: Plan, index: Size, display: Display) -> Text {
   work = plan.works[index]
   if work.commitment_during(display.days) is some(commitment) {
-    return "is {commitment.kind.phrase} {commitment.gallery}, {commitment.display.days}"
+    return "is {commitment.kind.phrase()} {commitment.gallery}, {commitment.display.days}"
   }
 
   for at, slot in plan.slots {
@@ -110,8 +110,13 @@ fn why_not(plan: Plan, index: Size, display: Display) -> Text {
   }
 
   peak = work.peak(plan.displays_of(index) + [display], display.days)
-  "would get {peak.lux_hours.with_commas()} lux-hours in {peak.window}, "
-    + "and is allowed {work.allowance.with_commas()}"
+  if peak.lux_hours > work.allowance {
+    return "would get {peak.lux_hours.with_commas()} lux-hours in {peak.window}, "
+      + "and is allowed {work.allowance.with_commas()}"
+  }
+
+  loan = work.journey_during(display.days) else panic("a choice that's passed over isn't free")
+  "travels for its loan to {loan.gallery}"
 }
 
 fn section(title: Str, rows: [List<Text>]) -> Text {

@@ -5,13 +5,34 @@ import ./windows { Windows, longest_month }
 
 pub type LuxHours = Int where it >= 0
 
-pub table CommitmentKind | phrase: Str {
-  shown                  | "on display in"
-  loan                   | "on loan to"
+pub type TravelDays = Int where 0 <= it <= 366
+
+pub type CommitmentKind = shown | loan(travel_days: TravelDays)
+
+pub fn CommitmentKind.phrase(self) -> Str {
+  if self is :loan(_) { "on loan to" } else { "on display in" }
 }
 
 // A display that the plan can't change, because it's in the history or has been promised.
 pub data Commitment { kind: CommitmentKind, gallery: Text, display: Display }
+
+pub fn Commitment.travel_days(self) -> TravelDays {
+  if @kind is :loan(travel_days) { travel_days } else { 0 }
+}
+
+pub spec fn Commitment.is_travel_day(self, day: Int) -> Bool {
+  days = @display.days
+  @kind is :loan(travel_days)
+    and (days.first - travel_days <= day < days.first or days.last < day <= days.last + travel_days)
+}
+
+fn Commitment.travels_during(self, days: Span) -> Bool {
+  claim result == any day in days.first..=days.last { @is_travel_day(day) }
+
+  shown = @display.days
+  days.has_any_of(shown.first - @travel_days(), shown.first - 1)
+    or days.has_any_of(shown.last + 1, shown.last + @travel_days())
+}
 
 pub data Work {
   id: Text,
@@ -76,6 +97,17 @@ pub fn Work.can_take(self, planned: [Display], extra: Display) -> Bool {
 
 pub fn Work.commitment_during(self, days: Span) -> read Commitment? {
   @commitments.first_where(commitment => commitment.display.days.overlaps(days))
+}
+
+// Returns the earliest loan that has the work travelling on one of the days.
+pub fn Work.journey_during(self, days: Span) -> read Commitment? {
+  claim (result is none) == every day in days.first..=days.last { not @travels_on(day) }
+
+  @commitments.first_where(commitment => commitment.travels_during(days))
+}
+
+pub spec fn Work.travels_on(self, day: Int) -> Bool {
+  any commitment in @commitments { commitment.is_travel_day(day) }
 }
 
 // Checks the windows in `from..to`. The planner asks this very often, and thousands of windows

@@ -37,7 +37,7 @@ fn outlook_cells(outlook: Outlook) -> List<Text> {
 
 fn whereabouts(work: Work, planned: [Display], day: Span) -> Text {
   if work.commitment_during(day) is some(commitment) {
-    return "{commitment.kind.phrase} {commitment.gallery}"
+    return "{commitment.kind.phrase()} {commitment.gallery}"
   }
 
   if planned.any(display => display.days.overlaps(day)) { "hanging as planned" } else { "resting" }

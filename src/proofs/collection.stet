@@ -23,11 +23,14 @@ proof fn commitments_match_the_record(
     prove showings.has((CommitmentKind.shown, showing))
   }
 
-  prove every at, showing in record.loans {
-    any commitment in commitments { is_commitment_for(museum, :loan, showing, commitment) }
+  prove every at, loan in record.loans {
+    any commitment in commitments {
+      is_commitment_for(museum, :loan(loan.travel_days), loan.showing(), commitment)
+    }
   } by {
-    prove all_showings(record, hung)[record.history.size + at] == (CommitmentKind.loan, showing)
-    prove showings.has((CommitmentKind.loan, showing))
+    spec entry = (CommitmentKind.loan(loan.travel_days), loan.showing())
+    prove all_showings(record, hung)[record.history.size + at] == entry
+    prove showings.has(entry)
   }
 
   prove every at, showing in hung {
