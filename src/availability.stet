@@ -40,9 +40,13 @@ spec fn Trial.is_in_window(self, start: Int, window: Span, months: Int) -> Bool 
   is_rolling_window(window, months) and start <= window.last and window.first < start + @days
 }
 
-spec fn is_booked(work: Work, planned: [Display], day: Int) -> Bool {
+spec fn is_on_show(work: Work, planned: [Display], day: Int) -> Bool {
   any commitment in work.commitments { commitment.display.days.has(day) }
     or any display in planned { display.days.has(day) }
+}
+
+spec fn is_booked(work: Work, planned: [Display], day: Int) -> Bool {
+  is_on_show(work, planned, day) or work.travels_on(day)
 }
 
 // The work is nowhere else for the trial, and no window that includes a day of it goes over.
@@ -109,23 +113,35 @@ pub spec fn is_outlook(
   }
 }
 
-pub spec fn is_free_after(work: Work, planned: [Display], day: Int) -> Bool {
+spec fn is_free_after(work: Work, planned: [Display], day: Int) -> Bool {
+  every commitment in work.commitments { commitment.last_booked() <= day }
+    and every display in planned { display.days.last <= day }
+}
+
+spec fn is_down_after(work: Work, planned: [Display], day: Int) -> Bool {
   every commitment in work.commitments { commitment.display.days.last <= day }
     and every display in planned { display.days.last <= day }
+}
+
+// None of the work's bookings bears on a display that starts after this day.
+pub spec fn has_recovered_by(work: Work, planned: [Display], day: Int) -> Bool {
+  is_free_after(work, planned, day)
+    and is_down_after(work, planned, day - longest_month * work.windows.months)
 }
 
 // The work's windows start today, and reach far enough for it to recover from all of its bookings.
 pub spec fn has_time_to_rest(work: Work, planned: [Display], today: Int, days: Int) -> Bool {
   work.windows.reach.first == today
-    and today <= work.rests_from(days)
-    and is_free_after(work, planned, work.rests_from(days))
+    and today <= work.last_start - 7
+    and work.last_start + days - 1 <= work.windows.reach.last
+    and has_recovered_by(work, planned, work.last_start - 7)
 }
 
 // Returns an outlook for each of the plan's works.
 pub fn outlooks(plan: Plan, trial: Trial, today: DayNumber) -> List<Outlook> {
   proved require every index, work in plan.works {
     has_time_to_rest(work, plan.displays_of(index), today, trial.days)
-      and trial.gallery.is_regular_after(work.rests_from(trial.days))
+      and trial.gallery.is_regular_after(work.last_start - 7)
   }
 
   claim if succeeds {
@@ -151,7 +167,7 @@ pub fn outlooks(plan: Plan, trial: Trial, today: DayNumber) -> List<Outlook> {
 spec fn is_lighting_for(work: Work, trial: Trial, lighting: Display) -> Bool {
   lighting.days.contains(work.windows.reach)
     and trial.gallery.charges(lighting)
-    and trial.gallery.is_regular_after(work.rests_from(trial.days))
+    and trial.gallery.is_regular_after(work.last_start - 7)
 }
 
 fn outlook_of(work: Work, planned: [Display], trial: Trial, lighting: Display) -> Outlook {
@@ -169,14 +185,14 @@ fn outlook_of(work: Work, planned: [Display], trial: Trial, lighting: Display) -
   Outlook { next, last_booking: none }
 }
 
-fn last_booked_day(work: Work, planned: [Display]) -> DayNumber? {
+fn last_booked_day(work: Work, planned: [Display]) -> Int? {
   claim match result {
     none => work.commitments.is_empty() and planned.is_empty()
     some(day) => is_booked(work, planned, day) and is_free_after(work, planned, day)
   }
 
-  ends = planned.map(display => display.days.last)
-    + work.commitments.map(commitment => commitment.display.days.last)
+  ends = planned.map(display => Int(display.days.last))
+    + work.commitments.map(commitment => commitment.last_booked())
   ends.max()
 }
 
@@ -188,15 +204,17 @@ fn first_available(
   first: Int,
 ) -> Availability {
   proved require is_lighting_for(work, trial, lighting)
-  proved require is_free_after(work, planned, work.rests_from(trial.days))
-  proved require work.windows.reach.first <= first <= work.rests_from(trial.days) + 1
+  proved require has_time_to_rest(work, planned, work.windows.reach.first, trial.days)
+  proved require work.windows.reach.first <= first <= work.last_start - 6
   claim is_answer(work, planned, trial, first, result)
 
-  last = work.windows.reach.last - trial.days + 1
+  last = work.last_start
   for start in first..last + 1 {
     display = lighting.part(Span { first: start, last: start + trial.days - 1 })
     proof fits_if_it_could_hang(work, planned, trial, display)
-    if work.can_take(planned, display) { return :from(start) }
+    if work.journey_during(display.days) is none and work.can_take(planned, display) {
+      return :from(start)
+    }
   }
 
   prove every start in last - 6..=last { is_too_much_alone(work, planned, trial, start) } by {

@@ -1,8 +1,8 @@
 // Plans a museum's file. The claims here state the rules in the file's own terms, so a slip in any
 // step between reading and printing would break them.
 import time
-import ./availability { has_time_to_rest, is_free_after }
-import ./collection { is_over_by, is_work_for, recorded_light }
+import ./availability { has_recovered_by, has_time_to_rest }
+import ./collection { is_over_by, is_work_for, recorded_light, recovery_days }
 import ./days { Span }
 import ./exhibitions { are_slots_for, has_no_double_booking }
 import ./hangings { hung_light, is_on_a_wall, says_what_hung }
@@ -56,9 +56,7 @@ pub fn plan_for(museum: Museum, spare_days: Size) -> Plan {
   claim if succeeds {
     every index, work in result.works {
       has_time_to_rest(work, result.displays_of(index), time.epoch_day(museum.as_of), spare_days)
-        and every gallery in museum.galleries {
-          gallery.is_regular_after(work.rests_from(spare_days))
-        }
+        and every gallery in museum.galleries { gallery.is_regular_after(work.last_start - 7) }
     }
   }
 
@@ -72,11 +70,16 @@ pub fn plan_for(museum: Museum, spare_days: Size) -> Plan {
     if chosen is some(work) { hung_work_is_safe(museum, plan, slot, work) }
   }
 
-  // Every booking is over before the work's rest begins.
+  // The work has recovered from every booking before the search's last week.
   prove every index, work in plan.works {
-    is_free_after(work, plan.displays_of(index), work.rests_from(spare_days))
+    has_recovered_by(work, plan.displays_of(index), work.last_start - 7)
   } by {
-    bookings_end_with_the_file(museum, plan, index, work.rests_from(spare_days))
+    bookings_end_with_the_file(
+      museum,
+      plan,
+      index,
+      work.last_start - 8 - recovery_days(museum.works[index]),
+    )
   }
 
   plan
@@ -84,7 +87,11 @@ pub fn plan_for(museum: Museum, spare_days: Size) -> Plan {
 
 proof fn bookings_end_with_the_file(museum: Museum, plan: Plan, work: Size, day: Int) {
   require is_plan_for(museum, plan) and work < plan.works.size and is_over_by(museum, day)
-  claim is_free_after(plan.works[work], plan.displays_of(work), day)
+  claim has_recovered_by(
+    plan.works[work],
+    plan.displays_of(work),
+    day + recovery_days(museum.works[work]),
+  )
 }
 
 proof fn hung_work_is_safe(museum: Museum, plan: Plan, slot: Size, work: Size) {

@@ -79,7 +79,10 @@ pub fn works_of(museum: Museum, spare_days: Size) -> List<Work> {
   }
 
   claim if succeeds {
-    every work in result { is_over_by(museum, work.rests_from(spare_days)) }
+    every at, work in result {
+      is_over_by(museum, work.last_start - 8 - recovery_days(museum.works[at]))
+        and work.last_start + spare_days - 1 <= work.windows.reach.last
+    }
   }
 
   hangings.check(museum)
@@ -87,18 +90,14 @@ pub fn works_of(museum: Museum, spare_days: Size) -> List<Work> {
   var works = List<Work>(), windows_by_months = Map<Months, Frozen<Windows>>()
   for at, record in museum.works {
     invariant every months, windows in windows_by_months {
-      windows.months == months
-        and windows.reach.first == time.epoch_day(museum.as_of)
-        and windows.reach.last == last_day + longest_month * months + 7 + spare_days
+      windows.months == months and reach_far_enough(museum, windows.value, last_day, spare_days)
     }
 
     invariant works.size == at
 
     months = record.window_months
     if not windows_by_months.has(months) {
-      horizon = last_day + longest_month * months + 7 + spare_days
-      reach = Span.of_days(museum.as_of.day_number(), horizon) else fail CalendarError.out_of_range
-      windows_by_months[months] = Frozen.of(Windows.covering(reach, months))
+      windows_by_months[months] = Frozen.of(shared_windows(museum, months, last_day, spare_days))
     }
 
     works.push(Work {
@@ -107,10 +106,53 @@ pub fn works_of(museum: Museum, spare_days: Size) -> List<Work> {
       allowance: record.allowance,
       windows: windows_by_months[months],
       commitments: commitments_of(museum, record),
+      last_start: last_start(record, last_day),
     })
   }
 
   works
+}
+
+// This long after a showing, its light has left the work's windows, and the work is back.
+pub fn recovery_days(record: WorkRecord) -> Int {
+  claim result >= longest_month * record.window_months
+  claim every loan in record.loans { result >= loan.travel_days }
+
+  var days = longest_month * record.window_months
+  for loan in record.loans { days = max(days, loan.travel_days) }
+  days
+}
+
+fn last_start(record: WorkRecord, last_day: Int) -> Int { last_day + 1 + recovery_days(record) + 7 }
+
+spec fn reach_far_enough(
+  museum: Museum,
+  windows: Windows,
+  last_day: Int,
+  spare_days: Size,
+) -> Bool {
+  windows.reach.first == time.epoch_day(museum.as_of) and every record in museum.works {
+    if record.window_months == windows.months {
+      last_day + recovery_days(record) + 7 + spare_days <= windows.reach.last
+    }
+  }
+}
+
+// Returns the windows for all of the works that have this many `months`.
+fn shared_windows(museum: Museum, months: Months, last_day: Int, spare_days: Size) -> Windows {
+  claim if succeeds {
+    result.months == months and reach_far_enough(museum, result, last_day, spare_days)
+  }
+
+  var horizon = last_day
+  for record in museum.works {
+    if record.window_months == months {
+      horizon = max(horizon, last_start(record, last_day) + spare_days - 1)
+    }
+  }
+
+  reach = Span.of_days(museum.as_of.day_number(), horizon) else fail CalendarError.out_of_range
+  Windows.covering(reach, months)
 }
 
 // No date in the file is later than this day.

@@ -27,6 +27,7 @@ pub fn drawing(allowance: LuxHours, months: Months = 1, loans: [Display] = []) -
     allowance,
     windows: Frozen.of(Windows.covering(span("2027-01-01", "2028-12-31"), months)),
     commitments: loans.map(display => Commitment { kind: :loan(0), gallery: "Abroad", display }),
+    last_start: date("2028-12-22").day_number(),
   }
 }
 

@@ -345,6 +345,60 @@ test "of two journeys in a period, the earlier loan's is named" {
   expect Stdout.out.contains("2027-03-02  D1 travels for its loan to Basel\n")
 }
 
+test "a work doesn't hang while it travels to a loan, or back" {
+  loans = [
+    loans_json([("Basel", "2027-06-15", "2027-08-15", 15)]),
+    loans_json([("Basel", "2027-06-15", "2027-08-17", 14)]),
+  ]
+
+  positions = [position_json("North", "D1 D3"), position_json("Alcove", "D2 D4")]
+  file = print_room_with("2027-01-07", loans + ["", ""], [lines_of_light(positions)])
+  expect run(file) == 0
+  expect Stdout.out == """
+    Hanging plan as of 2027-01-07
+
+    Lines of Light, 2027-03-02 to 2027-11-28
+      Position            From        To          Work                Days lit  Lux-hours
+      Print Room, North   2027-03-02  2027-08-30  D3 Study of Hands        156     57,675
+      Print Room, North   2027-08-31  2027-11-28  D1 Hare                   78     28,925
+      Print Room, Alcove  2027-03-02  2027-05-31  D2 Harbour at Dusk        78     28,750
+      Print Room, Alcove  2027-06-01  2027-11-28  D4 Irises                156     57,850
+
+      Swaps
+        2027-06-01  Print Room, Alcove  take down D2, hang D4
+        2027-08-31  Print Room, North   take down D3, hang D1
+
+      Higher choices passed over
+        Print Room, North   2027-03-02  D1 travels for its loan to Basel
+        Print Room, North   2027-06-01  D1 is on loan to Basel, 2027-06-15 to 2027-08-15
+        Print Room, Alcove  2027-06-01  D2 is on loan to Basel, 2027-06-15 to 2027-08-17
+        Print Room, Alcove  2027-08-31  D2 travels for its loan to Basel
+
+    Availability for 90 days in Print Room at 50 lux
+      Work                On 2027-01-07  Next available  Last booked day  Available after that
+      D1 Hare             resting        2027-01-07      2027-11-28       2027-11-29
+      D2 Harbour at Dusk  resting        2027-09-01      2027-08-31       2027-09-01
+      D3 Study of Hands   resting        2027-08-31      2027-08-30       2027-08-31
+      D4 Irises           resting        2027-01-07      2027-11-28       2027-11-29
+
+    """
+}
+
+fn with_monthly_windows(file: Str) -> Text {
+  file.replace(`"window_months": 12`, `"window_months": 1`)
+}
+
+test "a journey that outlasts the window only delays that work" {
+  loan = loans_json([("Abroad", "2026-12-01", "2026-12-31", 366)])
+  works = [work_json("A", more: loan), work_json("B", 1, loan), work_json("C", 1)]
+  expect run(with_monthly_windows(museum_file(works.join(", ")))) == 0
+  expect Stdout.out.contains("""
+      A Study A  travelling     2028-01-02         2028-01-01       2028-01-02
+      B Study B  travelling     not by 2028-01-10  2028-01-01       not by 2028-01-10
+      C Study C  resting        not by 2027-02-09
+    """)
+}
+
 test "a mistake in the file gives a message and no plan" {
   expect run(winter("A Z")) == 2 and Stdout.out == ""
   expect Log.lines == ["light-budget: Hall, North: there's no work with the id Z"]

@@ -1,7 +1,7 @@
 // A work on paper, and whether it can take one more display.
 import ./days { Span }
 import ./light { Display }
-import ./windows { Windows, longest_month }
+import ./windows { Windows }
 
 pub type LuxHours = Int where it >= 0
 
@@ -16,9 +16,11 @@ pub fn CommitmentKind.phrase(self) -> Str {
 // A display that the plan can't change, because it's in the history or has been promised.
 pub data Commitment { kind: CommitmentKind, gallery: Text, display: Display }
 
-pub fn Commitment.travel_days(self) -> TravelDays {
+fn Commitment.travel_days(self) -> TravelDays {
   if @kind is :loan(travel_days) { travel_days } else { 0 }
 }
+
+pub fn Commitment.last_booked(self) -> Int { @display.days.last + @travel_days() }
 
 pub spec fn Commitment.is_travel_day(self, day: Int) -> Bool {
   days = @display.days
@@ -40,6 +42,7 @@ pub data Work {
   allowance: LuxHours,
   windows: Frozen<Windows>,
   commitments: List<Commitment>,
+  last_start: Int,  // The last day that availability tries.
 }
 
 pub fn Work.label(self) -> Text { "{@id} {without_direction_marks(@title)}" }
@@ -47,12 +50,6 @@ pub fn Work.label(self) -> Text { "{@id} {without_direction_marks(@title)}" }
 // Pasted titles often have these invisible marks, which could reorder the rest of a printed row.
 pub fn without_direction_marks(title: Str) -> Text {
   title.replace("\u{200e}", "").replace("\u{200f}", "").replace("\u{61c}", "")
-}
-
-// After this day, the work's windows have room for a whole one to pass, and then for a display of
-// `days` that starts on any day of the week.
-pub spec fn Work.rests_from(self, days: Int) -> Int {
-  @windows.reach.last - days - 7 - longest_month * @windows.months
 }
 
 pub spec fn Work.committed_exposure(self, window: Span) -> Int {

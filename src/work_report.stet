@@ -40,7 +40,8 @@ fn whereabouts(work: Work, planned: [Display], day: Span) -> Text {
     return "{commitment.kind.phrase()} {commitment.gallery}"
   }
 
-  if planned.any(display => display.days.overlaps(day)) { "hanging as planned" } else { "resting" }
+  if planned.any(display => display.days.overlaps(day)) { return "hanging as planned" }
+  if work.journey_during(day) is none { "resting" } else { "travelling" }
 }
 
 fn available_text(availability: Availability) -> Text {
