@@ -3,6 +3,7 @@ part proofs/availability
 
 import time { DayNumber }
 import ./days { Span }
+import ./handling { Spell }
 import ./light { Display }
 import ./museum { Gallery }
 import ./plan { Plan }
@@ -13,6 +14,15 @@ import ./work { Work }
 pub data Trial { gallery: Gallery, days: Days }
 
 pub type Days = Int where 1 <= it <= 366 * 9999  // No more fit in the calendar.
+
+// A work that mustn't be on show for so long is asked about the longest display that it may have.
+pub fn Trial.shortened_for(self, work: Work) -> Trial {
+  Trial { gallery: @gallery, days: @days_for(work) }
+}
+
+pub fn Trial.days_for(self, work: Work) -> Days {
+  if work.longest_days is some(longest) and longest < @days { longest } else { @days }
+}
 
 pub type Availability = from(DayNumber) | not_by(DayNumber)
 
@@ -146,7 +156,7 @@ pub fn outlooks(plan: Plan, trial: Trial, today: DayNumber) -> List<Outlook> {
 
   claim if succeeds {
     result.size == plan.works.size and every index, work in plan.works {
-      is_outlook(work, plan.displays_of(index), trial, today, result[index])
+      is_outlook(work, plan.displays_of(index), trial.shortened_for(work), today, result[index])
     }
   }
 
@@ -156,7 +166,7 @@ pub fn outlooks(plan: Plan, trial: Trial, today: DayNumber) -> List<Outlook> {
 
   var found = List<Outlook>()
   for index, work in plan.works {
-    found.push(outlook_of(work, plan.displays_of(index), trial, lighting))
+    found.push(outlook_of(work, plan.displays_of(index), trial.shortened_for(work), lighting))
   }
 
   found
@@ -208,11 +218,13 @@ fn first_available(
   proved require work.windows.reach.first <= first <= work.last_start - 6
   claim is_answer(work, planned, trial, first, result)
 
+  spells = handling.committed_spells(work) + planned.map(display => Spell { days: display.days })
   last = work.last_start
   for start in first..last + 1 {
     display = lighting.part(Span { first: start, last: start + trial.days - 1 })
     proof fits_if_it_could_hang(work, planned, trial, display)
-    if work.journey_during(display.days) is none and work.can_take(planned, display) {
+    spell = Spell { days: display.days }
+    if handling.objection(work, spells, spell) is none and work.can_take(planned, display) {
       return :from(start)
     }
   }

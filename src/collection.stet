@@ -9,11 +9,12 @@ import ./museum { Mistake, Museum, Showing, WorkRecord, exposure_is_the_files, s
 import ./windows { Months, Windows, longest_month }
 import ./work { Commitment, CommitmentKind, Work }
 
-// The work has the record's allowance and windows, and all of its showings.
+// The work has the record's limits and windows, and all of its showings.
 pub spec fn is_work_for(museum: Museum, record: WorkRecord, work: Work) -> Bool {
   work.id == record.id
     and work.title == record.title
     and work.allowance == record.allowance
+    and work.longest_days == record.longest_days
     and work.windows.months == record.window_months
     and work.windows.reach.first == time.epoch_day(museum.as_of)
     and are_commitments_for(museum, record, work.commitments)
@@ -105,6 +106,7 @@ pub fn works_of(museum: Museum, spare_days: Size) -> List<Work> {
       title: record.title,
       allowance: record.allowance,
       windows: windows_by_months[months],
+      longest_days: record.longest_days,
       commitments: commitments_of(museum, record),
       last_start: last_start(record, last_day),
     })

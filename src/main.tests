@@ -399,6 +399,34 @@ test "a journey that outlasts the window only delays that work" {
     """)
 }
 
+test "a longest showing of no days is refused" {
+  expect run(print_room_with("2027-01-07", [`"longest_days": 0`])) == 2 and Stdout.out == ""
+  expect Log.lines == [`light-budget: "works[0].longest_days": must be 1 to 3660`]
+}
+
+test "a work comes down before it has been on show too long" {
+  works = [work_json("A", more: `"longest_days": 59`), work_json("B")].join(", ")
+  expect run(museum_file(works, exhibition_json([("North", "A B")]))) == 0
+  expect Stdout.out.contains("2027-03-01  Hall, North  take down A, hang B\n")
+  expect Stdout.out.contains("2027-03-01  A would be on show for 90 days, and is allowed 59\n")
+}
+
+test "only a shorter display has its length added, even to a not by" {
+  works = [
+    work_json("A", 100, `"longest_days": 1`),
+    work_json("B", 100, `"longest_days": 2`),
+    work_json("C", 100, `"longest_days": 90`),
+  ]
+
+  expect run(museum_file(works.join(", "))) == 0
+  expect Stdout.out.ends_with("""
+      A Study A  resting        2027-01-01 (1 day)
+      B Study B  resting        not by 2028-01-16 (2 days)
+      C Study C  resting        not by 2028-01-16
+
+    """)
+}
+
 test "a mistake in the file gives a message and no plan" {
   expect run(winter("A Z")) == 2 and Stdout.out == ""
   expect Log.lines == ["light-budget: Hall, North: there's no work with the id Z"]

@@ -5,7 +5,7 @@ import ./days { Span }
 import ./hours { Hours, Timetable, Week }
 import ./light { Display, Lux, whole_lux_hours }
 import ./windows { Months }
-import ./work { LuxHours, TravelDays, without_direction_marks }
+import ./work { LongestDays, LuxHours, TravelDays, without_direction_marks }
 
 // A mistake in the file.
 pub data Mistake { message: Text }
@@ -30,14 +30,17 @@ pub data Museum is Json {
 
 pub data Gallery is Json { name: Name, lux: Lux, hours: Week, exceptions: Map<Date, Hours> = Map() }
 
-pub data WorkRecord is Json {
+pub data WorkRecord {
   id: Name,
   title: Title,
   allowance: LuxHours,
   window_months: Months,
+  longest_days: LongestDays?,
   history: List<Showing> = [],
   loans: List<Loan> = [],
 }
+
+pub WorkRecord is Json { null_is_none = false }
 
 pub data Showing is Json {
   gallery: Name,

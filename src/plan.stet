@@ -1,6 +1,7 @@
 // A hanging plan that can't break the rules. The planner may try anything, since the only way to
 // hang a work is through `try_hang`.
 import ./days { Span }
+import ./handling { Objection, Spell }
 import ./light { Display }
 import ./work { Work }
 
@@ -13,6 +14,8 @@ pub Wall is Shown {
 
 // One wall position, from one changeover to the next. `choices` index the works, best first.
 pub data Slot { wall: Wall, display: Display, choices: List<Size> }
+
+fn Slot.spell(self) -> Spell { Spell { days: @display.days } }
 
 // `hung` has the work in each slot, or none if it's empty.
 pub type Plan {
@@ -144,6 +147,14 @@ pub fn Plan.displays_of(self, work: Size) -> List<Display> {
   @slots_with(work).map(slot => @slots[slot].display)
 }
 
+fn Plan.spells_of(self, work: Size) -> List<Spell> {
+  handling.committed_spells(@works[work]) + @slots_with(work).map(slot => @slots[slot].spell())
+}
+
+pub fn Plan.objection(self, slot: Size, work: Size) -> Objection? {
+  handling.objection(@works[work], @spells_of(work), @slots[slot].spell())
+}
+
 // Hangs the work in place of whatever is in the slot, if it's free. Returns whether it did.
 pub fn Plan.try_hang(edit self, slot: Size, work: Size) -> Bool {
   require slot < @slots.size and work < @works.size
@@ -153,7 +164,7 @@ pub fn Plan.try_hang(edit self, slot: Size, work: Size) -> Bool {
   claim @hung == if result { (old @hung).with_item_at(slot, work) } else { old @hung }
 
   if not @works[work].can_take(@displays_of(work), @slots[slot].display) { return false }
-  if @works[work].journey_during(@slots[slot].display.days) is not none { return false }
+  if @objection(slot, work) is not none { return false }
   proof hanging_moves_the_light(@slots, @hung, slot, work)
   @hung[slot] = work
   true

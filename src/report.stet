@@ -91,14 +91,15 @@ fn swap_jobs(outgoing: Text?, incoming: Text?) -> Text {
 fn passed_over_rows(plan: Plan, index: Size) -> List<List<Text>> {
   slot = plan.slots[index]
   slot.choices[..plan.rank(index)].map(work => {
-    reason = why_not(plan, work, slot.display)
+    reason = why_not(plan, work, index)
     ["{slot.wall}", "{slot.display.days.first_date()}", "{plan.works[work].id} {reason}"]
   })
 }
 
 // The planner only passes over a choice that isn't free, so one of these reasons applies.
-fn why_not(plan: Plan, index: Size, display: Display) -> Text {
+fn why_not(plan: Plan, index: Size, wanted_for: Size) -> Text {
   work = plan.works[index]
+  display = plan.slots[wanted_for].display
   if work.commitment_during(display.days) is some(commitment) {
     return "is {commitment.kind.phrase()} {commitment.gallery}, {commitment.display.days}"
   }
@@ -115,8 +116,12 @@ fn why_not(plan: Plan, index: Size, display: Display) -> Text {
       + "and is allowed {work.allowance.with_commas()}"
   }
 
-  loan = work.journey_during(display.days) else panic("a choice that's passed over isn't free")
-  "travels for its loan to {loan.gallery}"
+  objection = plan.objection(wanted_for, index) else panic("a choice that's passed over isn't free")
+  match objection {
+    :travels(gallery) => "travels for its loan to {gallery}"
+    :too_long(days, allowed) =>
+      "would be on show for {days.with_noun("day")}, and is allowed {allowed.with_commas()}"
+  }
 }
 
 fn section(title: Str, rows: [List<Text>]) -> Text {

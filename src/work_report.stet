@@ -10,7 +10,13 @@ import ./work { Work }
 
 pub fn availability_table(museum: Museum, plan: Plan, trial: Trial, outlooks: [Outlook]) -> Text {
   proved require outlooks.size == plan.works.size and every index, work in plan.works {
-    is_outlook(work, plan.displays_of(index), trial, time.epoch_day(museum.as_of), outlooks[index])
+    is_outlook(
+      work,
+      plan.displays_of(index),
+      trial.shortened_for(work),
+      time.epoch_day(museum.as_of),
+      outlooks[index],
+    )
   }
 
   if plan.works.is_empty() { return "" }
@@ -21,7 +27,9 @@ pub fn availability_table(museum: Museum, plan: Plan, trial: Trial, outlooks: [O
   today = Span { first: museum.as_of.day_number(), last: museum.as_of.day_number() }
   for index, work in plan.works {
     place = whereabouts(work, plan.displays_of(index), today)
-    rows.push([work.label(), place] + outlook_cells(outlooks[index]))
+    days = trial.days_for(work)
+    note = if days < trial.days { " ({days.with_noun("day")})" } else { "" }
+    rows.push([work.label(), place] + outlook_cells(outlooks[index], note))
   }
 
   length = trial.days.with_noun("day", "days")
@@ -29,10 +37,11 @@ pub fn availability_table(museum: Museum, plan: Plan, trial: Trial, outlooks: [O
     + unicode.format_table(rows, []).lines().map(line => "  {line}\n").join("")
 }
 
-fn outlook_cells(outlook: Outlook) -> List<Text> {
-  next = available_text(outlook.next)
+// `note` follows each of the answers.
+fn outlook_cells(outlook: Outlook, note: Str) -> List<Text> {
+  next = available_text(outlook.next) + note
   last = outlook.last_booking else return [next]
-  [next, "{Date.from_day_number(last.day)}", available_text(last.then)]
+  [next, "{Date.from_day_number(last.day)}", available_text(last.then) + note]
 }
 
 fn whereabouts(work: Work, planned: [Display], day: Span) -> Text {
