@@ -4,7 +4,7 @@ part proofs/collection
 import time
 import ./almanac { CalendarError }
 import ./days { Span }
-import ./hangings { are_hung_showings, hung_count, hung_light, is_on_a_wall, says_what_hung }
+import ./hangings { Entry, are_hung_showings, hung_count, hung_light, is_on_a_wall, says_what_hung }
 import ./museum { Mistake, Museum, Showing, WorkRecord, exposure_is_the_files, showing_light }
 import ./windows { Months, Windows, longest_month }
 import ./work { Commitment, CommitmentKind, Work }
@@ -34,7 +34,7 @@ spec fn are_commitments_for(museum: Museum, record: WorkRecord, commitments: [Co
     and every day: Int {
       if is_on_a_wall(museum, record.id, day) {
         any commitment in commitments {
-          commitment.kind == :shown and commitment.display.days.has(day)
+          commitment.kind is :hung(_) and commitment.display.days.has(day)
         }
       }
     }
@@ -200,7 +200,7 @@ fn commitments_of(museum: Museum, record: WorkRecord) -> List<Commitment> {
   hung = hangings.showings_of(museum, record.id)
   showings = showings_by_date(record, hung)
   var commitments = List<Commitment>()
-  for at, (kind, showing) in showings {
+  for at, Entry { kind, showing } in showings {
     invariant commitments.size == at
 
     days = showing.days()
@@ -218,21 +218,21 @@ fn commitments_of(museum: Museum, record: WorkRecord) -> List<Commitment> {
   commitments
 }
 
-spec fn all_showings(record: WorkRecord, hung: [Showing]) -> [(CommitmentKind, Showing)] {
-  record.history.map(showing => (CommitmentKind.shown, showing))
-    + record.loans.map(loan => (CommitmentKind.loan(loan.travel_days), loan.showing()))
-    + hung.map(showing => (CommitmentKind.shown, showing))
+spec fn all_showings(record: WorkRecord, hung: [Entry]) -> [Entry] {
+  record.history.map(showing => Entry { kind: :shown, showing })
+    + record.loans.map(loan => Entry { kind: :loan(loan.travel_days), showing: loan.showing() })
+    + hung
 }
 
-fn showings_by_date(record: WorkRecord, hung: [Showing]) -> List<(CommitmentKind, Showing)> {
+fn showings_by_date(record: WorkRecord, hung: [Entry]) -> List<Entry> {
   claim is_permutation(result, all_showings(record, hung))
   claim every at in 1..result.size {
-    time.epoch_day(result[at - 1].1.from) <= time.epoch_day(result[at].1.from)
+    time.epoch_day(result[at - 1].showing.from) <= time.epoch_day(result[at].showing.from)
   }
 
-  var showings = record.history.map(showing => (CommitmentKind.shown, showing))
-    + record.loans.map(loan => (CommitmentKind.loan(loan.travel_days), loan.showing()))
-    + hung.map(showing => (CommitmentKind.shown, showing))
-  showings.sort_by(((_, showing)) => showing.from.day_number())
+  var showings = record.history.map(showing => Entry { kind: :shown, showing })
+    + record.loans.map(loan => Entry { kind: :loan(loan.travel_days), showing: loan.showing() })
+    + hung
+  showings.sort_by(entry => entry.showing.from.day_number())
   showings
 }

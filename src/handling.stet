@@ -1,15 +1,25 @@
 // The limits on how a work is handled, whatever light it has to spare.
 import ./days { Span }
-import ./work { Work }
+import ./work { Commitment, Work }
 
-// Days on show: a history entry, a loan, or one period on a wall.
-pub data Spell { days: Span }
+// A wall position, whichever exhibition has it.
+pub data Place { gallery: Text, name: Text }
+
+// Days on show: a history entry, a loan, or one period on a wall. Spells that follow on at one
+// place make up a stay, and one that has no place is a stay of its own.
+pub data Spell { days: Span, place: Place? = none }
 
 // A journey names the borrower, and a run that's too long gives its whole length.
 pub type Objection = travels(Text) | too_long(days: Int, allowed: Int)
 
+fn spell_for(commitment: Commitment) -> Spell {
+  days = commitment.display.days
+  :hung(name) = commitment.kind else return Spell { days }
+  Spell { days, place: Place { gallery: commitment.gallery, name } }
+}
+
 pub fn committed_spells(work: Work) -> List<Spell> {
-  work.commitments.map(commitment => Spell { days: commitment.display.days })
+  work.commitments.map(commitment => spell_for(commitment))
 }
 
 // Returns the first rule that `spell` would break, if the work also has `spells`.

@@ -2,7 +2,12 @@
 import time { Date }
 import ./days { Span }
 import ./exhibitions { begun_periods, has_begun, is_in_period, period_end }
+import ./handling { Place }
 import ./museum { Exhibition, Mistake, Museum, Name, Position, Showing, showing_light }
+import ./work { CommitmentKind }
+
+// A history entry, a loan or an entry in `hung`.
+pub data Entry { kind: CommitmentKind, showing: Showing }
 
 pub spec fn says_what_hung(museum: Museum) -> Bool {
   every exhibition in museum.exhibitions {
@@ -24,11 +29,24 @@ spec fn is_on_record(museum: Museum, exhibition: Exhibition, position: Position)
 
 // Some position has the work for the period that this day is in.
 pub spec fn is_on_a_wall(museum: Museum, id: Name, day: Int) -> Bool {
-  any exhibition in museum.exhibitions { is_in(exhibition, id, day) }
+  any exhibition in museum.exhibitions {
+    any position in exhibition.positions { is_at(exhibition, position, id, day) }
+  }
 }
 
-spec fn is_in(exhibition: Exhibition, id: Name, day: Int) -> Bool {
-  any position in exhibition.positions { is_at(exhibition, position, id, day) }
+// The same, for one position, in any of the exhibitions that use it.
+pub spec fn has_hung_at(museum: Museum, id: Name, place: Place, day: Int) -> Bool {
+  any exhibition in museum.exhibitions { is_in(exhibition, id, place, day) }
+}
+
+spec fn is_in(exhibition: Exhibition, id: Name, place: Place, day: Int) -> Bool {
+  any position in exhibition.positions {
+    is_place(position, place) and is_at(exhibition, position, id, day)
+  }
+}
+
+spec fn is_place(position: Position, place: Place) -> Bool {
+  position.gallery == place.gallery and position.name == place.name
 }
 
 spec fn is_at(exhibition: Exhibition, position: Position, id: Name, day: Int) -> Bool {
@@ -124,35 +142,41 @@ fn check_position(museum: Museum, exhibition: Exhibition, position: Position, be
 }
 
 // The showings have just the days and the light of the entries that name the work.
-pub spec fn are_hung_showings(museum: Museum, id: Name, showings: [Showing]) -> Bool {
+pub spec fn are_hung_showings(museum: Museum, id: Name, showings: [Entry]) -> Bool {
   showings.size == hung_count(museum, id)
-    and every day: Int { is_shown_on(showings, day) == is_on_a_wall(museum, id, day) }
+    and every entry in showings { entry.kind is :hung(_) }
+    and every place: Place, day: Int {
+      is_shown_on(showings, place, day) == has_hung_at(museum, id, place, day)
+    }
     and every window: Span {
-      showings.sum(showing => showing_light(museum, showing, window))
+      showings.sum(entry => showing_light(museum, entry.showing, window))
         == hung_light(museum, id, window)
     }
 }
 
-spec fn is_shown_on(showings: [Showing], day: Int) -> Bool {
-  any showing in showings {
-    time.epoch_day(showing.from) <= day <= time.epoch_day(showing.to)
+spec fn is_shown_on(showings: [Entry], place: Place, day: Int) -> Bool {
+  any entry in showings {
+    entry.kind == :hung(place.name)
+      and entry.showing.gallery == place.gallery
+      and time.epoch_day(entry.showing.from) <= day <= time.epoch_day(entry.showing.to)
   }
 }
 
 // Returns a showing for each entry that names the work, as its history would have it.
-pub fn showings_of(museum: Museum, id: Name) -> List<Showing> {
+pub fn showings_of(museum: Museum, id: Name) -> List<Entry> {
   proved require says_what_hung(museum)
   claim are_hung_showings(museum, id, result)
 
-  var showings = List<Showing>()
+  var showings = List<Entry>()
   for at, exhibition in museum.exhibitions {
     invariant showings.size == museum.exhibitions[..at].sum(done => count_in(done, id))
-    invariant every day: Int {
-      is_shown_on(showings, day) == any done in museum.exhibitions[..at] { is_in(done, id, day) }
+    invariant every place: Place, day: Int {
+      is_shown_on(showings, place, day)
+        == any done in museum.exhibitions[..at] { is_in(done, id, place, day) }
     }
 
     invariant every window: Span {
-      showings.sum(showing => showing_light(museum, showing, window))
+      showings.sum(entry => showing_light(museum, entry.showing, window))
         == museum.exhibitions[..at].sum(done => light_in(museum, done, id, window))
     }
 
@@ -162,27 +186,32 @@ pub fn showings_of(museum: Museum, id: Name) -> List<Showing> {
   showings
 }
 
-fn showings_in(exhibition: Exhibition, id: Name) -> List<Showing> {
+fn showings_in(exhibition: Exhibition, id: Name) -> List<Entry> {
   proved require every position in exhibition.positions {
     every first, _ in position.hung { first <= exhibition.to }
   }
 
   claim result.size == count_in(exhibition, id)
-  claim every day: Int { is_shown_on(result, day) == is_in(exhibition, id, day) }
+  claim every entry in result { entry.kind is :hung(_) }
+  claim every place: Place, day: Int {
+    is_shown_on(result, place, day) == is_in(exhibition, id, place, day)
+  }
+
   claim every museum: Museum, window: Span {
-    result.sum(showing => showing_light(museum, showing, window))
+    result.sum(entry => showing_light(museum, entry.showing, window))
       == light_in(museum, exhibition, id, window)
   }
 
-  var showings = List<Showing>()
+  var showings = List<Entry>()
   for at, position in exhibition.positions {
-    invariant every day: Int {
-      is_shown_on(showings, day)
-        == any done in exhibition.positions[..at] { is_at(exhibition, done, id, day) }
+    invariant every place: Place, day: Int {
+      is_shown_on(showings, place, day) == any done in exhibition.positions[..at] {
+        is_place(done, place) and is_at(exhibition, done, id, day)
+      }
     }
 
     invariant every museum: Museum, window: Span {
-      showings.sum(showing => showing_light(museum, showing, window))
+      showings.sum(entry => showing_light(museum, entry.showing, window))
         == exhibition.positions[..at].sum(done => light_at(museum, exhibition, done, id, window))
     }
 
@@ -192,24 +221,28 @@ fn showings_in(exhibition: Exhibition, id: Name) -> List<Showing> {
   showings
 }
 
-fn showings_at(exhibition: Exhibition, position: Position, id: Name) -> List<Showing> {
+fn showings_at(exhibition: Exhibition, position: Position, id: Name) -> List<Entry> {
   proved require every first, _ in position.hung { first <= exhibition.to }
   claim result.size == count_at(position, id)
-  claim every day: Int {
-    is_shown_on(result, day) == is_at(exhibition, position, id, day)
+  claim every entry in result { entry.kind is :hung(_) }
+  claim every place: Place, day: Int {
+    is_shown_on(result, place, day)
+      == (is_place(position, place) and is_at(exhibition, position, id, day))
   }
 
   claim every museum: Museum, window: Span {
-    result.sum(showing => showing_light(museum, showing, window))
+    result.sum(entry => showing_light(museum, entry.showing, window))
       == light_at(museum, exhibition, position, id, window)
   }
 
   entries = position.hung.entry_list().filter(entry => entry.value == id)
-  var showings = List<Showing>()
+  var showings = List<Entry>()
   for at, entry in entries {
     invariant showings.size == at
-    invariant every done, showing in showings {
-      showing.gallery == position.gallery
+    invariant every done, made in showings {
+      showing = made.showing
+      made.kind == :hung(position.name)
+        and showing.gallery == position.gallery
         and showing.lux == position.lux
         and showing.from == entries[done].key
         and every day: Int {
@@ -219,12 +252,13 @@ fn showings_at(exhibition: Exhibition, position: Position, id: Name) -> List<Sho
     }
 
     to = period_end(exhibition, entry.key)
-    showings.push(Showing { gallery: position.gallery, from: entry.key, to, lux: position.lux })
+    showing = Showing { gallery: position.gallery, from: entry.key, to, lux: position.lux }
+    showings.push(Entry { kind: :hung(position.name), showing })
   }
 
   prove every museum: Museum, window: Span {
-    every at, showing in showings {
-      showing_light(museum, showing, window)
+    every at, made in showings {
+      showing_light(museum, made.showing, window)
         == period_light(museum, exhibition, position, entries[at].key, window)
     }
   }

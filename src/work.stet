@@ -7,7 +7,7 @@ pub type LuxHours = Int where it >= 0
 pub type LongestDays = Int where 1 <= it <= 3660
 pub type TravelDays = Int where 0 <= it <= 366
 
-pub type CommitmentKind = shown | loan(travel_days: TravelDays)
+pub type CommitmentKind = shown | hung(position: Text) | loan(travel_days: TravelDays)
 
 pub fn CommitmentKind.phrase(self) -> Str {
   if self is :loan(_) { "on loan to" } else { "on display in" }

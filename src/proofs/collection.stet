@@ -3,14 +3,14 @@ part of collection
 proof fn commitments_match_the_record(
   museum: Museum,
   record: WorkRecord,
-  hung: [Showing],
-  showings: [(CommitmentKind, Showing)],
+  hung: [Entry],
+  showings: [Entry],
   commitments: [Commitment],
 ) {
   require are_hung_showings(museum, record.id, hung)
   require is_permutation(showings, all_showings(record, hung)) and commitments.size == showings.size
   require every at, commitment in commitments {
-    is_commitment_for(museum, showings[at].0, showings[at].1, commitment)
+    is_commitment_for(museum, showings[at].kind, showings[at].showing, commitment)
   }
 
   claim are_commitments_for(museum, record, commitments)
@@ -19,8 +19,8 @@ proof fn commitments_match_the_record(
   prove every at, showing in record.history {
     any commitment in commitments { is_commitment_for(museum, :shown, showing, commitment) }
   } by {
-    prove all_showings(record, hung)[at] == (CommitmentKind.shown, showing)
-    prove showings.has((CommitmentKind.shown, showing))
+    prove all_showings(record, hung)[at] == Entry { kind: :shown, showing }
+    prove showings.has(Entry { kind: :shown, showing })
   }
 
   prove every at, loan in record.loans {
@@ -28,17 +28,19 @@ proof fn commitments_match_the_record(
       is_commitment_for(museum, :loan(loan.travel_days), loan.showing(), commitment)
     }
   } by {
-    spec entry = (CommitmentKind.loan(loan.travel_days), loan.showing())
+    spec entry = Entry { kind: :loan(loan.travel_days), showing: loan.showing() }
     prove all_showings(record, hung)[record.history.size + at] == entry
     prove showings.has(entry)
   }
 
-  prove every at, showing in hung {
-    any commitment in commitments { is_commitment_for(museum, :shown, showing, commitment) }
+  prove every at, entry in hung {
+    any commitment in commitments {
+      is_commitment_for(museum, entry.kind, entry.showing, commitment)
+    }
   } by {
     spec place = record.history.size + record.loans.size + at
-    prove all_showings(record, hung)[place] == (CommitmentKind.shown, showing)
-    prove showings.has((CommitmentKind.shown, showing))
+    prove all_showings(record, hung)[place] == entry
+    prove showings.has(entry)
   }
 
   prove every window: Span {
@@ -46,23 +48,23 @@ proof fn commitments_match_the_record(
       == recorded_light(museum, record, window) + hung_light(museum, record.id, window)
   } by {
     prove every at, commitment in commitments {
-      commitment.display.exposure_in(window) == showing_light(museum, showings[at].1, window)
+      commitment.display.exposure_in(window) == showing_light(museum, showings[at].showing, window)
     } by {
       exposure_is_the_files(
         museum,
         commitment.display,
-        showings[at].1.gallery,
-        showings[at].1.lux,
+        showings[at].showing.gallery,
+        showings[at].showing.lux,
         window,
       )
     }
 
     prove commitments.sum(commitment => commitment.display.exposure_in(window))
-      == showings.sum(pair => showing_light(museum, pair.1, window))
+      == showings.sum(entry => showing_light(museum, entry.showing, window))
     permutation_sum(
       showings,
       all_showings(record, hung),
-      pair => showing_light(museum, pair.1, window),
+      entry => showing_light(museum, entry.showing, window),
     )
   }
 }
