@@ -218,7 +218,7 @@ fn first_available(
   proved require work.windows.reach.first <= first <= work.last_start - 6
   claim is_answer(work, planned, trial, first, result)
 
-  spells = handling.committed_spells(work) + planned.map(display => Spell { days: display.days })
+  spells = handling.spells_of(work, planned.map(display => Spell { days: display.days }))
   last = work.last_start
   for start in first..last + 1 {
     display = lighting.part(Span { first: start, last: start + trial.days - 1 })

@@ -14,6 +14,7 @@ pub spec fn is_work_for(museum: Museum, record: WorkRecord, work: Work) -> Bool 
   work.id == record.id
     and work.title == record.title
     and work.allowance == record.allowance
+    and work.rest_days == record.rest_days
     and work.longest_days == record.longest_days
     and work.windows.months == record.window_months
     and work.windows.reach.first == time.epoch_day(museum.as_of)
@@ -106,6 +107,7 @@ pub fn works_of(museum: Museum, spare_days: Size) -> List<Work> {
       title: record.title,
       allowance: record.allowance,
       windows: windows_by_months[months],
+      rest_days: record.rest_days,
       longest_days: record.longest_days,
       commitments: commitments_of(museum, record),
       last_start: last_start(record, last_day),
@@ -115,12 +117,12 @@ pub fn works_of(museum: Museum, spare_days: Size) -> List<Work> {
   works
 }
 
-// This long after a showing, its light has left the work's windows, and the work is back.
+// This long after a showing, its light has left the work's windows, and it's back and rested.
 pub fn recovery_days(record: WorkRecord) -> Int {
-  claim result >= longest_month * record.window_months
+  claim result >= longest_month * record.window_months and result >= record.rest_days
   claim every loan in record.loans { result >= loan.travel_days }
 
-  var days = longest_month * record.window_months
+  var days = max(longest_month * record.window_months, record.rest_days)
   for loan in record.loans { days = max(days, loan.travel_days) }
   days
 }

@@ -56,6 +56,13 @@ test "a bad value is refused, with where it is" {
   expect mistake_in(museum_file(work_json("A", more: shown)).replace(good, bad)).contains(place)
 }
 
+test "rest_days is a whole number from 0 to 3,660" {
+  file = museum_file(work_json("A", more: `"rest_days": DAYS`))
+  expect mistake_in(file.replace("DAYS", each("0", "3660"))) == "no mistake"
+  expect mistake_in(file.replace("DAYS", each("-1", "3661", "1.5", `"7"`, "null", "true")))
+    .contains("works[0].rest_days")
+}
+
 test "longest_days is a whole number from 1 to 3,660" {
   file = museum_file(work_json("A", more: `"longest_days": DAYS`))
   expect mistake_in(file.replace("DAYS", each("1", "3660"))) == "no mistake"

@@ -133,8 +133,7 @@ fn Pass.move_work(
     // Only the donors so far have been emptied.
     invariant keeps_filled_except(old plan.hung, plan.hung, donors[..at])
 
-    if @is_visited[donor] { return false }
-    @take_down(edit plan, donor)
+    if @is_visited[donor] or not @try_take_down(edit plan, donor) { return false }
     if not @try_hang(edit plan, slot, work) { continue }
 
     for count, emptied in donors[..=at] {
@@ -167,13 +166,15 @@ fn Pass.try_hang(edit self, edit plan: Plan, slot: Size, work: Size) -> Bool {
   true
 }
 
-fn Pass.take_down(edit self, edit plan: Plan, slot: Size) {
+fn Pass.try_take_down(edit self, edit plan: Plan, slot: Size) -> Bool {
   proved require lead_to(@changes, plan)
   claim follows(@changes, plan, old @changes, old plan)
-  claim plan.hung == (old plan.hung).with_item_at(slot, none)
+  claim plan.hung == if result { (old plan.hung).with_item_at(slot, none) } else { old plan.hung }
 
-  @changes.push(Change { slot, was: plan.hung[slot], before: proof_only(plan) })
-  plan.take_down(slot)
+  change = Change { slot, was: plan.hung[slot], before: proof_only(plan) }
+  if not plan.try_take_down(slot) { return false }
+  @changes.push(change)
+  true
 }
 
 fn Pass.undo_to(edit self, edit plan: Plan, size: Size) {
@@ -186,7 +187,10 @@ fn Pass.undo_to(edit self, edit plan: Plan, size: Size) {
 
     change = @changes.pop() else panic("there are more than `size`")
     match change.was {
-      none => plan.take_down(change.slot)
+      none => {
+        is_back = plan.try_take_down(change.slot)
+        prove is_back
+      }
       some(work) => {
         proof fits_where_it_hung(change.before, plan, change.slot, work)
         is_back = plan.try_hang(change.slot, work)

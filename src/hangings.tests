@@ -30,7 +30,7 @@ test "an entry counts for its whole period at the position's lux, even if it isn
 test "an entry keeps its position, and a history entry has none" {
   shown = `"history": [{"gallery": "Hall", "from": "2026-12-01", "to": "2026-12-31"}]`
   work = works_of(Museum.read(replanned(winter(shown), "2027-01-02", `"2027-01-01": "A"`)), 0)[0]
-  expect handling.committed_spells(work).map(spell => spell.place)
+  expect handling.spells_of(work, []).map(spell => spell.place)
     == [none, Place { gallery: "Hall", name: "North" }]
 }
 

@@ -2,7 +2,7 @@ import system { FakeDisk, FakeEnv, FakeLog, FakeStdout }
 import time { Date }
 import ./almanac { Almanac }
 import ./helpers {
-  exhibition_json, lines_of_light, loans_json, museum_file, position_json, print_room,
+  exhibition_json, lines_of_light, loans_json, museum_file, one_period, position_json, print_room,
   print_room_with, replanned, span, work_json,
 }
 
@@ -425,6 +425,182 @@ test "only a shorter display has its length added, even to a not by" {
       C Study C  resting        not by 2028-01-16
 
     """)
+}
+
+const last_autumn =
+  `"history": [{"gallery": "Print Room", "from": "2026-10-01", "to": "2026-12-31"}]`
+
+test "a work rests after its history and before a loan, and travel counts as rest" {
+  works = [
+    `"rest_days": 61, ` + last_autumn,
+    `"rest_days": 31, ` + loans_json([("Basel", "2027-07-01", "2027-07-31", 0)]),
+    "\"rest_days\": 60, {last_autumn}, " + loans_json([("Basel", "2027-07-31", "2027-08-31", 10)]),
+  ]
+
+  north = position_json("North", "D1 D2 D3")
+  spring = one_period("Lines of Light", "2027-03-02", "2027-05-31", [north])
+  file = print_room_with("2027-01-07", works, [spring])
+  expect run(file) == 0
+  expect Stdout.out == """
+    Hanging plan as of 2027-01-07
+
+    Lines of Light, 2027-03-02 to 2027-05-31
+      Position           From        To          Work               Days lit  Lux-hours
+      Print Room, North  2027-03-02  2027-05-31  D3 Study of Hands        78     28,750
+
+      Higher choices passed over
+        Print Room, North  2027-03-02  D1 needs 61 days of rest
+        Print Room, North  2027-03-02  D2 needs 31 days of rest
+
+    Availability for 90 days in Print Room at 50 lux
+      Work                On 2027-01-07  Next available  Last booked day  Available after that
+      D1 Hare             resting        2027-03-03
+      D2 Harbour at Dusk  resting        2027-01-07      2027-07-31       2027-09-01
+      D3 Study of Hands   resting        2027-10-31      2027-09-10       2027-10-31
+
+    """
+}
+
+test "a stay carries on from hung, until it would be too long" {
+  file = print_room_with(
+    "2027-05-01",
+    [`"longest_days": 182, "rest_days": 365`, `"longest_days": 181, "rest_days": 365`, "", ""],
+    [
+      lines_of_light([
+        position_json("North", "D1 D3", "D1"),
+        position_json("Alcove", "D2 D4", "D2"),
+      ]),
+    ],
+  )
+
+  expect run(file) == 0
+  expect Stdout.out == """
+    Hanging plan as of 2027-05-01
+
+    Lines of Light, 2027-03-02 to 2027-11-28
+      Periods that began before 2027-05-01 aren't planned.
+      Position            From        To          Work               Days lit  Lux-hours
+      Print Room, North   2027-06-01  2027-08-30  D1 Hare                  78     28,925
+      Print Room, North   2027-08-31  2027-11-28  D3 Study of Hands        78     28,925
+      Print Room, Alcove  2027-06-01  2027-11-28  D4 Irises               156     57,850
+
+      Swaps
+        2027-06-01  Print Room, Alcove  take down D2, hang D4
+        2027-08-31  Print Room, North   take down D1, hang D3
+
+      Higher choices passed over
+        Print Room, North   2027-08-31  D1 would be on show for 272 days, and is allowed 182
+        Print Room, Alcove  2027-06-01  D2 would be on show for 182 days, and is allowed 181
+        Print Room, Alcove  2027-08-31  D2 needs 365 days of rest
+
+    Availability for 90 days in Print Room at 50 lux
+      Work                On 2027-05-01             Next available  Last booked day  Available after that
+      D1 Hare             on display in Print Room  2028-08-30      2027-08-30       2028-08-30
+      D2 Harbour at Dusk  on display in Print Room  2028-05-31      2027-05-31       2028-05-31
+      D3 Study of Hands   resting                   2027-05-01      2027-11-28       2027-11-29
+      D4 Irises           resting                   2027-11-29      2027-11-28       2027-11-29
+
+    """
+}
+
+test "a stay carries on into the next exhibition, and a run carries on to another wall" {
+  spring = one_period("Spring", "2027-03-02", "2027-05-31", [
+    position_json("North", "D1", "D1"),
+    position_json("Alcove", "D3", "D3"),
+    position_json("South", "D2", "D2"),
+  ])
+
+  summer = one_period("Summer", "2027-06-01", "2027-08-30", [
+    position_json("North", "D1"),
+    position_json("East", "D2 D3 D4"),
+  ])
+  works: List<Text> = [`"rest_days": 90`, `"rest_days": 1`, `"longest_days": 120`, ""]
+  file = print_room_with("2027-05-01", works, [spring, summer])
+  expect run(file) == 0
+  expect Stdout.out == """
+    Hanging plan as of 2027-05-01
+
+    Spring, 2027-03-02 to 2027-05-31
+      Periods that began before 2027-05-01 aren't planned.
+
+    Summer, 2027-06-01 to 2027-08-30
+      Position           From        To          Work       Days lit  Lux-hours
+      Print Room, North  2027-06-01  2027-08-30  D1 Hare          78     28,925
+      Print Room, East   2027-06-01  2027-08-30  D4 Irises        78     28,925
+
+      Higher choices passed over
+        Print Room, East  2027-06-01  D2 needs 1 day of rest
+        Print Room, East  2027-06-01  D3 would be on show for 182 days, and is allowed 120
+
+    Availability for 90 days in Print Room at 50 lux
+      Work                On 2027-05-01             Next available  Last booked day  Available after that
+      D1 Hare             on display in Print Room  2027-11-29      2027-08-30       2027-11-29
+      D2 Harbour at Dusk  on display in Print Room  2027-06-02      2027-05-31       2027-06-02
+      D3 Study of Hands   on display in Print Room  2027-06-02      2027-05-31       2027-06-02
+      D4 Irises           resting                   2027-08-31      2027-08-30       2027-08-31
+
+    """
+}
+
+test "availability keeps all three rules" {
+  two_loans = loans_json([
+    ("Basel", "2027-01-01", "2027-02-28", 10),
+    ("Print Room", "2027-03-05", "2027-04-30", 10),
+  ])
+  works = [
+    `"rest_days": 730, ` + last_autumn,
+    loans_json([("Basel", "2026-10-01", "2027-01-03", 7)]),
+    `"longest_days": 42, ` + loans_json([("Basel", "2027-03-01", "2027-03-31", 5)]),
+    `"longest_days": 30, "rest_days": 100, ` + two_loans,
+  ]
+
+  file = print_room_with("2027-01-07", works)
+    .replace(`300000, "window_months": 36, "rest_days"`, `40000, "window_months": 3, "rest_days"`)
+  expect run(file) == 0
+  expect Stdout.out == """
+    Hanging plan as of 2027-01-07
+
+    Availability for 90 days in Print Room at 50 lux
+      Work                On 2027-01-07     Next available        Last booked day  Available after that
+      D1 Hare             resting           2028-12-31
+      D2 Harbour at Dusk  travelling        2027-01-11            2027-01-10       2027-01-11
+      D3 Study of Hands   resting           2027-01-07 (42 days)  2027-04-05       2027-04-06 (42 days)
+      D4 Irises           on loan to Basel  2027-08-09 (30 days)  2027-05-10       2027-08-09 (30 days)
+
+    """
+}
+
+test "too much light is given as the reason before rest is" {
+  file = print_room_with(
+    "2027-05-01",
+    [`"longest_days": 100, "rest_days": 180`, `"rest_days": 365, ` + last_autumn],
+    [lines_of_light([position_json("North", "D1 D2", "D1")])],
+  ).replace(`300000, "window_months": 36, "rest_days"`, `50000, "window_months": 36, "rest_days"`)
+
+  expect run(file) == 1
+  expect Stdout.out == """
+    Hanging plan as of 2027-05-01
+
+    Lines of Light, 2027-03-02 to 2027-11-28
+      Periods that began before 2027-05-01 aren't planned.
+      Position           From        To          Work   Days lit  Lux-hours
+      Print Room, North  2027-06-01  2027-11-28  EMPTY
+
+      Swaps
+        2027-06-01  Print Room, North  take down D1
+
+      Higher choices passed over
+        Print Room, North  2027-06-01  D1 would be on show for 182 days, and is allowed 100
+        Print Room, North  2027-06-01  D2 would get 58,200 lux-hours in 2024-08-30 to 2027-08-29, and is allowed 50,000
+        Print Room, North  2027-08-31  D1 needs 180 days of rest
+        Print Room, North  2027-08-31  D2 would get 58,200 lux-hours in 2024-11-29 to 2027-11-28, and is allowed 50,000
+
+    Availability for 90 days in Print Room at 50 lux
+      Work                On 2027-05-01             Next available  Last booked day  Available after that
+      D1 Hare             on display in Print Room  2027-11-28      2027-05-31       2027-11-28
+      D2 Harbour at Dusk  resting                   2029-07-28
+
+    """
 }
 
 test "a mistake in the file gives a message and no plan" {

@@ -5,7 +5,7 @@ import ./days { Span }
 import ./hours { Hours, Timetable, Week }
 import ./light { Display, Lux, whole_lux_hours }
 import ./windows { Months }
-import ./work { LongestDays, LuxHours, TravelDays, without_direction_marks }
+import ./work { LongestDays, LuxHours, RestDays, TravelDays, without_direction_marks }
 
 // A mistake in the file.
 pub data Mistake { message: Text }
@@ -35,6 +35,7 @@ pub data WorkRecord {
   title: Title,
   allowance: LuxHours,
   window_months: Months,
+  rest_days: RestDays = 0,
   longest_days: LongestDays?,
   history: List<Showing> = [],
   loans: List<Loan> = [],

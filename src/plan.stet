@@ -1,7 +1,7 @@
 // A hanging plan that can't break the rules. The planner may try anything, since the only way to
 // hang a work is through `try_hang`.
 import ./days { Span }
-import ./handling { Objection, Spell }
+import ./handling { Objection, Place, Spell }
 import ./light { Display }
 import ./work { Work }
 
@@ -15,7 +15,9 @@ pub Wall is Shown {
 // One wall position, from one changeover to the next. `choices` index the works, best first.
 pub data Slot { wall: Wall, display: Display, choices: List<Size> }
 
-fn Slot.spell(self) -> Spell { Spell { days: @display.days } }
+fn Slot.spell(self) -> Spell {
+  Spell { days: @display.days, place: Place { gallery: @wall.gallery, name: @wall.name } }
+}
 
 // `hung` has the work in each slot, or none if it's empty.
 pub type Plan {
@@ -148,11 +150,18 @@ pub fn Plan.displays_of(self, work: Size) -> List<Display> {
 }
 
 fn Plan.spells_of(self, work: Size) -> List<Spell> {
-  handling.committed_spells(@works[work]) + @slots_with(work).map(slot => @slots[slot].spell())
+  handling.spells_of(@works[work], @slots_with(work).map(slot => @slots[slot].spell()))
 }
 
 pub fn Plan.objection(self, slot: Size, work: Size) -> Objection? {
   handling.objection(@works[work], @spells_of(work), @slots[slot].spell())
+}
+
+// Whether the slot's work would return without its rest, if it came down for just this slot.
+pub fn Plan.would_interrupt(self, slot: Size) -> Bool {
+  work = @hung[slot] else return false
+  left = @slots_with(work).filter(other => other != slot).map(other => @slots[other].spell())
+  handling.would_interrupt(@works[work], left, @slots[slot].display.days)
 }
 
 // Hangs the work in place of whatever is in the slot, if it's free. Returns whether it did.
@@ -164,19 +173,22 @@ pub fn Plan.try_hang(edit self, slot: Size, work: Size) -> Bool {
   claim @hung == if result { (old @hung).with_item_at(slot, work) } else { old @hung }
 
   if not @works[work].can_take(@displays_of(work), @slots[slot].display) { return false }
-  if @objection(slot, work) is not none { return false }
+  if @objection(slot, work) is not none or @would_interrupt(slot) { return false }
   proof hanging_moves_the_light(@slots, @hung, slot, work)
   @hung[slot] = work
   true
 }
 
-pub fn Plan.take_down(edit self, slot: Size) {
+// Empties the slot, unless that would interrupt its work. Returns whether it did.
+pub fn Plan.try_take_down(edit self, slot: Size) -> Bool {
   require slot < @slots.size
   claim identical(@works, old @works) and identical(@slots, old @slots)
-  claim @hung == (old @hung).with_item_at(slot, none)
+  claim @hung == if result { (old @hung).with_item_at(slot, none) } else { old @hung }
 
+  if @would_interrupt(slot) { return false }
   proof hanging_moves_the_light(@slots, @hung, slot, none)
   @hung[slot] = none
+  true
 }
 
 // A change to one slot takes its light from the work that was there, and gives it to the new one.

@@ -116,11 +116,15 @@ fn why_not(plan: Plan, index: Size, wanted_for: Size) -> Text {
       + "and is allowed {work.allowance.with_commas()}"
   }
 
-  objection = plan.objection(wanted_for, index) else panic("a choice that's passed over isn't free")
-  match objection {
-    :travels(gallery) => "travels for its loan to {gallery}"
-    :too_long(days, allowed) =>
+  match plan.objection(wanted_for, index) {
+    some(:travels(gallery)) => "travels for its loan to {gallery}"
+    some(:needs_rest) => "needs {work.rest_days.with_noun("day")} of rest"
+    some(:too_long(days, allowed)) =>
       "would be on show for {days.with_noun("day")}, and is allowed {allowed.with_commas()}"
+    none => {
+      chosen = plan.hung[wanted_for] else panic("a wall isn't left empty while a choice is free")
+      "would interrupt {plan.works[chosen].id}"
+    }
   }
 }
 

@@ -4,6 +4,7 @@ import ./light { Display }
 import ./windows { Windows }
 
 pub type LuxHours = Int where it >= 0
+pub type RestDays = Int where 0 <= it <= 3660
 pub type LongestDays = Int where 1 <= it <= 3660
 pub type TravelDays = Int where 0 <= it <= 366
 
@@ -41,6 +42,7 @@ pub data Work {
   title: Text,
   allowance: LuxHours,
   windows: Frozen<Windows>,
+  rest_days: RestDays = 0,
   longest_days: LongestDays? = none,
   commitments: List<Commitment>,
   last_start: Int,  // The last day that availability tries.
