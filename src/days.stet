@@ -29,6 +29,11 @@ pub fn Span.overlaps(self, other: Span) -> Bool {
   @first <= other.last and other.first <= @last
 }
 
+// This is 0 if one follows straight on from the other, and negative if they overlap.
+pub fn Span.days_between(self, other: Span) -> Int {
+  max(@first, other.first) - min(@last, other.last) - 1
+}
+
 // The days from `first` through `last` may be none at all, or run off the calendar.
 pub fn Span.has_any_of(self, first: Int, last: Int) -> Bool {
   claim result == any day in first..=last { @has(day) }

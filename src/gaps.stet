@@ -80,6 +80,7 @@ fn Pass.refill(edit self, edit plan: Plan, slot: Size, moves: Size) -> Bool {
 
   claim if result and old plan.hung[slot] is none { plan.gap_count() < (old plan).gap_count() }
 
+  if plan.hung[slot] is not none { return true }  // A stay was carried on through it.
   @is_visited[slot] = true
   choices = copy plan.slots[slot].choices
   for work in choices {
@@ -87,6 +88,10 @@ fn Pass.refill(edit self, edit plan: Plan, slot: Size, moves: Size) -> Bool {
   }
 
   if moves == 0 { return false }
+  for work in choices {
+    if @try_carry_on(edit plan, slot, work) { return true }
+  }
+
   for work in choices {
     invariant follows(@changes, plan, old @changes, old plan) and plan.hung == old plan.hung
 
@@ -134,7 +139,7 @@ fn Pass.move_work(
     invariant keeps_filled_except(old plan.hung, plan.hung, donors[..at])
 
     if @is_visited[donor] or not @try_take_down(edit plan, donor) { return false }
-    if not @try_hang(edit plan, slot, work) { continue }
+    if not @try_carry_on(edit plan, slot, work) { continue }
 
     for count, emptied in donors[..=at] {
       invariant keeps_filled_except(old plan.hung, plan.hung, donors[count..at + 1])
@@ -152,6 +157,28 @@ spec fn keeps_filled_except(before: [Size?], after: [Size?], emptied: [Size]) ->
   every slot, chosen in before {
     chosen is none or after.get(slot) is some(some(_)) or emptied.has(slot)
   }
+}
+
+// Hangs the work in the slot, and in place of any others between there and a stay that's too near
+// for it to rest. Otherwise it leaves the plan as it was.
+fn Pass.try_carry_on(edit self, edit plan: Plan, slot: Size, work: Size) -> Bool {
+  proved require slot < plan.slots.size and plan.slots[slot].choices.has(work)
+  proved require lead_to(@changes, plan)
+  claim follows(@changes, plan, old @changes, old plan)
+  claim if result {
+    keeps_filled(old plan.hung, plan.hung) and plan.hung[slot] is not none
+  } else {
+    plan.hung == old plan.hung
+  }
+
+  start = @changes.size
+  for step in plan.way_to(slot, work) {
+    if not @try_hang(edit plan, step, work) { break }
+  }
+
+  if @try_hang(edit plan, slot, work) { return true }
+  @undo_to(edit plan, start)
+  false
 }
 
 fn Pass.try_hang(edit self, edit plan: Plan, slot: Size, work: Size) -> Bool {

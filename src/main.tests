@@ -603,6 +603,36 @@ test "too much light is given as the reason before rest is" {
     """
 }
 
+test "a substitute stays up, if the first choice would leave a gap while it rests" {
+  loans =
+    loans_json([("Basel", "2027-03-01", "2027-04-30", 0), ("Basel", "2027-10-01", "2027-10-31", 0)])
+  file = print_room_with(
+    "2027-01-07",
+    [loans, `"rest_days": 180`],
+    [lines_of_light([position_json("North", "D1 D3")])],
+  ).replace(`"D2", "title": "Harbour at Dusk"`, `"D3", "title": "Study of Hands"`)
+
+  expect run(file) == 0
+  expect Stdout.out == """
+    Hanging plan as of 2027-01-07
+
+    Lines of Light, 2027-03-02 to 2027-11-28
+      Position           From        To          Work               Days lit  Lux-hours
+      Print Room, North  2027-03-02  2027-11-28  D3 Study of Hands       234     86,600
+
+      Higher choices passed over
+        Print Room, North  2027-03-02  D1 is on loan to Basel, 2027-03-01 to 2027-04-30
+        Print Room, North  2027-06-01  D1 would interrupt D3
+        Print Room, North  2027-08-31  D1 is on loan to Basel, 2027-10-01 to 2027-10-31
+
+    Availability for 90 days in Print Room at 50 lux
+      Work               On 2027-01-07  Next available  Last booked day  Available after that
+      D1 Hare            resting        2027-05-01      2027-10-31       2027-11-01
+      D3 Study of Hands  resting        2028-05-27      2027-11-28       2028-05-27
+
+    """
+}
+
 test "a mistake in the file gives a message and no plan" {
   expect run(winter("A Z")) == 2 and Stdout.out == ""
   expect Log.lines == ["light-budget: Hall, North: there's no work with the id Z"]

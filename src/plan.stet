@@ -157,6 +157,30 @@ pub fn Plan.objection(self, slot: Size, work: Size) -> Objection? {
   handling.objection(@works[work], @spells_of(work), @slots[slot].spell())
 }
 
+// A work that has a stay at this position, too near to rest, could still have the slot by staying
+// up. Returns the slots that it would take on the way, working outward from the stay.
+pub fn Plan.way_to(self, slot: Size, work: Size) -> List<Size> {
+  claim every step in result { step < @slots.size and @slots[step].choices.has(work) }
+
+  goal = @slots[slot].spell()
+  near = @spells_of(work).filter(spell => {
+    spell.place == goal.place and spell.days.days_between(goal.days) < @works[work].rest_days
+  })
+
+  from = near.map(spell => spell.days.last).filter(day => day < goal.days.first).max()
+  to = near.map(spell => spell.days.first).filter(day => day > goal.days.last).min()
+  @wanted_between(work, goal.place, from else goal.days.first, goal.days.first)
+    + @wanted_between(work, goal.place, goal.days.last, to else goal.days.last).reversed()
+}
+
+fn Plan.wanted_between(self, work: Size, place: Place?, after: Int, before: Int) -> List<Size> {
+  claim every slot in result { slot < @slots.size and @slots[slot].choices.has(work) }
+
+  @wanted_in[work].filter(slot => {
+    after < @slots[slot].display.days.first < before and @slots[slot].spell().place == place
+  })
+}
+
 // Whether the slot's work would return without its rest, if it came down for just this slot.
 pub fn Plan.would_interrupt(self, slot: Size) -> Bool {
   work = @hung[slot] else return false

@@ -1,5 +1,6 @@
 import ./days { Span }
 import ./helpers { drawing, lit, slot, span }
+import ./work { RestDays }
 
 fn january() -> Span { span("2027-01-01", "2027-01-31") }
 fn february() -> Span { span("2027-02-01", "2027-02-28") }
@@ -85,4 +86,38 @@ test "a chain that runs into a dead end is undone, before another fills the gap"
   wanted: List<List<Size>> = [[0, 1], [1, 0], [2, 3], [3, 4], [0, 2]]
   slots = wanted.map(choices => slot(january(), choices))
   expect arrange(works, slots).hung == [0, 1, 3, 4, 2]
+}
+
+// The ten days that start on 1 January 2027, or a later ten.
+fn period(nth: Int) -> Span {
+  Span { first: january().first + 10 * nth, last: january().first + 10 * nth + 9 }
+}
+
+// A work with light to spare, which is on loan in the periods that it's `away`.
+fn sturdy(rest_days: RestDays, away: [Int] = []) -> Work {
+  Work { ..drawing(999, 1, away.map(nth => lit(period(nth)))), rest_days }
+}
+
+// Returns the work in each period, for each position, with a dash for a gap.
+fn walls(works: [Work], positions: [List<Size>], periods: Size) -> List<Text> {
+  slots = List.filled_by(periods * positions.size, at => {
+    var made = slot(period(at / positions.size), positions[at % positions.size])
+    made.wall.name = "{at % positions.size}"
+    made
+  })
+
+  var rows = List.filled<Text>(positions.size, "")
+  for at, chosen in arrange(works, slots).hung {
+    rows[at % positions.size].add(if chosen is some(work) { "{work}" } else { "-" })
+  }
+
+  rows
+}
+
+test "a stay carries on through several periods to reach a gap" {
+  expect walls([sturdy(0, [0, 4]), sturdy(99)], [[0, 1]], 5) == ["11111"]
+}
+
+test "two stays are joined to fill a gap between them" {
+  expect walls([sturdy(0, [0, 2, 4]), sturdy(each(20, 30))], [[0, 1]], 5) == ["11111"]
 }
