@@ -97,11 +97,10 @@ fn Pass.refill(edit self, edit plan: Plan, slot: Size, moves: Size) -> Bool {
 
     if not plan.works[work].can_take([], plan.slots[slot].display) { continue }
 
-    // The slots that share a day with this one must give the work up. The rest may have to, for
-    // its light, and the latest go first so that a substitute takes over partway through.
-    days = plan.slots[slot].display.days
+    // The clashing slots must give the work up. The others may have to, for its light or its
+    // handling, and the latest go first so that a substitute takes over partway through.
     holders = plan.slots_with(work).reversed()
-    clashing = holders.filter(holder => plan.slots[holder].display.days.overlaps(days))
+    clashing = clashing_slots(plan, slot, work).reversed()
     others = holders.filter(holder => not clashing.has(holder) and not @is_visited[holder])
 
     for skipped in 0..max(others.size, 1) {
@@ -114,6 +113,24 @@ fn Pass.refill(edit self, edit plan: Plan, slot: Size, moves: Size) -> Bool {
   }
 
   false
+}
+
+// Returns the work's slots that share a day with this one, or are elsewhere and too near it to
+// rest. A work that needs rest can only come down from one end of a stay, so each takes what
+// follows it too.
+fn clashing_slots(plan: Plan, slot: Size, work: Size) -> List<Size> {
+  goal = plan.slots[slot].spell()
+  rest_days = plan.works[work].rest_days
+  var clashing = List<Size>()
+  for holder in plan.slots_with(work) {
+    held = plan.slots[holder].spell()
+    needed = if held.place == goal.place { 0 } else { rest_days }
+    follows_on = clashing.last() is some(previous)
+      and plan.slots[previous].display.days.days_between(held.days) < rest_days
+    if held.days.days_between(goal.days) < needed or follows_on { clashing.push(holder) }
+  }
+
+  clashing
 }
 
 // Takes the work down from as many of `donors` as it needs to hang in `slot`, and refills those.

@@ -15,7 +15,7 @@ pub Wall is Shown {
 // One wall position, from one changeover to the next. `choices` index the works, best first.
 pub data Slot { wall: Wall, display: Display, choices: List<Size> }
 
-fn Slot.spell(self) -> Spell {
+pub fn Slot.spell(self) -> Spell {
   Spell { days: @display.days, place: Place { gallery: @wall.gallery, name: @wall.name } }
 }
 

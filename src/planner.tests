@@ -121,3 +121,23 @@ test "a stay carries on through several periods to reach a gap" {
 test "two stays are joined to fill a gap between them" {
   expect walls([sturdy(0, [0, 2, 4]), sturdy(each(20, 30))], [[0, 1]], 5) == ["11111"]
 }
+
+test "a whole stay gives up its work to a gap that's alongside the middle of it" {
+  works = [sturdy(99), sturdy(0), sturdy(0, [1])]
+  expect walls(works, [[0, 1], [2, 0]], 3) == ["111", "202"]
+}
+
+test "a long stay gives up only what the work needs for a gap, and its rest on each side" {
+  works = [sturdy(15), sturdy(0), sturdy(0, [4])]
+  expect walls(works, [[0, 1], [2, 0]], 9) == ["001111100", "222202222"]
+}
+
+test "a stay starts later, if it can't last until the substitute is back" {
+  works = [Work { ..sturdy(each(0, 99)), longest_days: 20 }, sturdy(0, [1, 2])]
+  expect walls(works, [[0, 1]], 3) == ["100"]
+}
+
+test "a gap is left, if filling it would break a rest or make a run too long" {
+  substitute = Work { ..sturdy(99), longest_days: 29 }
+  expect walls([sturdy(0, [0, 2]), substitute], [[0, 1]], 3) == ["10-"]
+}
