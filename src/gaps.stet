@@ -5,12 +5,15 @@ import ./plan { Plan, fits_where_it_hung, keeps_filled }
 // Short chains of moves are tried first, since each move may cost a position a higher choice.
 const chain_lengths = [1, 2, 4, 16, 256]
 
+// Rehanging a position gives up after this many tries, since it could take exponentially many.
+const tries_per_rehang = 1000
+
 // What was in a slot before a change. Only the proofs keep the whole plan.
 data Change { slot: Size, was: Size?, before: ProofOnly<Plan> }
 
 // A slot is only refilled once in each pass over the gaps, which keeps a pass from trying every
 // combination of moves.
-type Pass { is_visited: List<Bool>, changes: List<Change> = [] }
+type Pass { is_visited: List<Bool>, changes: List<Change> = [], tries: Int = 0 }
 
 // What was hung when there had been only `count` of the changes that led to `plan`.
 spec fn hung_after(changes: [Change], plan: Plan, count: Int) -> [Size?] {
@@ -62,6 +65,86 @@ pub fn fill(edit plan: Plan) -> Bool {
     }
 
     if has_filled { return true }
+  }
+
+  fill_by_rehanging(edit plan)
+}
+
+// Stays that can't be split or made longer may all have to shift, which a chain of moves seldom
+// finds.
+fn fill_by_rehanging(edit plan: Plan) -> Bool {
+  claim identical(plan.works, old plan.works) and identical(plan.slots, old plan.slots)
+  claim keeps_filled(old plan.hung, plan.hung)
+  claim if result { plan.gap_count() < (old plan).gap_count() } else { plan.hung == old plan.hung }
+
+  var has_filled = false
+  for slot in 0..plan.slots.size {
+    invariant if has_filled {
+      plan.gap_count() < (old plan).gap_count()
+    } else {
+      plan.hung == old plan.hung
+    }
+
+    has_limits = plan.slots[slot].choices.any(work => plan.works[work].limits_its_stays())
+    if has_limits and plan.hung[slot] is none and rehang(edit plan, slot) { has_filled = true }
+  }
+
+  has_filled
+}
+
+// Plans the gap's position afresh, so that the gap is filled too, or else leaves the plan as it
+// was.
+fn rehang(edit plan: Plan, gap: Size) -> Bool {
+  require gap < plan.slots.size and plan.hung[gap] is none
+  claim identical(plan.works, old plan.works) and identical(plan.slots, old plan.slots)
+  claim keeps_filled(old plan.hung, plan.hung)
+  claim if result { plan.gap_count() < (old plan).gap_count() } else { plan.hung == old plan.hung }
+
+  var slots = List<Size>()
+  for at, slot in plan.slots {
+    if at == gap or (plan.hung[at] is not none and slot.wall.is_same_place(plan.slots[gap].wall)) {
+      slots.push(at)
+    }
+  }
+
+  var pass = Pass { is_visited: [] }
+  if pass.take_down_all(edit plan, slots) and pass.hang_in_turn(edit plan, slots) { return true }
+  pass.undo_to(edit plan, 0)
+  false
+}
+
+fn Pass.take_down_all(edit self, edit plan: Plan, slots: [Size]) -> Bool {
+  proved require lead_to(@changes, plan)
+  claim follows(@changes, plan, old @changes, old plan)
+  claim keeps_filled_except(old plan.hung, plan.hung, slots)
+
+  for slot in reverse slots {
+    if not @try_take_down(edit plan, slot) { return false }
+  }
+
+  true
+}
+
+// Gives each of the slots the best choice that leaves one for all of those after it.
+fn Pass.hang_in_turn(edit self, edit plan: Plan, slots: [Size]) -> Bool {
+  proved require lead_to(@changes, plan)
+  decreases slots.size
+  claim follows(@changes, plan, old @changes, old plan)
+  claim if result {
+    keeps_filled(old plan.hung, plan.hung)
+      and every slot in slots { plan.hung.get(slot) is some(some(_)) }
+  }
+
+  slot = slots.first() else return true
+  choices = copy plan.slots[slot].choices
+  for work in choices {
+    invariant follows(@changes, plan, old @changes, old plan) and plan.hung == old plan.hung
+
+    if @tries == tries_per_rehang { return false }
+    @tries += 1
+    start = @changes.size
+    if @try_hang(edit plan, slot, work) and @hang_in_turn(edit plan, slots[1..]) { return true }
+    @undo_to(edit plan, start)
   }
 
   false

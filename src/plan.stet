@@ -8,6 +8,10 @@ import ./work { Work }
 // A wall position in an exhibition.
 pub data Wall { exhibition: Text, gallery: Text, name: Text }
 
+pub fn Wall.is_same_place(self, other: Wall) -> Bool {
+  @name == other.name and @gallery == other.gallery
+}
+
 pub Wall is Shown {
   fn text(self) -> Text { "{@gallery}, {@name}" }
 }

@@ -141,3 +141,14 @@ test "a gap is left, if filling it would break a rest or make a run too long" {
   substitute = Work { ..sturdy(99), longest_days: 29 }
   expect walls([sturdy(0, [0, 2]), substitute], [[0, 1]], 3) == ["10-"]
 }
+
+test "all of a position's stays shift, if that's the only way to fill it" {
+  works = [Work { ..sturdy(99), longest_days: 20 }, Work { ..sturdy(20), longest_days: 20 }]
+  expect walls(works, [[0, 1]], 5) == ["10011"]
+}
+
+test "a position with too many arrangements to try is left as it was" {
+  // The period before the loan would run straight on into it.
+  works = List.filled(9, Work { ..sturdy(0, [31]), longest_days: 10 })
+  expect walls(works, [[0, 1, 2, 3, 4, 5, 6, 7, 8]], 32) == ["01".repeat(15) + "--"]
+}

@@ -50,6 +50,8 @@ pub data Work {
 
 pub fn Work.label(self) -> Text { "{@id} {without_direction_marks(@title)}" }
 
+pub fn Work.limits_its_stays(self) -> Bool { @rest_days > 0 or @longest_days is not none }
+
 // Pasted titles often have these invisible marks, which could reorder the rest of a printed row.
 pub fn without_direction_marks(title: Str) -> Text {
   title.replace("\u{200e}", "").replace("\u{200f}", "").replace("\u{61c}", "")
