@@ -10,11 +10,13 @@ import re
 import subprocess
 from bisect import bisect_left
 from collections import Counter
+from concurrent.futures import ProcessPoolExecutor
 from datetime import date
-from functools import cache
+from functools import cache, partial
 from itertools import accumulate, groupby, pairwise, takewhile
+from math import inf
 
-MUSEUMS = 150
+MUSEUMS = 150  # There are this many without rest, longest showings or travel, and as many with them.
 WEEKDAYS = "monday tuesday wednesday thursday friday saturday sunday".split()
 
 # The plans cross month ends, a new year, a leap day, and a February of 2100 that has none.
@@ -24,7 +26,8 @@ AS_OF_DATES = ["2027-12-20", "2027-01-31", "2028-02-29", "2099-12-31"]
 RARE_LINES = [
     "aren't planned", "EMPTY", r"take down \w+, hang", r"take down \w+\n", "  hang W", "is on loan to",
     "is on display in", "hangs at", "would get", "  on loan to", "  on display in", "hanging as planned",
-    "not by", "Warning",
+    "not by", "Warning", "travels for", "needs 1 day of rest", "days of rest", "would be on show",
+    "would interrupt", "travelling", r"not by \S+ \(", r"\(1 day\)",
 ]
 
 
@@ -44,7 +47,7 @@ def dates(days):
     return f"{iso(days[0])} to {iso(days[-1])}"
 
 
-def random_museum(rng):
+def random_museum(rng, has_limits):
     as_of = ordinal(rng.choice(AS_OF_DATES))
     window_lengths = rng.choice([[1, 2, 3, 4], [1, 2, 3, 4], [1, 6, 11, 12, 18], [1, 12, 36, 60, 120]])
 
@@ -108,8 +111,42 @@ def random_museum(rng):
         })
 
     museum = {"as_of": day(0), "galleries": galleries, "works": works, "exhibitions": exhibitions}
+    if has_limits:
+        limit_handling(rng, museum)
     record_what_hung(rng, museum)
     return museum
+
+
+def limit_handling(rng, museum):
+    """Adds an exhibition that follows the first on its walls, and limits that periods only just meet."""
+    first = museum["exhibitions"][0]
+    opens = ordinal(first["to"]) + rng.choice([1, 1, 1, 2])
+    museum["exhibitions"].insert(rng.randrange(3), {
+        "name": "C", "from": iso(opens), "to": iso(opens + 59),
+        "changeover_days": [iso(opens + rng.randrange(60)) for _ in range(rng.randrange(7))],
+        "positions": [
+            {**position, "gallery": rng.choice([position["gallery"]] * 5 + ["G"]),
+             "choices": rng.sample(position["choices"], len(position["choices"]))}
+            for position in first["positions"]],
+    })
+
+    lengths = [len(period) for exhibition in museum["exhibitions"] for period in periods_of(exhibition)]
+    lengths += map(sum, pairwise(lengths.copy()))
+    for work in museum["works"]:
+        work["allowance"] *= rng.choice([1, 10])
+        if rng.random() < 0.7:
+            work["rest_days"] = rng.choice([0, 1, rng.choice(lengths) + rng.randrange(2), rng.randrange(40), 200])
+        if rng.random() < 0.5:
+            work["longest_days"] = rng.choice([1, 11, max(1, rng.choice(lengths) - rng.randrange(2)), rng.randint(1, 99)])
+        for loan in work["loans"]:
+            loan["travel_days"] = rng.choice([0, 1, rng.randrange(10), rng.randrange(10), rng.randrange(30), 150])
+
+    # The first position gets a last resort, which has to stay up if it's needed twice.
+    museum["works"].append({"id": "W5", "title": "Study", "allowance": 900_000, "window_months": 1, "history": [],
+                            "loans": [], "rest_days": rng.choice([1000, rng.choice(lengths) + rng.randrange(2)])})
+    for exhibition in museum["exhibitions"]:
+        if exhibition["name"] != "B":
+            exhibition["positions"][0]["choices"].append("W5")
 
 
 def record_what_hung(rng, museum):
@@ -191,6 +228,12 @@ class Work:
         self.exposure, self.light_in = {}, adder({})
         self.showing_on = {}  # the phrase and the days, for each day that isn't the plan's
         self.wall_on = {}
+        self.rest, self.longest = record.get("rest_days", 0), record.get("longest_days", inf)
+        self.journeys = [  # the borrower and the travel days, for each loan in order
+            (loan["gallery"], {end + way * nth for end, way in [(ordinal(loan["from"]), -1), (ordinal(loan["to"]), 1)]
+                               for nth in range(1, loan.get("travel_days", 0) + 1)})
+            for loan in sorted(record["loans"], key=lambda loan: loan["from"])]
+        self.place_on = {}  # a wall, or else the showing's own days
         hung = [{**position, "from": iso(period[0]), "to": iso(period[-1])}
                 for _, position, period in begun_periods(museum)
                 if position.get("hung", {}).get(iso(period[0])) == self.id]
@@ -199,6 +242,7 @@ class Work:
                 days = days_of(showing)
                 self.add(light(museum, showing, days))
                 self.showing_on |= dict.fromkeys(days, (f"{phrase} {showing['gallery']}", days))
+                self.place_on |= dict.fromkeys(days, wall_of(showing) if "name" in showing else days)
 
     def add(self, extra):
         self.exposure |= extra
@@ -215,6 +259,25 @@ class Work:
         return not any(day in self.exposure for day in extra) and all(
             self.light_in(days) + extra_in(days) <= self.allowance for days in self.windows(min(extra), max(extra)))
 
+    def mishandling(self, added=(), place=None, removed=()):
+        """Describes the first rule that any planned day would break, with these days changed."""
+        planned = {*self.wall_on, *added} - {*removed}
+        for borrower, days in self.journeys:
+            if days & planned:
+                return f"travels for its loan to {borrower}"
+
+        place_on = self.place_on | dict.fromkeys(added, place)
+        shown = sorted(place_on.keys() - {*removed})
+        stays = unbroken(shown, place_on.get)
+        for stay in stays:
+            others = [end for other in stays if other is not stay for end in (other[0], other[-1])]
+            if any(abs(day - other) - 1 < self.rest for day in planned.intersection(stay) for other in others):
+                return f"needs {day_count(self.rest)} of rest"
+
+        for run in unbroken(shown, lambda day: None):
+            if len(run) > self.longest and planned.intersection(run):
+                return f"would be on show for {day_count(len(run))}, and is allowed {self.longest:,}"
+
     def overspend(self, first, last, extra):
         """Describes the first of the fullest windows, if it's over the allowance."""
         extra_in = adder(extra)
@@ -222,6 +285,16 @@ class Work:
         total = self.light_in(days) + extra_in(days)
         if total > self.allowance:
             return f"{total:,} lux-hours in {dates(days)}, and is allowed {self.allowance:,}"
+
+
+def unbroken(days, key):
+    """Splits sorted days wherever one is skipped, or the key changes."""
+    runs = groupby(enumerate(days), lambda pair: (pair[1] - pair[0], key(pair[1])))
+    return [[day for _, day in run] for _, run in runs]
+
+
+def day_count(days):
+    return "1 day" if days == 1 else f"{days:,} days"
 
 
 def wall_of(position):
@@ -248,6 +321,9 @@ def hang_as_printed(museum, works, rows):
                     assert works[name].fits(extra), f"{name} can't hang from {iso(period[0])}"
                     works[name].add(extra)
                     works[name].wall_on |= dict.fromkeys(period, (period[0], len(hung), wall))
+                    works[name].place_on |= dict.fromkeys(period, wall)
+    for work in works.values():
+        assert not work.mishandling(), f"{work.id} {work.mishandling()}"
     return hung
 
 
@@ -276,15 +352,18 @@ def follow_swaps(museum, hung, rows):
                 assert on_wall == {hung[wall, period]} - {"EMPTY"}, f"{wall} has {on_wall} on {iso(period[0])}"
 
 
-def why_not(work, period, extra):
+def why_not(work, wall, period, extra, chosen):
     if shared := [work.showing_on[day] for day in period if day in work.showing_on]:
         where, days = shared[0]
         return f"is {where}, {dates(days)}"
     if shared := [work.wall_on[day] for day in period if day in work.wall_on]:
         return f"hangs at {min(shared)[-1]}"
-    overspend = work.overspend(period[0], period[-1], extra)
-    assert overspend, f"{work.id} was free from {iso(period[0])}"
-    return f"would get {overspend}"
+    if overspend := work.overspend(period[0], period[-1], extra):
+        return f"would get {overspend}"
+    if mishandling := work.mishandling(period, wall):
+        return mishandling
+    assert chosen and chosen.mishandling(removed=period), f"{work.id} was free from {iso(period[0])}"
+    return f"would interrupt {chosen.id}"
 
 
 def section(title, rows):
@@ -308,7 +387,7 @@ def exhibition_rows(museum, works, hung, exhibition):
 
         for period in periods:
             for name in choices[:[*choices, "EMPTY"].index(hung[wall, period])]:
-                reason = why_not(works[name], period, light(museum, position, period))
+                reason = why_not(works[name], wall, period, light(museum, position, period), works.get(hung[wall, period]))
                 passed_over.append([wall, iso(period[0]), f"{name} {reason}"])
 
     rows = [[f"{exhibition['name']}, {dates(days_of(exhibition))}"]]
@@ -320,29 +399,37 @@ def exhibition_rows(museum, works, hung, exhibition):
 
 
 def checked_availability(work, trial_from, first, printed):
+    printed = printed.split(" (")[0]
     last = ordinal(printed.removeprefix("not by "))
     assert first <= last
     for start in range(first, last + 1):
-        assert work.fits(trial_from(start)) == (iso(start) == printed), f"{work.id} on {iso(start)}"
+        could_hang = work.fits(trial_from(start)) and not work.mishandling(trial_from(start))
+        assert could_hang == (iso(start) == printed), f"{work.id} on {iso(start)}"
 
     # A search may only give up once the work has been tried, fully rested, on each day of the week.
     if printed.startswith("not by "):
         assert first <= last - 6
         assert all(day < next(work.windows(last - 6, last))[0] for day in work.exposure), f"{work.id} gave up early"
+        assert not any(work.mishandling(trial_from(start)) for start in range(last - 6, last + 1))
     return printed
 
 
-def availability_row(as_of, work, trial_from, rows):
+def availability_row(as_of, work, trial_days, trial_of, rows):
     [printed] = [row for row in rows if row[0] == f"{work.id} Study"]
+    travel_days = [day for _, days in work.journeys for day in days]
     if as_of in work.showing_on:
         where = work.showing_on[as_of][0]
+    elif as_of in work.wall_on:
+        where = "hanging as planned"
     else:
-        where = "hanging as planned" if as_of in work.wall_on else "resting"
+        where = "travelling" if as_of in travel_days else "resting"
 
-    row = [f"{work.id} Study", where, checked_availability(work, trial_from, as_of, printed[2])]
-    last_booked = max(work.exposure, default=0)
+    trial_from = partial(trial_of, min(trial_days, work.longest))
+    note = f" ({day_count(work.longest)})" if work.longest < trial_days else ""
+    row = [f"{work.id} Study", where, checked_availability(work, trial_from, as_of, printed[2]) + note]
+    last_booked = max([*work.exposure, *travel_days], default=0)
     if last_booked >= as_of:
-        row += [iso(last_booked), checked_availability(work, trial_from, last_booked + 1, printed[4])]
+        row += [iso(last_booked), checked_availability(work, trial_from, last_booked + 1, printed[4]) + note]
     return row
 
 
@@ -366,8 +453,8 @@ def check(museum, trial_days, gallery, output, exit_code):
         return light(museum, {"gallery": gallery["name"]}, [day], charged_hours)[day]
 
     @cache
-    def trial_from(start):
-        return {day: charge_on(day) for day in range(start, start + trial_days)}
+    def trial_of(days, start):
+        return {day: charge_on(day) for day in range(start, start + days)}
 
     expected = [[f"Hanging plan as of {museum['as_of']}"]]
     for exhibition in museum["exhibitions"]:
@@ -375,7 +462,7 @@ def check(museum, trial_days, gallery, output, exit_code):
     expected += [
         [f"Availability for {trial_days} day{'s' * (trial_days > 1)} in {gallery['name']} at {gallery['lux']} lux"],
         ["Work", f"On {museum['as_of']}", "Next available", "Last booked day", "Available after that"],
-        *(availability_row(as_of, work, trial_from, rows) for work in works.values()),
+        *(availability_row(as_of, work, trial_days, trial_of, rows) for work in works.values()),
         *section(["Warning: over the allowance from history and loans alone"], warnings),
     ]
 
@@ -384,9 +471,10 @@ def check(museum, trial_days, gallery, output, exit_code):
 
 
 def run_on(museum, options):
-    with open("museum.json", "w") as file:
+    path = f"museum-{os.getpid()}.json"
+    with open(path, "w") as file:
         json.dump(museum, file)
-    return subprocess.run([os.environ["PROGRAM"], "museum.json", *options], capture_output=True, text=True, timeout=60)
+    return subprocess.run([os.environ["PROGRAM"], path, *options], capture_output=True, text=True, timeout=60)
 
 
 def check_missing_entry(rng, museum):
@@ -398,26 +486,30 @@ def check_missing_entry(rng, museum):
     assert (run.returncode, run.stdout, run.stderr) == (2, "", message), run
 
 
-def main():
-    seen = Counter()
-    for seed in range(MUSEUMS):
-        rng = random.Random(seed)
-        museum = random_museum(rng)
-        trial_days, gallery = rng.choice([1, 12, 12, 12, 40]), rng.choice(museum["galleries"])
-        options = ["--days", str(trial_days)]
-        if gallery is not museum["galleries"][0]:
-            options += ["--gallery", gallery["name"]]
+def try_museum(seed):
+    """Returns the rare lines that were printed."""
+    rng = random.Random(seed)
+    museum = random_museum(rng, has_limits=seed >= MUSEUMS)
+    trial_days, gallery = rng.choice([1, 12, 12, 12, 40]), rng.choice(museum["galleries"])
+    options = ["--days", str(trial_days)]
+    if gallery is not museum["galleries"][0]:
+        options += ["--gallery", gallery["name"]]
 
-        run = run_on(museum, options)
-        try:
-            assert run.stderr == ""
-            check(museum, trial_days, gallery, run.stdout, run.returncode)
-            if begun_periods(museum):
-                check_missing_entry(rng, museum)
-        except Exception:
-            print(f"seed {seed}\n{run.stdout}{run.stderr}")
-            raise
-        seen.update(line for line in RARE_LINES if re.search(line, run.stdout))
+    run = run_on(museum, options)
+    try:
+        assert run.stderr == ""
+        check(museum, trial_days, gallery, run.stdout, run.returncode)
+        if begun_periods(museum):
+            check_missing_entry(rng, museum)
+    except Exception:
+        print(f"seed {seed}\n{run.stdout}{run.stderr}", flush=True)
+        raise
+    return [line for line in RARE_LINES if re.search(line, run.stdout)]
+
+
+def main():
+    with ProcessPoolExecutor(4) as pool:
+        seen = Counter(line for lines in pool.map(try_museum, range(2 * MUSEUMS)) for line in lines)
 
     assert all(seen[line] >= 5 for line in RARE_LINES), seen
 
