@@ -1,5 +1,6 @@
 #!/usr/bin/env python3
 """Plans three years for a large print room, with more positions than its favorite works can fill."""
+import copy
 import json
 import os
 import random
@@ -48,12 +49,12 @@ museum = {
 }
 
 
-def plan_museum():
+def plan_museum(museum, seconds=120):
     with open("museum.json", "w") as file:
         json.dump(museum, file)
 
     started = time.monotonic()
-    run = subprocess.run([os.environ["PROGRAM"], "museum.json"], capture_output=True, text=True, timeout=120)
+    run = subprocess.run([os.environ["PROGRAM"], "museum.json"], capture_output=True, text=True, timeout=seconds)
     print(f"{time.monotonic() - started:.1f} s, {run.stdout.count('EMPTY')} gaps")
     assert (run.returncode, run.stderr) == (1, ""), run.stderr
     return run.stdout.split("\nAvailability")
@@ -63,7 +64,18 @@ def warned_of(text):
     return set(re.findall(r"\n  (W\d+) gets ", text))
 
 
-plan, availability = plan_museum()
+# With all three limits on every work, it still has to take under a minute.
+limited = copy.deepcopy(museum)
+for work in limited["works"]:
+    work["rest_days"] = rng.choice([30, 90, 180, 365, rng.randrange(3661)])
+    work["longest_days"] = rng.choice([61, 120, 180, 365, rng.randint(1, 3660)])
+    for loan in work["loans"]:
+        loan["travel_days"] = rng.choice([3, 14, rng.randrange(367)])
+
+plan, _ = plan_museum(limited, seconds=60)
+assert all(reason in plan for reason in ["travels for", "of rest", "would be on show", "would interrupt"])
+
+plan, availability = plan_museum(museum)
 assert all(f"\n  W{n} Study " in availability for n in range(WORKS))
 assert all(plan.count(f"\n  Room {n % 4}, Wall {POSITIONS - 1}  {day(n // 4 * 365)}") == 1 for n in range(EXHIBITIONS))
 
@@ -76,5 +88,5 @@ for exhibition, printed in zip(museum["exhibitions"], plan.split("\nShow ")[1:],
         position["hung"] = {first: None if name == "EMPTY" else name
                             for first in begun for start, end, name in stays if start <= first <= end}
 
-_, later = plan_museum()
+_, later = plan_museum(museum)
 assert warned_of(later) <= warned_of(availability)
