@@ -1,4 +1,6 @@
 // The limits on how a work is handled, whatever light it has to spare.
+part proofs/handling
+
 import ./days { Span }
 import ./work { Commitment, RestDays, Work }
 
@@ -12,6 +14,57 @@ pub data Spell { days: Span, place: Place? = none }
 // A journey names the borrower, and a run that's too long gives its whole length.
 pub type Objection = travels(Text) | needs_rest | too_long(days: Int, allowed: Int)
 
+pub spec fn is_on_show(spells: [Spell], day: Int) -> Bool {
+  any spell in spells { spell.days.first <= day <= spell.days.last }
+}
+
+pub spec fn is_at(spells: [Spell], place: Place?, day: Int) -> Bool {
+  place is not none and any spell in spells {
+    spell.place == place and spell.days.first <= day <= spell.days.last
+  }
+}
+
+// Any day on show that's too near the spell is in its stay, so the work doesn't move in between.
+pub spec fn is_rested(spells: [Spell], spell: Spell, rest_days: Int) -> Bool {
+  first = spell.days.first
+  last = spell.days.last
+  every shown: Int, between: Int {
+    if is_on_show(spells, shown)
+        and (first - rest_days <= shown <= between < first
+          or last < between <= shown <= last + rest_days) {
+      is_at(spells, spell.place, between)
+    }
+  }
+}
+
+// If the work hung for `days`, it would be on show for all of the run around them.
+pub spec fn is_run(spells: [Spell], days: Span, run: Span) -> Bool {
+  run.contains(days)
+    and every day in run.first..=run.last { days.has(day) or is_on_show(spells, day) }
+}
+
+pub spec fn is_short_enough(spells: [Spell], days: Span, longest_days: Int) -> Bool {
+  every run: Span {
+    if is_run(spells, days, run) { run.size() <= longest_days }
+  }
+}
+
+// The spell keeps all three rules, if the work also has `spells`.
+pub spec fn allows(work: Work, spells: [Spell], spell: Spell) -> Bool {
+  every day in spell.days.first..=spell.days.last { not work.travels_on(day) }
+    and is_rested(spells, spell, work.rest_days)
+    and if work.longest_days is some(longest) { is_short_enough(spells, spell.days, longest) }
+}
+
+pub spec fn is_well_handled(work: Work, planned: [Spell]) -> Bool {
+  opaque
+  every spell in planned { allows(work, all_spells(work, planned), spell) }
+}
+
+pub spec fn all_spells(work: Work, planned: [Spell]) -> [Spell] {
+  work.commitments.map(commitment => spell_for(commitment)) + planned
+}
+
 fn spell_for(commitment: Commitment) -> Spell {
   days = commitment.display.days
   :hung(name) = commitment.kind else return Spell { days }
@@ -19,11 +72,15 @@ fn spell_for(commitment: Commitment) -> Spell {
 }
 
 pub fn spells_of(work: Work, planned: [Spell]) -> List<Spell> {
+  claim result == all_spells(work, planned)
+
   work.commitments.map(commitment => spell_for(commitment)) + planned
 }
 
 // Returns the first rule that `spell` would break, if the work also has `spells`.
 pub fn objection(work: Work, spells: [Spell], spell: Spell) -> Objection? {
+  claim (result is none) == allows(work, spells, spell)
+
   if work.journey_during(spell.days) is some(loan) { return :travels(loan.gallery) }
   if cuts_rest_short(spells, spell, work.rest_days) { return :needs_rest }
   if work.longest_days is some(allowed) {
@@ -35,6 +92,8 @@ pub fn objection(work: Work, spells: [Spell], spell: Spell) -> Objection? {
 }
 
 fn cuts_rest_short(spells: [Spell], spell: Spell, rest_days: RestDays) -> Bool {
+  claim result == not is_rested(spells, spell, rest_days)
+
   if rest_days == 0 { return false }
   stay = stay_of(spells, spell)
   spells.any(other => {
@@ -44,35 +103,73 @@ fn cuts_rest_short(spells: [Spell], spell: Spell, rest_days: RestDays) -> Bool {
 }
 
 // Returns the days of the stay that `spell` is part of, or would be.
-pub fn stay_of(spells: [Spell], spell: Spell) -> Span {
+fn stay_of(spells: [Spell], spell: Spell) -> Span {
+  claim result.contains(spell.days)
+  claim every day in result.first..=result.last {
+    spell.days.has(day) or is_at(spells, spell.place, day)
+  }
+
+  claim not is_at(spells, spell.place, result.first - 1)
+    and not is_at(spells, spell.place, result.last + 1)
+
   if spell.place is none { return spell.days }
   run_around(spells.filter(other => other.place == spell.place), spell.days)
+}
+
+pub spec fn is_interrupted(work: Work, planned: [Spell], days: Span) -> Bool {
+  any spell in planned {
+    is_interruption(all_spells(work, planned), days, spell, work.rest_days)
+  }
+}
+
+spec fn is_interruption(spells: [Spell], days: Span, spell: Spell, rest_days: Int) -> Bool {
+  (is_on_show(spells, days.first - 1) and days.last < spell.days.first < days.first + rest_days)
+    or (is_on_show(spells, days.last + 1) and days.last - rest_days < spell.days.last < days.first)
 }
 
 // Whether the work would come down for these days, and return without its rest. It was planned for
 // them, and `planned` is what's left.
 pub fn would_interrupt(work: Work, planned: [Spell], days: Span) -> Bool {
+  claim result == is_interrupted(work, planned, days)
+
   spells = spells_of(work, planned)
   comes_down = spells.any(spell => spell.days.has(days.first - 1))
   goes_up = spells.any(spell => spell.days.has(days.last + 1))
   planned.any(spell => {
-    (comes_down and spell.days.has_any_of(days.last + 1, days.first - 1 + work.rest_days))
-      or (goes_up and spell.days.has_any_of(days.last + 1 - work.rest_days, days.first - 1))
+    (comes_down and days.last < spell.days.first < days.first + work.rest_days)
+      or (goes_up and days.last - work.rest_days < spell.days.last < days.first)
   })
 }
 
 // Widens the days for as long as the spells carry on without a break. Spells that are in order of
 // date take one pass each way.
 fn run_around(spells: [Spell], days: Span) -> Span {
+  claim is_run(spells, days, result)
+  claim not is_on_show(spells, result.first - 1) and not is_on_show(spells, result.last + 1)
+
   var first = days.first, last = days.last
   while spells.any(spell => spell.days.has(first - 1)) {
-    for spell in reverse spells {
+    decreases first - Int.min_value()
+    invariant first <= days.first and every day in first..days.first { is_on_show(spells, day) }
+
+    spec before = first
+    for at, spell in reverse spells {
+      invariant first <= before and every day in first..days.first { is_on_show(spells, day) }
+      invariant first < before or every seen in spells[at..] { not seen.days.has(before - 1) }
+
       if spell.days.has(first - 1) { first = spell.days.first }
     }
   }
 
   while spells.any(spell => spell.days.has(last + 1)) {
-    for spell in spells {
+    decreases Int.max_value() - last
+    invariant days.last <= last and every day in days.last + 1..=last { is_on_show(spells, day) }
+
+    spec before = last
+    for at, spell in spells {
+      invariant before <= last and every day in days.last + 1..=last { is_on_show(spells, day) }
+      invariant before < last or every seen in spells[..at] { not seen.days.has(before + 1) }
+
       if spell.days.has(last + 1) { last = spell.days.last }
     }
   }
