@@ -3,7 +3,7 @@ part proofs/availability
 
 import time { DayNumber }
 import ./days { Span }
-import ./handling { Spell }
+import ./handling { Spell, allows }
 import ./light { Display }
 import ./museum { Gallery }
 import ./plan { Plan }
@@ -17,6 +17,9 @@ pub type Days = Int where 1 <= it <= 366 * 9999  // No more fit in the calendar.
 
 // A work that mustn't be on show for so long is asked about the longest display that it may have.
 pub fn Trial.shortened_for(self, work: Work) -> Trial {
+  claim identical(result.gallery, @gallery)
+  claim result.days == min(@days, work.longest_days else @days)
+
   Trial { gallery: @gallery, days: @days_for(work) }
 }
 
@@ -59,10 +62,32 @@ spec fn is_booked(work: Work, planned: [Display], day: Int) -> Bool {
   is_on_show(work, planned, day) or work.travels_on(day)
 }
 
-// The work is nowhere else for the trial, and no window that includes a day of it goes over.
+// The trial is a stay of its own, so it needs the work's rest on both sides.
+spec fn is_gentle(work: Work, planned: [Display], trial: Trial, start: Int) -> Bool {
+  opaque
+  end = start + trial.days
+  every day in start - work.rest_days..end + work.rest_days { not is_on_show(work, planned, day) }
+    and every run: Span {
+      is_unbroken = every day in run.first..=run.last {
+        start <= day < end or is_on_show(work, planned, day)
+      }
+
+      if run.first <= start and end - 1 <= run.last and is_unbroken {
+        is_allowed_for(work, run.size())
+      }
+    }
+}
+
+spec fn is_allowed_for(work: Work, days: Int) -> Bool {
+  if work.longest_days is some(longest) { days <= longest }
+}
+
+// The work is nowhere else for the trial, it's handled within its limits, and no window that
+// includes a day of it goes over.
 spec fn could_hang(work: Work, planned: [Display], trial: Trial, start: Int) -> Bool {
   opaque
   every day in start..start + trial.days { not is_booked(work, planned, day) }
+    and is_gentle(work, planned, trial, start)
     and every window: Span {
       if trial.is_in_window(start, window, work.windows.months) {
         work.exposure_in(planned, window) + trial.light_in(start, window) <= work.allowance
@@ -137,6 +162,7 @@ spec fn is_down_after(work: Work, planned: [Display], day: Int) -> Bool {
 pub spec fn has_recovered_by(work: Work, planned: [Display], day: Int) -> Bool {
   is_free_after(work, planned, day)
     and is_down_after(work, planned, day - longest_month * work.windows.months)
+    and is_down_after(work, planned, day - work.rest_days)
 }
 
 // The work's windows start today, and reach far enough for it to recover from all of its bookings.
@@ -181,7 +207,7 @@ spec fn is_lighting_for(work: Work, trial: Trial, lighting: Display) -> Bool {
 }
 
 fn outlook_of(work: Work, planned: [Display], trial: Trial, lighting: Display) -> Outlook {
-  proved require is_lighting_for(work, trial, lighting)
+  proved require is_lighting_for(work, trial, lighting) and is_allowed_for(work, trial.days)
   proved require has_time_to_rest(work, planned, work.windows.reach.first, trial.days)
   claim is_outlook(work, planned, trial, work.windows.reach.first, result)
 
@@ -213,16 +239,17 @@ fn first_available(
   lighting: Display,
   first: Int,
 ) -> Availability {
-  proved require is_lighting_for(work, trial, lighting)
+  proved require is_lighting_for(work, trial, lighting) and is_allowed_for(work, trial.days)
   proved require has_time_to_rest(work, planned, work.windows.reach.first, trial.days)
   proved require work.windows.reach.first <= first <= work.last_start - 6
   claim is_answer(work, planned, trial, first, result)
 
   spells = handling.spells_of(work, planned.map(display => Spell { days: display.days }))
+  prove lists_the_days(work, planned, spells)
   last = work.last_start
   for start in first..last + 1 {
     display = lighting.part(Span { first: start, last: start + trial.days - 1 })
-    proof fits_if_it_could_hang(work, planned, trial, display)
+    proof fits_if_it_could_hang(work, planned, spells, trial, display)
     spell = Spell { days: display.days }
     if handling.objection(work, spells, spell) is none and work.can_take(planned, display) {
       return :from(start)

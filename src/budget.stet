@@ -1,15 +1,19 @@
 // Plans a museum's file. The claims here state the rules in the file's own terms, so a slip in any
 // step between reading and printing would break them.
+part proofs/budget
+
 import time
 import ./availability { has_recovered_by, has_time_to_rest }
 import ./collection { is_over_by, is_work_for, recorded_light, recovery_days }
 import ./days { Span }
 import ./exhibitions { are_slots_for, has_no_double_booking }
-import ./hangings { hung_light, is_on_a_wall, says_what_hung }
+import ./handling { Place, Spell, all_spells }
+import ./hangings { has_hung_at, hung_light, is_on_a_wall, says_what_hung }
 import ./museum { Museum, WorkRecord }
-import ./plan { Plan, planned_exposure }
+import ./plan { Plan, Slot, planned_exposure, planned_spells }
 import ./planner { is_settled }
 import ./windows { every_window_is_listed, is_rolling_window }
+import ./work { Work }
 
 // The plan has the file's works, in order, and the file's positions and periods.
 pub spec fn is_plan_for(museum: Museum, plan: Plan) -> Bool {
@@ -27,6 +31,7 @@ pub spec fn keeps_the_rules(museum: Museum, plan: Plan) -> Bool {
       if chosen is some(work) {
         is_within_allowance(museum, plan, work, plan.slots[slot].display.days)
           and has_no_showing_during(museum, museum.works[work], plan.slots[slot].display.days)
+          and is_handled_with_care(museum, plan, work, plan.slots[slot])
       }
     }
 }
@@ -50,6 +55,65 @@ spec fn has_no_showing_during(museum: Museum, record: WorkRecord, days: Span) ->
   } and every day in days.first..=days.last { not is_on_a_wall(museum, record.id, day) }
 }
 
+spec fn is_handled_with_care(museum: Museum, plan: Plan, work: Size, slot: Slot) -> Bool {
+  opaque
+  place = Place { gallery: slot.wall.gallery, name: slot.wall.name }
+  work < museum.works.size and every day in slot.display.days.first..=slot.display.days.last {
+    is_home_on(museum.works[work], day)
+      and has_its_rest(museum, plan, work, place, day)
+      and is_not_up_too_long(museum, plan, work, day)
+  }
+}
+
+spec fn is_home_on(record: WorkRecord, day: Int) -> Bool {
+  every loan in record.loans {
+    day < time.epoch_day(loan.from) - loan.travel_days
+      or time.epoch_day(loan.to) + loan.travel_days < day
+  }
+}
+
+// Between this day and any other on show, the work either has its rest or never leaves the place.
+spec fn has_its_rest(museum: Museum, plan: Plan, work: Size, place: Place, day: Int) -> Bool {
+  work < museum.works.size and every other: Int, between: Int {
+    first = min(day, other)
+    last = max(day, other)
+    if is_shown_on(museum, plan, work, other) and first <= between <= last {
+      last - first - 1 >= museum.works[work].rest_days
+        or hangs_at(museum, plan, work, place, between)
+    }
+  }
+}
+
+spec fn is_not_up_too_long(museum: Museum, plan: Plan, work: Size, day: Int) -> Bool {
+  work < museum.works.size and every run: Span {
+    if run.has(day)
+        and every other in run.first..=run.last { is_shown_on(museum, plan, work, other) } {
+      if museum.works[work].longest_days is some(longest) { run.size() <= longest }
+    }
+  }
+}
+
+spec fn is_shown_on(museum: Museum, plan: Plan, work: Size, day: Int) -> Bool {
+  opaque
+  record = museum.works.get(work) else return false
+  any showing in record.history {
+    time.epoch_day(showing.from) <= day <= time.epoch_day(showing.to)
+  }
+    or any loan in record.loans { time.epoch_day(loan.from) <= day <= time.epoch_day(loan.to) }
+    or any place: Place { hangs_at(museum, plan, work, place, day) }
+}
+
+spec fn hangs_at(museum: Museum, plan: Plan, work: Size, place: Place, day: Int) -> Bool {
+  opaque
+  record = museum.works.get(work) else return false
+  has_hung_at(museum, record.id, place, day) or any at, slot in plan.slots {
+    plan.hung[at] == work
+      and slot.wall.gallery == place.gallery
+      and slot.wall.name == place.name
+      and slot.display.days.first <= day <= slot.display.days.last
+  }
+}
+
 // `spare_days` is the length of the display that availability will be asked about.
 pub fn plan_for(museum: Museum, spare_days: Size) -> Plan {
   claim if succeeds { keeps_the_rules(museum, result) }
@@ -65,9 +129,13 @@ pub fn plan_for(museum: Museum, spare_days: Size) -> Plan {
     if chosen is some(work) {
       is_within_allowance(museum, plan, work, plan.slots[slot].display.days)
         and has_no_showing_during(museum, museum.works[work], plan.slots[slot].display.days)
+        and is_handled_with_care(museum, plan, work, plan.slots[slot])
     }
   } by {
-    if chosen is some(work) { hung_work_is_safe(museum, plan, slot, work) }
+    if chosen is some(work) {
+      hung_work_is_safe(museum, plan, slot, work)
+      hung_work_is_handled_with_care(museum, plan, slot, work)
+    }
   }
 
   // The work has recovered from every booking before the search's last week.
@@ -83,29 +151,4 @@ pub fn plan_for(museum: Museum, spare_days: Size) -> Plan {
   }
 
   plan
-}
-
-proof fn bookings_end_with_the_file(museum: Museum, plan: Plan, work: Size, day: Int) {
-  require is_plan_for(museum, plan) and work < plan.works.size and is_over_by(museum, day)
-  claim has_recovered_by(
-    plan.works[work],
-    plan.displays_of(work),
-    day + recovery_days(museum.works[work]),
-  )
-}
-
-proof fn hung_work_is_safe(museum: Museum, plan: Plan, slot: Size, work: Size) {
-  require slot < plan.slots.size and plan.hung[slot] == work and work < museum.works.size
-  require is_work_for(museum, museum.works[work], plan.works[work])
-  claim has_no_showing_during(museum, museum.works[work], plan.slots[slot].display.days)
-  claim is_within_allowance(museum, plan, work, plan.slots[slot].display.days)
-
-  prove every window: Span {
-    if is_rolling_window(window, museum.works[work].window_months)
-        and window.overlaps(plan.slots[slot].display.days) {
-      plan.works[work].windows.spans.has(window)
-    }
-  } by {
-    every_window_is_listed(plan.works[work].windows.value, window)
-  }
 }

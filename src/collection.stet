@@ -1,10 +1,11 @@
 // Turns the curators' records into works, with the light of each past display and promised loan.
 part proofs/collection
 
-import time
+import time { DayNumber }
 import ./almanac { CalendarError }
 import ./days { Span }
-import ./hangings { Entry, are_hung_showings, hung_count, hung_light, is_on_a_wall, says_what_hung }
+import ./handling { Place }
+import ./hangings { Entry, are_hung_showings, has_hung_at, hung_count, hung_light, says_what_hung }
 import ./museum { Mistake, Museum, Showing, WorkRecord, exposure_is_the_files, showing_light }
 import ./windows { Months, Windows, longest_month }
 import ./work { Commitment, CommitmentKind, Work }
@@ -32,24 +33,35 @@ spec fn are_commitments_for(museum: Museum, record: WorkRecord, commitments: [Co
         is_commitment_for(museum, :loan(loan.travel_days), loan.showing(), commitment)
       }
     }
-    and every day: Int {
-      if is_on_a_wall(museum, record.id, day) {
+    and every place: Place, day: Int {
+      if has_hung_at(museum, record.id, place, day) {
         any commitment in commitments {
-          commitment.kind is :hung(_) and commitment.display.days.has(day)
+          commitment.kind == :hung(place.name)
+            and commitment.gallery == place.gallery
+            and commitment.display.days.has(day)
         }
       }
     }
-    and every commitment in commitments {
-      is_on_a_wall(museum, record.id, commitment.display.days.last)
-        or any showing in record.history {
-          commitment.display.days.last == time.epoch_day(showing.to)
-        }
-        or any loan in record.loans { commitment.display.days.last == time.epoch_day(loan.to) }
-    }
+    and every commitment in commitments { is_in_the_file(museum, record, commitment) }
     and every window: Span {
       commitments.sum(commitment => commitment.display.exposure_in(window))
         == recorded_light(museum, record, window) + hung_light(museum, record.id, window)
     }
+}
+
+pub spec fn is_in_the_file(museum: Museum, record: WorkRecord, commitment: Commitment) -> Bool {
+  days = commitment.display.days
+  match commitment.kind {
+    :shown => any showing in record.history {
+      is_commitment_for(museum, :shown, showing, commitment)
+    }
+    :loan(_) => any loan in record.loans {
+      is_commitment_for(museum, :loan(loan.travel_days), loan.showing(), commitment)
+    }
+    :hung(name) => every day in days.first..=days.last {
+      has_hung_at(museum, record.id, Place { gallery: commitment.gallery, name }, day)
+    }
+  }
 }
 
 spec fn is_commitment_for(
@@ -149,7 +161,11 @@ fn shared_windows(museum: Museum, months: Months, last_day: Int, spare_days: Siz
   }
 
   var horizon = last_day
-  for record in museum.works {
+  for at, record in museum.works {
+    invariant every done in museum.works[..at] {
+      if done.window_months == months { last_day + recovery_days(done) + 7 + spare_days <= horizon }
+    }
+
     if record.window_months == months {
       horizon = max(horizon, last_start(record, last_day) + spare_days - 1)
     }
@@ -164,26 +180,57 @@ pub spec fn is_over_by(museum: Museum, day: Int) -> Bool {
   time.epoch_day(museum.as_of) <= day
     and every gallery in museum.galleries { gallery.is_regular_after(day) }
     and every exhibition in museum.exhibitions { time.epoch_day(exhibition.to) <= day }
-    and every record in museum.works {
-      every showing in record.history { time.epoch_day(showing.to) <= day }
-        and every loan in record.loans { time.epoch_day(loan.to) <= day }
-    }
+    and every record in museum.works { has_closed_by(record, day) }
+}
+
+spec fn has_closed_by(record: WorkRecord, day: Int) -> Bool {
+  every showing in record.history { time.epoch_day(showing.to) <= day }
+    and every loan in record.loans { time.epoch_day(loan.to) <= day }
 }
 
 fn last_day_in(museum: Museum) -> Int {
   claim is_over_by(museum, result)
 
   var last = museum.as_of.day_number()
-  for gallery in museum.galleries {
-    for date, _ in gallery.exceptions { last = max(last, date.day_number()) }
+  for at, gallery in museum.galleries {
+    invariant time.epoch_day(museum.as_of) <= last
+    invariant every done in museum.galleries[..at] { done.is_regular_after(last) }
+
+    spec before = last
+    for date, _ in gallery.exceptions {
+      invariant before <= last
+      invariant every done, _ in gallery.exceptions {
+        _rest.has(done) or time.epoch_day(done) <= last
+      }
+
+      last = max(last, date.day_number())
+    }
   }
 
-  for exhibition in museum.exhibitions { last = max(last, exhibition.to.day_number()) }
-  for record in museum.works {
-    for showing in record.history { last = max(last, showing.to.day_number()) }
-    for loan in record.loans { last = max(last, loan.to.day_number()) }
+  spec regular = last
+  for at, exhibition in museum.exhibitions {
+    invariant regular <= last
+      and every done in museum.exhibitions[..at] { time.epoch_day(done.to) <= last }
+
+    last = max(last, exhibition.to.day_number())
   }
 
+  spec closed = last
+  for at, record in museum.works {
+    invariant closed <= last and every done in museum.works[..at] { has_closed_by(done, last) }
+
+    last = last_day_of(record, last)
+  }
+
+  last
+}
+
+fn last_day_of(record: WorkRecord, at_least: DayNumber) -> DayNumber {
+  claim result >= at_least and has_closed_by(record, result)
+
+  var last = at_least
+  for showing in record.history { last = max(last, showing.to.day_number()) }
+  for loan in record.loans { last = max(last, loan.to.day_number()) }
   last
 }
 

@@ -102,13 +102,20 @@ fn rehang(edit plan: Plan, gap: Size) -> Bool {
 
   var slots = List<Size>()
   for at, slot in plan.slots {
+    invariant at <= gap or slots.has(gap)
+
     if at == gap or (plan.hung[at] is not none and slot.wall.is_same_place(plan.slots[gap].wall)) {
       slots.push(at)
     }
   }
 
+  prove slots.has(gap)
   var pass = Pass { is_visited: [] }
-  if pass.take_down_all(edit plan, slots) and pass.hang_in_turn(edit plan, slots) { return true }
+  if pass.take_down_all(edit plan, slots) and pass.hang_in_turn(edit plan, slots) {
+    prove keeps_filled(old plan.hung, plan.hung) and plan.hung[gap] is not none
+    return true
+  }
+
   pass.undo_to(edit plan, 0)
   false
 }
@@ -172,6 +179,8 @@ fn Pass.refill(edit self, edit plan: Plan, slot: Size, moves: Size) -> Bool {
 
   if moves == 0 { return false }
   for work in choices {
+    invariant follows(@changes, plan, old @changes, old plan) and plan.hung == old plan.hung
+
     if @try_carry_on(edit plan, slot, work) { return true }
   }
 
@@ -187,6 +196,8 @@ fn Pass.refill(edit self, edit plan: Plan, slot: Size, moves: Size) -> Bool {
     others = holders.filter(holder => not clashing.has(holder) and not @is_visited[holder])
 
     for skipped in 0..max(others.size, 1) {
+      invariant follows(@changes, plan, old @changes, old plan) and plan.hung == old plan.hung
+
       if clashing.any(holder => @is_visited[holder]) { break }
       donors = copy clashing + others[skipped..]
       start = @changes.size
@@ -315,6 +326,7 @@ fn Pass.undo_to(edit self, edit plan: Plan, size: Size) {
     change = @changes.pop() else panic("there are more than `size`")
     match change.was {
       none => {
+        prove plan.hung.with_item_at(change.slot, none) == change.before.hung
         is_back = plan.try_take_down(change.slot)
         prove is_back
       }

@@ -29,9 +29,7 @@ spec fn is_on_record(museum: Museum, exhibition: Exhibition, position: Position)
 
 // Some position has the work for the period that this day is in.
 pub spec fn is_on_a_wall(museum: Museum, id: Name, day: Int) -> Bool {
-  any exhibition in museum.exhibitions {
-    any position in exhibition.positions { is_at(exhibition, position, id, day) }
-  }
+  any place: Place { has_hung_at(museum, id, place, day) }
 }
 
 // The same, for one position, in any of the exhibitions that use it.

@@ -1,7 +1,9 @@
 // A hanging plan that can't break the rules. The planner may try anything, since the only way to
 // hang a work is through `try_hang`.
+part proofs/plan
+
 import ./days { Span }
-import ./handling { Objection, Place, Spell }
+import ./handling { Objection, Place, Spell, all_spells, allows, is_interrupted, is_well_handled }
 import ./light { Display }
 import ./work { Work }
 
@@ -59,6 +61,33 @@ pub type Plan {
         }
     }
   }
+  // No planned day cuts a work's rest short, keeps it on show too long, or falls while it travels.
+  claim handles_works_well(@works, @slots, @hung)
+
+pub spec fn handles_works_well(works: [Work], slots: [Slot], hung: [Size?]) -> Bool {
+  opaque
+  every work in 0..works.size {
+    is_well_handled(works[work], planned_spells(slots, hung, work))
+  }
+}
+
+pub spec fn planned_spells(slots: [Slot], hung: [Size?], work: Int) -> [Spell] {
+  opaque
+
+  claim every slot in 0..slots.size {
+    if holds(hung, slot, work) { result.has(slots[slot].spell()) }
+  }
+
+  claim every spell in result {
+    any slot in 0..slots.size { holds(hung, slot, work) and slots[slot].spell() == spell }
+  }
+
+  range_list(0, slots.size).filter(slot => holds(hung, slot, work)).map(slot => slots[slot].spell())
+}
+
+spec fn holds(hung: [Size?], slot: Int, work: Int) -> Bool {
+  0 <= slot < hung.size and hung[slot] is some(chosen) and chosen == work
+}
 
 spec fn exposure_from(slots: [Slot], hung: [Size?], slot: Int, work: Int, window: Span) -> Int {
   claim result >= 0
@@ -76,13 +105,29 @@ pub spec fn planned_exposure(slots: [Slot], hung: [Size?], work: Int, window: Sp
 
 pub fn Plan.empty(take works: List<Work>, take slots: List<Slot>) -> Plan {
   hung = List.filled<Size?>(slots.size, none)
-  all = List.filled_by<Size>(slots.size, slot => slot)
-  wanted_in = List.filled_by(works.size, work => all.filter(slot => slots[slot].choices.has(work)))
+  wanted_in = List.filled_by(works.size, work => slots_listing(slots, work))
   Plan { works, slots, hung, wanted_in }
 }
 
 spec fn slots_wanting(slots: [Slot], work: Size) -> [Int] {
-  range_list(0, slots.size).filter(slot => slots[slot].choices.has(work))
+  range_list(0, slots.size).filter(slot => lists(slots, slot, work))
+}
+
+spec fn lists(slots: [Slot], slot: Int, work: Size) -> Bool {
+  0 <= slot < slots.size and slots[slot].choices.has(work)
+}
+
+fn slots_listing(slots: [Slot], work: Size) -> List<Size> {
+  claim result == slots_wanting(slots, work)
+
+  var found = List<Size>()
+  for at, slot in slots {
+    invariant found == range_list(0, at).filter(done => lists(slots, done, work))
+
+    if slot.choices.has(work) { found.push(at) }
+  }
+
+  found
 }
 
 // How many of the slot's choices were passed over, which is all of them if it's empty.
@@ -110,8 +155,19 @@ pub spec fn keeps_filled(before: [Size?], after: [Size?]) -> Bool {
 
 pub spec fn Plan.gap_count(self) -> Int { @hung.count(chosen => chosen is none) }
 
+// The whole plan would keep every rule, with just this slot's work replaced.
+pub spec fn Plan.is_free(self, work: Size, slot: Int) -> Bool {
+  0 <= slot < @slots.size
+    and @has_room(work, @slots[slot].display)
+    and handles_works_well(@works, @slots, @hung.with_item_at(slot, work))
+}
+
+pub spec fn Plan.could_empty(self, slot: Int) -> Bool {
+  0 <= slot < @slots.size and handles_works_well(@works, @slots, @hung.with_item_at(slot, none))
+}
+
 // The work is nowhere else during the slot, and has light to spare for it.
-pub spec fn Plan.is_free(self, work: Size, display: Display) -> Bool {
+spec fn Plan.has_room(self, work: Size, display: Display) -> Bool {
   days = display.days
   work < @works.size
     and @works[work].is_uncommitted(days)
@@ -130,8 +186,16 @@ pub spec fn Plan.is_free(self, work: Size, display: Display) -> Bool {
 
 pub fn Plan.slots_with(self, work: Size) -> List<Size> {
   require work < @works.size
-  claim result == range_list(0, @slots.size).filter(slot => @hung[slot] == work)
+  claim result == range_list(0, @slots.size).filter(slot => holds(@hung, slot, work))
 
+  proof filter_twice(
+    range_list(0, @slots.size),
+    slot => lists(@slots, slot, work),
+    slot => holds(@hung, slot, work),
+    slot => holds(@hung, slot, work),
+  )
+  prove @wanted_in[work] == slots_wanting(@slots, work)
+  proof filter_same(@wanted_in[work], slot => @hung[slot] == work, slot => holds(@hung, slot, work))
   @wanted_in[work].filter(slot => @hung[slot] == work)
 }
 
@@ -150,14 +214,43 @@ pub fn Plan.displays_of(self, work: Size) -> List<Display> {
     any slot in 0..@slots.size { @hung[slot] == work and @slots[slot].display == display }
   }
 
-  @slots_with(work).map(slot => @slots[slot].display)
+  holders = @slots_with(work)
+  prove every slot in holders { slot < @slots.size and @hung[slot] == work }
+  prove every slot in 0..@slots.size {
+    if holds(@hung, slot, work) { holders.has(slot) }
+  }
+
+  prove every window: Span {
+    holders.sum(slot => exposure_from(@slots, @hung, slot, work, window))
+      == planned_exposure(@slots, @hung, work, window)
+  } by {
+    only_holders_give_light(@slots, @hung, work, window, @slots.size)
+  }
+
+  holders.map(slot => @slots[slot].display)
 }
 
 fn Plan.spells_of(self, work: Size) -> List<Spell> {
+  require work < @works.size
+  claim result == all_spells(@works[work], planned_spells(@slots, @hung, work))
+
   handling.spells_of(@works[work], @slots_with(work).map(slot => @slots[slot].spell()))
 }
 
+spec fn Plan.would_allow(self, slot: Size, work: Size) -> Bool {
+  slot < @slots.size
+    and work < @works.size
+    and allows(
+      @works[work],
+      all_spells(@works[work], planned_spells(@slots, @hung, work)),
+      @slots[slot].spell(),
+    )
+}
+
 pub fn Plan.objection(self, slot: Size, work: Size) -> Objection? {
+  require slot < @slots.size and work < @works.size
+  claim (result is none) == @would_allow(slot, work)
+
   handling.objection(@works[work], @spells_of(work), @slots[slot].spell())
 }
 
@@ -185,10 +278,32 @@ fn Plan.wanted_between(self, work: Size, place: Place?, after: Int, before: Int)
   })
 }
 
+spec fn Plan.is_needed_for_stay(self, slot: Size) -> Bool {
+  some(some(work)) = @hung.get(slot) else return false
+  left = planned_spells(@slots, @hung.with_item_at(slot, none), work)
+  is_interrupted(@works[work], left, @slots[slot].display.days)
+}
+
 // Whether the slot's work would return without its rest, if it came down for just this slot.
 pub fn Plan.would_interrupt(self, slot: Size) -> Bool {
+  require slot < @slots.size
+  claim result == @is_needed_for_stay(slot)
+
   work = @hung[slot] else return false
-  left = @slots_with(work).filter(other => other != slot).map(other => @slots[other].spell())
+  spec emptied = @hung.with_item_at(slot, none)
+  proof filter_twice(
+    range_list(0, @slots.size),
+    other => holds(@hung, other, work),
+    other => other != slot,
+    other => holds(emptied, other, work),
+  )
+  others = @slots_with(work).filter(other => other != slot)
+  prove others == range_list(0, @slots.size).filter(other => holds(emptied, other, work))
+  left = others.map(other => @slots[other].spell())
+  prove left == planned_spells(@slots, emptied, work) by {
+    unfold planned_spells(@slots, emptied, work)
+  }
+
   handling.would_interrupt(@works[work], left, @slots[slot].display.days)
 }
 
@@ -197,10 +312,11 @@ pub fn Plan.try_hang(edit self, slot: Size, work: Size) -> Bool {
   require slot < @slots.size and work < @works.size
   proved require @slots[slot].choices.has(work)
   claim identical(@works, old @works) and identical(@slots, old @slots)
-  claim result == old @is_free(work, @slots[slot].display)
+  claim result == old @is_free(work, slot)
   claim @hung == if result { (old @hung).with_item_at(slot, work) } else { old @hung }
 
   if not @works[work].can_take(@displays_of(work), @slots[slot].display) { return false }
+  proof only_two_works_are_affected(self, slot, work)
   if @objection(slot, work) is not none or @would_interrupt(slot) { return false }
   proof hanging_moves_the_light(@slots, @hung, slot, work)
   @hung[slot] = work
@@ -211,8 +327,10 @@ pub fn Plan.try_hang(edit self, slot: Size, work: Size) -> Bool {
 pub fn Plan.try_take_down(edit self, slot: Size) -> Bool {
   require slot < @slots.size
   claim identical(@works, old @works) and identical(@slots, old @slots)
+  claim result == old @could_empty(slot)
   claim @hung == if result { (old @hung).with_item_at(slot, none) } else { old @hung }
 
+  proof only_two_works_are_affected(self, slot, none)
   if @would_interrupt(slot) { return false }
   proof hanging_moves_the_light(@slots, @hung, slot, none)
   @hung[slot] = none
@@ -244,7 +362,9 @@ pub proof fn fits_where_it_hung(before: Plan, now: Plan, slot: Size, work: Size)
   require identical(now.works, before.works) and identical(now.slots, before.slots)
   require slot < before.slots.size and before.hung[slot] == work and now.hung[slot] != work
   require now.hung == before.hung.with_item_at(slot, now.hung[slot])
-  claim now.slots[slot].choices.has(work) and now.is_free(work, now.slots[slot].display)
+  claim now.slots[slot].choices.has(work) and now.is_free(work, slot)
+
+  prove now.hung.with_item_at(slot, work) == before.hung
 
   hanging_moves_the_light(before.slots, before.hung, slot, now.hung[slot])
 }

@@ -29,7 +29,7 @@ pub spec fn is_settled(plan: Plan) -> Bool {
 
 spec fn is_wrongly_passed_over(plan: Plan, slot: Int, rank: Int) -> Bool {
   choices = plan.slots[slot].choices
-  plan.is_free(choices[rank], plan.slots[slot].display)
+  plan.is_free(choices[rank], slot)
     and every higher in 0..=rank { plan.hung[slot] != choices[higher] }
 }
 

@@ -1,9 +1,46 @@
 part of availability
 
-proof fn fits_if_it_could_hang(work: Work, planned: [Display], trial: Trial, display: Display) {
+spec fn lists_the_days(work: Work, planned: [Display], spells: [Spell]) -> Bool {
+  every day: Int {
+    handling.is_on_show(spells, day) == is_on_show(work, planned, day)
+  }
+}
+
+proof fn gentle_if_allowed(
+  work: Work,
+  planned: [Display],
+  spells: [Spell],
+  trial: Trial,
+  days: Span,
+) {
+  require lists_the_days(work, planned, spells) and days.size() == trial.days
+  require every day in days.first..=days.last { not is_booked(work, planned, day) }
+  claim allows(work, spells, Spell { days }) == is_gentle(work, planned, trial, days.first)
+
+  prove handling.is_rested(spells, Spell { days }, work.rest_days)
+    == every day in days.first - work.rest_days..=days.last + work.rest_days {
+      not is_on_show(work, planned, day)
+    }
+
+  prove every run: Span {
+    handling.is_run(spells, days, run)
+      == (run.contains(days)
+        and every day in run.first..=run.last { days.has(day) or is_on_show(work, planned, day) })
+  }
+}
+
+proof fn fits_if_it_could_hang(
+  work: Work,
+  planned: [Display],
+  spells: [Spell],
+  trial: Trial,
+  display: Display,
+) {
   require display.days.size() == trial.days and trial.gallery.charges(display)
   require work.windows.reach.contains(display.days)
-  claim work.fits(planned, display) == could_hang(work, planned, trial, display.days.first)
+  require lists_the_days(work, planned, spells)
+  claim (work.fits(planned, display) and allows(work, spells, Spell { days: display.days }))
+    == could_hang(work, planned, trial, display.days.first)
 
   spec start = display.days.first
   prove every window: Span { display.exposure_in(window) == trial.light_in(start, window) } by {
@@ -22,14 +59,21 @@ proof fn fits_if_it_could_hang(work: Work, planned: [Display], trial: Trial, dis
 
   prove (work.is_uncommitted(display.days)
       and every other in planned { not other.days.overlaps(display.days) })
-    == every day in start..start + trial.days { not is_booked(work, planned, day) }
+    == every day in start..start + trial.days { not is_on_show(work, planned, day) }
+
+  if every day in start..start + trial.days { not is_booked(work, planned, day) } {
+    gentle_if_allowed(work, planned, spells, trial, display.days)
+  }
 }
 
 proof fn only_the_trial_is_left(work: Work, planned: [Display], trial: Trial, start: Int) {
-  require is_free_after(work, planned, start - longest_month * work.windows.months)
+  require has_recovered_by(work, planned, start - 1) and is_allowed_for(work, trial.days)
   require not could_hang(work, planned, trial, start)
   claim is_too_much_alone(work, planned, trial, start)
 
+  prove not is_on_show(work, planned, start - 1)
+    and not is_on_show(work, planned, start + trial.days)
+  prove is_gentle(work, planned, trial, start)
   prove every window: Span {
     if trial.is_in_window(start, window, work.windows.months) {
       work.exposure_in(planned, window) == 0

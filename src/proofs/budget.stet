@@ -1,0 +1,173 @@
+part of budget
+
+proof fn bookings_end_with_the_file(museum: Museum, plan: Plan, work: Size, day: Int) {
+  require is_plan_for(museum, plan) and work < plan.works.size and is_over_by(museum, day)
+  claim has_recovered_by(
+    plan.works[work],
+    plan.displays_of(work),
+    day + recovery_days(museum.works[work]),
+  )
+
+  spec recovery = recovery_days(museum.works[work])
+  prove every commitment in plan.works[work].commitments {
+    commitment.display.days.last <= day and commitment.last_booked() <= day + recovery
+  } by {
+    prove collection.is_in_the_file(museum, museum.works[work], commitment)
+    cases commitment.kind
+  }
+
+  prove every slot in plan.slots { slot.display.days.last <= day }
+  prove every display in plan.displays_of(work) { display.days.last <= day }
+}
+
+proof fn hung_work_is_safe(museum: Museum, plan: Plan, slot: Size, work: Size) {
+  require slot < plan.slots.size and plan.hung[slot] == work and work < museum.works.size
+  require is_work_for(museum, museum.works[work], plan.works[work])
+  claim has_no_showing_during(museum, museum.works[work], plan.slots[slot].display.days)
+  claim is_within_allowance(museum, plan, work, plan.slots[slot].display.days)
+
+  prove every window: Span {
+    if is_rolling_window(window, museum.works[work].window_months)
+        and window.overlaps(plan.slots[slot].display.days) {
+      plan.works[work].windows.spans.has(window)
+    }
+  } by {
+    every_window_is_listed(plan.works[work].windows.value, window)
+  }
+}
+
+proof fn hung_work_is_handled_with_care(museum: Museum, plan: Plan, slot: Size, work: Size) {
+  require slot < plan.slots.size and plan.hung[slot] == work and work < museum.works.size
+  require is_work_for(museum, museum.works[work], plan.works[work])
+  claim is_handled_with_care(museum, plan, work, plan.slots[slot])
+
+  spec planned = planned_spells(plan.slots, plan.hung, work)
+  spec spells = all_spells(plan.works[work], planned)
+  spec days = plan.slots[slot].display.days
+  spec place = Place { gallery: plan.slots[slot].wall.gallery, name: plan.slots[slot].wall.name }
+  prove planned.has(Spell { days, place }) and handling.is_well_handled(plan.works[work], planned)
+  prove spells.has(Spell { days, place })
+    and handling.allows(plan.works[work], spells, Spell { days, place })
+  spells_are_the_files(museum, plan, work)
+  prove every day in days.first..=days.last {
+    is_home_on(museum.works[work], day)
+      and has_its_rest(museum, plan, work, place, day)
+      and is_not_up_too_long(museum, plan, work, day)
+  } by {
+    loans_are_the_files(museum, museum.works[work], plan.works[work], days, day)
+    stays_are_the_files(museum, plan, work, spells, place, days, day)
+  }
+}
+
+spec fn are_spells_for(museum: Museum, plan: Plan, work: Size, spells: [Spell]) -> Bool {
+  every day: Int {
+    handling.is_on_show(spells, day) == is_shown_on(museum, plan, work, day)
+  }
+    and every place: Place, day: Int {
+      handling.is_at(spells, place, day) == hangs_at(museum, plan, work, place, day)
+    }
+}
+
+proof fn spells_are_the_files(museum: Museum, plan: Plan, work: Size) {
+  require work < museum.works.size and work < plan.works.size
+  require is_work_for(museum, museum.works[work], plan.works[work])
+
+  spec planned = planned_spells(plan.slots, plan.hung, work)
+  spec spells = all_spells(plan.works[work], planned)
+  claim are_spells_for(museum, plan, work, spells)
+
+  spec committed = all_spells(plan.works[work], [])
+  commitments_are_the_files(museum, museum.works[work], plan.works[work])
+  prove spells == committed + planned
+  prove every place: Place, day: Int {
+    handling.is_at(spells, place, day) == hangs_at(museum, plan, work, place, day)
+  } by {
+    prove handling.is_at(spells, place, day)
+      == (handling.is_at(committed, place, day) or handling.is_at(planned, place, day))
+    unfold hangs_at(museum, plan, work, place, day)
+  }
+
+  prove every spell in planned { spell.place is not none }
+  prove every day: Int {
+    handling.is_on_show(spells, day) == is_shown_on(museum, plan, work, day)
+  } by {
+    prove handling.is_on_show(spells, day)
+      == (handling.is_on_show(committed, day) or handling.is_on_show(planned, day))
+    if planned.first_where(spell => spell.days.has(day))?.place is some(place) {
+      prove handling.is_at(spells, place, day)
+    }
+
+    unfold is_shown_on(museum, plan, work, day)
+  }
+}
+
+proof fn commitments_are_the_files(museum: Museum, record: WorkRecord, work: Work) {
+  require is_work_for(museum, record, work)
+
+  spec spells = all_spells(work, [])
+  claim every place: Place, day: Int {
+    handling.is_at(spells, place, day) == has_hung_at(museum, record.id, place, day)
+  }
+
+  claim every day: Int {
+    handling.is_on_show(spells, day)
+      == (is_on_a_wall(museum, record.id, day)
+        or any showing in record.history {
+          time.epoch_day(showing.from) <= day <= time.epoch_day(showing.to)
+        }
+        or any loan in record.loans { time.epoch_day(loan.from) <= day <= time.epoch_day(loan.to) })
+  }
+
+  prove every commitment in work.commitments {
+    collection.is_in_the_file(museum, record, commitment)
+  }
+
+  prove every day: Int {
+    handling.is_on_show(spells, day)
+      == any commitment in work.commitments { commitment.display.days.has(day) }
+  }
+
+  prove every place: Place, day: Int {
+    handling.is_at(spells, place, day) == any commitment in work.commitments {
+      commitment.kind == :hung(place.name)
+        and commitment.gallery == place.gallery
+        and commitment.display.days.has(day)
+    }
+  }
+}
+
+proof fn loans_are_the_files(museum: Museum, record: WorkRecord, work: Work, days: Span, day: Int) {
+  require is_work_for(museum, record, work) and work.is_uncommitted(days)
+  require days.has(day) and not work.travels_on(day)
+  claim is_home_on(record, day)
+}
+
+proof fn stays_are_the_files(
+  museum: Museum,
+  plan: Plan,
+  work: Size,
+  spells: [Spell],
+  place: Place,
+  days: Span,
+  day: Int,
+) {
+  require work < museum.works.size and are_spells_for(museum, plan, work, spells)
+  require spells.has(Spell { days, place }) and days.has(day)
+  require handling.is_rested(spells, Spell { days, place }, museum.works[work].rest_days)
+  require if museum.works[work].longest_days is some(longest) {
+    handling.is_short_enough(spells, days, longest)
+  }
+
+  claim has_its_rest(museum, plan, work, place, day) and is_not_up_too_long(museum, plan, work, day)
+
+  prove every own in days.first..=days.last { handling.is_at(spells, place, own) }
+  prove every run: Span {
+    if run.has(day)
+        and every other in run.first..=run.last { is_shown_on(museum, plan, work, other) } {
+      handling.is_run(spells, days, Span {
+        first: min(run.first, days.first),
+        last: max(run.last, days.last),
+      })
+    }
+  }
+}
