@@ -4,8 +4,9 @@ part proofs/handling
 import ./days { Span }
 import ./work { Commitment, RestDays, Work }
 
-// A wall position, whichever exhibition has it.
-pub data Place { gallery: Text, name: Text }
+// A wall position, whichever exhibition has it. The names are borrowed, since the planner makes
+// millions of these.
+pub data Place { gallery: Str, name: Str }
 
 // Days on show: a history entry, a loan, or one period on a wall. Spells that follow on at one
 // place make up a stay, and one that has no place is a stay of its own.

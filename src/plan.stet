@@ -10,9 +10,7 @@ import ./work { Work }
 // A wall position in an exhibition.
 pub data Wall { exhibition: Text, gallery: Text, name: Text }
 
-pub fn Wall.is_same_place(self, other: Wall) -> Bool {
-  @name == other.name and @gallery == other.gallery
-}
+pub fn Wall.place(self) -> Place { Place { gallery: @gallery, name: @name } }
 
 pub Wall is Shown {
   fn text(self) -> Text { "{@gallery}, {@name}" }
@@ -21,9 +19,7 @@ pub Wall is Shown {
 // One wall position, from one changeover to the next. `choices` index the works, best first.
 pub data Slot { wall: Wall, display: Display, choices: List<Size> }
 
-pub fn Slot.spell(self) -> Spell {
-  Spell { days: @display.days, place: Place { gallery: @wall.gallery, name: @wall.name } }
-}
+pub fn Slot.spell(self) -> Spell { Spell { days: @display.days, place: @wall.place() } }
 
 // `hung` has the work in each slot, or none if it's empty.
 pub type Plan {
@@ -259,6 +255,7 @@ pub fn Plan.objection(self, slot: Size, work: Size) -> Objection? {
 pub fn Plan.way_to(self, slot: Size, work: Size) -> List<Size> {
   claim every step in result { step < @slots.size and @slots[step].choices.has(work) }
 
+  if @works[work].rest_days == 0 { return [] }
   goal = @slots[slot].spell()
   near = @spells_of(work).filter(spell => {
     spell.place == goal.place and spell.days.days_between(goal.days) < @works[work].rest_days
@@ -290,6 +287,7 @@ pub fn Plan.would_interrupt(self, slot: Size) -> Bool {
   claim result == @is_needed_for_stay(slot)
 
   work = @hung[slot] else return false
+  if @works[work].rest_days <= @slots[slot].display.days.size() { return false }
   spec emptied = @hung.with_item_at(slot, none)
   proof filter_twice(
     range_list(0, @slots.size),
