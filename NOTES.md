@@ -1,7 +1,7 @@
 # Notes
 
 ## Open questions
-None.
+- **Should a work that went up too soon be allowed to stay up?** The ticket counts rest from each planned day, and not from the start of its stay. So if `hung` has a work back on a wall without its rest, the plan may keep it there once `rest_days` have passed since its other stay, though it was on show for some of them.
 
 ## Rules that must always hold
 1. No planned display takes a work over its allowance in any rolling window, counting its history, its entries in `hung` and the loans already promised.
@@ -25,8 +25,7 @@ None.
 - A contested work goes to the position that ranks it higher, then to the earlier period, then to the position listed first. Filling a gap overrides that order.
 - Lights are on during opening hours only. Each day's exposure is rounded up by itself.
 - Hours lie within one day, and may end at 24:00. For a gallery whose weekly hours have changed, list the old hours as another gallery.
-- Rest is counted from each planned day, and not from the start of its stay. So a work that `hung` shows went up too soon may stay up, once `rest_days` have passed since its other stay.
-- Numbers of days are printed with commas, as in `1,095 days`.
+- A rest, a run or a display's length is printed with commas, as in `1,095 days`.
 - A display with no lit day may count as available. So a spent work gets a date if its display fits inside a closure of 14 days or fewer, or if the gallery has no weekly hours to charge.
 - An entry in `hung` covers the whole period, so a loan in the rest of it is refused. For a work that came down early, give the period `null`, and put the days that it hung in the work's history. If another work replaced it, add that day as a changeover day instead.
 - A work gets a warning if history (which includes `hung`) and loans alone put it over in a window that reaches `as_of` or later. The warning names the first of the fullest. No planned day falls in such a window, and the exit code doesn't change.

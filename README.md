@@ -49,8 +49,8 @@ It's JSON, as in [examples/museum.json](examples/museum.json). Fields in bracket
 |-|-|
 | The file | `as_of`, the day that planning starts from; `galleries`; `works`; [`exhibitions`] |
 | A gallery, yours or a borrower's | `name`; `lux`; `hours` for each weekday that it opens, as `"10:00-17:30"`; [`exceptions`], the hours or `"closed"` on particular dates |
-| A work | `id`; `title`; `allowance`, in lux-hours for any `window_months` months; [`history`] and [`loans`], which are lists of showings |
-| A showing | `gallery`; `from`; `to`; [`lux`], if it differs from the gallery's |
+| A work | `id`; `title`; `allowance`, in lux-hours for any `window_months` months; [`rest_days`]; [`longest_days`]; [`history`] and [`loans`], which are lists of showings |
+| A showing | `gallery`; `from`; `to`; [`lux`], if it differs from the gallery's; [`travel_days`], for a loan only |
 | An exhibition | `name`; `from`; `to`; [`changeover_days`]; `positions` |
 | A position | `name`; `gallery`; [`lux`]; `choices`, which are ids of works, best first; [`hung`], what hung in each period that has begun |
 
@@ -62,6 +62,28 @@ The program saves nothing, so the file has to say what hung at each position in 
 
 An entry counts as history for its whole period, with the position's gallery and lux, including the days from `as_of` on. Don't list it in the work's `history` too, since an overlap is refused. If you delete an old exhibition, move its entries to the histories, or their light won't be counted.
 
+## Rest, longest showing and travel
+Three fields limit how a work is handled. They're whole calendar days, lit or not.
+
+| Field | Values | Rule |
+|-|-|-|
+| A work's `rest_days` | 0 to 3,660, or 0 if left out | At least this many days lie between each planned day and every other stay of the work, earlier or later. |
+| A work's `longest_days` | 1 to 3,660, or no limit if left out | No planned day is in a longer run of days on show, counting stays of every kind, anywhere. |
+| A loan's `travel_days` | 0 to 366, or 0 if left out | No planned day falls in this many days just before the loan, or just after it. They add no light, aren't part of a stay, and count as rest. |
+
+A *stay* is a work's unbroken time at one position (the same gallery and name), through `hung`, the plan and back-to-back exhibitions. Each history entry and each loan is a stay of its own. History, `hung`, loans and travel days may break these rules among themselves, and get no warning.
+
+A choice is free only if the whole plan would keep every rule with just that period's work replaced. If one is passed over, though it's nowhere else and has the light, the plan gives the first of these that applies:
+
+    D1 travels for its loan to Basel
+    D1 needs 180 days of rest
+    D1 would be on show for 182 days, and is allowed 120
+    D1 would interrupt D3
+
+The last means that D3, which was chosen, would come down and return without its rest. A full wall beats a first choice, so a substitute may stay up through a period that a higher choice could have had.
+
+For availability, the display is a stay of its own, and keeps all three rules. A work whose `longest_days` is less than `--days` is asked about that shorter display, and its answers say so, as in `2027-04-06 (42 days)`. Travel days count for "Last booked day". If `as_of` is one, and the work isn't on show, it's `travelling`.
+
 ## How sure it is
 The proofs start from the file's records, once the JSON has been read, and stop at the plan and the dates that are handed over for printing. They hold for every run that gives a plan.
 
@@ -71,28 +93,29 @@ The proofs start from the file's records, once the JSON has been read, and stop 
 - Every history entry and loan is counted once, with its own days and light, and so is every entry in `hung`, for its whole period. A file that has a work in two places at once is refused.
 - Each position is planned for each period that hasn't begun, with its own light and its choices in their order, and nothing else is. A period runs from the opening or a changeover day to the next one or the close. No position gets two works at once.
 
-**Proved of the plan** (src/budget.stet, src/plan.stet, src/planner.stet, src/gaps.stet):
+**Proved of the plan** (src/budget.stet, src/handling.stet, src/plan.stet, src/planner.stet, src/gaps.stet):
 - No rolling window that includes a planned day is over the work's allowance, counting its history, its entries in `hung`, its loans and the rest of the plan. That's every such window in the calendar, however long before `as_of` it opens.
 - A planned display never shares a day with another display or loan of the same work.
-- A position only gets its own choices. In each period, no choice is passed over, for a lower one or an empty wall, if it could hang there with the rest of the plan unchanged.
+- No planned day cuts a work's rest short, keeps it on show too long, or falls while it travels, even after works are moved to fill gaps.
+- A position only gets its own choices. In each period, no choice is passed over, for a lower one or an empty wall, if the whole plan would keep every rule with it there instead.
 - Moving works to fill a gap never empties another wall, and an attempt that fails leaves the plan as it was.
 - The planner can't go on for ever. That says nothing of how long it takes.
 
 **Proved of availability** (src/availability.stet, src/hours.stet):
 - The display is charged the usual hours on just the days in a closure of more than 14 days, and never less than its real light. The next two rules go by that charge.
-- A work really could hang from each date given as available, and from no earlier one. One search starts on `as_of`, and the other on the day after the work's last booked day.
-- "not by DATE" means that it can't start on any day from the start of the search through DATE. For the last seven of those days, none of its other light is left in the windows, and the display alone is over its allowance. From any later date, the display's total light is over the allowance too. So it never fits, unless it's longer than one of the work's windows.
+- A work really could hang from each date given as available, keeping its rest, longest showing and travel days too, and from no earlier one. That's for `--days`, or its `longest_days` if that's less. One search starts on `as_of`, and the other on the day after the work's last booked day, counting travel.
+- "not by DATE" means that it can't start on any day from the start of the search through DATE. For the last seven of those days, none of its other light is left in the windows, and the display alone is over its allowance, so a rest or a journey isn't the cause. From any later date, the display's total light is over the allowance too. So it never fits, unless it's longer than one of the work's windows.
 
 **Checked on every run:** nothing is proved of the Python code. Stet compares each day's lit minutes and each window's end with its own calendar, and prints no plan if one differs. The checks are proved to let no wrong answer through.
 
 **Only tested:**
-- Reading the JSON and the options, including hours such as `10:00-17:30`, the marks in a title, a repeated key in `hung`, and the other refusals.
+- Reading the JSON and the options, including hours such as `10:00-17:30`, the marks in a title, a repeated key in `hung`, the ranges of the three handling fields, and the other refusals.
 - That a valid file gives a plan, and not an error or a crash.
 - That moving works does fill gaps, and which position wins a tie.
 - All of the printing: the rows and their figures, the swaps, the reasons for passing a choice over, where each work is on `as_of`, the warnings and the exit code.
 
-test/model.py runs the built program on 150 random museums, with windows of up to ten years, long closures, and exhibitions that are under way or closed. It checks the plan against a separate day-by-day model, and then every printed line.
+test/model.py runs the built program on 300 random museums, with windows of up to ten years, long closures, and exhibitions that are under way or closed. Half of them have rest, longest showings, travel and back-to-back exhibitions. It checks the plan against a separate day-by-day model, and then every printed line.
 
-**Not promised:** the fewest possible gaps, the fewest swaps or the highest choices overall. The planner moves works along chains of positions and periods to fill them, but doesn't try every arrangement, so it can miss a full plan when allowances are tight. Another choice or changeover day usually closes the gap.
+**Not promised:** the fewest possible gaps, the fewest swaps or the highest choices overall. The planner moves works along chains of positions and periods to fill them, and plans a position afresh if its choices have a rest or a longest showing. But it doesn't try every arrangement, so it can miss a full plan when allowances or those limits are tight. Another choice or changeover day usually closes the gap.
 
-A file of 3,000 works and 960 positions with six periods each takes 10 to 25 seconds, depending on the machine (test/large.py). Twice the size takes about four times as long. That script also follows the plan for two years, and replans with what hung.
+A file of 3,000 works and 960 positions with six periods each takes under 10 seconds, or up to about 15 with the three handling fields on every work (test/large.py). That script also follows the plan for two years, and replans with what hung. Hundreds of changeover days are slow with those fields: three positions with too few works, and a changeover every day for a year, took 18 seconds.
