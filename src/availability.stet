@@ -245,7 +245,6 @@ fn first_available(
   claim is_answer(work, planned, trial, first, result)
 
   spells = handling.spells_of(work, planned.map(display => Spell { days: display.days }))
-  prove lists_the_days(work, planned, spells)
   last = work.last_start
   for start in first..last + 1 {
     display = lighting.part(Span { first: start, last: start + trial.days - 1 })

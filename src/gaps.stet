@@ -79,12 +79,6 @@ fn fill_by_rehanging(edit plan: Plan) -> Bool {
 
   var has_filled = false
   for slot in 0..plan.slots.size {
-    invariant if has_filled {
-      plan.gap_count() < (old plan).gap_count()
-    } else {
-      plan.hung == old plan.hung
-    }
-
     has_limits = plan.slots[slot].choices.any(work => plan.works[work].limits_its_stays())
     if has_limits and plan.hung[slot] is none and rehang(edit plan, slot) { has_filled = true }
   }
@@ -108,12 +102,8 @@ fn rehang(edit plan: Plan, gap: Size) -> Bool {
     if at == gap or (plan.hung[at] is not none and slot.wall.place() == place) { slots.push(at) }
   }
 
-  prove slots.has(gap)
   var pass = Pass { is_visited: [] }
-  if pass.take_down_all(edit plan, slots) and pass.hang_in_turn(edit plan, slots) {
-    prove keeps_filled(old plan.hung, plan.hung) and plan.hung[gap] is not none
-    return true
-  }
+  if pass.take_down_all(edit plan, slots) and pass.hang_in_turn(edit plan, slots) { return true }
 
   pass.undo_to(edit plan, 0)
   false
@@ -173,6 +163,8 @@ fn Pass.refill(edit self, edit plan: Plan, slot: Size, moves: Size) -> Bool {
   @is_visited[slot] = true
   choices = copy plan.slots[slot].choices
   for work in choices {
+    invariant follows(@changes, plan, old @changes, old plan) and plan.hung == old plan.hung
+
     if @try_hang(edit plan, slot, work) { return true }
   }
 
@@ -201,6 +193,9 @@ fn Pass.refill(edit self, edit plan: Plan, slot: Size, moves: Size) -> Bool {
       donors = copy clashing + others[skipped..]
       start = @changes.size
       if @move_work(edit plan, work, slot, donors, moves) { return true }
+
+      // The changes still record the plan from before the attempt.
+      prove hung_after(@changes, plan, start) == old plan.hung
       @undo_to(edit plan, start)
     }
   }

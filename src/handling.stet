@@ -154,9 +154,8 @@ fn run_around(spells: [Spell], days: Span) -> Span {
     invariant first <= days.first and every day in first..days.first { is_on_show(spells, day) }
 
     spec before = first
-    for at, spell in reverse spells {
+    for spell in reverse spells {
       invariant first <= before and every day in first..days.first { is_on_show(spells, day) }
-      invariant first < before or every seen in spells[at..] { not seen.days.has(before - 1) }
 
       if spell.days.has(first - 1) { first = spell.days.first }
     }
@@ -164,12 +163,13 @@ fn run_around(spells: [Spell], days: Span) -> Span {
 
   while spells.any(spell => spell.days.has(last + 1)) {
     decreases Int.max_value() - last
+
+    // This mirrors the loop above.
     invariant days.last <= last and every day in days.last + 1..=last { is_on_show(spells, day) }
 
     spec before = last
-    for at, spell in spells {
+    for spell in spells {
       invariant before <= last and every day in days.last + 1..=last { is_on_show(spells, day) }
-      invariant before < last or every seen in spells[..at] { not seen.days.has(before + 1) }
 
       if spell.days.has(last + 1) { last = spell.days.last }
     }

@@ -16,17 +16,6 @@ proof fn gentle_if_allowed(
   require lists_the_days(work, planned, spells) and days.size() == trial.days
   require every day in days.first..=days.last { not is_booked(work, planned, day) }
   claim allows(work, spells, Spell { days }) == is_gentle(work, planned, trial, days.first)
-
-  prove handling.is_rested(spells, Spell { days }, work.rest_days)
-    == every day in days.first - work.rest_days..=days.last + work.rest_days {
-      not is_on_show(work, planned, day)
-    }
-
-  prove every run: Span {
-    handling.is_run(spells, days, run)
-      == (run.contains(days)
-        and every day in run.first..=run.last { days.has(day) or is_on_show(work, planned, day) })
-  }
 }
 
 proof fn fits_if_it_could_hang(
@@ -53,10 +42,6 @@ proof fn fits_if_it_could_hang(
     every_window_is_listed(work.windows.value, window)
   }
 
-  prove every window in work.windows.spans {
-    window.overlaps(display.days) == trial.is_in_window(start, window, work.windows.months)
-  }
-
   prove (work.is_uncommitted(display.days)
       and every other in planned { not other.days.overlaps(display.days) })
     == every day in start..start + trial.days { not is_on_show(work, planned, day) }
@@ -73,7 +58,6 @@ proof fn only_the_trial_is_left(work: Work, planned: [Display], trial: Trial, st
 
   prove not is_on_show(work, planned, start - 1)
     and not is_on_show(work, planned, start + trial.days)
-  prove is_gentle(work, planned, trial, start)
   prove every window: Span {
     if trial.is_in_window(start, window, work.windows.months) {
       work.exposure_in(planned, window) == 0

@@ -13,11 +13,9 @@ proof fn bookings_end_with_the_file(museum: Museum, plan: Plan, work: Size, day:
     commitment.display.days.last <= day and commitment.last_booked() <= day + recovery
   } by {
     prove collection.is_in_the_file(museum, museum.works[work], commitment)
-    cases commitment.kind
   }
 
   prove every slot in plan.slots { slot.display.days.last <= day }
-  prove every display in plan.displays_of(work) { display.days.last <= day }
 }
 
 proof fn hung_work_is_safe(museum: Museum, plan: Plan, slot: Size, work: Size) {
@@ -45,7 +43,6 @@ proof fn hung_work_is_handled_with_care(museum: Museum, plan: Plan, slot: Size, 
   spec spells = all_spells(plan.works[work], planned)
   spec days = plan.slots[slot].display.days
   spec place = Place { gallery: plan.slots[slot].wall.gallery, name: plan.slots[slot].wall.name }
-  prove planned.has(Spell { days, place }) and handling.is_well_handled(plan.works[work], planned)
   prove spells.has(Spell { days, place })
     and handling.allows(plan.works[work], spells, Spell { days, place })
   spells_are_the_files(museum, plan, work)
@@ -54,7 +51,6 @@ proof fn hung_work_is_handled_with_care(museum: Museum, plan: Plan, slot: Size, 
       and has_its_rest(museum, plan, work, place, day)
       and is_not_up_too_long(museum, plan, work, day)
   } by {
-    loans_are_the_files(museum, museum.works[work], plan.works[work], days, day)
     stays_are_the_files(museum, plan, work, spells, place, days, day)
   }
 }
@@ -76,70 +72,13 @@ proof fn spells_are_the_files(museum: Museum, plan: Plan, work: Size) {
   spec spells = all_spells(plan.works[work], planned)
   claim are_spells_for(museum, plan, work, spells)
 
-  spec committed = all_spells(plan.works[work], [])
-  commitments_are_the_files(museum, museum.works[work], plan.works[work])
-  prove spells == committed + planned
   prove every place: Place, day: Int {
     handling.is_at(spells, place, day) == hangs_at(museum, plan, work, place, day)
-  } by {
-    prove handling.is_at(spells, place, day)
-      == (handling.is_at(committed, place, day) or handling.is_at(planned, place, day))
-    unfold hangs_at(museum, plan, work, place, day)
   }
 
-  prove every spell in planned { spell.place is not none }
   prove every day: Int {
     handling.is_on_show(spells, day) == is_shown_on(museum, plan, work, day)
-  } by {
-    prove handling.is_on_show(spells, day)
-      == (handling.is_on_show(committed, day) or handling.is_on_show(planned, day))
-    if planned.first_where(spell => spell.days.has(day))?.place is some(place) {
-      prove handling.is_at(spells, place, day)
-    }
-
-    unfold is_shown_on(museum, plan, work, day)
   }
-}
-
-proof fn commitments_are_the_files(museum: Museum, record: WorkRecord, work: Work) {
-  require is_work_for(museum, record, work)
-
-  spec spells = all_spells(work, [])
-  claim every place: Place, day: Int {
-    handling.is_at(spells, place, day) == has_hung_at(museum, record.id, place, day)
-  }
-
-  claim every day: Int {
-    handling.is_on_show(spells, day)
-      == (is_on_a_wall(museum, record.id, day)
-        or any showing in record.history {
-          time.epoch_day(showing.from) <= day <= time.epoch_day(showing.to)
-        }
-        or any loan in record.loans { time.epoch_day(loan.from) <= day <= time.epoch_day(loan.to) })
-  }
-
-  prove every commitment in work.commitments {
-    collection.is_in_the_file(museum, record, commitment)
-  }
-
-  prove every day: Int {
-    handling.is_on_show(spells, day)
-      == any commitment in work.commitments { commitment.display.days.has(day) }
-  }
-
-  prove every place: Place, day: Int {
-    handling.is_at(spells, place, day) == any commitment in work.commitments {
-      commitment.kind == :hung(place.name)
-        and commitment.gallery == place.gallery
-        and commitment.display.days.has(day)
-    }
-  }
-}
-
-proof fn loans_are_the_files(museum: Museum, record: WorkRecord, work: Work, days: Span, day: Int) {
-  require is_work_for(museum, record, work) and work.is_uncommitted(days)
-  require days.has(day) and not work.travels_on(day)
-  claim is_home_on(record, day)
 }
 
 proof fn stays_are_the_files(
@@ -160,7 +99,6 @@ proof fn stays_are_the_files(
 
   claim has_its_rest(museum, plan, work, place, day) and is_not_up_too_long(museum, plan, work, day)
 
-  prove every own in days.first..=days.last { handling.is_at(spells, place, own) }
   prove every run: Span {
     if run.has(day)
         and every other in run.first..=run.last { is_shown_on(museum, plan, work, other) } {

@@ -20,7 +20,6 @@ proof fn commitments_match_the_record(
     any commitment in commitments { is_commitment_for(museum, :shown, showing, commitment) }
   } by {
     prove all_showings(record, hung)[at] == Entry { kind: :shown, showing }
-    prove showings.has(Entry { kind: :shown, showing })
   }
 
   prove every at, loan in record.loans {
@@ -30,7 +29,6 @@ proof fn commitments_match_the_record(
   } by {
     spec entry = Entry { kind: :loan(loan.travel_days), showing: loan.showing() }
     prove all_showings(record, hung)[record.history.size + at] == entry
-    prove showings.has(entry)
   }
 
   prove every at, entry in hung {
@@ -40,7 +38,6 @@ proof fn commitments_match_the_record(
   } by {
     spec place = record.history.size + record.loans.size + at
     prove all_showings(record, hung)[place] == entry
-    prove showings.has(entry)
   }
 
   prove every window: Span {

@@ -23,12 +23,9 @@ pub proof fn only_the_new_spell_matters(work: Work, fewer: [Spell], more: [Spell
 
   spec before = all_spells(work, fewer)
   spec after = all_spells(work, more)
-  commitments_are_in_both(work, fewer, more, extra)
   own_days_make_no_difference(work, before, after, extra)
   if allows(work, before, extra) {
     prove every spell in fewer { allows(work, after, spell) } by {
-      prove allows(work, before, spell)
-      prove before.has(spell) and has_its_days(before, spell)
       rest_is_mutual(before, after, extra, spell, work.rest_days)
       if work.longest_days is some(longest) {
         runs_are_shared(before, after, extra, spell, longest)
@@ -45,48 +42,17 @@ pub proof fn only_an_interruption_matters(work: Work, fewer: [Spell], more: [Spe
 
   spec before = all_spells(work, more)
   spec after = all_spells(work, fewer)
-  commitments_are_in_both(work, fewer, more, extra)
   prove every spell in fewer {
     allows(work, after, spell) == not is_interruption(after, extra.days, spell, work.rest_days)
   } by {
-    prove more.has(spell)
-    prove allows(work, before, spell)
     rest_without(after, before, extra, spell, work.rest_days)
     if work.longest_days is some(longest) { runs_only_shrink(after, before, extra, spell, longest) }
-  }
-}
-
-proof fn commitments_are_in_both(work: Work, fewer: [Spell], more: [Spell], extra: Spell) {
-  require is_one_more(fewer, more, extra) and work.is_uncommitted(extra.days)
-  claim is_one_more(all_spells(work, fewer), all_spells(work, more), extra)
-}
-
-proof fn days_with_one_more(fewer: [Spell], more: [Spell], extra: Spell) {
-  require is_one_more(fewer, more, extra)
-  claim every day: Int {
-    is_on_show(more, day) == (is_on_show(fewer, day) or extra.days.has(day))
-  }
-
-  claim every day: Int { not (is_on_show(fewer, day) and extra.days.has(day)) }
-  claim every place: Place?, day: Int {
-    is_at(more, place, day)
-      == if extra.days.has(day) {
-        place is not none and place == extra.place
-      } else {
-        is_at(fewer, place, day)
-      }
   }
 }
 
 proof fn own_days_make_no_difference(work: Work, fewer: [Spell], more: [Spell], extra: Spell) {
   require is_one_more(fewer, more, extra)
   claim allows(work, fewer, extra) == allows(work, more, extra)
-
-  days_with_one_more(fewer, more, extra)
-  prove is_rested(fewer, extra, work.rest_days) == is_rested(more, extra, work.rest_days)
-  prove every run: Span {
-    is_run(fewer, extra.days, run) == is_run(more, extra.days, run)
-  }
 }
 
 proof fn rest_is_mutual(fewer: [Spell], more: [Spell], extra: Spell, spell: Spell, rest_days: Int) {
@@ -94,11 +60,12 @@ proof fn rest_is_mutual(fewer: [Spell], more: [Spell], extra: Spell, spell: Spel
   require is_rested(fewer, spell, rest_days) and is_rested(fewer, extra, rest_days)
   claim is_rested(more, spell, rest_days)
 
-  days_with_one_more(fewer, more, extra)
   prove is_on_show(fewer, spell.days.first) and is_on_show(fewer, spell.days.last)
-  prove not spell.days.overlaps(extra.days)
+
   if spell.days.days_between(extra.days) < rest_days {
     prove is_at(fewer, extra.place, spell.days.first) or is_at(fewer, extra.place, spell.days.last)
+
+    // Spells that are this near are in one stay.
     prove spell.place == extra.place and spell.place is not none
   }
 }
@@ -109,7 +76,6 @@ proof fn runs_are_shared(fewer: [Spell], more: [Spell], extra: Spell, spell: Spe
     and is_short_enough(fewer, extra.days, longest)
   claim is_short_enough(more, spell.days, longest)
 
-  days_with_one_more(fewer, more, extra)
   prove every run: Span {
     if is_run(more, spell.days, run) { run.size() <= longest }
   } by {
@@ -118,8 +84,6 @@ proof fn runs_are_shared(fewer: [Spell], more: [Spell], extra: Spell, spell: Spe
         first: min(run.first, extra.days.first),
         last: max(run.last, extra.days.last),
       })
-    } else {
-      prove is_run(fewer, spell.days, run)
     }
   }
 }
@@ -129,8 +93,6 @@ proof fn rest_without(fewer: [Spell], more: [Spell], extra: Spell, spell: Spell,
   claim is_rested(fewer, spell, rest_days)
     == not is_interruption(fewer, extra.days, spell, rest_days)
 
-  days_with_one_more(fewer, more, extra)
-  prove not spell.days.overlaps(extra.days)
   prove not is_at(fewer, spell.place, extra.days.first)
   prove if is_at(more, spell.place, extra.days.first - 1) {
     is_on_show(fewer, extra.days.first - 1)
@@ -142,9 +104,4 @@ proof fn rest_without(fewer: [Spell], more: [Spell], extra: Spell, spell: Spell,
 proof fn runs_only_shrink(fewer: [Spell], more: [Spell], extra: Spell, spell: Spell, longest: Int) {
   require is_one_more(fewer, more, extra) and is_short_enough(more, spell.days, longest)
   claim is_short_enough(fewer, spell.days, longest)
-
-  days_with_one_more(fewer, more, extra)
-  prove every run: Span {
-    if is_run(fewer, spell.days, run) { is_run(more, spell.days, run) }
-  }
 }

@@ -23,8 +23,6 @@ proof fn only_two_works_are_affected(plan: Plan, slot: Size, chosen: Size?) {
     } else if plan.hung[slot] == work {
       coming_down(plan, slot, work)
       same_spells(plan.slots, after, plan.hung.with_item_at(slot, none), work)
-    } else {
-      same_spells(plan.slots, after, plan.hung, work)
     }
   }
 }
