@@ -78,6 +78,9 @@ pub data Position is Json {
 }
 
 pub fn Loan.showing(self) -> Showing {
+  claim result.from == @from and result.to == @to
+  claim result.gallery == @gallery and result.lux == @lux
+
   Showing { gallery: @gallery, from: @from, to: @to, lux: @lux }
 }
 
