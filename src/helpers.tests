@@ -161,3 +161,44 @@ pub fn loans_json(loans: [(Str, Str, Str, Int)]) -> Text {
 
   "\"loans\": [{listed.join(", ")}]"
 }
+
+// A museum whose galleries open for seven hours on every day but Monday. Its works are the first of
+// D1 to D15, each with an allowance and any other fields.
+pub fn drawings_file(as_of: Str, works: [(Int, Text)], exhibitions: [Text]) -> Text {
+  titles =
+    "Hare Harbour Hands Irises Mill Owl Reeds Bridge Poplars Shell Quarry Ferry Thistle".words()
+        .list()
+      + ["Orchard", "Heron"]
+  listed = List.filled_by(works.size, at => {
+    (allowance, fields) = works[at]
+    "\{\"id\": \"D{at + 1}\", \"title\": \"{titles[at]}\", "
+      + "\"allowance\": {allowance}, \"window_months\": 36{also(fields)}}"
+  })
+
+  hours = ["tuesday", "wednesday", "thursday", "friday", "saturday", "sunday"]
+    .map(day => "\"{day}\": \"10:00-17:00\"")
+    .join(", ")
+
+  """
+    \{"as_of": "{as_of}",
+     "galleries": [\{"name": "Print Room", "lux": 50, "hours": \{{hours}}},
+                   \{"name": "Basel", "lux": 40, "hours": \{{hours}}}],
+     "works": [{listed.join(", ")}],
+     "exhibitions": [{exhibitions.join(", ")}]}
+    """
+}
+
+// A work for `drawings_file` that has light to spare.
+pub fn limited(rest_days: Int, longest_days: Int, more: Str = "") -> (Int, Text) {
+  (150_000, "\"rest_days\": {rest_days}, \"longest_days\": {longest_days}{also(more)}")
+}
+
+// `dates` has the opening, the changeover days and the close.
+pub fn in_periods(name: Str, dates: Str, positions: [Text]) -> Text {
+  days = dates.words().map(day => "\"{day}\"")
+  last = days.size - 1
+  """
+    \{"name": "{name}", "from": {days[0]}, "to": {days[last]},
+     "changeover_days": [{days[1..last].join(", ")}], "positions": [{positions.join(", ")}]}
+    """
+}
