@@ -11,7 +11,7 @@ import ./handling { Place, Spell, all_spells }
 import ./hangings { has_hung_at, hung_light, is_on_a_wall, says_what_hung }
 import ./museum { Museum, WorkRecord }
 import ./plan { Plan, Slot, planned_exposure, planned_spells }
-import ./planner { is_settled }
+import ./planner { fills_small_groups, is_settled }
 import ./windows { every_window_is_listed, is_rolling_window }
 import ./work { Work }
 
@@ -27,6 +27,7 @@ pub spec fn keeps_the_rules(museum: Museum, plan: Plan) -> Bool {
   says_what_hung(museum)
     and is_plan_for(museum, plan)
     and is_settled(plan)
+    and fills_small_groups(plan)
     and every slot, chosen in plan.hung {
       if chosen is some(work) {
         is_within_allowance(museum, plan, work, plan.slots[slot].display.days)

@@ -151,6 +151,18 @@ pub spec fn keeps_filled(before: [Size?], after: [Size?]) -> Bool {
 
 pub spec fn Plan.gap_count(self) -> Int { @hung.count(chosen => chosen is none) }
 
+// `other` is for the same works and slots. Like any plan, it keeps every rule.
+pub spec fn Plan.has_alternative(self, other: Plan) -> Bool {
+  identical(other.works, @works) and identical(other.slots, @slots)
+}
+
+// The slot is empty, though some plan fills it along with all those that are filled.
+pub spec fn Plan.is_needless_gap(self, slot: Size) -> Bool {
+  slot < @slots.size and @hung[slot] is none and any other: Plan {
+    @has_alternative(other) and keeps_filled(@hung, other.hung) and other.hung[slot] is not none
+  }
+}
+
 // The whole plan would keep every rule, with just this slot's work replaced.
 pub spec fn Plan.is_free(self, work: Size, slot: Int) -> Bool {
   0 <= slot < @slots.size

@@ -1,11 +1,12 @@
 // Chooses the work for each slot. Slots that come first in the list win ties.
 import ./gaps
+import ./groups { is_in_small_group }
 import ./plan { Plan, Slot, keeps_filled }
 import ./work { Work }
 
 pub fn arrange(take works: List<Work>, take slots: List<Slot>) -> Plan {
   claim identical(result.works, old works) and identical(result.slots, old slots)
-  claim is_settled(result)
+  claim is_settled(result) and fills_small_groups(result)
   claim terminates
 
   var plan = Plan.empty(works, slots)
@@ -16,6 +17,13 @@ pub fn arrange(take works: List<Work>, take slots: List<Slot>) -> Plan {
     has_filled = gaps.fill(edit plan)
     settle(edit plan)
     if not has_filled { return plan }
+  }
+}
+
+// In a group of 16 slots or fewer, none is empty that could be filled without emptying another.
+pub spec fn fills_small_groups(plan: Plan) -> Bool {
+  every slot in 0..plan.slots.size {
+    if is_in_small_group(plan.slots, slot) { not plan.is_needless_gap(slot) }
   }
 }
 

@@ -11,12 +11,15 @@ import subprocess
 from bisect import bisect_left
 from collections import Counter
 from concurrent.futures import ProcessPoolExecutor
+from copy import copy
 from datetime import date
 from functools import cache, partial
 from itertools import accumulate, groupby, pairwise, takewhile
 from math import inf
 
 MUSEUMS = 150  # There are this many without rest, longest showings or travel, and as many with them.
+TIGHT_MUSEUMS = 400
+LARGEST_GROUP = 16
 WEEKDAYS = "monday tuesday wednesday thursday friday saturday sunday".split()
 
 # The plans cross month ends, a new year, a leap day, and a February of 2100 that has none.
@@ -149,6 +152,42 @@ def limit_handling(rng, museum):
             exhibition["positions"][0]["choices"].append("W5")
 
 
+def tight_museum(rng):
+    """A few walls with only just enough works, so that few arrangements fill them, if any does."""
+    as_of, step = ordinal(rng.choice(AS_OF_DATES)), rng.choice([3, 8])
+    walls, periods = rng.choice([(1, 8), (2, 4), (2, 4), (2, 5), (3, 3), (3, 4), (4, 4)])
+    has_begun, has_limits = rng.random() < 0.4, rng.random() < 0.75
+    lengths = [step + rng.randrange(1 if has_limits else step) for _ in range(periods + has_begun)]
+    cuts = [*accumulate(lengths, initial=as_of - has_begun * rng.randint(1, lengths[0]))]
+
+    def showing(first):
+        return {"gallery": "G", "from": iso(first), "to": iso(first + 1)}
+
+    works = []
+    for number in range(2 * walls + rng.randrange(3)):
+        work = {"id": f"W{number}", "title": "Study", "window_months": rng.choice([1, 2]),
+                "allowance": 10 * rng.randint(2 * step, (7 if has_limits else 4) * step),
+                "history": [showing(cuts[0] - 3)] * (rng.random() < 0.15),
+                "loans": [{**showing(rng.choice(cuts)), "travel_days": rng.randrange(2)}] * (rng.random() < 0.15)}
+        if has_limits:
+            work |= {"rest_days": step * rng.choice([0, 1, 2, 2, 4]), "longest_days": step * rng.choice([1, 2, 2, 3, 5])}
+        works.append(work)
+
+    positions = [{"name": f"A{number}", "gallery": "G", "lux": rng.choice([10] * 8 + [5, 99]),
+                  "choices": [work["id"] for work in rng.sample(works, min(len(works), rng.randint(3, 4)))]}
+                 for number in range(walls)]
+    second_opens = rng.randint(1, 2 * periods)
+    exhibitions = [
+        {"name": name, "from": iso(days[0]), "to": iso(days[-1] - 1), "changeover_days": [*map(iso, days[1:-1])],
+         "positions": [*map(copy, positions)]}
+        for name, days in [("A", cuts[:second_opens + 1]), ("B", cuts[second_opens:])] if len(days) > 1]
+
+    museum = {"as_of": iso(as_of), "works": works, "exhibitions": exhibitions, "galleries": [
+        {"name": "G", "lux": 10, "hours": dict.fromkeys(WEEKDAYS, "10:00-11:00"), "exceptions": {}}]}
+    record_what_hung(rng, museum)
+    return museum
+
+
 def record_what_hung(rng, museum):
     """Gives each begun period an empty wall or any work that was nowhere else, in no order."""
     begun = begun_periods(museum)
@@ -245,8 +284,16 @@ class Work:
                 self.place_on |= dict.fromkeys(days, wall_of(showing) if "name" in showing else days)
 
     def add(self, extra):
-        self.exposure |= extra
+        self.exposure = self.exposure | extra
         self.light_in = cache(adder(self.exposure))
+
+    def also_at(self, wall, period, extra, order=0):
+        """Returns a copy that's planned for this period too, whatever rules that breaks."""
+        work = copy(self)
+        work.add(extra)
+        work.wall_on = self.wall_on | dict.fromkeys(period, (period[0], order, wall))
+        work.place_on = self.place_on | dict.fromkeys(period, wall)
+        return work
 
     def windows(self, first, last):
         """Every window that includes a day from `first` through `last`."""
@@ -319,12 +366,48 @@ def hang_as_printed(museum, works, rows):
                     extra = light(museum, position, period)
                     assert name in position["choices"], f"{name} isn't a choice for {wall}"
                     assert works[name].fits(extra), f"{name} can't hang from {iso(period[0])}"
-                    works[name].add(extra)
-                    works[name].wall_on |= dict.fromkeys(period, (period[0], len(hung), wall))
-                    works[name].place_on |= dict.fromkeys(period, wall)
+                    works[name] = works[name].also_at(wall, period, extra, len(hung))
     for work in works.values():
         assert not work.mishandling(), f"{work.id} {work.mishandling()}"
     return hung
+
+
+def groups_of(museum):
+    """Returns each group's positions, once for every period that they have to plan."""
+    groups = []
+    for exhibition in museum["exhibitions"]:
+        for position in exhibition["positions"]:
+            if joined := [(position, period) for period in periods_to_plan(museum, exhibition)]:
+                sharing = [group for group in groups
+                           if any({*other["choices"]} & {*position["choices"]} for other, _ in group)]
+                groups = [group for group in groups if group not in sharing] + [sum(sharing, joined)]
+    return groups
+
+
+def ways_to_hang(museum, record, group):
+    """Returns every set of the group's walls and periods that the work could have, all together."""
+    ways = {frozenset(): Work(museum, record)}
+    for position, period in group:
+        if record["id"] in position["choices"]:
+            wall, extra = wall_of(position), light(museum, position, period)
+            ways |= {way | {(wall, period)}: work.also_at(wall, period, extra)
+                     for way, work in ways.items() if work.fits(extra)}
+
+    # Handling is only judged at the end, since one more period can join two stays that had no rest.
+    return [way for way, work in ways.items() if not work.mishandling()]
+
+
+def check_gaps(museum, hung):
+    """Tries every plan for each small group. None may fill what's filled, and more."""
+    for group in groups_of(museum):
+        filled = {slot for position, period in group if hung[slot := (wall_of(position), period)] != "EMPTY"}
+        if len(filled) < len(group) <= LARGEST_GROUP:
+            fillable = {frozenset()}
+            for record in museum["works"]:
+                ways = ways_to_hang(museum, record, group)
+                fillable = {taken | way for taken in fillable for way in ways if taken.isdisjoint(way)}
+            needless = {(wall, iso(period[0])) for more in fillable if more > filled for wall, period in more - filled}
+            assert not needless, f"{min(needless)} could be filled without emptying another"
 
 
 def last_hung(position):
@@ -446,6 +529,7 @@ def check(museum, trial_days, gallery, output, exit_code):
 
     hung = hang_as_printed(museum, works, rows)
     assert exit_code == int("EMPTY" in hung.values())
+    check_gaps(museum, hung)
     follow_swaps(museum, hung, rows)
 
     @cache
@@ -489,7 +573,7 @@ def check_missing_entry(rng, museum):
 def try_museum(seed):
     """Returns the rare lines that were printed."""
     rng = random.Random(seed)
-    museum = random_museum(rng, has_limits=seed >= MUSEUMS)
+    museum = tight_museum(rng) if seed >= 2 * MUSEUMS else random_museum(rng, has_limits=seed >= MUSEUMS)
     trial_days, gallery = rng.choice([1, 12, 12, 12, 40]), rng.choice(museum["galleries"])
     options = ["--days", str(trial_days)]
     if gallery is not museum["galleries"][0]:
@@ -509,7 +593,7 @@ def try_museum(seed):
 
 def main():
     with ProcessPoolExecutor(4) as pool:
-        seen = Counter(line for lines in pool.map(try_museum, range(2 * MUSEUMS)) for line in lines)
+        seen = Counter(line for lines in pool.map(try_museum, range(2 * MUSEUMS + TIGHT_MUSEUMS)) for line in lines)
 
     assert all(seen[line] >= 5 for line in RARE_LINES), seen
 
