@@ -26,7 +26,7 @@ pub type Plan {
   pub readonly works: List<Work>,
   pub readonly slots: List<Slot>,
   pub readonly hung: List<Size?>,
-  wanted_in: List<List<Size>>,  // For each work, the few slots that it could be in.
+  pub readonly wanted_in: List<List<Size>>,  // For each work, the few slots that it could be in.
 }
   claim @hung.size == @slots.size
   claim @wanted_in.size == @works.size
