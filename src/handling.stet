@@ -78,6 +78,13 @@ pub fn spells_of(work: Work, planned: [Spell]) -> List<Spell> {
   work.commitments.map(commitment => spell_for(commitment)) + planned
 }
 
+// Whether an entry in `hung` has the work at the place on that day.
+pub fn is_up_at(work: Work, place: Place, day: Int) -> Bool {
+  work.commitments.any(commitment => {
+    commitment.display.days.has(day) and spell_for(commitment).place == place
+  })
+}
+
 // Returns the first rule that `spell` would break, if the work also has `spells`.
 pub fn objection(work: Work, spells: [Spell], spell: Spell) -> Objection? {
   claim (result is none) == allows(work, spells, spell)

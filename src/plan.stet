@@ -262,6 +262,21 @@ pub fn Plan.objection(self, slot: Size, work: Size) -> Objection? {
   handling.objection(@works[work], @spells_of(work), @slots[slot].spell())
 }
 
+// Whether the work could have the slot, if it had no others but these earlier ones.
+pub fn Plan.could_follow(self, earlier: [Size], slot: Size, work: Size) -> Bool {
+  if not @slots[slot].choices.has(work) { return false }
+  spells = handling.spells_of(@works[work], earlier.map(other => @slots[other].spell()))
+  handling.objection(@works[work], spells, @slots[slot].spell()) is none
+    and @works[work].can_take(earlier.map(other => @slots[other].display), @slots[slot].display)
+}
+
+// This is only false if no plan has the work in the slot. One that can't have the slot alone could
+// only reach it by staying up, from before the plan begins.
+pub fn Plan.might_hang(self, slot: Size, work: Size) -> Bool {
+  @could_follow([], slot, work)
+    or handling.is_up_at(@works[work], @slots[slot].wall.place(), @slots[0].display.days.first - 1)
+}
+
 // A work that has a stay at this position, too near to rest, could still have the slot by staying
 // up. Returns the slots that it would take on the way, working outward from the stay.
 pub fn Plan.way_to(self, slot: Size, work: Size) -> List<Size> {

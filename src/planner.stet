@@ -2,6 +2,7 @@
 import ./gaps
 import ./groups { is_in_small_group }
 import ./plan { Plan, Slot, keeps_filled }
+import ./small_groups
 import ./work { Work }
 
 pub fn arrange(take works: List<Work>, take slots: List<Slot>) -> Plan {
@@ -16,8 +17,13 @@ pub fn arrange(take works: List<Work>, take slots: List<Slot>) -> Plan {
 
     has_filled = gaps.fill(edit plan)
     settle(edit plan)
-    if not has_filled { return plan }
+    if not has_filled { break }
   }
+
+  // This comes last, since it may move every work in a group where a few moves would have done.
+  small_groups.fill(edit plan)
+  settle(edit plan)
+  plan
 }
 
 // In a group of 16 slots or fewer, none is empty that could be filled without emptying another.
