@@ -25,9 +25,14 @@ pub type Covers {
   pub readonly all: Subset,
   last_step: List<Step?>,  // For each subset, unless it's empty or can't be filled.
 }
+  claim @last_step.size == @all + 1
+  claim every slots: Subset {
+    if @last_step.get(slots) is some(some(step)) { includes(@all, slots) and step.rest < slots }
+  }
 
 pub fn Covers.new(size: Size) -> Covers {
   require size <= largest_group
+  claim result.all == (1 << size) - 1
 
   Covers { all: u16((1 << size) - 1), last_step: List.filled<Step?>(1 << size, none) }
 }
@@ -36,16 +41,43 @@ pub fn Covers.can_fill(self, slots: Subset) -> Bool {
   slots == 0 or @last_step.get(slots) is some(some(_))
 }
 
+// Whatever could be filled before, apart from `more`, can now be filled along with it.
+pub spec fn Covers.builds_on(self, before: Covers, more: Subset) -> Bool {
+  every rest: Subset {
+    if before.can_fill(rest) and rest & more == 0 { @can_fill(rest | more) }
+  }
+}
+
 // Adds a work that can have any one of `options`, or stay in store.
 pub fn Covers.add(edit self, work: Size, options: [Subset]) {
+  proved require every option in options { includes(@all, option) }
+  claim @all == old @all and @builds_on(old self, 0)
+  claim every option in options { @builds_on(old self, option) }
+
   before = copy self
-  for option in options { @add_share(before, Share { work, slots: option }) }
+  for at, option in options {
+    invariant @all == before.all and @builds_on(before, 0)
+    invariant every done in options[..at] { @builds_on(before, done) }
+
+    @add_share(before, Share { work, slots: option })
+  }
 }
 
 fn Covers.add_share(edit self, before: Covers, share: Share) {
+  proved require @all == before.all and includes(@all, share.slots) and @builds_on(before, 0)
+  claim @all == old @all and @builds_on(old self, 0) and @builds_on(before, share.slots)
+
   others = @all & ~share.slots
   var rest = others
   loop {
+    decreases rest
+    invariant @all == old @all and @builds_on(old self, 0) and includes(others, rest)
+    invariant every done: Subset {
+      if done > rest and includes(others, done) and before.can_fill(done) {
+        @can_fill(done | share.slots)
+      }
+    }
+
     if before.can_fill(rest) and not @can_fill(rest | share.slots) {
       @last_step[rest | share.slots] = Step { work: share.work, rest }
     }
@@ -55,18 +87,49 @@ fn Covers.add_share(edit self, before: Covers, share: Share) {
   }
 }
 
+pub spec fn Covers.can_always_add(self, more: Subset) -> Bool {
+  every slots: Subset {
+    if @can_fill(slots) { @can_fill(slots | more) }
+  }
+}
+
 // Returns the slots that need no more works, since they can be filled along with whatever else can.
 pub fn Covers.well_supplied(self) -> Subset {
+  claim every more: Subset {
+    if includes(result, more) { @can_always_add(more) }
+  }
+
   var found: Subset = 0
   for at in 0..largest_group {
-    if @can_always_add(only(at)) { found |= only(at) }
+    invariant every more: Subset {
+      if includes(found, more) { @can_always_add(more) }
+    }
+
+    slot = only(at)
+    if not @is_well_supplied(slot) { continue }
+    prove every more: Subset, slots: Subset {
+      if includes(found | slot, more) and @can_fill(slots) { @can_fill(slots | more) }
+    } by {
+      prove @can_always_add(more & found)
+      prove @can_fill(slots | (more & found))
+      prove @can_fill(slots | (more & found) | slot)
+      prove slots | more == slots | (more & found) or slots | more == slots | (more & found) | slot
+    }
+
+    found |= slot
   }
 
   found
 }
 
-fn Covers.can_always_add(self, more: Subset) -> Bool {
+fn Covers.is_well_supplied(self, more: Subset) -> Bool {
+  claim if result { @can_always_add(more) }
+
   for slots in 0..@last_step.size {
+    invariant every done: Subset {
+      if done < slots and @can_fill(done) { @can_fill(done | more) }
+    }
+
     if @can_fill(u16(slots)) and not @can_fill(u16(slots) | more) { return false }
   }
 
@@ -75,8 +138,18 @@ fn Covers.can_always_add(self, more: Subset) -> Bool {
 
 // Adds to `filled` until no larger subset can be filled. Earlier slots are tried first.
 pub fn Covers.fullest(self, filled: Subset) -> Subset {
+  claim includes(result, filled)
+  claim every more: Subset {
+    if @can_fill(more) and includes(more, result) { more == result }
+  }
+
   var best = filled
   for slots in 0..@last_step.size {
+    invariant includes(best, filled)
+    invariant every done: Subset {
+      if done < slots and @can_fill(done) and includes(done, best) { done == best }
+    }
+
     if includes(u16(slots), best) and @can_fill(u16(slots)) { best = u16(slots) }
   }
 
@@ -86,9 +159,22 @@ pub fn Covers.fullest(self, filled: Subset) -> Subset {
 // Divides the slots among the works.
 pub fn Covers.share_out(self, slots: Subset) -> List<Share> {
   require @can_fill(slots)
+  claim every at in 0..largest_group {
+    if includes(slots, only(at)) {
+      any share in result { includes(share.slots, only(at)) }
+    }
+  }
 
   var shares = List<Share>(), left = slots
-  while @last_step[left] is some(step) {
+  while left != 0 {
+    decreases left
+    invariant every at in 0..largest_group {
+      if includes(slots, only(at)) and not includes(left, only(at)) {
+        any share in shares { includes(share.slots, only(at)) }
+      }
+    }
+
+    step = @last_step[left] else panic("each step builds on slots that can be filled")
     shares.push(Share { work: step.work, slots: left & ~step.rest })
     left = step.rest
   }

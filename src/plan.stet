@@ -26,7 +26,7 @@ pub type Plan {
   pub readonly works: List<Work>,
   pub readonly slots: List<Slot>,
   pub readonly hung: List<Size?>,
-  pub readonly wanted_in: List<List<Size>>,  // For each work, the few slots that it could be in.
+  wanted_in: List<List<Size>>,  // For each work, the few slots that it could be in.
 }
   claim @hung.size == @slots.size
   claim @wanted_in.size == @works.size
@@ -124,6 +124,15 @@ fn slots_listing(slots: [Slot], work: Size) -> List<Size> {
   }
 
   found
+}
+
+pub fn Plan.wanting(self, work: Size) -> [Size] {
+  claim every slot in result { slot < @slots.size and @slots[slot].choices.has(work) }
+  claim every slot in 0..@slots.size {
+    if @slots[slot].choices.has(work) { result.has(slot) }
+  }
+
+  @wanted_in[work]
 }
 
 // How many of the slot's choices were passed over, which is all of them if it's empty.
