@@ -10,7 +10,7 @@ import ./exhibitions { are_slots_for, has_no_double_booking }
 import ./handling { Place, Spell, all_spells }
 import ./hangings { has_hung_at, hung_light, is_on_a_wall, says_what_hung }
 import ./museum { Museum, WorkRecord }
-import ./plan { Plan, Slot, planned_exposure, planned_spells }
+import ./plan { Plan, Slot, is_in_date_order, planned_exposure, planned_spells }
 import ./planner { fills_small_groups, is_settled }
 import ./windows { every_window_is_listed, is_rolling_window }
 import ./work { Work }
@@ -125,7 +125,10 @@ pub fn plan_for(museum: Museum, spare_days: Size) -> Plan {
     }
   }
 
-  plan = planner.arrange(collection.works_of(museum, spare_days), exhibitions.slots_of(museum))
+  works = collection.works_of(museum, spare_days)
+  slots = exhibitions.slots_of(museum)
+  proof slots_follow_what_hung(museum, works, slots)
+  plan = planner.arrange(works, slots)
   prove every slot, chosen in plan.hung {
     if chosen is some(work) {
       is_within_allowance(museum, plan, work, plan.slots[slot].display.days)

@@ -138,7 +138,7 @@ fn Covers.is_well_supplied(self, more: Subset) -> Bool {
 
 // Adds to `filled` until no larger subset can be filled. Earlier slots are tried first.
 pub fn Covers.fullest(self, filled: Subset) -> Subset {
-  claim includes(result, filled)
+  claim includes(result, filled) and (result == filled or result <= @all)
   claim every more: Subset {
     if @can_fill(more) and includes(more, result) { more == result }
   }

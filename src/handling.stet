@@ -1,6 +1,7 @@
 // The limits on how a work is handled, whatever light it has to spare.
 part proofs/handling
 
+import time { DayNumber }
 import ./days { Span }
 import ./work { Commitment, RestDays, Work }
 
@@ -78,8 +79,19 @@ pub fn spells_of(work: Work, planned: [Spell]) -> List<Spell> {
   work.commitments.map(commitment => spell_for(commitment)) + planned
 }
 
+// If `hung` has the work anywhere from `start` on, it has been there since the day before.
+pub spec fn went_up_before(work: Work, start: Int) -> Bool {
+  every place: Place, day: Int, earlier: Int {
+    if is_at(all_spells(work, []), place, day) and start - 1 <= earlier <= day {
+      is_at(all_spells(work, []), place, earlier)
+    }
+  }
+}
+
 // Whether an entry in `hung` has the work at the place on that day.
 pub fn is_up_at(work: Work, place: Place, day: Int) -> Bool {
+  claim result == is_at(all_spells(work, []), place, day)
+
   work.commitments.any(commitment => {
     commitment.display.days.has(day) and spell_for(commitment).place == place
   })

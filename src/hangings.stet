@@ -269,3 +269,10 @@ pub fn latest(position: Position) -> Text? {
   first = try position.hung.keys().max_by(date => date.day_number())
   position.hung[first]
 }
+
+// Every entry's period began before `as_of`.
+pub proof fn has_hung_since_as_of(museum: Museum, id: Name, place: Place, day: Int, earlier: Int) {
+  require says_what_hung(museum) and has_hung_at(museum, id, place, day)
+  require time.epoch_day(museum.as_of) - 1 <= earlier <= day
+  claim has_hung_at(museum, id, place, earlier)
+}

@@ -3,7 +3,9 @@
 part proofs/plan
 
 import ./days { Span }
-import ./handling { Objection, Place, Spell, all_spells, allows, is_interrupted, is_well_handled }
+import ./handling {
+  Objection, Place, Spell, all_spells, allows, is_interrupted, is_well_handled, went_up_before,
+}
 import ./light { Display }
 import ./work { Work }
 
@@ -64,6 +66,15 @@ pub spec fn handles_works_well(works: [Work], slots: [Slot], hung: [Size?]) -> B
   opaque
   every work in 0..works.size {
     is_well_handled(works[work], planned_spells(slots, hung, work))
+  }
+}
+
+// The slots are in order of their first days, and begin after the entries in `hung` do.
+pub spec fn is_in_date_order(works: [Work], slots: [Slot]) -> Bool {
+  opaque
+  every at, slot in slots {
+    every earlier in 0..at { slots[earlier].display.days.first <= slot.display.days.first }
+      and every work in works { went_up_before(work, slot.display.days.first) }
   }
 }
 
@@ -271,8 +282,24 @@ pub fn Plan.objection(self, slot: Size, work: Size) -> Objection? {
   handling.objection(@works[work], @spells_of(work), @slots[slot].spell())
 }
 
-// Whether the work could have the slot, if it had no others but these earlier ones.
+// The work could have the slot, if it had no others but these earlier ones.
+pub spec fn Plan.is_free_after(self, earlier: [Size], slot: Size, work: Size) -> Bool {
+  opaque
+  slot < @slots.size
+    and work < @works.size
+    and every other in earlier { other < @slots.size }
+    and @slots[slot].choices.has(work)
+    and allows(
+      @works[work],
+      all_spells(@works[work], earlier.map(other => @slots[other].spell())),
+      @slots[slot].spell(),
+    )
+    and @works[work].fits(earlier.map(other => @slots[other].display), @slots[slot].display)
+}
+
 pub fn Plan.could_follow(self, earlier: [Size], slot: Size, work: Size) -> Bool {
+  claim result == @is_free_after(earlier, slot, work)
+
   if not @slots[slot].choices.has(work) { return false }
   spells = handling.spells_of(@works[work], earlier.map(other => @slots[other].spell()))
   handling.objection(@works[work], spells, @slots[slot].spell()) is none
@@ -282,6 +309,13 @@ pub fn Plan.could_follow(self, earlier: [Size], slot: Size, work: Size) -> Bool 
 // This is only false if no plan has the work in the slot. One that can't have the slot alone could
 // only reach it by staying up, from before the plan begins.
 pub fn Plan.might_hang(self, slot: Size, work: Size) -> Bool {
+  proved require is_in_date_order(@works, @slots) and slot < @slots.size
+  claim every other: Plan {
+    if @has_alternative(other) and other.hung[slot] == work { result }
+  } by {
+    fits_alone_or_stayed_up(self, other, slot, work)
+  }
+
   @could_follow([], slot, work)
     or handling.is_up_at(@works[work], @slots[slot].wall.place(), @slots[0].display.days.first - 1)
 }

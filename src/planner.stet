@@ -1,11 +1,12 @@
 // Chooses the work for each slot. Slots that come first in the list win ties.
 import ./gaps
 import ./groups { is_in_small_group }
-import ./plan { Plan, Slot, keeps_filled }
+import ./plan { Plan, Slot, filling_makes_no_gap_needless, is_in_date_order, keeps_filled }
 import ./small_groups
 import ./work { Work }
 
 pub fn arrange(take works: List<Work>, take slots: List<Slot>) -> Plan {
+  proved require is_in_date_order(works, slots)
   claim identical(result.works, old works) and identical(result.slots, old slots)
   claim is_settled(result) and fills_small_groups(result)
   claim terminates
@@ -22,7 +23,9 @@ pub fn arrange(take works: List<Work>, take slots: List<Slot>) -> Plan {
 
   // This comes last, since it may move every work in a group where a few moves would have done.
   small_groups.fill(edit plan)
+  spec filled = plan
   settle(edit plan)
+  proof filling_makes_no_gap_needless(filled, plan)
   plan
 }
 

@@ -1,55 +1,175 @@
 // Fills every gap that can be filled in a small group, by planning the whole group afresh. Each
 // rule is about one work, so it lists what each work could have, and leaves it to `Covers` to fit
 // those together.
-import ./covers { Covers, Share, Subset, includes, only }
-import ./groups { small_group_of }
-import ./plan { Plan }
+part proofs/small_groups
+
+import ./covers { Covers, Share, Subset, includes, largest_group, only }
+import ./groups { is_in_small_group, is_small_group, small_group_of }
+import ./plan {
+  Plan, filling_makes_no_gap_needless, fits_after_earlier_slots, is_in_date_order, keeps_filled,
+}
 
 pub fn fill(edit plan: Plan) {
+  proved require is_in_date_order(plan.works, plan.slots)
+  claim identical(plan.works, old plan.works) and identical(plan.slots, old plan.slots)
+  claim keeps_filled(old plan.hung, plan.hung)
+  claim every slot in 0..plan.slots.size {
+    if is_in_small_group(plan.slots, slot) { not plan.is_needless_gap(slot) }
+  }
+
   var is_done = List.filled(plan.slots.size, false)
   for slot in 0..plan.slots.size {
+    invariant identical(plan.works, old plan.works) and identical(plan.slots, old plan.slots)
+    invariant keeps_filled(old plan.hung, plan.hung) and is_done.size == plan.slots.size
+    invariant every seen in 0..plan.slots.size {
+      if is_done[seen] or (seen < slot and is_in_small_group(plan.slots, seen)) {
+        not plan.is_needless_gap(seen)
+      }
+    }
+
     if plan.hung[slot] is not none or is_done[slot] { continue }
     group = small_group_of(plan, slot) else continue
+    spec before = plan
     fill_group(edit plan, group)
-    for member in group { is_done[member] = true }
+    proof filling_makes_no_gap_needless(before, plan)
+    spec was_done = is_done
+    for member in group {
+      invariant is_done.size == was_done.size
+      invariant every seen in 0..is_done.size {
+        if is_done[seen] { was_done[seen] or group.has(seen) }
+      }
+
+      is_done[member] = true
+    }
   }
 }
 
 // A group that can't be any fuller is left just as it is.
 fn fill_group(edit plan: Plan, group: [Size]) {
+  proved require can_search(plan, group)
+  claim identical(plan.works, old plan.works) and identical(plan.slots, old plan.slots)
+  claim keeps_filled(old plan.hung, plan.hung)
+  claim every slot in group { not plan.is_needless_gap(slot) }
+
   covers = covers_of(plan, group)
   filled = filled_in(plan, group)
   fullest = covers.fullest(filled)
   if fullest != filled { rehang(edit plan, group, covers.share_out(fullest)) }
+  prove fills(plan.hung, group, fullest)
+  prove every at in 0..group.size {
+    if includes(filled, only(at)) { includes(fullest, only(at)) }
+  }
+
+  proof fullest_has_no_needless_gap(plan, group, covers, fullest)
 }
 
 fn covers_of(plan: Plan, group: [Size]) -> Covers {
+  proved require can_search(plan, group)
+  claim covers_every_plan(plan, group, plan.works.size, result)
+
   var covers = Covers(group.size), in_need = copy group
+  proof no_works_fill_nothing(plan, group, covers)
   for work in 0..plan.works.size {
+    invariant covers.all == (1 << group.size) - 1
+    invariant covers_every_plan(plan, group, work, covers)
+    invariant are_all_in_need(in_need, group, covers)
+
     // A position may have hundreds of choices, but only a few can add to what the others fill.
-    if not in_need.any(slot => plan.might_hang(slot, work)) { continue }
-    covers.add(work, options_for(plan, group, work))
-    in_need = members_of(group, ~covers.well_supplied())
+    if not might_hang_in_any(plan, in_need, work) {
+      proof a_spare_work_adds_nothing(plan, group, work, covers, in_need)
+      continue
+    }
+
+    spec before = covers
+    options = options_for(plan, group, work)
+    covers.add(work, options)
+    proof every_option_is_added(plan, group, work, options, before, covers)
+    in_need = slots_in_need(group, covers)
   }
 
   covers
 }
 
+fn slots_in_need(group: [Size], covers: Covers) -> List<Size> {
+  proved require group.size <= largest_group and group.strictly_sorted((a, b) => a < b)
+  claim are_all_in_need(result, group, covers)
+
+  supplied = covers.well_supplied()
+  prove every at in 0..largest_group {
+    includes(~supplied, only(at)) or includes(supplied, only(at))
+  }
+
+  members_of(group, ~supplied)
+}
+
+fn might_hang_in_any(plan: Plan, slots: [Size], work: Size) -> Bool {
+  proved require is_in_date_order(plan.works, plan.slots)
+    and every slot in slots { slot < plan.slots.size }
+  claim result or every slot in slots { is_never_in(plan, slot, work) }
+
+  for slot in slots {
+    if plan.might_hang(slot, work) { return true }
+  }
+
+  false
+}
+
 // Returns each subset of the group that the work could have, all together.
 fn options_for(plan: Plan, group: [Size], work: Size) -> List<Subset> {
+  proved require can_search(plan, group)
+  claim every option in result { option < 1 << group.size }
+  claim has_every_option(plan, group, group.size, work, result)
+
   var options: List<Subset> = [0]
   for at, slot in group {
-    if not plan.might_hang(slot, work) { continue }
-    with_room = options.filter(earlier => plan.could_follow(members_of(group, earlier), slot, work))
-    options.append(with_room.map(earlier => earlier | only(at)))
+    invariant every option in options { option < 1 << at }
+    invariant has_every_option(plan, group, at, work, options)
+
+    if plan.might_hang(slot, work) { options.append(extended(plan, group, options, at, work)) }
   }
 
   options
 }
 
+// Adds the slot at `at` to each of the options that has room for it, and leaves out the rest.
+fn extended(plan: Plan, group: [Size], options: [Subset], at: Size, work: Size) -> List<Subset> {
+  proved require can_search(plan, group) and at < group.size
+  proved require every option in options { option < 1 << at }
+  claim every option in result { option < 1 << (at + 1) }
+  claim every option in options {
+    if leads_on(plan, group, option, at, work) { result.has(option | only(at)) }
+  }
+
+  var longer = List<Subset>()
+  for done, option in options {
+    invariant every seen in longer { seen < 1 << (at + 1) }
+    invariant every seen in options[..done] {
+      if leads_on(plan, group, seen, at, work) { longer.has(seen | only(at)) }
+    }
+
+    earlier = members_of(group, option)
+    prove every other: Plan {
+      if leads_on_in(plan, other, group, option, at, work) {
+        plan.is_free_after(earlier, group[at], work)
+      }
+    } by {
+      next_slot_fits(plan, other, group, earlier, at, work)
+    }
+
+    if plan.could_follow(earlier, group[at], work) { longer.push(option | only(at)) }
+  }
+
+  longer
+}
+
 fn members_of(group: [Size], subset: Subset) -> List<Size> {
+  proved require group.size <= largest_group and group.strictly_sorted((a, b) => a < b)
+  claim are_members(result, group, group.size, subset)
+
   var members = List<Size>()
   for at, slot in group {
+    invariant are_members(members, group, at, subset)
+
     if includes(subset, only(at)) { members.push(slot) }
   }
 
@@ -57,8 +177,17 @@ fn members_of(group: [Size], subset: Subset) -> List<Size> {
 }
 
 fn filled_in(plan: Plan, group: [Size]) -> Subset {
+  proved require can_search(plan, group)
+  claim result < 1 << group.size
+  claim every at, slot in group { includes(result, only(at)) == (plan.hung[slot] is not none) }
+
   var filled: Subset = 0
   for at, slot in group {
+    invariant filled < 1 << at
+    invariant every seen in 0..group.size {
+      includes(filled, only(seen)) == (seen < at and plan.hung[group[seen]] is not none)
+    }
+
     if plan.hung[slot] is not none { filled |= only(at) }
   }
 
@@ -67,14 +196,31 @@ fn filled_in(plan: Plan, group: [Size]) -> Subset {
 
 // Works come down from the last day and go up from the first, so no stay is split on the way.
 fn rehang(edit plan: Plan, group: [Size], shares: [Share]) {
+  proved require can_search(plan, group)
+  claim identical(plan.works, old plan.works) and identical(plan.slots, old plan.slots)
+  claim every slot in 0..plan.slots.size {
+    group.has(slot) or plan.hung[slot] == old plan.hung[slot]
+  }
+
+  claim every share in shares { fills(plan.hung, group, share.slots) }
+
   for slot in reverse group {
     if not plan.try_take_down(slot) { panic("a work's last slot can be emptied") }
   }
 
   for share in shares {
-    for slot in members_of(group, share.slots) {
-      is_up = plan.slots[slot].choices.has(share.work) and plan.try_hang(slot, share.work)
-      if not is_up { panic("a work can have any of its options") }
-    }
+    hang_in(edit plan, members_of(group, share.slots), share.work)
+  }
+}
+
+fn hang_in(edit plan: Plan, slots: [Size], work: Size) {
+  claim identical(plan.works, old plan.works) and identical(plan.slots, old plan.slots)
+  claim every slot, chosen in plan.hung {
+    if slots.has(slot) { chosen == work } else { chosen == old plan.hung[slot] }
+  }
+
+  for slot in slots {
+    is_up = plan.slots[slot].choices.has(work) and plan.try_hang(slot, work)
+    if not is_up { panic("a work can have any of its options") }
   }
 }

@@ -18,6 +18,41 @@ proof fn bookings_end_with_the_file(museum: Museum, plan: Plan, work: Size, day:
   prove every slot in plan.slots { slot.display.days.last <= day }
 }
 
+proof fn slots_follow_what_hung(museum: Museum, works: [Work], slots: [Slot]) {
+  require says_what_hung(museum) and are_slots_for(museum, slots)
+  require works.size == museum.works.size
+    and every at, work in works { is_work_for(museum, museum.works[at], work) }
+  require every at in 1..slots.size {
+    slots[at - 1].display.days.first <= slots[at].display.days.first
+  }
+
+  claim is_in_date_order(works, slots)
+
+  prove every slot in slots { slot.display.days.first >= time.epoch_day(museum.as_of) }
+  prove every at, work in works { handling.went_up_before(work, time.epoch_day(museum.as_of)) } by {
+    entries_have_begun(museum, museum.works[at], work)
+  }
+
+  prove every at in 0..slots.size {
+    every earlier in 0..at {
+      slots[earlier].display.days.first <= slots[at].display.days.first
+    }
+  }
+}
+
+proof fn entries_have_begun(museum: Museum, record: WorkRecord, work: Work) {
+  require says_what_hung(museum) and is_work_for(museum, record, work)
+
+  spec spells = all_spells(work, [])
+  claim every place: Place, day: Int, earlier: Int {
+    if handling.is_at(spells, place, day) and time.epoch_day(museum.as_of) - 1 <= earlier <= day {
+      handling.is_at(spells, place, earlier)
+    }
+  } by {
+    hangings.has_hung_since_as_of(museum, record.id, place, day, earlier)
+  }
+}
+
 proof fn hung_work_is_safe(museum: Museum, plan: Plan, slot: Size, work: Size) {
   require slot < plan.slots.size and plan.hung[slot] == work and work < museum.works.size
   require is_work_for(museum, museum.works[work], plan.works[work])

@@ -50,6 +50,86 @@ pub proof fn only_an_interruption_matters(work: Work, fewer: [Spell], more: [Spe
   }
 }
 
+// A spell keeps the rules without the later ones, since they can't be joining it to an entry in
+// `hung`.
+pub proof fn later_spells_are_not_needed(
+  work: Work,
+  planned: [Spell],
+  earlier: [Spell],
+  spell: Spell,
+) {
+  require is_well_handled(work, planned) and planned.has(spell)
+  require went_up_before(work, spell.days.first)
+  require every other in earlier { planned.has(other) and other.days.last < spell.days.first }
+  require every other in planned {
+    work.is_uncommitted(other.days) and (earlier.has(other) or other.days.first >= spell.days.first)
+  }
+
+  claim allows(work, all_spells(work, earlier), spell)
+
+  spec fixed = all_spells(work, [])
+  spec fewer = all_spells(work, earlier)
+  spec more = all_spells(work, planned)
+  prove allows(work, more, spell)
+  days_are_fixed_or_planned(work, planned, spell.place)
+  days_are_fixed_or_planned(work, earlier, spell.place)
+  prove is_on_show(planned, spell.days.first)
+  prove not is_at(fixed, spell.place, spell.days.first)
+  prove every day: Int {
+    if day > spell.days.last {
+      not is_at(fixed, spell.place, day) and not is_on_show(earlier, day)
+    }
+  }
+
+  prove every day: Int {
+    if is_on_show(fewer, day) { is_on_show(more, day) }
+  }
+
+  prove every day: Int {
+    if day < spell.days.first and is_at(more, spell.place, day) { is_at(fewer, spell.place, day) }
+  }
+
+  prove is_rested(fewer, spell, work.rest_days)
+}
+
+// It keeps them with no others at all, unless the work was at its place before the plan began.
+pub proof fn no_spells_are_needed(work: Work, planned: [Spell], spell: Spell, start: DayNumber) {
+  require is_well_handled(work, planned) and planned.has(spell)
+  require went_up_before(work, start) and not is_at(all_spells(work, []), spell.place, start - 1)
+  require every other in planned {
+    work.is_uncommitted(other.days) and other.days.first >= start
+  }
+
+  claim allows(work, all_spells(work, []), spell)
+
+  spec fixed = all_spells(work, [])
+  spec more = all_spells(work, planned)
+  prove allows(work, more, spell)
+  days_are_fixed_or_planned(work, planned, spell.place)
+  prove not is_at(more, spell.place, start - 1)
+  prove every day: Int {
+    if day >= start { not is_at(fixed, spell.place, day) }
+  }
+
+  prove is_rested(fixed, spell, work.rest_days)
+}
+
+proof fn days_are_fixed_or_planned(work: Work, planned: [Spell], place: Place?) {
+  require every spell in planned { work.is_uncommitted(spell.days) }
+
+  spec fixed = all_spells(work, [])
+  spec spells = all_spells(work, planned)
+  claim every day: Int {
+    is_on_show(spells, day) == (is_on_show(fixed, day) or is_on_show(planned, day))
+  }
+
+  claim every day: Int {
+    is_at(spells, place, day) == (is_at(fixed, place, day) or is_at(planned, place, day))
+  }
+
+  claim every day: Int { not (is_on_show(fixed, day) and is_on_show(planned, day)) }
+}
+
 proof fn own_days_make_no_difference(work: Work, fewer: [Spell], more: [Spell], extra: Spell) {
   require is_one_more(fewer, more, extra)
   claim allows(work, fewer, extra) == allows(work, more, extra)

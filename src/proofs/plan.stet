@@ -47,6 +47,96 @@ proof fn coming_down(plan: Plan, slot: Size, work: Size) {
   handling.only_an_interruption_matters(plan.works[work], fewer, more, plan.slots[slot].spell())
 }
 
+// Any plan can be built up in order of date, so trying the slots in that order misses none.
+pub proof fn fits_after_earlier_slots(
+  plan: Plan,
+  other: Plan,
+  earlier: [Size],
+  slot: Size,
+  work: Size,
+) {
+  require plan.has_alternative(other) and is_in_date_order(plan.works, plan.slots)
+  require holds(other.hung, slot, work) and earlier.strictly_sorted((a, b) => a < b)
+  require every at: Size {
+    earlier.has(at) == (at < slot and holds(other.hung, at, work))
+  }
+
+  claim plan.is_free_after(earlier, slot, work)
+
+  prove every at in earlier {
+    at < slot and plan.slots[at].display.days.last < plan.slots[slot].display.days.first
+  }
+
+  spec spells = earlier.map(at => plan.slots[at].spell())
+  spec displays = earlier.map(at => plan.slots[at].display)
+  prove every at in 0..slot {
+    if holds(other.hung, at, work) { spells.has(plan.slots[at].spell()) }
+  }
+
+  handling.later_spells_are_not_needed(
+    plan.works[work],
+    planned_spells(plan.slots, other.hung, work),
+    spells,
+    plan.slots[slot].spell(),
+  )
+
+  spec holders = range_list(0, slot).filter(at => holds(other.hung, at, work))
+  prove every at in 0..slot {
+    if holds(other.hung, at, work) { holders.has(at) }
+  }
+
+  prove every at in earlier { holders.has(at) }
+  prove every at in holders { 0 <= at < slot and earlier.has(at) }
+  same_members_sorted<Int>(earlier, holders, (a, b) => a < b)
+  prove every window: Span {
+    displays.sum(display => display.exposure_in(window))
+        + plan.slots[slot].display.exposure_in(window)
+      <= planned_exposure(plan.slots, other.hung, work, window)
+  } by {
+    prove displays.sum(display => display.exposure_in(window))
+      == earlier.sum(at => exposure_from(plan.slots, other.hung, at, work, window))
+    only_holders_give_light(plan.slots, other.hung, work, window, slot)
+    later_slots_add_light(plan.slots, other.hung, work, window, slot)
+  }
+
+  prove plan.works[work].fits(displays, plan.slots[slot].display)
+}
+
+proof fn fits_alone_or_stayed_up(plan: Plan, other: Plan, slot: Size, work: Size) {
+  require plan.has_alternative(other) and is_in_date_order(plan.works, plan.slots)
+  require holds(other.hung, slot, work)
+
+  spec start = plan.slots[0].display.days.first
+  spec spell = plan.slots[slot].spell()
+  spec was_up = handling.is_at(all_spells(plan.works[work], []), spell.place, start - 1)
+  claim was_up or plan.is_free_after([], slot, work)
+
+  if not was_up {
+    handling.no_spells_are_needed(
+      plan.works[work],
+      planned_spells(plan.slots, other.hung, work),
+      spell,
+      start,
+    )
+  }
+
+  prove every window: Span {
+    plan.slots[slot].display.exposure_in(window)
+      <= planned_exposure(plan.slots, other.hung, work, window)
+  } by {
+    later_slots_add_light(plan.slots, other.hung, work, window, slot)
+  }
+
+  prove plan.works[work].fits([], plan.slots[slot].display)
+}
+
+proof fn later_slots_add_light(slots: [Slot], hung: [Size?], work: Size, window: Span, slot: Size) {
+  require slot < slots.size and holds(hung, slot, work)
+  claim range_list(0, slot).sum(at => exposure_from(slots, hung, at, work, window))
+      + slots[slot].display.exposure_in(window)
+    <= planned_exposure(slots, hung, work, window)
+}
+
 proof fn same_spells(slots: [Slot], one: [Size?], other: [Size?], work: Int) {
   require every slot in 0..slots.size { holds(one, slot, work) == holds(other, slot, work) }
   claim planned_spells(slots, one, work) == planned_spells(slots, other, work)
@@ -87,5 +177,12 @@ proof fn only_holders_give_light(
 
   if count > 0 {
     only_holders_give_light(slots, hung, work, window, count - 1)
+  }
+}
+
+pub proof fn filling_makes_no_gap_needless(before: Plan, after: Plan) {
+  require before.has_alternative(after) and keeps_filled(before.hung, after.hung)
+  claim every slot in 0..after.slots.size {
+    if after.is_needless_gap(slot) { before.is_needless_gap(slot) }
   }
 }
