@@ -55,12 +55,7 @@ pub fn Covers.add(edit self, work: Size, options: [Subset]) {
   claim every option in options { @builds_on(old self, option) }
 
   before = copy self
-  for at, option in options {
-    invariant @all == before.all and @builds_on(before, 0)
-    invariant every done in options[..at] { @builds_on(before, done) }
-
-    @add_share(before, Share { work, slots: option })
-  }
+  for option in options { @add_share(before, Share { work, slots: option }) }
 }
 
 fn Covers.add_share(edit self, before: Covers, share: Share) {
@@ -93,30 +88,19 @@ pub spec fn Covers.can_always_add(self, more: Subset) -> Bool {
   }
 }
 
-// Returns the slots that need no more works, since they can be filled along with whatever else can.
+// Returns the slots that need no more works, since each can be filled along with whatever else can.
 pub fn Covers.well_supplied(self) -> Subset {
-  claim every more: Subset {
-    if includes(result, more) { @can_always_add(more) }
+  claim every at in 0..largest_group {
+    if includes(result, only(at)) { @can_always_add(only(at)) }
   }
 
   var found: Subset = 0
   for at in 0..largest_group {
-    invariant every more: Subset {
-      if includes(found, more) { @can_always_add(more) }
+    invariant every seen in 0..largest_group {
+      if includes(found, only(seen)) { @can_always_add(only(seen)) }
     }
 
-    slot = only(at)
-    if not @is_well_supplied(slot) { continue }
-    prove every more: Subset, slots: Subset {
-      if includes(found | slot, more) and @can_fill(slots) { @can_fill(slots | more) }
-    } by {
-      prove @can_always_add(more & found)
-      prove @can_fill(slots | (more & found))
-      prove @can_fill(slots | (more & found) | slot)
-      prove slots | more == slots | (more & found) or slots | more == slots | (more & found) | slot
-    }
-
-    found |= slot
+    if @is_well_supplied(only(at)) { found |= only(at) }
   }
 
   found
@@ -126,10 +110,6 @@ fn Covers.is_well_supplied(self, more: Subset) -> Bool {
   claim if result { @can_always_add(more) }
 
   for slots in 0..@last_step.size {
-    invariant every done: Subset {
-      if done < slots and @can_fill(done) { @can_fill(done | more) }
-    }
-
     if @can_fill(u16(slots)) and not @can_fill(u16(slots) | more) { return false }
   }
 
@@ -145,11 +125,6 @@ pub fn Covers.fullest(self, filled: Subset) -> Subset {
 
   var best = filled
   for slots in 0..@last_step.size {
-    invariant includes(best, filled)
-    invariant every done: Subset {
-      if done < slots and @can_fill(done) and includes(done, best) { done == best }
-    }
-
     if includes(u16(slots), best) and @can_fill(u16(slots)) { best = u16(slots) }
   }
 

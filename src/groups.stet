@@ -1,10 +1,12 @@
 // Slots are in one group if they share a choice, directly or through other slots. What hangs in one
 // group makes no difference to any other.
+part proofs/groups
+
 import ./covers { largest_group }
 import ./plan { Plan, Slot }
 
 // None of the members' choices is wanted anywhere else, so they make up whole groups.
-pub spec fn is_self_contained(slots: [Slot], members: [Size]) -> Bool {
+spec fn is_self_contained(slots: [Slot], members: [Size]) -> Bool {
   every member in members { has_rivals_of(slots, members, member) }
 }
 
@@ -13,7 +15,7 @@ spec fn has_rivals_of(slots: [Slot], members: [Size], member: Size) -> Bool {
     and every work in slots[member].choices { has_all_wanting(slots, members, work) }
 }
 
-pub spec fn has_all_wanting(slots: [Slot], members: [Size], work: Size) -> Bool {
+spec fn has_all_wanting(slots: [Slot], members: [Size], work: Size) -> Bool {
   every slot in 0..slots.size {
     if slots[slot].choices.has(work) { members.has(slot) }
   }
@@ -45,10 +47,7 @@ pub fn small_group_of(plan: Plan, slot: Size) -> List<Size>? {
     invariant every member in members[..done] { has_rivals_of(plan.slots, members, member) }
 
     member = members[done]
-    spec before = members
     for at, work in plan.slots[member].choices {
-      invariant members.size <= largest_group and before.is_prefix_of(members)
-      invariant are_in_group_of(plan.slots, members, slot)
       invariant every seen in plan.slots[member].choices[..at] {
         has_all_wanting(plan.slots, members, seen)
       }
@@ -83,26 +82,4 @@ fn try_add(edit members: List<Size>, more: [Size]) -> Bool {
   }
 
   true
-}
-
-spec fn is_linked(slots: [Slot], slot: Size, other: Size) -> Bool {
-  other < slots.size and every members: List<Size> {
-    if is_self_contained(slots, members) and members.has(slot) { members.has(other) }
-  }
-}
-
-spec fn are_in_group_of(slots: [Slot], members: [Size], slot: Size) -> Bool {
-  members.all_distinct(member => member)
-    and every member in members { is_linked(slots, slot, member) }
-}
-
-proof fn too_many_are_linked(slots: [Slot], linked: [Size], slot: Size) {
-  require are_in_group_of(slots, linked, slot) and linked.size > largest_group
-  claim not is_in_small_group(slots, slot)
-
-  prove every members: List<Size> {
-    if is_self_contained(slots, members) and members.has(slot) { members.size >= linked.size }
-  } by {
-    pigeonhole(linked, member => member, members)
-  }
 }

@@ -1,7 +1,7 @@
 // Chooses the work for each slot. Slots that come first in the list win ties.
 import ./gaps
 import ./groups { is_in_small_group }
-import ./plan { Plan, Slot, filling_makes_no_gap_needless, is_in_date_order, keeps_filled }
+import ./plan { Plan, Slot, is_in_date_order, keeps_filled }
 import ./small_groups
 import ./work { Work }
 
@@ -23,9 +23,7 @@ pub fn arrange(take works: List<Work>, take slots: List<Slot>) -> Plan {
 
   // This comes last, since it may move every work in a group where a few moves would have done.
   small_groups.fill(edit plan)
-  spec filled = plan
   settle(edit plan)
-  proof filling_makes_no_gap_needless(filled, plan)
   plan
 }
 

@@ -5,9 +5,7 @@ part proofs/small_groups
 
 import ./covers { Covers, Share, Subset, includes, largest_group, only }
 import ./groups { is_in_small_group, is_small_group, small_group_of }
-import ./plan {
-  Plan, filling_makes_no_gap_needless, fits_after_earlier_slots, is_in_date_order, keeps_filled,
-}
+import ./plan { Plan, fits_after_earlier_slots, is_in_date_order, keeps_filled }
 
 pub fn fill(edit plan: Plan) {
   proved require is_in_date_order(plan.works, plan.slots)
@@ -19,8 +17,6 @@ pub fn fill(edit plan: Plan) {
 
   var is_done = List.filled(plan.slots.size, false)
   for slot in 0..plan.slots.size {
-    invariant identical(plan.works, old plan.works) and identical(plan.slots, old plan.slots)
-    invariant keeps_filled(old plan.hung, plan.hung) and is_done.size == plan.slots.size
     invariant every seen in 0..plan.slots.size {
       if is_done[seen] or (seen < slot and is_in_small_group(plan.slots, seen)) {
         not plan.is_needless_gap(seen)
@@ -29,18 +25,8 @@ pub fn fill(edit plan: Plan) {
 
     if plan.hung[slot] is not none or is_done[slot] { continue }
     group = small_group_of(plan, slot) else continue
-    spec before = plan
     fill_group(edit plan, group)
-    proof filling_makes_no_gap_needless(before, plan)
-    spec was_done = is_done
-    for member in group {
-      invariant is_done.size == was_done.size
-      invariant every seen in 0..is_done.size {
-        if is_done[seen] { was_done[seen] or group.has(seen) }
-      }
-
-      is_done[member] = true
-    }
+    for member in group { is_done[member] = true }
   }
 }
 
@@ -70,9 +56,8 @@ fn covers_of(plan: Plan, group: [Size]) -> Covers {
   var covers = Covers(group.size), in_need = copy group
   proof no_works_fill_nothing(plan, group, covers)
   for work in 0..plan.works.size {
-    invariant covers.all == (1 << group.size) - 1
+    // Nothing that the works so far could fill has been missed.
     invariant covers_every_plan(plan, group, work, covers)
-    invariant are_all_in_need(in_need, group, covers)
 
     // A position may have hundreds of choices, but only a few can add to what the others fill.
     if not might_hang_in_any(plan, in_need, work) {
@@ -94,12 +79,7 @@ fn slots_in_need(group: [Size], covers: Covers) -> List<Size> {
   proved require group.size <= largest_group and group.strictly_sorted((a, b) => a < b)
   claim are_all_in_need(result, group, covers)
 
-  supplied = covers.well_supplied()
-  prove every at in 0..largest_group {
-    includes(~supplied, only(at)) or includes(supplied, only(at))
-  }
-
-  members_of(group, ~supplied)
+  members_of(group, ~covers.well_supplied())
 }
 
 fn might_hang_in_any(plan: Plan, slots: [Size], work: Size) -> Bool {
@@ -107,11 +87,7 @@ fn might_hang_in_any(plan: Plan, slots: [Size], work: Size) -> Bool {
     and every slot in slots { slot < plan.slots.size }
   claim result or every slot in slots { is_never_in(plan, slot, work) }
 
-  for slot in slots {
-    if plan.might_hang(slot, work) { return true }
-  }
-
-  false
+  slots.any(slot => plan.might_hang(slot, work))
 }
 
 // Returns each subset of the group that the work could have, all together.
@@ -122,7 +98,6 @@ fn options_for(plan: Plan, group: [Size], work: Size) -> List<Subset> {
 
   var options: List<Subset> = [0]
   for at, slot in group {
-    invariant every option in options { option < 1 << at }
     invariant has_every_option(plan, group, at, work, options)
 
     if plan.might_hang(slot, work) { options.append(extended(plan, group, options, at, work)) }
@@ -141,11 +116,8 @@ fn extended(plan: Plan, group: [Size], options: [Subset], at: Size, work: Size) 
   }
 
   var longer = List<Subset>()
-  for done, option in options {
+  for option in options {
     invariant every seen in longer { seen < 1 << (at + 1) }
-    invariant every seen in options[..done] {
-      if leads_on(plan, group, seen, at, work) { longer.has(seen | only(at)) }
-    }
 
     earlier = members_of(group, option)
     prove every other: Plan {
@@ -168,8 +140,6 @@ fn members_of(group: [Size], subset: Subset) -> List<Size> {
 
   var members = List<Size>()
   for at, slot in group {
-    invariant are_members(members, group, at, subset)
-
     if includes(subset, only(at)) { members.push(slot) }
   }
 
@@ -183,7 +153,6 @@ fn filled_in(plan: Plan, group: [Size]) -> Subset {
 
   var filled: Subset = 0
   for at, slot in group {
-    invariant filled < 1 << at
     invariant every seen in 0..group.size {
       includes(filled, only(seen)) == (seen < at and plan.hung[group[seen]] is not none)
     }

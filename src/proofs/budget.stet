@@ -28,15 +28,8 @@ proof fn slots_follow_what_hung(museum: Museum, works: [Work], slots: [Slot]) {
 
   claim is_in_date_order(works, slots)
 
-  prove every slot in slots { slot.display.days.first >= time.epoch_day(museum.as_of) }
   prove every at, work in works { handling.went_up_before(work, time.epoch_day(museum.as_of)) } by {
     entries_have_begun(museum, museum.works[at], work)
-  }
-
-  prove every at in 0..slots.size {
-    every earlier in 0..at {
-      slots[earlier].display.days.first <= slots[at].display.days.first
-    }
   }
 }
 

@@ -67,19 +67,9 @@ pub proof fn later_spells_are_not_needed(
 
   claim allows(work, all_spells(work, earlier), spell)
 
-  spec fixed = all_spells(work, [])
   spec fewer = all_spells(work, earlier)
   spec more = all_spells(work, planned)
   prove allows(work, more, spell)
-  days_are_fixed_or_planned(work, planned, spell.place)
-  days_are_fixed_or_planned(work, earlier, spell.place)
-  prove is_on_show(planned, spell.days.first)
-  prove not is_at(fixed, spell.place, spell.days.first)
-  prove every day: Int {
-    if day > spell.days.last {
-      not is_at(fixed, spell.place, day) and not is_on_show(earlier, day)
-    }
-  }
 
   prove every day: Int {
     if is_on_show(fewer, day) { is_on_show(more, day) }
@@ -88,8 +78,6 @@ pub proof fn later_spells_are_not_needed(
   prove every day: Int {
     if day < spell.days.first and is_at(more, spell.place, day) { is_at(fewer, spell.place, day) }
   }
-
-  prove is_rested(fewer, spell, work.rest_days)
 }
 
 // It keeps them with no others at all, unless the work was at its place before the plan began.
@@ -102,16 +90,7 @@ pub proof fn no_spells_are_needed(work: Work, planned: [Spell], spell: Spell, st
 
   claim allows(work, all_spells(work, []), spell)
 
-  spec fixed = all_spells(work, [])
-  spec more = all_spells(work, planned)
-  prove allows(work, more, spell)
   days_are_fixed_or_planned(work, planned, spell.place)
-  prove not is_at(more, spell.place, start - 1)
-  prove every day: Int {
-    if day >= start { not is_at(fixed, spell.place, day) }
-  }
-
-  prove is_rested(fixed, spell, work.rest_days)
 }
 
 proof fn days_are_fixed_or_planned(work: Work, planned: [Spell], place: Place?) {

@@ -126,8 +126,6 @@ proof fn fits_alone_or_stayed_up(plan: Plan, other: Plan, slot: Size, work: Size
   } by {
     later_slots_add_light(plan.slots, other.hung, work, window, slot)
   }
-
-  prove plan.works[work].fits([], plan.slots[slot].display)
 }
 
 proof fn later_slots_add_light(slots: [Slot], hung: [Size?], work: Size, window: Span, slot: Size) {
@@ -177,12 +175,5 @@ proof fn only_holders_give_light(
 
   if count > 0 {
     only_holders_give_light(slots, hung, work, window, count - 1)
-  }
-}
-
-pub proof fn filling_makes_no_gap_needless(before: Plan, after: Plan) {
-  require before.has_alternative(after) and keeps_filled(before.hung, after.hung)
-  claim every slot in 0..after.slots.size {
-    if after.is_needless_gap(slot) { before.is_needless_gap(slot) }
   }
 }

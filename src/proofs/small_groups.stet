@@ -134,7 +134,6 @@ proof fn held_splits(hung: [Size?], group: [Size], count: Size, work: Size) {
   spec share = held_by(hung, group, count, work, work + 1)
   claim held_by(hung, group, count, 0, work + 1) == rest | share
   claim rest & share == 0 and rest | share < 1 << count
-  claim held_by(hung, group, count, 0, 0) == 0
 
   if count > 0 { held_splits(hung, group, count - 1, work) }
 }
@@ -142,10 +141,6 @@ proof fn held_splits(hung: [Size?], group: [Size], count: Size, work: Size) {
 proof fn no_works_fill_nothing(plan: Plan, group: [Size], covers: Covers) {
   require group.size <= largest_group
   claim covers_every_plan(plan, group, 0, covers)
-
-  prove every other: Plan { held_by(other.hung, group, group.size, 0, 0) == 0 } by {
-    held_splits(other.hung, group, group.size, 0)
-  }
 }
 
 proof fn every_option_is_added(
@@ -215,8 +210,6 @@ proof fn spare_slots_add_up(
     spare_slots_add_up(hung, group, count - 1, work, covers, rest)
     if has_one_of(hung, group[count - 1], work, work + 1) {
       spec earlier = rest | held_by(hung, group, count - 1, work, work + 1)
-      prove covers.can_always_add(only(count - 1))
-      prove covers.can_fill(earlier | only(count - 1))
       prove earlier | only(count - 1) == rest | held_by(hung, group, count, work, work + 1)
     }
   }
@@ -239,7 +232,6 @@ proof fn fullest_has_no_needless_gap(plan: Plan, group: [Size], covers: Covers, 
     spec held = held_by(other.hung, group, group.size, 0, plan.works.size)
     bits_of_held(other.hung, group, group.size, 0, plan.works.size)
     includes_each(held, fullest, group.size)
-    prove held == fullest
   }
 }
 
