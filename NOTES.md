@@ -15,12 +15,15 @@
 9. No plan is printed unless the file says what hung at every position in every begun period, and all of that light is counted exactly once.
 10. Starting from the walls as `hung` gives them, following the printed swaps gives the planned walls.
 11. No planned day cuts a work's rest short, keeps it on show too long, or falls while it travels, even after works are moved to fill gaps.
+12. In a group of 16 periods or fewer, no period is empty that could be filled without emptying another.
 
 ## Other rules
 - A swap is made before opening, so the incoming work gets the changeover day's light. A work that needs no rest may move to another wall that day.
 - A work stays up for a whole period, from one changeover to the next, or doesn't hang in it. It may come back in a later period, once it has had its rest.
 - If a window's last month is too short, the window runs through that month's last day. So a month from 31 January ends on 28 February.
 - A full wall beats a first choice: a position gives up a higher choice if that lets an empty one be filled.
+- A group that already keeps rule 12 isn't planned afresh, even if emptying one period would let two others be filled. One that is planned afresh draws on works in the file's order, and then each period moves up to any free higher choice.
+- A position's periods in two exhibitions are only in one group if their choices link them. So a wall that's reused with unrelated works doesn't make a group larger.
 - Positions don't trade works, even if each has the one that the other ranks higher.
 - A contested work goes to the position that ranks it higher, then to the earlier period, then to the position listed first. Filling a gap overrides that order.
 - Lights are on during opening hours only. Each day's exposure is rounded up by itself.

@@ -84,6 +84,13 @@ The last means that D3, which was chosen, would come down and return without its
 
 For availability, the display is a stay of its own, and keeps all three rules. A work whose `longest_days` is less than `--days` is asked about that shorter display, and its answers say so, as in `2027-04-06 (42 days)`. Travel days count for "Last booked day". If `as_of` is one, and the work isn't on show, it's `travelling`.
 
+## Empty walls
+Positions are in one *group* if they share a choice, directly or through other positions, in any exhibition. A group's size is the total of the periods that they still have to plan, so four walls changed quarterly make 16.
+
+In a group of **16 or fewer**, a period stays `EMPTY` only if no plan that keeps every rule fills it along with all those that are filled. So the group gets a full plan if it has one, however large the rest of the file is.
+
+A larger group may miss a full plan when allowances or handling limits are tight. There the planner moves works along chains of positions and periods, and plans a position afresh if its choices have a rest or a longest showing, but it doesn't try every arrangement. Another choice or changeover day usually closes the gap.
+
 ## How sure it is
 The proofs start from the file's records, once the JSON has been read, and stop at the plan and the dates that are handed over for printing. They hold for every run that gives a plan.
 
@@ -93,11 +100,12 @@ The proofs start from the file's records, once the JSON has been read, and stop 
 - Every history entry and loan is counted once, with its own days and light, and so is every entry in `hung`, for its whole period. A file that has a work in two places at once is refused.
 - Each position is planned for each period that hasn't begun, with its own light and its choices in their order, and nothing else is. A period runs from the opening or a changeover day to the next one or the close. No position gets two works at once.
 
-**Proved of the plan** (src/budget.stet, src/handling.stet, src/plan.stet, src/planner.stet, src/gaps.stet):
+**Proved of the plan** (src/budget.stet, src/handling.stet, src/plan.stet, src/planner.stet, src/gaps.stet, src/small_groups.stet):
 - No rolling window that includes a planned day is over the work's allowance, counting its history, its entries in `hung`, its loans and the rest of the plan. That's every such window in the calendar, however long before `as_of` it opens.
 - A planned display never shares a day with another display or loan of the same work.
 - No planned day cuts a work's rest short, keeps it on show too long, or falls while it travels, even after works are moved to fill gaps.
 - A position only gets its own choices. In each period, no choice is passed over, for a lower one or an empty wall, if the whole plan would keep every rule with it there instead.
+- In a group of 16 periods or fewer, no period is empty if some plan that keeps the rules above fills it along with all those that are filled.
 - Moving works to fill a gap never empties another wall, and an attempt that fails leaves the plan as it was.
 - The planner can't go on for ever. That says nothing of how long it takes.
 
@@ -106,16 +114,18 @@ The proofs start from the file's records, once the JSON has been read, and stop 
 - A work really could hang from each date given as available, keeping its rest, longest showing and travel days too, and from no earlier one. That's for `--days`, or its `longest_days` if that's less. One search starts on `as_of`, and the other on the day after the work's last booked day, counting travel.
 - "not by DATE" means that it can't start on any day from the start of the search through DATE. For the last seven of those days, none of its other light is left in the windows, and the display alone is over its allowance, so a rest or a journey isn't the cause. From any later date, the display's total light is over the allowance too. So it never fits, unless it's longer than one of the work's windows.
 
-**Checked on every run:** nothing is proved of the Python code. Stet compares each day's lit minutes and each window's end with its own calendar, and prints no plan if one differs. The checks are proved to let no wrong answer through.
+**Checked on every run:** nothing is proved of the Python code. Stet compares each day's lit minutes and each window's end with its own calendar, and prints no plan if one differs. The checks are proved to let no wrong answer through. A small group's search is proved to miss no plan. That the one it picks can be hung is checked as each work goes up, and the program would stop with no plan if one couldn't.
 
 **Only tested:**
 - Reading the JSON and the options, including hours such as `10:00-17:30`, the marks in a title, a repeated key in `hung`, the ranges of the three handling fields, and the other refusals.
 - That a valid file gives a plan, and not an error or a crash.
-- That moving works does fill gaps, and which position wins a tie.
+- That moving works does fill gaps in a larger group, that a small one is left alone if it can't be fuller, and which position wins a tie.
 - All of the printing: the rows and their figures, the swaps, the reasons for passing a choice over, where each work is on `as_of`, the warnings and the exit code.
 
-test/model.py runs the built program on 300 random museums, with windows of up to ten years, long closures, and exhibitions that are under way or closed. Half of them have rest, longest showings, travel and back-to-back exhibitions. It checks the plan against a separate day-by-day model, and then every printed line.
+test/model.py runs the built program on 300 random museums, with windows of up to ten years, long closures, and exhibitions that are under way or closed. Half of them have rest, longest showings, travel and back-to-back exhibitions. Another 400 have a few walls and only just enough works. It checks the plan against a separate day-by-day model, which tries every plan for each small group that has a gap, and then checks every printed line.
 
-**Not promised:** the fewest possible gaps, the fewest swaps or the highest choices overall. The planner moves works along chains of positions and periods to fill them, and plans a position afresh if its choices have a rest or a longest showing. But it doesn't try every arrangement, so it can miss a full plan when allowances or those limits are tight. Another choice or changeover day usually closes the gap.
+**Not promised:** the fewest possible gaps, the fewest swaps or the highest choices overall. Even in a small group, one period isn't emptied to fill two others.
 
 A file of 3,000 works and 960 positions with six periods each takes under 10 seconds, or up to about 15 with the three handling fields on every work (test/large.py). That script also follows the plan for two years, and replans with what hung. Hundreds of changeover days are slow with those fields: three positions with too few works, and a changeover every day for a year, took 18 seconds.
+
+A group of 16 with no full plan usually takes a tenth of a second or less, even with hundreds of choices, and a file of 200 such groups takes 2 or 3 seconds (test/small_groups.py). The slowest found took about 2 seconds.
