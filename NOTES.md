@@ -1,7 +1,7 @@
 # Notes
 
 ## Open questions
-- **Should a work that went up too soon be allowed to stay up?** The ticket counts rest from each planned day, and not from the start of its stay. So if `hung` has a work back on a wall without its rest, the plan may keep it there once `rest_days` have passed since its other stay, though it was on show for some of them.
+None.
 
 ## Rules that must always hold
 1. No planned display takes a work over its allowance in any rolling window, counting its history, its entries in `hung` and the loans already promised.
@@ -20,6 +20,7 @@
 ## Other rules
 - A swap is made before opening, so the incoming work gets the changeover day's light. A work that needs no rest may move to another wall that day.
 - A work stays up for a whole period, from one changeover to the next, or doesn't hang in it. It may come back in a later period, once it has had its rest.
+- A work that went up too soon may stay up. Rest is counted from each planned day, so if `hung` has a work back on a wall without its rest, the plan may keep it there once `rest_days` have passed since its other stay.
 - If a window's last month is too short, the window runs through that month's last day. So a month from 31 January ends on 28 February.
 - A full wall beats a first choice: a position gives up a higher choice if that lets an empty one be filled.
 - A group that already keeps rule 12 isn't planned afresh, even if emptying one period would let two others be filled. One that is planned afresh draws on works in the file's order, and then each period moves up to any free higher choice.

@@ -1051,6 +1051,29 @@ test "fifteen works that can each hang once leave the last of sixteen periods em
     """
 }
 
+test "a work that went up without its rest may stay up" {
+  january = `"history": [{"gallery": "Print Room", "from": "2027-01-05", "to": "2027-01-31"}]`
+  works: List<(Int, Text)> = [(150_000, `"rest_days": 90, ` + january), (150_000, "")]
+  north = position_json("North", "D1 D2", "D1")
+  show = in_periods("Lines of Light", "2027-03-02 2027-06-01 2027-08-30", [north])
+  file = drawings_file("2027-04-01", works, [show])
+  expect run(file) == 0
+  expect Stdout.out == """
+    Hanging plan as of 2027-04-01
+
+    Lines of Light, 2027-03-02 to 2027-08-30
+      Periods that began before 2027-04-01 aren't planned.
+      Position           From        To          Work     Days lit  Lux-hours
+      Print Room, North  2027-06-01  2027-08-30  D1 Hare        78     27,300
+
+    Availability for 90 days in Print Room at 50 lux
+      Work        On 2027-04-01             Next available  Last booked day  Available after that
+      D1 Hare     on display in Print Room  2027-11-29      2027-08-30       2027-11-29
+      D2 Harbour  resting                   2027-04-01
+
+    """
+}
+
 test "a mistake in the file gives a message and no plan" {
   expect run(winter("A Z")) == 2 and Stdout.out == ""
   expect Log.lines == ["light-budget: Hall, North: there's no work with the id Z"]
