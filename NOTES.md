@@ -1,32 +1,36 @@
 # Notes
 
 ## Open questions
-None.
+- What should happen to an announcement that can't be kept without breaking rule 1, 2 or 11? The ticket doesn't say. Those rules win, and the period can't go to another work, so the file is refused with exit code 2, and the message gives the position, the date and the reason. The other way would be to print a plan with that period `EMPTY`.
 
 ## Rules that must always hold
 1. No planned display takes a work over its allowance in any rolling window, counting its history, its entries in `hung` and the loans already promised.
 2. A work never hangs in two places at once.
 3. Exposure is brightness times hours lit, in whole lux-hours, and is never rounded down.
 4. Works are swapped only on permitted changeover days, and a position only gets one of its own choices.
-5. A position isn't left empty, or given a lower choice, while a higher choice is free to hang there. It's free if the whole plan would keep every rule with just that period's work replaced.
+5. A position isn't left empty, or given a lower choice, while a higher choice is free to hang there. It's free if the whole plan would keep every rule with just that period's work replaced, so none is free in an announced period.
 6. A work really could hang from each date given as available, keeping rule 11 too, and from no earlier one when closures of more than 14 days are charged the usual weekly hours.
 7. A position never has two works at once.
 8. Filling a gap never empties another wall, and the planner always ends.
 9. No plan is printed unless the file says what hung at every position in every begun period, and all of that light is counted exactly once.
 10. Starting from the walls as `hung` gives them, following the printed swaps gives the planned walls.
 11. No planned day cuts a work's rest short, keeps it on show too long, or falls while it travels, even after works are moved to fill gaps.
-12. In a group of 16 periods or fewer, no period is empty that could be filled without emptying another.
+12. In a group of 16 periods or fewer, no period is empty that could be filled without emptying another or breaking rule 13.
+13. In every printed plan, an announced period that hasn't begun has its announced work, and no other.
 
 ## Other rules
 - A swap is made before opening, so the incoming work gets the changeover day's light. A work that needs no rest may move to another wall that day.
 - A work stays up for a whole period, from one changeover to the next, or doesn't hang in it. It may come back in a later period, once it has had its rest.
 - A work that went up too soon may stay up. Rest is counted from each planned day, so if `hung` has a work back on a wall without its rest, the plan may keep it there once `rest_days` have passed since its other stay.
+- A work that's announced too soon after its own stay at that position, whether announced or in `hung`, stays up through the periods between. The file is only refused if no plan keeps all of its announcements.
+- Of announcements that clash, the message names the later one, or the one listed later if they start together. Its reason counts only the announcements before it.
 - If a window's last month is too short, the window runs through that month's last day. So a month from 31 January ends on 28 February.
 - A full wall beats a first choice: a position gives up a higher choice if that lets an empty one be filled.
 - A group that already keeps rule 12 isn't planned afresh, even if emptying one period would let two others be filled. One that is planned afresh draws on works in the file's order, and then each period moves up to any free higher choice.
 - A position's periods in two exhibitions are only in one group if their choices link them. So a wall that's reused with unrelated works doesn't make a group larger.
+- An announced period counts toward its group's size, and its only choice is the announced work. So its position's other choices don't link it to a group.
 - Positions don't trade works, even if each has the one that the other ranks higher.
-- A contested work goes to the position that ranks it higher, then to the earlier period, then to the position listed first. Filling a gap overrides that order.
+- A contested work goes to the position that ranks it higher, then to the earlier period, then to the position listed first. An announcement, or filling a gap, overrides that order.
 - Lights are on during opening hours only. Each day's exposure is rounded up by itself.
 - Hours lie within one day, and may end at 24:00. For a gallery whose weekly hours have changed, list the old hours as another gallery.
 - A rest, a run or a display's length is printed with commas, as in `1,095 days`.
