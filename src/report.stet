@@ -6,6 +6,7 @@ import ./hangings
 import ./light { Display }
 import ./museum { Exhibition, Museum }
 import ./plan { Plan, Wall }
+import ./reasons
 
 // An unbroken stay of one work at one position, or a gap if `work` is none.
 type Stay { days: Span, work: Size?, lit_days: Int, lux_hours: Int }
@@ -91,41 +92,9 @@ fn swap_jobs(outgoing: Text?, incoming: Text?) -> Text {
 fn passed_over_rows(plan: Plan, index: Size) -> List<List<Text>> {
   slot = plan.slots[index]
   slot.choices[..plan.rank(index)].map(work => {
-    reason = why_not(plan, work, index)
+    reason = reasons.why_not(plan, work, index)
     ["{slot.wall}", "{slot.display.days.first_date()}", "{plan.works[work].id} {reason}"]
   })
-}
-
-// The planner only passes over a choice that isn't free, so one of these reasons applies.
-fn why_not(plan: Plan, index: Size, wanted_for: Size) -> Text {
-  work = plan.works[index]
-  display = plan.slots[wanted_for].display
-  if work.commitment_during(display.days) is some(commitment) {
-    return "is {commitment.kind.phrase()} {commitment.gallery}, {commitment.display.days}"
-  }
-
-  for at, slot in plan.slots {
-    if plan.hung[at] == index and slot.display.days.overlaps(display.days) {
-      return "hangs at {slot.wall}"
-    }
-  }
-
-  peak = work.peak(plan.displays_of(index) + [display], display.days)
-  if peak.lux_hours > work.allowance {
-    return "would get {peak.lux_hours.with_commas()} lux-hours in {peak.window}, "
-      + "and is allowed {work.allowance.with_commas()}"
-  }
-
-  match plan.objection(wanted_for, index) {
-    some(:travels(gallery)) => "travels for its loan to {gallery}"
-    some(:needs_rest) => "needs {work.rest_days.with_noun("day")} of rest"
-    some(:too_long(days, allowed)) =>
-      "would be on show for {days.with_noun("day")}, and is allowed {allowed.with_commas()}"
-    none => {
-      chosen = plan.hung[wanted_for] else panic("a wall isn't left empty while a choice is free")
-      "would interrupt {plan.works[chosen].id}"
-    }
-  }
 }
 
 fn section(title: Str, rows: [List<Text>]) -> Text {
