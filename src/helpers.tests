@@ -39,6 +39,10 @@ pub fn slot(days: Span, choices: [Size]) -> Slot {
   }
 }
 
+pub fn announced(days: Span, work: Size) -> Slot {
+  Slot { ..slot(days, [work]), is_announced: true }
+}
+
 // A museum file with two galleries. Hall gives 100 lux-hours every day, and Abroad gives 350 on
 // Mondays alone.
 pub fn museum_file(works: Str, exhibitions: Str = "") -> Text {

@@ -19,7 +19,9 @@ pub Wall is Shown {
 }
 
 // One wall position, from one changeover to the next. `choices` index the works, best first.
-pub data Slot { wall: Wall, display: Display, choices: List<Size> }
+// An announced work is its slot's only choice, so whatever keeps the slot filled keeps it there.
+pub data Slot { wall: Wall, display: Display, choices: List<Size>, is_announced: Bool = false }
+  where not is_announced or choices.size == 1
 
 pub fn Slot.spell(self) -> Spell { Spell { days: @display.days, place: @wall.place() } }
 

@@ -1,4 +1,5 @@
 // Chooses the work for each slot. Slots that come first in the list win ties.
+import ./announcements
 import ./gaps
 import ./groups { is_in_small_group }
 import ./plan { Plan, Slot, is_in_date_order, keeps_filled }
@@ -7,11 +8,15 @@ import ./work { Work }
 
 pub fn arrange(take works: List<Work>, take slots: List<Slot>) -> Plan {
   proved require is_in_date_order(works, slots)
-  claim identical(result.works, old works) and identical(result.slots, old slots)
-  claim is_settled(result) and fills_small_groups(result)
+  claim if succeeds {
+    identical(result.works, old works) and identical(result.slots, old slots)
+  }
+
+  claim if succeeds { is_settled(result) and fills_small_groups(result) }
   claim terminates
 
   var plan = Plan.empty(works, slots)
+  announcements.hang_all(edit plan)
   settle(edit plan)
   loop {
     decreases plan.gap_count()

@@ -1,0 +1,77 @@
+import ./days { Span }
+import ./helpers { announced, date, drawing, lit, slot }
+import ./plan { Slot }
+import ./planner { arrange }
+import ./work { Commitment, Work }
+
+// The ten days that start on 1 February 2027, or an earlier or later ten.
+fn period(nth: Int) -> Span {
+  first = date("2027-02-01").day_number() + 10 * nth
+  Span { first, last: first + 9 }
+}
+
+// Each position is its choices, and the work that's announced for each period, with a dot for none.
+// Returns what hangs in the same form, with a dash for a gap, or else the message.
+fn walls(works: [Work], positions: [(Str, Str)]) -> Text {
+  var slots = List<Slot>()
+  for nth in 0..positions[0].1.size {
+    for at, (choices, periods) in positions {
+      var made = match periods[nth].to_digit(10) {
+        some(work) => announced(period(nth), work)
+        none => slot(period(nth), choices.bytes.map(digit => Size(digit - '0')))
+      }
+
+      made.wall.name = "Wall {at}"
+      slots.push(made)
+    }
+  }
+
+  plan = arrange(works, slots) catch mistake { return mistake.message }
+  var rows = List.filled<Text>(positions.size, "")
+  for at, chosen in plan.hung {
+    rows[at % positions.size].add(if chosen is some(work) { "{work}" } else { "-" })
+  }
+
+  rows.join(" ")
+}
+
+test "an announced period gets the light before earlier ones do" {
+  expect walls([drawing(20, 12), drawing(999)], [("01", "...0")]) == "0110"
+}
+
+test "an announced work hangs however it's ranked, here or elsewhere" {
+  works = List.filled(3, drawing(999))
+  expect walls(works, [("01", "..."), ("20", ".0.")]) == "010 202"
+}
+
+test "an announced work isn't moved to fill a gap, in a small group or a large one" {
+  more = each(0, 20)
+  dots = ".".repeat(more)
+  expect walls(List.filled(2, drawing(999)), [("0", "..{dots}"), ("10", ".0{dots}")])
+    == "0-{"0".repeat(more)} 10{"1".repeat(more)}"
+}
+
+test "an announced work's other periods still give it up to fill a gap" {
+  more = each(0, 20)
+  works = [drawing(20, 12), drawing(999, 1, [lit(period(3))])]
+  expect walls(works, [("01", "..0.{".".repeat(more)}")]) == "1100{"1".repeat(more)}"
+}
+
+test "an announcement that would break a rule is refused, with the reason" {
+  loan = Commitment { kind: :loan(1), gallery: "Abroad", display: lit(period(2)) }
+  (work, reason) = each<(Work, Text)>(
+    (drawing(19), "would get 20 lux-hours in 2027-01-21 to 2027-02-20, and is allowed 19"),
+    (drawing(999, 1, [lit(period(1))]), "is on loan to Abroad, 2027-02-11 to 2027-02-20"),
+    (Work { ..drawing(999), commitments: [loan] }, "travels for its loan to Abroad"),
+    (Work { ..drawing(999, 1, [lit(period(2))]), rest_days: 5 }, "needs 5 days of rest"),
+    (Work { ..drawing(999), longest_days: 19 }, "would be on show for 20 days, and is allowed 19"),
+  )
+
+  expect walls([work, drawing(999)], [("01", "00")])
+    == "Show: Hall, Wall 0 has drawing announced for 2027-02-11, but drawing {reason}"
+}
+
+test "a work that's announced for two places at once is refused" {
+  expect walls([drawing(999)], [("0", "0"), ("0", "0")])
+    == "Show: Hall, Wall 1 has drawing announced for 2027-02-01, but drawing hangs at Hall, Wall 0"
+}
