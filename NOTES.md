@@ -23,6 +23,7 @@
 - A work stays up for a whole period, from one changeover to the next, or doesn't hang in it. It may come back in a later period, once it has had its rest.
 - A work that went up too soon may stay up. Rest is counted from each planned day, so if `hung` has a work back on a wall without its rest, the plan may keep it there once `rest_days` have passed since its other stay.
 - A work that's announced too soon after its own stay at that position, whether announced or in `hung`, stays up through the periods between. The file is only refused if no plan keeps all of its announcements.
+- An announced work may hang in other periods too, even earlier ones, if it's free for each by itself. So one that needs rest may hang, rest and return for its announced period, though it could have stayed up throughout.
 - Of announcements that clash, the message names the later one, or the one listed later if they start together. Its reason counts only the announcements before it.
 - If a window's last month is too short, the window runs through that month's last day. So a month from 31 January ends on 28 February.
 - A full wall beats a first choice: a position gives up a higher choice if that lets an empty one be filled.

@@ -6,10 +6,22 @@ import ./reasons { why_not }
 // Fails if they can't all hang within the rules.
 pub fn hang_all(edit plan: Plan) {
   for slot in 0..plan.slots.size {
-    if not plan.slots[slot].is_announced { continue }
-    work = plan.slots[slot].choices[0]
-    if not plan.try_hang(slot, work) { fail cannot_be_kept(plan, slot, work) }
+    if plan.slots[slot].is_announced { hang(edit plan, slot, plan.slots[slot].choices[0]) }
   }
+}
+
+// A work that couldn't rest after its last stay here has to stay up through the periods between.
+fn hang(edit plan: Plan, slot: Size, work: Size) {
+  way = plan.way_to(slot, work)
+  for step in way {
+    if not plan.try_hang(step, work) { break }
+  }
+
+  if plan.try_hang(slot, work) { return }
+
+  // The reason mustn't count periods that nobody announced.
+  for step in reverse way { _ = plan.try_take_down(step) }
+  fail cannot_be_kept(plan, slot, work)
 }
 
 fn cannot_be_kept(plan: Plan, index: Size, work: Size) -> Mistake {

@@ -75,3 +75,41 @@ test "a work that's announced for two places at once is refused" {
   expect walls([drawing(999)], [("0", "0"), ("0", "0")])
     == "Show: Hall, Wall 1 has drawing announced for 2027-02-01, but drawing hangs at Hall, Wall 0"
 }
+
+fn long_rester() -> Work { Work { ..drawing(999), rest_days: 30 } }
+
+test "a work stays up between its announced periods, just if it couldn't rest" {
+  works = [long_rester(), drawing(999)]
+  expect walls(works, [("10", ".0..0.")]) == "100001"
+  expect walls(works, [("10", "0...0.")]) == "011101"
+}
+
+test "a work stays up from hung to reach its announced period" {
+  entry = Commitment { kind: :hung("Wall 0"), gallery: "Hall", display: lit(period(-1)) }
+  works = [Work { ..long_rester(), commitments: [entry] }, drawing(999)]
+  expect walls(works, [("10", "..0.")]) == "0001"
+}
+
+test "a first choice that needs rest goes up early, and stays into its announced period" {
+  expect walls([long_rester(), long_rester()], [("01", "...0.")]) == "00000"
+}
+
+test "an earlier stay isn't joined to an announced one, if no period between is free by itself" {
+  expect walls([long_rester(), long_rester()], [("01", "....0.")]) == "011100"
+}
+
+test "those stays are joined if there's no substitute, in a small group or a large one" {
+  more = each(0, 20)
+  expect walls([long_rester()], [("0", "....0.{".".repeat(more)}")]) == "0".repeat(6 + more)
+}
+
+test "a work that can neither rest nor stay up is refused" {
+  (work, periods) = each<(Work, Text)>(
+    (long_rester(), "0.10"),
+    (Work { ..long_rester(), longest_days: each(20, 39) }, "0..0"),
+    (Work { ..drawing(39, 12), rest_days: 30 }, "0..0"),
+  )
+
+  expect walls([work, drawing(999)], [("10", periods)])
+    == "Show: Hall, Wall 0 has drawing announced for 2027-03-03, but drawing needs 30 days of rest"
+}
