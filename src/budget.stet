@@ -126,6 +126,7 @@ pub fn plan_for(museum: Museum, spare_days: Size) -> Plan {
   }
 
   works = collection.works_of(museum, spare_days)
+  exhibitions.check_announcements(museum)
   slots = exhibitions.slots_of(museum)
   proof slots_follow_what_hung(museum, works, slots)
   plan = planner.arrange(works, slots)

@@ -40,7 +40,17 @@ pub spec fn is_to_plan(museum: Museum, exhibition: Exhibition, days: Span) -> Bo
   is_period_of(exhibition, days) and days.first >= time.epoch_day(museum.as_of)
 }
 
-// The slot has the position's name and light, and its choices in their order.
+// Each key is the first day of a period, begun or not, and each value is one of the choices.
+pub spec fn has_valid_announcements(exhibition: Exhibition, position: Position) -> Bool {
+  every key, id in position.announced {
+    any period: Span {
+      is_period_of(exhibition, period) and Date.parse(key) == period.first_date()
+    } and any choice in position.choices { choice == id }
+  }
+}
+
+// The slot has the position's name and light, and its choices in their order. If its period is
+// announced, it has just that work.
 pub spec fn is_slot_for(
   museum: Museum,
   exhibition: Exhibition,
@@ -52,10 +62,20 @@ pub spec fn is_slot_for(
     and slot.wall.gallery == position.gallery
     and slot.wall.name == position.name
     and museum.lights(slot.display, position.gallery, position.lux)
-    and slot.choices.size == position.choices.size
-    and every rank, work in slot.choices {
-      work < museum.works.size and museum.works[work].id == position.choices[rank]
+    and if position.announced_for(slot.display.days.first_date()) is some(id) {
+      slot.is_announced and has_id(museum, slot.choices[0], id)
+    } else {
+      not slot.is_announced and are_choices_of(museum, position, slot.choices)
     }
+}
+
+pub spec fn has_id(museum: Museum, work: Size, id: Str) -> Bool {
+  work < museum.works.size and museum.works[work].id == id
+}
+
+spec fn are_choices_of(museum: Museum, position: Position, choices: [Size]) -> Bool {
+  choices.size == position.choices.size
+    and every rank, work in choices { has_id(museum, work, position.choices[rank]) }
 }
 
 // The slot is one of the exhibition's positions, for one of the periods to plan.
@@ -200,7 +220,46 @@ fn position_slots(
   wall = Wall { exhibition: exhibition.name, gallery: position.gallery, name: position.name }
   gallery = museum.gallery(position.gallery, "{exhibition.name}, {position.name}")
   choices = choices_of(position, wall, work_index)
-  to_plan.map(period => Slot { wall, display: gallery.display(period, position.lux), choices })
+  to_plan.map(period => {
+    display = gallery.display(period, position.lux)
+    id = position.announced_for(period.first_date()) else return Slot { wall, display, choices }
+    work = work_index.get(id) else panic("an announced work is one of the choices")
+    Slot { wall, display, choices: [work], is_announced: true }
+  })
+}
+
+pub fn check_announcements(museum: Museum) {
+  claim if succeeds {
+    every exhibition in museum.exhibitions {
+      every position in exhibition.positions { has_valid_announcements(exhibition, position) }
+    }
+  }
+
+  for exhibition in museum.exhibitions {
+    all = periods_of(exhibition)
+    for position in exhibition.positions { check_announced(exhibition, position, all) }
+  }
+}
+
+fn check_announced(exhibition: Exhibition, position: Position, all: [Span]) {
+  proved require every days: Span { all.has(days) == is_period_of(exhibition, days) }
+  claim succeeds == has_valid_announcements(exhibition, position)
+
+  place = "{exhibition.name}: {position.gallery}, {position.name}"
+  for key, id in position.announced {
+    first = Date.parse(key)
+    if not all.any(period => first == period.first_date()) {
+      fail Mistake {
+        message: "{place} has {key} in announced, which isn't the first day of a period",
+      }
+    }
+
+    if not position.choices.any(choice => choice == id) {
+      fail Mistake {
+        message: "{place} has {id} announced for {key}, but that isn't one of its choices",
+      }
+    }
+  }
 }
 
 fn periods_to_plan(museum: Museum, exhibition: Exhibition) -> List<Span> {

@@ -74,8 +74,12 @@ pub data Position is Json {
   gallery: Name,
   lux: Lux?,
   choices: List<Name>,
-  hung: Map<Date, Name?> = Map(),  // By each begun period's first day. An empty wall is none.
+  hung: Map<Date, Name?> = Map(),      // By each begun period's first day. An empty wall is none.
+  announced: Map<Text, Text> = Map(),  // The message for a bad Date or Name wouldn't give the key.
 }
+
+// Returns the id of the work that's announced for the period that starts on this day.
+pub fn Position.announced_for(self, first: Date) -> Text? { @announced.get(first.text()) }
 
 pub fn Loan.showing(self) -> Showing {
   claim result.from == @from and result.to == @to
