@@ -64,6 +64,16 @@ def warned_of(text):
     return set(re.findall(r"\n  (W\d+) gets ", text))
 
 
+def planned_works(museum, plan):
+    """Yields each position, with the id or None that the plan has for each period's first day."""
+    for exhibition, printed in zip(museum["exhibitions"], plan.split("\nShow ")[1:], strict=True):
+        for position in exhibition["positions"]:
+            stays = re.findall(rf", {position['name']} +([-\d]+)  ([-\d]+)  (\w+)", printed)
+            yield position, {first: None if name == "EMPTY" else name
+                             for first in [exhibition["from"], *exhibition["changeover_days"]]
+                             for start, end, name in stays if start <= first <= end}
+
+
 # With all three limits on every work, it still has to take under a minute.
 limited = copy.deepcopy(museum)
 for work in limited["works"]:
@@ -75,18 +85,21 @@ for work in limited["works"]:
 plan, _ = plan_museum(limited, seconds=60)
 assert all(reason in plan for reason in ["travels for", "of rest", "would be on show", "would interrupt"])
 
+# A third of that plan is announced, so it can be kept, and has to be.
+for position, works in planned_works(limited, plan):
+    position["announced"] = {first: name for first, name in works.items() if name and rng.random() < 1 / 3}
+
+plan, _ = plan_museum(limited, seconds=60)
+assert all(position["announced"].items() <= works.items() for position, works in planned_works(limited, plan))
+
 plan, availability = plan_museum(museum)
 assert all(f"\n  W{n} Study " in availability for n in range(WORKS))
 assert all(plan.count(f"\n  Room {n % 4}, Wall {POSITIONS - 1}  {day(n // 4 * 365)}") == 1 for n in range(EXHIBITIONS))
 
 # Follow that plan for two years and a bit, and then replan. It mustn't have overexposed any work.
 museum["as_of"] = day(800)
-for exhibition, printed in zip(museum["exhibitions"], plan.split("\nShow ")[1:], strict=True):
-    begun = [first for first in [exhibition["from"], *exhibition["changeover_days"]] if first < museum["as_of"]]
-    for position in exhibition["positions"]:
-        stays = re.findall(rf", {position['name']} +([-\d]+)  ([-\d]+)  (\w+)", printed)
-        position["hung"] = {first: None if name == "EMPTY" else name
-                            for first in begun for start, end, name in stays if start <= first <= end}
+for position, works in planned_works(museum, plan):
+    position["hung"] = {first: name for first, name in works.items() if first < museum["as_of"]}
 
 _, later = plan_museum(museum)
 assert warned_of(later) <= warned_of(availability)

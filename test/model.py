@@ -11,7 +11,7 @@ import subprocess
 from bisect import bisect_left
 from collections import Counter
 from concurrent.futures import ProcessPoolExecutor
-from copy import copy
+from copy import copy, deepcopy
 from datetime import date
 from functools import cache, partial
 from itertools import accumulate, groupby, pairwise, takewhile
@@ -19,6 +19,7 @@ from math import inf
 
 MUSEUMS = 150  # There are this many without rest, longest showings or travel, and as many with them.
 TIGHT_MUSEUMS = 400
+ANNOUNCE_EVERY = 2  # One museum in this many is planned again, with announcements.
 LARGEST_GROUP = 16
 WEEKDAYS = "monday tuesday wednesday thursday friday saturday sunday".split()
 
@@ -32,6 +33,7 @@ RARE_LINES = [
     "not by", "Warning", "travels for", "needs 1 day of rest", "days of rest", "would be on show",
     "would interrupt", "travelling", r"not by \S+ \(", r"\(1 day\)",
 ]
+REFUSALS = [" is on ", " hangs at ", " would get ", " needs ", " would be on show "]
 
 
 def iso(day):
@@ -195,6 +197,30 @@ def record_what_hung(rng, museum):
         free = [record["id"] for record in museum["works"] if Work(museum, record).exposure.keys().isdisjoint(period)]
         best = [name for name in position["choices"] if name in free][:1]
         position.setdefault("hung", {})[iso(period[0])] = rng.choice([None, *free, *best, *best])
+
+
+def announce(rng, museum, hung):
+    """Announces some of a plan that keeps the rules, and a few works that may or may not fit."""
+    share, guesses = rng.choice([(0, 1), (0, 2), (0, 3), (0, 8), (0.3, 0), (0.3, 1), (0.6, 0), (1, 0)])
+    periods = [(position, period) for exhibition in museum["exhibitions"] for position in exhibition["positions"]
+               for period in periods_of(exhibition) if position["choices"]]
+    guessed = rng.sample(range(len(periods)), min(guesses, len(periods)))
+    favorite = rng.choice(museum["works"])["id"]  # A work's announcements mostly clash with its own.
+    for at, (position, period) in enumerate(periods):
+        planned = hung.get((wall_of(position), period))
+        if at in guessed or not planned:
+            guess = favorite if favorite in position["choices"] else rng.choice(position["choices"])
+            position.setdefault("announced", {})[iso(period[0])] = guess
+        elif planned != "EMPTY" and rng.random() < share:
+            position.setdefault("announced", {})[iso(period[0])] = planned
+
+
+def announcements(museum):
+    """Returns the id for each wall and period that's announced, and hasn't begun."""
+    return {(wall_of(position), period): name
+            for exhibition in museum["exhibitions"] for position in exhibition["positions"]
+            for period in periods_to_plan(museum, exhibition)
+            if (name := position.get("announced", {}).get(iso(period[0])))}
 
 
 def periods_of(exhibition):
@@ -369,6 +395,7 @@ def hang_as_printed(museum, works, rows):
                     works[name] = works[name].also_at(wall, period, extra, len(hung))
     for work in works.values():
         assert not work.mishandling(), f"{work.id} {work.mishandling()}"
+    assert announcements(museum).items() <= hung.items(), "an announcement wasn't kept"
     return hung
 
 
@@ -397,16 +424,39 @@ def ways_to_hang(museum, record, group):
     return [way for way, work in ways.items() if not work.mishandling()]
 
 
+def fillable(museum, slots_for):
+    """Returns what each plan that keeps the announcements fills, if a work only hangs in `slots_for(id)`."""
+    filled, announced = {frozenset()}, announcements(museum)
+    for record in museum["works"]:
+        name = record["id"]
+        slots = [(position, period) for position, period in slots_for(name)
+                 if announced.get((wall_of(position), period), name) == name]
+        needed = {(wall_of(position), period) for position, period in slots} & announced.keys()
+        ways = [way for way in ways_to_hang(museum, record, slots) if way >= needed]
+        filled = {taken | way for taken in filled for way in ways if taken.isdisjoint(way)}
+    return filled
+
+
+def check_refusal(museum, run):
+    """No plan may keep all of the announcements. Hanging a work later, or on another wall, can't help it."""
+    slots, announced = sum(groups_of(museum), []), announcements(museum)
+
+    def leading_up_to(name):
+        return [(position, period) for position, period in slots if any(
+            (wall, other) == (wall_of(position), name) and period[0] <= days[0] for (wall, days), other in announced.items())]
+
+    assert run.stdout == "" and any(f": {wall} has {name} announced for {iso(days[0])}, but {name} " in run.stderr
+                                    for (wall, days), name in announced.items())
+    assert not fillable(museum, leading_up_to), "the announcements could all be kept"
+
+
 def check_gaps(museum, hung):
     """Tries every plan for each small group. None may fill what's filled, and more."""
     for group in groups_of(museum):
         filled = {slot for position, period in group if hung[slot := (wall_of(position), period)] != "EMPTY"}
         if len(filled) < len(group) <= LARGEST_GROUP:
-            fillable = {frozenset()}
-            for record in museum["works"]:
-                ways = ways_to_hang(museum, record, group)
-                fillable = {taken | way for taken in fillable for way in ways if taken.isdisjoint(way)}
-            needless = {(wall, iso(period[0])) for more in fillable if more > filled for wall, period in more - filled}
+            needless = {(wall, iso(period[0])) for more in fillable(museum, lambda _: group) if more > filled
+                        for wall, period in more - filled}
             assert not needless, f"{min(needless)} could be filled without emptying another"
 
 
@@ -469,6 +519,8 @@ def exhibition_rows(museum, works, hung, exhibition):
             outgoing = name
 
         for period in periods:
+            if iso(period[0]) in position.get("announced", {}):
+                continue
             for name in choices[:[*choices, "EMPTY"].index(hung[wall, period])]:
                 reason = why_not(works[name], wall, period, light(museum, position, period), works.get(hung[wall, period]))
                 passed_over.append([wall, iso(period[0]), f"{name} {reason}"])
@@ -517,6 +569,7 @@ def availability_row(as_of, work, trial_days, trial_of, rows):
 
 
 def check(museum, trial_days, gallery, output, exit_code):
+    """Returns the id, or EMPTY, for each wall and period."""
     rows = [re.split(r"  +", line.strip()) for line in output.splitlines() if line]
     as_of = ordinal(museum["as_of"])
     works = {record["id"]: Work(museum, record) for record in museum["works"]}
@@ -552,6 +605,7 @@ def check(museum, trial_days, gallery, output, exit_code):
 
     for printed, row in zip(rows, expected, strict=True):
         assert printed == row, f"printed {printed}, and not {row}"
+    return hung
 
 
 def run_on(museum, options):
@@ -580,22 +634,33 @@ def try_museum(seed):
         options += ["--gallery", gallery["name"]]
 
     run = run_on(museum, options)
+    printed = run.stdout
     try:
         assert run.stderr == ""
-        check(museum, trial_days, gallery, run.stdout, run.returncode)
+        hung = check(museum, trial_days, gallery, run.stdout, run.returncode)
+        if seed % ANNOUNCE_EVERY == 0:
+            announced = deepcopy(museum)
+            announce(random.Random(f"announce {seed}"), announced, hung)
+            run = run_on(announced, options)
+            if run.returncode == 2:
+                check_refusal(announced, run)
+            else:
+                assert run.stderr == ""
+                check(announced, trial_days, gallery, run.stdout, run.returncode)
         if begun_periods(museum):
             check_missing_entry(rng, museum)
     except Exception:
         print(f"seed {seed}\n{run.stdout}{run.stderr}", flush=True)
         raise
-    return [line for line in RARE_LINES if re.search(line, run.stdout)]
+    return ([line for line in RARE_LINES if re.search(line, printed)]
+            + [reason for reason in REFUSALS if reason in run.stderr])
 
 
 def main():
     with ProcessPoolExecutor(4) as pool:
         seen = Counter(line for lines in pool.map(try_museum, range(2 * MUSEUMS + TIGHT_MUSEUMS)) for line in lines)
 
-    assert all(seen[line] >= 5 for line in RARE_LINES), seen
+    assert all(seen[line] >= 5 for line in RARE_LINES + REFUSALS), seen
 
 
 if __name__ == "__main__":
