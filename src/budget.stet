@@ -2,14 +2,17 @@
 // step between reading and printing would break them.
 part proofs/budget
 
-import time
+import time { Date }
+import ./announcements { has_all_announced }
 import ./availability { has_recovered_by, has_time_to_rest }
 import ./collection { is_over_by, is_work_for, recorded_light, recovery_days }
 import ./days { Span }
-import ./exhibitions { are_slots_for, has_no_double_booking }
+import ./exhibitions {
+  are_slots_for, has_id, has_no_double_booking, has_valid_announcements, is_in_period,
+}
 import ./handling { Place, Spell, all_spells }
 import ./hangings { has_hung_at, hung_light, is_on_a_wall, says_what_hung }
-import ./museum { Museum, WorkRecord }
+import ./museum { Exhibition, Museum, Position, WorkRecord }
 import ./plan { Plan, Slot, is_in_date_order, planned_exposure, planned_spells }
 import ./planner { fills_small_groups, is_settled }
 import ./windows { every_window_is_listed, is_rolling_window }
@@ -26,6 +29,7 @@ pub spec fn is_plan_for(museum: Museum, plan: Plan) -> Bool {
 pub spec fn keeps_the_rules(museum: Museum, plan: Plan) -> Bool {
   says_what_hung(museum)
     and is_plan_for(museum, plan)
+    and keeps_announcements(museum, plan)
     and is_settled(plan)
     and fills_small_groups(plan)
     and every slot, chosen in plan.hung {
@@ -35,6 +39,42 @@ pub spec fn keeps_the_rules(museum: Museum, plan: Plan) -> Bool {
           and is_handled_with_care(museum, plan, work, plan.slots[slot])
       }
     }
+}
+
+spec fn keeps_announcements(museum: Museum, plan: Plan) -> Bool {
+  opaque
+  every exhibition in museum.exhibitions {
+    every position in exhibition.positions { is_as_announced(museum, plan, exhibition, position) }
+  }
+}
+
+spec fn is_as_announced(
+  museum: Museum,
+  plan: Plan,
+  exhibition: Exhibition,
+  position: Position,
+) -> Bool {
+  opaque
+  has_valid_announcements(exhibition, position) and every key, id in position.announced {
+    time.parsed_date(key) is some(first) and every day: Int {
+      if first >= museum.as_of and is_in_period(exhibition, first, day) {
+        shows_only(museum, plan, position, id, day)
+      }
+    }
+  }
+}
+
+// The position has that work on that day, and no other.
+spec fn shows_only(museum: Museum, plan: Plan, position: Position, id: Str, day: Int) -> Bool {
+  any slot in plan.slots { is_slot_on(slot, position, day) } and every at, slot in plan.slots {
+    if is_slot_on(slot, position, day) { plan.hung[at] is some(work) and has_id(museum, work, id) }
+  }
+}
+
+spec fn is_slot_on(slot: Slot, position: Position, day: Int) -> Bool {
+  slot.wall.gallery == position.gallery
+    and slot.wall.name == position.name
+    and slot.display.days.first <= day <= slot.display.days.last
 }
 
 // This is about every rolling window in the calendar, and not just those that the planner listed.
@@ -130,6 +170,7 @@ pub fn plan_for(museum: Museum, spare_days: Size) -> Plan {
   slots = exhibitions.slots_of(museum)
   proof slots_follow_what_hung(museum, works, slots)
   plan = planner.arrange(works, slots)
+  proof announcements_are_kept(museum, plan)
   prove every slot, chosen in plan.hung {
     if chosen is some(work) {
       is_within_allowance(museum, plan, work, plan.slots[slot].display.days)

@@ -44,7 +44,7 @@ pub spec fn is_to_plan(museum: Museum, exhibition: Exhibition, days: Span) -> Bo
 pub spec fn has_valid_announcements(exhibition: Exhibition, position: Position) -> Bool {
   every key, id in position.announced {
     any period: Span {
-      is_period_of(exhibition, period) and Date.parse(key) == period.first_date()
+      is_period_of(exhibition, period) and time.parsed_date(key) == period.first_date()
     } and any choice in position.choices { choice == id }
   }
 }
@@ -84,7 +84,7 @@ pub spec fn is_slot_in(museum: Museum, exhibition: Exhibition, slot: Slot) -> Bo
     and any position in exhibition.positions { is_slot_for(museum, exhibition, position, slot) }
 }
 
-spec fn has_every_period(
+pub spec fn has_every_period(
   museum: Museum,
   exhibition: Exhibition,
   position: Position,

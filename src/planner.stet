@@ -1,5 +1,5 @@
 // Chooses the work for each slot. Slots that come first in the list win ties.
-import ./announcements
+import ./announcements { has_all_announced }
 import ./gaps
 import ./groups { is_in_small_group }
 import ./plan { Plan, Slot, is_in_date_order, keeps_filled }
@@ -12,7 +12,10 @@ pub fn arrange(take works: List<Work>, take slots: List<Slot>) -> Plan {
     identical(result.works, old works) and identical(result.slots, old slots)
   }
 
-  claim if succeeds { is_settled(result) and fills_small_groups(result) }
+  claim if succeeds {
+    has_all_announced(result) and is_settled(result) and fills_small_groups(result)
+  }
+
   claim terminates
 
   var plan = Plan.empty(works, slots)

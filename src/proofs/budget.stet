@@ -137,3 +137,49 @@ proof fn stays_are_the_files(
     }
   }
 }
+
+proof fn announcements_are_kept(museum: Museum, plan: Plan) {
+  require is_plan_for(museum, plan) and has_all_announced(plan)
+  require every exhibition in museum.exhibitions {
+    every position in exhibition.positions { has_valid_announcements(exhibition, position) }
+  }
+
+  claim keeps_announcements(museum, plan)
+
+  prove every exhibition in museum.exhibitions {
+    every position in exhibition.positions { is_as_announced(museum, plan, exhibition, position) }
+  } by {
+    position_is_as_announced(museum, plan, exhibition, position)
+  }
+}
+
+proof fn position_is_as_announced(
+  museum: Museum,
+  plan: Plan,
+  exhibition: Exhibition,
+  position: Position,
+) {
+  require has_all_announced(plan) and has_no_double_booking(plan.slots)
+  require exhibitions.has_every_period(museum, exhibition, position, plan.slots)
+  require has_valid_announcements(exhibition, position)
+  claim is_as_announced(museum, plan, exhibition, position)
+
+  prove every period: Span, day: Int {
+    if exhibitions.is_to_plan(museum, exhibition, period)
+        and position.announced_for(period.first_date()) is some(id)
+        and period.first <= day <= period.last {
+      shows_only(museum, plan, position, id, day)
+    }
+  }
+
+  prove every key, id in position.announced {
+    if time.parsed_date(key) is some(first) { position.announced_for(first) == id }
+  }
+
+  prove every period: Span, day: Int {
+    if exhibitions.is_period_of(exhibition, period)
+        and is_in_period(exhibition, period.first_date(), day) {
+      period.first <= day <= period.last
+    }
+  }
+}
