@@ -1,6 +1,10 @@
 // Hangs the works that the public has been told about, before anything else is planned.
+part proofs/announcements
+
+import ./exhibitions { has_no_double_booking }
+import ./handling { all_spells, is_at, is_on_show }
 import ./museum { Mistake }
-import ./plan { Plan, keeps_filled }
+import ./plan { Plan, is_free_unless_resting, is_in_date_order, keeps_filled, planned_spells }
 import ./reasons { why_not }
 
 pub spec fn has_all_announced(plan: Plan) -> Bool {
@@ -9,34 +13,70 @@ pub spec fn has_all_announced(plan: Plan) -> Bool {
   }
 }
 
-// Fails if they can't all hang within the rules.
+// Some plan for the same works and slots keeps every announcement, along with every rule.
+spec fn can_all_be_kept(plan: Plan) -> Bool {
+  any other: Plan { plan.has_alternative(other) and has_all_announced(other) }
+}
+
 pub fn hang_all(edit plan: Plan) {
+  proved require is_in_date_order(plan.works, plan.slots)
+  proved require every chosen in plan.hung { chosen is none }
   claim identical(plan.works, old plan.works) and identical(plan.slots, old plan.slots)
   claim if succeeds { has_all_announced(plan) }
+  claim if fails and has_no_double_booking(plan.slots) { not can_all_be_kept(old plan) }
 
   for slot in 0..plan.slots.size {
+    // Whatever has been hung so far, no plan could do without.
+    invariant every other: Plan {
+      if has_no_double_booking(plan.slots)
+          and plan.has_alternative(other)
+          and has_all_announced(other) {
+        is_start_of(plan, other, slot)
+      }
+    }
+
     if plan.slots[slot].is_announced { hang(edit plan, slot, plan.slots[slot].choices[0]) }
   }
 }
 
 // A work that couldn't rest after its last stay here has to stay up through the periods between.
 fn hang(edit plan: Plan, slot: Size, work: Size) {
+  proved require is_in_date_order(plan.works, plan.slots)
   proved require slot < plan.slots.size and plan.slots[slot].choices.has(work)
   claim identical(plan.works, old plan.works) and identical(plan.slots, old plan.slots)
   claim if succeeds {
     keeps_filled(old plan.hung, plan.hung) and plan.hung[slot] == work
   }
 
-  way = plan.way_to(slot, work)
-  for step in way {
-    if not plan.try_hang(step, work) { break }
+  claim every other: Plan {
+    if is_next_in(old plan, other, slot, work) { succeeds and is_start_of(plan, other, slot + 1) }
   }
 
-  if plan.try_hang(slot, work) { return }
+  spec before = plan
+  way = plan.way_to(slot, work) + [slot]
+  prove every other: Plan {
+    if is_next_in(before, other, slot, work) { is_whole_way(before, way, slot, work) }
+  } by {
+    no_stay_comes_later(before, other, slot, work)
+  }
 
-  // The reason mustn't count periods that nobody announced.
-  for step in reverse way { _ = plan.try_take_down(step) }
-  fail cannot_be_kept(plan, slot, work)
+  for at, step in way {
+    invariant has_taken(before, plan, way[..at], work)
+
+    prove every other: Plan {
+      if is_next_in(before, other, slot, work) {
+        other.hung[step] == work and plan.is_free(work, step)
+      }
+    } by {
+      next_step_is_free(before, plan, other, way, at, slot, work)
+    }
+
+    if plan.try_hang(step, work) { continue }
+
+    // The reason mustn't count periods that nobody announced.
+    for taken in reverse way[..at] { _ = plan.try_take_down(taken) }
+    fail cannot_be_kept(plan, slot, work)
+  }
 }
 
 fn cannot_be_kept(plan: Plan, index: Size, work: Size) -> Mistake {

@@ -4,7 +4,8 @@ part proofs/plan
 
 import ./days { Span }
 import ./handling {
-  Objection, Place, Spell, all_spells, allows, is_interrupted, is_well_handled, went_up_before,
+  Objection, Place, Spell, all_spells, allows, is_at, is_interrupted, is_well_handled,
+  went_up_before,
 }
 import ./light { Display }
 import ./work { Work }
@@ -322,10 +323,45 @@ pub fn Plan.might_hang(self, slot: Size, work: Size) -> Bool {
     or handling.is_up_at(@works[work], @slots[slot].wall.place(), @slots[0].display.days.first - 1)
 }
 
+pub spec fn Plan.spells(self, work: Size) -> [Spell] {
+  if work < @works.size {
+    all_spells(@works[work], planned_spells(@slots, @hung, work))
+  } else {
+    []
+  }
+}
+
+// The work is never at the slot's position, from the day that `start` begins.
+pub spec fn Plan.has_no_stay_from(self, start: Size, slot: Size, work: Size) -> Bool {
+  start < @slots.size and slot < @slots.size and every day: Int {
+    if is_at(@spells(work), @slots[slot].spell().place, day) {
+      day < @slots[start].display.days.first
+    }
+  }
+}
+
+// `step` lies between the work's last stay at this position and the slot, too near for it to rest.
+pub spec fn Plan.is_on_the_way(self, step: Size, slot: Size, work: Size) -> Bool {
+  if step >= @slots.size or slot >= @slots.size or work >= @works.size { return false }
+  goal = @slots[slot].spell()
+  between = @slots[step].spell()
+  @slots[step].choices.has(work)
+    and between.place == goal.place
+    and between.days.first < goal.days.first
+    and @has_no_stay_from(step, slot, work)
+    and any day in goal.days.first - @works[work].rest_days..goal.days.first {
+      is_at(@spells(work), goal.place, day)
+    }
+}
+
 // A work that has a stay at this position, too near to rest, could still have the slot by staying
 // up. Returns the slots that it would take on the way, working outward from the stay.
 pub fn Plan.way_to(self, slot: Size, work: Size) -> List<Size> {
   claim every step in result { step < @slots.size and @slots[step].choices.has(work) }
+  claim if @has_no_stay_from(slot, slot, work) {
+    result.strictly_sorted((a, b) => a < b)
+      and every step: Size { result.has(step) == @is_on_the_way(step, slot, work) }
+  }
 
   if @works[work].rest_days == 0 { return [] }
   goal = @slots[slot].spell()
@@ -335,12 +371,37 @@ pub fn Plan.way_to(self, slot: Size, work: Size) -> List<Size> {
 
   from = near.map(spell => spell.days.last).filter(day => day < goal.days.first).max()
   to = near.map(spell => spell.days.first).filter(day => day > goal.days.last).min()
+  prove every spell in near {
+    if @has_no_stay_from(slot, slot, work) { spell.days.last < goal.days.first }
+  } by {
+    prove is_at(@spells(work), goal.place, spell.days.last)
+  }
+
+  prove if @has_no_stay_from(slot, slot, work) { to is none }
+  prove if from is some(day) {
+    is_at(@spells(work), goal.place, day)
+      and goal.days.first - @works[work].rest_days <= day < goal.days.first
+  }
+
+  prove every day in goal.days.first - @works[work].rest_days..goal.days.first {
+    if @has_no_stay_from(slot, slot, work) and is_at(@spells(work), goal.place, day) {
+      from is some(last) and day <= last
+    }
+  }
+
   @wanted_between(work, goal.place, from else goal.days.first, goal.days.first)
     + @wanted_between(work, goal.place, goal.days.last, to else goal.days.last).reversed()
 }
 
 fn Plan.wanted_between(self, work: Size, place: Place?, after: Int, before: Int) -> List<Size> {
   claim every slot in result { slot < @slots.size and @slots[slot].choices.has(work) }
+  claim result.strictly_sorted((a, b) => a < b)
+  claim every at, slot in @slots {
+    result.has(at)
+      == (slot.choices.has(work)
+        and after < slot.display.days.first < before
+        and slot.spell().place == place)
+  }
 
   @wanted_in[work].filter(slot => {
     after < @slots[slot].display.days.first < before and @slots[slot].spell().place == place

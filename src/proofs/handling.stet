@@ -80,6 +80,59 @@ pub proof fn later_spells_are_not_needed(
   }
 }
 
+// The work came down before this day, and hasn't had all of its rest.
+pub spec fn is_resting(spells: [Spell], day: Int, rest_days: Int) -> Bool {
+  not is_on_show(spells, day - 1)
+    and any shown in day - rest_days..day { is_on_show(spells, shown) }
+}
+
+// It keeps them with only some of the earlier ones too, unless those leave the work resting.
+pub proof fn earlier_spells_are_not_needed(
+  work: Work,
+  planned: [Spell],
+  kept: [Spell],
+  spell: Spell,
+) {
+  require is_well_handled(work, planned) and is_well_handled(work, kept) and planned.has(spell)
+  require every other in kept { planned.has(other) and other.days.last < spell.days.first }
+  require every other in planned {
+    work.is_uncommitted(other.days)
+      and went_up_before(work, other.days.first)
+      and has_its_days(planned, other)
+  }
+
+  spec fewer = all_spells(work, kept)
+
+  require not is_resting(fewer, spell.days.first, work.rest_days)
+
+  claim allows(work, fewer, spell)
+
+  spec more = all_spells(work, planned)
+  spec eve = spell.days.first - 1
+  prove allows(work, more, spell)
+  days_are_fixed_or_planned(work, planned, spell.place)
+  days_are_fixed_or_planned(work, kept, spell.place)
+  prove every day: Int {
+    if is_on_show(fewer, day) { is_on_show(more, day) }
+  }
+
+  prove every shown: Int, between: Int {
+    if is_on_show(fewer, shown) and spell.days.first - work.rest_days <= shown <= between <= eve {
+      is_at(fewer, spell.place, between)
+    }
+  } by {
+    prove is_on_show(fewer, eve)
+      and is_at(more, spell.place, eve)
+      and is_at(more, spell.place, between)
+    if kept.first_where(other => other.days.has(eve)) is some(last) {
+      prove last.place == spell.place and allows(work, fewer, last)
+    } else {
+      prove is_at(all_spells(work, []), spell.place, eve)
+      prove not is_on_show(planned, between)
+    }
+  }
+}
+
 // It keeps them with no others at all, unless the work was at its place before the plan began.
 pub proof fn no_spells_are_needed(work: Work, planned: [Spell], spell: Spell, start: DayNumber) {
   require is_well_handled(work, planned) and planned.has(spell)

@@ -128,6 +128,59 @@ proof fn fits_alone_or_stayed_up(plan: Plan, other: Plan, slot: Size, work: Size
   }
 }
 
+// A work can have a slot that another plan gives it, when it has only some of the earlier ones.
+pub proof fn is_free_unless_resting(plan: Plan, other: Plan, slot: Size, work: Size) {
+  require plan.has_alternative(other) and is_in_date_order(plan.works, plan.slots)
+  require holds(other.hung, slot, work) and plan.hung[slot] is none
+  require every at, chosen in plan.hung {
+    if chosen == work { at < slot and other.hung[at] == work }
+  }
+
+  spec spell = plan.slots[slot].spell()
+
+  require not handling.is_resting(plan.spells(work), spell.days.first, plan.works[work].rest_days)
+
+  claim plan.is_free(work, slot)
+
+  prove every window: Span {
+    planned_exposure(plan.slots, plan.hung, work, window)
+        + plan.slots[slot].display.exposure_in(window)
+      <= planned_exposure(plan.slots, other.hung, work, window)
+  } by {
+    hanging_moves_the_light(plan.slots, plan.hung, slot, work)
+    fewer_slots_give_less_light(
+      plan.slots,
+      plan.hung.with_item_at(slot, work),
+      other.hung,
+      work,
+      window,
+    )
+  }
+
+  handling.earlier_spells_are_not_needed(
+    plan.works[work],
+    planned_spells(plan.slots, other.hung, work),
+    planned_spells(plan.slots, plan.hung, work),
+    spell,
+  )
+
+  only_two_works_are_affected(plan, slot, work)
+}
+
+proof fn fewer_slots_give_less_light(
+  slots: [Slot],
+  fewer: [Size?],
+  more: [Size?],
+  work: Size,
+  window: Span,
+) {
+  require every slot in 0..slots.size {
+    if holds(fewer, slot, work) { holds(more, slot, work) }
+  }
+
+  claim planned_exposure(slots, fewer, work, window) <= planned_exposure(slots, more, work, window)
+}
+
 proof fn later_slots_add_light(slots: [Slot], hung: [Size?], work: Size, window: Span, slot: Size) {
   require slot < slots.size and holds(hung, slot, work)
   claim range_list(0, slot).sum(at => exposure_from(slots, hung, at, work, window))
