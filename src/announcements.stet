@@ -61,6 +61,7 @@ fn hang(edit plan: Plan, slot: Size, work: Size) {
   }
 
   for at, step in way {
+    // Only the steps so far have changed.
     invariant has_taken(before, plan, way[..at], work)
 
     prove every other: Plan {

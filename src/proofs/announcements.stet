@@ -32,15 +32,8 @@ proof fn no_stay_comes_later(plan: Plan, other: Plan, slot: Size, work: Size) {
   claim plan.has_no_stay_from(slot, slot, work)
 
   spec goal = plan.slots[slot].spell()
-  prove every spell in planned_spells(plan.slots, plan.hung, work) {
-    spell.days.last < goal.days.first
-  }
 
-  prove handling.went_up_before(plan.works[work], goal.days.first)
   prove not is_at(all_spells(plan.works[work], []), goal.place, goal.days.first)
-  prove every day: Int {
-    if day >= goal.days.first { not is_at(all_spells(plan.works[work], []), goal.place, day) }
-  }
 }
 
 // On a day that both plans show the work, they have it in the same place.

@@ -128,7 +128,6 @@ pub proof fn earlier_spells_are_not_needed(
       prove last.place == spell.place and allows(work, fewer, last)
     } else {
       prove is_at(all_spells(work, []), spell.place, eve)
-      prove not is_on_show(planned, between)
     }
   }
 }

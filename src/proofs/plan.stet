@@ -69,9 +69,6 @@ pub proof fn fits_after_earlier_slots(
 
   spec spells = earlier.map(at => plan.slots[at].spell())
   spec displays = earlier.map(at => plan.slots[at].display)
-  prove every at in 0..slot {
-    if holds(other.hung, at, work) { spells.has(plan.slots[at].spell()) }
-  }
 
   handling.later_spells_are_not_needed(
     plan.works[work],
@@ -148,13 +145,6 @@ pub proof fn is_free_unless_resting(plan: Plan, other: Plan, slot: Size, work: S
       <= planned_exposure(plan.slots, other.hung, work, window)
   } by {
     hanging_moves_the_light(plan.slots, plan.hung, slot, work)
-    fewer_slots_give_less_light(
-      plan.slots,
-      plan.hung.with_item_at(slot, work),
-      other.hung,
-      work,
-      window,
-    )
   }
 
   handling.earlier_spells_are_not_needed(
@@ -165,20 +155,6 @@ pub proof fn is_free_unless_resting(plan: Plan, other: Plan, slot: Size, work: S
   )
 
   only_two_works_are_affected(plan, slot, work)
-}
-
-proof fn fewer_slots_give_less_light(
-  slots: [Slot],
-  fewer: [Size?],
-  more: [Size?],
-  work: Size,
-  window: Span,
-) {
-  require every slot in 0..slots.size {
-    if holds(fewer, slot, work) { holds(more, slot, work) }
-  }
-
-  claim planned_exposure(slots, fewer, work, window) <= planned_exposure(slots, more, work, window)
 }
 
 proof fn later_slots_add_light(slots: [Slot], hung: [Size?], work: Size, window: Span, slot: Size) {
