@@ -52,7 +52,7 @@ It's JSON, as in [examples/museum.json](examples/museum.json). Fields in bracket
 | A work | `id`; `title`; `allowance`, in lux-hours for any `window_months` months; [`rest_days`]; [`longest_days`]; [`history`] and [`loans`], which are lists of showings |
 | A showing | `gallery`; `from`; `to`; [`lux`], if it differs from the gallery's; [`travel_days`], for a loan only |
 | An exhibition | `name`; `from`; `to`; [`changeover_days`]; `positions` |
-| A position | `name`; `gallery`; [`lux`]; `choices`, which are ids of works, best first; [`hung`], what hung in each period that has begun |
+| A position | `name`; `gallery`; [`lux`]; `choices`, which are ids of works, best first; [`hung`], what hung in each period that has begun; [`announced`], what the public has been told will hang |
 
 A title may have the direction marks U+200E, U+200F and U+061C, which aren't printed. One that's blank without them is refused, and so is a name or an id that has any.
 
@@ -84,10 +84,23 @@ The last means that D3, which was chosen, would come down and return without its
 
 For availability, the display is a stay of its own, and keeps all three rules. A work whose `longest_days` is less than `--days` is asked about that shorter display, and its answers say so, as in `2027-04-06 (42 days)`. Travel days count for "Last booked day". If `as_of` is one, and the work isn't on show, it's `travelling`.
 
+## Announced dates
+A position's `announced` says what you've told the public. Each key is the first day of one of the exhibition's periods, and its value is the id of one of the position's choices. List any of the periods, or none:
+
+    "announced": { "2027-08-31": "D1" }
+
+The work hangs there for that whole period, however it's ranked, here or elsewhere. The other periods are planned around it, and it isn't moved to fill a gap, even if one stays `EMPTY`. It's printed like any other display, but its period has no lines under "Higher choices passed over".
+
+The work may hang in other periods too, even earlier ones. If it couldn't rest between an announced period and its last stay at that position, it stays up through the periods between. Once a period has begun, `hung` says what hung. Its announcement may stay in the file, and changes nothing.
+
+Any other key or value is refused, even for a period that has begun. An announcement doesn't override an allowance, a loan or a handling limit. If no plan could keep all of the announcements, the file is refused with exit code 2:
+
+    light-budget: Lines of Light: Print Room, Alcove has D2 announced for 2027-08-31, but D2 is on loan to Basel, 2027-10-01 to 2028-01-31
+
 ## Empty walls
 Positions are in one *group* if they share a choice, directly or through other positions, in any exhibition. A group's size is the total of the periods that they still have to plan, so four walls changed quarterly make 16.
 
-In a group of **16 or fewer**, a period stays `EMPTY` only if no plan that keeps every rule fills it along with all those that are filled. So the group gets a full plan if it has one, however large the rest of the file is.
+In a group of **16 or fewer**, a period stays `EMPTY` only if no plan that keeps every rule and announcement fills it along with all those that are filled. So the group gets a full plan if it has one, however large the rest of the file is.
 
 A larger group may miss a full plan when allowances or handling limits are tight. There the planner moves works along chains of positions and periods, and plans a position afresh if its choices have a rest or a longest showing, but it doesn't try every arrangement. Another choice or changeover day usually closes the gap.
 
@@ -97,14 +110,17 @@ The proofs start from the file's records, once the JSON has been read, and stop 
 **Proved of the file's light** (src/collection.stet, src/exhibitions.stet, src/hangings.stet, src/museum.stet):
 - A day's exposure is lux times hours lit, rounded up, and a window's is the sum of its days. The hours are the gallery's for that date or else its weekday, and the lux is the showing's or position's own if it has one.
 - There's no plan unless each position's `hung` has an entry for every period that has begun, with no other key and no unknown id.
+- There's no plan unless each key in `announced` is a period's first day, and each value is one of the position's choices.
 - Every history entry and loan is counted once, with its own days and light, and so is every entry in `hung`, for its whole period. A file that has a work in two places at once is refused.
-- Each position is planned for each period that hasn't begun, with its own light and its choices in their order, and nothing else is. A period runs from the opening or a changeover day to the next one or the close. No position gets two works at once.
+- Each position is planned for each period that hasn't begun, with its own light and its choices in their order, and nothing else is. An announced period's only choice is the announced work. A period runs from the opening or a changeover day to the next one or the close. No position gets two works at once.
 
-**Proved of the plan** (src/budget.stet, src/handling.stet, src/plan.stet, src/planner.stet, src/gaps.stet, src/small_groups.stet):
+**Proved of the plan** (src/announcements.stet, src/budget.stet, src/handling.stet, src/plan.stet, src/planner.stet, src/gaps.stet, src/small_groups.stet):
 - No rolling window that includes a planned day is over the work's allowance, counting its history, its entries in `hung`, its loans and the rest of the plan. That's every such window in the calendar, however long before `as_of` it opens.
 - A planned display never shares a day with another display or loan of the same work.
 - No planned day cuts a work's rest short, keeps it on show too long, or falls while it travels, even after works are moved to fill gaps.
-- A position only gets its own choices. In each period, no choice is passed over, for a lower one or an empty wall, if the whole plan would keep every rule with it there instead.
+- On every day of an announced period that hasn't begun, the position has the announced work, and no other.
+- The planner only refuses the announcements if no plan could keep them all, along with the rules above.
+- A position only gets its own choices. In each period that isn't announced, no choice is passed over, for a lower one or an empty wall, if the whole plan would keep every rule with it there instead.
 - In a group of 16 periods or fewer, no period is empty if some plan that keeps the rules above fills it along with all those that are filled.
 - Moving works to fill a gap never empties another wall, and an attempt that fails leaves the plan as it was.
 - The planner can't go on for ever. That says nothing of how long it takes.
@@ -117,15 +133,15 @@ The proofs start from the file's records, once the JSON has been read, and stop 
 **Checked on every run:** nothing is proved of the Python code. Stet compares each day's lit minutes and each window's end with its own calendar, and prints no plan if one differs. The checks are proved to let no wrong answer through. A small group's search is proved to miss no plan. That the one it picks can be hung is checked as each work goes up, and the program would stop with no plan if one couldn't.
 
 **Only tested:**
-- Reading the JSON and the options, including hours such as `10:00-17:30`, the marks in a title, a repeated key in `hung`, the ranges of the three handling fields, and the other refusals.
+- Reading the JSON and the options, including hours such as `10:00-17:30`, the marks in a title, a repeated key in `hung` or `announced`, the ranges of the three handling fields, and the other refusals.
 - That a valid file gives a plan, and not an error or a crash.
 - That moving works does fill gaps in a larger group, that a small one is left alone if it can't be fuller, and which position wins a tie.
-- All of the printing: the rows and their figures, the swaps, the reasons for passing a choice over, where each work is on `as_of`, the warnings and the exit code.
+- All of the printing: the rows and their figures, the swaps, the reasons for passing a choice over or refusing an announcement, where each work is on `as_of`, the warnings and the exit code.
 
-test/model.py runs the built program on 300 random museums, with windows of up to ten years, long closures, and exhibitions that are under way or closed. Half of them have rest, longest showings, travel and back-to-back exhibitions. Another 400 have a few walls and only just enough works. It checks the plan against a separate day-by-day model, which tries every plan for each small group that has a gap, and then checks every printed line.
+test/model.py runs the built program on 300 random museums, with windows of up to ten years, long closures, and exhibitions that are under way or closed. Half of them have rest, longest showings, travel and back-to-back exhibitions. Another 400 have a few walls and only just enough works. It checks the plan against a separate day-by-day model, which tries every plan for each small group that has a gap, and then checks every printed line. Half of all those museums are planned again with announcements, and if they're refused, the model searches for a plan that keeps them.
 
 **Not promised:** the fewest possible gaps, the fewest swaps or the highest choices overall. Even in a small group, one period isn't emptied to fill two others.
 
-A file of 3,000 works and 960 positions with six periods each takes under 10 seconds, or up to about 15 with the three handling fields on every work (test/large.py). That script also follows the plan for two years, and replans with what hung. Hundreds of changeover days are slow with those fields: three positions with too few works, and a changeover every day for a year, took 18 seconds.
+A file of 3,000 works and 960 positions with six periods each takes under 10 seconds, or up to about 15 with the three handling fields on every work (test/large.py). That script also replans with a third of the periods announced, and with what hung after following the plan for two years. Hundreds of changeover days are slow with those fields: three positions with too few works, and a changeover every day for a year, took from 18 seconds to about two and a half minutes.
 
 A group of 16 with no full plan usually takes a tenth of a second or less, even with hundreds of choices, and a file of 200 such groups takes 2 or 3 seconds (test/small_groups.py). The slowest found took about 2 seconds.
