@@ -4,8 +4,9 @@ part proofs/announcements
 import ./exhibitions { has_no_double_booking }
 import ./handling { all_spells, is_at, is_on_show }
 import ./museum { Mistake }
-import ./plan { Plan, is_free_unless_resting, is_in_date_order, keeps_filled, planned_spells }
+import ./plan { Plan, Slot, is_free_unless_resting, is_in_date_order, keeps_filled, planned_spells }
 import ./reasons { why_not }
+import ./work { Work }
 
 pub spec fn has_all_announced(plan: Plan) -> Bool {
   every at, slot in plan.slots {
@@ -13,9 +14,11 @@ pub spec fn has_all_announced(plan: Plan) -> Bool {
   }
 }
 
-// Some plan for the same works and slots keeps every announcement, along with every rule.
-spec fn can_all_be_kept(plan: Plan) -> Bool {
-  any other: Plan { plan.has_alternative(other) and has_all_announced(other) }
+// Some plan keeps every announcement. Like any plan, it keeps every rule.
+pub spec fn can_all_be_kept(works: List<Work>, slots: List<Slot>) -> Bool {
+  any plan: Plan {
+    identical(plan.works, works) and identical(plan.slots, slots) and has_all_announced(plan)
+  }
 }
 
 pub fn hang_all(edit plan: Plan) {
@@ -23,7 +26,9 @@ pub fn hang_all(edit plan: Plan) {
   proved require every chosen in plan.hung { chosen is none }
   claim identical(plan.works, old plan.works) and identical(plan.slots, old plan.slots)
   claim if succeeds { has_all_announced(plan) }
-  claim if fails and has_no_double_booking(plan.slots) { not can_all_be_kept(old plan) }
+  claim if fails and has_no_double_booking(plan.slots) {
+    not can_all_be_kept(plan.works, plan.slots)
+  }
 
   for slot in 0..plan.slots.size {
     // Whatever has been hung so far, no plan could do without.
