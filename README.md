@@ -105,7 +105,9 @@ In a group of **16 or fewer**, a period stays `EMPTY` only if no plan that keeps
 A larger group may miss a full plan when allowances or handling limits are tight. There the planner moves works along chains of positions and periods, and plans a position afresh if its choices have a rest or a longest showing, but it doesn't try every arrangement. Another choice or changeover day usually closes the gap.
 
 ## How sure it is
-The proofs start from the file's records, once the JSON has been read, and stop at the plan and the dates that are handed over for printing. They hold for every run that gives a plan.
+The proofs start from the file's records, once the JSON has been read, and stop at the plan and the dates that are handed over for printing. They hold for every run that gives a plan, with two limits:
+- They take the file's lux and hours as true for past days too. If you lower a gallery's or a position's, the history and the entries in `hung` that use them are counted again at the lower figure, and a work can be overexposed with no warning.
+- A *planned day* is one in a period that hasn't begun. History, loans and the rest of a period that's under way are counted, but the plan can't keep them within a work's limits.
 
 **Proved of the file's light** (src/collection.stet, src/exhibitions.stet, src/hangings.stet, src/museum.stet):
 - A day's exposure is lux times hours lit, rounded up, and a window's is the sum of its days. The hours are the gallery's for that date or else its weekday, and the lux is the showing's or position's own if it has one.
@@ -119,23 +121,24 @@ The proofs start from the file's records, once the JSON has been read, and stop 
 - A planned display never shares a day with another display or loan of the same work.
 - No planned day cuts a work's rest short, keeps it on show too long, or falls while it travels, even after works are moved to fill gaps.
 - On every day of an announced period that hasn't begun, the position has the announced work, and no other.
-- The planner only refuses the announcements if no plan could keep them all, along with the rules above.
-- A position only gets its own choices. In each period that isn't announced, no choice is passed over, for a lower one or an empty wall, if the whole plan would keep every rule with it there instead.
+- If some plan keeps all of the announcements and the rules above, none of them is refused as impossible to keep.
+- A position only gets its own choices. In a period that isn't announced, a choice is never passed over, for a lower one or an empty wall, if changing just that period to it would keep every rule.
 - In a group of 16 periods or fewer, no period is empty if some plan that keeps the rules above fills it along with all those that are filled.
-- Moving works to fill a gap never empties another wall, and an attempt that fails leaves the plan as it was.
+- Moving works to fill a gap never empties another wall. In a group of more than 16, an attempt that fails leaves the plan as it was.
 - The planner can't go on for ever. That says nothing of how long it takes.
 
 **Proved of availability** (src/availability.stet, src/hours.stet):
-- The display is charged the usual hours on just the days in a closure of more than 14 days, and never less than its real light. The next two rules go by that charge.
-- A work really could hang from each date given as available, keeping its rest, longest showing and travel days too, and from no earlier one. That's for `--days`, or its `longest_days` if that's less. One search starts on `as_of`, and the other on the day after the work's last booked day, counting travel.
-- "not by DATE" means that it can't start on any day from the start of the search through DATE. For the last seven of those days, none of its other light is left in the windows, and the display alone is over its allowance, so a rest or a journey isn't the cause. From any later date, the display's total light is over the allowance too. So it never fits, unless it's longer than one of the work's windows.
+- The display that's asked about counts the gallery's usual weekly hours during a closure of more than 14 days, and its real hours on every other day. So its light is never undercounted. The rules below count it that way.
+- A work really could hang from each date given as available, keeping its rest, longest showing and travel days too. That's for `--days`, or its `longest_days` if that's less.
+- "Next available" is the first such date from `as_of` on. "Available after that" is the first after the work's last booked day, counting travel.
+- "not by DATE" means that there's no such date up to and including DATE. The display is too much light for the work even when it has fully recovered, whichever day of the week it starts on. No later date would do either, unless the display is longer than one of the work's windows.
 
-**Checked on every run:** nothing is proved of the Python code. Stet compares each day's lit minutes and each window's end with its own calendar, and prints no plan if one differs. The checks are proved to let no wrong answer through. A small group's search is proved to miss no plan. That the one it picks can be hung is checked as each work goes up, and the program would stop with no plan if one couldn't.
+**Checked on every run:** nothing is proved of the Python code. Stet compares each day's lit minutes and each window's end with its own calendar, and prints no plan if one differs. The checks are proved to let no wrong answer through. The search through a group of 16 or fewer is proved to miss no plan. The plan that it picks is checked against the rules one work at a time, and the program would stop with no plan if a check failed.
 
 **Only tested:**
 - Reading the JSON and the options, including hours such as `10:00-17:30`, the marks in a title, a repeated key in `hung` or `announced`, the ranges of the three handling fields, and the other refusals.
 - That a valid file gives a plan, and not an error or a crash.
-- That moving works does fill gaps in a larger group, that a small one is left alone if it can't be fuller, and which position wins a tie.
+- That moving works does fill gaps in a group of more than 16, that a smaller group is left as it was if it can't be fuller, and which position wins a tie.
 - All of the printing: the rows and their figures, the swaps, the reasons for passing a choice over or refusing an announcement, where each work is on `as_of`, the warnings and the exit code.
 
 test/model.py runs the built program on 300 random museums, with windows of up to ten years, long closures, and exhibitions that are under way or closed. Half of them have rest, longest showings, travel and back-to-back exhibitions. Another 400 have a few walls and only just enough works. It checks the plan against a separate day-by-day model, which tries every plan for each small group that has a gap, and then checks every printed line. Half of all those museums are planned again with announcements, and if they're refused, the model searches for a plan that keeps them.
