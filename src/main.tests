@@ -1281,6 +1281,89 @@ test "there's no plan if the announcements would overexpose a work" {
   ]
 }
 
+// README.md's example on its first changeover day, with these fields at North.
+fn after_spring(north: Str) -> Text {
+  print_room("2027-06-01", north, `"hung": {"2027-03-02": "D2"}`)
+}
+
+test "dimming a wall doesn't dim the light that's recorded for its past" {
+  north = `"lux": 30, "hung": {"2027-03-02": "D1"}, "hung_light": {"2027-03-02": {"lux": 50}}`
+  expect run(after_spring(north)) == 0
+  expect Stdout.out == """
+    Hanging plan as of 2027-06-01
+
+    Lines of Light, 2027-03-02 to 2027-11-28
+      Periods that began before 2027-06-01 aren't planned.
+      Position            From        To          Work                Days lit  Lux-hours
+      Print Room, North   2027-06-01  2027-11-28  D3 Study of Hands        156     34,710
+      Print Room, Alcove  2027-06-01  2027-08-30  D2 Harbour at Dusk        78     20,254
+      Print Room, Alcove  2027-08-31  2027-11-28  D4 Irises                 78     20,254
+
+      Swaps
+        2027-06-01  Print Room, North   take down D1, hang D3
+        2027-08-31  Print Room, Alcove  take down D2, hang D4
+
+      Higher choices passed over
+        Print Room, North   2027-06-01  D1 would get 85,105 lux-hours in 2022-08-30 to 2027-08-29, and is allowed 75,000
+        Print Room, North   2027-08-31  D1 would get 85,105 lux-hours in 2022-11-29 to 2027-11-28, and is allowed 75,000
+        Print Room, Alcove  2027-08-31  D2 is on loan to Basel, 2027-10-01 to 2028-01-31
+
+    Availability for 90 days in Print Room at 50 lux
+      Work                On 2027-06-01       Next available  Last booked day  Available after that
+      D1 Hare             resting             2028-08-10
+      D2 Harbour at Dusk  hanging as planned  2028-02-01      2028-01-31       2028-02-01
+      D3 Study of Hands   hanging as planned  2027-11-29      2027-11-28       2027-11-29
+      D4 Irises           resting             2027-06-01      2027-11-28       2027-11-29
+
+    """
+}
+
+test "an entry counts at another gallery's hours and exceptions, and its stay carries on" {
+  hours = ["monday", "tuesday", "wednesday", "thursday", "friday", "saturday", "sunday"].map(
+    day => "\"{day}\": \"09:00-19:00\""
+  )
+  old_hours = """
+    \{"name": "Old hours", "lux": 10, "hours": \{{hours.join(", ")}},
+     "exceptions": \{"2027-04-01": "closed"}}
+    """
+
+  north = `"hung": {"2027-03-02": "D3"}, `
+    + `"hung_light": {"2027-03-02": {"lux": 50, "hours_of": "Old hours"}}`
+  file = after_spring(north)
+    .replace(`{"name": "Basel"`, "{old_hours}, \{\"name\": \"Basel\"")
+    .replace(`"window_months": 36`, `"window_months": 36, "rest_days": 180`)
+    .replace(`["D1", "D3"]`, `["D3", "D1"]`)
+
+  expect run(file) == 0
+  expect Stdout.out == """
+    Hanging plan as of 2027-06-01
+
+    Lines of Light, 2027-03-02 to 2027-11-28
+      Periods that began before 2027-06-01 aren't planned.
+      Position            From        To          Work                Days lit  Lux-hours
+      Print Room, North   2027-06-01  2027-08-30  D3 Study of Hands         78     28,925
+      Print Room, North   2027-08-31  2027-11-28  D1 Hare                   78     28,925
+      Print Room, Alcove  2027-06-01  2027-08-30  D2 Harbour at Dusk        78     20,254
+      Print Room, Alcove  2027-08-31  2027-11-28  D4 Irises                 78     20,254
+
+      Swaps
+        2027-08-31  Print Room, North   take down D3, hang D1
+        2027-08-31  Print Room, Alcove  take down D2, hang D4
+
+      Higher choices passed over
+        Print Room, North   2027-08-31  D3 would get 102,850 lux-hours in 2024-11-29 to 2027-11-28, and is allowed 100,000
+        Print Room, Alcove  2027-08-31  D2 is on loan to Basel, 2027-10-01 to 2028-01-31
+
+    Availability for 90 days in Print Room at 50 lux
+      Work                On 2027-06-01       Next available  Last booked day  Available after that
+      D1 Hare             resting             2028-08-10      2027-11-28       2028-08-10
+      D2 Harbour at Dusk  hanging as planned  2028-02-01      2028-01-31       2028-02-01
+      D3 Study of Hands   hanging as planned  2029-12-10      2027-08-30       2029-12-10
+      D4 Irises           resting             2027-06-01      2027-11-28       2027-11-29
+
+    """
+}
+
 test "a mistake in the file gives a message and no plan" {
   expect run(winter("A Z")) == 2 and Stdout.out == ""
   expect Log.lines == ["light-budget: Hall, North: there's no work with the id Z"]
