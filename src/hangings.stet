@@ -95,12 +95,16 @@ spec fn period_light(
   window: Span,
 ) -> Int {
   range_list(window.first, window.last + 1).sum(day => {
-    if is_in_period(exhibition, first, day) {
-      museum.light_on(day, position.gallery, position.lux)
-    } else {
-      0
-    }
+    if is_in_period(exhibition, first, day) { day_light(museum, position, first, day) } else { 0 }
   })
+}
+
+// Light that's recorded counts just as recorded, whatever the wall's brightness is now.
+spec fn day_light(museum: Museum, position: Position, first: Date, day: Int) -> Int {
+  match position.hung_light_for(first) {
+    some(recorded) => museum.light_on(day, recorded.hours_of else position.gallery, recorded.lux)
+    none => museum.light_on(day, position.gallery, position.lux)
+  }
 }
 
 pub fn check(museum: Museum) {

@@ -76,10 +76,16 @@ pub data Position is Json {
   choices: List<Name>,
   hung: Map<Date, Name?> = Map(),      // By each begun period's first day. An empty wall is none.
   announced: Map<Text, Text> = Map(),  // The message for a bad Date or Name wouldn't give the key.
+  hung_light: Map<Text, HungLight> = Map(),
 }
+
+// The light that an entry in `hung` had. `hours_of` names a gallery, if not the position's.
+pub data HungLight is Json { lux: Lux, hours_of: Text? }
 
 // Returns the id of the work that's announced for the period that starts on this day.
 pub fn Position.announced_for(self, first: Date) -> Text? { @announced.get(first.text()) }
+
+pub fn Position.hung_light_for(self, first: Date) -> HungLight? { @hung_light.get(first.text()) }
 
 pub fn Loan.showing(self) -> Showing {
   claim result.from == @from and result.to == @to
