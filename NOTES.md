@@ -17,6 +17,7 @@
 11. No planned day cuts a work's rest short, keeps it on show too long, or falls while it travels, even after works are moved to fill gaps.
 12. In a group of 16 periods or fewer, no period is empty that could be filled without emptying another or breaking rule 13.
 13. In every printed plan, an announced period that hasn't begun has its announced work, and no other.
+14. Light that's recorded in `hung_light` counts just as recorded, whatever the wall's brightness is now.
 
 ## Other rules
 - A swap is made before opening, so the incoming work gets the changeover day's light. A work that needs no rest may move to another wall that day.
@@ -33,7 +34,8 @@
 - Positions don't trade works, even if each has the one that the other ranks higher.
 - A contested work goes to the position that ranks it higher, then to the earlier period, then to the position listed first. An announcement, or filling a gap, overrides that order.
 - Lights are on during opening hours only. Each day's exposure is rounded up by itself.
-- Hours lie within one day, and may end at 24:00. For a gallery whose weekly hours have changed, list the old hours as another gallery.
+- Hours lie within one day, and may end at 24:00.
+- An entry in `hung_light` may be for an empty wall, and then changes nothing. The `lux` of the gallery that its `hours_of` names isn't used.
 - A rest, a run or a display's length is printed with commas, as in `1,095 days`.
 - A display with no lit day may count as available. So a spent work gets a date if its display fits inside a closure of 14 days or fewer, or if the gallery has no weekly hours to charge.
 - An entry in `hung` covers the whole period, so a loan in the rest of it is refused. For a work that came down early, give the period `null`, and put the days that it hung in the work's history. If another work replaced it, add that day as a changeover day instead.

@@ -52,7 +52,7 @@ It's JSON, as in [examples/museum.json](examples/museum.json). Fields in bracket
 | A work | `id`; `title`; `allowance`, in lux-hours for any `window_months` months; [`rest_days`]; [`longest_days`]; [`history`] and [`loans`], which are lists of showings |
 | A showing | `gallery`; `from`; `to`; [`lux`], if it differs from the gallery's; [`travel_days`], for a loan only |
 | An exhibition | `name`; `from`; `to`; [`changeover_days`]; `positions` |
-| A position | `name`; `gallery`; [`lux`]; `choices`, which are ids of works, best first; [`hung`], what hung in each period that has begun; [`announced`], what the public has been told will hang |
+| A position | `name`; `gallery`; [`lux`]; `choices`, which are ids of works, best first; [`hung`], what hung in each period that has begun; [`hung_light`], the light that it had; [`announced`], what the public has been told will hang |
 
 A title may have the direction marks U+200E, U+200F and U+061C, which aren't printed. One that's blank without them is refused, and so is a name or an id that has any.
 
@@ -60,7 +60,24 @@ The program saves nothing, so the file has to say what hung at each position in 
 
     "hung": { "2027-03-02": "D1", "2027-06-01": null }
 
-An entry counts as history for its whole period, with the position's gallery and lux, including the days from `as_of` on. Don't list it in the work's `history` too, since an overlap is refused. If you delete an old exhibition, move its entries to the histories, or their light won't be counted.
+An entry counts as history for its whole period, with the position's gallery and lux unless it's in `hung_light`, including the days from `as_of` on. Don't list it in the work's `history` too, since an overlap is refused. If you delete an old exhibition, move its entries to the histories, or their light won't be counted.
+
+## Changing the lux or the hours
+A gallery's or a position's figures are taken as true of the past too. The program saves nothing, so **it can't notice a change that you don't record**. It would count the past again at the new figures, and a work could be overexposed with no warning.
+
+To dim a wall from 50 lux to 30, give it the new `lux`, and put the old one in `hung_light` for each of its entries in `hung`:
+
+    "lux": 30,
+    "hung": { "2027-03-02": "D1" },
+    "hung_light": { "2027-03-02": { "lux": 50 } }
+
+If the weekly hours change, copy the gallery under another name first, with its old hours and exceptions. Leave the position in its real gallery, and name the copy in `hours_of`:
+
+    "hung_light": { "2027-03-02": { "lux": 50, "hours_of": "Old hours" } }
+
+The entry's whole period counts at that `lux`, which is required. Only the light changes, and the work's place and stay don't. A key that isn't in `hung` is refused, and so is an unknown gallery. For a change partway through a period, add its date as a changeover day.
+
+A change to a gallery reaches the histories and loans that name it too. Give those their own `lux`, and the copy as their `gallery`.
 
 ## Rest, longest showing and travel
 Three fields limit how a work is handled. They're whole calendar days, lit or not.
@@ -106,14 +123,14 @@ A larger group may miss a full plan when allowances or handling limits are tight
 
 ## How sure it is
 The proofs start from the file's records, once the JSON has been read, and stop at the plan and the dates that are handed over for printing. They hold for every run that gives a plan, with two limits:
-- They take the file's lux and hours as true for past days too. If you lower a gallery's or a position's, the history and the entries in `hung` that use them are counted again at the lower figure, and a work can be overexposed with no warning.
+- They take the file's lux and hours as true for past days too. A change that you haven't recorded can't be noticed.
 - A *planned day* is one in a period that hasn't begun. History, loans and the rest of a period that's under way are counted, but the plan can't keep them within a work's limits.
 
 **Proved of the file's light** (src/collection.stet, src/exhibitions.stet, src/hangings.stet, src/museum.stet):
 - A day's exposure is lux times hours lit, rounded up, and a window's is the sum of its days. The hours are the gallery's for that date or else its weekday, and the lux is the showing's or position's own if it has one.
 - There's no plan unless each position's `hung` has an entry for every period that has begun, with no other key and no unknown id.
 - There's no plan unless each key in `announced` is a period's first day, and each value is one of the position's choices.
-- Every history entry and loan is counted once, with its own days and light, and so is every entry in `hung`, for its whole period. A file that has a work in two places at once is refused.
+- Every history entry and loan is counted once, with its own days and light, and so is every entry in `hung`, for its whole period. One that's in `hung_light` has the lux and hours recorded there, whatever the wall's are now. A file that has a work in two places at once is refused.
 - Each position is planned for each period that hasn't begun, with its own light and its choices in their order, and nothing else is. An announced period's only choice is the announced work. A period runs from the opening or a changeover day to the next one or the close. No position gets two works at once.
 
 **Proved of the plan** (src/announcements.stet, src/budget.stet, src/handling.stet, src/plan.stet, src/planner.stet, src/gaps.stet, src/small_groups.stet):

@@ -5,8 +5,10 @@ import time { DayNumber }
 import ./almanac { CalendarError }
 import ./days { Span }
 import ./handling { Place }
-import ./hangings { Entry, are_hung_showings, has_hung_at, hung_count, hung_light, says_what_hung }
-import ./museum { Mistake, Museum, Showing, WorkRecord, exposure_is_the_files, showing_light }
+import ./hangings {
+  Entry, are_hung_showings, entry_light, has_hung_at, hung_count, hung_light, says_what_hung,
+}
+import ./museum { Loan, Mistake, Museum, WorkRecord, exposure_is_the_files, showing_light }
 import ./windows { Months, Windows, longest_month }
 import ./work { Commitment, CommitmentKind, Work }
 
@@ -26,12 +28,12 @@ spec fn are_commitments_for(museum: Museum, record: WorkRecord, commitments: [Co
   opaque
   commitments.size == record.history.size + record.loans.size + hung_count(museum, record.id)
     and every showing in record.history {
-      any commitment in commitments { is_commitment_for(museum, :shown, showing, commitment) }
+      any commitment in commitments {
+        is_commitment_for(museum, Entry { kind: :shown, showing }, commitment)
+      }
     }
     and every loan in record.loans {
-      any commitment in commitments {
-        is_commitment_for(museum, :loan(loan.travel_days), loan.showing(), commitment)
-      }
+      any commitment in commitments { is_commitment_for(museum, entry_for(loan), commitment) }
     }
     and every place: Place, day: Int {
       if has_hung_at(museum, record.id, place, day) {
@@ -53,28 +55,22 @@ pub spec fn is_in_the_file(museum: Museum, record: WorkRecord, commitment: Commi
   days = commitment.display.days
   match commitment.kind {
     :shown => any showing in record.history {
-      is_commitment_for(museum, :shown, showing, commitment)
+      is_commitment_for(museum, Entry { kind: :shown, showing }, commitment)
     }
-    :loan(_) => any loan in record.loans {
-      is_commitment_for(museum, :loan(loan.travel_days), loan.showing(), commitment)
-    }
+    :loan(_) => any loan in record.loans { is_commitment_for(museum, entry_for(loan), commitment) }
     :hung(name) => every day in days.first..=days.last {
       has_hung_at(museum, record.id, Place { gallery: commitment.gallery, name }, day)
     }
   }
 }
 
-spec fn is_commitment_for(
-  museum: Museum,
-  kind: CommitmentKind,
-  showing: Showing,
-  commitment: Commitment,
-) -> Bool {
-  commitment.kind == kind
+spec fn is_commitment_for(museum: Museum, entry: Entry, commitment: Commitment) -> Bool {
+  showing = entry.showing
+  commitment.kind == entry.kind
     and commitment.gallery == showing.gallery
     and commitment.display.days.first == time.epoch_day(showing.from)
     and commitment.display.days.last == time.epoch_day(showing.to)
-    and museum.lights(commitment.display, showing.gallery, showing.lux)
+    and museum.lights(commitment.display, entry.lit_by(), showing.lux)
 }
 
 // The light of a work's history and loans in a window, worked out from the file alone.
@@ -249,9 +245,10 @@ fn commitments_of(museum: Museum, record: WorkRecord) -> List<Commitment> {
   hung = hangings.showings_of(museum, record.id)
   showings = showings_by_date(record, hung)
   var commitments = List<Commitment>()
-  for at, Entry { kind, showing } in showings {
+  for at, entry in showings {
     invariant commitments.size == at
 
+    showing = entry.showing
     days = showing.days()
     if commitments.last() is some(previous) and previous.display.days.overlaps(days) {
       fail Mistake {
@@ -259,17 +256,21 @@ fn commitments_of(museum: Museum, record: WorkRecord) -> List<Commitment> {
       }
     }
 
-    display = museum.gallery(showing.gallery, record.id).display(days, showing.lux)
-    commitments.push(Commitment { kind, gallery: showing.gallery, display })
+    display = museum.gallery(entry.lit_by(), record.id).display(days, showing.lux)
+    commitments.push(Commitment { kind: entry.kind, gallery: showing.gallery, display })
   }
 
   proof commitments_match_the_record(museum, record, hung, showings, commitments)
   commitments
 }
 
+fn entry_for(loan: Loan) -> Entry {
+  Entry { kind: :loan(loan.travel_days), showing: loan.showing() }
+}
+
 spec fn all_showings(record: WorkRecord, hung: [Entry]) -> [Entry] {
   record.history.map(showing => Entry { kind: :shown, showing })
-    + record.loans.map(loan => Entry { kind: :loan(loan.travel_days), showing: loan.showing() })
+    + record.loans.map(loan => entry_for(loan))
     + hung
 }
 
@@ -280,7 +281,7 @@ fn showings_by_date(record: WorkRecord, hung: [Entry]) -> List<Entry> {
   }
 
   var showings = record.history.map(showing => Entry { kind: :shown, showing })
-    + record.loans.map(loan => Entry { kind: :loan(loan.travel_days), showing: loan.showing() })
+    + record.loans.map(loan => entry_for(loan))
     + hung
   showings.sort_by(entry => entry.showing.from.day_number())
   showings

@@ -3,11 +3,25 @@ import time { Date }
 import ./days { Span }
 import ./exhibitions { begun_periods, has_begun, is_in_period, period_end }
 import ./handling { Place }
-import ./museum { Exhibition, Mistake, Museum, Name, Position, Showing, showing_light }
+import ./light { Lux }
+import ./museum { Exhibition, Mistake, Museum, Name, Position, Showing }
 import ./work { CommitmentKind }
 
 // A history entry, a loan or an entry in `hung`.
-pub data Entry { kind: CommitmentKind, showing: Showing }
+pub data Entry { kind: CommitmentKind, showing: Showing, hours_of: Text? = none }
+
+// The gallery whose hours count. The work is in the showing's gallery, even if this is another.
+pub fn Entry.lit_by(self) -> Text { @hours_of else @showing.gallery }
+
+pub spec fn entry_light(museum: Museum, entry: Entry, window: Span) -> Int {
+  museum.light_in(
+    window,
+    time.epoch_day(entry.showing.from),
+    time.epoch_day(entry.showing.to),
+    entry.lit_by(),
+    entry.showing.lux,
+  )
+}
 
 pub spec fn says_what_hung(museum: Museum) -> Bool {
   every exhibition in museum.exhibitions {
@@ -112,7 +126,10 @@ pub fn check(museum: Museum) {
 
   for exhibition in museum.exhibitions {
     begun = begun_periods(museum, exhibition)
-    for position in exhibition.positions { check_position(museum, exhibition, position, begun) }
+    for position in exhibition.positions {
+      check_position(museum, exhibition, position, begun)
+      check_hung_light(museum, exhibition, position)
+    }
   }
 }
 
@@ -143,6 +160,27 @@ fn check_position(museum: Museum, exhibition: Exhibition, position: Position, be
   }
 }
 
+fn check_hung_light(museum: Museum, exhibition: Exhibition, position: Position) {
+  // No recorded light is lost to a mistyped key or gallery.
+  claim succeeds == every key, recorded in position.hung_light {
+    time.parsed_date(key) is some(first)
+      and position.hung.has(first)
+      and if recorded.hours_of is some(name) {
+        any gallery in museum.galleries { gallery.name == name }
+      }
+  }
+
+  place = "{exhibition.name}: {position.gallery}, {position.name}"
+  for key, recorded in position.hung_light {
+    is_in_hung = Date.parse(key) is some(first) and position.hung.has(first)
+    if not is_in_hung {
+      fail Mistake { message: "{place} has {key} in hung_light, but not in hung" }
+    }
+
+    if recorded.hours_of is some(name) { _ = museum.gallery(name, "{place}, hung_light for {key}") }
+  }
+}
+
 // The showings have just the days and the light of the entries that name the work.
 pub spec fn are_hung_showings(museum: Museum, id: Name, showings: [Entry]) -> Bool {
   showings.size == hung_count(museum, id)
@@ -151,8 +189,7 @@ pub spec fn are_hung_showings(museum: Museum, id: Name, showings: [Entry]) -> Bo
       is_shown_on(showings, place, day) == has_hung_at(museum, id, place, day)
     }
     and every window: Span {
-      showings.sum(entry => showing_light(museum, entry.showing, window))
-        == hung_light(museum, id, window)
+      showings.sum(entry => entry_light(museum, entry, window)) == hung_light(museum, id, window)
     }
 }
 
@@ -178,7 +215,7 @@ pub fn showings_of(museum: Museum, id: Name) -> List<Entry> {
     }
 
     invariant every window: Span {
-      showings.sum(entry => showing_light(museum, entry.showing, window))
+      showings.sum(entry => entry_light(museum, entry, window))
         == museum.exhibitions[..at].sum(done => light_in(museum, done, id, window))
     }
 
@@ -200,7 +237,7 @@ fn showings_in(exhibition: Exhibition, id: Name) -> List<Entry> {
   }
 
   claim every museum: Museum, window: Span {
-    result.sum(entry => showing_light(museum, entry.showing, window))
+    result.sum(entry => entry_light(museum, entry, window))
       == light_in(museum, exhibition, id, window)
   }
 
@@ -213,7 +250,7 @@ fn showings_in(exhibition: Exhibition, id: Name) -> List<Entry> {
     }
 
     invariant every museum: Museum, window: Span {
-      showings.sum(entry => showing_light(museum, entry.showing, window))
+      showings.sum(entry => entry_light(museum, entry, window))
         == exhibition.positions[..at].sum(done => light_at(museum, exhibition, done, id, window))
     }
 
@@ -233,7 +270,7 @@ fn showings_at(exhibition: Exhibition, position: Position, id: Name) -> List<Ent
   }
 
   claim every museum: Museum, window: Span {
-    result.sum(entry => showing_light(museum, entry.showing, window))
+    result.sum(entry => entry_light(museum, entry, window))
       == light_at(museum, exhibition, position, id, window)
   }
 
@@ -245,7 +282,8 @@ fn showings_at(exhibition: Exhibition, position: Position, id: Name) -> List<Ent
       showing = made.showing
       made.kind == :hung(position.name)
         and showing.gallery == position.gallery
-        and showing.lux == position.lux
+        and showing.lux == lux_from(position, entries[done].key)
+        and made.hours_of == position.hung_light_for(entries[done].key)?.hours_of
         and showing.from == entries[done].key
         and every day: Int {
           is_in_period(exhibition, entries[done].key, day)
@@ -254,18 +292,27 @@ fn showings_at(exhibition: Exhibition, position: Position, id: Name) -> List<Ent
     }
 
     to = period_end(exhibition, entry.key)
-    showing = Showing { gallery: position.gallery, from: entry.key, to, lux: position.lux }
-    showings.push(Entry { kind: :hung(position.name), showing })
+    lux = lux_from(position, entry.key)
+    showings.push(Entry {
+      kind: :hung(position.name),
+      showing: Showing { gallery: position.gallery, from: entry.key, to, lux },
+      hours_of: position.hung_light_for(entry.key)?.hours_of,
+    })
   }
 
   prove every museum: Museum, window: Span {
     every at, made in showings {
-      showing_light(museum, made.showing, window)
+      entry_light(museum, made, window)
         == period_light(museum, exhibition, position, entries[at].key, window)
     }
   }
 
   showings
+}
+
+// Returns the brightness of the entry that starts on `first`, or none if it's the gallery's.
+fn lux_from(position: Position, first: Date) -> Lux? {
+  position.hung_light_for(first)?.lux else position.lux
 }
 
 // Returns the id of the work in the last period to have begun, or none if the wall is empty.

@@ -71,3 +71,44 @@ test "an entry can't overlap a loan that's still to come, or an entry for anothe
   expect mistake_in(replanned(file, "2027-01-02", `"2027-01-01": "A"`))
     == "A is in two places at once: 2027-01-01 to 2027-01-31, and 2027-01-01 to 2027-01-31"
 }
+
+// A has hung through January and February, on a wall that's now at 5 lux.
+fn with_hung_light(entries: Str) -> Text {
+  replanned(winter(), "2027-03-01", `"2027-01-01": "A", "2027-02-01": "A"`)
+    .replace(`"North",`, "\"North\", \"lux\": 5, \"hung_light\": \{{entries}},")
+}
+
+test "recorded light counts for its own entry alone, and doesn't move the work" {
+  (light, lux_hours) =
+    each((`{"lux": 20}`, 1240), (`{"lux": 0}`, 0), (`{"lux": 20, "hours_of": "Abroad"}`, 560))
+
+  expect describe_commitments(with_hung_light("\"2027-01-01\": {light}")) == [
+    "A on display in Hall 2027-01-01 to 2027-01-31 {lux_hours}",
+    "A on display in Hall 2027-02-01 to 2027-02-28 280",
+  ]
+}
+
+test "a key in hung_light has to be in hung" {
+  key = each("2027-03-01", "2027-01-02", "2027-1-1", "2027-02-30", "January")
+  expect mistake_in(with_hung_light("\"{key}\": \{\"lux\": 20}"))
+    == "Winter: Hall, North has {key} in hung_light, but not in hung"
+}
+
+test "hours_of has to name a gallery, even if the wall was empty" {
+  name = each("Attic", "hall", "")
+  file = with_hung_light("\"2027-01-01\": \{\"lux\": 20, \"hours_of\": \"{name}\"}")
+  expect mistake_in(each(file, file.replace(`01": "A"`, `01": null`)))
+    == "Winter: Hall, North, hung_light for 2027-01-01: there's no gallery named {name}"
+}
+
+test "recorded light needs its lux, and can't be given twice" {
+  light = each(
+    `{"hours_of": "Abroad"}`,
+    `{"lux": null}`,
+    `{"lux": -1}`,
+    `{"lux": 20, "hours": "Abroad"}`,
+    `{"lux": 20}, "2027-01-01": {"lux": 5}`,
+  )
+
+  expect mistake_in(with_hung_light("\"2027-01-01\": {light}")).contains("positions[0].hung_light")
+}

@@ -119,6 +119,7 @@ def random_museum(rng, has_limits):
     if has_limits:
         limit_handling(rng, museum)
     record_what_hung(rng, museum)
+    record_past_light(rng, museum)
     return museum
 
 
@@ -197,6 +198,14 @@ def record_what_hung(rng, museum):
         free = [record["id"] for record in museum["works"] if Work(museum, record).exposure.keys().isdisjoint(period)]
         best = [name for name in position["choices"] if name in free][:1]
         position.setdefault("hung", {})[iso(period[0])] = rng.choice([None, *free, *best, *best])
+
+
+def record_past_light(rng, museum):
+    """Gives some entries in `hung` their own brightness, and some of those a gallery's hours."""
+    for _, position, period in begun_periods(museum):
+        if rng.random() < 0.4:
+            position.setdefault("hung_light", {})[iso(period[0])] = {
+                "lux": rng.randrange(80), **rng.choice([{}, {"hours_of": "G"}, {"hours_of": "H"}])}
 
 
 def announce(rng, museum, hung):
@@ -305,7 +314,10 @@ class Work:
         for showings, phrase in (record["history"] + hung, "on display in"), (record["loans"], "on loan to"):
             for showing in showings:
                 days = days_of(showing)
-                self.add(light(museum, showing, days))
+                lit_as = showing
+                if recorded := showing.get("hung_light", {}).get(showing["from"]):
+                    lit_as = {"gallery": recorded.get("hours_of", showing["gallery"]), "lux": recorded["lux"]}
+                self.add(light(museum, lit_as, days))
                 self.showing_on |= dict.fromkeys(days, (f"{phrase} {showing['gallery']}", days))
                 self.place_on |= dict.fromkeys(days, wall_of(showing) if "name" in showing else days)
 

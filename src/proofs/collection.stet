@@ -10,31 +10,29 @@ proof fn commitments_match_the_record(
   require are_hung_showings(museum, record.id, hung)
   require is_permutation(showings, all_showings(record, hung)) and commitments.size == showings.size
   require every at, commitment in commitments {
-    is_commitment_for(museum, showings[at].kind, showings[at].showing, commitment)
+    is_commitment_for(museum, showings[at], commitment)
   }
 
   claim are_commitments_for(museum, record, commitments)
 
   permutation_size(showings, all_showings(record, hung))
   prove every at, showing in record.history {
-    any commitment in commitments { is_commitment_for(museum, :shown, showing, commitment) }
+    any commitment in commitments {
+      is_commitment_for(museum, Entry { kind: :shown, showing }, commitment)
+    }
   } by {
     prove all_showings(record, hung)[at] == Entry { kind: :shown, showing }
   }
 
   prove every at, loan in record.loans {
-    any commitment in commitments {
-      is_commitment_for(museum, :loan(loan.travel_days), loan.showing(), commitment)
-    }
+    any commitment in commitments { is_commitment_for(museum, entry_for(loan), commitment) }
   } by {
-    spec entry = Entry { kind: :loan(loan.travel_days), showing: loan.showing() }
+    spec entry = entry_for(loan)
     prove all_showings(record, hung)[record.history.size + at] == entry
   }
 
   prove every at, entry in hung {
-    any commitment in commitments {
-      is_commitment_for(museum, entry.kind, entry.showing, commitment)
-    }
+    any commitment in commitments { is_commitment_for(museum, entry, commitment) }
   } by {
     spec place = record.history.size + record.loans.size + at
     prove all_showings(record, hung)[place] == entry
@@ -45,23 +43,23 @@ proof fn commitments_match_the_record(
       == recorded_light(museum, record, window) + hung_light(museum, record.id, window)
   } by {
     prove every at, commitment in commitments {
-      commitment.display.exposure_in(window) == showing_light(museum, showings[at].showing, window)
+      commitment.display.exposure_in(window) == entry_light(museum, showings[at], window)
     } by {
       exposure_is_the_files(
         museum,
         commitment.display,
-        showings[at].showing.gallery,
+        showings[at].lit_by(),
         showings[at].showing.lux,
         window,
       )
     }
 
     prove commitments.sum(commitment => commitment.display.exposure_in(window))
-      == showings.sum(entry => showing_light(museum, entry.showing, window))
+      == showings.sum(entry => entry_light(museum, entry, window))
     permutation_sum(
       showings,
       all_showings(record, hung),
-      entry => showing_light(museum, entry.showing, window),
+      entry => entry_light(museum, entry, window),
     )
   }
 }
