@@ -1364,6 +1364,20 @@ test "an entry counts at another gallery's hours and exceptions, and its stay ca
     """
 }
 
+test "a loan to a gallery with no hours is refused, and isn't counted as dark" {
+  file = print_room("2027-01-07")
+    .replace(
+      `{"thursday": "10:00-18:00", "friday": "10:00-18:00", "saturday": "10:00-18:00"}`,
+      `{}`,
+    )
+    .replace("150000", "50000")
+
+  expect run(file) == 2 and Stdout.out == ""
+  expect Log.lines == [
+    "light-budget: Basel: its weekly hours never open. For a dark store, give it hours and a lux of 0",
+  ]
+}
+
 test "a mistake in the file gives a message and no plan" {
   expect run(winter("A Z")) == 2 and Stdout.out == ""
   expect Log.lines == ["light-budget: Hall, North: there's no work with the id Z"]
