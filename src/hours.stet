@@ -74,6 +74,10 @@ spec fn Week.minutes_on(self, day: Int) -> Int {
   hours.closes - hours.opens
 }
 
+pub spec fn Week.has_an_open_day(self) -> Bool {
+  any day in 0..7 { @minutes_on(day) > 0 }
+}
+
 fn Week.hours_on(self, day: DayNumber) -> Hours {
   claim result.minutes() == @minutes_on(day)
 

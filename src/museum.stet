@@ -113,6 +113,11 @@ pub fn Museum.read(source: [u8]) -> Museum {
       and has_no_repeats(result.works.map(record => record.id))
   }
 
+  // Hours that were left out are never taken for darkness.
+  claim if succeeds {
+    every gallery in result.galleries { gallery.hours.has_an_open_day() }
+  }
+
   museum = json.decode_strict<Museum>(source) catch e { fail Mistake { message: "{e}" } }
   refuse_repeats(museum.galleries.map(gallery => gallery.name), "the galleries")
   refuse_repeats(museum.works.map(record => record.id), "the works")
