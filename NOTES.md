@@ -37,7 +37,7 @@
 - Hours lie within one day, and may end at 24:00.
 - An entry in `hung_light` may be for an empty wall, and then changes nothing. The `lux` of the gallery that its `hours_of` names isn't used.
 - A rest, a run or a display's length is printed with commas, as in `1,095 days`.
-- A display with no lit day may count as available. So a spent work gets a date if its display fits inside a closure of 14 days or fewer, or if the gallery has no weekly hours to charge.
+- A display with no lit day may count as available. So a spent work gets a date if its display fits inside a closure of 14 days or fewer, or if the gallery's `lux` is 0.
 - An entry in `hung` covers the whole period, so a loan in the rest of it is refused. For a work that came down early, give the period `null`, and put the days that it hung in the work's history. If another work replaced it, add that day as a changeover day instead.
 - A work gets a warning if history (which includes `hung`) and loans alone put it over in a window that reaches `as_of` or later. The warning names the first of the fullest. No planned day falls in such a window, and the exit code doesn't change.
 - A period that began before `as_of` gets no rows, and the plan says that it isn't planned. The swap that ends it reads like any other, and there's none if the wall stays as it is. An exhibition's opening and close aren't listed as swaps.

@@ -54,6 +54,8 @@ It's JSON, as in [examples/museum.json](examples/museum.json). Fields in bracket
 | An exhibition | `name`; `from`; `to`; [`changeover_days`]; `positions` |
 | A position | `name`; `gallery`; [`lux`]; `choices`, which are ids of works, best first; [`hung`], what hung in each period that has begun; [`hung_light`], the light that it had; [`announced`], what the public has been told will hang |
 
+A gallery whose weekly `hours` never open is refused, whatever its `exceptions`, since a loan there would count as dark. For a dark store, give it any hours and a `lux` of 0.
+
 A title may have the direction marks U+200E, U+200F and U+061C, which aren't printed. One that's blank without them is refused, and so is a name or an id that has any.
 
 The program saves nothing, so the file has to say what hung at each position in every period that began before `as_of`, even once the exhibition has closed. Otherwise it's refused. Each key is such a period's first day, and its value is any work's id, or `null` for an empty wall:
@@ -128,6 +130,7 @@ The proofs start from the file's records, once the JSON has been read, and stop 
 
 **Proved of the file's light** (src/collection.stet, src/exhibitions.stet, src/hangings.stet, src/museum.stet):
 - A day's exposure is lux times hours lit, rounded up, and a window's is the sum of its days. The hours are the gallery's for that date or else its weekday, and the lux is the showing's or position's own if it has one.
+- There's no plan unless every gallery opens on some day of the week.
 - There's no plan unless each position's `hung` has an entry for every period that has begun, with no other key and no unknown id.
 - There's no plan unless each key in `announced` is a period's first day, and each value is one of the position's choices.
 - Every history entry and loan is counted once, with its own days and light, and so is every entry in `hung`, for its whole period. One that's in `hung_light` has the lux and hours recorded there, whatever the wall's are now. A file that has a work in two places at once is refused.

@@ -39,6 +39,14 @@ test "names have to be known and unique" {
     == "A is listed twice in the works"
 }
 
+test "a gallery has to open on a weekday, whatever its exceptions and its lux, even if it's unused" {
+  hours = each(`{}`, `{"monday": "closed"}`, `{}, "exceptions": {"2027-01-04": "10:00-17:00"}`)
+  file = museum_file(work_json("A")).replace(`"lux": 50`, each(`"lux": 50`, `"lux": 0`))
+  expect mistake_in(file) == "no mistake"
+  expect mistake_in(file.replace(`{"monday": "10:00-17:00"}`, hours))
+    .starts_with("Abroad: its weekly hours never open")
+}
+
 test "a bad value is refused, with where it is" {
   (good, bad, place) = each(
     ("history", "histroy", "histroy"),

@@ -78,6 +78,12 @@ pub spec fn Week.has_an_open_day(self) -> Bool {
   any day in 0..7 { @minutes_on(day) > 0 }
 }
 
+pub fn Week.ever_opens(self) -> Bool {
+  claim result == @has_an_open_day()
+
+  @days().any(hours => hours.minutes() > 0)
+}
+
 fn Week.hours_on(self, day: DayNumber) -> Hours {
   claim result.minutes() == @minutes_on(day)
 

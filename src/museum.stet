@@ -121,6 +121,13 @@ pub fn Museum.read(source: [u8]) -> Museum {
   museum = json.decode_strict<Museum>(source) catch e { fail Mistake { message: "{e}" } }
   refuse_repeats(museum.galleries.map(gallery => gallery.name), "the galleries")
   refuse_repeats(museum.works.map(record => record.id), "the works")
+  if museum.galleries.first_where(gallery => not gallery.hours.ever_opens()) is some(shut) {
+    fail Mistake {
+      message: "{shut.name}: its weekly hours never open. "
+        + "For a dark store, give it hours and a lux of 0",
+    }
+  }
+
   museum
 }
 
