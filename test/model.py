@@ -30,8 +30,9 @@ AS_OF_DATES = ["2027-12-20", "2027-01-31", "2028-02-29", "2099-12-31"]
 RARE_LINES = [
     "aren't planned", "EMPTY", r"take down \w+, hang", r"take down \w+\n", "  hang W", "is on loan to",
     "is on display in", "hangs at", "would get", "  on loan to", "  on display in", "hanging as planned",
-    "not by", "Warning", "travels for", "needs 1 day of rest", "days of rest", "would be on show",
+    "not by", "Warning: over", "travels for", "needs 1 day of rest", "days of rest", "would be on show",
     "would interrupt", "travelling", r"not by \S+ \(", r"\(1 day\)",
+    r"\n  W\d travels for", r"\n  W\d needs", r"\n  W\d would be on show",
 ]
 REFUSALS = [" is on ", " hangs at ", " would get ", " needs ", " would be on show "]
 
@@ -580,6 +581,13 @@ def availability_row(as_of, work, trial_days, trial_of, rows):
     return row
 
 
+def overstay_rows(museum, work):
+    """Judges the days of each of the work's entries in `hung`, from `as_of` on, as if they were planned."""
+    return [[f"{work.id} {mishandling}"] for _, position, period in begun_periods(museum)
+            if position["hung"][iso(period[0])] == work.id
+            and (mishandling := work.mishandling(range(ordinal(museum["as_of"]), period.stop), wall_of(position)))]
+
+
 def check(museum, trial_days, gallery, output, exit_code):
     """Returns the id, or EMPTY, for each wall and period."""
     rows = [re.split(r"  +", line.strip()) for line in output.splitlines() if line]
@@ -613,6 +621,8 @@ def check(museum, trial_days, gallery, output, exit_code):
         ["Work", f"On {museum['as_of']}", "Next available", "Last booked day", "Available after that"],
         *(availability_row(as_of, work, trial_days, trial_of, rows) for work in works.values()),
         *section(["Warning: over the allowance from history and loans alone"], warnings),
+        *section(["Warning: handling limits broken if left up"],
+                 [row for work in works.values() for row in overstay_rows(museum, work)]),
     ]
 
     for printed, row in zip(rows, expected, strict=True):
