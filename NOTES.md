@@ -40,6 +40,7 @@
 - A display with no lit day may count as available. So a spent work gets a date if its display fits inside a closure of 14 days or fewer, or if the gallery's `lux` is 0.
 - An entry in `hung` covers the whole period, so a loan in the rest of it is refused. For a work that came down early, give the period `null`, and put the days that it hung in the work's history. If another work replaced it, add that day as a changeover day instead.
 - A work gets a warning if history (which includes `hung`) and loans alone put it over in a window that reaches `as_of` or later. The warning names the first of the fullest. No planned day falls in such a window, and the exit code doesn't change.
+- The warning about handling limits comes after that one. A history entry or a loan never gets it, even if it runs past `as_of`.
 - A period that began before `as_of` gets no rows, and the plan says that it isn't planned. The swap that ends it reads like any other, and there's none if the wall stays as it is. An exhibition's opening and close aren't listed as swaps.
 - A `null` in `hung` doesn't change the exit code. Of several missing entries, the message names the earliest at the first such position in the file.
 - Every work is listed under availability, and not only the resting ones. "not by DATE" means that the work couldn't start that display by then, even once all its other light had left its windows, on any day of the week. The search stops a window and a week after the last date in the file, counting the galleries' exceptions. If the work's `rest_days`, or the `travel_days` of one of its loans, is longer than its window, that takes the window's place. A display that's longer than a window may still fit later, in a shorter month.

@@ -90,7 +90,10 @@ Three fields limit how a work is handled. They're whole calendar days, lit or no
 | A work's `longest_days` | 1 to 3,660, or no limit if left out | No planned day is in a longer run of days on show, counting stays of every kind, anywhere. |
 | A loan's `travel_days` | 0 to 366, or 0 if left out | No planned day falls in this many days just before the loan, or just after it. They add no light, aren't part of a stay, and count as rest. |
 
-A *stay* is a work's unbroken time at one position (the same gallery and name), through `hung`, the plan and back-to-back exhibitions. Each history entry and each loan is a stay of its own. History, `hung`, loans and travel days may break these rules among themselves, and get no warning.
+A *stay* is a work's unbroken time at one position (the same gallery and name), through `hung`, the plan and back-to-back exhibitions. Each history entry and each loan is a stay of its own. History, `hung`, loans and travel days may break these rules among themselves. Only a work that's still up gets a warning: its entry in `hung` is judged from `as_of` on, as if those days were planned. If they break a rule, the output ends with a line for the work, giving the first that applies of travel, rest and longest showing. The plan and the exit code don't change.
+
+    Warning: handling limits broken if left up
+      D4 would be on show for 181 days, and is allowed 92
 
 A choice is free only if the whole plan would keep every rule with just that period's work replaced. If one is passed over, though it's nowhere else and has the light, the plan gives the first of these that applies:
 

@@ -111,6 +111,33 @@ pub fn objection(work: Work, spells: [Spell], spell: Spell) -> Objection? {
   none
 }
 
+// Judges the days of the work's entries in `hung`, from today on, as if they were planned.
+pub fn objection_if_left_up(work: Work, spells: [Spell], today: DayNumber) -> Objection? {
+  claim (result is none) == every commitment in work.commitments {
+    if commitment.kind is :hung(_) and remainder(spell_for(commitment), today) is some(left) {
+      allows(work, spells, left)
+    }
+  }
+
+  for commitment in work.commitments {
+    if commitment.kind is not :hung(_) { continue }
+    left = remainder(spell_for(commitment), today) else continue
+    if objection(work, spells, left) is some(found) { return found }
+  }
+
+  none
+}
+
+fn remainder(spell: Spell, today: DayNumber) -> Spell? {
+  claim every day: Int {
+    (result is some(left) and left.place == spell.place and left.days.has(day))
+      == (spell.days.has(day) and day >= today)
+  }
+
+  days = try Span.of_days(max(spell.days.first, today), spell.days.last)
+  Spell { days, place: spell.place }
+}
+
 fn cuts_rest_short(spells: [Spell], spell: Spell, rest_days: RestDays) -> Bool {
   claim result == not is_rested(spells, spell, rest_days)
 

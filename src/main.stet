@@ -41,7 +41,8 @@ fn plan_file(source: [u8], options: Options) -> Outcome {
   Outcome {
     text: report.hanging_plan(museum, plan)
       + work_report.availability_table(museum, plan, trial, outlooks)
-      + work_report.overexposure_warnings(plan),
+      + work_report.overexposure_warnings(plan)
+      + work_report.handling_warnings(museum, plan),
     exit: if plan.hung.has(none) { :has_gaps } else { :complete },
   }
 }

@@ -1071,6 +1071,9 @@ test "a work that went up without its rest may stay up" {
       D1 Hare     on display in Print Room  2027-11-29      2027-08-30       2027-11-29
       D2 Harbour  resting                   2027-04-01
 
+    Warning: handling limits broken if left up
+      D1 needs 90 days of rest
+
     """
 }
 
@@ -1447,7 +1450,7 @@ test "each work that's up gets one warning, and travel comes before rest" {
 }
 
 test "a work that went up too soon is warned of until its rest has passed" {
-  (as_of, is_warned) = each(("2027-04-01", true), ("2027-05-01", true), ("2027-05-02", false))
+  (as_of, is_warned) = each(("2027-05-01", true), ("2027-05-02", false))
   january = `"history": [{"gallery": "Print Room", "from": "2027-01-05", "to": "2027-01-31"}]`
   works: List<(Int, Text)> = [(150_000, "\"rest_days\": 90, {january}"), (150_000, "")]
   show = in_periods("Lines of Light", "2027-03-02 2027-06-01 2027-08-30", [

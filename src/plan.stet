@@ -261,7 +261,7 @@ pub fn Plan.displays_of(self, work: Size) -> List<Display> {
   holders.map(slot => @slots[slot].display)
 }
 
-fn Plan.spells_of(self, work: Size) -> List<Spell> {
+pub fn Plan.spells_of(self, work: Size) -> List<Spell> {
   require work < @works.size
   claim result == all_spells(@works[work], planned_spells(@slots, @hung, work))
 

@@ -1,5 +1,7 @@
 // Says why a work can't have a slot.
+import ./handling { Objection }
 import ./plan { Plan }
+import ./work { Work }
 
 // The work mustn't be free to hang there, so that one of these reasons applies.
 pub fn why_not(plan: Plan, index: Size, wanted_for: Size) -> Text {
@@ -21,14 +23,16 @@ pub fn why_not(plan: Plan, index: Size, wanted_for: Size) -> Text {
       + "and is allowed {work.allowance.with_commas()}"
   }
 
-  match plan.objection(wanted_for, index) {
-    some(:travels(gallery)) => "travels for its loan to {gallery}"
-    some(:needs_rest) => "needs {work.rest_days.with_noun("day")} of rest"
-    some(:too_long(days, allowed)) =>
+  if plan.objection(wanted_for, index) is some(objection) { return objection_text(work, objection) }
+  chosen = plan.hung[wanted_for] else panic("a wall isn't left empty while a choice is free")
+  "would interrupt {plan.works[chosen].id}"
+}
+
+pub fn objection_text(work: Work, objection: Objection) -> Text {
+  match objection {
+    :travels(gallery) => "travels for its loan to {gallery}"
+    :needs_rest => "needs {work.rest_days.with_noun("day")} of rest"
+    :too_long(days, allowed) =>
       "would be on show for {days.with_noun("day")}, and is allowed {allowed.with_commas()}"
-    none => {
-      chosen = plan.hung[wanted_for] else panic("a wall isn't left empty while a choice is free")
-      "would interrupt {plan.works[chosen].id}"
-    }
   }
 }

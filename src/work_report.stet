@@ -3,9 +3,11 @@ import time { Date }
 import unicode
 import ./availability { Availability, Outlook, Trial, is_outlook }
 import ./days { Span }
+import ./handling
 import ./light { Display }
 import ./museum { Museum }
 import ./plan { Plan }
+import ./reasons
 import ./work { Work }
 
 pub fn availability_table(museum: Museum, plan: Plan, trial: Trial, outlooks: [Outlook]) -> Text {
@@ -71,9 +73,21 @@ pub fn overexposure_warnings(plan: Plan) -> Text {
     }
   }
 
-  if text.is_empty() {
-    ""
-  } else {
-    "\nWarning: over the allowance from history and loans alone\n{text}"
+  warning("over the allowance from history and loans alone", text)
+}
+
+// The plan can't change a period that's under way, but a curator can still take the work down.
+pub fn handling_warnings(museum: Museum, plan: Plan) -> Text {
+  today = museum.as_of.day_number()
+  var text = ""
+  for index, work in plan.works {
+    objection = handling.objection_if_left_up(work, plan.spells_of(index), today) else continue
+    text.add("  {work.id} {reasons.objection_text(work, objection)}\n")
   }
+
+  warning("handling limits broken if left up", text)
+}
+
+fn warning(title: Str, lines: Str) -> Text {
+  if lines.is_empty() { "" } else { "\nWarning: {title}\n{lines}" }
 }
