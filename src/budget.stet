@@ -6,6 +6,7 @@ import time { Date }
 import ./announcements { has_all_announced }
 import ./availability { has_recovered_by, has_time_to_rest }
 import ./collection { is_over_by, is_work_for, recorded_light, recovery_days }
+import ./dark_stays { has_no_needless_dark_stay }
 import ./days { Span }
 import ./exhibitions {
   are_slots_for, has_id, has_no_double_booking, has_valid_announcements, is_in_period,
@@ -32,6 +33,7 @@ pub spec fn keeps_the_rules(museum: Museum, plan: Plan) -> Bool {
     and keeps_announcements(museum, plan)
     and is_settled(plan)
     and fills_small_groups(plan)
+    and has_no_needless_dark_stay(plan)
     and every slot, chosen in plan.hung {
       if chosen is some(work) {
         is_within_allowance(museum, plan, work, plan.slots[slot].display.days)

@@ -62,6 +62,7 @@ pub spec fn is_slot_for(
     and slot.wall.gallery == position.gallery
     and slot.wall.name == position.name
     and museum.lights(slot.display, position.gallery, position.lux)
+    and slot.is_dark == museum.is_closed_for(slot.display.days, position.gallery)
     and if position.announced_for(slot.display.days.first_date()) is some(id) {
       slot.is_announced and has_id(museum, slot.choices[0], id)
     } else {
@@ -222,9 +223,11 @@ fn position_slots(
   choices = choices_of(position, wall, work_index)
   to_plan.map(period => {
     display = gallery.display(period, position.lux)
-    id = position.announced_for(period.first_date()) else return Slot { wall, display, choices }
+    is_dark = not gallery.timetable().opens_during(period)
+    id = position.announced_for(period.first_date())
+      else return Slot { wall, display, choices, is_dark }
     work = work_index.get(id) else panic("an announced work is one of the choices")
-    Slot { wall, display, choices: [work], is_announced: true }
+    Slot { wall, display, choices: [work], is_announced: true, is_dark }
   })
 }
 

@@ -26,6 +26,13 @@ pub spec fn is_at(spells: [Spell], place: Place?, day: Int) -> Bool {
   }
 }
 
+// The work is at the place for all of these days, but not the day before or the day after.
+pub spec fn is_stay(spells: [Spell], place: Place?, days: Span) -> Bool {
+  every day in days.first..=days.last { is_at(spells, place, day) }
+    and not is_at(spells, place, days.first - 1)
+    and not is_at(spells, place, days.last + 1)
+}
+
 // Any day on show that's too near the spell is in its stay, so the work doesn't move in between.
 pub spec fn is_rested(spells: [Spell], spell: Spell, rest_days: Int) -> Bool {
   first = spell.days.first

@@ -100,8 +100,18 @@ pub spec fn Timetable.minutes_on(self, day: Int) -> Int {
   hours.closes - hours.opens
 }
 
-spec fn Timetable.is_closed_for(self, days: Span) -> Bool {
+pub spec fn Timetable.is_closed_for(self, days: Span) -> Bool {
   every day in days.first..=days.last { @minutes_on(day) == 0 }
+}
+
+pub fn Timetable.opens_during(self, days: Span) -> Bool {
+  claim result == not @is_closed_for(days)
+
+  for day in days.first..days.last + 1 {
+    if @hours_on(day).minutes() > 0 { return true }
+  }
+
+  false
 }
 
 spec fn Timetable.is_in_long_closure(self, day: Int) -> Bool {

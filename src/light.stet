@@ -71,6 +71,14 @@ pub fn Display.exposure(self, window: Span) -> Int {
   @totals.value[last + 1 - @origin] - @totals.value[first - @origin]
 }
 
+pub fn Display.is_unlit(self) -> Bool {
+  claim if result {
+    every window: Span { @exposure_in(window) == 0 }
+  }
+
+  @totals.value[@days.first - @origin] == @totals.value[@days.last + 1 - @origin]
+}
+
 pub fn Display.lit_days(self) -> Int {
   var count = 0
   for day in @days.first..=@days.last {

@@ -159,6 +159,11 @@ pub spec fn Museum.lights(self, display: Display, name: Str, own_lux: Lux?) -> B
     }
 }
 
+pub spec fn Museum.is_closed_for(self, days: Span, name: Str) -> Bool {
+  at = @galleries.find_where(gallery => gallery.name == name) else return false
+  @galleries[at].timetable().is_closed_for(days)
+}
+
 // The light of a display from `first` through `last` that falls in the window, a day at a time.
 pub spec fn Museum.light_in(
   self,
@@ -205,22 +210,28 @@ pub fn Museum.gallery(self, name: Str, used_by: Str) -> read Gallery {
     }
   }
 
+  claim if succeeds {
+    every days: Span {
+      result.timetable().is_closed_for(days) == @is_closed_for(days, name)
+    }
+  }
+
   @galleries.first_where(gallery => gallery.name == name)
     else fail Mistake { message: "{used_by}: there's no gallery named {name}" }
 }
 
+pub fn Gallery.timetable(self) -> Timetable { Timetable { week: @hours, exceptions: @exceptions } }
+
 // A work may be lit more or less brightly than the rest of its gallery.
 pub spec fn Gallery.light_on(self, day: Int, own_lux: Lux?) -> Int {
-  timetable = Timetable { week: @hours, exceptions: @exceptions }
-  whole_lux_hours(own_lux else @lux, timetable.minutes_on(day))
+  whole_lux_hours(own_lux else @lux, @timetable().minutes_on(day))
 }
 
 // The light that availability charges for the day. It's never less than a work would really get.
 pub spec fn Gallery.charge_on(self, day: Int) -> Int {
   claim result >= @light_on(day, none)
 
-  timetable = Timetable { week: @hours, exceptions: @exceptions }
-  whole_lux_hours(@lux, timetable.minutes_charged_on(day))
+  whole_lux_hours(@lux, @timetable().minutes_charged_on(day))
 }
 
 pub spec fn Gallery.charges(self, display: Display) -> Bool {
@@ -244,14 +255,12 @@ pub spec fn Gallery.lights(self, display: Display, own_lux: Lux?) -> Bool {
 pub fn Gallery.display(self, days: Span, own_lux: Lux? = none) -> Display {
   claim if succeeds { result.days == days and @lights(result, own_lux) }
 
-  timetable = Timetable { week: @hours, exceptions: @exceptions }
-  Display(days, own_lux else @lux, timetable.minutes_lit(days))
+  Display(days, own_lux else @lux, @timetable().minutes_lit(days))
 }
 
 // A display for availability to ask about. History, loans and the plan use the real hours.
 pub fn Gallery.charged_display(self, days: Span) -> Display {
   claim if succeeds { result.days == days and @charges(result) }
 
-  timetable = Timetable { week: @hours, exceptions: @exceptions }
-  Display(days, @lux, timetable.minutes_charged(days))
+  Display(days, @lux, @timetable().minutes_charged(days))
 }

@@ -4,7 +4,7 @@ part proofs/plan
 
 import ./days { Span }
 import ./handling {
-  Objection, Place, Spell, all_spells, allows, is_at, is_interrupted, is_well_handled,
+  Objection, Place, Spell, all_spells, allows, is_at, is_interrupted, is_stay, is_well_handled,
   went_up_before,
 }
 import ./light { Display }
@@ -21,8 +21,13 @@ pub Wall is Shown {
 
 // One wall position, from one changeover to the next. `choices` index the works, best first.
 // An announced work is its slot's only choice, so whatever keeps the slot filled keeps it there.
-pub data Slot { wall: Wall, display: Display, choices: List<Size>, is_announced: Bool = false }
-  where not is_announced or choices.size == 1
+pub data Slot {
+  wall: Wall,
+  display: Display,
+  choices: List<Size>,
+  is_announced: Bool = false,
+  is_dark: Bool = false,  // The gallery never opens. One that opens at 0 lux isn't dark.
+} where not is_announced or choices.size == 1, not is_dark or display.is_unlit()
 
 pub fn Slot.spell(self) -> Spell { Spell { days: @display.days, place: @wall.place() } }
 
@@ -466,6 +471,41 @@ pub fn Plan.try_take_down(edit self, slot: Size) -> Bool {
   proof hanging_moves_the_light(@slots, @hung, slot, none)
   @hung[slot] = none
   true
+}
+
+pub spec fn Plan.has_during(self, slot: Int, work: Size, days: Span) -> Bool {
+  0 <= slot < @slots.size and @hung[slot] == work and @slots[slot].display.days.overlaps(days)
+}
+
+// A stay opens with the slot and lasts for these days, all of which are planned and dark.
+pub spec fn Plan.is_dark_stay(self, opening: Size, days: Span) -> Bool {
+  some(some(work)) = @hung.get(opening) else return false
+  days.first == @slots[opening].display.days.first
+    and is_stay(@spells(work), @slots[opening].spell().place, days)
+    and @works[work].is_uncommitted(days)
+    and every slot in 0..@slots.size {
+      if @has_during(slot, work, days) { @slots[slot].is_dark }
+    }
+}
+
+// `after` has the heir in place of the opening slot's work on these days, and no other change.
+pub spec fn Plan.is_handed_over(
+  self,
+  after: [Size?],
+  opening: Size,
+  days: Span,
+  heir: Size,
+) -> Bool {
+  some(some(work)) = @hung.get(opening) else return false
+  after.size == @hung.size and every slot, chosen in after {
+    if @has_during(slot, work, days) { chosen == heir } else { chosen == @hung[slot] }
+  }
+}
+
+pub spec fn Plan.could_hand_over(self, opening: Size, days: Span, heir: Size) -> Bool {
+  any other: Plan {
+    @has_alternative(other) and @is_handed_over(other.hung, opening, days, heir)
+  }
 }
 
 // A change to one slot takes its light from the work that was there, and gives it to the new one.

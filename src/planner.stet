@@ -1,5 +1,6 @@
 // Chooses the work for each slot. Slots that come first in the list win ties.
 import ./announcements { can_all_be_kept, has_all_announced }
+import ./dark_stays { has_no_needless_dark_stay }
 import ./exhibitions { has_no_double_booking }
 import ./gaps
 import ./groups { is_in_small_group }
@@ -17,6 +18,7 @@ pub fn arrange(take works: List<Work>, take slots: List<Slot>) -> Plan {
     has_all_announced(result) and is_settled(result) and fills_small_groups(result)
   }
 
+  claim if succeeds { has_no_needless_dark_stay(result) }
   claim if fails and has_no_double_booking(old slots) { not can_all_be_kept(old works, old slots) }
   claim terminates
 

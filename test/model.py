@@ -19,6 +19,7 @@ from math import inf
 
 MUSEUMS = 150  # There are this many without rest, longest showings or travel, and as many with them.
 TIGHT_MUSEUMS = 400
+DARK_MUSEUMS = 200
 ANNOUNCE_EVERY = 2  # One museum in this many is planned again, with announcements.
 LARGEST_GROUP = 16
 WEEKDAYS = "monday tuesday wednesday thursday friday saturday sunday".split()
@@ -192,6 +193,29 @@ def tight_museum(rng):
     return museum
 
 
+def dark_museum(rng):
+    """A tight museum whose gallery closes for some whole periods, or all but a minute of them."""
+    museum = tight_museum(rng)
+    exceptions = museum["galleries"][0]["exceptions"]
+    for exhibition in museum["exhibitions"]:
+        for period in periods_of(exhibition):
+            if rng.random() < 0.5:
+                exceptions |= dict.fromkeys(map(iso, period), "closed")
+                if rng.random() < 0.1:
+                    exceptions[iso(rng.choice(period))] = "12:00-12:01"
+        for position in exhibition["positions"]:
+            position["choices"] = rng.sample(position["choices"], len(position["choices"]))[:3]
+            if rng.random() < 0.1:
+                position["lux"] = 0
+
+    for work in museum["works"]:
+        if rng.random() < 0.3:
+            work["allowance"] = 0
+        if rng.random() < 0.6:
+            work.pop("longest_days", None)
+    return museum
+
+
 def record_what_hung(rng, museum):
     """Gives each begun period an empty wall or any work that was nowhere else, in no order."""
     begun = begun_periods(museum)
@@ -280,9 +304,17 @@ def charged_hours(gallery, day):
     return usual_hours(gallery, day) if len(closure) > 14 else real_hours(gallery, day)
 
 
+def gallery_of(museum, place):
+    return next(each for each in museum["galleries"] if each["name"] == place["gallery"])
+
+
+def is_dark(museum, position, period):
+    return all(real_hours(gallery_of(museum, position), day) == "closed" for day in period)
+
+
 def light(museum, place, days, hours_on=real_hours):
     """Returns the lux-hours on each day."""
-    gallery = next(each for each in museum["galleries"] if each["name"] == place["gallery"])
+    gallery = gallery_of(museum, place)
     result = {}
     for day in days:
         hours = hours_on(gallery, day)
@@ -473,6 +505,22 @@ def check_gaps(museum, hung):
             assert not needless, f"{min(needless)} could be filled without emptying another"
 
 
+def check_dark_stays(museum, works):
+    """No planned stay may be wholly dark, if the work before it or after it could take it all."""
+    slots, announced = sum(groups_of(museum), []), announcements(museum)
+    for work in works.values():
+        for stay in unbroken(sorted(work.place_on), work.place_on.get):
+            wall = work.place_on[stay[0]]
+            periods = [(position, period) for position, period in slots if wall_of(position) == wall and period[0] in stay]
+            if stay[0] in work.wall_on and all(
+                    is_dark(museum, position, period) and (wall, period) not in announced for position, period in periods):
+                for heir in works.values():
+                    assert not (wall in (heir.place_on.get(stay[0] - 1), heir.place_on.get(stay[-1] + 1))
+                                and all(heir.id in position["choices"] for position, _ in periods)
+                                and heir.fits(dict.fromkeys(stay, 0)) and not heir.mishandling(stay, wall)
+                                ), f"{work.id} should give way to {heir.id} on {iso(stay[0])}"
+
+
 def last_hung(position):
     """The id, or EMPTY, in the last period to have begun."""
     entries = position.get("hung", {})
@@ -533,6 +581,8 @@ def exhibition_rows(museum, works, hung, exhibition):
 
         for period in periods:
             if iso(period[0]) in position.get("announced", {}):
+                continue
+            if hung[wall, period] != "EMPTY" and is_dark(museum, position, period):
                 continue
             for name in choices[:[*choices, "EMPTY"].index(hung[wall, period])]:
                 reason = why_not(works[name], wall, period, light(museum, position, period), works.get(hung[wall, period]))
@@ -603,6 +653,7 @@ def check(museum, trial_days, gallery, output, exit_code):
     hung = hang_as_printed(museum, works, rows)
     assert exit_code == int("EMPTY" in hung.values())
     check_gaps(museum, hung)
+    check_dark_stays(museum, works)
     follow_swaps(museum, hung, rows)
 
     @cache
@@ -649,7 +700,10 @@ def check_missing_entry(rng, museum):
 def try_museum(seed):
     """Returns the rare lines that were printed."""
     rng = random.Random(seed)
-    museum = tight_museum(rng) if seed >= 2 * MUSEUMS else random_museum(rng, has_limits=seed >= MUSEUMS)
+    if seed < 2 * MUSEUMS:
+        museum = random_museum(rng, has_limits=seed >= MUSEUMS)
+    else:
+        museum = tight_museum(rng) if seed < 2 * MUSEUMS + TIGHT_MUSEUMS else dark_museum(rng)
     trial_days, gallery = rng.choice([1, 12, 12, 12, 40]), rng.choice(museum["galleries"])
     options = ["--days", str(trial_days)]
     if gallery is not museum["galleries"][0]:
@@ -679,8 +733,9 @@ def try_museum(seed):
 
 
 def main():
+    seeds = range(2 * MUSEUMS + TIGHT_MUSEUMS + DARK_MUSEUMS)
     with ProcessPoolExecutor(4) as pool:
-        seen = Counter(line for lines in pool.map(try_museum, range(2 * MUSEUMS + TIGHT_MUSEUMS)) for line in lines)
+        seen = Counter(line for lines in pool.map(try_museum, seeds) for line in lines)
 
     assert all(seen[line] >= 5 for line in RARE_LINES + REFUSALS), seen
 
