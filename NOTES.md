@@ -8,7 +8,7 @@
 2. A work never hangs in two places at once.
 3. Exposure is brightness times hours lit, in whole lux-hours, and is never rounded down.
 4. Works are swapped only on permitted changeover days, and a position only gets one of its own choices.
-5. A position isn't left empty, or given a lower choice, while a higher choice is free to hang there. It's free if the whole plan would keep every rule with just that period's work replaced, so none is free in an announced period.
+5. A position isn't left empty, or given a lower choice for a period that isn't dark, while a higher choice is free to hang there. It's free if the whole plan would keep every rule with just that period's work replaced, so none is free in an announced period.
 6. A work really could hang from each date given as available, keeping rule 11 too, and from no earlier one when closures of more than 14 days are charged the usual weekly hours.
 7. A position never has two works at once.
 8. Filling a gap never empties another wall, and the planner always ends.
@@ -18,6 +18,7 @@
 12. In a group of 16 periods or fewer, no period is empty that could be filled without emptying another or breaking rule 13.
 13. In every printed plan, an announced period that hasn't begun has its announced work, and no other.
 14. Light that's recorded in `hung_light` counts just as recorded, whatever the wall's brightness is now.
+15. No planned stay is wholly dark where the work before it or after it could take its place.
 
 ## Other rules
 - A swap is made before opening, so the incoming work gets the changeover day's light. A work that needs no rest may move to another wall that day.
@@ -31,7 +32,9 @@
 - A group that already keeps rule 12 isn't planned afresh, even if emptying one period would let two others be filled. One that is planned afresh draws on works in the file's order, and then each period moves up to any free higher choice.
 - A position's periods in two exhibitions are only in one group if their choices link them. So a wall that's reused with unrelated works doesn't make a group larger.
 - An announced period counts toward its group's size, and its only choice is the announced work. So its position's other choices don't link it to a group.
-- Positions don't trade works, even if each has the one that the other ranks higher.
+- Positions don't trade works, even if each has the one that the other ranks higher, or the one that the other's dark stay would give way to.
+- Dark stays give way once the rest is planned, in order of date and then of the file. A work that this frees is ranked again for the periods that are empty or not dark.
+- A stay that began in `hung` never gives way, even if all of it is dark, since the work is up already.
 - A contested work goes to the position that ranks it higher, then to the earlier period, then to the position listed first. An announcement, or filling a gap, overrides that order.
 - Lights are on during opening hours only. Each day's exposure is rounded up by itself.
 - Hours lie within one day, and may end at 24:00.

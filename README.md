@@ -119,6 +119,11 @@ Any other key or value is refused, even for a period that has begun. An announce
 
     light-budget: Lines of Light: Print Room, Alcove has D2 announced for 2027-08-31, but D2 is on loan to Basel, 2027-10-01 to 2028-01-31
 
+## Closures
+A period is *dark* if the position's gallery never opens in it, whatever its lux. A planned stay that's wholly dark, with no announced period, gives way to the work that's at the position the day before, or failing that the day after. That work has to be a choice for all of those periods, and keep every other rule in taking them. If neither can, the stay remains.
+
+So ranking doesn't bind a filled dark period, and it has no lines under "Higher choices passed over".
+
 ## Empty walls
 Positions are in one *group* if they share a choice, directly or through other positions, in any exhibition. A group's size is the total of the periods that they still have to plan, so four walls changed quarterly make 16.
 

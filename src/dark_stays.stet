@@ -25,3 +25,41 @@ spec fn has_heir_on(plan: Plan, opening: Size, days: Span, day: Int) -> Bool {
       and plan.could_hand_over(opening, days, heir)
   }
 }
+
+// Has stays give way until none can, since each frees a work that another may be waiting for.
+pub fn give_way(edit plan: Plan) {
+  claim identical(plan.works, old plan.works) and identical(plan.slots, old plan.slots)
+  claim has_no_needless_dark_stay(plan) and differs_only_in_the_dark(old plan, plan)
+
+  loop {
+    var has_changed = false
+    for opening in 0..plan.slots.size {
+      if try_give_way(edit plan, opening) { has_changed = true }
+    }
+
+    if not has_changed { return }
+  }
+}
+
+// No slot is filled or emptied, and no work that can be seen is changed.
+spec fn differs_only_in_the_dark(before: Plan, after: Plan) -> Bool {
+  before.has_alternative(after) and every slot, chosen in after.hung {
+    chosen == before.hung[slot]
+      or (before.slots[slot].is_dark and chosen is not none and before.hung[slot] is not none)
+  }
+}
+
+fn try_give_way(edit plan: Plan, opening: Size) -> Bool {
+  days = plan.dark_stay_from(opening) else return false
+  try_heir_on(edit plan, opening, days, days.first - 1)
+    or try_heir_on(edit plan, opening, days, days.last + 1)
+}
+
+fn try_heir_on(edit plan: Plan, opening: Size, days: Span, day: Int) -> Bool {
+  choices = copy plan.slots[opening].choices
+  for heir in choices {
+    if plan.has_at(heir, opening, day) and plan.try_hand_over(opening, days, heir) { return true }
+  }
+
+  false
+}

@@ -157,7 +157,7 @@ fn cuts_rest_short(spells: [Spell], spell: Spell, rest_days: RestDays) -> Bool {
 }
 
 // Returns the days of the stay that `spell` is part of, or would be.
-fn stay_of(spells: [Spell], spell: Spell) -> Span {
+pub fn stay_of(spells: [Spell], spell: Spell) -> Span {
   claim result.contains(spell.days)
   claim every day in result.first..=result.last {
     spell.days.has(day) or is_at(spells, spell.place, day)

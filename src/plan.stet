@@ -1,5 +1,5 @@
-// A hanging plan that can't break the rules. The planner may try anything, since the only way to
-// hang a work is through `try_hang`.
+// A hanging plan that can't break the rules. The planner may try anything, since the only ways to
+// hang a work are `try_hang` and `try_hand_over`.
 part proofs/plan
 
 import ./days { Span }
@@ -477,6 +477,13 @@ pub spec fn Plan.has_during(self, slot: Int, work: Size, days: Span) -> Bool {
   0 <= slot < @slots.size and @hung[slot] == work and @slots[slot].display.days.overlaps(days)
 }
 
+fn Plan.slots_during(self, work: Size, days: Span) -> List<Size> {
+  require work < @works.size
+  claim every slot: Size { result.has(slot) == @has_during(slot, work, days) }
+
+  @slots_with(work).filter(slot => @slots[slot].display.days.overlaps(days))
+}
+
 // A stay opens with the slot and lasts for these days, all of which are planned and dark.
 pub spec fn Plan.is_dark_stay(self, opening: Size, days: Span) -> Bool {
   some(some(work)) = @hung.get(opening) else return false
@@ -486,6 +493,29 @@ pub spec fn Plan.is_dark_stay(self, opening: Size, days: Span) -> Bool {
     and every slot in 0..@slots.size {
       if @has_during(slot, work, days) { @slots[slot].is_dark }
     }
+}
+
+// Returns the days of the stay that opens with the slot, if there is one and it's wholly dark.
+pub fn Plan.dark_stay_from(self, opening: Size) -> Span? {
+  require opening < @slots.size
+  claim every days: Span { (result == days) == @is_dark_stay(opening, days) }
+
+  if not @slots[opening].is_dark { return none }
+  work = try @hung[opening]
+  days = handling.stay_of(@spells_of(work), @slots[opening].spell())
+  is_dark = days.first == @slots[opening].display.days.first
+    and @works[work].commitment_during(days) is none
+    and @slots_during(work, days).all(slot => @slots[slot].is_dark)
+
+  if is_dark { days } else { none }
+}
+
+// Whether the work is at the slot's position on that day, by `hung` or by the plan.
+pub fn Plan.has_at(self, work: Size, slot: Size, day: Int) -> Bool {
+  claim result == is_at(@spells(work), @slots[slot].spell().place, day)
+
+  place = @slots[slot].spell().place
+  @spells_of(work).any(spell => spell.days.has(day) and spell.place == place)
 }
 
 // `after` has the heir in place of the opening slot's work on these days, and no other change.
@@ -506,6 +536,35 @@ pub spec fn Plan.could_hand_over(self, opening: Size, days: Span, heir: Size) ->
   any other: Plan {
     @has_alternative(other) and @is_handed_over(other.hung, opening, days, heir)
   }
+}
+
+// Gives the heir all of a dark stay, if that keeps every rule. Returns whether it did. It can't go
+// a slot at a time, since a work that has the days on both sides would be short of rest on the way.
+pub fn Plan.try_hand_over(edit self, opening: Size, days: Span, heir: Size) -> Bool {
+  require heir < @works.size
+  proved require @is_dark_stay(opening, days) and @hung[opening] != heir
+  claim identical(@works, old @works) and identical(@slots, old @slots)
+  claim result == old @could_hand_over(opening, days, heir)
+  claim if result {
+    (old self).is_handed_over(@hung, opening, days, heir)
+  } else {
+    identical(self, old self)
+  }
+
+  work = @hung[opening] else panic("a stay has a work")
+  taken = @slots_during(work, days)
+  displays = @displays_of(heir)
+  has_room = taken.all(slot => {
+    @slots[slot].choices.has(heir) and @works[heir].can_take(displays, @slots[slot].display)
+  })
+
+  stay = Spell { days, place: @slots[opening].wall.place() }
+  if not has_room or handling.objection(@works[heir], @spells_of(heir), stay) is not none {
+    return false
+  }
+
+  for slot in taken { @hung[slot] = heir }
+  true
 }
 
 // A change to one slot takes its light from the work that was there, and gives it to the new one.

@@ -91,6 +91,7 @@ fn swap_jobs(outgoing: Text?, incoming: Text?) -> Text {
 
 fn passed_over_rows(plan: Plan, index: Size) -> List<List<Text>> {
   slot = plan.slots[index]
+  if slot.is_dark and plan.hung[index] is not none { return [] }
   slot.choices[..plan.rank(index)].map(work => {
     reason = reasons.why_not(plan, work, index)
     ["{slot.wall}", "{slot.display.days.first_date()}", "{plan.works[work].id} {reason}"]
