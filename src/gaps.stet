@@ -1,6 +1,9 @@
 // Fills empty slots by moving works that other slots can do without. It's a search that may miss a
 // way, since packing displays into allowances is as hard as bin packing.
-import ./plan { Plan, fits_where_it_hung, keeps_filled }
+import ./covers { largest_group }
+import ./days { Span }
+import ./handling { Spell }
+import ./plan { Plan, keeps_filled }
 
 // Short chains of moves are tried first, since each move may cost a position a higher choice.
 const chain_lengths = [1, 2, 4, 16, 256]
@@ -8,11 +11,13 @@ const chain_lengths = [1, 2, 4, 16, 256]
 // Rehanging a position gives up after this many tries, since it could take exponentially many.
 const tries_per_rehang = 1000
 
+const short_period = 21  // days
+
 // What was in a slot before a change. Only the proofs keep the whole plan.
 data Change { slot: Size, was: Size?, before: ProofOnly<Plan> }
 
 // A slot is only refilled once in each pass over the gaps, which keeps a pass from trying every
-// combination of moves.
+// combination of moves. Only one that helped to fill a gap may be used again.
 type Pass { is_visited: List<Bool>, changes: List<Change> = [], tries: Int = 0 }
 
 // What was hung when there had been only `count` of the changes that led to `plan`.
@@ -61,13 +66,27 @@ pub fn fill(edit plan: Plan) -> Bool {
         plan.hung == old plan.hung
       }
 
-      if plan.hung[slot] is none and pass.refill(edit plan, slot, moves) { has_filled = true }
+      start = pass.changes.size
+      if plan.hung[slot] is not none or not pass.refill(edit plan, slot, moves) { continue }
+      has_filled = true
+
+      // The rest of this gap may need the same slots, and would otherwise take a pass for each day.
+      if changes_often(plan, slot) {
+        for change in pass.changes[start..] { pass.is_visited[change.slot] = false }
+      }
     }
 
     if has_filled { return true }
   }
 
   fill_by_rehanging(edit plan)
+}
+
+// This is never so in a small group, or with monthly or rarer changeovers.
+fn changes_often(plan: Plan, slot: Size) -> Bool {
+  wall = plan.slots[slot].wall
+  plan.slots.count(other => other.display.days.size() <= short_period and other.wall == wall)
+    > largest_group
 }
 
 // Stays that can't be split or made longer may all have to shift, which a chain of moves seldom
@@ -149,7 +168,7 @@ fn Pass.hang_in_turn(edit self, edit plan: Plan, slots: [Size]) -> Bool {
 // Finds a work for an empty slot, or else leaves the plan as it was.
 fn Pass.refill(edit self, edit plan: Plan, slot: Size, moves: Size) -> Bool {
   proved require lead_to(@changes, plan)
-  decreases (moves, 1)
+  decreases (moves, 2)
   claim follows(@changes, plan, old @changes, old plan)
   claim if result {
     keeps_filled(old plan.hung, plan.hung) and plan.hung[slot] is not none
@@ -178,26 +197,12 @@ fn Pass.refill(edit self, edit plan: Plan, slot: Size, moves: Size) -> Bool {
   for work in choices {
     invariant follows(@changes, plan, old @changes, old plan) and plan.hung == old plan.hung
 
-    if not plan.works[work].can_take([], plan.slots[slot].display) { continue }
+    start = @changes.size
+    if @move_work(edit plan, work, slot, moves) { return true }
 
-    // The clashing slots must give the work up. The others may have to, for its light or its
-    // handling, and the latest go first so that a substitute takes over partway through.
-    holders = plan.slots_with(work).reversed()
-    clashing = clashing_slots(plan, slot, work).reversed()
-    others = holders.filter(holder => not clashing.has(holder) and not @is_visited[holder])
-
-    for skipped in 0..max(others.size, 1) {
-      invariant follows(@changes, plan, old @changes, old plan) and plan.hung == old plan.hung
-
-      if clashing.any(holder => @is_visited[holder]) { break }
-      donors = copy clashing + others[skipped..]
-      start = @changes.size
-      if @move_work(edit plan, work, slot, donors, moves) { return true }
-
-      // The changes still record the plan from before the attempt.
-      prove hung_after(@changes, plan, start) == old plan.hung
-      @undo_to(edit plan, start)
-    }
+    // The changes still record the plan from before the attempt.
+    prove hung_after(@changes, plan, start) == old plan.hung
+    @undo_to(edit plan, start)
   }
 
   false
@@ -221,41 +226,109 @@ fn clashing_slots(plan: Plan, slot: Size, work: Size) -> List<Size> {
   clashing
 }
 
-// Takes the work down from as many of `donors` as it needs to hang in `slot`, and refills those.
-fn Pass.move_work(
-  edit self,
-  edit plan: Plan,
-  work: Size,
-  slot: Size,
-  donors: [Size],
-  moves: Size,
-) -> Bool {
+// Takes the work down from as many slots as it needs to hang in this one, and refills those.
+fn Pass.move_work(edit self, edit plan: Plan, work: Size, slot: Size, moves: Size) -> Bool {
   require moves > 0
   proved require slot < plan.slots.size and plan.slots[slot].choices.has(work)
   proved require lead_to(@changes, plan)
-  decreases (moves, 0)
+  decreases (moves, 1)
   claim follows(@changes, plan, old @changes, old plan)
   claim if result {
     keeps_filled(old plan.hung, plan.hung) and plan.hung[slot] is not none
   }
 
-  for at, donor in donors {
-    // Only the donors so far have been emptied.
-    invariant keeps_filled_except(old plan.hung, plan.hung, donors[..at])
+  // The work stays in the slots that have been visited, so those have to leave it room.
+  kept = plan.slots_with(work).filter(holder => @is_visited[holder])
+  displays = kept.map(holder => plan.slots[holder].display)
+  if not plan.works[work].can_take(displays, plan.slots[slot].display) { return false }
 
-    if @is_visited[donor] or not @try_take_down(edit plan, donor) { return false }
-    if not @try_carry_on(edit plan, slot, work) { continue }
+  clashing = clashing_slots(plan, slot, work)
+  if @has_visited_any(clashing) or not @take_down_all(edit plan, clashing) { return false }
+  emptied = clashing.reversed()
+  if not emptied.is_empty() and @try_carry_on(edit plan, slot, work) {
+    return @refill_all(edit plan, emptied, moves)
+  }
 
-    for count, emptied in donors[..=at] {
-      invariant keeps_filled_except(old plan.hung, plan.hung, donors[count..at + 1])
+  // Other slots may have to give the work up too, for its light or its handling. The latest go
+  // first, so that a substitute takes over partway through.
+  others = plan.slots_with(work).filter(holder => not @is_visited[holder]).reversed()
+  spec cleared = plan.hung
+  var hopeless = 0
+  for skipped in 0..others.size {
+    invariant follows(@changes, plan, old @changes, old plan) and plan.hung == cleared
 
-      if not @refill(edit plan, emptied, moves - 1) { return false }
+    if @has_visited_any(emptied) { break }
+    if skipped < hopeless { continue }
+    start = @changes.size
+    (donors, is_up) = @make_room(edit plan, work, slot, others[skipped..])
+    if is_up and @refill_all(edit plan, copy emptied + donors, moves) { return true }
+
+    // The changes still record the plan from before the attempt.
+    prove hung_after(@changes, plan, start) == cleared
+    @undo_to(edit plan, start)
+
+    // Fewer donors won't make more room, unless one that's spared is near enough to carry on from.
+    if not is_up {
+      hopeless = skipped + count_until_near(plan, donors, slot, work)
     }
-
-    return true
   }
 
   false
+}
+
+fn Pass.has_visited_any(self, slots: [Size]) -> Bool { slots.any(slot => @is_visited[slot]) }
+
+fn count_until_near(plan: Plan, donors: [Size], slot: Size, work: Size) -> Size {
+  days = plan.slots[slot].display.days
+  rest_days = plan.works[work].rest_days
+  donors.find_where(donor => plan.slots[donor].display.days.days_between(days) < rest_days)
+    else donors.size
+}
+
+// Takes the work down from each of `holders` in turn, until it can hang in the slot. Returns those
+// that it emptied, and whether the work is up.
+fn Pass.make_room(
+  edit self,
+  edit plan: Plan,
+  work: Size,
+  slot: Size,
+  holders: [Size],
+) -> (List<Size>, Bool) {
+  proved require slot < plan.slots.size and plan.slots[slot].choices.has(work)
+  proved require lead_to(@changes, plan)
+  claim follows(@changes, plan, old @changes, old plan)
+  claim if result is (donors, true) {
+    keeps_filled_except(old plan.hung, plan.hung, donors) and plan.hung[slot] is not none
+  }
+
+  var donors = List<Size>()
+  for holder in holders {
+    // Only the donors so far have been emptied.
+    invariant keeps_filled_except(old plan.hung, plan.hung, donors)
+
+    if @is_visited[holder] or not @try_take_down(edit plan, holder) { break }
+    donors.push(holder)
+    if @try_carry_on(edit plan, slot, work) { return (donors, true) }
+  }
+
+  (donors, false)
+}
+
+fn Pass.refill_all(edit self, edit plan: Plan, slots: [Size], moves: Size) -> Bool {
+  require moves > 0
+  proved require lead_to(@changes, plan)
+  decreases (moves, 0)
+  claim follows(@changes, plan, old @changes, old plan)
+  claim if result {
+    keeps_filled(old plan.hung, plan.hung)
+      and every slot in slots { plan.hung.get(slot) is some(some(_)) }
+  }
+
+  for slot in slots {
+    if not @refill(edit plan, slot, moves - 1) { return false }
+  }
+
+  true
 }
 
 spec fn keeps_filled_except(before: [Size?], after: [Size?], emptied: [Size]) -> Bool {
@@ -276,14 +349,33 @@ fn Pass.try_carry_on(edit self, edit plan: Plan, slot: Size, work: Size) -> Bool
     plan.hung == old plan.hung
   }
 
+  if plan.is_planned_during(work, plan.slots[slot].display.days) { return false }
+  way = plan.way_to(slot, work)
+  if not way.is_empty() and not might_stay_up(plan, way, slot, work) { return false }
+
   start = @changes.size
-  for step in plan.way_to(slot, work) {
+  for step in way {
     if not @try_hang(edit plan, step, work) { break }
   }
 
   if @try_hang(edit plan, slot, work) { return true }
   @undo_to(edit plan, start)
   false
+}
+
+// Judges the way and the slot all at once, which is far quicker than failing on the last step.
+fn might_stay_up(plan: Plan, way: [Size], slot: Size, work: Size) -> Bool {
+  goal = plan.slots[slot]
+  var days = goal.display.days
+  for step in way {
+    more = plan.slots[step].display.days
+    days = Span { first: min(days.first, more.first), last: max(days.last, more.last) }
+  }
+
+  stay = Spell { days, place: goal.wall.place() }
+  if handling.objection(plan.works[work], plan.spells_of(work), stay) is not none { return false }
+  displays = plan.displays_of(work) + way.map(step => plan.slots[step].display)
+  plan.works[work].can_take(displays, goal.display)
 }
 
 fn Pass.try_hang(edit self, edit plan: Plan, slot: Size, work: Size) -> Bool {
@@ -318,19 +410,6 @@ fn Pass.undo_to(edit self, edit plan: Plan, size: Size) {
     invariant @changes.size >= size and lead_to(@changes, plan)
 
     change = @changes.pop() else panic("there are more than `size`")
-    match change.was {
-      none => {
-        prove plan.hung.with_item_at(change.slot, none) == change.before.hung
-        is_back = plan.try_take_down(change.slot)
-        prove is_back
-      }
-      some(work) => {
-        proof fits_where_it_hung(change.before, plan, change.slot, work)
-        is_back = plan.try_hang(change.slot, work)
-
-        // Undoing can't be refused, since it only goes back to a plan that kept the rules.
-        prove is_back
-      }
-    }
+    plan.go_back(change.slot, change.was, change.before)
   }
 }

@@ -170,6 +170,8 @@ pub fn stay_of(spells: [Spell], spell: Spell) -> Span {
   run_around(spells.filter(other => other.place == spell.place), spell.days)
 }
 
+// The work would come down for these days, and return without its rest. It was planned for them,
+// and `planned` is what's left.
 pub spec fn is_interrupted(work: Work, planned: [Spell], days: Span) -> Bool {
   any spell in planned {
     is_interruption(all_spells(work, planned), days, spell, work.rest_days)
@@ -179,20 +181,6 @@ pub spec fn is_interrupted(work: Work, planned: [Spell], days: Span) -> Bool {
 spec fn is_interruption(spells: [Spell], days: Span, spell: Spell, rest_days: Int) -> Bool {
   (is_on_show(spells, days.first - 1) and days.last < spell.days.first < days.first + rest_days)
     or (is_on_show(spells, days.last + 1) and days.last - rest_days < spell.days.last < days.first)
-}
-
-// Whether the work would come down for these days, and return without its rest. It was planned for
-// them, and `planned` is what's left.
-pub fn would_interrupt(work: Work, planned: [Spell], days: Span) -> Bool {
-  claim result == is_interrupted(work, planned, days)
-
-  spells = spells_of(work, planned)
-  comes_down = spells.any(spell => spell.days.has(days.first - 1))
-  goes_up = spells.any(spell => spell.days.has(days.last + 1))
-  planned.any(spell => {
-    (comes_down and days.last < spell.days.first < days.first + work.rest_days)
-      or (goes_up and days.last - work.rest_days < spell.days.last < days.first)
-  })
 }
 
 // Widens the days for as long as the spells carry on without a break. Spells that are in order of

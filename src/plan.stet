@@ -4,8 +4,8 @@ part proofs/plan
 
 import ./days { Span }
 import ./handling {
-  Objection, Place, Spell, all_spells, allows, is_at, is_interrupted, is_stay, is_well_handled,
-  went_up_before,
+  Objection, Place, Spell, all_spells, allows, is_at, is_interrupted, is_on_show, is_stay,
+  is_well_handled, went_up_before,
 }
 import ./light { Display }
 import ./work { Work }
@@ -37,10 +37,12 @@ pub type Plan {
   pub readonly slots: List<Slot>,
   pub readonly hung: List<Size?>,
   wanted_in: List<List<Size>>,  // For each work, the few slots that it could be in.
+  held_in: List<List<Size>>,    // For each work, the slots that it's in.
 }
   claim @hung.size == @slots.size
   claim @wanted_in.size == @works.size
   claim every work, wanted in @wanted_in { wanted == slots_wanting(@slots, work) }
+  claim @held_in.size == @works.size and are_holders(@held_in, @hung)
   // A position only gets one of its own choices.
   claim every slot, chosen in @hung {
     if chosen is some(work) { work < @works.size and @slots[slot].choices.has(work) }
@@ -104,6 +106,31 @@ spec fn holds(hung: [Size?], slot: Int, work: Int) -> Bool {
   0 <= slot < hung.size and hung[slot] is some(chosen) and chosen == work
 }
 
+spec fn are_holders(held_in: [List<Size>], hung: [Size?]) -> Bool {
+  opaque
+  every work, held in held_in {
+    held.strictly_sorted((a, b) => a < b)
+      and every slot: Size { held.has(slot) == holds(hung, slot, work) }
+  }
+}
+
+fn put(edit hung: List<Size?>, edit held_in: List<List<Size>>, slot: Size, chosen: Size?) {
+  proved require are_holders(held_in, hung)
+  claim hung == (old hung).with_item_at(slot, chosen)
+  claim held_in.size == old held_in.size and are_holders(held_in, hung)
+
+  if hung[slot] is some(work) {
+    edit held = held_in[work]
+    _ = held.remove(held.partition_point(other => other < slot))
+  }
+
+  hung[slot] = chosen
+  if chosen is some(work) {
+    edit held = held_in[work]
+    held.insert(held.partition_point(other => other < slot), slot)
+  }
+}
+
 spec fn exposure_from(slots: [Slot], hung: [Size?], slot: Int, work: Int, window: Span) -> Int {
   claim result >= 0
 
@@ -121,7 +148,8 @@ pub spec fn planned_exposure(slots: [Slot], hung: [Size?], work: Int, window: Sp
 pub fn Plan.empty(take works: List<Work>, take slots: List<Slot>) -> Plan {
   hung = List.filled<Size?>(slots.size, none)
   wanted_in = List.filled_by(works.size, work => slots_listing(slots, work))
-  Plan { works, slots, hung, wanted_in }
+  held_in = List.filled(works.size, List<Size>())
+  Plan { works, slots, hung, wanted_in, held_in }
 }
 
 spec fn slots_wanting(slots: [Slot], work: Size) -> [Int] {
@@ -220,19 +248,20 @@ spec fn Plan.has_room(self, work: Size, display: Display) -> Bool {
     }
 }
 
-pub fn Plan.slots_with(self, work: Size) -> List<Size> {
+pub fn Plan.slots_with(self, work: Size) -> [Size] {
   require work < @works.size
   claim result == range_list(0, @slots.size).filter(slot => holds(@hung, slot, work))
 
-  proof filter_twice(
-    range_list(0, @slots.size),
-    slot => lists(@slots, slot, work),
-    slot => holds(@hung, slot, work),
-    slot => holds(@hung, slot, work),
-  )
-  prove @wanted_in[work] == slots_wanting(@slots, work)
-  proof filter_same(@wanted_in[work], slot => @hung[slot] == work, slot => holds(@hung, slot, work))
-  @wanted_in[work].filter(slot => @hung[slot] == work)
+  spec holders = range_list(0, @slots.size).filter(slot => holds(@hung, slot, work))
+  proof same_members_sorted<Int>(@held_in[work], holders, (a, b) => a < b)
+  @held_in[work]
+}
+
+pub fn Plan.is_planned_during(self, work: Size, days: Span) -> Bool {
+  require work < @works.size
+  claim result == any slot in 0..@slots.size { @has_during(slot, work, days) }
+
+  @slots_with(work).any(slot => @slots[slot].display.days.overlaps(days))
 }
 
 pub fn Plan.displays_of(self, work: Size) -> List<Display> {
@@ -371,7 +400,7 @@ pub fn Plan.way_to(self, slot: Size, work: Size) -> List<Size> {
   if @works[work].rest_days == 0 { return [] }
   goal = @slots[slot].spell()
   near = @spells_of(work).filter(spell => {
-    spell.place == goal.place and spell.days.days_between(goal.days) < @works[work].rest_days
+    spell.days.days_between(goal.days) < @works[work].rest_days and spell.place == goal.place
   })
 
   from = near.map(spell => spell.days.last).filter(day => day < goal.days.first).max()
@@ -408,9 +437,10 @@ fn Plan.wanted_between(self, work: Size, place: Place?, after: Int, before: Int)
         and slot.spell().place == place)
   }
 
-  @wanted_in[work].filter(slot => {
-    after < @slots[slot].display.days.first < before and @slots[slot].spell().place == place
-  })
+  wanted = @wanted_in[work]
+  later = wanted[wanted.partition_point(slot => @slots[slot].display.days.first <= after)..]
+  between = later[..later.partition_point(slot => @slots[slot].display.days.first < before)]
+  between.filter(slot => @slots[slot].spell().place == place)
 }
 
 spec fn Plan.is_needed_for_stay(self, slot: Size) -> Bool {
@@ -425,22 +455,24 @@ pub fn Plan.would_interrupt(self, slot: Size) -> Bool {
   claim result == @is_needed_for_stay(slot)
 
   work = @hung[slot] else return false
-  if @works[work].rest_days <= @slots[slot].display.days.size() { return false }
-  spec emptied = @hung.with_item_at(slot, none)
-  proof filter_twice(
-    range_list(0, @slots.size),
-    other => holds(@hung, other, work),
-    other => other != slot,
-    other => holds(emptied, other, work),
-  )
-  others = @slots_with(work).filter(other => other != slot)
-  prove others == range_list(0, @slots.size).filter(other => holds(emptied, other, work))
-  left = others.map(other => @slots[other].spell())
-  prove left == planned_spells(@slots, emptied, work) by {
-    unfold planned_spells(@slots, emptied, work)
-  }
+  days = @slots[slot].display.days
+  rest_days = @works[work].rest_days
+  if rest_days <= days.size() { return false }
+  comes_down = @shows(work, days.first - 1)
+  goes_up = @shows(work, days.last + 1)
+  @slots_with(work).any(holder => {
+    other = @slots[holder].display.days
+    (comes_down and days.last < other.first < days.first + rest_days)
+      or (goes_up and days.last - rest_days < other.last < days.first)
+  })
+}
 
-  handling.would_interrupt(@works[work], left, @slots[slot].display.days)
+fn Plan.shows(self, work: Size, day: Int) -> Bool {
+  require work < @works.size
+  claim result == is_on_show(@spells(work), day)
+
+  @works[work].commitments.any(commitment => commitment.display.days.has(day))
+    or @slots_with(work).any(slot => @slots[slot].display.days.has(day))
 }
 
 // Hangs the work in place of whatever is in the slot, if it's free. Returns whether it did.
@@ -451,11 +483,12 @@ pub fn Plan.try_hang(edit self, slot: Size, work: Size) -> Bool {
   claim result == old @is_free(work, slot)
   claim @hung == if result { (old @hung).with_item_at(slot, work) } else { old @hung }
 
+  if @is_planned_during(work, @slots[slot].display.days) { return false }  // This is quickest.
   if not @works[work].can_take(@displays_of(work), @slots[slot].display) { return false }
   proof only_two_works_are_affected(self, slot, work)
   if @objection(slot, work) is not none or @would_interrupt(slot) { return false }
   proof hanging_moves_the_light(@slots, @hung, slot, work)
-  @hung[slot] = work
+  put(edit @hung, edit @held_in, slot, work)
   true
 }
 
@@ -469,8 +502,17 @@ pub fn Plan.try_take_down(edit self, slot: Size) -> Bool {
   proof only_two_works_are_affected(self, slot, none)
   if @would_interrupt(slot) { return false }
   proof hanging_moves_the_light(@slots, @hung, slot, none)
-  @hung[slot] = none
+  put(edit @hung, edit @held_in, slot, none)
   true
+}
+
+// Undoes a change to the slot. There's nothing to check, since `before` kept the rules.
+pub fn Plan.go_back(edit self, slot: Size, was: Size?, before: ProofOnly<Plan>) {
+  proved require slot < @slots.size and @has_alternative(before)
+  proved require before.hung == @hung.with_item_at(slot, was)
+  claim identical(@works, old @works) and identical(@slots, old @slots) and @hung == before.hung
+
+  put(edit @hung, edit @held_in, slot, was)
 }
 
 pub spec fn Plan.has_during(self, slot: Int, work: Size, days: Span) -> Bool {
@@ -563,7 +605,7 @@ pub fn Plan.try_hand_over(edit self, opening: Size, days: Span, heir: Size) -> B
     return false
   }
 
-  for slot in taken { @hung[slot] = heir }
+  for slot in taken { put(edit @hung, edit @held_in, slot, heir) }
   true
 }
 
@@ -585,16 +627,4 @@ proof fn hanging_moves_the_light(slots: [Slot], hung: [Size?], slot: Size, chose
       at => exposure_from(slots, after, at, work, window),
     )
   }
-}
-
-// A work is free to go back to a slot, if nothing else has changed since it hung there.
-pub proof fn fits_where_it_hung(before: Plan, now: Plan, slot: Size, work: Size) {
-  require identical(now.works, before.works) and identical(now.slots, before.slots)
-  require slot < before.slots.size and before.hung[slot] == work and now.hung[slot] != work
-  require now.hung == before.hung.with_item_at(slot, now.hung[slot])
-  claim now.slots[slot].choices.has(work) and now.is_free(work, slot)
-
-  prove now.hung.with_item_at(slot, work) == before.hung
-
-  hanging_moves_the_light(before.slots, before.hung, slot, now.hung[slot])
 }

@@ -11,10 +11,9 @@ pub fn why_not(plan: Plan, index: Size, wanted_for: Size) -> Text {
     return "is {commitment.kind.phrase()} {commitment.gallery}, {commitment.display.days}"
   }
 
-  for at, slot in plan.slots {
-    if plan.hung[at] == index and slot.display.days.overlaps(display.days) {
-      return "hangs at {slot.wall}"
-    }
+  for holder in plan.slots_with(index) {
+    slot = plan.slots[holder]
+    if slot.display.days.overlaps(display.days) { return "hangs at {slot.wall}" }
   }
 
   peak = work.peak(plan.displays_of(index) + [display], display.days)

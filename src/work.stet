@@ -1,7 +1,7 @@
 // A work on paper, and whether it can take one more display.
 import ./days { Span }
 import ./light { Display }
-import ./windows { Windows }
+import ./windows { Windows, longest_month }
 
 pub type LuxHours = Int where it >= 0
 pub type RestDays = Int where 0 <= it <= 3660
@@ -92,8 +92,11 @@ pub fn Work.can_take(self, planned: [Display], extra: Display) -> Bool {
   require @windows.reach.contains(extra.days)
   claim result == @fits(planned, extra)
 
+  // The window that's centered on the display is likeliest to go over, so it's tried first.
+  centered = extra.days.first - @windows.reach.first + longest_month * @windows.months / 2
   @commitment_during(extra.days) is none
     and not planned.any(display => display.days.overlaps(extra.days))
+    and @has_room(planned, extra, centered, centered + 1)
     and @has_room(planned, extra, 0, @windows.spans.size)
 }
 
@@ -159,19 +162,41 @@ pub fn Work.peak(self, planned: [Display], days: Span) -> Peak {
     if window.overlaps(days) { @exposure_in(planned, window) <= result.lux_hours }
   }
 
-  var peak: Peak? = none
-  for at, window in @windows.spans {
-    invariant every seen in @windows.spans[..at] {
-      if seen.overlaps(days) {
-        peak is some(highest) and @exposure_in(planned, seen) <= highest.lux_hours
-      }
-    }
+  @peak_among(planned, days, 0, @windows.spans.size, 0)
+    else panic("a window opens on each of the days")
+}
 
-    if not window.overlaps(days) { continue }
-    lux_hours = @exposure(planned, window)
-    if peak is some(highest) and highest.lux_hours >= lux_hours { continue }
-    peak = Peak { window, lux_hours }
+// Looks at the windows in `from..to`, for one with at least this much light. As in `has_room`, none
+// in a run has more than all of the run's days together.
+fn Work.peak_among(self, planned: [Display], days: Span, from: Int, to: Int, least: Int) -> Peak? {
+  require 0 <= from < to <= @windows.spans.size
+  decreases to - from
+  claim if result is some(peak) {
+    @windows.spans.has(peak.window)
+      and peak.window.overlaps(days)
+      and least <= peak.lux_hours == @exposure_in(planned, peak.window)
   }
 
-  peak else panic("a window opens on each of the days")
+  claim every at in from..to {
+    if @windows.spans[at].overlaps(days) {
+      @exposure_in(planned, @windows.spans[at]) <= (result?.lux_hours else (least - 1))
+    }
+  }
+
+  first = @windows.spans[from]
+  run = Span { first: first.first, last: @windows.spans[to - 1].last }
+  if not run.overlaps(days) { return none }
+  most = @exposure(planned, run)
+  prove every at in from..to { @exposure_in(planned, @windows.spans[at]) <= most } by {
+    more_days_give_more_light(self, planned, @windows.spans[at], run)
+  }
+
+  if most < least { return none }
+  if first.overlaps(days) and (first == run or @exposure(planned, first) == most) {
+    return Peak { window: first, lux_hours: most }
+  }
+
+  middle = from + (to - from) / 2
+  later = @peak_among(planned, days, middle, to, least)
+  @peak_among(planned, days, from, middle, later?.lux_hours else least) else later
 }

@@ -44,3 +44,23 @@ test "the peak is the fullest window that includes one of the days" {
   expect work.peak([planned], planned.days)
     == Peak { window: span("2027-01-06", "2027-02-05"), lux_hours: 26 }
 }
+
+type Offset = Int where 0 <= it < 100
+type Dim = Int where 0 <= it < 3
+
+test "the peak is the first of the fullest windows, as trying each one finds" (
+  showings: [(Offset, Offset, Dim); 3],
+  asked: Offset,
+) {
+  start = span("2027-01-01", "2027-01-01").first
+  planned = showings.map(
+    ((from, more, lux)) => lit(Span { first: start + from, last: start + from + more }, lux)
+  )
+  days = Span { first: start + asked, last: start + asked + 2 }
+  work = drawing(0, 2)
+  peaks = work.windows.spans
+    .filter(window => window.overlaps(days))
+    .map(window => Peak { window, lux_hours: work.exposure(planned, window) })
+
+  expect work.peak(planned, days) == peaks.sorted_by(peak => -peak.lux_hours)[0]
+}

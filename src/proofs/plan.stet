@@ -175,19 +175,6 @@ proof fn same_spells(slots: [Slot], one: [Size?], other: [Size?], work: Int) {
   )
 }
 
-proof fn filter_twice(
-  items: [Int],
-  first: fn(Int) -> Bool,
-  second: fn(Int) -> Bool,
-  both: fn(Int) -> Bool,
-) {
-  require every item in items { both(item) == (first(item) and second(item)) }
-  decreases items.size
-  claim items.filter(first).filter(second) == items.filter(both)
-
-  if items.size > 0 { filter_twice(items[..items.size - 1], first, second, both) }
-}
-
 proof fn only_holders_give_light(
   slots: [Slot],
   hung: [Size?],
