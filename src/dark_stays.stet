@@ -1,6 +1,9 @@
 // Any work has the light to hang while its gallery is closed, but it would be handled for nothing.
-import ./handling { is_at }
-import ./plan { Plan }
+import ./handling { Place, all_spells, is_at }
+import ./plan { Plan, is_in_date_order, slots_make_up_the_stay }
+
+part proofs/dark_stays
+
 import ./days { Span }
 
 // No work hangs only in the dark where the one before or after it could take its place.
@@ -20,20 +23,32 @@ spec fn opens_needless_stay(plan: Plan, opening: Size) -> Bool {
 
 // The work that the position has on this day could take all of the stay.
 spec fn has_heir_on(plan: Plan, opening: Size, days: Span, day: Int) -> Bool {
-  opening < plan.slots.size and any heir: Size {
-    is_at(plan.spells(heir), plan.slots[opening].spell().place, day)
-      and plan.could_hand_over(opening, days, heir)
-  }
+  any heir: Size { is_heir_on(plan, opening, days, day, heir) }
+}
+
+spec fn is_heir_on(plan: Plan, opening: Size, days: Span, day: Int, heir: Size) -> Bool {
+  opening < plan.slots.size
+    and is_at(plan.spells(heir), plan.slots[opening].spell().place, day)
+    and plan.could_hand_over(opening, days, heir)
 }
 
 // Has stays give way until none can, since each frees a work that another may be waiting for.
 pub fn give_way(edit plan: Plan) {
+  proved require is_in_date_order(plan.works, plan.slots)
   claim identical(plan.works, old plan.works) and identical(plan.slots, old plan.slots)
   claim has_no_needless_dark_stay(plan) and differs_only_in_the_dark(old plan, plan)
 
   loop {
+    decreases stay_count(plan)
+    invariant differs_only_in_the_dark(old plan, plan)
+
+    spec at_start = stay_count(plan)
     var has_changed = false
     for opening in 0..plan.slots.size {
+      invariant differs_only_in_the_dark(old plan, plan)
+      invariant stay_count(plan) + Int(has_changed) <= at_start
+      invariant has_changed or every done in 0..opening { not opens_needless_stay(plan, done) }
+
       if try_give_way(edit plan, opening) { has_changed = true }
     }
 
@@ -50,15 +65,30 @@ spec fn differs_only_in_the_dark(before: Plan, after: Plan) -> Bool {
 }
 
 fn try_give_way(edit plan: Plan, opening: Size) -> Bool {
+  proved require is_in_date_order(plan.works, plan.slots) and opening < plan.slots.size
+  claim result == opens_needless_stay(old plan, opening)
+  claim if result { has_fewer_stays(old plan, plan) } else { identical(plan, old plan) }
+
   days = plan.dark_stay_from(opening) else return false
   try_heir_on(edit plan, opening, days, days.first - 1)
     or try_heir_on(edit plan, opening, days, days.last + 1)
 }
 
 fn try_heir_on(edit plan: Plan, opening: Size, days: Span, day: Int) -> Bool {
+  proved require is_in_date_order(plan.works, plan.slots) and plan.is_dark_stay(opening, days)
+  proved require day == days.first - 1 or day == days.last + 1
+  claim result == has_heir_on(old plan, opening, days, day)
+  claim if result { has_fewer_stays(old plan, plan) } else { identical(plan, old plan) }
+
   choices = copy plan.slots[opening].choices
-  for heir in choices {
-    if plan.has_at(heir, opening, day) and plan.try_hand_over(opening, days, heir) { return true }
+  for at, heir in choices {
+    invariant identical(plan, old plan)
+    invariant every tried in choices[..at] { not is_heir_on(old plan, opening, days, day, tried) }
+
+    if plan.has_at(heir, opening, day) and plan.try_hand_over(opening, days, heir) {
+      proof two_stays_become_one(old plan, plan, opening, days, day, heir)
+      return true
+    }
   }
 
   false

@@ -167,6 +167,7 @@ fn Pass.hang_in_turn(edit self, edit plan: Plan, slots: [Size]) -> Bool {
 
 // Finds a work for an empty slot, or else leaves the plan as it was.
 fn Pass.refill(edit self, edit plan: Plan, slot: Size, moves: Size) -> Bool {
+  require slot < plan.slots.size
   proved require lead_to(@changes, plan)
   decreases (moves, 2)
   claim follows(@changes, plan, old @changes, old plan)
@@ -324,7 +325,10 @@ fn Pass.refill_all(edit self, edit plan: Plan, slots: [Size], moves: Size) -> Bo
       and every slot in slots { plan.hung.get(slot) is some(some(_)) }
   }
 
-  for slot in slots {
+  for at, slot in slots {
+    invariant keeps_filled(old plan.hung, plan.hung)
+      and every done in slots[..at] { done < plan.hung.size and plan.hung[done] is not none }
+
     if not @refill(edit plan, slot, moves - 1) { return false }
   }
 

@@ -131,6 +131,17 @@ fn put(edit hung: List<Size?>, edit held_in: List<List<Size>>, slot: Size, chose
   }
 }
 
+fn put_all(edit hung: List<Size?>, edit held_in: List<List<Size>>, slots: [Size], work: Size) {
+  proved require are_holders(held_in, hung)
+  claim hung.size == old hung.size and every slot, chosen in hung {
+    if slots.has(slot) { chosen == work } else { chosen == old hung[slot] }
+  }
+
+  claim held_in.size == old held_in.size and are_holders(held_in, hung)
+
+  for slot in slots { put(edit hung, edit held_in, slot, work) }
+}
+
 spec fn exposure_from(slots: [Slot], hung: [Size?], slot: Int, work: Int, window: Span) -> Int {
   claim result >= 0
 
@@ -253,6 +264,13 @@ pub fn Plan.slots_with(self, work: Size) -> [Size] {
   claim result == range_list(0, @slots.size).filter(slot => holds(@hung, slot, work))
 
   spec holders = range_list(0, @slots.size).filter(slot => holds(@hung, slot, work))
+  prove every slot in @held_in[work] { holds(@hung, slot, work) }
+  prove every slot in 0..@slots.size {
+    if holds(@hung, slot, work) { holders.has(slot) and @held_in[work].has(slot) }
+  }
+
+  prove every slot in @held_in[work] { holders.has(slot) }
+  prove every slot in holders { 0 <= slot < @slots.size and @held_in[work].has(slot) }
   proof same_members_sorted<Int>(@held_in[work], holders, (a, b) => a < b)
   @held_in[work]
 }
@@ -392,7 +410,7 @@ pub spec fn Plan.is_on_the_way(self, step: Size, slot: Size, work: Size) -> Bool
 // up. Returns the slots that it would take on the way, working outward from the stay.
 pub fn Plan.way_to(self, slot: Size, work: Size) -> List<Size> {
   claim every step in result { step < @slots.size and @slots[step].choices.has(work) }
-  claim if @has_no_stay_from(slot, slot, work) {
+  claim if is_in_date_order(@works, @slots) and @has_no_stay_from(slot, slot, work) {
     result.strictly_sorted((a, b) => a < b)
       and every step: Size { result.has(step) == @is_on_the_way(step, slot, work) }
   }
@@ -430,11 +448,13 @@ pub fn Plan.way_to(self, slot: Size, work: Size) -> List<Size> {
 fn Plan.wanted_between(self, work: Size, place: Place?, after: Int, before: Int) -> List<Size> {
   claim every slot in result { slot < @slots.size and @slots[slot].choices.has(work) }
   claim result.strictly_sorted((a, b) => a < b)
-  claim every at, slot in @slots {
-    result.has(at)
-      == (slot.choices.has(work)
-        and after < slot.display.days.first < before
-        and slot.spell().place == place)
+  claim if is_in_date_order(@works, @slots) {
+    every at, slot in @slots {
+      result.has(at)
+        == (slot.choices.has(work)
+          and after < slot.display.days.first < before
+          and slot.spell().place == place)
+    }
   }
 
   wanted = @wanted_in[work]
@@ -595,17 +615,49 @@ pub fn Plan.try_hand_over(edit self, opening: Size, days: Span, heir: Size) -> B
 
   work = @hung[opening] else panic("a stay has a work")
   taken = @slots_during(work, days)
-  displays = @displays_of(heir)
-  has_room = taken.all(slot => {
-    @slots[slot].choices.has(heir) and @works[heir].can_take(displays, @slots[slot].display)
-  })
-
   stay = Spell { days, place: @slots[opening].wall.place() }
-  if not has_room or handling.objection(@works[heir], @spells_of(heir), stay) is not none {
-    return false
+  is_free = @has_room_in_each(heir, taken)
+    and handling.objection(@works[heir], @spells_of(heir), stay) is none
+
+  prove every other: Plan {
+    if @has_alternative(other) and @is_handed_over(other.hung, opening, days, heir) { is_free }
+  } by {
+    the_heir_has_room(self, other, opening, days, work, heir)
+    only_the_heir_can_object(self, other.hung, opening, days, work, heir)
   }
 
-  for slot in taken { put(edit @hung, edit @held_in, slot, heir) }
+  if not is_free { return false }
+  put_all(edit @hung, edit @held_in, taken, heir)
+  proof a_handover_moves_no_light(old self, @hung, opening, days, work, heir)
+  proof only_the_heir_can_object(old self, @hung, opening, days, work, heir)
+  proof is_a_possible_handover(old self, self, opening, days, heir)
+  true
+}
+
+fn Plan.has_room_in_each(self, work: Size, slots: [Size]) -> Bool {
+  proved require work < @works.size and every slot in slots { slot < @slots.size }
+  claim result == every slot in slots {
+    @slots[slot].choices.has(work) and @has_room(work, @slots[slot].display)
+  }
+
+  claim if result {
+    every slot in slots {
+      @works[work].windows.reach.contains(@slots[slot].display.days)
+    }
+  }
+
+  displays = @displays_of(work)
+  for at, slot in slots {
+    invariant every done in slots[..at] {
+      @slots[done].choices.has(work)
+        and @has_room(work, @slots[done].display)
+        and @works[work].windows.reach.contains(@slots[done].display.days)
+    }
+
+    if not @slots[slot].choices.has(work) { return false }
+    if not @works[work].can_take(displays, @slots[slot].display) { return false }
+  }
+
   true
 }
 

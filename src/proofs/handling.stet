@@ -216,3 +216,125 @@ proof fn runs_only_shrink(fewer: [Spell], more: [Spell], extra: Spell, spell: Sp
   require is_one_more(fewer, more, extra) and is_short_enough(more, spell.days, longest)
   claim is_short_enough(fewer, spell.days, longest)
 }
+
+// `more` is `fewer` with some periods added, which together make up `whole`.
+pub spec fn has_periods_of(fewer: [Spell], more: [Spell], whole: Spell) -> Bool {
+  whole.place is not none
+    and every spell in fewer { more.has(spell) and not spell.days.overlaps(whole.days) }
+    and every spell in more {
+      fewer.has(spell) or (spell.place == whole.place and whole.days.contains(spell.days))
+    }
+    and every day in whole.days.first..=whole.days.last { is_on_show(more, day) }
+}
+
+// Periods that follow on at one place can be judged as one spell.
+pub proof fn only_the_whole_matters(work: Work, fewer: [Spell], more: [Spell], whole: Spell) {
+  require has_periods_of(fewer, more, whole) and work.is_uncommitted(whole.days)
+  require every spell in fewer {
+    has_its_days(fewer, spell) and work.is_uncommitted(spell.days)
+  }
+
+  require is_well_handled(work, fewer)
+  claim is_well_handled(work, more) == allows(work, all_spells(work, fewer), whole)
+
+  periods_count_as_one(work, fewer, more, whole)
+  only_the_new_spell_matters(work, fewer, fewer + [whole], whole)
+}
+
+// Taking out a whole stay splits none.
+pub proof fn a_stay_can_be_dropped(work: Work, fewer: [Spell], more: [Spell], whole: Spell) {
+  require has_periods_of(fewer, more, whole) and work.is_uncommitted(whole.days)
+  require is_stay(all_spells(work, more), whole.place, whole.days) and is_well_handled(work, more)
+  claim is_well_handled(work, fewer)
+
+  periods_count_as_one(work, fewer, more, whole)
+  periods_have_its_days(work, fewer, more, whole)
+  only_an_interruption_matters(work, fewer, fewer + [whole], whole)
+  spec joined = all_spells(work, fewer + [whole])
+  prove is_rested(joined, whole, work.rest_days)
+  prove work.rest_days == 0
+    or not (is_on_show(joined, whole.days.first - 1) or is_on_show(joined, whole.days.last + 1))
+}
+
+spec fn have_same_days(one: [Spell], other: [Spell]) -> Bool {
+  every day: Int { is_on_show(one, day) == is_on_show(other, day) }
+    and every place: Place?, day: Int { is_at(one, place, day) == is_at(other, place, day) }
+}
+
+proof fn periods_have_its_days(work: Work, fewer: [Spell], more: [Spell], whole: Spell) {
+  require has_periods_of(fewer, more, whole)
+  claim have_same_days(all_spells(work, more), all_spells(work, fewer + [whole]))
+}
+
+proof fn only_days_matter(work: Work, one: [Spell], other: [Spell], spell: Spell) {
+  require have_same_days(one, other)
+  claim allows(work, one, spell) == allows(work, other, spell)
+}
+
+proof fn periods_count_as_one(work: Work, fewer: [Spell], more: [Spell], whole: Spell) {
+  require has_periods_of(fewer, more, whole)
+  claim is_well_handled(work, more) == is_well_handled(work, fewer + [whole])
+
+  spec cut = all_spells(work, more)
+  spec joined = all_spells(work, fewer + [whole])
+  periods_have_its_days(work, fewer, more, whole)
+  prove joined.has(whole)
+  prove every spell in more { allows(work, cut, spell) == allows(work, joined, spell) } by {
+    only_days_matter(work, cut, joined, spell)
+  }
+
+  if is_well_handled(work, more) {
+    the_whole_is_allowed(work, joined, more, whole)
+  } else if is_well_handled(work, fewer + [whole]) {
+    prove allows(work, joined, whole)
+    prove every spell in more { allows(work, joined, spell) } by {
+      if not fewer.has(spell) { each_period_is_allowed(work, joined, spell, whole) }
+    }
+  }
+}
+
+proof fn each_period_is_allowed(work: Work, spells: [Spell], period: Spell, whole: Spell) {
+  require spells.has(whole) and allows(work, spells, whole)
+  require period.place == whole.place
+    and whole.place is not none
+    and whole.days.contains(period.days)
+  claim allows(work, spells, period)
+
+  prove every day in whole.days.first..=whole.days.last { is_at(spells, whole.place, day) }
+  prove is_rested(spells, period, work.rest_days)
+  prove every run: Span {
+    if is_run(spells, period.days, run) {
+      is_run(spells, whole.days, Span {
+        first: min(run.first, whole.days.first),
+        last: max(run.last, whole.days.last),
+      })
+    }
+  }
+}
+
+proof fn the_whole_is_allowed(work: Work, spells: [Spell], periods: [Spell], whole: Spell) {
+  require spells.has(whole)
+  require every day in whole.days.first..=whole.days.last { is_on_show(periods, day) }
+  require every period in periods {
+    if period.days.overlaps(whole.days) {
+      period.place == whole.place
+        and whole.days.contains(period.days)
+        and allows(work, spells, period)
+    }
+  }
+
+  claim allows(work, spells, whole)
+
+  prove every day in whole.days.first..=whole.days.last { not work.travels_on(day) } by {
+    prove is_on_show(periods, day)
+  }
+
+  prove is_on_show(periods, whole.days.first) and is_on_show(periods, whole.days.last)
+  prove is_rested(spells, whole, work.rest_days)
+
+  if periods.first_where(period => period.days.has(whole.days.first)) is some(first) {
+    prove every run: Span {
+      if is_run(spells, whole.days, run) { is_run(spells, first.days, run) }
+    }
+  }
+}
