@@ -96,10 +96,6 @@ pub fn Covers.well_supplied(self) -> Subset {
 
   var found: Subset = 0
   for at in 0..largest_group {
-    invariant every seen in 0..largest_group {
-      if includes(found, only(seen)) { @can_always_add(only(seen)) }
-    }
-
     if @is_well_supplied(only(at)) { found |= only(at) }
   }
 

@@ -45,7 +45,6 @@ pub fn give_way(edit plan: Plan) {
     spec at_start = stay_count(plan)
     var has_changed = false
     for opening in 0..plan.slots.size {
-      invariant differs_only_in_the_dark(old plan, plan)
       invariant stay_count(plan) + Int(has_changed) <= at_start
       invariant has_changed or every done in 0..opening { not opens_needless_stay(plan, done) }
 

@@ -183,8 +183,6 @@ fn Pass.refill(edit self, edit plan: Plan, slot: Size, moves: Size) -> Bool {
   @is_visited[slot] = true
   choices = copy plan.slots[slot].choices
   for work in choices {
-    invariant follows(@changes, plan, old @changes, old plan) and plan.hung == old plan.hung
-
     if @try_hang(edit plan, slot, work) { return true }
   }
 
@@ -325,10 +323,7 @@ fn Pass.refill_all(edit self, edit plan: Plan, slots: [Size], moves: Size) -> Bo
       and every slot in slots { plan.hung.get(slot) is some(some(_)) }
   }
 
-  for at, slot in slots {
-    invariant keeps_filled(old plan.hung, plan.hung)
-      and every done in slots[..at] { done < plan.hung.size and plan.hung[done] is not none }
-
+  for slot in slots {
     if not @refill(edit plan, slot, moves - 1) { return false }
   }
 

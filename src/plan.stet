@@ -269,8 +269,6 @@ pub fn Plan.slots_with(self, work: Size) -> [Size] {
     if holds(@hung, slot, work) { holders.has(slot) and @held_in[work].has(slot) }
   }
 
-  prove every slot in @held_in[work] { holders.has(slot) }
-  prove every slot in holders { 0 <= slot < @slots.size and @held_in[work].has(slot) }
   proof same_members_sorted<Int>(@held_in[work], holders, (a, b) => a < b)
   @held_in[work]
 }

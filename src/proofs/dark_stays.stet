@@ -49,11 +49,7 @@ proof fn two_stays_become_one(
     no_stay_is_split(before, after, opening, days, heir, slot)
   }
 
-  if day < days.first {
-    joining_the_last_stay(before, after, opening, days, heir)
-  } else {
-    joining_the_next_stay(before, after, opening, days, heir)
-  }
+  if day > days.last { joining_the_next_stay(before, after, opening, days, heir) }
 
   fewer_open(before, after)
 }
@@ -114,19 +110,6 @@ proof fn no_stay_is_split(
   }
 }
 
-proof fn joining_the_last_stay(before: Plan, after: Plan, opening: Size, days: Span, heir: Size) {
-  require is_handover(before, after, opening, days, heir)
-
-  spec place = before.slots[opening].spell().place
-
-  require is_at(before.spells(heir), place, days.first - 1)
-
-  claim opens_a_stay(before, opening) and not opens_a_stay(after, opening)
-
-  is_hung_or_planned(before, heir, place, days.first - 1)
-  is_hung_or_planned(after, heir, place, days.first - 1)
-}
-
 proof fn joining_the_next_stay(before: Plan, after: Plan, opening: Size, days: Span, heir: Size) {
   require is_in_date_order(before.works, before.slots)
     and is_handover(before, after, opening, days, heir)
@@ -150,15 +133,6 @@ proof fn joining_the_next_stay(before: Plan, after: Plan, opening: Size, days: S
     is_hung_or_planned(before, heir, place, days.last)
     prove is_at(after.spells(heir), place, days.last)
       and not is_at(before.spells(heir), place, days.last)
-    prove handling.went_up_before(before.works[heir], days.first)
     prove not is_at(all_spells(before.works[heir], []), place, days.last + 1)
-    is_hung_or_planned(before, heir, place, days.last + 1)
-    prove every slot in 0..before.slots.size {
-      if is_planned_at(before, slot, heir, place, days.last + 1) {
-        opens_a_stay(before, slot) and not opens_a_stay(after, slot)
-      }
-    } by {
-      prove not is_planned_at(before, slot, heir, place, days.last)
-    }
   }
 }

@@ -251,7 +251,6 @@ pub proof fn a_stay_can_be_dropped(work: Work, fewer: [Spell], more: [Spell], wh
   periods_have_its_days(work, fewer, more, whole)
   only_an_interruption_matters(work, fewer, fewer + [whole], whole)
   spec joined = all_spells(work, fewer + [whole])
-  prove is_rested(joined, whole, work.rest_days)
   prove work.rest_days == 0
     or not (is_on_show(joined, whole.days.first - 1) or is_on_show(joined, whole.days.last + 1))
 }
@@ -266,11 +265,6 @@ proof fn periods_have_its_days(work: Work, fewer: [Spell], more: [Spell], whole:
   claim have_same_days(all_spells(work, more), all_spells(work, fewer + [whole]))
 }
 
-proof fn only_days_matter(work: Work, one: [Spell], other: [Spell], spell: Spell) {
-  require have_same_days(one, other)
-  claim allows(work, one, spell) == allows(work, other, spell)
-}
-
 proof fn periods_count_as_one(work: Work, fewer: [Spell], more: [Spell], whole: Spell) {
   require has_periods_of(fewer, more, whole)
   claim is_well_handled(work, more) == is_well_handled(work, fewer + [whole])
@@ -278,15 +272,11 @@ proof fn periods_count_as_one(work: Work, fewer: [Spell], more: [Spell], whole: 
   spec cut = all_spells(work, more)
   spec joined = all_spells(work, fewer + [whole])
   periods_have_its_days(work, fewer, more, whole)
-  prove joined.has(whole)
-  prove every spell in more { allows(work, cut, spell) == allows(work, joined, spell) } by {
-    only_days_matter(work, cut, joined, spell)
-  }
+  prove every spell in more { allows(work, cut, spell) == allows(work, joined, spell) }
 
   if is_well_handled(work, more) {
     the_whole_is_allowed(work, joined, more, whole)
   } else if is_well_handled(work, fewer + [whole]) {
-    prove allows(work, joined, whole)
     prove every spell in more { allows(work, joined, spell) } by {
       if not fewer.has(spell) { each_period_is_allowed(work, joined, spell, whole) }
     }
@@ -300,8 +290,6 @@ proof fn each_period_is_allowed(work: Work, spells: [Spell], period: Spell, whol
     and whole.days.contains(period.days)
   claim allows(work, spells, period)
 
-  prove every day in whole.days.first..=whole.days.last { is_at(spells, whole.place, day) }
-  prove is_rested(spells, period, work.rest_days)
   prove every run: Span {
     if is_run(spells, period.days, run) {
       is_run(spells, whole.days, Span {
@@ -324,17 +312,4 @@ proof fn the_whole_is_allowed(work: Work, spells: [Spell], periods: [Spell], who
   }
 
   claim allows(work, spells, whole)
-
-  prove every day in whole.days.first..=whole.days.last { not work.travels_on(day) } by {
-    prove is_on_show(periods, day)
-  }
-
-  prove is_on_show(periods, whole.days.first) and is_on_show(periods, whole.days.last)
-  prove is_rested(spells, whole, work.rest_days)
-
-  if periods.first_where(period => period.days.has(whole.days.first)) is some(first) {
-    prove every run: Span {
-      if is_run(spells, whole.days, run) { is_run(spells, first.days, run) }
-    }
-  }
 }

@@ -232,12 +232,7 @@ pub proof fn slots_make_up_the_stay(plan: Plan, opening: Size, days: Span, work:
     }
   } by {
     prove is_at(planned, place, max(days.first, plan.slots[slot].display.days.first))
-    prove plan.slots[slot].spell().place == place
     prove plan.spells(work).has(plan.slots[slot].spell())
-  }
-
-  prove every day in days.first..=days.last { is_at(planned, place, day) } by {
-    prove is_at(plan.spells(work), place, day)
   }
 }
 
@@ -295,25 +290,13 @@ proof fn taking_over(
   claim is_well_handled(plan.works[heir], more) == allows(plan.works[heir], plan.spells(heir), stay)
 
   slots_make_up_the_stay(plan, opening, days, work)
-  spec given = planned_spells(plan.slots, plan.hung, work)
-  prove every day in days.first..=days.last { is_on_show(more, day) } by {
-    prove is_at(given, stay.place, day)
-  }
 
   spec fewer = planned_spells(plan.slots, plan.hung, heir)
   prove every commitment in plan.works[heir].commitments {
     not commitment.display.days.overlaps(days)
-  } by {
-    spec away = commitment.display.days
-    prove if away.overlaps(days) { is_at(given, stay.place, max(days.first, away.first)) }
   }
 
-  prove every spell in fewer { more.has(spell) }
-  prove every spell in fewer { not spell.days.overlaps(days) } by {
-    prove if spell.days.overlaps(days) {
-      is_at(given, stay.place, max(days.first, spell.days.first))
-    }
-  }
+  prove every spell in fewer { not spell.days.overlaps(days) }
 
   handling.only_the_whole_matters(plan.works[heir], fewer, more, stay)
 }
@@ -330,11 +313,6 @@ proof fn a_handover_moves_no_light(
   claim every other: Size, window: Span {
     planned_exposure(plan.slots, after, other, window)
       == planned_exposure(plan.slots, plan.hung, other, window)
-  } by {
-    prove every slot in 0..plan.slots.size {
-      exposure_from(plan.slots, after, slot, other, window)
-        == exposure_from(plan.slots, plan.hung, slot, other, window)
-    }
   }
 }
 
@@ -348,10 +326,6 @@ proof fn the_heir_has_room(
 ) {
   require plan.has_alternative(other) and is_handover(plan, other.hung, opening, days, work, heir)
   claim has_room_for_stay(plan, days, work, heir)
-
-  prove every slot in 0..plan.slots.size {
-    if plan.has_during(slot, work, days) { other.hung[slot] == heir }
-  }
 
   a_handover_moves_no_light(plan, other.hung, opening, days, work, heir)
 }
