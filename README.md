@@ -40,7 +40,7 @@ A work is *available* from the first date on which it could hang for 90 days in 
 
 Those are calendar days. Where the gallery is closed for more than 14 days in a row, counting its usual closed weekdays and days before `as_of`, that display is charged the usual weekly hours, so a refit doesn't make a spent work available. Shorter closures count as dark. History, loans and the plan always use the real hours.
 
-The exit code is 0 for a full plan, 1 if a position is left `EMPTY`, 2 for a mistake in the file or the options, and 3 if the calendar's answer or the output failed.
+The exit code is 0 for a full plan, 1 if a position is left `EMPTY`, 2 for a mistake in the file or the options, and 3 if the calendar's answer was wrong or the output failed. If the calendar can't start, as when main.foreign is missing, the code is 2 too. If its Python process is killed, the program panics with code 101. Neither prints a plan.
 
 ## The file
 It's JSON, as in [examples/museum.json](examples/museum.json). Fields in brackets may be left out, and unknown ones are refused. Every `from` and `to` includes both days.
@@ -142,15 +142,16 @@ The proofs start from the file's records, once the JSON has been read, and stop 
 - There's no plan unless each position's `hung` has an entry for every period that has begun, with no other key and no unknown id.
 - There's no plan unless each key in `announced` is a period's first day, and each value is one of the position's choices.
 - Every history entry and loan is counted once, with its own days and light, and so is every entry in `hung`, for its whole period. One that's in `hung_light` has the lux and hours recorded there, whatever the wall's are now. A file that has a work in two places at once is refused.
-- Each position is planned for each period that hasn't begun, with its own light and its choices in their order, and nothing else is. An announced period's only choice is the announced work. A period runs from the opening or a changeover day to the next one or the close. No position gets two works at once.
+- Each position is planned for each period that hasn't begun, with its own light and its choices in their order, and nothing else is. An announced period's only choice is the announced work. A period runs from the opening or a changeover day to the next one or the close. No position gets two works at once. A period counts as dark just when its gallery never opens in it.
 
-**Proved of the plan** (src/announcements.stet, src/budget.stet, src/handling.stet, src/plan.stet, src/planner.stet, src/gaps.stet, src/small_groups.stet):
+**Proved of the plan** (src/announcements.stet, src/budget.stet, src/dark_stays.stet, src/handling.stet, src/plan.stet, src/planner.stet, src/gaps.stet, src/small_groups.stet):
 - No rolling window that includes a planned day is over the work's allowance, counting its history, its entries in `hung`, its loans and the rest of the plan. That's every such window in the calendar, however long before `as_of` it opens.
 - A planned display never shares a day with another display or loan of the same work.
 - No planned day cuts a work's rest short, keeps it on show too long, or falls while it travels, even after works are moved to fill gaps.
 - On every day of an announced period that hasn't begun, the position has the announced work, and no other.
 - If some plan keeps all of the announcements and the rules above, none of them is refused as impossible to keep.
-- A position only gets its own choices. In a period that isn't announced, a choice is never passed over, for a lower one or an empty wall, if changing just that period to it would keep every rule.
+- A position only gets its own choices. In a period that isn't announced, a choice is never passed over, for a lower one or an empty wall, if changing just that period to it would keep every rule. That leaves out a filled dark period.
+- No planned stay is wholly dark, if the work that's there the day before or the day after is a choice for all of it, and could take it while keeping the rules above. Giving way never empties a wall.
 - In a group of 16 periods or fewer, no period is empty if some plan that keeps the rules above fills it along with all those that are filled.
 - Moving works to fill a gap never empties another wall. In a group of more than 16, an attempt that fails leaves the plan as it was.
 - The planner can't go on for ever. That says nothing of how long it takes.
@@ -164,15 +165,20 @@ The proofs start from the file's records, once the JSON has been read, and stop 
 **Checked on every run:** nothing is proved of the Python code. Stet compares each day's lit minutes and each window's end with its own calendar, and prints no plan if one differs. The checks are proved to let no wrong answer through. The search through a group of 16 or fewer is proved to miss no plan. The plan that it picks is checked against the rules one work at a time, and the program would stop with no plan if a check failed.
 
 **Only tested:**
-- Reading the JSON and the options, including hours such as `10:00-17:30`, the marks in a title, a repeated key in `hung` or `announced`, the ranges of the three handling fields, and the other refusals.
+- Reading the JSON and the options, including hours such as `10:00-17:30`, the marks in a title, a repeated key in `hung`, `hung_light` or `announced`, the ranges of the three handling fields, and the other refusals.
 - That a valid file gives a plan, and not an error or a crash.
 - That moving works does fill gaps in a group of more than 16, that a smaller group is left as it was if it can't be fuller, and which position wins a tie.
+- That a dark stay gives way to the work before it, if the one after could take it too.
 - All of the printing: the rows and their figures, the swaps, the reasons for passing a choice over or refusing an announcement, where each work is on `as_of`, the warnings and the exit code.
 
-test/model.py runs the built program on 300 random museums, with windows of up to ten years, long closures, and exhibitions that are under way or closed. Half of them have rest, longest showings, travel and back-to-back exhibitions. Another 400 have a few walls and only just enough works. It checks the plan against a separate day-by-day model, which tries every plan for each small group that has a gap, and then checks every printed line. Half of all those museums are planned again with announcements, and if they're refused, the model searches for a plan that keeps them.
+test/model.py runs the built program on 300 random museums, with windows of up to ten years, long closures, recorded light, and exhibitions that are under way or closed. Half of them have rest, longest showings, travel and back-to-back exhibitions. Another 400 have a few walls and only just enough works, and 200 more like those have many dark periods. It checks the plan against a separate day-by-day model, which tries every plan for each small group that has a gap, and then checks every printed line. Half of all those museums are planned again with announcements, and if they're refused, the model searches for a plan that keeps them.
 
 **Not promised:** the fewest possible gaps, the fewest swaps or the highest choices overall. Even in a small group, one period isn't emptied to fill two others.
 
-A file of 3,000 works and 960 positions with six periods each takes under 10 seconds, or up to about 15 with the three handling fields on every work (test/large.py). That script also replans with a third of the periods announced, and with what hung after following the plan for two years. Hundreds of changeover days are slow with those fields: three positions with too few works, and a changeover every day for a year, took from 18 seconds to about two and a half minutes.
+A file of 3,000 works and 960 positions with six periods each takes under 10 seconds, or up to about 15 with the three handling fields on every work (test/large.py). That script also replans with a third of the periods announced, and with what hung after following the plan for two years.
+
+Ten or twenty walls with too few works, and a changeover every day for a year or every week for up to five, usually take under 10 seconds (test/frequent.py). Tight handling limits can still be slow: twenty walls changed every other day for two years took over a minute.
+
+One work's distant loan slows availability for all the others, since a search for a date runs to the end of the file. In the file of 3,000 works, a loan that ends in 2999 turns seconds into minutes with `--days 365`. So give an open-ended loan a realistic end.
 
 A group of 16 with no full plan usually takes a tenth of a second or less, even with hundreds of choices, and a file of 200 such groups takes 2 or 3 seconds (test/small_groups.py). The slowest found took about 2 seconds.
