@@ -36,7 +36,6 @@ spec fn is_step(change: Change, plan: Plan, after: [Size?]) -> Bool {
     and change.slot < change.before.hung.size == after.size
     and change.before.hung[change.slot] == change.was
     and after == change.before.hung.with_item_at(change.slot, after[change.slot])
-    and (change.was is none or after[change.slot] != change.was)
 }
 
 // `changes` carries on from `kept`, which led to `earlier`, so undoing the rest would restore that.

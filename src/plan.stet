@@ -457,6 +457,16 @@ fn Plan.wanted_between(self, work: Size, place: Place?, after: Int, before: Int)
 
   wanted = @wanted_in[work]
   later = wanted[wanted.partition_point(slot => @slots[slot].display.days.first <= after)..]
+
+  // The second search needs its slots in order of date too.
+  prove if is_in_date_order(@works, @slots) {
+    every at, slot in later {
+      every earlier in 0..at {
+        @slots[later[earlier]].display.days.first <= @slots[slot].display.days.first
+      }
+    }
+  }
+
   between = later[..later.partition_point(slot => @slots[slot].display.days.first < before)]
   between.filter(slot => @slots[slot].spell().place == place)
 }
