@@ -1,7 +1,7 @@
 # Notes
 
 ## Open questions
-- What should happen to an announcement that can't be kept without breaking rule 1, 2 or 11? The ticket doesn't say. Those rules win, and the period can't go to another work, so the file is refused with exit code 2, and the message gives the position, the date and the reason. The other way would be to print a plan with that period `EMPTY`.
+None.
 
 ## Rules that must always hold
 1. No planned display takes a work over its allowance in any rolling window, counting its history, its entries in `hung` and the loans already promised.
