@@ -1,35 +1,28 @@
 # Notes
 
-## Open questions
-None.
-
 ## Rules that must always hold
 1. No planned display takes a work over its allowance in any rolling window, counting its history, its entries in `hung` and the loans already promised.
-2. A work never hangs in two places at once.
+2. A work never hangs in two places at once, and a position never has two works at once.
 3. Exposure is brightness times hours lit, in whole lux-hours, and is never rounded down.
-4. Works are swapped only on permitted changeover days, and a position only gets one of its own choices.
-5. A position isn't left empty, or given a lower choice for a period that isn't dark, while a higher choice is free to hang there. It's free if the whole plan would keep every rule with just that period's work replaced, so none is free in an announced period.
-6. A work really could hang from each date given as available, keeping rule 11 too, and from no earlier one when closures of more than 14 days are charged the usual weekly hours.
-7. A position never has two works at once.
-8. Filling a gap never empties another wall, and the planner always ends.
-9. No plan is printed unless the file says what hung at every position in every begun period, and all of that light is counted exactly once.
-10. Starting from the walls as `hung` gives them, following the printed swaps gives the planned walls.
-11. No planned day cuts a work's rest short, keeps it on show too long, or falls while it travels, even after works are moved to fill gaps.
-12. In a group of 16 periods or fewer, no period is empty that could be filled without emptying another or breaking rule 13.
-13. In every printed plan, an announced period that hasn't begun has its announced work, and no other.
-14. Light that's recorded in `hung_light` counts just as recorded, whatever the wall's brightness is now.
-15. No planned stay is wholly dark where the work before it or after it could take its place.
+4. No plan is printed unless the file says what hung at every position in every begun period. All of that light is counted exactly once, and what's recorded in `hung_light` counts just as recorded, whatever the wall's brightness is now.
+5. No planned day cuts a work's rest short, keeps it on show too long, or falls while it travels.
+6. Works are swapped only on permitted changeover days, and a position only gets one of its own choices.
+7. An announced period that hasn't begun has its announced work, and no other.
+8. A position isn't left empty, or given a lower choice for a period that isn't dark, while a higher choice is free to hang there. It's free if the whole plan would keep every rule with just that period's work replaced, so none is free in an announced period.
+9. Filling a gap never empties another period. In a group of 16 periods or fewer, no gap is left that could be filled in that way, keeping every announcement.
+10. No planned stay is wholly dark where the work before it or after it could take its place.
+11. Starting from the walls as `hung` gives them, following the printed swaps gives the planned walls.
+12. A work really could hang from each date given as available, within its handling limits too, and from no earlier one when closures of more than 14 days are charged the usual weekly hours.
+13. The planner always ends.
 
 ## Other rules
 - A swap is made before opening, so the incoming work gets the changeover day's light. A work that needs no rest may move to another wall that day.
 - A work stays up for a whole period, from one changeover to the next, or doesn't hang in it. It may come back in a later period, once it has had its rest.
 - A work that went up too soon may stay up. Rest is counted from each planned day, so if `hung` has a work back on a wall without its rest, the plan may keep it there once `rest_days` have passed since its other stay.
-- A work that's announced too soon after its own stay at that position, whether announced or in `hung`, stays up through the periods between. The file is only refused if no plan keeps all of its announcements.
-- An announced work may hang in other periods too, even earlier ones, if it's free for each by itself. So one that needs rest may hang, rest and return for its announced period, though it could have stayed up throughout.
+- An announced work only takes an earlier period that it's free for by itself. So one that needs rest may hang, rest and return for its announced period, though it could have stayed up throughout.
 - Of announcements that clash, the message names the later one, or the one listed later if they start together. Its reason counts only the announcements before it.
 - If a window's last month is too short, the window runs through that month's last day. So a month from 31 January ends on 28 February.
-- A full wall beats a first choice: a position gives up a higher choice if that lets an empty one be filled.
-- A group that already keeps rule 12 isn't planned afresh, even if emptying one period would let two others be filled. One that is planned afresh draws on works in the file's order, and then each period moves up to any free higher choice.
+- A small group that has to be planned afresh draws on works in the file's order, and then each period moves up to any free higher choice.
 - A position's periods in two exhibitions are only in one group if their choices link them. So a wall that's reused with unrelated works doesn't make a group larger.
 - An announced period counts toward its group's size, and its only choice is the announced work. So its position's other choices don't link it to a group.
 - Positions don't trade works, even if each has the one that the other ranks higher, or the one that the other's dark stay would give way to.
@@ -46,6 +39,7 @@ None.
 - The warning about handling limits comes after that one. A history entry or a loan never gets it, even if it runs past `as_of`.
 - A period that began before `as_of` gets no rows, and the plan says that it isn't planned. The swap that ends it reads like any other, and there's none if the wall stays as it is. An exhibition's opening and close aren't listed as swaps.
 - A `null` in `hung` doesn't change the exit code. Of several missing entries, the message names the earliest at the first such position in the file.
-- Every work is listed under availability, and not only the resting ones. "not by DATE" means that the work couldn't start that display by then, even once all its other light had left its windows, on any day of the week. The search stops a window and a week after the last date in the file, counting the galleries' exceptions. If the work's `rest_days`, or the `travel_days` of one of its loans, is longer than its window, that takes the window's place. A display that's longer than a window may still fit later, in a shorter month.
+- Every work is listed under availability, and not only the resting ones.
+- The search for an available date stops a window and a week after the last date in the file, counting the galleries' exceptions. If the work's `rest_days`, or the `travel_days` of one of its loans, is longer than its window, that takes the window's place.
 - These are refused: overlapping showings of one work, one position in two exhibitions at once, a changeover day outside its exhibition, a field that's given twice, and a name, id or choice that's repeated or unknown. Names are compared exactly.
 - Brightness is a whole number of lux, up to 1,000,000. Dates, with a window on either side of them, must stay within the years 1 to 9999, so an open-ended loan needs a real end date. That goes for a gallery's last exception too.
