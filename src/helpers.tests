@@ -206,3 +206,11 @@ pub fn in_periods(name: Str, dates: Str, positions: [Text]) -> Text {
      "changeover_days": [{days[1..last].join(", ")}], "positions": [{positions.join(", ")}]}
     """
 }
+
+// A has light for two of the three months.
+pub fn winter(choices: Str) -> Text {
+  museum_file("{work_json("A", 6000)}, {work_json("B")}", exhibition_json([("North", choices)]))
+}
+
+pub const last_autumn =
+  `"history": [{"gallery": "Print Room", "from": "2026-10-01", "to": "2026-12-31"}]`

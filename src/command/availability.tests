@@ -1,0 +1,155 @@
+// Tests of the whole command: the dates on which works are next available.
+import system { FakeDisk, FakeEnv, FakeLog, FakeStdout }
+import time { Date }
+import ../helpers { last_autumn, loans_json, museum_file, print_room_with, span, winter, work_json }
+import ../main { run }
+
+with Env = FakeEnv.new(),
+  Fs, Disk = FakeDisk.new(),
+  Log = FakeLog.new(),
+  Stdout, Console = FakeStdout.new()
+
+test "the options say what a work has to be available for" {
+  expect run(winter("A B"), ["--days", "7", "--gallery", "Abroad"]) == 0
+  expect Stdout.out.ends_with("""
+    Availability for 7 days in Abroad at 50 lux
+      Work       On 2027-01-01       Next available  Last booked day  Available after that
+      A Study A  hanging as planned  2027-12-28      2027-02-28       2027-12-28
+      B Study B  resting             2027-01-01      2027-03-31       2027-04-01
+
+    """)
+}
+
+test "a display that's too much by one date may still fit in a shorter month" {
+  file = museum_file(work_json("A", 2800)).replace(`"window_months": 12`, `"window_months": 1`)
+  (as_of, answer) = each(("2027-03-01", "not by 2027-04-09"), ("2028-12-31", "2029-02-01"))
+  expect run(file.replace("2027-01-01", as_of), ["--days", "30"]) == 0
+  expect Stdout.out.contains("resting        {answer}\n")
+}
+
+test "a work that only fits across a later closure gets that date, whatever else is on loan" {
+  loan = `"loans": [{"gallery": "Abroad", "from": "2027-12-01", "to": "2027-12-31"}]`
+  file = museum_file("{work_json("A", 8900)}, {work_json("B", more: each(loan, ""))}")
+    .replace(`"Hall",`, `"Hall", "exceptions": {"2028-12-25": "closed"},`)
+
+  expect run(file) == 0
+  expect Stdout.out.contains("A Study A  resting        2028-09-27\n")
+}
+
+// D1 has used all of its allowance. The gallery is shut on Mondays, and for each of the closures.
+fn spent_work(closures: [(Str, Str)]) -> Text {
+  var exceptions = List<Text>()
+  for (first, last) in closures {
+    closure = span(first, last)
+    for day in closure.first..=closure.last {
+      date = Date.from_day_number(day)
+      if date.weekday() != 1 { exceptions.push("\"{date}\": \"closed\"") }
+    }
+  }
+
+  hours = ["tuesday", "wednesday", "thursday", "friday", "saturday", "sunday"].map(
+    day => "\"{day}\": \"10:00-18:00\""
+  )
+
+  """
+    \{"as_of": "2027-01-07",
+     "galleries": [\{"name": "Print Room", "lux": 50, "hours": \{{hours.join(", ")}},
+                    "exceptions": \{{exceptions.join(", ")}}}],
+     "works": [
+       \{"id": "D1", "title": "Hare", "allowance": 40000, "window_months": 36,
+        "history": [\{"gallery": "Print Room", "from": "2026-09-01", "to": "2026-12-25"}]},
+       \{"id": "D2", "title": "Irises", "allowance": 40000, "window_months": 36}]}
+    """
+}
+
+test "a spent work isn't available during a refit" {
+  expect run(spent_work([("2027-02-01", "2027-05-31")])) == 0
+  expect Stdout.out == """
+    Hanging plan as of 2027-01-07
+
+    Availability for 90 days in Print Room at 50 lux
+      Work       On 2027-01-07  Next available  Last booked day  Available after that
+      D1 Hare    resting        2029-09-01
+      D2 Irises  resting        2027-01-07
+
+    """
+}
+
+test "a closure of 15 days is charged, counting its Mondays, and one of 14 isn't" {
+  file = spent_work([("2027-02-01", "2027-02-15"), ("2027-03-03", "2027-03-16")])
+  expect run(file, ["--days", "14"]) == 0
+  expect Stdout.out == """
+    Hanging plan as of 2027-01-07
+
+    Availability for 14 days in Print Room at 50 lux
+      Work       On 2027-01-07  Next available  Last booked day  Available after that
+      D1 Hare    resting        2027-03-03
+      D2 Irises  resting        2027-01-07
+
+    """
+}
+
+test "a closure's days before as_of count toward its length" {
+  (first, answer) = each(("2026-12-26", "2027-01-11"), ("2026-12-27", "2027-01-07"))
+  expect run(spent_work([(first, "2027-01-09")]), ["--days", "1"]) == 0
+  expect Stdout.out.contains("D1 Hare    resting        {answer}\n")
+}
+
+fn with_monthly_windows(file: Str) -> Text {
+  file.replace(`"window_months": 12`, `"window_months": 1`)
+}
+
+test "a journey that outlasts the window only delays that work" {
+  loan = loans_json([("Abroad", "2026-12-01", "2026-12-31", 366)])
+  works = [work_json("A", more: loan), work_json("B", 1, loan), work_json("C", 1)]
+  expect run(with_monthly_windows(museum_file(works.join(", ")))) == 0
+  expect Stdout.out.contains("""
+      A Study A  travelling     2028-01-02         2028-01-01       2028-01-02
+      B Study B  travelling     not by 2028-01-10  2028-01-01       not by 2028-01-10
+      C Study C  resting        not by 2027-02-09
+    """)
+}
+
+test "only a shorter display has its length added, even to a not by" {
+  works = [
+    work_json("A", 100, `"longest_days": 1`),
+    work_json("B", 100, `"longest_days": 2`),
+    work_json("C", 100, `"longest_days": 90`),
+  ]
+
+  expect run(museum_file(works.join(", "))) == 0
+  expect Stdout.out.ends_with("""
+      A Study A  resting        2027-01-01 (1 day)
+      B Study B  resting        not by 2028-01-16 (2 days)
+      C Study C  resting        not by 2028-01-16
+
+    """)
+}
+
+test "availability keeps all three rules" {
+  two_loans = loans_json([
+    ("Basel", "2027-01-01", "2027-02-28", 10),
+    ("Print Room", "2027-03-05", "2027-04-30", 10),
+  ])
+  works = [
+    `"rest_days": 730, ` + last_autumn,
+    loans_json([("Basel", "2026-10-01", "2027-01-03", 7)]),
+    `"longest_days": 42, ` + loans_json([("Basel", "2027-03-01", "2027-03-31", 5)]),
+    `"longest_days": 30, "rest_days": 100, ` + two_loans,
+  ]
+
+  file = print_room_with("2027-01-07", works)
+    .replace(`300000, "window_months": 36, "rest_days"`, `40000, "window_months": 3, "rest_days"`)
+  expect run(file) == 0
+  expect Stdout.out == """
+    Hanging plan as of 2027-01-07
+
+    Availability for 90 days in Print Room at 50 lux
+      Work                On 2027-01-07     Next available        Last booked day  Available after that
+      D1 Hare             resting           2028-12-31
+      D2 Harbour at Dusk  travelling        2027-01-11            2027-01-10       2027-01-11
+      D3 Study of Hands   resting           2027-01-07 (42 days)  2027-04-05       2027-04-06 (42 days)
+      D4 Irises           on loan to Basel  2027-08-09 (30 days)  2027-05-10       2027-08-09 (30 days)
+
+    """
+}

@@ -1,0 +1,127 @@
+// Tests of the whole command: the warnings that end the output.
+import system { FakeDisk, FakeEnv, FakeLog, FakeStdout }
+import ../helpers {
+  drawings_file, in_periods, loans_json, museum_file, position_json, print_room, work_json,
+}
+import ../main { run }
+
+with Env = FakeEnv.new(),
+  Fs, Disk = FakeDisk.new(),
+  Log = FakeLog.new(),
+  Stdout, Console = FakeStdout.new()
+
+test "a loan that's already too much gets a warning" {
+  loan = `"loans": [{"gallery": "Abroad", "from": "2027-01-01", "to": "2027-01-31"}]`
+  expect run(museum_file(work_json("A", 1399, loan))) == 0
+  expect Stdout.out.contains("A Study A  on loan to Abroad")
+  expect Stdout.out.ends_with("""
+    Warning: over the allowance from history and loans alone
+      A gets 1,400 lux-hours in 2026-01-26 to 2027-01-25, and is allowed 1,399
+
+    """)
+}
+
+test "too much light in an exhibition that has closed gets a warning" {
+  north = `"hung": {"2027-03-02": "D1", "2027-06-01": "D1", "2027-08-31": "D3"}`
+  alcove = `"hung": {"2027-03-02": "D2", "2027-06-01": "D2", "2027-08-31": "D4"}`
+  expect run(print_room("2027-12-01", north, alcove)) == 0
+  expect Stdout.out == """
+    Hanging plan as of 2027-12-01
+
+    Lines of Light, 2027-03-02 to 2027-11-28
+      Periods that began before 2027-12-01 aren't planned.
+
+    Availability for 90 days in Print Room at 50 lux
+      Work                On 2027-12-01     Next available  Last booked day  Available after that
+      D1 Hare             resting           2032-01-09
+      D2 Harbour at Dusk  on loan to Basel  2028-02-01      2028-01-31       2028-02-01
+      D3 Study of Hands   resting           2027-12-01
+      D4 Irises           resting           2027-12-01
+
+    Warning: over the allowance from history and loans alone
+      D1 gets 96,675 lux-hours in 2022-12-02 to 2027-12-01, and is allowed 75,000
+
+    """
+}
+
+test "extending an exhibition warns of a work that would be up too long" {
+  north = `"hung": {"2027-03-02": "D1", "2027-06-01": "D3", "2027-08-31": "D3"}`
+  alcove = `"hung": {"2027-03-02": "D2", "2027-06-01": "D2", "2027-08-31": "D4"}`
+  file = print_room("2027-11-01", north, alcove)
+    .replace("2027-11-28", "2028-02-27")
+    .replace(`"Irises",`, `"Irises", "longest_days": 92,`)
+
+  expect run(file) == 0
+  expect Stdout.out == """
+    Hanging plan as of 2027-11-01
+
+    Lines of Light, 2027-03-02 to 2028-02-27
+      Periods that began before 2027-11-01 aren't planned.
+
+    Availability for 90 days in Print Room at 50 lux
+      Work                On 2027-11-01             Next available  Last booked day  Available after that
+      D1 Hare             resting                   2028-08-10
+      D2 Harbour at Dusk  on loan to Basel          2028-02-01      2028-01-31       2028-02-01
+      D3 Study of Hands   on display in Print Room  2030-04-21      2028-02-27       2030-04-21
+      D4 Irises           on display in Print Room  2032-07-12      2028-02-27       2032-07-12
+
+    Warning: handling limits broken if left up
+      D4 would be on show for 181 days, and is allowed 92
+
+    """
+}
+
+test "each work that's up gets one warning, and travel comes before rest" {
+  july = loans_json([("Basel", "2027-07-01", "2027-07-14", 0)])
+  file = print_room("2027-04-01", `"hung": {"2027-03-02": "D1"}`, `"hung": {"2027-03-02": "D2"}`)
+    .replace(`"Hare",`, "\"Hare\", \"rest_days\": 90, {july},")
+    .replace(`at Dusk",`, `at Dusk", "rest_days": 30,`)
+    .replace(`"2027-10-01",`, `"2027-06-05", "travel_days": 14,`)
+
+  expect run(file) == 0
+  expect Stdout.out == """
+    Hanging plan as of 2027-04-01
+
+    Lines of Light, 2027-03-02 to 2027-11-28
+      Periods that began before 2027-04-01 aren't planned.
+      Position            From        To          Work               Days lit  Lux-hours
+      Print Room, North   2027-06-01  2027-11-28  D3 Study of Hands       156     57,850
+      Print Room, Alcove  2027-06-01  2027-11-28  D4 Irises               156     40,508
+
+      Swaps
+        2027-06-01  Print Room, North   take down D1, hang D3
+        2027-06-01  Print Room, Alcove  take down D2, hang D4
+
+      Higher choices passed over
+        Print Room, North   2027-06-01  D1 is on loan to Basel, 2027-07-01 to 2027-07-14
+        Print Room, North   2027-08-31  D1 would get 98,595 lux-hours in 2022-11-29 to 2027-11-28, and is allowed 75,000
+        Print Room, Alcove  2027-06-01  D2 is on loan to Basel, 2027-06-05 to 2028-01-31
+        Print Room, Alcove  2027-08-31  D2 is on loan to Basel, 2027-06-05 to 2028-01-31
+
+    Availability for 90 days in Print Room at 50 lux
+      Work                On 2027-04-01             Next available  Last booked day  Available after that
+      D1 Hare             on display in Print Room  2028-08-16      2027-07-14       2028-08-16
+      D2 Harbour at Dusk  on display in Print Room  2028-03-02      2028-02-14       2028-03-02
+      D3 Study of Hands   resting                   2027-11-29      2027-11-28       2027-11-29
+      D4 Irises           resting                   2032-04-12      2027-11-28       2032-04-12
+
+    Warning: handling limits broken if left up
+      D1 needs 90 days of rest
+      D2 travels for its loan to Basel
+
+    """
+}
+
+test "a work that went up too soon is warned of until its rest has passed" {
+  (as_of, is_warned) = each(("2027-05-01", true), ("2027-05-02", false))
+  january = `"history": [{"gallery": "Print Room", "from": "2027-01-05", "to": "2027-01-31"}]`
+  works: List<(Int, Text)> = [(150_000, "\"rest_days\": 90, {january}"), (150_000, "")]
+  show = in_periods("Lines of Light", "2027-03-02 2027-06-01 2027-08-30", [
+    position_json("North", "D1 D2", "D1"),
+  ])
+
+  expect run(drawings_file(as_of, works, [show])) == 0
+  expect Stdout.out.contains("2027-06-01  2027-08-30  D1 Hare")
+  warning = "\n\nWarning: handling limits broken if left up\n  D1 needs 90 days of rest\n"
+  expect Stdout.out.ends_with(warning) == is_warned and Stdout.out.contains("Warning") == is_warned
+}
