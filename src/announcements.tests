@@ -1,39 +1,5 @@
-import ./days { Span }
-import ./helpers { announced, date, drawing, lit, slot }
-import ./plan { Slot }
-import ./planner { arrange }
+import ./helpers { drawing, lit, period, sturdy, walls }
 import ./work { Commitment, Work }
-
-// The ten days that start on 1 February 2027, or an earlier or later ten.
-fn period(nth: Int) -> Span {
-  first = date("2027-02-01").day_number() + 10 * nth
-  Span { first, last: first + 9 }
-}
-
-// Each position is its choices, and the work that's announced for each period, with a dot for none.
-// Returns what hangs in the same form, with a dash for a gap, or else the message.
-fn walls(works: [Work], positions: [(Str, Str)]) -> Text {
-  var slots = List<Slot>()
-  for nth in 0..positions[0].1.size {
-    for at, (choices, periods) in positions {
-      var made = match periods[nth].to_digit(10) {
-        some(work) => announced(period(nth), work)
-        none => slot(period(nth), choices.bytes.map(digit => Size(digit - '0')))
-      }
-
-      made.wall.name = "Wall {at}"
-      slots.push(made)
-    }
-  }
-
-  plan = arrange(works, slots) catch mistake { return mistake.message }
-  var rows = List.filled<Text>(positions.size, "")
-  for at, chosen in plan.hung {
-    rows[at % positions.size].add(if chosen is some(work) { "{work}" } else { "-" })
-  }
-
-  rows.join(" ")
-}
 
 test "an announced period gets the light before earlier ones do" {
   expect walls([drawing(20, 12), drawing(999)], [("01", "...0")]) == "0110"
@@ -76,37 +42,35 @@ test "a work that's announced for two places at once is refused" {
     == "Show: Hall, Wall 1 has drawing announced for 2027-02-01, but drawing hangs at Hall, Wall 0"
 }
 
-fn long_rester() -> Work { Work { ..drawing(999), rest_days: 30 } }
-
 test "a work stays up between its announced periods, just if it couldn't rest" {
-  works = [long_rester(), drawing(999)]
+  works = [sturdy(30), drawing(999)]
   expect walls(works, [("10", ".0..0.")]) == "100001"
   expect walls(works, [("10", "0...0.")]) == "011101"
 }
 
 test "a work stays up from hung to reach its announced period" {
   entry = Commitment { kind: :hung("Wall 0"), gallery: "Hall", display: lit(period(-1)) }
-  works = [Work { ..long_rester(), commitments: [entry] }, drawing(999)]
+  works = [Work { ..sturdy(30), commitments: [entry] }, drawing(999)]
   expect walls(works, [("10", "..0.")]) == "0001"
 }
 
 test "a first choice that needs rest goes up early, and stays into its announced period" {
-  expect walls([long_rester(), long_rester()], [("01", "...0.")]) == "00000"
+  expect walls([sturdy(30), sturdy(30)], [("01", "...0.")]) == "00000"
 }
 
 test "an earlier stay isn't joined to an announced one, if no period between is free by itself" {
-  expect walls([long_rester(), long_rester()], [("01", "....0.")]) == "011100"
+  expect walls([sturdy(30), sturdy(30)], [("01", "....0.")]) == "011100"
 }
 
 test "those stays are joined if there's no substitute, in a small group or a large one" {
   more = each(0, 20)
-  expect walls([long_rester()], [("0", "....0.{".".repeat(more)}")]) == "0".repeat(6 + more)
+  expect walls([sturdy(30)], [("0", "....0.{".".repeat(more)}")]) == "0".repeat(6 + more)
 }
 
 test "a work that can neither rest nor stay up is refused" {
   (work, periods) = each<(Work, Text)>(
-    (long_rester(), "0.10"),
-    (Work { ..long_rester(), longest_days: each(20, 39) }, "0..0"),
+    (sturdy(30), "0.10"),
+    (Work { ..sturdy(30), longest_days: each(20, 39) }, "0..0"),
     (Work { ..drawing(39, 12), rest_days: 30 }, "0..0"),
   )
 

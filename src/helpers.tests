@@ -4,13 +4,20 @@ import ./almanac { Minutes }
 import ./days { Span }
 import ./light { Display, Lux }
 import ./plan { Slot, Wall }
+import ./planner { arrange }
 import ./windows { Months, Windows }
-import ./work { Commitment, LuxHours, Work }
+import ./work { Commitment, LuxHours, RestDays, Work }
 
 pub fn date(text: Str) -> Date { Date.read(text) else panic("a test's date is valid") }
 
 pub fn span(first: Str, last: Str) -> Span {
   Span.between(date(first), date(last)) else panic("a test's dates are in order")
+}
+
+// The ten days that start on 1 February 2027, or an earlier or later ten.
+pub fn period(nth: Int) -> Span {
+  first = date("2027-02-01").day_number() + 10 * nth
+  Span { first, last: first + 9 }
 }
 
 // A display that's lit for an hour a day, so that each day adds `lux` lux-hours.
@@ -31,6 +38,11 @@ pub fn drawing(allowance: LuxHours, months: Months = 1, loans: [Display] = []) -
   }
 }
 
+// A work with light to spare, which is on loan in the periods that it's `away`.
+pub fn sturdy(rest_days: RestDays = 0, away: [Int] = []) -> Work {
+  Work { ..drawing(999, 1, away.map(nth => lit(period(nth)))), rest_days }
+}
+
 pub fn slot(days: Span, choices: [Size]) -> Slot {
   Slot {
     wall: Wall { exhibition: "Show", gallery: "Hall", name: "North" },
@@ -41,6 +53,31 @@ pub fn slot(days: Span, choices: [Size]) -> Slot {
 
 pub fn announced(days: Span, work: Size) -> Slot {
   Slot { ..slot(days, [work]), is_announced: true }
+}
+
+// Each position is its choices, and the work that's announced for each period, with a dot for none.
+// Returns what hangs in the same form, with a dash for a gap, or else the message.
+pub fn walls(works: [Work], positions: [(Str, Str)]) -> Text {
+  var slots = List<Slot>()
+  for nth in 0..positions[0].1.size {
+    for at, (choices, periods) in positions {
+      var made = match periods[nth].to_digit(10) {
+        some(work) => announced(period(nth), work)
+        none => slot(period(nth), choices.bytes.map(digit => Size(digit - '0')))
+      }
+
+      made.wall.name = "Wall {at}"
+      slots.push(made)
+    }
+  }
+
+  plan = arrange(works, slots) catch mistake { return mistake.message }
+  var rows = List.filled<Text>(positions.size, "")
+  for at, chosen in plan.hung {
+    rows[at % positions.size].add(if chosen is some(work) { "{work}" } else { "-" })
+  }
+
+  rows.join(" ")
 }
 
 // A museum file with two galleries. Hall gives 100 lux-hours every day, and Abroad gives 350 on

@@ -1,6 +1,5 @@
 import ./days { Span }
-import ./helpers { drawing, lit, slot, span }
-import ./work { RestDays }
+import ./helpers { drawing, lit, slot, span, sturdy, walls }
 
 fn january() -> Span { span("2027-01-01", "2027-01-31") }
 fn february() -> Span { span("2027-02-01", "2027-02-28") }
@@ -88,67 +87,41 @@ test "a chain that runs into a dead end is undone, before another fills the gap"
   expect arrange(works, slots).hung == [0, 1, 3, 4, 2]
 }
 
-// The ten days that start on 1 January 2027, or a later ten.
-fn period(nth: Int) -> Span {
-  Span { first: january().first + 10 * nth, last: january().first + 10 * nth + 9 }
-}
-
-// A work with light to spare, which is on loan in the periods that it's `away`.
-fn sturdy(rest_days: RestDays, away: [Int] = []) -> Work {
-  Work { ..drawing(999, 1, away.map(nth => lit(period(nth)))), rest_days }
-}
-
-// Returns the work in each period, for each position, with a dash for a gap.
-fn walls(works: [Work], positions: [List<Size>], periods: Size) -> List<Text> {
-  slots = List.filled_by(periods * positions.size, at => {
-    var made = slot(period(at / positions.size), positions[at % positions.size])
-    made.wall.name = "{at % positions.size}"
-    made
-  })
-
-  var rows = List.filled<Text>(positions.size, "")
-  for at, chosen in arrange(works, slots).hung {
-    rows[at % positions.size].add(if chosen is some(work) { "{work}" } else { "-" })
-  }
-
-  rows
-}
-
 test "a stay carries on through several periods to reach a gap" {
-  expect walls([sturdy(0, [0, 4]), sturdy(99)], [[0, 1]], 5) == ["11111"]
+  expect walls([sturdy(0, [0, 4]), sturdy(99)], [("01", ".....")]) == "11111"
 }
 
 test "two stays are joined to fill a gap between them" {
-  expect walls([sturdy(0, [0, 2, 4]), sturdy(each(20, 30))], [[0, 1]], 5) == ["11111"]
+  expect walls([sturdy(0, [0, 2, 4]), sturdy(each(20, 30))], [("01", ".....")]) == "11111"
 }
 
 test "a whole stay gives up its work to a gap that's alongside the middle of it" {
   works = [sturdy(99), sturdy(0), sturdy(0, [1])]
-  expect walls(works, [[0, 1], [2, 0]], 3) == ["111", "202"]
+  expect walls(works, [("01", "..."), ("20", "...")]) == "111 202"
 }
 
 test "a long stay gives up only what the work needs for a gap, and its rest on each side" {
   works = [sturdy(15), sturdy(0), sturdy(0, [4])]
-  expect walls(works, [[0, 1], [2, 0]], 9) == ["001111100", "222202222"]
+  expect walls(works, [("01", "........."), ("20", ".........")]) == "001111100 222202222"
 }
 
 test "a stay starts later, if it can't last until the substitute is back" {
   works = [Work { ..sturdy(each(0, 99)), longest_days: 20 }, sturdy(0, [1, 2])]
-  expect walls(works, [[0, 1]], 3) == ["100"]
+  expect walls(works, [("01", "...")]) == "100"
 }
 
 test "a gap is left, if filling it would break a rest or make a run too long" {
   substitute = Work { ..sturdy(99), longest_days: 29 }
-  expect walls([sturdy(0, [0, 2]), substitute], [[0, 1]], 3) == ["10-"]
+  expect walls([sturdy(0, [0, 2]), substitute], [("01", "...")]) == "10-"
 }
 
 test "all of a position's stays shift, if that's the only way to fill it" {
   works = [Work { ..sturdy(99), longest_days: 20 }, Work { ..sturdy(20), longest_days: 20 }]
-  expect walls(works, [[0, 1]], 5) == ["10011"]
+  expect walls(works, [("01", ".....")]) == "10011"
 }
 
 test "a position with too many arrangements to try is left as it was" {
   // The period before the loan would run straight on into it.
   works = List.filled(9, Work { ..sturdy(0, [31]), longest_days: 10 })
-  expect walls(works, [[0, 1, 2, 3, 4, 5, 6, 7, 8]], 32) == ["01".repeat(15) + "--"]
+  expect walls(works, [("012345678", ".".repeat(32))]) == "01".repeat(15) + "--"
 }

@@ -1,12 +1,6 @@
 import ./days { Span }
-import ./helpers { date, drawing, lit, slot }
+import ./helpers { drawing, lit, period, slot }
 import ./work { Commitment, Work }
-
-// The ten days that start on 1 February 2027, or an earlier or later ten.
-fn period(nth: Int) -> Span {
-  first = date("2027-02-01").day_number() + 10 * nth
-  Span { first, last: first + 9 }
-}
 
 // Fills one position from nothing, with these choices for each period.
 fn filled(works: [Work], wanted: [List<Size>]) -> List<Size?> {
