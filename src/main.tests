@@ -1,13 +1,9 @@
 // Tests of the whole command: a plain plan, and the ways to get none. Each other feature has a file
 // in command/.
-import system { FakeDisk, FakeEnv, FakeLog, FakeStdout }
 import ./almanac { Almanac }
 import ./helpers { exhibition_json, museum_file, print_room, winter, work_json }
 
-with Env = FakeEnv.new(),
-  Fs, Disk = FakeDisk.new(),
-  Log = FakeLog.new(),
-  Stdout, Console = FakeStdout.new()
+with main
 
 pub fn run(file: Str, options: [Str] = []) -> u8 {
   Fs.files["museum.json"] = copy file.bytes

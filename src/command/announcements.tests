@@ -1,12 +1,8 @@
 // Tests of the whole command: dates that have been announced.
-import system { FakeDisk, FakeEnv, FakeLog, FakeStdout }
 import ../helpers { print_room }
 import ../main { run }
 
-with Env = FakeEnv.new(),
-  Fs, Disk = FakeDisk.new(),
-  Log = FakeLog.new(),
-  Stdout, Console = FakeStdout.new()
+with main
 
 fn announcing(first: Str, id: Str) -> Text { "\"announced\": \{\"{first}\": \"{id}\"}" }
 

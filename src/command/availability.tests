@@ -1,13 +1,9 @@
 // Tests of the whole command: the dates on which works are next available.
-import system { FakeDisk, FakeEnv, FakeLog, FakeStdout }
 import time { Date }
 import ../helpers { last_autumn, loans_json, museum_file, print_room_with, span, winter, work_json }
 import ../main { run }
 
-with Env = FakeEnv.new(),
-  Fs, Disk = FakeDisk.new(),
-  Log = FakeLog.new(),
-  Stdout, Console = FakeStdout.new()
+with main
 
 test "the options say what a work has to be available for" {
   expect run(winter("A B"), ["--days", "7", "--gallery", "Abroad"]) == 0

@@ -1,13 +1,9 @@
 // Tests of the whole command: periods in which the gallery never opens.
-import system { FakeDisk, FakeEnv, FakeLog, FakeStdout }
 import time { Date }
 import ../helpers { lines_of_light, loans_json, position_json, print_room, span }
 import ../main { run }
 
-with Env = FakeEnv.new(),
-  Fs, Disk = FakeDisk.new(),
-  Log = FakeLog.new(),
-  Stdout, Console = FakeStdout.new()
+with main
 
 // README.md's example with Hare spent, and Print Room closed for the second period.
 fn closed_all_summer() -> Text {

@@ -1,13 +1,9 @@
 // Tests of the whole command: empty walls, and moving works to fill them.
-import system { FakeDisk, FakeEnv, FakeLog, FakeStdout }
 import time { Date }
 import ../helpers { date, drawings_file, in_periods, limited, loans_json, position_json, winter }
 import ../main { run }
 
-with Env = FakeEnv.new(),
-  Fs, Disk = FakeDisk.new(),
-  Log = FakeLog.new(),
-  Stdout, Console = FakeStdout.new()
+with main
 
 test "a gap is shown, and the exit code is 1" {
   expect run(winter("A")) == 1

@@ -1,15 +1,11 @@
 // Tests of the whole command: rest, longest showings and travel.
-import system { FakeDisk, FakeEnv, FakeLog, FakeStdout }
 import ../helpers {
   drawings_file, exhibition_json, in_periods, last_autumn, lines_of_light, loans_json, museum_file,
   one_period, position_json, print_room_with, work_json,
 }
 import ../main { run }
 
-with Env = FakeEnv.new(),
-  Fs, Disk = FakeDisk.new(),
-  Log = FakeLog.new(),
-  Stdout, Console = FakeStdout.new()
+with main
 
 test "of two journeys in a period, the earlier loan's is named" {
   loans = loans_json([

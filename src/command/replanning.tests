@@ -1,12 +1,8 @@
 // Tests of the whole command: planning again once an exhibition has opened.
-import system { FakeDisk, FakeEnv, FakeLog, FakeStdout }
 import ../helpers { print_room, replanned, winter }
 import ../main { run }
 
-with Env = FakeEnv.new(),
-  Fs, Disk = FakeDisk.new(),
-  Log = FakeLog.new(),
-  Stdout, Console = FakeStdout.new()
+with main
 
 test "the plan says when periods were left out" {
   hung = `"2027-01-01": "A", "2027-02-01": "A", "2027-03-01": null`

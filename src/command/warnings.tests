@@ -1,14 +1,10 @@
 // Tests of the whole command: the warnings that end the output.
-import system { FakeDisk, FakeEnv, FakeLog, FakeStdout }
 import ../helpers {
   drawings_file, in_periods, loans_json, museum_file, position_json, print_room, work_json,
 }
 import ../main { run }
 
-with Env = FakeEnv.new(),
-  Fs, Disk = FakeDisk.new(),
-  Log = FakeLog.new(),
-  Stdout, Console = FakeStdout.new()
+with main
 
 test "a loan that's already too much gets a warning" {
   loan = `"loans": [{"gallery": "Abroad", "from": "2027-01-01", "to": "2027-01-31"}]`
