@@ -1,11 +1,13 @@
 // Tests of the whole command: a plain plan, and the ways to get none. Each other feature has a file
 // in command/.
 import ./almanac { Almanac }
-import ./helpers { exhibition_json, museum_file, print_room, winter, work_json }
+import ./samples { MuseumJson, example, hall, study, winter, winter_show }
 
 with main
 
-pub fn run(file: Str, options: [Str] = []) -> u8 {
+pub fn run(file: MuseumJson, options: [Str] = []) -> u8 { run_text(file.text(), options) }
+
+fn run_text(file: Str, options: [Str] = []) -> u8 {
   Fs.files["museum.json"] = copy file.bytes
   Env.arguments = ["museum.json"]
   for option in options { Env.arguments.push(option) }
@@ -38,8 +40,8 @@ test "a substitute takes over at a changeover" {
 
 test "the plan says where a choice is instead" {
   loan = `"loans": [{"gallery": "Abroad", "from": "2027-02-27", "to": "2027-02-28"}]`
-  works = [work_json("A", more: loan), work_json("B"), work_json("C")].join(", ")
-  expect run(museum_file(works, exhibition_json([("North", "A B C"), ("South", "B")]))) == 0
+  works = [study("A", [loan]), study("B"), study("C")]
+  expect run(hall(works, [winter_show([("North", "A B C"), ("South", "B")])])) == 0
   expect Stdout.out.contains("""
       Swaps
         2027-02-01  Hall, North  take down A, hang C
@@ -51,14 +53,19 @@ test "the plan says where a choice is instead" {
     """)
 }
 
+test "the list of exhibitions may be empty" {
+  expect run_text(hall([study("A")]).text().replace(`"works"`, `"exhibitions": [], "works"`)) == 0
+  expect Stdout.out.starts_with("Hanging plan as of 2027-01-01\n\nAvailability")
+}
+
 test "bad options are refused" {
   expect run(winter("A B"), each(["--days", "0"], ["--gallery", "Attic"])) == 2 and Stdout.out == ""
 }
 
 test "direction marks in a title are accepted, and aren't printed" {
-  file = print_room("2027-01-07")
-    .replace("Hare", `Hare\u200f`)
-    .replace("Study of", `\u200eStudy of\u061c`)
+  var file = example()
+  file.works[0].title = `Hare\u200f`
+  file.works[2].title = `\u200eStudy of\u061c Hands`
   expect run(file) == 0
   expect Stdout.out == """
     Hanging plan as of 2027-01-07
@@ -90,13 +97,9 @@ test "direction marks in a title are accepted, and aren't printed" {
 }
 
 test "a loan to a gallery with no hours is refused, and isn't counted as dark" {
-  file = print_room("2027-01-07")
-    .replace(
-      `{"thursday": "10:00-18:00", "friday": "10:00-18:00", "saturday": "10:00-18:00"}`,
-      `{}`,
-    )
-    .replace("150000", "50000")
-
+  var file = example()
+  file.galleries[1].hours = []
+  file.works[1].allowance = 50_000
   expect run(file) == 2 and Stdout.out == ""
   expect Log.lines == [
     "light-budget: Basel: its weekly hours never open. For a dark store, give it hours and a lux of 0",
@@ -109,7 +112,7 @@ test "a mistake in the file gives a message and no plan" {
 }
 
 test "dates beyond the calendar are a mistake in the file" {
-  expect run(winter("A").replace("2027", each("0000", "0001", "9999"))) == 2
+  expect run_text(winter("A").text().replace("2027", each("0000", "0001", "9999"))) == 2
   expect Log.lines == ["light-budget: the dates and windows must stay within the years 1 to 9999"]
 }
 

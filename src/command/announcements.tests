@@ -1,13 +1,13 @@
 // Tests of the whole command: dates that have been announced.
-import ../helpers { print_room }
 import ../main { run }
+import ../samples { MuseumJson, example }
 
 with main
 
 fn announcing(first: Str, id: Str) -> Text { "\"announced\": \{\"{first}\": \"{id}\"}" }
 
 test "a work's light is kept for the date that was announced" {
-  expect run(print_room("2027-01-07", announcing("2027-08-31", "D1"))) == 0
+  expect run(example(north: [announcing("2027-08-31", "D1")])) == 0
   expect Stdout.out == """
     Hanging plan as of 2027-01-07
 
@@ -38,8 +38,9 @@ test "a work's light is kept for the date that was announced" {
 }
 
 test "an announced period has no lines for the choices that it passes over" {
-  file = print_room("2027-01-07", `"announced": {}`, announcing("2027-06-01", "D4"))
-  expect run(file.replace(`["D1", "D3"]`, `["D3"]`)) == 0
+  var file = example(north: [`"announced": {}`], alcove: [announcing("2027-06-01", "D4")])
+  file.exhibitions[0].positions[0].choices = "D3"
+  expect run(file) == 0
   expect Stdout.out == """
     Hanging plan as of 2027-01-07
 
@@ -66,8 +67,9 @@ test "an announced period has no lines for the choices that it passes over" {
 }
 
 test "an announced work doesn't go to a position that ranks it higher" {
-  file = print_room("2027-01-07", alcove: announcing("2027-03-02", "D1"))
-  expect run(file.replace(`"D4"]`, `"D4", "D1"]`)) == 0
+  var file = example(alcove: [announcing("2027-03-02", "D1")])
+  file.exhibitions[0].positions[1].choices = "D2 D4 D1"
+  expect run(file) == 0
   expect Stdout.out == """
     Hanging plan as of 2027-01-07
 
@@ -99,8 +101,10 @@ test "an announced work doesn't go to a position that ranks it higher" {
 }
 
 test "an announced work stays put, though another wall is left empty" {
-  file = print_room("2027-01-07", alcove: announcing("2027-06-01", "D3"))
-  expect run(file.replace(`["D1", "D3"]`, `["D3"]`).replace(`"D4"]`, `"D4", "D3"]`)) == 1
+  var file = example(alcove: [announcing("2027-06-01", "D3")])
+  file.exhibitions[0].positions[0].choices = "D3"
+  file.exhibitions[0].positions[1].choices = "D2 D4 D3"
+  expect run(file) == 1
   expect Stdout.out == """
     Hanging plan as of 2027-01-07
 
@@ -136,7 +140,7 @@ test "an announced work stays put, though another wall is left empty" {
 test "an announcement changes nothing once its period has begun" {
   north = `"announced": {"2027-03-02": "D1", "2027-08-31": "D1"}, "hung": {"2027-03-02": "D3"}`
   alcove = `"hung": {"2027-03-02": "D2"}, "announced": {"2027-06-01": "D4"}`
-  expect run(print_room("2027-06-01", north, alcove)) == 0
+  expect run(example("2027-06-01", [north], [alcove])) == 0
   expect Stdout.out == """
     Hanging plan as of 2027-06-01
 
@@ -166,9 +170,9 @@ test "an announcement changes nothing once its period has begun" {
 }
 
 // README.md's example with this field at North, before it opens or after it has closed.
-fn before_or_after(field: Str) -> Text {
+fn before_or_after(field: Str) -> MuseumJson {
   empty = `"hung": {"2027-03-02": null, "2027-06-01": null, "2027-08-31": null}`
-  each(print_room("2027-01-07", field), print_room("2028-01-07", "{field}, {empty}", empty))
+  each(example(north: [field]), example("2028-01-07", [field, empty], [empty]))
 }
 
 test "an announcement's key has to be the first day of a period" {
@@ -199,12 +203,12 @@ test "a repeated key in announced is refused, and so is a value that isn't text"
   expect run(before_or_after("\"announced\": \{\"2027-06-01\": {value}}")) == 2
   expect Stdout.out == ""
   expect Log.lines
-    == ["light-budget: \"exhibitions[0].positions[0].announced.*, line 20\": {problem}"]
+    == ["light-budget: \"exhibitions[0].positions[0].announced.*, line 6\": {problem}"]
 }
 
 test "there's no plan if the announcements would overexpose a work" {
   north = `"announced": {"2027-08-31": "D1", "2027-03-02": "D1"}`
-  expect run(print_room("2027-01-07", north)) == 2 and Stdout.out == ""
+  expect run(example(north: [north])) == 2 and Stdout.out == ""
   expect Log.lines == [
     "light-budget: Lines of Light: Print Room, North has D1 announced for 2027-08-31, "
       + "but D1 would get 96,675 lux-hours in 2022-11-29 to 2027-11-28, and is allowed 75,000",

@@ -1,7 +1,11 @@
 // Tests of the whole command: the dates on which works are next available.
 import time { Date }
-import ../helpers { last_autumn, loans_json, museum_file, print_room_with, span, winter, work_json }
+import ../helpers { span }
 import ../main { run }
+import ../samples {
+  GalleryJson, MuseumJson, all_but_monday, hall, last_autumn, loans_json, open_on, print_room,
+  study, winter, work_json,
+}
 
 with main
 
@@ -17,23 +21,22 @@ test "the options say what a work has to be available for" {
 }
 
 test "a display that's too much by one date may still fit in a shorter month" {
-  file = museum_file(work_json("A", 2800)).replace(`"window_months": 12`, `"window_months": 1`)
   (as_of, answer) = each(("2027-03-01", "not by 2027-04-09"), ("2028-12-31", "2029-02-01"))
-  expect run(file.replace("2027-01-01", as_of), ["--days", "30"]) == 0
+  file = hall([work_json("A Study A", allowance: 2800, window_months: 1)])
+  expect run(MuseumJson { ..file, as_of }, ["--days", "30"]) == 0
   expect Stdout.out.contains("resting        {answer}\n")
 }
 
 test "a work that only fits across a later closure gets that date, whatever else is on loan" {
   loan = `"loans": [{"gallery": "Abroad", "from": "2027-12-01", "to": "2027-12-31"}]`
-  file = museum_file("{work_json("A", 8900)}, {work_json("B", more: each(loan, ""))}")
-    .replace(`"Hall",`, `"Hall", "exceptions": {"2028-12-25": "closed"},`)
-
+  var file = hall([study("A", allowance: 8900), each(study("B", [loan]), study("B"))])
+  file.galleries[0].exceptions = [`"2028-12-25": "closed"`]
   expect run(file) == 0
   expect Stdout.out.contains("A Study A  resting        2028-09-27\n")
 }
 
 // D1 has used all of its allowance. The gallery is shut on Mondays, and for each of the closures.
-fn spent_work(closures: [(Str, Str)]) -> Text {
+fn spent_work(closures: [(Str, Str)]) -> MuseumJson {
   var exceptions = List<Text>()
   for (first, last) in closures {
     closure = span(first, last)
@@ -43,19 +46,14 @@ fn spent_work(closures: [(Str, Str)]) -> Text {
     }
   }
 
-  hours = ["tuesday", "wednesday", "thursday", "friday", "saturday", "sunday"].map(
-    day => "\"{day}\": \"10:00-18:00\""
-  )
-
-  """
-    \{"as_of": "2027-01-07",
-     "galleries": [\{"name": "Print Room", "lux": 50, "hours": \{{hours.join(", ")}},
-                    "exceptions": \{{exceptions.join(", ")}}}],
-     "works": [
-       \{"id": "D1", "title": "Hare", "allowance": 40000, "window_months": 36,
-        "history": [\{"gallery": "Print Room", "from": "2026-09-01", "to": "2026-12-25"}]},
-       \{"id": "D2", "title": "Irises", "allowance": 40000, "window_months": 36}]}
-    """
+  history = `"history": [{"gallery": "Print Room", "from": "2026-09-01", "to": "2026-12-25"}]`
+  works = [
+    work_json("D1 Hare", [history], allowance: 40_000),
+    work_json("D2 Irises", allowance: 40_000),
+  ]
+  hours = open_on(all_but_monday, "10:00-18:00")
+  gallery = GalleryJson { name: "Print Room", lux: 50, hours, exceptions }
+  MuseumJson { ..print_room(works), galleries: [gallery] }
 }
 
 test "a spent work isn't available during a refit" {
@@ -91,14 +89,11 @@ test "a closure's days before as_of count toward its length" {
   expect Stdout.out.contains("D1 Hare    resting        {answer}\n")
 }
 
-fn with_monthly_windows(file: Str) -> Text {
-  file.replace(`"window_months": 12`, `"window_months": 1`)
-}
-
 test "a journey that outlasts the window only delays that work" {
   loan = loans_json([("Abroad", "2026-12-01", "2026-12-31", 366)])
-  works = [work_json("A", more: loan), work_json("B", 1, loan), work_json("C", 1)]
-  expect run(with_monthly_windows(museum_file(works.join(", ")))) == 0
+  var file = hall([study("A", [loan]), study("B", [loan], allowance: 1), study("C", allowance: 1)])
+  for edit work in file.works { work.window_months = 1 }
+  expect run(file) == 0
   expect Stdout.out.contains("""
       A Study A  travelling     2028-01-02         2028-01-01       2028-01-02
       B Study B  travelling     not by 2028-01-10  2028-01-01       not by 2028-01-10
@@ -108,12 +103,12 @@ test "a journey that outlasts the window only delays that work" {
 
 test "only a shorter display has its length added, even to a not by" {
   works = [
-    work_json("A", 100, `"longest_days": 1`),
-    work_json("B", 100, `"longest_days": 2`),
-    work_json("C", 100, `"longest_days": 90`),
+    study("A", [`"longest_days": 1`], allowance: 100),
+    study("B", [`"longest_days": 2`], allowance: 100),
+    study("C", [`"longest_days": 90`], allowance: 100),
   ]
 
-  expect run(museum_file(works.join(", "))) == 0
+  expect run(hall(works)) == 0
   expect Stdout.out.ends_with("""
       A Study A  resting        2027-01-01 (1 day)
       B Study B  resting        not by 2028-01-16 (2 days)
@@ -123,20 +118,20 @@ test "only a shorter display has its length added, even to a not by" {
 }
 
 test "availability keeps all three rules" {
+  just_ended = loans_json([("Basel", "2026-10-01", "2027-01-03", 7)])
+  in_march = loans_json([("Basel", "2027-03-01", "2027-03-31", 5)])
   two_loans = loans_json([
     ("Basel", "2027-01-01", "2027-02-28", 10),
     ("Print Room", "2027-03-05", "2027-04-30", 10),
   ])
   works = [
-    `"rest_days": 730, ` + last_autumn,
-    loans_json([("Basel", "2026-10-01", "2027-01-03", 7)]),
-    `"longest_days": 42, ` + loans_json([("Basel", "2027-03-01", "2027-03-31", 5)]),
-    `"longest_days": 30, "rest_days": 100, ` + two_loans,
+    work_json("D1 Hare", [`"rest_days": 730`, last_autumn], allowance: 40_000, window_months: 3),
+    work_json("D2 Harbour at Dusk", [just_ended]),
+    work_json("D3 Study of Hands", [`"longest_days": 42`, in_march]),
+    work_json("D4 Irises", [`"longest_days": 30, "rest_days": 100`, two_loans]),
   ]
 
-  file = print_room_with("2027-01-07", works)
-    .replace(`300000, "window_months": 36, "rest_days"`, `40000, "window_months": 3, "rest_days"`)
-  expect run(file) == 0
+  expect run(print_room(works)) == 0
   expect Stdout.out == """
     Hanging plan as of 2027-01-07
 

@@ -1,21 +1,16 @@
 // Tests of the whole command: periods in which the gallery never opens.
-import time { Date }
-import ../helpers { lines_of_light, loans_json, position_json, print_room, span }
+import ../helpers { span }
 import ../main { run }
+import ../samples { MuseumJson, closed_for, example, lines_of_light, loans_json, position_json }
 
 with main
 
 // README.md's example with Hare spent, and Print Room closed for the second period.
-fn closed_all_summer() -> Text {
-  summer = span("2027-06-01", "2027-08-30")
-  var closed = ""
-  for day in summer.first..=summer.last {
-    closed.add("\"{Date.from_day_number(day)}\": \"closed\", ")
-  }
-
-  print_room("2027-01-07")
-    .replace("75000", "40000")
-    .replace(`"exceptions": {`, "\"exceptions\": \{{closed}")
+fn closed_all_summer() -> MuseumJson {
+  var file = example()
+  file.works[0].allowance = 40_000
+  file.galleries[0].exceptions.append(closed_for(span("2027-06-01", "2027-08-30")))
+  file
 }
 
 test "a work isn't hung just for a closure" {
@@ -48,11 +43,10 @@ test "a work isn't hung just for a closure" {
 }
 
 test "the next work goes up for a closure, if the last can't stay" {
-  loan = loans_json([("Basel", "2027-07-01", "2027-09-30", 0)])
-  file = closed_all_summer().replace(`"Study of Hands",`, "\"Study of Hands\", {loan},")
-  (start, _) = file.cut_text(`"exhibitions"`)
-  expect run("{start}\"exhibitions\": [{lines_of_light([position_json("North", "D1 D3 D4")])}]}")
-    == 0
+  var file = closed_all_summer()
+  file.works[2].more.push(loans_json([("Basel", "2027-07-01", "2027-09-30", 0)]))
+  file.exhibitions = [lines_of_light([position_json("North", "D1 D3 D4")])]
+  expect run(file) == 0
   expect Stdout.out == """
     Hanging plan as of 2027-01-07
 

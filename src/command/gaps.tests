@@ -1,7 +1,11 @@
 // Tests of the whole command: empty walls, and moving works to fill them.
 import time { Date }
-import ../helpers { date, drawings_file, in_periods, limited, loans_json, position_json, winter }
+import ../helpers { date }
 import ../main { run }
+import ../samples {
+  MuseumJson, PositionJson, WorkJson, exhibition_json, loans_json, position_json, print_room,
+  winter, with_plain_hours, work_json,
+}
 
 with main
 
@@ -11,22 +15,34 @@ test "a gap is shown, and the exit code is 1" {
   expect Stdout.out.contains("2027-03-01  Hall, North  take down A\n")
 }
 
-fn quarterly(positions: [Text]) -> Text {
-  in_periods("Lines of Light", "2027-03-02 2027-06-01 2027-08-31 2027-11-30 2028-02-27", positions)
+const quarters = "2027-03-02 2027-06-01 2027-08-31 2027-11-30 2028-02-27"
+
+fn one_show(works: [WorkJson], positions: [PositionJson], dates: Str = quarters) -> MuseumJson {
+  with_plain_hours(print_room(works, [exhibition_json("Lines of Light", dates, positions)]))
+}
+
+// A work that has light to spare, but handling limits.
+fn limited(label: Str, rest_days: Int, longest_days: Int, more: [Text] = []) -> WorkJson {
+  limits: List<Text> = ["\"rest_days\": {rest_days}", "\"longest_days\": {longest_days}"]
+  work_json(label, limits + more, allowance: 150_000)
 }
 
 // These have only one full plan for a year of quarters.
-fn four_drawings() -> List<(Int, Text)> {
-  [limited(365, 190), limited(180, 100), limited(180, 100), limited(180, 190)]
+fn four_drawings() -> List<WorkJson> {
+  [
+    limited("D1 Hare", 365, 190),
+    limited("D2 Harbour", 180, 100),
+    limited("D3 Hands", 180, 100),
+    limited("D4 Irises", 180, 190),
+  ]
 }
 
-fn two_walls() -> List<Text> {
+fn two_walls() -> List<PositionJson> {
   [position_json("North", "D2 D3 D4"), position_json("South", "D1 D4 D2")]
 }
 
 test "two walls are both rehung, if that's the only way to fill them" {
-  file = drawings_file("2027-01-07", four_drawings(), [quarterly(two_walls())])
-  expect run(file) == 0
+  expect run(one_show(four_drawings(), two_walls())) == 0
   expect Stdout.out == """
     Hanging plan as of 2027-01-07
 
@@ -69,16 +85,15 @@ test "two walls are both rehung, if that's the only way to fill them" {
 
 test "a full plan is found around loans and their travel" {
   works = [
-    limited(365, 190, loans_json([("Basel", "2027-01-15", "2027-03-15", 14)])),
-    limited(365, 190),
-    limited(365, 190, loans_json([("Basel", "2028-09-01", "2028-10-30", 14)])),
-    limited(180, 100),
-    limited(180, 190),
+    limited("D1 Hare", 365, 190, [loans_json([("Basel", "2027-01-15", "2027-03-15", 14)])]),
+    limited("D2 Harbour", 365, 190),
+    limited("D3 Hands", 365, 190, [loans_json([("Basel", "2028-09-01", "2028-10-30", 14)])]),
+    limited("D4 Irises", 180, 100),
+    limited("D5 Mill", 180, 190),
   ]
 
   walls = [position_json("North", "D3 D5 D1 D4"), position_json("South", "D5 D1 D4 D2")]
-  file = drawings_file("2027-01-07", works, [quarterly(walls)])
-  expect run(file) == 0
+  expect run(one_show(works, walls)) == 0
   expect Stdout.out == """
     Hanging plan as of 2027-01-07
 
@@ -121,11 +136,17 @@ test "a full plan is found around loans and their travel" {
 }
 
 test "a full plan is found when only the light is tight" {
-  works: List<(Int, Text)> = [(75_000, ""), (40_000, ""), (40_000, ""), (75_000, ""), (75_000, "")]
+  works = [
+    work_json("D1 Hare", allowance: 75_000),
+    work_json("D2 Harbour", allowance: 40_000),
+    work_json("D3 Hands", allowance: 40_000),
+    work_json("D4 Irises", allowance: 75_000),
+    work_json("D5 Mill", allowance: 75_000),
+  ]
+
   walls = [position_json("North", "D5 D2 D1"), position_json("South", "D3 D2 D1")]
   dates = "2027-03-02 2027-05-04 2027-08-31 2027-11-16 2028-02-27"
-  file = drawings_file("2027-01-07", works, [in_periods("Lines of Light", dates, walls)])
-  expect run(file) == 0
+  expect run(one_show(works, walls, dates)) == 0
   expect Stdout.out == """
     Hanging plan as of 2027-01-07
 
@@ -165,17 +186,17 @@ test "a full plan is found when only the light is tight" {
 }
 
 test "a group of 16 periods gets its full plan, in a file that has more" {
-  (one_quarter, two_quarters) = (limited(180, 100), limited(180, 190))
+  (one_quarter, two_quarters) = (100, 190)
   works = [
-    two_quarters,
-    two_quarters,
-    one_quarter,
-    limited(365, 190),
-    one_quarter,
-    two_quarters,
-    one_quarter,
-    one_quarter,
-    (150_000, ""),
+    limited("D1 Hare", 180, two_quarters),
+    limited("D2 Harbour", 180, two_quarters),
+    limited("D3 Hands", 180, one_quarter),
+    limited("D4 Irises", 365, two_quarters),
+    limited("D5 Mill", 180, one_quarter),
+    limited("D6 Owl", 180, two_quarters),
+    limited("D7 Reeds", 180, one_quarter),
+    limited("D8 Bridge", 180, one_quarter),
+    work_json("D9 Poplars", allowance: 150_000),
   ]
 
   walls = [
@@ -186,8 +207,7 @@ test "a group of 16 periods gets its full plan, in a file that has more" {
     position_json("West", "D8 D4 D7"),
   ]
 
-  file = drawings_file("2027-01-07", works, [quarterly(walls)])
-  expect run(file) == 0
+  expect run(one_show(works, walls)) == 0
   expect Stdout.out == """
     Hanging plan as of 2027-01-07
 
@@ -247,9 +267,8 @@ test "a group of 16 periods gets its full plan, in a file that has more" {
 }
 
 test "walls are filled beside one that can't be" {
-  window = `{"name": "Window", "gallery": "Print Room", "lux": 500, "choices": ["D1"]}`
-  file = drawings_file("2027-01-07", four_drawings(), [quarterly([window] + two_walls())])
-  expect run(file) == 1
+  window = position_json("Window", "D1", [`"lux": 500`])
+  expect run(one_show(four_drawings(), [window] + two_walls())) == 1
   expect Stdout.out == """
     Hanging plan as of 2027-01-07
 
@@ -296,12 +315,12 @@ test "walls are filled beside one that can't be" {
 }
 
 test "a full plan is found across back-to-back exhibitions" {
-  file = drawings_file("2027-01-07", four_drawings(), [
-    in_periods("Lines of Light", "2027-03-02 2027-06-01 2027-08-30", two_walls()),
-    in_periods("Winter Lines", "2027-08-31 2027-11-30 2028-02-27", two_walls()),
+  file = print_room(four_drawings(), [
+    exhibition_json("Lines of Light", "2027-03-02 2027-06-01 2027-08-30", two_walls()),
+    exhibition_json("Winter Lines", "2027-08-31 2027-11-30 2028-02-27", two_walls()),
   ])
 
-  expect run(file) == 0
+  expect run(with_plain_hours(file)) == 0
   expect Stdout.out == """
     Hanging plan as of 2027-01-07
 
@@ -354,8 +373,12 @@ test "a full plan is found across back-to-back exhibitions" {
 test "fifteen works that can each hang once leave the last of sixteen periods empty" {
   opens = date("2027-03-02").day_number()
   starts = List.filled_by(16, nth => "{Date.from_day_number(opens + 28 * nth)}")
-  north = position_json("North", List.filled_by(15, at => "D{at + 1}").join(" "))
-  show = in_periods("Lines of Light", starts.join(" ") + " 2028-05-22", [north])
+  titles = "Hare Harbour Hands Irises Mill Owl Reeds Bridge Poplars Shell Quarry Ferry Thistle "
+    + "Orchard Heron"
+  var works = List<WorkJson>()
+  for title in titles.words() { works.push(limited("D{works.size + 1} {title}", 730, 42)) }
+
+  north = position_json("North", works.map(work => work.id).join(" "))
   var passed_over = ""
   for nth in 1..16 {
     row = "    Print Room, North  {starts[nth]}"
@@ -366,7 +389,7 @@ test "fifteen works that can each hang once leave the last of sixteen periods em
     passed_over.add("{row}  D{nth} would be on show for 56 days, and is allowed 42\n")
   }
 
-  expect run(drawings_file("2027-01-07", List.filled(15, limited(730, 42)), [show])) == 1
+  expect run(one_show(works, [north], starts.join(" ") + " 2028-05-22")) == 1
   expect Stdout.out == """
     Hanging plan as of 2027-01-07
 

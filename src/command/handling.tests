@@ -1,9 +1,9 @@
 // Tests of the whole command: rest, longest showings and travel.
-import ../helpers {
-  drawings_file, exhibition_json, in_periods, last_autumn, lines_of_light, loans_json, museum_file,
-  one_period, position_json, print_room_with, work_json,
-}
 import ../main { run }
+import ../samples {
+  exhibition_json, hall, last_autumn, lines_of_light, loans_json, opened_with, position_json,
+  print_room, study, up_too_soon, winter_show, work_json,
+}
 
 with main
 
@@ -12,21 +12,21 @@ test "of two journeys in a period, the earlier loan's is named" {
     ("Print Room", "2027-06-01", "2027-06-30", 1),
     ("Basel", "2027-02-01", "2027-03-01", 1),
   ])
-  expect run(
-    print_room_with("2027-01-07", [loans], [lines_of_light([position_json("North", "D1")])])
-  ) == 1
+  show = lines_of_light([position_json("North", "D1")])
+  expect run(print_room([work_json("D1 Hare", [loans])], [show])) == 1
   expect Stdout.out.contains("2027-03-02  D1 travels for its loan to Basel\n")
 }
 
 test "a work doesn't hang while it travels to a loan, or back" {
-  loans = [
-    loans_json([("Basel", "2027-06-15", "2027-08-15", 15)]),
-    loans_json([("Basel", "2027-06-15", "2027-08-17", 14)]),
+  works = [
+    work_json("D1 Hare", [loans_json([("Basel", "2027-06-15", "2027-08-15", 15)])]),
+    work_json("D2 Harbour at Dusk", [loans_json([("Basel", "2027-06-15", "2027-08-17", 14)])]),
+    work_json("D3 Study of Hands"),
+    work_json("D4 Irises"),
   ]
 
-  positions = [position_json("North", "D1 D3"), position_json("Alcove", "D2 D4")]
-  file = print_room_with("2027-01-07", loans + ["", ""], [lines_of_light(positions)])
-  expect run(file) == 0
+  show = lines_of_light([position_json("North", "D1 D3"), position_json("Alcove", "D2 D4")])
+  expect run(print_room(works, [show])) == 0
   expect Stdout.out == """
     Hanging plan as of 2027-01-07
 
@@ -58,28 +58,29 @@ test "a work doesn't hang while it travels to a loan, or back" {
 }
 
 test "a longest showing of no days is refused" {
-  expect run(print_room_with("2027-01-07", [`"longest_days": 0`])) == 2 and Stdout.out == ""
+  expect run(print_room([work_json("D1 Hare", [`"longest_days": 0`])])) == 2 and Stdout.out == ""
   expect Log.lines == [`light-budget: "works[0].longest_days": must be 1 to 3660`]
 }
 
 test "a work comes down before it has been on show too long" {
-  works = [work_json("A", more: `"longest_days": 59`), work_json("B")].join(", ")
-  expect run(museum_file(works, exhibition_json([("North", "A B")]))) == 0
+  works = [study("A", [`"longest_days": 59`]), study("B")]
+  expect run(hall(works, [winter_show([("North", "A B")])])) == 0
   expect Stdout.out.contains("2027-03-01  Hall, North  take down A, hang B\n")
   expect Stdout.out.contains("2027-03-01  A would be on show for 90 days, and is allowed 59\n")
 }
 
 test "a work rests after its history and before a loan, and travel counts as rest" {
+  in_july = loans_json([("Basel", "2027-07-01", "2027-07-31", 0)])
+  in_august = loans_json([("Basel", "2027-07-31", "2027-08-31", 10)])
   works = [
-    `"rest_days": 61, ` + last_autumn,
-    `"rest_days": 31, ` + loans_json([("Basel", "2027-07-01", "2027-07-31", 0)]),
-    "\"rest_days\": 60, {last_autumn}, " + loans_json([("Basel", "2027-07-31", "2027-08-31", 10)]),
+    work_json("D1 Hare", [`"rest_days": 61`, last_autumn]),
+    work_json("D2 Harbour at Dusk", [`"rest_days": 31`, in_july]),
+    work_json("D3 Study of Hands", [`"rest_days": 60`, last_autumn, in_august]),
   ]
 
   north = position_json("North", "D1 D2 D3")
-  spring = one_period("Lines of Light", "2027-03-02", "2027-05-31", [north])
-  file = print_room_with("2027-01-07", works, [spring])
-  expect run(file) == 0
+  spring = exhibition_json("Lines of Light", "2027-03-02 2027-05-31", [north])
+  expect run(print_room(works, [spring])) == 0
   expect Stdout.out == """
     Hanging plan as of 2027-01-07
 
@@ -101,18 +102,19 @@ test "a work rests after its history and before a loan, and travel counts as res
 }
 
 test "a stay carries on from hung, until it would be too long" {
-  file = print_room_with(
-    "2027-05-01",
-    [`"longest_days": 182, "rest_days": 365`, `"longest_days": 181, "rest_days": 365`, "", ""],
-    [
-      lines_of_light([
-        position_json("North", "D1 D3", "D1"),
-        position_json("Alcove", "D2 D4", "D2"),
-      ]),
-    ],
-  )
+  works = [
+    work_json("D1 Hare", [`"longest_days": 182, "rest_days": 365`]),
+    work_json("D2 Harbour at Dusk", [`"longest_days": 181, "rest_days": 365`]),
+    work_json("D3 Study of Hands"),
+    work_json("D4 Irises"),
+  ]
 
-  expect run(file) == 0
+  show = lines_of_light([
+    position_json("North", "D1 D3", [opened_with("D1")]),
+    position_json("Alcove", "D2 D4", [opened_with("D2")]),
+  ])
+
+  expect run(print_room(works, [show], as_of: "2027-05-01")) == 0
   expect Stdout.out == """
     Hanging plan as of 2027-05-01
 
@@ -143,19 +145,25 @@ test "a stay carries on from hung, until it would be too long" {
 }
 
 test "a stay carries on into the next exhibition, and a run carries on to another wall" {
-  spring = one_period("Spring", "2027-03-02", "2027-05-31", [
-    position_json("North", "D1", "D1"),
-    position_json("Alcove", "D3", "D3"),
-    position_json("South", "D2", "D2"),
+  works = [
+    work_json("D1 Hare", [`"rest_days": 90`]),
+    work_json("D2 Harbour at Dusk", [`"rest_days": 1`]),
+    work_json("D3 Study of Hands", [`"longest_days": 120`]),
+    work_json("D4 Irises"),
+  ]
+
+  spring = exhibition_json("Spring", "2027-03-02 2027-05-31", [
+    position_json("North", "D1", [opened_with("D1")]),
+    position_json("Alcove", "D3", [opened_with("D3")]),
+    position_json("South", "D2", [opened_with("D2")]),
   ])
 
-  summer = one_period("Summer", "2027-06-01", "2027-08-30", [
+  summer = exhibition_json("Summer", "2027-06-01 2027-08-30", [
     position_json("North", "D1"),
     position_json("East", "D2 D3 D4"),
   ])
-  works: List<Text> = [`"rest_days": 90`, `"rest_days": 1`, `"longest_days": 120`, ""]
-  file = print_room_with("2027-05-01", works, [spring, summer])
-  expect run(file) == 0
+
+  expect run(print_room(works, [spring, summer], as_of: "2027-05-01")) == 0
   expect Stdout.out == """
     Hanging plan as of 2027-05-01
 
@@ -182,13 +190,13 @@ test "a stay carries on into the next exhibition, and a run carries on to anothe
 }
 
 test "too much light is given as the reason before rest is" {
-  file = print_room_with(
-    "2027-05-01",
-    [`"longest_days": 100, "rest_days": 180`, `"rest_days": 365, ` + last_autumn],
-    [lines_of_light([position_json("North", "D1 D2", "D1")])],
-  ).replace(`300000, "window_months": 36, "rest_days"`, `50000, "window_months": 36, "rest_days"`)
+  works = [
+    work_json("D1 Hare", [`"longest_days": 100, "rest_days": 180`]),
+    work_json("D2 Harbour at Dusk", [`"rest_days": 365`, last_autumn], allowance: 50_000),
+  ]
 
-  expect run(file) == 1
+  show = lines_of_light([position_json("North", "D1 D2", [opened_with("D1")])])
+  expect run(print_room(works, [show], as_of: "2027-05-01")) == 1
   expect Stdout.out == """
     Hanging plan as of 2027-05-01
 
@@ -217,13 +225,8 @@ test "too much light is given as the reason before rest is" {
 test "a substitute stays up, if the first choice would leave a gap while it rests" {
   loans =
     loans_json([("Basel", "2027-03-01", "2027-04-30", 0), ("Basel", "2027-10-01", "2027-10-31", 0)])
-  file = print_room_with(
-    "2027-01-07",
-    [loans, `"rest_days": 180`],
-    [lines_of_light([position_json("North", "D1 D3")])],
-  ).replace(`"D2", "title": "Harbour at Dusk"`, `"D3", "title": "Study of Hands"`)
-
-  expect run(file) == 0
+  works = [work_json("D1 Hare", [loans]), work_json("D3 Study of Hands", [`"rest_days": 180`])]
+  expect run(print_room(works, [lines_of_light([position_json("North", "D1 D3")])])) == 0
   expect Stdout.out == """
     Hanging plan as of 2027-01-07
 
@@ -245,12 +248,7 @@ test "a substitute stays up, if the first choice would leave a gap while it rest
 }
 
 test "a work that went up without its rest may stay up" {
-  january = `"history": [{"gallery": "Print Room", "from": "2027-01-05", "to": "2027-01-31"}]`
-  works: List<(Int, Text)> = [(150_000, `"rest_days": 90, ` + january), (150_000, "")]
-  north = position_json("North", "D1 D2", "D1")
-  show = in_periods("Lines of Light", "2027-03-02 2027-06-01 2027-08-30", [north])
-  file = drawings_file("2027-04-01", works, [show])
-  expect run(file) == 0
+  expect run(up_too_soon("2027-04-01")) == 0
   expect Stdout.out == """
     Hanging plan as of 2027-04-01
 

@@ -1,6 +1,8 @@
 // Tests of the whole command: planning again once an exhibition has opened.
-import ../helpers { print_room, replanned, winter }
 import ../main { run }
+import ../samples {
+  GalleryJson, MuseumJson, every_day, example, open_on, opened_with, replanned, winter,
+}
 
 with main
 
@@ -32,17 +34,17 @@ test "there's no swap if the wall stays as it is" {
 }
 
 test "replanning is refused until the file says what hung" {
-  expect run(print_room("2027-05-01")) == 2 and Stdout.out == ""
+  expect run(example("2027-05-01")) == 2 and Stdout.out == ""
   expect Log.lines
     == ["light-budget: Lines of Light: Print Room, North needs an entry in hung for 2027-03-02"]
 }
 
-fn print_room_in_may() -> Text {
-  print_room("2027-05-01", `"hung": {"2027-03-02": "D1"}`, `"hung": {"2027-03-02": "D2"}`)
+fn example_in_may() -> MuseumJson {
+  example("2027-05-01", [opened_with("D1")], [opened_with("D2")])
 }
 
 test "replanning counts the rest of the running period, and takes its work down" {
-  expect run(print_room_in_may()) == 0
+  expect run(example_in_may()) == 0
   expect Stdout.out == """
     Hanging plan as of 2027-05-01
 
@@ -75,7 +77,7 @@ test "replanning counts the rest of the running period, and takes its work down"
 test "replanning on a changeover day starts from the walls of the day before" {
   north = `"hung": {"2027-03-02": "D1", "2027-06-01": null}`
   alcove = `"hung": {"2027-03-02": "D2", "2027-06-01": "D3"}`
-  expect run(print_room("2027-08-31", north, alcove)) == 0
+  expect run(example("2027-08-31", [north], [alcove])) == 0
   expect Stdout.out == """
     Hanging plan as of 2027-08-31
 
@@ -104,8 +106,11 @@ test "replanning on a changeover day starts from the walls of the day before" {
 }
 
 test "a period that's in the history too is refused" {
-  again = `"history": [{"gallery": "Print Room", "from": "2027-03-02", "to": "2027-04-30"}, `
-  expect run(print_room_in_may().replace(`"history": [`, again)) == 2 and Stdout.out == ""
+  history = `"history": [{"gallery": "Print Room", "from": "2027-03-02", "to": "2027-04-30"}, `
+    + `{"gallery": "Print Room", "from": "2023-09-01", "to": "2023-12-31"}]`
+  var file = example_in_may()
+  file.works[0].more = [history]
+  expect run(file) == 2 and Stdout.out == ""
   expect Log.lines == [
     "light-budget: D1 is in two places at once: "
       + "2027-03-02 to 2027-04-30, and 2027-03-02 to 2027-05-31",
@@ -113,9 +118,7 @@ test "a period that's in the history too is refused" {
 }
 
 // README.md's example on its first changeover day, with these fields at North.
-fn after_spring(north: Str) -> Text {
-  print_room("2027-06-01", north, `"hung": {"2027-03-02": "D2"}`)
-}
+fn after_spring(north: Str) -> MuseumJson { example("2027-06-01", [north], [opened_with("D2")]) }
 
 test "dimming a wall doesn't dim the light that's recorded for its past" {
   north = `"lux": 30, "hung": {"2027-03-02": "D1"}, "hung_light": {"2027-03-02": {"lux": 50}}`
@@ -150,21 +153,18 @@ test "dimming a wall doesn't dim the light that's recorded for its past" {
 }
 
 test "an entry counts at another gallery's hours and exceptions, and its stay carries on" {
-  hours = ["monday", "tuesday", "wednesday", "thursday", "friday", "saturday", "sunday"].map(
-    day => "\"{day}\": \"09:00-19:00\""
-  )
-  old_hours = """
-    \{"name": "Old hours", "lux": 10, "hours": \{{hours.join(", ")}},
-     "exceptions": \{"2027-04-01": "closed"}}
-    """
-
   north = `"hung": {"2027-03-02": "D3"}, `
     + `"hung_light": {"2027-03-02": {"lux": 50, "hours_of": "Old hours"}}`
-  file = after_spring(north)
-    .replace(`{"name": "Basel"`, "{old_hours}, \{\"name\": \"Basel\"")
-    .replace(`"window_months": 36`, `"window_months": 36, "rest_days": 180`)
-    .replace(`["D1", "D3"]`, `["D3", "D1"]`)
+  var file = after_spring(north)
+  file.galleries.insert(1, GalleryJson {
+    name: "Old hours",
+    lux: 10,
+    hours: open_on(every_day, "09:00-19:00"),
+    exceptions: [`"2027-04-01": "closed"`],
+  })
 
+  file.works[2].more.push(`"rest_days": 180`)
+  file.exhibitions[0].positions[0].choices = "D3 D1"
   expect run(file) == 0
   expect Stdout.out == """
     Hanging plan as of 2027-06-01

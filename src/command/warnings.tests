@@ -1,14 +1,12 @@
 // Tests of the whole command: the warnings that end the output.
-import ../helpers {
-  drawings_file, in_periods, loans_json, museum_file, position_json, print_room, work_json,
-}
 import ../main { run }
+import ../samples { example, hall, loans_json, opened_with, study, up_too_soon }
 
 with main
 
 test "a loan that's already too much gets a warning" {
   loan = `"loans": [{"gallery": "Abroad", "from": "2027-01-01", "to": "2027-01-31"}]`
-  expect run(museum_file(work_json("A", 1399, loan))) == 0
+  expect run(hall([study("A", [loan], allowance: 1399)])) == 0
   expect Stdout.out.contains("A Study A  on loan to Abroad")
   expect Stdout.out.ends_with("""
     Warning: over the allowance from history and loans alone
@@ -20,7 +18,7 @@ test "a loan that's already too much gets a warning" {
 test "too much light in an exhibition that has closed gets a warning" {
   north = `"hung": {"2027-03-02": "D1", "2027-06-01": "D1", "2027-08-31": "D3"}`
   alcove = `"hung": {"2027-03-02": "D2", "2027-06-01": "D2", "2027-08-31": "D4"}`
-  expect run(print_room("2027-12-01", north, alcove)) == 0
+  expect run(example("2027-12-01", [north], [alcove])) == 0
   expect Stdout.out == """
     Hanging plan as of 2027-12-01
 
@@ -43,10 +41,9 @@ test "too much light in an exhibition that has closed gets a warning" {
 test "extending an exhibition warns of a work that would be up too long" {
   north = `"hung": {"2027-03-02": "D1", "2027-06-01": "D3", "2027-08-31": "D3"}`
   alcove = `"hung": {"2027-03-02": "D2", "2027-06-01": "D2", "2027-08-31": "D4"}`
-  file = print_room("2027-11-01", north, alcove)
-    .replace("2027-11-28", "2028-02-27")
-    .replace(`"Irises",`, `"Irises", "longest_days": 92,`)
-
+  var file = example("2027-11-01", [north], [alcove])
+  file.exhibitions[0].dates = "2027-03-02 2027-06-01 2027-08-31 2028-02-27"
+  file.works[3].more.push(`"longest_days": 92`)
   expect run(file) == 0
   expect Stdout.out == """
     Hanging plan as of 2027-11-01
@@ -68,12 +65,11 @@ test "extending an exhibition warns of a work that would be up too long" {
 }
 
 test "each work that's up gets one warning, and travel comes before rest" {
-  july = loans_json([("Basel", "2027-07-01", "2027-07-14", 0)])
-  file = print_room("2027-04-01", `"hung": {"2027-03-02": "D1"}`, `"hung": {"2027-03-02": "D2"}`)
-    .replace(`"Hare",`, "\"Hare\", \"rest_days\": 90, {july},")
-    .replace(`at Dusk",`, `at Dusk", "rest_days": 30,`)
-    .replace(`"2027-10-01",`, `"2027-06-05", "travel_days": 14,`)
-
+  in_july = loans_json([("Basel", "2027-07-01", "2027-07-14", 0)])
+  from_june = loans_json([("Basel", "2027-06-05", "2028-01-31", 14)])
+  var file = example("2027-04-01", [opened_with("D1")], [opened_with("D2")])
+  file.works[0].more.append([`"rest_days": 90`, in_july])
+  file.works[1].more = [`"rest_days": 30`, from_june]
   expect run(file) == 0
   expect Stdout.out == """
     Hanging plan as of 2027-04-01
@@ -110,13 +106,7 @@ test "each work that's up gets one warning, and travel comes before rest" {
 
 test "a work that went up too soon is warned of until its rest has passed" {
   (as_of, is_warned) = each(("2027-05-01", true), ("2027-05-02", false))
-  january = `"history": [{"gallery": "Print Room", "from": "2027-01-05", "to": "2027-01-31"}]`
-  works: List<(Int, Text)> = [(150_000, "\"rest_days\": 90, {january}"), (150_000, "")]
-  show = in_periods("Lines of Light", "2027-03-02 2027-06-01 2027-08-30", [
-    position_json("North", "D1 D2", "D1"),
-  ])
-
-  expect run(drawings_file(as_of, works, [show])) == 0
+  expect run(up_too_soon(as_of)) == 0
   expect Stdout.out.contains("2027-06-01  2027-08-30  D1 Hare")
   warning = "\n\nWarning: handling limits broken if left up\n  D1 needs 90 days of rest\n"
   expect Stdout.out.ends_with(warning) == is_warned and Stdout.out.contains("Warning") == is_warned
