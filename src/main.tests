@@ -1,7 +1,10 @@
 // Tests of the whole command: a plain plan, and the ways to get none. Each other feature has a file
 // in command/.
 import ./almanac { Almanac }
-import ./samples { MuseumJson, example, hall, study, winter, winter_show }
+import ./samples {
+  GalleryJson, MuseumJson, every_day, example, exhibition_json, hall, open_on, position_json,
+  print_room, study, winter, winter_show, work_json,
+}
 
 with main
 
@@ -51,6 +54,78 @@ test "the plan says where a choice is instead" {
         Hall, North  2027-02-01  A is on loan to Abroad, 2027-02-27 to 2027-02-28
         Hall, North  2027-02-01  B hangs at Hall, South
     """)
+}
+
+test "light on 31 January, rounded up, still counts on a leap day" {
+  history = `"history": [{"gallery": "Print Room", "from": "2028-01-31", "to": "2028-01-31"}]`
+  north = position_json("North", "D1 D2")
+  file = MuseumJson {
+    as_of: "2028-02-01",
+    galleries: [
+      GalleryJson { name: "Print Room", lux: 35, hours: open_on(every_day, "10:00-17:30") },
+    ],
+    works: [
+      work_json("D1 Hare", [history], allowance: 525, window_months: 1),
+      work_json("D2 Irises", allowance: 60_000, window_months: 60),
+    ],
+    exhibitions: [exhibition_json("Study Days", "2028-02-29 2028-03-01 2028-03-01", [north])],
+  }
+
+  expect run(file, ["--days", "1"]) == 0
+  expect Stdout.out == """
+    Hanging plan as of 2028-02-01
+
+    Study Days, 2028-02-29 to 2028-03-01
+      Position           From        To          Work       Days lit  Lux-hours
+      Print Room, North  2028-02-29  2028-02-29  D2 Irises         1        263
+      Print Room, North  2028-03-01  2028-03-01  D1 Hare           1        263
+
+      Swaps
+        2028-03-01  Print Room, North  take down D2, hang D1
+
+      Higher choices passed over
+        Print Room, North  2028-02-29  D1 would get 526 lux-hours in 2028-01-30 to 2028-02-29, and is allowed 525
+
+    Availability for 1 day in Print Room at 35 lux
+      Work       On 2028-02-01  Next available  Last booked day  Available after that
+      D1 Hare    resting        2028-04-01      2028-03-01       2028-04-01
+      D2 Irises  resting        2028-02-01      2028-02-29       2028-03-01
+
+    """
+}
+
+test "a contested work goes to the position that ranks it higher, or else is listed first" {
+  works = ["D1 Hare", "D2 Harbour at Dusk", "D3 Study of Hands", "D4 Irises"].map(
+    label => work_json(label)
+  )
+  spring = exhibition_json("Lines of Light", "2027-03-02 2027-05-31", [
+    position_json("South", "D2 D4"),
+    position_json("North", "D2 D1 D3"),
+    position_json("Alcove", "D1 D4"),
+  ])
+
+  expect run(print_room(works, [spring])) == 0
+  expect Stdout.out == """
+    Hanging plan as of 2027-01-07
+
+    Lines of Light, 2027-03-02 to 2027-05-31
+      Position            From        To          Work                Days lit  Lux-hours
+      Print Room, South   2027-03-02  2027-05-31  D2 Harbour at Dusk        78     28,750
+      Print Room, North   2027-03-02  2027-05-31  D3 Study of Hands         78     28,750
+      Print Room, Alcove  2027-03-02  2027-05-31  D1 Hare                   78     28,750
+
+      Higher choices passed over
+        Print Room, North  2027-03-02  D2 hangs at Print Room, South
+        Print Room, North  2027-03-02  D1 hangs at Print Room, Alcove
+
+    Availability for 90 days in Print Room at 50 lux
+      Work                On 2027-01-07  Next available  Last booked day  Available after that
+      D1 Hare             resting        2027-06-01      2027-05-31       2027-06-01
+      D2 Harbour at Dusk  resting        2027-06-01      2027-05-31       2027-06-01
+      D3 Study of Hands   resting        2027-06-01      2027-05-31       2027-06-01
+      D4 Irises           resting        2027-01-07
+
+    """
 }
 
 test "the list of exhibitions may be empty" {

@@ -1,6 +1,6 @@
 // Tests of the whole command: dates that have been announced.
 import ../main { run }
-import ../samples { MuseumJson, example }
+import ../samples { MuseumJson, example, lines_of_light, position_json, print_room, work_json }
 
 with main
 
@@ -212,5 +212,39 @@ test "there's no plan if the announcements would overexpose a work" {
   expect Log.lines == [
     "light-budget: Lines of Light: Print Room, North has D1 announced for 2027-08-31, "
       + "but D1 would get 96,675 lux-hours in 2022-11-29 to 2027-11-28, and is allowed 75,000",
+  ]
+}
+
+test "a work stays up between two announcements that are too near for it to rest" {
+  works = [
+    work_json("D3 Study of Hands", [`"rest_days": 180`], allowance: 100_000),
+    work_json("D4 Irises", allowance: 60_000, window_months: 60),
+  ]
+
+  north = position_json("North", "D4 D3", [`"announced": {"2027-03-02": "D3", "2027-08-31": "D3"}`])
+  expect run(print_room(works, [lines_of_light([north])])) == 0
+  expect Stdout.out == """
+    Hanging plan as of 2027-01-07
+
+    Lines of Light, 2027-03-02 to 2027-11-28
+      Position           From        To          Work               Days lit  Lux-hours
+      Print Room, North  2027-03-02  2027-11-28  D3 Study of Hands       234     86,600
+
+      Higher choices passed over
+        Print Room, North  2027-06-01  D4 would interrupt D3
+
+    Availability for 90 days in Print Room at 50 lux
+      Work               On 2027-01-07  Next available  Last booked day  Available after that
+      D3 Study of Hands  resting        2030-01-21      2027-11-28       2030-01-21
+      D4 Irises          resting        2027-01-07
+
+    """
+}
+
+test "there's no plan if an announced work would be away on loan" {
+  expect run(example(alcove: [announcing("2027-08-31", "D2")])) == 2 and Stdout.out == ""
+  expect Log.lines == [
+    "light-budget: Lines of Light: Print Room, Alcove has D2 announced for 2027-08-31, "
+      + "but D2 is on loan to Basel, 2027-10-01 to 2028-01-31",
   ]
 }

@@ -3,8 +3,8 @@ import time { Date }
 import ../helpers { span }
 import ../main { run }
 import ../samples {
-  GalleryJson, MuseumJson, all_but_monday, hall, last_autumn, loans_json, open_on, print_room,
-  study, winter, work_json,
+  GalleryJson, MuseumJson, all_but_monday, example, hall, last_autumn, loans_json, open_on,
+  print_room, study, winter, work_json,
 }
 
 with main
@@ -18,6 +18,37 @@ test "the options say what a work has to be available for" {
       B Study B  resting             2027-01-01      2027-03-31       2027-04-01
 
     """)
+}
+
+test "asking about a borrower's gallery changes the dates, and not the plan" {
+  expect run(example(), ["--days", "30", "--gallery", "Basel"]) == 0
+  expect Stdout.out == """
+    Hanging plan as of 2027-01-07
+
+    Lines of Light, 2027-03-02 to 2027-11-28
+      Position            From        To          Work                Days lit  Lux-hours
+      Print Room, North   2027-03-02  2027-05-31  D1 Hare                   78     28,750
+      Print Room, North   2027-06-01  2027-11-28  D3 Study of Hands        156     57,850
+      Print Room, Alcove  2027-03-02  2027-08-30  D2 Harbour at Dusk       156     40,385
+      Print Room, Alcove  2027-08-31  2027-11-28  D4 Irises                 78     20,254
+
+      Swaps
+        2027-06-01  Print Room, North   take down D1, hang D3
+        2027-08-31  Print Room, Alcove  take down D2, hang D4
+
+      Higher choices passed over
+        Print Room, North   2027-06-01  D1 would get 96,675 lux-hours in 2022-08-30 to 2027-08-29, and is allowed 75,000
+        Print Room, North   2027-08-31  D1 would get 96,675 lux-hours in 2022-11-29 to 2027-11-28, and is allowed 75,000
+        Print Room, Alcove  2027-08-31  D2 is on loan to Basel, 2027-10-01 to 2028-01-31
+
+    Availability for 30 days in Basel at 40 lux
+      Work                On 2027-01-07  Next available  Last booked day  Available after that
+      D1 Hare             resting        2027-01-07      2027-05-31       2027-06-01
+      D2 Harbour at Dusk  resting        2027-01-07      2028-01-31       2028-02-01
+      D3 Study of Hands   resting        2027-01-07      2027-11-28       2027-11-29
+      D4 Irises           resting        2027-01-07      2027-11-28       2027-11-29
+
+    """
 }
 
 test "a display that's too much by one date may still fit in a shorter month" {
@@ -141,6 +172,26 @@ test "availability keeps all three rules" {
       D2 Harbour at Dusk  travelling        2027-01-11            2027-01-10       2027-01-11
       D3 Study of Hands   resting           2027-01-07 (42 days)  2027-04-05       2027-04-06 (42 days)
       D4 Irises           on loan to Basel  2027-08-09 (30 days)  2027-05-10       2027-08-09 (30 days)
+
+    """
+}
+
+test "a search ends after the window or a longer rest, unless a shorter display fits" {
+  works = [
+    work_json("D1 Hare", allowance: 15_000, window_months: 12),
+    work_json("D2 Harbour at Dusk", [`"rest_days": 730`], allowance: 15_000, window_months: 12),
+    work_json("D3 Study of Hands", [`"longest_days": 42`], allowance: 15_000, window_months: 12),
+  ]
+
+  expect run(print_room(works)) == 0
+  expect Stdout.out == """
+    Hanging plan as of 2027-01-07
+
+    Availability for 90 days in Print Room at 50 lux
+      Work                On 2027-01-07  Next available        Last booked day  Available after that
+      D1 Hare             resting        not by 2028-06-14
+      D2 Harbour at Dusk  resting        not by 2029-06-07
+      D3 Study of Hands   resting        2027-01-07 (42 days)
 
     """
 }

@@ -451,3 +451,52 @@ test "fifteen works that can each hang once leave the last of sixteen periods em
 
     """
 }
+
+test "in a group of 18, a work's light is saved for when its substitute is away" {
+  loan = `"loans": [{"gallery": "Basel", "from": "2027-06-22", "to": "2027-07-20"}]`
+  works = [
+    work_json("D1 Hare", [`"longest_days": 14`], allowance: 4450),
+    work_json("D2 Irises", [loan], allowance: 150_000),
+  ]
+
+  opens = date("2027-03-02").day_number()
+  starts = List.filled_by(18, nth => "{Date.from_day_number(opens + 7 * nth)}")
+  north = position_json("North", "D1 D2")
+  show = exhibition_json("Lines of Light", starts.join(" ") + " 2027-07-05", [north])
+  expect run(print_room(works, [show])) == 0
+  expect Stdout.out == """
+    Hanging plan as of 2027-01-07
+
+    Lines of Light, 2027-03-02 to 2027-07-05
+      Position           From        To          Work       Days lit  Lux-hours
+      Print Room, North  2027-03-02  2027-06-21  D2 Irises        96     35,425
+      Print Room, North  2027-06-22  2027-07-05  D1 Hare          12      4,450
+
+      Swaps
+        2027-06-22  Print Room, North  take down D2, hang D1
+
+      Higher choices passed over
+        Print Room, North  2027-03-02  D1 would get 6,675 lux-hours in 2024-07-05 to 2027-07-04, and is allowed 4,450
+        Print Room, North  2027-03-09  D1 would get 6,675 lux-hours in 2024-07-05 to 2027-07-04, and is allowed 4,450
+        Print Room, North  2027-03-16  D1 would get 6,675 lux-hours in 2024-07-05 to 2027-07-04, and is allowed 4,450
+        Print Room, North  2027-03-23  D1 would get 6,150 lux-hours in 2024-07-05 to 2027-07-04, and is allowed 4,450
+        Print Room, North  2027-03-30  D1 would get 6,675 lux-hours in 2024-07-05 to 2027-07-04, and is allowed 4,450
+        Print Room, North  2027-04-06  D1 would get 6,675 lux-hours in 2024-07-05 to 2027-07-04, and is allowed 4,450
+        Print Room, North  2027-04-13  D1 would get 6,675 lux-hours in 2024-07-05 to 2027-07-04, and is allowed 4,450
+        Print Room, North  2027-04-20  D1 would get 6,675 lux-hours in 2024-07-05 to 2027-07-04, and is allowed 4,450
+        Print Room, North  2027-04-27  D1 would get 6,675 lux-hours in 2024-07-05 to 2027-07-04, and is allowed 4,450
+        Print Room, North  2027-05-04  D1 would get 6,675 lux-hours in 2024-07-05 to 2027-07-04, and is allowed 4,450
+        Print Room, North  2027-05-11  D1 would get 6,675 lux-hours in 2024-07-05 to 2027-07-04, and is allowed 4,450
+        Print Room, North  2027-05-18  D1 would get 6,675 lux-hours in 2024-07-05 to 2027-07-04, and is allowed 4,450
+        Print Room, North  2027-05-25  D1 would get 7,025 lux-hours in 2024-07-05 to 2027-07-04, and is allowed 4,450
+        Print Room, North  2027-06-01  D1 would get 6,675 lux-hours in 2024-07-05 to 2027-07-04, and is allowed 4,450
+        Print Room, North  2027-06-08  D1 would get 6,675 lux-hours in 2024-07-05 to 2027-07-04, and is allowed 4,450
+        Print Room, North  2027-06-15  D1 would get 6,675 lux-hours in 2024-07-05 to 2027-07-04, and is allowed 4,450
+
+    Availability for 90 days in Print Room at 50 lux
+      Work       On 2027-01-07  Next available        Last booked day  Available after that
+      D1 Hare    resting        2030-06-22 (14 days)  2027-07-05       2030-06-22 (14 days)
+      D2 Irises  resting        2027-07-21            2027-07-20       2027-07-21
+
+    """
+}

@@ -1,6 +1,7 @@
 // Tests of the whole command: the warnings that end the output.
+import ../helpers { span }
 import ../main { run }
-import ../samples { example, hall, loans_json, opened_with, study, up_too_soon }
+import ../samples { closed_for, example, hall, loans_json, opened_with, study, up_too_soon }
 
 with main
 
@@ -110,4 +111,44 @@ test "a work that went up too soon is warned of until its rest has passed" {
   expect Stdout.out.contains("2027-06-01  2027-08-30  D1 Hare")
   warning = "\n\nWarning: handling limits broken if left up\n  D1 needs 90 days of rest\n"
   expect Stdout.out.ends_with(warning) == is_warned and Stdout.out.contains("Warning") == is_warned
+}
+
+test "the warning about light comes first, in a plan whose dark stay remains" {
+  var file = example("2027-05-01", [opened_with("D1")], [opened_with("D4")])
+  file.galleries[0].exceptions.append(closed_for(span("2027-06-01", "2027-06-07")))
+  file.works[0].allowance = 60_000
+  file.works[3].more.push(`"longest_days": 90`)
+  file.works.retain(work => work.id != "D2")
+  file.exhibitions[0].dates = "2027-03-02 2027-06-01 2027-06-07"
+  file.exhibitions[0].positions[1].choices = "D4"
+  expect run(file) == 1
+  expect Stdout.out == """
+    Hanging plan as of 2027-05-01
+
+    Lines of Light, 2027-03-02 to 2027-06-07
+      Periods that began before 2027-05-01 aren't planned.
+      Position            From        To          Work               Days lit  Lux-hours
+      Print Room, North   2027-06-01  2027-06-07  D3 Study of Hands         0          0
+      Print Room, Alcove  2027-06-01  2027-06-07  EMPTY
+
+      Swaps
+        2027-06-01  Print Room, North   take down D1, hang D3
+        2027-06-01  Print Room, Alcove  take down D4
+
+      Higher choices passed over
+        Print Room, Alcove  2027-06-01  D4 would be on show for 98 days, and is allowed 90
+
+    Availability for 90 days in Print Room at 50 lux
+      Work               On 2027-05-01             Next available  Last booked day  Available after that
+      D1 Hare            on display in Print Room  2028-09-25      2027-05-31       2028-09-25
+      D3 Study of Hands  resting                   2027-06-08      2027-06-07       2027-06-08
+      D4 Irises          on display in Print Room  2027-06-02      2027-05-31       2027-06-02
+
+    Warning: over the allowance from history and loans alone
+      D1 gets 67,750 lux-hours in 2022-06-01 to 2027-05-31, and is allowed 60,000
+
+    Warning: handling limits broken if left up
+      D4 would be on show for 91 days, and is allowed 90
+
+    """
 }
