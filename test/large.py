@@ -1,20 +1,13 @@
 #!/usr/bin/env python3
 """Plans three years for a large print room, with more positions than its favorite works can fill."""
 import copy
-import json
-import os
 import random
 import re
-import subprocess
-import time
-from datetime import date, timedelta
+
+from harness import ALL_BUT_MONDAY, day, empty_days, gallery, museum_file, run_within, show, study, wall
 
 WORKS, EXHIBITIONS, POSITIONS = 3000, 12, 80
 rng = random.Random(1)
-
-
-def day(offset):
-    return str(date(2027, 1, 7) + timedelta(offset))
 
 
 def showings(starts, count):
@@ -24,40 +17,25 @@ def showings(starts, count):
     ]
 
 
-week = dict.fromkeys("tuesday wednesday thursday friday saturday sunday".split(), "10:00-17:30")
-closures = {f"{year}-12-25": "closed" for year in range(2000, 2040)}
-museum = {
-    "as_of": day(0),
-    "galleries": [{"name": f"Room {n}", "lux": 50, "hours": week, "exceptions": closures} for n in range(4)],
-    "works": [
-        {"id": f"W{n}", "title": "Study", "allowance": rng.randrange(50_000, 150_000),
-         "window_months": rng.choice([36, 60, 120]),
-         "history": showings(range(-7300, -100, 120), 6),
-         "loans": showings(range(0, 1100, 120), rng.randrange(2))}
-        for n in range(WORKS)
-    ],
-    "exhibitions": [
-        {"name": f"Show {n}", "from": day(n // 4 * 365), "to": day(n // 4 * 365 + 359),
-         "changeover_days": [day(n // 4 * 365 + 60 * k + n % 4) for k in range(1, 6)],
-         "positions": [
-             {"name": f"Wall {k}", "gallery": f"Room {n % 4}",
-              "choices": [f"W{w}" for w in rng.sample(range(WORKS // 2), 8)]}
-             for k in range(POSITIONS)
-         ]}
-        for n in range(EXHIBITIONS)
-    ],
-}
+museum = museum_file(
+    [gallery(f"Room {n}", ALL_BUT_MONDAY, "10:00-17:30", closed=[f"{year}-12-25" for year in range(2000, 2040)])
+     for n in range(4)],
+    [study(f"W{n}", rng.randrange(50_000, 150_000), rng.choice([36, 60, 120]),
+           history=showings(range(-7300, -100, 120), 6), loans=showings(range(0, 1100, 120), rng.randrange(2)))
+     for n in range(WORKS)],
+    [show(f"Show {n}", day(n // 4 * 365), day(n // 4 * 365 + 359),
+          [day(n // 4 * 365 + 60 * k + n % 4) for k in range(1, 6)],
+          [wall(f"Wall {k}", f"Room {n % 4}", [f"W{w}" for w in rng.sample(range(WORKS // 2), 8)])
+           for k in range(POSITIONS)])
+     for n in range(EXHIBITIONS)],
+)
 
 
 def plan_museum(museum, seconds=120):
-    with open("museum.json", "w") as file:
-        json.dump(museum, file)
-
-    started = time.monotonic()
-    run = subprocess.run([os.environ["PROGRAM"], "museum.json"], capture_output=True, text=True, timeout=seconds)
-    print(f"{time.monotonic() - started:.1f} s, {run.stdout.count('EMPTY')} gaps")
-    assert (run.returncode, run.stderr) == (1, ""), run.stderr
-    return run.stdout.split("\nAvailability")
+    """Returns the printed plan, which has to have gaps, and all that follows it."""
+    printed = run_within(seconds, museum)
+    assert empty_days(printed) > 0
+    return printed.split("\nAvailability")
 
 
 def warned_of(text):
