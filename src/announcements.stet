@@ -24,7 +24,7 @@ pub spec fn can_all_be_kept(works: List<Work>, slots: List<Slot>) -> Bool {
 pub fn hang_all(edit plan: Plan) {
   proved require is_in_date_order(plan.works, plan.slots)
   proved require every chosen in plan.hung { chosen is none }
-  claim identical(plan.works, old plan.works) and identical(plan.slots, old plan.slots)
+  claim plan.has_same_works_and_slots(old plan)
   claim if succeeds { has_all_announced(plan) }
   claim if fails and has_no_double_booking(plan.slots) {
     not can_all_be_kept(plan.works, plan.slots)
@@ -34,7 +34,7 @@ pub fn hang_all(edit plan: Plan) {
     // Whatever has been hung so far, no plan could do without.
     invariant every other: Plan {
       if has_no_double_booking(plan.slots)
-          and plan.has_alternative(other)
+          and plan.has_same_works_and_slots(other)
           and has_all_announced(other) {
         is_start_of(plan, other, slot)
       }
@@ -48,7 +48,7 @@ pub fn hang_all(edit plan: Plan) {
 fn hang(edit plan: Plan, slot: Size, work: Size) {
   proved require is_in_date_order(plan.works, plan.slots)
   proved require slot < plan.slots.size and plan.slots[slot].choices.has(work)
-  claim identical(plan.works, old plan.works) and identical(plan.slots, old plan.slots)
+  claim plan.has_same_works_and_slots(old plan)
   claim if succeeds {
     keeps_filled(old plan.hung, plan.hung) and plan.hung[slot] == work
   }

@@ -35,7 +35,7 @@ spec fn is_heir_on(plan: Plan, opening: Size, days: Span, day: Int, heir: Size) 
 // Has stays give way until none can, since each frees a work that another may be waiting for.
 pub fn give_way(edit plan: Plan) {
   proved require is_in_date_order(plan.works, plan.slots)
-  claim identical(plan.works, old plan.works) and identical(plan.slots, old plan.slots)
+  claim plan.has_same_works_and_slots(old plan)
   claim has_no_needless_dark_stay(plan) and differs_only_in_the_dark(old plan, plan)
 
   loop {
@@ -57,7 +57,7 @@ pub fn give_way(edit plan: Plan) {
 
 // No slot is filled or emptied, and no work that can be seen is changed.
 spec fn differs_only_in_the_dark(before: Plan, after: Plan) -> Bool {
-  before.has_alternative(after) and every slot, chosen in after.hung {
+  before.has_same_works_and_slots(after) and every slot, chosen in after.hung {
     chosen == before.hung[slot]
       or (before.slots[slot].is_dark and chosen is not none and before.hung[slot] is not none)
   }

@@ -31,8 +31,7 @@ spec fn lead_to(changes: [Change], plan: Plan) -> Bool {
 }
 
 spec fn is_step(change: Change, plan: Plan, after: [Size?]) -> Bool {
-  identical(change.before.works, plan.works)
-    and identical(change.before.slots, plan.slots)
+  plan.has_same_works_and_slots(change.before)
     and change.slot < change.before.hung.size == after.size
     and change.before.hung[change.slot] == change.was
     and after == change.before.hung.with_item_at(change.slot, after[change.slot])
@@ -40,8 +39,7 @@ spec fn is_step(change: Change, plan: Plan, after: [Size?]) -> Bool {
 
 // `changes` carries on from `kept`, which led to `earlier`, so undoing the rest would restore that.
 spec fn follows(changes: [Change], plan: Plan, kept: [Change], earlier: Plan) -> Bool {
-  identical(plan.works, earlier.works)
-    and identical(plan.slots, earlier.slots)
+  plan.has_same_works_and_slots(earlier)
     and lead_to(changes, plan)
     and kept.size <= changes.size
     and every count in 0..=kept.size {
@@ -52,7 +50,7 @@ spec fn follows(changes: [Change], plan: Plan, kept: [Change], earlier: Plan) ->
 // Returns whether it filled any.
 pub fn fill(edit plan: Plan) -> Bool {
   claim terminates
-  claim identical(plan.works, old plan.works) and identical(plan.slots, old plan.slots)
+  claim plan.has_same_works_and_slots(old plan)
   claim keeps_filled(old plan.hung, plan.hung)
   claim if result { plan.gap_count() < (old plan).gap_count() } else { plan.hung == old plan.hung }
 
@@ -91,7 +89,7 @@ fn changes_often(plan: Plan, slot: Size) -> Bool {
 // Stays that can't be split or made longer may all have to shift, which a chain of moves seldom
 // finds.
 fn fill_by_rehanging(edit plan: Plan) -> Bool {
-  claim identical(plan.works, old plan.works) and identical(plan.slots, old plan.slots)
+  claim plan.has_same_works_and_slots(old plan)
   claim keeps_filled(old plan.hung, plan.hung)
   claim if result { plan.gap_count() < (old plan).gap_count() } else { plan.hung == old plan.hung }
 
@@ -108,7 +106,7 @@ fn fill_by_rehanging(edit plan: Plan) -> Bool {
 // was.
 fn rehang(edit plan: Plan, gap: Size) -> Bool {
   require gap < plan.slots.size and plan.hung[gap] is none
-  claim identical(plan.works, old plan.works) and identical(plan.slots, old plan.slots)
+  claim plan.has_same_works_and_slots(old plan)
   claim keeps_filled(old plan.hung, plan.hung)
   claim if result { plan.gap_count() < (old plan).gap_count() } else { plan.hung == old plan.hung }
 

@@ -218,15 +218,17 @@ pub spec fn keeps_filled(before: [Size?], after: [Size?]) -> Bool {
 
 pub spec fn Plan.gap_count(self) -> Int { @hung.count(chosen => chosen is none) }
 
-// `other` is for the same works and slots. Like any plan, it keeps every rule.
-pub spec fn Plan.has_alternative(self, other: Plan) -> Bool {
+// Only what hangs where may differ. Like any plan, `other` keeps every rule.
+pub spec fn Plan.has_same_works_and_slots(self, other: Plan) -> Bool {
   identical(other.works, @works) and identical(other.slots, @slots)
 }
 
 // The slot is empty, though some plan fills it along with all those that are filled.
 pub spec fn Plan.is_needless_gap(self, slot: Size) -> Bool {
   slot < @slots.size and @hung[slot] is none and any other: Plan {
-    @has_alternative(other) and keeps_filled(@hung, other.hung) and other.hung[slot] is not none
+    @has_same_works_and_slots(other)
+      and keeps_filled(@hung, other.hung)
+      and other.hung[slot] is not none
   }
 }
 
@@ -364,7 +366,7 @@ pub fn Plan.could_follow(self, earlier: [Size], slot: Size, work: Size) -> Bool 
 pub fn Plan.might_hang(self, slot: Size, work: Size) -> Bool {
   proved require is_in_date_order(@works, @slots) and slot < @slots.size
   claim every other: Plan {
-    if @has_alternative(other) and other.hung[slot] == work { result }
+    if @has_same_works_and_slots(other) and other.hung[slot] == work { result }
   } by {
     fits_alone_or_stayed_up(self, other, slot, work)
   }
@@ -507,7 +509,7 @@ fn Plan.shows(self, work: Size, day: Int) -> Bool {
 pub fn Plan.try_hang(edit self, slot: Size, work: Size) -> Bool {
   require slot < @slots.size and work < @works.size
   proved require @slots[slot].choices.has(work)
-  claim identical(@works, old @works) and identical(@slots, old @slots)
+  claim @has_same_works_and_slots(old self)
   claim result == old @is_free(work, slot)
   claim @hung == if result { (old @hung).with_item_at(slot, work) } else { old @hung }
 
@@ -523,7 +525,7 @@ pub fn Plan.try_hang(edit self, slot: Size, work: Size) -> Bool {
 // Empties the slot, unless that would interrupt its work. Returns whether it did.
 pub fn Plan.try_take_down(edit self, slot: Size) -> Bool {
   require slot < @slots.size
-  claim identical(@works, old @works) and identical(@slots, old @slots)
+  claim @has_same_works_and_slots(old self)
   claim result == old @could_empty(slot)
   claim @hung == if result { (old @hung).with_item_at(slot, none) } else { old @hung }
 
@@ -536,9 +538,9 @@ pub fn Plan.try_take_down(edit self, slot: Size) -> Bool {
 
 // Undoes a change to the slot. There's nothing to check, since `before` kept the rules.
 pub fn Plan.go_back(edit self, slot: Size, was: Size?, before: ProofOnly<Plan>) {
-  proved require slot < @slots.size and @has_alternative(before)
+  proved require slot < @slots.size and @has_same_works_and_slots(before)
   proved require before.hung == @hung.with_item_at(slot, was)
-  claim identical(@works, old @works) and identical(@slots, old @slots) and @hung == before.hung
+  claim @has_same_works_and_slots(old self) and @hung == before.hung
 
   put(edit @hung, edit @held_in, slot, was)
 }
@@ -604,7 +606,7 @@ pub spec fn Plan.is_handed_over(
 
 pub spec fn Plan.could_hand_over(self, opening: Size, days: Span, heir: Size) -> Bool {
   any other: Plan {
-    @has_alternative(other) and @is_handed_over(other.hung, opening, days, heir)
+    @has_same_works_and_slots(other) and @is_handed_over(other.hung, opening, days, heir)
   }
 }
 
@@ -613,7 +615,7 @@ pub spec fn Plan.could_hand_over(self, opening: Size, days: Span, heir: Size) ->
 pub fn Plan.try_hand_over(edit self, opening: Size, days: Span, heir: Size) -> Bool {
   require heir < @works.size
   proved require @is_dark_stay(opening, days) and @hung[opening] != heir
-  claim identical(@works, old @works) and identical(@slots, old @slots)
+  claim @has_same_works_and_slots(old self)
   claim result == old @could_hand_over(opening, days, heir)
   claim if result {
     (old self).is_handed_over(@hung, opening, days, heir)
@@ -628,7 +630,9 @@ pub fn Plan.try_hand_over(edit self, opening: Size, days: Span, heir: Size) -> B
     and handling.objection(@works[heir], @spells_of(heir), stay) is none
 
   prove every other: Plan {
-    if @has_alternative(other) and @is_handed_over(other.hung, opening, days, heir) { is_free }
+    if @has_same_works_and_slots(other) and @is_handed_over(other.hung, opening, days, heir) {
+      is_free
+    }
   } by {
     the_heir_has_room(self, other, opening, days, work, heir)
     only_the_heir_can_object(self, other.hung, opening, days, work, heir)

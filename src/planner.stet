@@ -103,7 +103,7 @@ spec fn is_no_worse(before: Plan, after: Plan) -> Bool {
 // choices are tried before any second choice, so a work isn't used up as a substitute when another
 // position wants it most.
 fn settle(edit plan: Plan, ranking: Ranking) -> Bool {
-  claim identical(plan.works, old plan.works) and identical(plan.slots, old plan.slots)
+  claim plan.has_same_works_and_slots(old plan)
   claim is_settled(plan) and is_no_worse(old plan, plan)
   claim plan.gap_count() <= (old plan).gap_count()
   claim if result {
@@ -143,7 +143,7 @@ spec fn is_rank_settled(plan: Plan, ranking: Ranking, rank: Int) -> Bool {
 // Gives each slot its choice of this rank, if that's a step up and it's free. Returns whether any
 // slot changed.
 fn promote(edit plan: Plan, ranking: Ranking, rank: Size) -> Bool {
-  claim identical(plan.works, old plan.works) and identical(plan.slots, old plan.slots)
+  claim plan.has_same_works_and_slots(old plan)
   claim result or (identical(plan, old plan) and is_rank_settled(plan, ranking, rank))
   claim is_no_worse(old plan, plan)
     and total_rank(plan, ranking) + Int(result) <= total_rank(old plan, ranking)

@@ -9,7 +9,7 @@ import ./plan { Plan, fits_after_earlier_slots, is_in_date_order, keeps_filled }
 
 pub fn fill(edit plan: Plan) {
   proved require is_in_date_order(plan.works, plan.slots)
-  claim identical(plan.works, old plan.works) and identical(plan.slots, old plan.slots)
+  claim plan.has_same_works_and_slots(old plan)
   claim keeps_filled(old plan.hung, plan.hung)
   claim every slot in 0..plan.slots.size {
     if is_in_small_group(plan.slots, slot) { not plan.is_needless_gap(slot) }
@@ -33,7 +33,7 @@ pub fn fill(edit plan: Plan) {
 // A group that can't be any fuller is left just as it is.
 fn fill_group(edit plan: Plan, group: [Size]) {
   proved require can_search(plan, group)
-  claim identical(plan.works, old plan.works) and identical(plan.slots, old plan.slots)
+  claim plan.has_same_works_and_slots(old plan)
   claim keeps_filled(old plan.hung, plan.hung)
   claim every slot in group { not plan.is_needless_gap(slot) }
 
@@ -166,7 +166,7 @@ fn filled_in(plan: Plan, group: [Size]) -> Subset {
 // Works come down from the last day and go up from the first, so no stay is split on the way.
 fn rehang(edit plan: Plan, group: [Size], shares: [Share]) {
   proved require can_search(plan, group)
-  claim identical(plan.works, old plan.works) and identical(plan.slots, old plan.slots)
+  claim plan.has_same_works_and_slots(old plan)
   claim every slot in 0..plan.slots.size {
     group.has(slot) or plan.hung[slot] == old plan.hung[slot]
   }
@@ -183,7 +183,7 @@ fn rehang(edit plan: Plan, group: [Size], shares: [Share]) {
 }
 
 fn hang_in(edit plan: Plan, slots: [Size], work: Size) {
-  claim identical(plan.works, old plan.works) and identical(plan.slots, old plan.slots)
+  claim plan.has_same_works_and_slots(old plan)
   claim every slot, chosen in plan.hung {
     if slots.has(slot) { chosen == work } else { chosen == old plan.hung[slot] }
   }

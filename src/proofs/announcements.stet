@@ -2,7 +2,7 @@ part of announcements
 
 // Only the first `count` slots have been filled, and `other` has the same works in them.
 spec fn is_start_of(plan: Plan, other: Plan, count: Int) -> Bool {
-  plan.has_alternative(other) and every at, chosen in plan.hung {
+  plan.has_same_works_and_slots(other) and every at, chosen in plan.hung {
     chosen is none or (at < count and other.hung[at] == chosen)
   }
 }
@@ -22,7 +22,7 @@ spec fn is_whole_way(plan: Plan, way: [Size], slot: Size, work: Size) -> Bool {
 }
 
 spec fn has_taken(before: Plan, now: Plan, steps: [Size], work: Size) -> Bool {
-  before.has_alternative(now) and every at, chosen in now.hung {
+  before.has_same_works_and_slots(now) and every at, chosen in now.hung {
     if steps.has(at) { chosen == work } else { chosen == before.hung[at] }
   }
 }

@@ -23,7 +23,7 @@ spec fn has_fewer_stays(before: Plan, after: Plan) -> Bool {
 
 spec fn is_handover(before: Plan, after: Plan, opening: Size, days: Span, heir: Size) -> Bool {
   opening < before.slots.size
-    and before.has_alternative(after)
+    and before.has_same_works_and_slots(after)
     and before.is_dark_stay(opening, days)
     and before.is_handed_over(after.hung, opening, days, heir)
 }

@@ -55,7 +55,7 @@ pub proof fn fits_after_earlier_slots(
   slot: Size,
   work: Size,
 ) {
-  require plan.has_alternative(other) and is_in_date_order(plan.works, plan.slots)
+  require plan.has_same_works_and_slots(other) and is_in_date_order(plan.works, plan.slots)
   require holds(other.hung, slot, work) and earlier.strictly_sorted((a, b) => a < b)
   require every at: Size {
     earlier.has(at) == (at < slot and holds(other.hung, at, work))
@@ -100,7 +100,7 @@ pub proof fn fits_after_earlier_slots(
 }
 
 proof fn fits_alone_or_stayed_up(plan: Plan, other: Plan, slot: Size, work: Size) {
-  require plan.has_alternative(other) and is_in_date_order(plan.works, plan.slots)
+  require plan.has_same_works_and_slots(other) and is_in_date_order(plan.works, plan.slots)
   require holds(other.hung, slot, work)
 
   spec start = plan.slots[0].display.days.first
@@ -127,7 +127,7 @@ proof fn fits_alone_or_stayed_up(plan: Plan, other: Plan, slot: Size, work: Size
 
 // A work can have a slot that another plan gives it, when it has only some of the earlier ones.
 pub proof fn is_free_unless_resting(plan: Plan, other: Plan, slot: Size, work: Size) {
-  require plan.has_alternative(other) and is_in_date_order(plan.works, plan.slots)
+  require plan.has_same_works_and_slots(other) and is_in_date_order(plan.works, plan.slots)
   require holds(other.hung, slot, work) and plan.hung[slot] is none
   require every at, chosen in plan.hung {
     if chosen == work { at < slot and other.hung[at] == work }
@@ -324,13 +324,15 @@ proof fn the_heir_has_room(
   work: Size,
   heir: Size,
 ) {
-  require plan.has_alternative(other) and is_handover(plan, other.hung, opening, days, work, heir)
+  require plan.has_same_works_and_slots(other)
+    and is_handover(plan, other.hung, opening, days, work, heir)
   claim has_room_for_stay(plan, days, work, heir)
 
   a_handover_moves_no_light(plan, other.hung, opening, days, work, heir)
 }
 
 proof fn is_a_possible_handover(plan: Plan, other: Plan, opening: Size, days: Span, heir: Size) {
-  require plan.has_alternative(other) and plan.is_handed_over(other.hung, opening, days, heir)
+  require plan.has_same_works_and_slots(other)
+    and plan.is_handed_over(other.hung, opening, days, heir)
   claim plan.could_hand_over(opening, days, heir)
 }

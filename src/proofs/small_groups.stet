@@ -49,7 +49,7 @@ spec fn has_every_option(
   options: [Subset],
 ) -> Bool {
   every other: Plan {
-    if plan.has_alternative(other) {
+    if plan.has_same_works_and_slots(other) {
       options.has(held_by(other.hung, group, count, work, work + 1))
     }
   }
@@ -64,7 +64,7 @@ proof fn next_slot_fits(
   work: Size,
 ) {
   require can_search(plan, group) and at < group.size
-  require plan.has_alternative(other) and other.hung[group[at]] == work
+  require plan.has_same_works_and_slots(other) and other.hung[group[at]] == work
   require are_members(earlier, group, group.size, held_by(other.hung, group, at, work, work + 1))
   claim plan.is_free_after(earlier, group[at], work)
 
@@ -88,7 +88,7 @@ spec fn leads_on_in(
   work: Size,
 ) -> Bool {
   at < group.size
-    and plan.has_alternative(other)
+    and plan.has_same_works_and_slots(other)
     and has_one_of(other.hung, group[at], work, work + 1)
     and option == held_by(other.hung, group, at, work, work + 1)
 }
@@ -101,7 +101,7 @@ spec fn leads_on(plan: Plan, group: [Size], option: Subset, at: Size, work: Size
 // Whatever any plan fills with the first `works` works, the covers can fill.
 spec fn covers_every_plan(plan: Plan, group: [Size], works: Int, covers: Covers) -> Bool {
   every other: Plan {
-    if plan.has_alternative(other) {
+    if plan.has_same_works_and_slots(other) {
       covers.can_fill(held_by(other.hung, group, group.size, 0, works))
     }
   }
@@ -109,7 +109,7 @@ spec fn covers_every_plan(plan: Plan, group: [Size], works: Int, covers: Covers)
 
 spec fn is_never_in(plan: Plan, slot: Size, work: Size) -> Bool {
   every other: Plan {
-    if plan.has_alternative(other) { not has_one_of(other.hung, slot, work, work + 1) }
+    if plan.has_same_works_and_slots(other) { not has_one_of(other.hung, slot, work, work + 1) }
   }
 }
 
@@ -155,7 +155,7 @@ proof fn every_option_is_added(
   require has_every_option(plan, group, group.size, work, options)
   require every option in options { after.builds_on(before, option) }
   claim every other: Plan {
-    if plan.has_alternative(other) {
+    if plan.has_same_works_and_slots(other) {
       after.can_fill(held_by(other.hung, group, group.size, 0, work + 1))
     }
   } by {
@@ -174,7 +174,7 @@ proof fn a_spare_work_adds_nothing(
   require covers_every_plan(plan, group, work, covers) and are_all_in_need(in_need, group, covers)
   require every slot in in_need { is_never_in(plan, slot, work) }
   claim every other: Plan {
-    if plan.has_alternative(other) {
+    if plan.has_same_works_and_slots(other) {
       covers.can_fill(held_by(other.hung, group, group.size, 0, work + 1))
     }
   } by {
@@ -225,7 +225,7 @@ proof fn fullest_has_no_needless_gap(plan: Plan, group: [Size], covers: Covers, 
   claim every slot in group { not plan.is_needless_gap(slot) }
 
   prove every other: Plan {
-    if plan.has_alternative(other) and keeps_filled(plan.hung, other.hung) {
+    if plan.has_same_works_and_slots(other) and keeps_filled(plan.hung, other.hung) {
       every slot in group { other.hung[slot] is none or plan.hung[slot] is not none }
     }
   } by {
