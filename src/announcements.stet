@@ -6,6 +6,7 @@ import ./handling { all_spells, is_at, is_on_show }
 import ./museum { Mistake }
 import ./plan { Plan, Slot, is_free_unless_resting, is_in_date_order, keeps_filled, planned_spells }
 import ./reasons { why_not }
+import ./staying_up { has_no_stay_from, is_on_the_way, way_to }
 import ./work { Work }
 
 pub spec fn has_all_announced(plan: Plan) -> Bool {
@@ -58,7 +59,7 @@ fn hang(edit plan: Plan, slot: Size, work: Size) {
   }
 
   spec before = plan
-  way = plan.way_to(slot, work) + [slot]
+  way = way_to(plan, slot, work) + [slot]
   prove every other: Plan {
     if is_next_in(before, other, slot, work) { is_whole_way(before, way, slot, work) }
   } by {

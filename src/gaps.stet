@@ -4,6 +4,7 @@ import ./covers { largest_group }
 import ./days { Span }
 import ./handling { Spell }
 import ./plan { Plan, keeps_filled }
+import ./staying_up { way_to }
 
 // Short chains of moves are tried first, since each move may cost a position a higher choice.
 const chain_lengths = [1, 2, 4, 16, 256]
@@ -346,7 +347,7 @@ fn Pass.try_carry_on(edit self, edit plan: Plan, slot: Size, work: Size) -> Bool
   }
 
   if plan.is_planned_during(work, plan.slots[slot].display.days) { return false }
-  way = plan.way_to(slot, work)
+  way = way_to(plan, slot, work)
   if not way.is_empty() and not might_stay_up(plan, way, slot, work) { return false }
 
   start = @changes.size

@@ -190,6 +190,8 @@ pub fn Plan.wanting(self, work: Size) -> [Size] {
     if @slots[slot].choices.has(work) { result.has(slot) }
   }
 
+  claim result.strictly_sorted((a, b) => a < b)
+
   @wanted_in[work]
 }
 
@@ -381,96 +383,6 @@ pub spec fn Plan.spells(self, work: Size) -> [Spell] {
   } else {
     []
   }
-}
-
-// The work is never at the slot's position, from the day that `start` begins.
-pub spec fn Plan.has_no_stay_from(self, start: Size, slot: Size, work: Size) -> Bool {
-  start < @slots.size and slot < @slots.size and every day: Int {
-    if is_at(@spells(work), @slots[slot].spell().place, day) {
-      day < @slots[start].display.days.first
-    }
-  }
-}
-
-// `step` lies between the work's last stay at this position and the slot, too near for it to rest.
-pub spec fn Plan.is_on_the_way(self, step: Size, slot: Size, work: Size) -> Bool {
-  if step >= @slots.size or slot >= @slots.size or work >= @works.size { return false }
-  goal = @slots[slot].spell()
-  between = @slots[step].spell()
-  @slots[step].choices.has(work)
-    and between.place == goal.place
-    and between.days.first < goal.days.first
-    and @has_no_stay_from(step, slot, work)
-    and any day in goal.days.first - @works[work].rest_days..goal.days.first {
-      is_at(@spells(work), goal.place, day)
-    }
-}
-
-// A work that has a stay at this position, too near to rest, could still have the slot by staying
-// up. Returns the slots that it would take on the way, working outward from the stay.
-pub fn Plan.way_to(self, slot: Size, work: Size) -> List<Size> {
-  claim every step in result { step < @slots.size and @slots[step].choices.has(work) }
-  claim if is_in_date_order(@works, @slots) and @has_no_stay_from(slot, slot, work) {
-    result.strictly_sorted((a, b) => a < b)
-      and every step: Size { result.has(step) == @is_on_the_way(step, slot, work) }
-  }
-
-  if @works[work].rest_days == 0 { return [] }
-  goal = @slots[slot].spell()
-  near = @spells_of(work).filter(spell => {
-    spell.days.days_between(goal.days) < @works[work].rest_days and spell.place == goal.place
-  })
-
-  from = near.map(spell => spell.days.last).filter(day => day < goal.days.first).max()
-  to = near.map(spell => spell.days.first).filter(day => day > goal.days.last).min()
-  prove every spell in near {
-    if @has_no_stay_from(slot, slot, work) { spell.days.last < goal.days.first }
-  } by {
-    prove is_at(@spells(work), goal.place, spell.days.last)
-  }
-
-  prove if @has_no_stay_from(slot, slot, work) { to is none }
-  prove if from is some(day) {
-    is_at(@spells(work), goal.place, day)
-      and goal.days.first - @works[work].rest_days <= day < goal.days.first
-  }
-
-  prove every day in goal.days.first - @works[work].rest_days..goal.days.first {
-    if @has_no_stay_from(slot, slot, work) and is_at(@spells(work), goal.place, day) {
-      from is some(last) and day <= last
-    }
-  }
-
-  @wanted_between(work, goal.place, from else goal.days.first, goal.days.first)
-    + @wanted_between(work, goal.place, goal.days.last, to else goal.days.last).reversed()
-}
-
-fn Plan.wanted_between(self, work: Size, place: Place?, after: Int, before: Int) -> List<Size> {
-  claim every slot in result { slot < @slots.size and @slots[slot].choices.has(work) }
-  claim result.strictly_sorted((a, b) => a < b)
-  claim if is_in_date_order(@works, @slots) {
-    every at, slot in @slots {
-      result.has(at)
-        == (slot.choices.has(work)
-          and after < slot.display.days.first < before
-          and slot.spell().place == place)
-    }
-  }
-
-  wanted = @wanted_in[work]
-  later = wanted[wanted.partition_point(slot => @slots[slot].display.days.first <= after)..]
-
-  // The second search needs its slots in order of date too.
-  prove if is_in_date_order(@works, @slots) {
-    every at, slot in later {
-      every earlier in 0..at {
-        @slots[later[earlier]].display.days.first <= @slots[slot].display.days.first
-      }
-    }
-  }
-
-  between = later[..later.partition_point(slot => @slots[slot].display.days.first < before)]
-  between.filter(slot => @slots[slot].spell().place == place)
 }
 
 spec fn Plan.is_needed_for_stay(self, slot: Size) -> Bool {

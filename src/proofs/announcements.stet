@@ -17,7 +17,7 @@ spec fn is_next_in(plan: Plan, other: Plan, slot: Size, work: Size) -> Bool {
 
 spec fn is_whole_way(plan: Plan, way: [Size], slot: Size, work: Size) -> Bool {
   way.strictly_sorted((a, b) => a < b) and every step: Size {
-    way.has(step) == (step == slot or plan.is_on_the_way(step, slot, work))
+    way.has(step) == (step == slot or is_on_the_way(plan, step, slot, work))
   }
 }
 
@@ -29,7 +29,7 @@ spec fn has_taken(before: Plan, now: Plan, steps: [Size], work: Size) -> Bool {
 
 proof fn no_stay_comes_later(plan: Plan, other: Plan, slot: Size, work: Size) {
   require is_next_in(plan, other, slot, work)
-  claim plan.has_no_stay_from(slot, slot, work)
+  claim has_no_stay_from(plan, slot, slot, work)
 
   spec goal = plan.slots[slot].spell()
 
@@ -51,7 +51,7 @@ proof fn places_agree(plan: Plan, other: Plan, slot: Size, work: Size) {
 
 proof fn the_way_is_forced(plan: Plan, other: Plan, step: Size, slot: Size, work: Size) {
   require is_next_in(plan, other, slot, work)
-  require plan.is_on_the_way(step, slot, work)
+  require is_on_the_way(plan, step, slot, work)
   claim other.hung[step] == work
 
   spec goal = plan.slots[slot].spell()
@@ -72,7 +72,7 @@ proof fn the_way_is_unbroken(
   shown: Int,
 ) {
   require is_next_in(plan, other, slot, work)
-  require step < plan.slots.size and plan.has_no_stay_from(step, slot, work)
+  require step < plan.slots.size and has_no_stay_from(plan, step, slot, work)
 
   spec goal = plan.slots[slot].spell()
   spec eve = plan.slots[step].display.days.first - 1
@@ -81,7 +81,7 @@ proof fn the_way_is_unbroken(
     and goal.days.first - plan.works[work].rest_days <= shown <= eve < goal.days.first
 
   claim is_on_show(plan.spells(work), eve) or any earlier in 0..step {
-    plan.is_on_the_way(earlier, slot, work) and plan.slots[earlier].display.days.has(eve)
+    is_on_the_way(plan, earlier, slot, work) and plan.slots[earlier].display.days.has(eve)
   }
 
   prove handling.allows(plan.works[work], other.spells(work), goal)
@@ -93,7 +93,7 @@ proof fn the_way_is_unbroken(
       if other.hung[at] == work
           and held.spell().place == goal.place
           and held.display.days.has(eve) {
-        at < step and plan.is_on_the_way(at, slot, work)
+        at < step and is_on_the_way(plan, at, slot, work)
       }
     } by {
       prove plan.hung[at] != work
@@ -126,7 +126,7 @@ proof fn next_step_is_free(
     if taken != slot { the_way_is_forced(before, other, taken, slot, work) }
   }
 
-  prove before.has_no_stay_from(step, slot, work)
+  prove has_no_stay_from(before, step, slot, work)
   prove every held in 0..before.slots.size {
     if before.hung[held] == work { held < step }
   } by {
@@ -137,7 +137,7 @@ proof fn next_step_is_free(
   }
 
   prove every earlier in 0..step {
-    if before.is_on_the_way(earlier, slot, work) { now.hung[earlier] == work }
+    if is_on_the_way(before, earlier, slot, work) { now.hung[earlier] == work }
   }
 
   prove every shown in goal.days.first - rest_days..first {
