@@ -339,44 +339,6 @@ pub fn Plan.objection(self, slot: Size, work: Size) -> Objection? {
   handling.objection(@works[work], @spells_of(work), @slots[slot].spell())
 }
 
-// The work could have the slot, if it had no others but these earlier ones.
-pub spec fn Plan.is_free_after(self, earlier: [Size], slot: Size, work: Size) -> Bool {
-  opaque
-  slot < @slots.size
-    and work < @works.size
-    and every other in earlier { other < @slots.size }
-    and @slots[slot].choices.has(work)
-    and allows(
-      @works[work],
-      all_spells(@works[work], earlier.map(other => @slots[other].spell())),
-      @slots[slot].spell(),
-    )
-    and @works[work].fits(earlier.map(other => @slots[other].display), @slots[slot].display)
-}
-
-pub fn Plan.could_follow(self, earlier: [Size], slot: Size, work: Size) -> Bool {
-  claim result == @is_free_after(earlier, slot, work)
-
-  if not @slots[slot].choices.has(work) { return false }
-  spells = handling.spells_of(@works[work], earlier.map(other => @slots[other].spell()))
-  handling.objection(@works[work], spells, @slots[slot].spell()) is none
-    and @works[work].can_take(earlier.map(other => @slots[other].display), @slots[slot].display)
-}
-
-// This is only false if no plan has the work in the slot. One that can't have the slot alone could
-// only reach it by staying up, from before the plan begins.
-pub fn Plan.might_hang(self, slot: Size, work: Size) -> Bool {
-  proved require is_in_date_order(@works, @slots) and slot < @slots.size
-  claim every other: Plan {
-    if @has_same_works_and_slots(other) and other.hung[slot] == work { result }
-  } by {
-    fits_alone_or_stayed_up(self, other, slot, work)
-  }
-
-  @could_follow([], slot, work)
-    or handling.is_up_at(@works[work], @slots[slot].wall.place(), @slots[0].display.days.first - 1)
-}
-
 pub spec fn Plan.spells(self, work: Size) -> [Spell] {
   if work < @works.size {
     all_spells(@works[work], planned_spells(@slots, @hung, work))

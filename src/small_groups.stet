@@ -5,7 +5,10 @@ part proofs/small_groups
 
 import ./covers { Covers, Share, Subset, includes, largest_group, only }
 import ./groups { is_in_small_group, is_small_group, small_group_of }
-import ./plan { Plan, fits_after_earlier_slots, is_in_date_order, keeps_filled }
+import ./handling
+import ./plan {
+  Plan, fits_after_earlier_slots, fits_alone_or_stayed_up, is_in_date_order, keeps_filled,
+}
 
 pub fn fill(edit plan: Plan) {
   proved require is_in_date_order(plan.works, plan.slots)
@@ -87,7 +90,38 @@ fn might_hang_in_any(plan: Plan, slots: [Size], work: Size) -> Bool {
     and every slot in slots { slot < plan.slots.size }
   claim result or every slot in slots { is_never_in(plan, slot, work) }
 
-  slots.any(slot => plan.might_hang(slot, work))
+  slots.any(slot => might_hang(plan, slot, work))
+}
+
+// This is only false if no plan has the work in the slot. One that can't have the slot alone could
+// only reach it by staying up, from before the plan begins.
+fn might_hang(plan: Plan, slot: Size, work: Size) -> Bool {
+  proved require is_in_date_order(plan.works, plan.slots) and slot < plan.slots.size
+  claim every other: Plan {
+    if plan.has_same_works_and_slots(other) and other.hung[slot] == work { result }
+  } by {
+    fits_alone_or_stayed_up(plan, other, slot, work)
+  }
+
+  could_follow(plan, [], slot, work)
+    or handling.is_up_at(
+      plan.works[work],
+      plan.slots[slot].wall.place(),
+      plan.slots[0].display.days.first - 1,
+    )
+}
+
+// Whether the work could have the slot, if it had no others but these earlier ones.
+fn could_follow(plan: Plan, earlier: [Size], slot: Size, work: Size) -> Bool {
+  claim result == plan.is_free_after(earlier, slot, work)
+
+  if not plan.slots[slot].choices.has(work) { return false }
+  spells = handling.spells_of(plan.works[work], earlier.map(other => plan.slots[other].spell()))
+  handling.objection(plan.works[work], spells, plan.slots[slot].spell()) is none
+    and plan.works[work].can_take(
+      earlier.map(other => plan.slots[other].display),
+      plan.slots[slot].display,
+    )
 }
 
 // Returns each subset of the group that the work could have, all together.
@@ -100,7 +134,7 @@ fn options_for(plan: Plan, group: [Size], work: Size) -> List<Subset> {
   for at, slot in group {
     invariant has_every_option(plan, group, at, work, options)
 
-    if plan.might_hang(slot, work) { options.append(extended(plan, group, options, at, work)) }
+    if might_hang(plan, slot, work) { options.append(extended(plan, group, options, at, work)) }
   }
 
   options
@@ -128,7 +162,7 @@ fn extended(plan: Plan, group: [Size], options: [Subset], at: Size, work: Size) 
       next_slot_fits(plan, other, group, earlier, at, work)
     }
 
-    if plan.could_follow(earlier, group[at], work) { longer.push(option | only(at)) }
+    if could_follow(plan, earlier, group[at], work) { longer.push(option | only(at)) }
   }
 
   longer

@@ -47,6 +47,21 @@ proof fn coming_down(plan: Plan, slot: Size, work: Size) {
   handling.only_an_interruption_matters(plan.works[work], fewer, more, plan.slots[slot].spell())
 }
 
+// The work could have the slot, if it had no others but these earlier ones.
+pub spec fn Plan.is_free_after(self, earlier: [Size], slot: Size, work: Size) -> Bool {
+  opaque
+  slot < @slots.size
+    and work < @works.size
+    and every other in earlier { other < @slots.size }
+    and @slots[slot].choices.has(work)
+    and allows(
+      @works[work],
+      all_spells(@works[work], earlier.map(other => @slots[other].spell())),
+      @slots[slot].spell(),
+    )
+    and @works[work].fits(earlier.map(other => @slots[other].display), @slots[slot].display)
+}
+
 // Any plan can be built up in order of date, so trying the slots in that order misses none.
 pub proof fn fits_after_earlier_slots(
   plan: Plan,
@@ -99,7 +114,7 @@ pub proof fn fits_after_earlier_slots(
   prove plan.works[work].fits(displays, plan.slots[slot].display)
 }
 
-proof fn fits_alone_or_stayed_up(plan: Plan, other: Plan, slot: Size, work: Size) {
+pub proof fn fits_alone_or_stayed_up(plan: Plan, other: Plan, slot: Size, work: Size) {
   require plan.has_same_works_and_slots(other) and is_in_date_order(plan.works, plan.slots)
   require holds(other.hung, slot, work)
 
