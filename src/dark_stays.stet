@@ -1,10 +1,9 @@
 // Any work has the light to hang while its gallery is closed, but it would be handled for nothing.
-import ./handling { Place, all_spells, is_at }
-import ./plan { Plan, is_in_date_order, slots_make_up_the_stay }
-
 part proofs/dark_stays
 
 import ./days { Span }
+import ./handling { Place, all_spells, is_at }
+import ./plan { Plan, is_in_date_order, slots_make_up_the_stay }
 
 // No work hangs only in the dark where the one before or after it could take its place.
 pub spec fn has_no_needless_dark_stay(plan: Plan) -> Bool {
@@ -68,9 +67,24 @@ fn try_give_way(edit plan: Plan, opening: Size) -> Bool {
   claim result == opens_needless_stay(old plan, opening)
   claim if result { has_fewer_stays(old plan, plan) } else { identical(plan, old plan) }
 
-  days = plan.dark_stay_from(opening) else return false
+  days = dark_stay_from(plan, opening) else return false
   try_heir_on(edit plan, opening, days, days.first - 1)
     or try_heir_on(edit plan, opening, days, days.last + 1)
+}
+
+// Returns the days of the stay that opens with the slot, if there is one and it's wholly dark.
+fn dark_stay_from(plan: Plan, opening: Size) -> Span? {
+  require opening < plan.slots.size
+  claim every days: Span { (result == days) == plan.is_dark_stay(opening, days) }
+
+  if not plan.slots[opening].is_dark { return none }
+  work = try plan.hung[opening]
+  days = handling.stay_of(plan.spells_of(work), plan.slots[opening].spell())
+  is_dark = days.first == plan.slots[opening].display.days.first
+    and plan.works[work].commitment_during(days) is none
+    and plan.slots_during(work, days).all(slot => plan.slots[slot].is_dark)
+
+  if is_dark { days } else { none }
 }
 
 fn try_heir_on(edit plan: Plan, opening: Size, days: Span, day: Int) -> Bool {
@@ -84,11 +98,19 @@ fn try_heir_on(edit plan: Plan, opening: Size, days: Span, day: Int) -> Bool {
     invariant identical(plan, old plan)
     invariant every tried in choices[..at] { not is_heir_on(old plan, opening, days, day, tried) }
 
-    if plan.has_at(heir, opening, day) and plan.try_hand_over(opening, days, heir) {
+    if has_at(plan, heir, opening, day) and plan.try_hand_over(opening, days, heir) {
       proof two_stays_become_one(old plan, plan, opening, days, day, heir)
       return true
     }
   }
 
   false
+}
+
+// Whether the work is at the slot's position on that day, by `hung` or by the plan.
+fn has_at(plan: Plan, work: Size, slot: Size, day: Int) -> Bool {
+  claim result == is_at(plan.spells(work), plan.slots[slot].spell().place, day)
+
+  place = plan.slots[slot].spell().place
+  plan.spells_of(work).any(spell => spell.days.has(day) and spell.place == place)
 }

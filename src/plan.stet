@@ -1,6 +1,7 @@
-// A hanging plan that can't break the rules. The planner may try anything, since the only ways to
-// hang a work are `try_hang` and `try_hand_over`.
-part proofs/plan
+// A hanging plan that can't break the rules, so the planner may try anything. It changes in only
+// four ways. `try_hang`, `try_take_down` and `try_hand_over` refuse whatever would break a rule,
+// and `go_back` returns to a plan that kept them all.
+part handover, proofs/handover, proofs/plan
 
 import ./days { Span }
 import ./handling {
@@ -129,17 +130,6 @@ fn put(edit hung: List<Size?>, edit held_in: List<List<Size>>, slot: Size, chose
     edit held = held_in[work]
     held.insert(held.partition_point(other => other < slot), slot)
   }
-}
-
-fn put_all(edit hung: List<Size?>, edit held_in: List<List<Size>>, slots: [Size], work: Size) {
-  proved require are_holders(held_in, hung)
-  claim hung.size == old hung.size and every slot, chosen in hung {
-    if slots.has(slot) { chosen == work } else { chosen == old hung[slot] }
-  }
-
-  claim held_in.size == old held_in.size and are_holders(held_in, hung)
-
-  for slot in slots { put(edit hung, edit held_in, slot, work) }
 }
 
 spec fn exposure_from(slots: [Slot], hung: [Size?], slot: Int, work: Int, window: Span) -> Int {
@@ -275,6 +265,17 @@ pub fn Plan.slots_with(self, work: Size) -> [Size] {
 
   proof same_members_sorted<Int>(@held_in[work], holders, (a, b) => a < b)
   @held_in[work]
+}
+
+pub spec fn Plan.has_during(self, slot: Int, work: Size, days: Span) -> Bool {
+  0 <= slot < @slots.size and @hung[slot] == work and @slots[slot].display.days.overlaps(days)
+}
+
+pub fn Plan.slots_during(self, work: Size, days: Span) -> List<Size> {
+  require work < @works.size
+  claim every slot: Size { result.has(slot) == @has_during(slot, work, days) }
+
+  @slots_with(work).filter(slot => @slots[slot].display.days.overlaps(days))
 }
 
 pub fn Plan.is_planned_during(self, work: Size, days: Span) -> Bool {
@@ -417,152 +418,4 @@ pub fn Plan.go_back(edit self, slot: Size, was: Size?, before: ProofOnly<Plan>) 
   claim @has_same_works_and_slots(old self) and @hung == before.hung
 
   put(edit @hung, edit @held_in, slot, was)
-}
-
-pub spec fn Plan.has_during(self, slot: Int, work: Size, days: Span) -> Bool {
-  0 <= slot < @slots.size and @hung[slot] == work and @slots[slot].display.days.overlaps(days)
-}
-
-fn Plan.slots_during(self, work: Size, days: Span) -> List<Size> {
-  require work < @works.size
-  claim every slot: Size { result.has(slot) == @has_during(slot, work, days) }
-
-  @slots_with(work).filter(slot => @slots[slot].display.days.overlaps(days))
-}
-
-// A stay opens with the slot and lasts for these days, all of which are planned and dark.
-pub spec fn Plan.is_dark_stay(self, opening: Size, days: Span) -> Bool {
-  some(some(work)) = @hung.get(opening) else return false
-  days.first == @slots[opening].display.days.first
-    and is_stay(@spells(work), @slots[opening].spell().place, days)
-    and @works[work].is_uncommitted(days)
-    and every slot in 0..@slots.size {
-      if @has_during(slot, work, days) { @slots[slot].is_dark }
-    }
-}
-
-// Returns the days of the stay that opens with the slot, if there is one and it's wholly dark.
-pub fn Plan.dark_stay_from(self, opening: Size) -> Span? {
-  require opening < @slots.size
-  claim every days: Span { (result == days) == @is_dark_stay(opening, days) }
-
-  if not @slots[opening].is_dark { return none }
-  work = try @hung[opening]
-  days = handling.stay_of(@spells_of(work), @slots[opening].spell())
-  is_dark = days.first == @slots[opening].display.days.first
-    and @works[work].commitment_during(days) is none
-    and @slots_during(work, days).all(slot => @slots[slot].is_dark)
-
-  if is_dark { days } else { none }
-}
-
-// Whether the work is at the slot's position on that day, by `hung` or by the plan.
-pub fn Plan.has_at(self, work: Size, slot: Size, day: Int) -> Bool {
-  claim result == is_at(@spells(work), @slots[slot].spell().place, day)
-
-  place = @slots[slot].spell().place
-  @spells_of(work).any(spell => spell.days.has(day) and spell.place == place)
-}
-
-// `after` has the heir in place of the opening slot's work on these days, and no other change.
-pub spec fn Plan.is_handed_over(
-  self,
-  after: [Size?],
-  opening: Size,
-  days: Span,
-  heir: Size,
-) -> Bool {
-  some(some(work)) = @hung.get(opening) else return false
-  after.size == @hung.size and every slot, chosen in after {
-    if @has_during(slot, work, days) { chosen == heir } else { chosen == @hung[slot] }
-  }
-}
-
-pub spec fn Plan.could_hand_over(self, opening: Size, days: Span, heir: Size) -> Bool {
-  any other: Plan {
-    @has_same_works_and_slots(other) and @is_handed_over(other.hung, opening, days, heir)
-  }
-}
-
-// Gives the heir all of a dark stay, if that keeps every rule. Returns whether it did. It can't go
-// a slot at a time, since a work that has the days on both sides would be short of rest on the way.
-pub fn Plan.try_hand_over(edit self, opening: Size, days: Span, heir: Size) -> Bool {
-  require heir < @works.size
-  proved require @is_dark_stay(opening, days) and @hung[opening] != heir
-  claim @has_same_works_and_slots(old self)
-  claim result == old @could_hand_over(opening, days, heir)
-  claim if result {
-    (old self).is_handed_over(@hung, opening, days, heir)
-  } else {
-    identical(self, old self)
-  }
-
-  work = @hung[opening] else panic("a stay has a work")
-  taken = @slots_during(work, days)
-  stay = Spell { days, place: @slots[opening].wall.place() }
-  is_free = @has_room_in_each(heir, taken)
-    and handling.objection(@works[heir], @spells_of(heir), stay) is none
-
-  prove every other: Plan {
-    if @has_same_works_and_slots(other) and @is_handed_over(other.hung, opening, days, heir) {
-      is_free
-    }
-  } by {
-    the_heir_has_room(self, other, opening, days, work, heir)
-    only_the_heir_can_object(self, other.hung, opening, days, work, heir)
-  }
-
-  if not is_free { return false }
-  put_all(edit @hung, edit @held_in, taken, heir)
-  proof a_handover_moves_no_light(old self, @hung, opening, days, work, heir)
-  proof only_the_heir_can_object(old self, @hung, opening, days, work, heir)
-  proof is_a_possible_handover(old self, self, opening, days, heir)
-  true
-}
-
-fn Plan.has_room_in_each(self, work: Size, slots: [Size]) -> Bool {
-  proved require work < @works.size and every slot in slots { slot < @slots.size }
-  claim result == every slot in slots {
-    @slots[slot].choices.has(work) and @has_room(work, @slots[slot].display)
-  }
-
-  claim if result {
-    every slot in slots {
-      @works[work].windows.reach.contains(@slots[slot].display.days)
-    }
-  }
-
-  displays = @displays_of(work)
-  for at, slot in slots {
-    invariant every done in slots[..at] {
-      @slots[done].choices.has(work)
-        and @has_room(work, @slots[done].display)
-        and @works[work].windows.reach.contains(@slots[done].display.days)
-    }
-
-    if not @slots[slot].choices.has(work) { return false }
-    if not @works[work].can_take(displays, @slots[slot].display) { return false }
-  }
-
-  true
-}
-
-// A change to one slot takes its light from the work that was there, and gives it to the new one.
-proof fn hanging_moves_the_light(slots: [Slot], hung: [Size?], slot: Size, chosen: Size?) {
-  require slot < slots.size == hung.size
-
-  spec after = hung.with_item_at(slot, chosen)
-  claim every work: Size, window: Span {
-    planned_exposure(slots, after, work, window)
-      == planned_exposure(slots, hung, work, window)
-        - exposure_from(slots, hung, slot, work, window)
-        + exposure_from(slots, after, slot, work, window)
-  } by {
-    sum_differs_at(
-      range_list(0, slots.size),
-      slot,
-      at => exposure_from(slots, hung, at, work, window),
-      at => exposure_from(slots, after, at, work, window),
-    )
-  }
 }
