@@ -2,8 +2,9 @@
 // way, since packing displays into allowances is as hard as bin packing.
 import ./covers { largest_group }
 import ./days { Span }
+import ./gaps/undo { UndoLog }
 import ./handling { Spell }
-import ./plan { Plan, keeps_filled }
+import ./plan { Plan, keeps_filled, keeps_filled_except }
 import ./staying_up { way_to }
 
 // Short chains of moves are tried first, since each move may cost a position a higher choice.
@@ -14,39 +15,9 @@ const tries_per_rehang = 1000
 
 const short_period = 21  // days
 
-// What was in a slot before a change. Only the proofs keep the whole plan.
-data Change { slot: Size, was: Size?, before: ProofOnly<Plan> }
-
 // A slot is only refilled once in each pass over the gaps, which keeps a pass from trying every
 // combination of moves. Only one that helped to fill a gap may be used again.
-type Pass { is_visited: List<Bool>, changes: List<Change> = [], tries: Int = 0 }
-
-// What was hung when there had been only `count` of the changes that led to `plan`.
-spec fn hung_after(changes: [Change], plan: Plan, count: Int) -> [Size?] {
-  if 0 <= count < changes.size { changes[count].before.hung } else { plan.hung }
-}
-
-// No change to the plan is missing from the list, so undoing them goes back through valid plans.
-spec fn lead_to(changes: [Change], plan: Plan) -> Bool {
-  every at, change in changes { is_step(change, plan, hung_after(changes, plan, at + 1)) }
-}
-
-spec fn is_step(change: Change, plan: Plan, after: [Size?]) -> Bool {
-  plan.has_same_works_and_slots(change.before)
-    and change.slot < change.before.hung.size == after.size
-    and change.before.hung[change.slot] == change.was
-    and after == change.before.hung.with_item_at(change.slot, after[change.slot])
-}
-
-// `changes` carries on from `kept`, which led to `earlier`, so undoing the rest would restore that.
-spec fn follows(changes: [Change], plan: Plan, kept: [Change], earlier: Plan) -> Bool {
-  plan.has_same_works_and_slots(earlier)
-    and lead_to(changes, plan)
-    and kept.size <= changes.size
-    and every count in 0..=kept.size {
-      hung_after(changes, plan, count) == hung_after(kept, earlier, count)
-    }
-}
+type Pass { is_visited: List<Bool>, log: UndoLog = UndoLog(), tries: Int = 0 }
 
 // Returns whether it filled any.
 pub fn fill(edit plan: Plan) -> Bool {
@@ -64,13 +35,13 @@ pub fn fill(edit plan: Plan) -> Bool {
         plan.hung == old plan.hung
       }
 
-      start = pass.changes.size
+      start = pass.log.size()
       if plan.hung[slot] is not none or not pass.refill(edit plan, slot, moves) { continue }
       has_filled = true
 
       // The rest of this gap may need the same slots, and would otherwise take a pass for each day.
       if changes_often(plan, slot) {
-        for change in pass.changes[start..] { pass.is_visited[change.slot] = false }
+        for changed in pass.log.changed_since(start) { pass.is_visited[changed] = false }
       }
     }
 
@@ -120,29 +91,19 @@ fn rehang(edit plan: Plan, gap: Size) -> Bool {
   }
 
   var pass = Pass { is_visited: [] }
-  if pass.take_down_all(edit plan, slots) and pass.hang_in_turn(edit plan, slots) { return true }
-
-  pass.undo_to(edit plan, 0)
-  false
-}
-
-fn Pass.take_down_all(edit self, edit plan: Plan, slots: [Size]) -> Bool {
-  proved require lead_to(@changes, plan)
-  claim follows(@changes, plan, old @changes, old plan)
-  claim keeps_filled_except(old plan.hung, plan.hung, slots)
-
-  for slot in reverse slots {
-    if not @try_take_down(edit plan, slot) { return false }
+  if pass.log.take_down_all(edit plan, slots) and pass.hang_in_turn(edit plan, slots) {
+    return true
   }
 
-  true
+  pass.log.undo_to(edit plan, 0)
+  false
 }
 
 // Gives each of the slots the best choice that leaves one for all of those after it.
 fn Pass.hang_in_turn(edit self, edit plan: Plan, slots: [Size]) -> Bool {
-  proved require lead_to(@changes, plan)
+  proved require @log.leads_to(plan)
   decreases slots.size
-  claim follows(@changes, plan, old @changes, old plan)
+  claim @log.follows(plan, old @log, old plan)
   claim if result {
     keeps_filled(old plan.hung, plan.hung)
       and every slot in slots { plan.hung.get(slot) is some(some(_)) }
@@ -151,13 +112,13 @@ fn Pass.hang_in_turn(edit self, edit plan: Plan, slots: [Size]) -> Bool {
   slot = slots.first() else return true
   choices = copy plan.slots[slot].choices
   for work in choices {
-    invariant follows(@changes, plan, old @changes, old plan) and plan.hung == old plan.hung
+    invariant @log.follows(plan, old @log, old plan) and plan.hung == old plan.hung
 
     if @tries == tries_per_rehang { return false }
     @tries += 1
-    start = @changes.size
-    if @try_hang(edit plan, slot, work) and @hang_in_turn(edit plan, slots[1..]) { return true }
-    @undo_to(edit plan, start)
+    start = @log.size()
+    if @log.try_hang(edit plan, slot, work) and @hang_in_turn(edit plan, slots[1..]) { return true }
+    @log.undo_to(edit plan, start)
   }
 
   false
@@ -166,9 +127,9 @@ fn Pass.hang_in_turn(edit self, edit plan: Plan, slots: [Size]) -> Bool {
 // Finds a work for an empty slot, or else leaves the plan as it was.
 fn Pass.refill(edit self, edit plan: Plan, slot: Size, moves: Size) -> Bool {
   require slot < plan.slots.size
-  proved require lead_to(@changes, plan)
+  proved require @log.leads_to(plan)
   decreases (moves, 2)
-  claim follows(@changes, plan, old @changes, old plan)
+  claim @log.follows(plan, old @log, old plan)
   claim if result {
     keeps_filled(old plan.hung, plan.hung) and plan.hung[slot] is not none
   } else {
@@ -181,25 +142,25 @@ fn Pass.refill(edit self, edit plan: Plan, slot: Size, moves: Size) -> Bool {
   @is_visited[slot] = true
   choices = copy plan.slots[slot].choices
   for work in choices {
-    if @try_hang(edit plan, slot, work) { return true }
+    if @log.try_hang(edit plan, slot, work) { return true }
   }
 
   if moves == 0 { return false }
   for work in choices {
-    invariant follows(@changes, plan, old @changes, old plan) and plan.hung == old plan.hung
+    invariant @log.follows(plan, old @log, old plan) and plan.hung == old plan.hung
 
     if @try_carry_on(edit plan, slot, work) { return true }
   }
 
   for work in choices {
-    invariant follows(@changes, plan, old @changes, old plan) and plan.hung == old plan.hung
+    invariant @log.follows(plan, old @log, old plan) and plan.hung == old plan.hung
 
-    start = @changes.size
+    start = @log.size()
     if @move_work(edit plan, work, slot, moves) { return true }
 
     // The changes still record the plan from before the attempt.
-    prove hung_after(@changes, plan, start) == old plan.hung
-    @undo_to(edit plan, start)
+    prove @log.hung_after(plan, start) == old plan.hung
+    @log.undo_to(edit plan, start)
   }
 
   false
@@ -227,9 +188,9 @@ fn clashing_slots(plan: Plan, slot: Size, work: Size) -> List<Size> {
 fn Pass.move_work(edit self, edit plan: Plan, work: Size, slot: Size, moves: Size) -> Bool {
   require moves > 0
   proved require slot < plan.slots.size and plan.slots[slot].choices.has(work)
-  proved require lead_to(@changes, plan)
+  proved require @log.leads_to(plan)
   decreases (moves, 1)
-  claim follows(@changes, plan, old @changes, old plan)
+  claim @log.follows(plan, old @log, old plan)
   claim if result {
     keeps_filled(old plan.hung, plan.hung) and plan.hung[slot] is not none
   }
@@ -240,7 +201,7 @@ fn Pass.move_work(edit self, edit plan: Plan, work: Size, slot: Size, moves: Siz
   if not plan.works[work].can_take(displays, plan.slots[slot].display) { return false }
 
   clashing = clashing_slots(plan, slot, work)
-  if @has_visited_any(clashing) or not @take_down_all(edit plan, clashing) { return false }
+  if @has_visited_any(clashing) or not @log.take_down_all(edit plan, clashing) { return false }
   emptied = clashing.reversed()
   if not emptied.is_empty() and @try_carry_on(edit plan, slot, work) {
     return @refill_all(edit plan, emptied, moves)
@@ -252,17 +213,17 @@ fn Pass.move_work(edit self, edit plan: Plan, work: Size, slot: Size, moves: Siz
   spec cleared = plan.hung
   var hopeless = 0
   for skipped in 0..others.size {
-    invariant follows(@changes, plan, old @changes, old plan) and plan.hung == cleared
+    invariant @log.follows(plan, old @log, old plan) and plan.hung == cleared
 
     if @has_visited_any(emptied) { break }
     if skipped < hopeless { continue }
-    start = @changes.size
+    start = @log.size()
     (donors, is_up) = @make_room(edit plan, work, slot, others[skipped..])
     if is_up and @refill_all(edit plan, copy emptied + donors, moves) { return true }
 
     // The changes still record the plan from before the attempt.
-    prove hung_after(@changes, plan, start) == cleared
-    @undo_to(edit plan, start)
+    prove @log.hung_after(plan, start) == cleared
+    @log.undo_to(edit plan, start)
 
     // Fewer donors won't make more room, unless one that's spared is near enough to carry on from.
     if not is_up {
@@ -292,8 +253,8 @@ fn Pass.make_room(
   holders: [Size],
 ) -> (List<Size>, Bool) {
   proved require slot < plan.slots.size and plan.slots[slot].choices.has(work)
-  proved require lead_to(@changes, plan)
-  claim follows(@changes, plan, old @changes, old plan)
+  proved require @log.leads_to(plan)
+  claim @log.follows(plan, old @log, old plan)
   claim if result is (donors, true) {
     keeps_filled_except(old plan.hung, plan.hung, donors) and plan.hung[slot] is not none
   }
@@ -303,7 +264,7 @@ fn Pass.make_room(
     // Only the donors so far have been emptied.
     invariant keeps_filled_except(old plan.hung, plan.hung, donors)
 
-    if @is_visited[holder] or not @try_take_down(edit plan, holder) { break }
+    if @is_visited[holder] or not @log.try_take_down(edit plan, holder) { break }
     donors.push(holder)
     if @try_carry_on(edit plan, slot, work) { return (donors, true) }
   }
@@ -313,9 +274,9 @@ fn Pass.make_room(
 
 fn Pass.refill_all(edit self, edit plan: Plan, slots: [Size], moves: Size) -> Bool {
   require moves > 0
-  proved require lead_to(@changes, plan)
+  proved require @log.leads_to(plan)
   decreases (moves, 0)
-  claim follows(@changes, plan, old @changes, old plan)
+  claim @log.follows(plan, old @log, old plan)
   claim if result {
     keeps_filled(old plan.hung, plan.hung)
       and every slot in slots { plan.hung.get(slot) is some(some(_)) }
@@ -328,18 +289,12 @@ fn Pass.refill_all(edit self, edit plan: Plan, slots: [Size], moves: Size) -> Bo
   true
 }
 
-spec fn keeps_filled_except(before: [Size?], after: [Size?], emptied: [Size]) -> Bool {
-  every slot, chosen in before {
-    chosen is none or after.get(slot) is some(some(_)) or emptied.has(slot)
-  }
-}
-
 // Hangs the work in the slot, and in place of any others between there and a stay that's too near
 // for it to rest. Otherwise it leaves the plan as it was.
 fn Pass.try_carry_on(edit self, edit plan: Plan, slot: Size, work: Size) -> Bool {
   proved require slot < plan.slots.size and plan.slots[slot].choices.has(work)
-  proved require lead_to(@changes, plan)
-  claim follows(@changes, plan, old @changes, old plan)
+  proved require @log.leads_to(plan)
+  claim @log.follows(plan, old @log, old plan)
   claim if result {
     keeps_filled(old plan.hung, plan.hung) and plan.hung[slot] is not none
   } else {
@@ -350,13 +305,13 @@ fn Pass.try_carry_on(edit self, edit plan: Plan, slot: Size, work: Size) -> Bool
   way = way_to(plan, slot, work)
   if not way.is_empty() and not might_stay_up(plan, way, slot, work) { return false }
 
-  start = @changes.size
+  start = @log.size()
   for step in way {
-    if not @try_hang(edit plan, step, work) { break }
+    if not @log.try_hang(edit plan, step, work) { break }
   }
 
-  if @try_hang(edit plan, slot, work) { return true }
-  @undo_to(edit plan, start)
+  if @log.try_hang(edit plan, slot, work) { return true }
+  @log.undo_to(edit plan, start)
   false
 }
 
@@ -373,40 +328,4 @@ fn might_stay_up(plan: Plan, way: [Size], slot: Size, work: Size) -> Bool {
   if handling.objection(plan.works[work], plan.spells_of(work), stay) is not none { return false }
   displays = plan.displays_of(work) + way.map(step => plan.slots[step].display)
   plan.works[work].can_take(displays, goal.display)
-}
-
-fn Pass.try_hang(edit self, edit plan: Plan, slot: Size, work: Size) -> Bool {
-  proved require slot < plan.slots.size and plan.slots[slot].choices.has(work)
-  proved require lead_to(@changes, plan)
-  claim follows(@changes, plan, old @changes, old plan)
-  claim plan.hung == if result { (old plan.hung).with_item_at(slot, work) } else { old plan.hung }
-
-  change = Change { slot, was: plan.hung[slot], before: proof_only(plan) }
-  if not plan.try_hang(slot, work) { return false }
-  @changes.push(change)
-  true
-}
-
-fn Pass.try_take_down(edit self, edit plan: Plan, slot: Size) -> Bool {
-  proved require lead_to(@changes, plan)
-  claim follows(@changes, plan, old @changes, old plan)
-  claim plan.hung == if result { (old plan.hung).with_item_at(slot, none) } else { old plan.hung }
-
-  change = Change { slot, was: plan.hung[slot], before: proof_only(plan) }
-  if not plan.try_take_down(slot) { return false }
-  @changes.push(change)
-  true
-}
-
-fn Pass.undo_to(edit self, edit plan: Plan, size: Size) {
-  proved require size <= @changes.size and lead_to(@changes, plan)
-  claim @changes.size == size and follows(old @changes, old plan, @changes, plan)
-  claim lead_to(@changes, plan)
-
-  while @changes.size > size {
-    invariant @changes.size >= size and lead_to(@changes, plan)
-
-    change = @changes.pop() else panic("there are more than `size`")
-    plan.go_back(change.slot, change.was, change.before)
-  }
 }

@@ -208,6 +208,12 @@ pub spec fn keeps_filled(before: [Size?], after: [Size?]) -> Bool {
     and every slot, chosen in before { chosen is none or after[slot] is not none }
 }
 
+pub spec fn keeps_filled_except(before: [Size?], after: [Size?], emptied: [Size]) -> Bool {
+  every slot, chosen in before {
+    chosen is none or after.get(slot) is some(some(_)) or emptied.has(slot)
+  }
+}
+
 pub spec fn Plan.gap_count(self) -> Int { @hung.count(chosen => chosen is none) }
 
 // Only what hangs where may differ. Like any plan, `other` keeps every rule.
