@@ -43,7 +43,7 @@ fn fill_group(edit plan: Plan, group: [Size]) {
   covers = covers_of(plan, group)
   filled = filled_in(plan, group)
   fullest = covers.fullest(filled)
-  if fullest != filled { rehang(edit plan, group, covers.share_out(fullest)) }
+  if fullest != filled { hang_shares(edit plan, group, covers.share_out(fullest)) }
   prove fills(plan.hung, group, fullest)
   prove every at in 0..group.size {
     if includes(filled, only(at)) { includes(fullest, only(at)) }
@@ -197,8 +197,9 @@ fn filled_in(plan: Plan, group: [Size]) -> Subset {
   filled
 }
 
-// Works come down from the last day and go up from the first, so no stay is split on the way.
-fn rehang(edit plan: Plan, group: [Size], shares: [Share]) {
+// Empties the group, and gives each work its share. Works come down from the last day and go up
+// from the first, so no stay is split on the way.
+fn hang_shares(edit plan: Plan, group: [Size], shares: [Share]) {
   proved require can_search(plan, group)
   claim plan.has_same_works_and_slots(old plan)
   claim every slot in 0..plan.slots.size {
