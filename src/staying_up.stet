@@ -1,6 +1,7 @@
 // A work that's wanted at a position too soon after its stay there can't rest in between, but it
 // can stay up. This finds the slots that it would take on the way.
-import ./handling { Place, is_at }
+import ./days { Span }
+import ./handling { Place, Spell, is_at }
 import ./plan { Plan, is_in_date_order }
 
 // The work is never at the slot's position, from the day that `start` begins.
@@ -66,6 +67,22 @@ pub fn way_to(plan: Plan, slot: Size, work: Size) -> List<Size> {
 
   wanted_between(plan, work, goal.place, from else goal.days.first, goal.days.first)
     + wanted_between(plan, work, goal.place, goal.days.last, to else goal.days.last).reversed()
+}
+
+// This is false if the work lacks the light or the handling for the way and the slot together.
+// Judging them at once is far quicker than hanging each step, and failing on the last.
+pub fn might_stay_up(plan: Plan, way: [Size], slot: Size, work: Size) -> Bool {
+  goal = plan.slots[slot]
+  var days = goal.display.days
+  for step in way {
+    more = plan.slots[step].display.days
+    days = Span { first: min(days.first, more.first), last: max(days.last, more.last) }
+  }
+
+  stay = Spell { days, place: goal.wall.place() }
+  if handling.objection(plan.works[work], plan.spells_of(work), stay) is not none { return false }
+  displays = plan.displays_of(work) + way.map(step => plan.slots[step].display)
+  plan.works[work].can_take(displays, goal.display)
 }
 
 fn wanted_between(plan: Plan, work: Size, place: Place?, after: Int, before: Int) -> List<Size> {

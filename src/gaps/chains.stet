@@ -1,19 +1,15 @@
 // Fills a gap by a chain of moves: it takes a work from other slots, and then refills those in the
 // same way.
 import ../covers { largest_group }
-import ../days { Span }
-import ../handling { Spell }
 import ../plan { Plan, keeps_filled, keeps_filled_except }
-import ../staying_up { way_to }
+import ../staying_up { might_stay_up, way_to }
 import ./undo { UndoLog }
 
 // Short chains of moves are tried first, since each move may cost a position a higher choice.
 const chain_lengths = [1, 2, 4, 16, 256]
 
-const short_period = 21  // days
-
 // A slot is only refilled once in each pass over the gaps, which keeps a pass from trying every
-// combination of moves. Only one that helped to fill a gap may be used again.
+// combination of moves. `changes_often` gives the one exception.
 type Pass { is_visited: List<Bool>, log: UndoLog = UndoLog() }
 
 // Returns whether it filled any gap.
@@ -24,34 +20,47 @@ pub fn fill(edit plan: Plan) -> Bool {
   claim if result { plan.gap_count() < (old plan).gap_count() } else { plan.hung == old plan.hung }
 
   for moves in chain_lengths {
-    var pass = Pass { is_visited: List.filled(plan.slots.size, false) }, has_filled = false
-    for slot in 0..plan.slots.size {
-      invariant if has_filled {
-        plan.gap_count() < (old plan).gap_count()
-      } else {
-        plan.hung == old plan.hung
-      }
-
-      start = pass.log.size()
-      if plan.hung[slot] is not none or not pass.refill(edit plan, slot, moves) { continue }
-      has_filled = true
-
-      // The rest of this gap may need the same slots, and would otherwise take a pass for each day.
-      if changes_often(plan, slot) {
-        for changed in pass.log.changed_since(start) { pass.is_visited[changed] = false }
-      }
-    }
-
-    if has_filled { return true }
+    if make_pass(edit plan, moves) { return true }
   }
 
   false
 }
 
-// This is never so in a small group, or with monthly or rarer changeovers.
+// Tries each gap once, with chains of up to this many moves. Returns whether it filled any.
+fn make_pass(edit plan: Plan, moves: Size) -> Bool {
+  claim plan.has_same_works_and_slots(old plan)
+  claim keeps_filled(old plan.hung, plan.hung)
+  claim if result { plan.gap_count() < (old plan).gap_count() } else { plan.hung == old plan.hung }
+
+  var pass = Pass { is_visited: List.filled(plan.slots.size, false) }, has_filled = false
+  for slot in 0..plan.slots.size {
+    invariant if has_filled {
+      plan.gap_count() < (old plan).gap_count()
+    } else {
+      plan.hung == old plan.hung
+    }
+
+    start = pass.log.size()
+    if plan.hung[slot] is not none or not pass.refill(edit plan, slot, moves) { continue }
+    has_filled = true
+    if changes_often(plan, slot) {
+      for helper in pass.log.changed_since(start) { pass.is_visited[helper] = false }
+    }
+  }
+
+  has_filled
+}
+
+// Three weeks takes in daily, weekly and fortnightly changeovers, but not four-weekly or monthly
+// ones. Those are planned quickly anyway, and using slots again could leave their walls emptier.
+const short_period_days = 21
+
+// Whether the slot's position has more short periods in its exhibition than a small group could
+// hold. A gap there may be many periods long, and each may need the same slots to give up their
+// work. So a pass may use those again, or else the gap would take a whole pass for each period.
 fn changes_often(plan: Plan, slot: Size) -> Bool {
   wall = plan.slots[slot].wall
-  plan.slots.count(other => other.display.days.size() <= short_period and other.wall == wall)
+  plan.slots.count(other => other.display.days.size() <= short_period_days and other.wall == wall)
     > largest_group
 }
 
@@ -59,7 +68,7 @@ fn changes_often(plan: Plan, slot: Size) -> Bool {
 fn Pass.refill(edit self, edit plan: Plan, slot: Size, moves: Size) -> Bool {
   require slot < plan.slots.size
   proved require @log.leads_to(plan)
-  decreases (moves, 2)
+  decreases (moves, 3)
   claim @log.follows(plan, old @log, old plan)
   claim if result {
     keeps_filled(old plan.hung, plan.hung) and plan.hung[slot] is not none
@@ -97,6 +106,38 @@ fn Pass.refill(edit self, edit plan: Plan, slot: Size, moves: Size) -> Bool {
   false
 }
 
+// Takes the work down from as many slots as it needs to hang in this one, and refills those. If
+// that fails, the caller has to undo it.
+fn Pass.move_work(edit self, edit plan: Plan, work: Size, slot: Size, moves: Size) -> Bool {
+  require moves > 0
+  proved require slot < plan.slots.size and plan.slots[slot].choices.has(work)
+  proved require @log.leads_to(plan)
+  decreases (moves, 2)
+  claim @log.follows(plan, old @log, old plan)
+  claim if result {
+    keeps_filled(old plan.hung, plan.hung) and plan.hung[slot] is not none
+  }
+
+  if not @leaves_room_for(plan, work, slot) { return false }
+  clashing = clashing_slots(plan, slot, work)
+  if @has_visited_any(clashing) or not @log.take_down_all(edit plan, clashing) { return false }
+  emptied = clashing.reversed()
+  if not emptied.is_empty() and @try_carry_on(edit plan, slot, work) {
+    return @refill_all(edit plan, emptied, moves)
+  }
+
+  @take_from_donors(edit plan, work, slot, emptied, moves)
+}
+
+// The work stays in the slots that have been visited, so no move can help if those use it up.
+fn Pass.leaves_room_for(self, plan: Plan, work: Size, slot: Size) -> Bool {
+  kept = plan.slots_with(work).filter(holder => @is_visited[holder])
+  displays = kept.map(holder => plan.slots[holder].display)
+  plan.works[work].can_take(displays, plan.slots[slot].display)
+}
+
+fn Pass.has_visited_any(self, slots: [Size]) -> Bool { slots.any(slot => @is_visited[slot]) }
+
 // Returns the work's slots that share a day with this one, or are elsewhere and too near it to
 // rest. A work that needs rest can only come down from one end of a stay, so each takes what
 // follows it too.
@@ -115,59 +156,50 @@ fn clashing_slots(plan: Plan, slot: Size, work: Size) -> List<Size> {
   clashing
 }
 
-// Takes the work down from as many slots as it needs to hang in this one, and refills those.
-fn Pass.move_work(edit self, edit plan: Plan, work: Size, slot: Size, moves: Size) -> Bool {
+// Slots that don't clash may have to give the work up too, for its light or its handling. Hangs it
+// at the cost of such donors, and refills them and those that are already `emptied`. The latest go
+// first, so that a substitute takes over partway through, and each try that fails spares more.
+fn Pass.take_from_donors(
+  edit self,
+  edit plan: Plan,
+  work: Size,
+  slot: Size,
+  emptied: [Size],
+  moves: Size,
+) -> Bool {
   require moves > 0
   proved require slot < plan.slots.size and plan.slots[slot].choices.has(work)
   proved require @log.leads_to(plan)
   decreases (moves, 1)
   claim @log.follows(plan, old @log, old plan)
   claim if result {
-    keeps_filled(old plan.hung, plan.hung) and plan.hung[slot] is not none
+    keeps_filled(old plan.hung, plan.hung)
+      and plan.hung[slot] is not none
+      and every other in emptied { plan.hung.get(other) is some(some(_)) }
   }
 
-  // The work stays in the slots that have been visited, so those have to leave it room.
-  kept = plan.slots_with(work).filter(holder => @is_visited[holder])
-  displays = kept.map(holder => plan.slots[holder].display)
-  if not plan.works[work].can_take(displays, plan.slots[slot].display) { return false }
+  holders = plan.slots_with(work).filter(holder => not @is_visited[holder]).reversed()
+  var spared = 0
+  while spared < holders.size and not @has_visited_any(emptied) {
+    decreases holders.size - spared
+    invariant @log.follows(plan, old @log, old plan) and plan.hung == old plan.hung
 
-  clashing = clashing_slots(plan, slot, work)
-  if @has_visited_any(clashing) or not @log.take_down_all(edit plan, clashing) { return false }
-  emptied = clashing.reversed()
-  if not emptied.is_empty() and @try_carry_on(edit plan, slot, work) {
-    return @refill_all(edit plan, emptied, moves)
-  }
-
-  // Other slots may have to give the work up too, for its light or its handling. The latest go
-  // first, so that a substitute takes over partway through.
-  others = plan.slots_with(work).filter(holder => not @is_visited[holder]).reversed()
-  spec cleared = plan.hung
-  var hopeless = 0
-  for skipped in 0..others.size {
-    invariant @log.follows(plan, old @log, old plan) and plan.hung == cleared
-
-    if @has_visited_any(emptied) { break }
-    if skipped < hopeless { continue }
     start = @log.size()
-    (donors, is_up) = @make_room(edit plan, work, slot, others[skipped..])
-    if is_up and @refill_all(edit plan, copy emptied + donors, moves) { return true }
+    (donors, is_up) = @make_room(edit plan, work, slot, holders[spared..])
+    if is_up and @refill_all(edit plan, emptied + donors, moves) { return true }
 
     // The log still records the plan from before the attempt.
-    prove @log.hung_after(plan, start) == cleared
+    prove @log.hung_after(plan, start) == old plan.hung
     @log.undo_to(edit plan, start)
-
-    // Fewer donors won't make more room, unless one that's spared is near enough to carry on from.
-    if not is_up {
-      hopeless = skipped + count_until_near(plan, donors, slot, work)
-    }
+    spared += if is_up { 1 } else { max(1, futile_tries(plan, donors, slot, work)) }
   }
 
   false
 }
 
-fn Pass.has_visited_any(self, slots: [Size]) -> Bool { slots.any(slot => @is_visited[slot]) }
-
-fn count_until_near(plan: Plan, donors: [Size], slot: Size, work: Size) -> Size {
+// If all of these donors didn't make room, sparing the first few can only make less. The exception
+// is one so near the slot that the work might stay up from it. Returns how many come before that.
+fn futile_tries(plan: Plan, donors: [Size], slot: Size, work: Size) -> Size {
   days = plan.slots[slot].display.days
   rest_days = plan.works[work].rest_days
   donors.find_where(donor => plan.slots[donor].display.days.days_between(days) < rest_days)
@@ -244,19 +276,4 @@ fn Pass.try_carry_on(edit self, edit plan: Plan, slot: Size, work: Size) -> Bool
   if @log.try_hang(edit plan, slot, work) { return true }
   @log.undo_to(edit plan, start)
   false
-}
-
-// Judges the way and the slot all at once, which is far quicker than failing on the last step.
-fn might_stay_up(plan: Plan, way: [Size], slot: Size, work: Size) -> Bool {
-  goal = plan.slots[slot]
-  var days = goal.display.days
-  for step in way {
-    more = plan.slots[step].display.days
-    days = Span { first: min(days.first, more.first), last: max(days.last, more.last) }
-  }
-
-  stay = Spell { days, place: goal.wall.place() }
-  if handling.objection(plan.works[work], plan.spells_of(work), stay) is not none { return false }
-  displays = plan.displays_of(work) + way.map(step => plan.slots[step].display)
-  plan.works[work].can_take(displays, goal.display)
 }
