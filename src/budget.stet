@@ -5,14 +5,14 @@ part proofs/budget
 import time { Date }
 import ./announcements { has_all_announced }
 import ./availability { has_recovered_by, has_time_to_rest }
-import ./collection { is_over_by, is_work_for, recorded_light, recovery_days }
+import ./collection { is_over_by, is_work_for, history_and_loan_light, recovery_days }
 import ./dark_stays { has_no_needless_dark_stay }
 import ./days { Span }
 import ./exhibitions {
   are_slots_for, has_id, has_no_double_booking, has_valid_announcements, is_in_period,
 }
 import ./handling { Place, Spell, all_spells }
-import ./hangings { has_hung_at, hung_light, is_on_a_wall, says_what_hung }
+import ./hangings { has_hung_at, light_while_hung, is_on_a_wall, says_what_hung }
 import ./museum { Exhibition, Museum, Position, WorkRecord }
 import ./plan { Plan, Slot, is_in_date_order, planned_exposure, planned_spells }
 import ./planner { fills_small_groups, is_settled }
@@ -83,8 +83,8 @@ spec fn is_slot_on(slot: Slot, position: Position, day: Int) -> Bool {
 spec fn is_within_allowance(museum: Museum, plan: Plan, work: Size, days: Span) -> Bool {
   work < museum.works.size and every window: Span {
     if is_rolling_window(window, museum.works[work].window_months) and window.overlaps(days) {
-      recorded_light(museum, museum.works[work], window)
-          + hung_light(museum, museum.works[work].id, window)
+      history_and_loan_light(museum, museum.works[work], window)
+          + light_while_hung(museum, museum.works[work].id, window)
           + planned_exposure(plan.slots, plan.hung, work, window)
         <= museum.works[work].allowance
     }

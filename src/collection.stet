@@ -4,13 +4,12 @@ part proofs/collection
 import time { DayNumber }
 import ./almanac { CalendarError }
 import ./days { Span }
+import ./entry { Entry, all_entries, entries_by_date, entry_for, entry_light }
 import ./handling { Place }
-import ./hangings {
-  Entry, are_hung_showings, entry_light, has_hung_at, hung_count, hung_light, says_what_hung,
-}
-import ./museum { Loan, Mistake, Museum, WorkRecord, exposure_is_the_files, showing_light }
+import ./hangings { are_hung_entries, has_hung_at, hung_count, light_while_hung, says_what_hung }
+import ./museum { Mistake, Museum, WorkRecord, exposure_is_the_files, showing_light }
 import ./windows { Months, Windows, longest_month }
-import ./work { Commitment, CommitmentKind, Work }
+import ./work { Commitment, Work }
 
 // The work has the record's limits and windows, and all of its showings.
 pub spec fn is_work_for(museum: Museum, record: WorkRecord, work: Work) -> Bool {
@@ -47,7 +46,8 @@ spec fn are_commitments_for(museum: Museum, record: WorkRecord, commitments: [Co
     and every commitment in commitments { is_in_the_file(museum, record, commitment) }
     and every window: Span {
       commitments.sum(commitment => commitment.display.exposure_in(window))
-        == recorded_light(museum, record, window) + hung_light(museum, record.id, window)
+        == history_and_loan_light(museum, record, window)
+          + light_while_hung(museum, record.id, window)
     }
 }
 
@@ -74,7 +74,7 @@ spec fn is_commitment_for(museum: Museum, entry: Entry, commitment: Commitment) 
 }
 
 // The light of a work's history and loans in a window, worked out from the file alone.
-pub spec fn recorded_light(museum: Museum, record: WorkRecord, window: Span) -> Int {
+pub spec fn history_and_loan_light(museum: Museum, record: WorkRecord, window: Span) -> Int {
   record.history.sum(showing => showing_light(museum, showing, window))
     + record.loans.sum(loan => showing_light(museum, loan.showing(), window))
 }
@@ -242,10 +242,10 @@ fn commitments_of(museum: Museum, record: WorkRecord) -> List<Commitment> {
     }
   }
 
-  hung = hangings.showings_of(museum, record.id)
-  showings = showings_by_date(record, hung)
+  hung = hangings.entries_of(museum, record.id)
+  entries = entries_by_date(record, hung)
   var commitments = List<Commitment>()
-  for at, entry in showings {
+  for at, entry in entries {
     invariant commitments.size == at
 
     showing = entry.showing
@@ -260,29 +260,6 @@ fn commitments_of(museum: Museum, record: WorkRecord) -> List<Commitment> {
     commitments.push(Commitment { kind: entry.kind, gallery: showing.gallery, display })
   }
 
-  proof commitments_match_the_record(museum, record, hung, showings, commitments)
+  proof commitments_match_the_record(museum, record, hung, entries, commitments)
   commitments
-}
-
-fn entry_for(loan: Loan) -> Entry {
-  Entry { kind: :loan(loan.travel_days), showing: loan.showing() }
-}
-
-spec fn all_showings(record: WorkRecord, hung: [Entry]) -> [Entry] {
-  record.history.map(showing => Entry { kind: :shown, showing })
-    + record.loans.map(loan => entry_for(loan))
-    + hung
-}
-
-fn showings_by_date(record: WorkRecord, hung: [Entry]) -> List<Entry> {
-  claim is_permutation(result, all_showings(record, hung))
-  claim every at in 1..result.size {
-    time.epoch_day(result[at - 1].showing.from) <= time.epoch_day(result[at].showing.from)
-  }
-
-  var showings = record.history.map(showing => Entry { kind: :shown, showing })
-    + record.loans.map(loan => entry_for(loan))
-    + hung
-  showings.sort_by(entry => entry.showing.from.day_number())
-  showings
 }

@@ -1,27 +1,11 @@
 // What has hung at each position, in the periods that began before `as_of`.
 import time { Date }
 import ./days { Span }
+import ./entry { Entry, entry_light }
 import ./exhibitions { begun_periods, has_begun, is_in_period, period_end }
 import ./handling { Place }
 import ./light { Lux }
 import ./museum { Exhibition, Mistake, Museum, Name, Position, Showing }
-import ./work { CommitmentKind }
-
-// A history entry, a loan or an entry in `hung`.
-pub data Entry { kind: CommitmentKind, showing: Showing, hours_of: Text? = none }
-
-// The gallery whose hours count. The work is in the showing's gallery, even if this is another.
-pub fn Entry.lit_by(self) -> Text { @hours_of else @showing.gallery }
-
-pub spec fn entry_light(museum: Museum, entry: Entry, window: Span) -> Int {
-  museum.light_in(
-    window,
-    time.epoch_day(entry.showing.from),
-    time.epoch_day(entry.showing.to),
-    entry.lit_by(),
-    entry.showing.lux,
-  )
-}
 
 pub spec fn says_what_hung(museum: Museum) -> Bool {
   every exhibition in museum.exhibitions {
@@ -62,8 +46,8 @@ spec fn is_place(position: Position, place: Place) -> Bool {
 }
 
 spec fn is_at(exhibition: Exhibition, position: Position, id: Name, day: Int) -> Bool {
-  any entry in position.hung.entry_list() {
-    entry.value == id and is_in_period(exhibition, entry.key, day)
+  any pair in position.hung.entry_list() {
+    pair.value == id and is_in_period(exhibition, pair.key, day)
   }
 }
 
@@ -77,11 +61,12 @@ spec fn count_in(exhibition: Exhibition, id: Name) -> Int {
 }
 
 spec fn count_at(position: Position, id: Name) -> Int {
-  position.hung.entry_list().count(entry => entry.value == id)
+  position.hung.entry_list().count(pair => pair.value == id)
 }
 
-// The light that those entries give the work in a window, each for the whole of its period.
-pub spec fn hung_light(museum: Museum, id: Name, window: Span) -> Int {
+// The light that those entries give the work in a window, each for the whole of its period, whether
+// or not it's in `hung_light`.
+pub spec fn light_while_hung(museum: Museum, id: Name, window: Span) -> Int {
   museum.exhibitions.sum(exhibition => light_in(museum, exhibition, id, window))
 }
 
@@ -97,8 +82,8 @@ spec fn light_at(
   window: Span,
 ) -> Int {
   position.hung.entry_list()
-    .filter(entry => entry.value == id)
-    .sum(entry => period_light(museum, exhibition, position, entry.key, window))
+    .filter(pair => pair.value == id)
+    .sum(pair => period_light(museum, exhibition, position, pair.key, window))
 }
 
 spec fn period_light(
@@ -181,51 +166,52 @@ fn check_hung_light(museum: Museum, exhibition: Exhibition, position: Position) 
   }
 }
 
-// The showings have just the days and the light of the entries that name the work.
-pub spec fn are_hung_showings(museum: Museum, id: Name, showings: [Entry]) -> Bool {
-  showings.size == hung_count(museum, id)
-    and every entry in showings { entry.kind is :hung(_) }
+// The entries have just the days and the light that `hung` gives the work.
+pub spec fn are_hung_entries(museum: Museum, id: Name, entries: [Entry]) -> Bool {
+  entries.size == hung_count(museum, id)
+    and every entry in entries { entry.kind is :hung(_) }
     and every place: Place, day: Int {
-      is_shown_on(showings, place, day) == has_hung_at(museum, id, place, day)
+      is_shown_on(entries, place, day) == has_hung_at(museum, id, place, day)
     }
     and every window: Span {
-      showings.sum(entry => entry_light(museum, entry, window)) == hung_light(museum, id, window)
+      entries.sum(entry => entry_light(museum, entry, window))
+        == light_while_hung(museum, id, window)
     }
 }
 
-spec fn is_shown_on(showings: [Entry], place: Place, day: Int) -> Bool {
-  any entry in showings {
+spec fn is_shown_on(entries: [Entry], place: Place, day: Int) -> Bool {
+  any entry in entries {
     entry.kind == :hung(place.name)
       and entry.showing.gallery == place.gallery
       and time.epoch_day(entry.showing.from) <= day <= time.epoch_day(entry.showing.to)
   }
 }
 
-// Returns a showing for each entry that names the work, as its history would have it.
-pub fn showings_of(museum: Museum, id: Name) -> List<Entry> {
+// Returns an entry for each period in which `hung` names the work.
+pub fn entries_of(museum: Museum, id: Name) -> List<Entry> {
   proved require says_what_hung(museum)
-  claim are_hung_showings(museum, id, result)
+  claim are_hung_entries(museum, id, result)
 
-  var showings = List<Entry>()
+  var entries = List<Entry>()
   for at, exhibition in museum.exhibitions {
-    invariant showings.size == museum.exhibitions[..at].sum(done => count_in(done, id))
+    invariant entries.size == museum.exhibitions[..at].sum(done => count_in(done, id))
     invariant every place: Place, day: Int {
-      is_shown_on(showings, place, day)
+      is_shown_on(entries, place, day)
         == any done in museum.exhibitions[..at] { is_in(done, id, place, day) }
     }
 
     invariant every window: Span {
-      showings.sum(entry => entry_light(museum, entry, window))
+      entries.sum(entry => entry_light(museum, entry, window))
         == museum.exhibitions[..at].sum(done => light_in(museum, done, id, window))
     }
 
-    showings.append(showings_in(exhibition, id))
+    entries.append(entries_in(exhibition, id))
   }
 
-  showings
+  entries
 }
 
-fn showings_in(exhibition: Exhibition, id: Name) -> List<Entry> {
+fn entries_in(exhibition: Exhibition, id: Name) -> List<Entry> {
   proved require every position in exhibition.positions {
     every first, _ in position.hung { first <= exhibition.to }
   }
@@ -241,26 +227,26 @@ fn showings_in(exhibition: Exhibition, id: Name) -> List<Entry> {
       == light_in(museum, exhibition, id, window)
   }
 
-  var showings = List<Entry>()
+  var entries = List<Entry>()
   for at, position in exhibition.positions {
     invariant every place: Place, day: Int {
-      is_shown_on(showings, place, day) == any done in exhibition.positions[..at] {
+      is_shown_on(entries, place, day) == any done in exhibition.positions[..at] {
         is_place(done, place) and is_at(exhibition, done, id, day)
       }
     }
 
     invariant every museum: Museum, window: Span {
-      showings.sum(entry => entry_light(museum, entry, window))
+      entries.sum(entry => entry_light(museum, entry, window))
         == exhibition.positions[..at].sum(done => light_at(museum, exhibition, done, id, window))
     }
 
-    showings.append(showings_at(exhibition, position, id))
+    entries.append(entries_at(exhibition, position, id))
   }
 
-  showings
+  entries
 }
 
-fn showings_at(exhibition: Exhibition, position: Position, id: Name) -> List<Entry> {
+fn entries_at(exhibition: Exhibition, position: Position, id: Name) -> List<Entry> {
   proved require every first, _ in position.hung { first <= exhibition.to }
   claim result.size == count_at(position, id)
   claim every entry in result { entry.kind is :hung(_) }
@@ -274,40 +260,41 @@ fn showings_at(exhibition: Exhibition, position: Position, id: Name) -> List<Ent
       == light_at(museum, exhibition, position, id, window)
   }
 
-  entries = position.hung.entry_list().filter(entry => entry.value == id)
-  var showings = List<Entry>()
-  for at, entry in entries {
-    invariant showings.size == at
-    invariant every done, made in showings {
-      showing = made.showing
-      made.kind == :hung(position.name)
+  // Each pair is a period's first day, and this work's id.
+  pairs = position.hung.entry_list().filter(pair => pair.value == id)
+  var entries = List<Entry>()
+  for at, pair in pairs {
+    invariant entries.size == at
+    invariant every done, entry in entries {
+      showing = entry.showing
+      entry.kind == :hung(position.name)
         and showing.gallery == position.gallery
-        and showing.lux == lux_from(position, entries[done].key)
-        and made.hours_of == position.hung_light_for(entries[done].key)?.hours_of
-        and showing.from == entries[done].key
+        and showing.lux == lux_from(position, pairs[done].key)
+        and entry.hours_of == position.hung_light_for(pairs[done].key)?.hours_of
+        and showing.from == pairs[done].key
         and every day: Int {
-          is_in_period(exhibition, entries[done].key, day)
+          is_in_period(exhibition, pairs[done].key, day)
             == (time.epoch_day(showing.from) <= day <= time.epoch_day(showing.to))
         }
     }
 
-    to = period_end(exhibition, entry.key)
-    lux = lux_from(position, entry.key)
-    showings.push(Entry {
+    to = period_end(exhibition, pair.key)
+    lux = lux_from(position, pair.key)
+    entries.push(Entry {
       kind: :hung(position.name),
-      showing: Showing { gallery: position.gallery, from: entry.key, to, lux },
-      hours_of: position.hung_light_for(entry.key)?.hours_of,
+      showing: Showing { gallery: position.gallery, from: pair.key, to, lux },
+      hours_of: position.hung_light_for(pair.key)?.hours_of,
     })
   }
 
   prove every museum: Museum, window: Span {
-    every at, made in showings {
-      entry_light(museum, made, window)
-        == period_light(museum, exhibition, position, entries[at].key, window)
+    every at, entry in entries {
+      entry_light(museum, entry, window)
+        == period_light(museum, exhibition, position, pairs[at].key, window)
     }
   }
 
-  showings
+  entries
 }
 
 // Returns the brightness of the entry that starts on `first`, or none if it's the gallery's.

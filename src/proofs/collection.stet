@@ -4,62 +4,57 @@ proof fn commitments_match_the_record(
   museum: Museum,
   record: WorkRecord,
   hung: [Entry],
-  showings: [Entry],
+  entries: [Entry],
   commitments: [Commitment],
 ) {
-  require are_hung_showings(museum, record.id, hung)
-  require is_permutation(showings, all_showings(record, hung)) and commitments.size == showings.size
-  require every at, commitment in commitments {
-    is_commitment_for(museum, showings[at], commitment)
-  }
+  require are_hung_entries(museum, record.id, hung)
+  require is_permutation(entries, all_entries(record, hung)) and commitments.size == entries.size
+  require every at, commitment in commitments { is_commitment_for(museum, entries[at], commitment) }
 
   claim are_commitments_for(museum, record, commitments)
 
-  permutation_size(showings, all_showings(record, hung))
+  permutation_size(entries, all_entries(record, hung))
   prove every at, showing in record.history {
     any commitment in commitments {
       is_commitment_for(museum, Entry { kind: :shown, showing }, commitment)
     }
   } by {
-    prove all_showings(record, hung)[at] == Entry { kind: :shown, showing }
+    prove all_entries(record, hung)[at] == Entry { kind: :shown, showing }
   }
 
   prove every at, loan in record.loans {
     any commitment in commitments { is_commitment_for(museum, entry_for(loan), commitment) }
   } by {
     spec entry = entry_for(loan)
-    prove all_showings(record, hung)[record.history.size + at] == entry
+    prove all_entries(record, hung)[record.history.size + at] == entry
   }
 
   prove every at, entry in hung {
     any commitment in commitments { is_commitment_for(museum, entry, commitment) }
   } by {
     spec place = record.history.size + record.loans.size + at
-    prove all_showings(record, hung)[place] == entry
+    prove all_entries(record, hung)[place] == entry
   }
 
   prove every window: Span {
     commitments.sum(commitment => commitment.display.exposure_in(window))
-      == recorded_light(museum, record, window) + hung_light(museum, record.id, window)
+      == history_and_loan_light(museum, record, window)
+        + light_while_hung(museum, record.id, window)
   } by {
     prove every at, commitment in commitments {
-      commitment.display.exposure_in(window) == entry_light(museum, showings[at], window)
+      commitment.display.exposure_in(window) == entry_light(museum, entries[at], window)
     } by {
       exposure_is_the_files(
         museum,
         commitment.display,
-        showings[at].lit_by(),
-        showings[at].showing.lux,
+        entries[at].lit_by(),
+        entries[at].showing.lux,
         window,
       )
     }
 
     prove commitments.sum(commitment => commitment.display.exposure_in(window))
-      == showings.sum(entry => entry_light(museum, entry, window))
-    permutation_sum(
-      showings,
-      all_showings(record, hung),
-      entry => entry_light(museum, entry, window),
-    )
+      == entries.sum(entry => entry_light(museum, entry, window))
+    permutation_sum(entries, all_entries(record, hung), entry => entry_light(museum, entry, window))
   }
 }
