@@ -8,7 +8,7 @@ import ./light { Display }
 import ./museum { Gallery }
 import ./plan { Plan }
 import ./windows { every_window_is_listed, is_rolling_window, longest_month }
-import ./work { Work }
+import ./work { Work, last_week_begins }
 
 // The display that a work must have light for, to count as available.
 pub data Trial { gallery: Gallery, days: Days }
@@ -122,9 +122,11 @@ spec fn is_answer(
     :from(day) => first <= day
       and could_hang(work, planned, trial, day)
       and every start in first..day { not could_hang(work, planned, trial, start) }
-    :not_by(day) => first <= day - 6
+    :not_by(day) => first <= last_week_begins(day)
       and every start in first..=day { not could_hang(work, planned, trial, start) }
-      and every start in day - 6..=day { is_too_much_alone(work, planned, trial, start) }
+      and every start in last_week_begins(day)..=day {
+        is_too_much_alone(work, planned, trial, start)
+      }
       and every start: Int {
         if start > day { trial.total_light(start) > work.allowance }
       }
@@ -168,16 +170,16 @@ pub spec fn has_recovered_by(work: Work, planned: [Display], day: Int) -> Bool {
 // The work's windows start today, and reach far enough for it to recover from all of its bookings.
 pub spec fn has_time_to_rest(work: Work, planned: [Display], today: Int, days: Int) -> Bool {
   work.windows.reach.first == today
-    and today <= work.last_start - 7
+    and today < last_week_begins(work.last_start)
     and work.last_start + days - 1 <= work.windows.reach.last
-    and has_recovered_by(work, planned, work.last_start - 7)
+    and has_recovered_by(work, planned, last_week_begins(work.last_start) - 1)
 }
 
 // Returns an outlook for each of the plan's works.
 pub fn outlooks(plan: Plan, trial: Trial, today: DayNumber) -> List<Outlook> {
   proved require every index, work in plan.works {
     has_time_to_rest(work, plan.displays_of(index), today, trial.days)
-      and trial.gallery.is_regular_after(work.last_start - 7)
+      and trial.gallery.is_regular_after(last_week_begins(work.last_start) - 1)
   }
 
   claim if succeeds {
@@ -203,7 +205,7 @@ pub fn outlooks(plan: Plan, trial: Trial, today: DayNumber) -> List<Outlook> {
 spec fn is_lighting_for(work: Work, trial: Trial, lighting: Display) -> Bool {
   lighting.days.contains(work.windows.reach)
     and trial.gallery.charges(lighting)
-    and trial.gallery.is_regular_after(work.last_start - 7)
+    and trial.gallery.is_regular_after(last_week_begins(work.last_start) - 1)
 }
 
 fn outlook_of(work: Work, planned: [Display], trial: Trial, lighting: Display) -> Outlook {
@@ -241,7 +243,7 @@ fn first_available(
 ) -> Availability {
   proved require is_lighting_for(work, trial, lighting) and is_allowed_for(work, trial.days)
   proved require has_time_to_rest(work, planned, work.windows.reach.first, trial.days)
-  proved require work.windows.reach.first <= first <= work.last_start - 6
+  proved require work.windows.reach.first <= first <= last_week_begins(work.last_start)
   claim is_answer(work, planned, trial, first, result)
 
   spells = handling.spells_of(work, planned.map(display => Spell { days: display.days }))
@@ -255,10 +257,13 @@ fn first_available(
     }
   }
 
-  prove every start in last - 6..=last { is_too_much_alone(work, planned, trial, start) } by {
+  prove every start in last_week_begins(last)..=last {
+    is_too_much_alone(work, planned, trial, start)
+  } by {
     only_the_trial_is_left(work, planned, trial, start)
   }
 
+  // Any later start is on the same weekday as one in the last week.
   prove every start: Int {
     if start > last { trial.total_light(start) > work.allowance }
   } by {

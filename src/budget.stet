@@ -5,19 +5,21 @@ part proofs/budget
 import time { Date }
 import ./announcements { has_all_announced }
 import ./availability { has_recovered_by, has_time_to_rest }
-import ./collection { is_over_by, is_work_for, history_and_loan_light, recovery_days }
+import ./collection {
+  history_and_loan_light, is_over_by, is_work_for, latest_end_of_file, recovery_days,
+}
 import ./dark_stays { has_no_needless_dark_stay }
 import ./days { Span }
 import ./exhibitions {
   are_slots_for, has_id, has_no_double_booking, has_valid_announcements, is_in_period,
 }
 import ./handling { Place, Spell, all_spells }
-import ./hangings { has_hung_at, light_while_hung, is_on_a_wall, says_what_hung }
+import ./hangings { has_hung_at, is_on_a_wall, light_while_hung, says_what_hung }
 import ./museum { Exhibition, Museum, Position, WorkRecord }
 import ./plan { Plan, Slot, is_in_date_order, planned_exposure, planned_spells }
 import ./planner { fills_small_groups, is_settled }
 import ./windows { every_window_is_listed, is_rolling_window }
-import ./work { Work }
+import ./work { Work, last_week_begins }
 
 // The plan has the file's works, in order, and the file's positions and periods.
 pub spec fn is_plan_for(museum: Museum, plan: Plan) -> Bool {
@@ -163,7 +165,9 @@ pub fn plan_for(museum: Museum, spare_days: Size) -> Plan {
   claim if succeeds {
     every index, work in result.works {
       has_time_to_rest(work, result.displays_of(index), time.epoch_day(museum.as_of), spare_days)
-        and every gallery in museum.galleries { gallery.is_regular_after(work.last_start - 7) }
+        and every gallery in museum.galleries {
+          gallery.is_regular_after(last_week_begins(work.last_start) - 1)
+        }
     }
   }
 
@@ -188,14 +192,9 @@ pub fn plan_for(museum: Museum, spare_days: Size) -> Plan {
 
   // The work has recovered from every booking before the search's last week.
   prove every index, work in plan.works {
-    has_recovered_by(work, plan.displays_of(index), work.last_start - 7)
+    has_recovered_by(work, plan.displays_of(index), last_week_begins(work.last_start) - 1)
   } by {
-    bookings_end_with_the_file(
-      museum,
-      plan,
-      index,
-      work.last_start - 8 - recovery_days(museum.works[index]),
-    )
+    bookings_end_with_the_file(museum, plan, index, latest_end_of_file(museum.works[index], work))
   }
 
   plan

@@ -9,7 +9,7 @@ import ./handling { Place }
 import ./hangings { are_hung_entries, has_hung_at, hung_count, light_while_hung, says_what_hung }
 import ./museum { Mistake, Museum, WorkRecord, exposure_is_the_files, showing_light }
 import ./windows { Months, Windows, longest_month }
-import ./work { Commitment, Work }
+import ./work { Commitment, Work, last_week_begins }
 
 // The work has the record's limits and windows, and all of its showings.
 pub spec fn is_work_for(museum: Museum, record: WorkRecord, work: Work) -> Bool {
@@ -90,7 +90,7 @@ pub fn works_of(museum: Museum, spare_days: Size) -> List<Work> {
 
   claim if succeeds {
     every at, work in result {
-      is_over_by(museum, work.last_start - 8 - recovery_days(museum.works[at]))
+      is_over_by(museum, latest_end_of_file(museum.works[at], work))
         and work.last_start + spare_days - 1 <= work.windows.reach.last
     }
   }
@@ -135,7 +135,20 @@ pub fn recovery_days(record: WorkRecord) -> Int {
   days
 }
 
-fn last_start(record: WorkRecord, last_day: Int) -> Int { last_day + 1 + recovery_days(record) + 7 }
+// The latest that the file may end. The next day and the work's whole recovery then pass before the
+// search's last week begins.
+pub spec fn latest_end_of_file(record: WorkRecord, work: Work) -> Int {
+  recovered_by = last_week_begins(work.last_start) - 1
+  recovered_by - recovery_days(record) - 1
+}
+
+const days_in_last_week = 7
+
+// Returns the last day that availability tries, if `last_day` is the file's.
+fn last_start(record: WorkRecord, last_day: Int) -> Int {
+  recovered_by = last_day + 1 + recovery_days(record)
+  recovered_by + days_in_last_week
+}
 
 spec fn reach_far_enough(
   museum: Museum,
@@ -145,7 +158,7 @@ spec fn reach_far_enough(
 ) -> Bool {
   windows.reach.first == time.epoch_day(museum.as_of) and every record in museum.works {
     if record.window_months == windows.months {
-      last_day + recovery_days(record) + 7 + spare_days <= windows.reach.last
+      last_day + recovery_days(record) + days_in_last_week + spare_days <= windows.reach.last
     }
   }
 }
@@ -159,7 +172,9 @@ fn shared_windows(museum: Museum, months: Months, last_day: Int, spare_days: Siz
   var horizon = last_day
   for at, record in museum.works {
     invariant every done in museum.works[..at] {
-      if done.window_months == months { last_day + recovery_days(done) + 7 + spare_days <= horizon }
+      if done.window_months == months {
+        last_day + recovery_days(done) + days_in_last_week + spare_days <= horizon
+      }
     }
 
     if record.window_months == months {

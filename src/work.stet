@@ -48,6 +48,11 @@ pub data Work {
   last_start: Int,  // The last day that availability tries.
 }
 
+// The search for an available date ends with a week in which the work has fully recovered, so that
+// it's tried on each day of the week. This is the first day of that week. It has its own figure, so
+// that the claims would notice a search that was cut short.
+pub spec fn last_week_begins(last_start: Int) -> Int { last_start - 6 }
+
 pub fn Work.label(self) -> Text { "{@id} {without_direction_marks(@title)}" }
 
 pub fn Work.limits_its_stays(self) -> Bool { @rest_days > 0 or @longest_days is not none }
