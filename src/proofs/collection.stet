@@ -41,20 +41,43 @@ proof fn commitments_match_the_record(
       == history_and_loan_light(museum, record, window)
         + light_while_hung(museum, record.id, window)
   } by {
-    prove every at, commitment in commitments {
-      commitment.display.exposure_in(window) == entry_light(museum, entries[at], window)
-    } by {
-      exposure_is_the_files(
-        museum,
-        commitment.display,
-        entries[at].lit_by(),
-        entries[at].showing.lux,
-        window,
-      )
-    }
-
-    prove commitments.sum(commitment => commitment.display.exposure_in(window))
-      == entries.sum(entry => entry_light(museum, entry, window))
+    commitments_have_the_entries_light(museum, entries, commitments, window)
     permutation_sum(entries, all_entries(record, hung), entry => entry_light(museum, entry, window))
+    entries_have_the_files_light(museum, record, hung, window)
   }
+}
+
+proof fn commitments_have_the_entries_light(
+  museum: Museum,
+  entries: [Entry],
+  commitments: [Commitment],
+  window: Span,
+) {
+  require commitments.size == entries.size
+  require every at, commitment in commitments { is_commitment_for(museum, entries[at], commitment) }
+  claim commitments.sum(commitment => commitment.display.exposure_in(window))
+    == entries.sum(entry => entry_light(museum, entry, window))
+
+  prove every at, commitment in commitments {
+    commitment.display.exposure_in(window) == entry_light(museum, entries[at], window)
+  } by {
+    exposure_is_the_files(
+      museum,
+      commitment.display,
+      entries[at].lit_by(),
+      entries[at].showing.lux,
+      window,
+    )
+  }
+}
+
+proof fn entries_have_the_files_light(
+  museum: Museum,
+  record: WorkRecord,
+  hung: [Entry],
+  window: Span,
+) {
+  claim all_entries(record, hung).sum(entry => entry_light(museum, entry, window))
+    == history_and_loan_light(museum, record, window)
+      + hung.sum(entry => entry_light(museum, entry, window))
 }
