@@ -90,7 +90,7 @@ fn cannot_be_kept(plan: Plan, index: Size, work: Size) -> Mistake {
   slot = plan.slots[index]
   id = plan.works[work].id
   Mistake {
-    message: "{slot.wall.exhibition}: {slot.wall} has {id} announced for "
+    message: "{slot.place.label_in(slot.exhibition)} has {id} announced for "
       + "{slot.display.days.first_date()}, but {id} {why_not(plan, work, index)}",
   }
 }

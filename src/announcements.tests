@@ -1,4 +1,4 @@
-import ./helpers { drawing, lit, period, sturdy, walls }
+import ./helpers { drawing, hung_at, lit, period, sturdy, walls }
 import ./work { Commitment, Work }
 
 test "an announced period gets the light before earlier ones do" {
@@ -49,8 +49,7 @@ test "a work stays up between its announced periods, just if it couldn't rest" {
 }
 
 test "a work stays up from hung to reach its announced period" {
-  entry = Commitment { kind: :hung("Wall 0"), gallery: "Hall", display: lit(period(-1)) }
-  works = [Work { ..sturdy(30), commitments: [entry] }, drawing(999)]
+  works = [Work { ..sturdy(30), commitments: [hung_at("Wall 0")] }, drawing(999)]
   expect walls(works, [("10", "..0.")]) == "0001"
 }
 

@@ -1,6 +1,7 @@
 // Refuses a file that uses one wall position twice at once.
 import ./days { Span }
 import ./museum { Exhibition, Mistake, Position }
+import ./place { Place }
 
 spec fn is_same_place(a: Position, b: Position) -> Bool {
   a.gallery == b.gallery and a.name == b.name
@@ -18,11 +19,11 @@ pub spec fn can_run_together(a: Exhibition, b: Exhibition) -> Bool {
   }
 }
 
-// The runs for which each position is taken, by its gallery and its name.
-type Bookings = Map<(Text, Text), List<Span>>
+// The runs for which each position is taken.
+type Bookings = Map<Place, List<Span>>
 
 spec fn is_booked(bookings: Bookings, position: Position, run: Span) -> Bool {
-  bookings.get((position.gallery, position.name)) is some(runs) and runs.has(run)
+  bookings.get(position.place()) is some(runs) and runs.has(run)
 }
 
 spec fn is_taken(bookings: Bookings, position: Position, days: Span) -> Bool {
@@ -72,11 +73,9 @@ fn book_positions(edit bookings: Bookings, exhibition: Exhibition) {
         and every before in 0..index { not is_same_place(exhibition.positions[before], done) }
     }
 
-    edit runs = bookings.get_or_insert((position.gallery, position.name), [])
+    edit runs = bookings.get_or_insert(position.place(), [])
     if runs.any(run => run.overlaps(exhibition.days())) {
-      fail Mistake {
-        message: "{exhibition.name}: {position.gallery}, {position.name} is used twice at once",
-      }
+      fail Mistake { message: "{position.place().label_in(exhibition.name)} is used twice at once" }
     }
 
     runs.push(exhibition.days())

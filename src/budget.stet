@@ -13,9 +13,10 @@ import ./days { Span }
 import ./exhibitions {
   are_slots_for, has_id, has_no_double_booking, has_valid_announcements, is_in_period,
 }
-import ./handling { Place, Spell, all_spells }
+import ./handling { Spell, all_spells }
 import ./hangings { has_hung_at, is_on_a_wall, light_while_hung, says_what_hung }
 import ./museum { Exhibition, Museum, Position, WorkRecord }
+import ./place { Place }
 import ./plan { Plan, Slot, is_in_date_order, planned_exposure, planned_spells }
 import ./planner { fills_small_groups, is_settled }
 import ./windows { every_window_is_listed, is_rolling_window }
@@ -76,8 +77,8 @@ spec fn shows_only(museum: Museum, plan: Plan, position: Position, id: Str, day:
 }
 
 spec fn is_slot_on(slot: Slot, position: Position, day: Int) -> Bool {
-  slot.wall.gallery == position.gallery
-    and slot.wall.name == position.name
+  slot.place.gallery == position.gallery
+    and slot.place.name == position.name
     and slot.display.days.first <= day <= slot.display.days.last
 }
 
@@ -102,10 +103,9 @@ spec fn has_no_showing_during(museum: Museum, record: WorkRecord, days: Span) ->
 
 spec fn is_handled_with_care(museum: Museum, plan: Plan, work: Size, slot: Slot) -> Bool {
   opaque
-  place = Place { gallery: slot.wall.gallery, name: slot.wall.name }
   work < museum.works.size and every day in slot.display.days.first..=slot.display.days.last {
     is_home_on(museum.works[work], day)
-      and has_its_rest(museum, plan, work, place, day)
+      and has_its_rest(museum, plan, work, slot.place, day)
       and is_not_up_too_long(museum, plan, work, day)
   }
 }
@@ -153,8 +153,7 @@ spec fn hangs_at(museum: Museum, plan: Plan, work: Size, place: Place, day: Int)
   record = museum.works.get(work) else return false
   has_hung_at(museum, record.id, place, day) or any at, slot in plan.slots {
     plan.hung[at] == work
-      and slot.wall.gallery == place.gallery
-      and slot.wall.name == place.name
+      and slot.place == place
       and slot.display.days.first <= day <= slot.display.days.last
   }
 }

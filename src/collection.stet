@@ -5,9 +5,9 @@ import time { DayNumber }
 import ./almanac { CalendarError }
 import ./days { Span }
 import ./entry { Entry, all_entries, entries_by_date, entry_for, entry_light }
-import ./handling { Place }
 import ./hangings { are_hung_entries, has_hung_at, hung_count, light_while_hung, says_what_hung }
 import ./museum { Mistake, Museum, WorkRecord, exposure_is_the_files, showing_light }
+import ./place { Place }
 import ./windows { Months, Windows, longest_month }
 import ./work { Commitment, Work, last_week_begins }
 
@@ -37,7 +37,7 @@ spec fn are_commitments_for(museum: Museum, record: WorkRecord, commitments: [Co
     and every place: Place, day: Int {
       if has_hung_at(museum, record.id, place, day) {
         any commitment in commitments {
-          commitment.kind == :hung(place.name)
+          commitment.kind == :hung(place)
             and commitment.gallery == place.gallery
             and commitment.display.days.has(day)
         }
@@ -58,9 +58,8 @@ pub spec fn is_in_the_file(museum: Museum, record: WorkRecord, commitment: Commi
       is_commitment_for(museum, Entry { kind: :shown, showing }, commitment)
     }
     :loan(_) => any loan in record.loans { is_commitment_for(museum, entry_for(loan), commitment) }
-    :hung(name) => every day in days.first..=days.last {
-      has_hung_at(museum, record.id, Place { gallery: commitment.gallery, name }, day)
-    }
+    :hung(place) => commitment.gallery == place.gallery
+      and every day in days.first..=days.last { has_hung_at(museum, record.id, place, day) }
   }
 }
 

@@ -2,7 +2,8 @@
 part proofs/dark_stays
 
 import ./days { Span }
-import ./handling { Place, all_spells, is_at }
+import ./handling { all_spells, is_at }
+import ./place { Place }
 import ./plan { Plan, is_in_date_order, slots_make_up_the_stay }
 
 // No work hangs only in the dark where the one before or after it could take its place.

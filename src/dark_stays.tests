@@ -1,7 +1,7 @@
-import ./helpers { drawing, lit, period, slot, sturdy }
+import ./helpers { drawing, hung_at, lit, period, slot, sturdy }
 import ./plan { Slot }
 import ./planner { arrange }
-import ./work { Commitment, Work }
+import ./work { Work }
 
 fn open(nth: Int, choices: [Size]) -> Slot { slot(period(nth), choices) }
 
@@ -10,7 +10,7 @@ fn dark(nth: Int, choices: [Size]) -> Slot {
 }
 
 fn south(take made: Slot) -> Slot {
-  made.wall.name = "South"
+  made.place.name = "South"
   made
 }
 
@@ -44,8 +44,7 @@ test "a work stays up through a closure, though it couldn't take the periods one
 }
 
 test "a work in hung takes a dark stay, and isn't taken down for one" {
-  entry = Commitment { kind: :hung("North"), gallery: "Hall", display: lit(period(-1)) }
-  works = [spent(), Work { ..sturdy(), commitments: [entry] }, sturdy()]
+  works = [spent(), Work { ..sturdy(), commitments: [hung_at("North")] }, sturdy()]
   choices = each<List<Size>>([0, 1, 2], [1, 2])
   expect arrange(works, [dark(0, choices), open(1, [2])]).hung == [1, 2]
 }

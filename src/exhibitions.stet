@@ -5,7 +5,7 @@ import time { Date, DayNumber }
 import ./bookings { can_run_together, has_distinct_positions, refuse_shared_positions }
 import ./days { Span }
 import ./museum { Exhibition, Mistake, Museum, Position, refuse_repeats }
-import ./plan { Slot, Wall }
+import ./plan { Slot }
 
 spec fn is_changeover(exhibition: Exhibition, day: Int) -> Bool {
   any date in exhibition.changeover_days { time.epoch_day(date) == day }
@@ -58,9 +58,9 @@ pub spec fn is_slot_for(
   slot: Slot,
 ) -> Bool {
   opaque
-  slot.wall.exhibition == exhibition.name
-    and slot.wall.gallery == position.gallery
-    and slot.wall.name == position.name
+  slot.exhibition == exhibition.name
+    and slot.place.gallery == position.gallery
+    and slot.place.name == position.name
     and museum.lights(slot.display, position.gallery, position.lux)
     and slot.is_dark == museum.is_closed_for(slot.display.days, position.gallery)
     and if position.announced_for(slot.display.days.first_date()) is some(id) {
@@ -120,8 +120,8 @@ pub spec fn has_no_double_booking(slots: [Slot]) -> Bool {
 }
 
 spec fn is_double_booking(a: Slot, b: Slot) -> Bool {
-  a.wall.gallery == b.wall.gallery
-    and a.wall.name == b.wall.name
+  a.place.gallery == b.place.gallery
+    and a.place.name == b.place.name
     and a.display.days.overlaps(b.display.days)
 }
 
@@ -218,16 +218,15 @@ fn position_slots(
     }
   }
 
-  wall = Wall { exhibition: exhibition.name, gallery: position.gallery, name: position.name }
   gallery = museum.gallery(position.gallery, "{exhibition.name}, {position.name}")
-  choices = choices_of(position, wall, work_index)
+  choices = choices_of(position, work_index)
   to_plan.map(period => {
     display = gallery.display(period, position.lux)
     is_dark = not gallery.timetable().opens_during(period)
-    id = position.announced_for(period.first_date())
-      else return Slot { wall, display, choices, is_dark }
+    slot = Slot { exhibition: exhibition.name, place: position.place(), display, choices, is_dark }
+    id = position.announced_for(period.first_date()) else return slot
     work = work_index.get(id) else panic("an announced work is one of the choices")
-    Slot { wall, display, choices: [work], is_announced: true, is_dark }
+    Slot { ..slot, choices: [work], is_announced: true }
   })
 }
 
@@ -248,18 +247,18 @@ fn check_announced(exhibition: Exhibition, position: Position, all: [Span]) {
   proved require every days: Span { all.has(days) == is_period_of(exhibition, days) }
   claim succeeds == has_valid_announcements(exhibition, position)
 
-  place = "{exhibition.name}: {position.gallery}, {position.name}"
+  label = position.place().label_in(exhibition.name)
   for key, id in position.announced {
     first = Date.parse(key)
     if not all.any(period => first == period.first_date()) {
       fail Mistake {
-        message: "{place} has {key} in announced, which isn't the first day of a period",
+        message: "{label} has {key} in announced, which isn't the first day of a period",
       }
     }
 
     if not position.choices.any(choice => choice == id) {
       fail Mistake {
-        message: "{place} has {id} announced for {key}, but that isn't one of its choices",
+        message: "{label} has {id} announced for {key}, but that isn't one of its choices",
       }
     }
   }
@@ -368,14 +367,15 @@ fn changeovers_of(exhibition: Exhibition) -> Set<DayNumber> {
   Set.of(exhibition.changeover_days.map(day => day.day_number()))
 }
 
-fn choices_of(position: Position, wall: Wall, work_index: Map<Text, Size>) -> List<Size> {
+fn choices_of(position: Position, work_index: Map<Text, Size>) -> List<Size> {
   claim if succeeds {
     result.size == position.choices.size
       and every rank, work in result { work_index.get(position.choices[rank]) == work }
   }
 
-  refuse_repeats(position.choices, "the choices for {wall}")
+  place = position.place()
+  refuse_repeats(position.choices, "the choices for {place}")
   position.choices.map(id => {
-    work_index.get(id) else fail Mistake { message: "{wall}: there's no work with the id {id}" }
+    work_index.get(id) else fail Mistake { message: "{place}: there's no work with the id {id}" }
   })
 }

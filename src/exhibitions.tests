@@ -9,7 +9,7 @@ fn file_with(exhibitions: [ExhibitionJson]) -> Text {
 
 fn describe_slots(file: Str) -> List<Text> {
   slots_of(Museum.read(file)).map(slot => {
-    "{slot.wall.name} {slot.display.days} {slot.display.exposure(slot.display.days)} {slot.choices}"
+    "{slot.place.name} {slot.display.days} {slot.display.exposure(slot.display.days)} {slot.choices}"
   })
 }
 

@@ -3,15 +3,13 @@ part proofs/handling
 
 import time { DayNumber }
 import ./days { Span }
+import ./place { Place }
 import ./work { Commitment, RestDays, Work }
 
-// A wall position, whichever exhibition has it. The names are borrowed, since the planner makes
-// millions of these.
-pub data Place { gallery: Str, name: Str }
-
 // Days on show: a history entry, a loan, or one period on a wall. Spells that follow on at one
-// place make up a stay, and one that has no place is a stay of its own.
-pub data Spell { days: Span, place: Place? = none }
+// place make up a stay, and one that has no place is a stay of its own. The place is borrowed,
+// since the planner makes millions of these.
+pub data Spell { days: Span, place: read Place? = none }
 
 // A journey names the borrower, and a run that's too long gives its whole length.
 pub type Objection = travels(Text) | needs_rest | too_long(days: Int, allowed: Int)
@@ -76,12 +74,12 @@ pub spec fn all_spells(work: Work, planned: [Spell]) -> [Spell] {
 
 fn spell_for(commitment: Commitment) -> Spell {
   days = commitment.display.days
-  :hung(name) = commitment.kind else return Spell { days }
-  Spell { days, place: Place { gallery: commitment.gallery, name } }
+  :hung(place) = commitment.kind else return Spell { days }
+  Spell { days, place }
 }
 
-pub fn spells_of(work: Work, planned: [Spell]) -> List<Spell> {
-  claim result == all_spells(work, planned)
+pub fn spells_of(work: Work, take planned: List<Spell>) -> List<Spell> {
+  claim result == all_spells(work, old planned)
 
   work.commitments.map(commitment => spell_for(commitment)) + planned
 }

@@ -16,27 +16,29 @@ test "a run that's already too long doesn't stop a separate one" {
   expect objection(Work { ..drawing(0), longest_days: 2 }, [spell(1, 9)], spell(11, 12)) is none
 }
 
-fn at(name: Str, first: Int, last: Int, gallery: Str = "Hall") -> Spell {
-  Spell { ..spell(first, last), place: Place { gallery, name } }
-}
+const north = Place { gallery: "Hall", name: "North" }
+const south = Place { gallery: "Hall", name: "South" }
+const north_abroad = Place { gallery: "Abroad", name: "North" }
+
+fn at(place: Place, first: Int, last: Int) -> Spell { Spell { ..spell(first, last), place } }
 
 fn resting(rest_days: RestDays) -> Work { Work { ..drawing(0), rest_days } }
 
 test "rest is the days in between, before a spell or after it" {
-  other = each(spell(1, 5), at("North", 1, 5), spell(17, 20), at("North", 17, 20))
-  expect objection(resting(4), [other], at("North", 10, 12)) is none
-  expect objection(resting(5), [other], at("North", 10, 12)) == :needs_rest
+  other = each(spell(1, 5), at(north, 1, 5), spell(17, 20), at(north, 17, 20))
+  expect objection(resting(4), [other], at(north, 10, 12)) is none
+  expect objection(resting(5), [other], at(north, 10, 12)) == :needs_rest
 }
 
 test "a stay carries on only at the same position in the same gallery" {
-  stay = [at("North", 1, 5), at("North", 6, 9), at("North", 13, 20)]
-  expect objection(resting(99), stay, at("North", 10, 12)) is none
-  other = each(at("South", 1, 9), at("North", 1, 9, "Abroad"), spell(1, 9))
-  expect objection(resting(1), [other], each(at("North", 10, 12), spell(10, 12))) == :needs_rest
+  stay = [at(north, 1, 5), at(north, 6, 9), at(north, 13, 20)]
+  expect objection(resting(99), stay, at(north, 10, 12)) is none
+  other = each(at(south, 1, 9), at(north_abroad, 1, 9), spell(1, 9))
+  expect objection(resting(1), [other], each(at(north, 10, 12), spell(10, 12))) == :needs_rest
 }
 
 test "rest is counted from the planned days, and not from the start of their stay" {
-  too_soon = [spell(1, 4), at("North", 5, 9)]
-  expect objection(resting(5), too_soon, at("North", 10, 12)) is none
-  expect objection(resting(6), too_soon, at("North", 10, 12)) == :needs_rest
+  too_soon = [spell(1, 4), at(north, 5, 9)]
+  expect objection(resting(5), too_soon, at(north, 10, 12)) is none
+  expect objection(resting(6), too_soon, at(north, 10, 12)) == :needs_rest
 }

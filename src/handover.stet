@@ -48,7 +48,7 @@ pub fn Plan.try_hand_over(edit self, opening: Size, days: Span, heir: Size) -> B
 
   work = @hung[opening] else panic("a stay has a work")
   taken = @slots_during(work, days)
-  stay = Spell { days, place: @slots[opening].wall.place() }
+  stay = Spell { days, place: @slots[opening].place }
   is_free = @has_room_in_each(heir, taken)
     and handling.objection(@works[heir], @spells_of(heir), stay) is none
 

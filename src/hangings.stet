@@ -3,9 +3,9 @@ import time { Date }
 import ./days { Span }
 import ./entry { Entry, entry_light }
 import ./exhibitions { begun_periods, has_begun, is_in_period, period_end }
-import ./handling { Place }
 import ./light { Lux }
 import ./museum { Exhibition, Mistake, Museum, Name, Position, Showing }
+import ./place { Place }
 
 pub spec fn says_what_hung(museum: Museum) -> Bool {
   every exhibition in museum.exhibitions {
@@ -123,24 +123,24 @@ fn check_position(museum: Museum, exhibition: Exhibition, position: Position, be
   claim if succeeds { is_on_record(museum, exhibition, position) }
 
   // An unknown gallery is the position's mistake, and not that of a work that hung there.
-  gallery = museum.gallery(position.gallery, "{exhibition.name}, {position.name}")
-  place = "{exhibition.name}: {gallery.name}, {position.name}"
+  _ = museum.gallery(position.gallery, "{exhibition.name}, {position.name}")
+  label = position.place().label_in(exhibition.name)
   for period in begun {
     if not position.hung.has(period.first_date()) {
-      fail Mistake { message: "{place} needs an entry in hung for {period.first_date()}" }
+      fail Mistake { message: "{label} needs an entry in hung for {period.first_date()}" }
     }
   }
 
   for first, work in position.hung {
     if not begun.any(period => period.first == first.day_number()) {
       fail Mistake {
-        message: "{place} has {first} in hung, "
+        message: "{label} has {first} in hung, "
           + "which isn't the first day of a period that began before {museum.as_of}",
       }
     }
 
     if work is some(id) and not museum.works.any(record => record.id == id) {
-      fail Mistake { message: "{place} has {id} in hung, but there's no work with that id" }
+      fail Mistake { message: "{label} has {id} in hung, but there's no work with that id" }
     }
   }
 }
@@ -155,21 +155,21 @@ fn check_hung_light(museum: Museum, exhibition: Exhibition, position: Position) 
       }
   }
 
-  place = "{exhibition.name}: {position.gallery}, {position.name}"
+  label = position.place().label_in(exhibition.name)
   for key, recorded in position.hung_light {
     is_in_hung = Date.parse(key) is some(first) and position.hung.has(first)
     if not is_in_hung {
-      fail Mistake { message: "{place} has {key} in hung_light, but not in hung" }
+      fail Mistake { message: "{label} has {key} in hung_light, but not in hung" }
     }
 
-    if recorded.hours_of is some(name) { _ = museum.gallery(name, "{place}, hung_light for {key}") }
+    if recorded.hours_of is some(name) { _ = museum.gallery(name, "{label}, hung_light for {key}") }
   }
 }
 
 // The entries have just the days and the light that `hung` gives the work.
 pub spec fn are_hung_entries(museum: Museum, id: Name, entries: [Entry]) -> Bool {
   entries.size == hung_count(museum, id)
-    and every entry in entries { entry.kind is :hung(_) }
+    and every entry in entries { is_from_hung(entry) }
     and every place: Place, day: Int {
       is_shown_on(entries, place, day) == has_hung_at(museum, id, place, day)
     }
@@ -179,9 +179,13 @@ pub spec fn are_hung_entries(museum: Museum, id: Name, entries: [Entry]) -> Bool
     }
 }
 
+spec fn is_from_hung(entry: Entry) -> Bool {
+  entry.kind is :hung(place) and entry.showing.gallery == place.gallery
+}
+
 spec fn is_shown_on(entries: [Entry], place: Place, day: Int) -> Bool {
   any entry in entries {
-    entry.kind == :hung(place.name)
+    entry.kind == :hung(place)
       and entry.showing.gallery == place.gallery
       and time.epoch_day(entry.showing.from) <= day <= time.epoch_day(entry.showing.to)
   }
@@ -217,7 +221,7 @@ fn entries_in(exhibition: Exhibition, id: Name) -> List<Entry> {
   }
 
   claim result.size == count_in(exhibition, id)
-  claim every entry in result { entry.kind is :hung(_) }
+  claim every entry in result { is_from_hung(entry) }
   claim every place: Place, day: Int {
     is_shown_on(result, place, day) == is_in(exhibition, id, place, day)
   }
@@ -249,7 +253,7 @@ fn entries_in(exhibition: Exhibition, id: Name) -> List<Entry> {
 fn entries_at(exhibition: Exhibition, position: Position, id: Name) -> List<Entry> {
   proved require every first, _ in position.hung { first <= exhibition.to }
   claim result.size == count_at(position, id)
-  claim every entry in result { entry.kind is :hung(_) }
+  claim every entry in result { is_from_hung(entry) }
   claim every place: Place, day: Int {
     is_shown_on(result, place, day)
       == (is_place(position, place) and is_at(exhibition, position, id, day))
@@ -267,7 +271,7 @@ fn entries_at(exhibition: Exhibition, position: Position, id: Name) -> List<Entr
     invariant entries.size == at
     invariant every done, entry in entries {
       showing = entry.showing
-      entry.kind == :hung(position.name)
+      entry.kind == :hung(position.place())
         and showing.gallery == position.gallery
         and showing.lux == lux_from(position, pairs[done].key)
         and entry.hours_of == position.hung_light_for(pairs[done].key)?.hours_of
@@ -281,7 +285,7 @@ fn entries_at(exhibition: Exhibition, position: Position, id: Name) -> List<Entr
     to = period_end(exhibition, pair.key)
     lux = lux_from(position, pair.key)
     entries.push(Entry {
-      kind: :hung(position.name),
+      kind: :hung(position.place()),
       showing: Showing { gallery: position.gallery, from: pair.key, to, lux },
       hours_of: position.hung_light_for(pair.key)?.hours_of,
     })

@@ -1,3 +1,4 @@
+import ./handling
 import ./helpers { mistake_in, read_works }
 import ./samples {
   MuseumJson, exhibition_json, hall, position_json, replanned, study, winter, winter_show,

@@ -5,7 +5,8 @@ import ./collection { works_of }
 import ./days { Span }
 import ./light { Display, Lux }
 import ./museum { Mistake, Museum }
-import ./plan { Slot, Wall }
+import ./place { Place }
+import ./plan { Slot }
 import ./planner { arrange }
 import ./windows { Months, Windows }
 import ./work { Commitment, LuxHours, RestDays, Work }
@@ -47,7 +48,8 @@ pub fn sturdy(rest_days: RestDays = 0, away: [Int] = []) -> Work {
 
 pub fn slot(days: Span, choices: [Size]) -> Slot {
   Slot {
-    wall: Wall { exhibition: "Show", gallery: "Hall", name: "North" },
+    exhibition: "Show",
+    place: Place { gallery: "Hall", name: "North" },
     display: lit(days),
     choices,
   }
@@ -55,6 +57,12 @@ pub fn slot(days: Span, choices: [Size]) -> Slot {
 
 pub fn announced(days: Span, work: Size) -> Slot {
   Slot { ..slot(days, [work]), is_announced: true }
+}
+
+// An entry in `hung` for this position, in the period before the first.
+pub fn hung_at(name: Str) -> Commitment {
+  place = Place { gallery: "Hall", name }
+  Commitment { kind: :hung(place), gallery: "Hall", display: lit(period(-1)) }
 }
 
 // Each position is its choices, and the work that's announced for each period, with a dot for none.
@@ -68,7 +76,7 @@ pub fn walls(works: [Work], positions: [(Str, Str)]) -> Text {
         none => slot(period(nth), choices.bytes.map(digit => Size(digit - '0')))
       }
 
-      made.wall.name = "Wall {at}"
+      made.place.name = "Wall {at}"
       slots.push(made)
     }
   }

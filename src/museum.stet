@@ -4,6 +4,7 @@ import time { Date }
 import ./days { Span }
 import ./hours { Hours, Timetable, Week }
 import ./light { Display, Lux, whole_lux_hours }
+import ./place { Place }
 import ./windows { Months }
 import ./work { LongestDays, LuxHours, RestDays, TravelDays, without_direction_marks }
 
@@ -81,6 +82,12 @@ pub data Position is Json {
 
 // The light that an entry in `hung` had. `hours_of` names a gallery, if not the position's.
 pub data HungLight is Json { lux: Lux, hours_of: Text? }
+
+pub fn Position.place(self) -> Place {
+  claim result.gallery == @gallery and result.name == @name
+
+  Place { gallery: @gallery, name: @name }
+}
 
 // Returns the id of the work that's announced for the period that starts on this day.
 pub fn Position.announced_for(self, first: Date) -> Text? { @announced.get(first.text()) }

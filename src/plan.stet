@@ -5,32 +5,25 @@ part handover, proofs/handover, proofs/plan
 
 import ./days { Span }
 import ./handling {
-  Objection, Place, Spell, all_spells, allows, is_at, is_interrupted, is_on_show, is_stay,
-  is_well_handled, went_up_before,
+  Objection, Spell, all_spells, allows, is_at, is_interrupted, is_on_show, is_stay, is_well_handled,
+  went_up_before,
 }
 import ./light { Display }
+import ./place { Place }
 import ./work { Work }
-
-// A wall position in an exhibition.
-pub data Wall { exhibition: Text, gallery: Text, name: Text }
-
-pub fn Wall.place(self) -> Place { Place { gallery: @gallery, name: @name } }
-
-pub Wall is Shown {
-  fn text(self) -> Text { "{@gallery}, {@name}" }
-}
 
 // One wall position, from one changeover to the next. `choices` index the works, best first.
 // An announced work is its slot's only choice, so whatever keeps the slot filled keeps it there.
 pub data Slot {
-  wall: Wall,
+  exhibition: Text,
+  place: Place,
   display: Display,
   choices: List<Size>,
   is_announced: Bool = false,
   is_dark: Bool = false,  // The gallery never opens. One that opens at 0 lux isn't dark.
 } where not is_announced or choices.size == 1, not is_dark or display.is_unlit()
 
-pub fn Slot.spell(self) -> Spell { Spell { days: @display.days, place: @wall.place() } }
+pub fn Slot.spell(self) -> Spell { Spell { days: @display.days, place: @place } }
 
 // `hung` has the work in each slot, or none if it's empty.
 pub type Plan {

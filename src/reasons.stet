@@ -13,7 +13,7 @@ pub fn why_not(plan: Plan, index: Size, wanted_for: Size) -> Text {
 
   for holder in plan.slots_with(index) {
     slot = plan.slots[holder]
-    if slot.display.days.overlaps(display.days) { return "hangs at {slot.wall}" }
+    if slot.display.days.overlaps(display.days) { return "hangs at {slot.place}" }
   }
 
   peak = work.peak(plan.displays_of(index) + [display], display.days)

@@ -5,17 +5,22 @@ import ./days { Span }
 import ./hangings
 import ./light { Display }
 import ./museum { Exhibition, Museum }
-import ./plan { Plan, Wall }
+import ./place { Place }
+import ./plan { Plan }
 import ./reasons
 
 // An unbroken stay of one work at one position, or a gap if `work` is none.
 type Stay { days: Span, work: Size?, lit_days: Int, lux_hours: Int }
 
+type SlotsByPlace = Map<Place, List<Size>>
+
 pub fn hanging_plan(museum: Museum, plan: Plan) -> Text {
   proved require keeps_the_rules(museum, plan)
 
-  var slots_at = Map<Wall, List<Size>>()
-  for index, slot in plan.slots { slots_at.get_or_insert(slot.wall, []).push(index) }
+  var slots_in = Map<Text, SlotsByPlace>()
+  for index, slot in plan.slots {
+    slots_in.get_or_insert(slot.exhibition, Map()).get_or_insert(slot.place, []).push(index)
+  }
 
   var text = "Hanging plan as of {museum.as_of}\n"
   for exhibition in museum.exhibitions {
@@ -24,23 +29,24 @@ pub fn hanging_plan(museum: Museum, plan: Plan) -> Text {
       text.add("  Periods that began before {museum.as_of} aren't planned.\n")
     }
 
+    slots_at = slots_in.get(exhibition.name) else continue  // It has nothing left to plan.
     text.add(exhibition_text(exhibition, plan, slots_at))
   }
 
   text
 }
 
-fn exhibition_text(exhibition: Exhibition, plan: Plan, slots_at: Map<Wall, List<Size>>) -> Text {
+fn exhibition_text(exhibition: Exhibition, plan: Plan, slots_at: SlotsByPlace) -> Text {
   var rows = List<List<Text>>(), swaps = List<List<Text>>(), passed_over = List<List<Text>>()
   for position in exhibition.positions {
-    wall = Wall { exhibition: exhibition.name, gallery: position.gallery, name: position.name }
-    slots = slots_at.get(wall) else continue  // All of its periods have begun.
+    place = position.place()
+    slots = slots_at.get(place) else panic("an exhibition's positions all have the same periods")
     var outgoing = hangings.latest(position)
     for stay in stays_in(plan, slots) {
-      rows.push(stay_row(plan, wall, stay))
+      rows.push(stay_row(plan, place, stay))
       incoming = stay.work.map(work => plan.works[work].id)
       if incoming != outgoing and stay.days.first > exhibition.days().first {
-        swaps.push(["{stay.days.first_date()}", "{wall}", swap_jobs(outgoing, incoming)])
+        swaps.push(["{stay.days.first_date()}", "{place}", swap_jobs(outgoing, incoming)])
       }
 
       outgoing = incoming
@@ -49,7 +55,6 @@ fn exhibition_text(exhibition: Exhibition, plan: Plan, slots_at: Map<Wall, List<
     for slot in slots { passed_over.append(passed_over_rows(plan, slot)) }
   }
 
-  if rows.is_empty() { return "" }
   rows.insert(0, ["Position", "From", "To", "Work", "Days lit", "Lux-hours"])
   swaps.sort_by(row => row[0])
   indented(
@@ -75,8 +80,8 @@ fn stays_in(plan: Plan, slots: [Size]) -> List<Stay> {
   stays
 }
 
-fn stay_row(plan: Plan, wall: Wall, stay: Stay) -> List<Text> {
-  when: List<Text> = ["{wall}", "{stay.days.first_date()}", "{stay.days.last_date()}"]
+fn stay_row(plan: Plan, place: Place, stay: Stay) -> List<Text> {
+  when: List<Text> = ["{place}", "{stay.days.first_date()}", "{stay.days.last_date()}"]
   work = stay.work else return when + ["EMPTY"]
   when + [plan.works[work].label(), "{stay.lit_days}", stay.lux_hours.with_commas()]
 }
@@ -94,7 +99,7 @@ fn passed_over_rows(plan: Plan, index: Size) -> List<List<Text>> {
   if slot.is_dark and plan.hung[index] is not none { return [] }
   slot.choices[..plan.rank(index)].map(work => {
     reason = reasons.why_not(plan, work, index)
-    ["{slot.wall}", "{slot.display.days.first_date()}", "{plan.works[work].id} {reason}"]
+    ["{slot.place}", "{slot.display.days.first_date()}", "{plan.works[work].id} {reason}"]
   })
 }
 

@@ -106,7 +106,7 @@ fn might_hang(plan: Plan, slot: Size, work: Size) -> Bool {
   could_follow(plan, [], slot, work)
     or handling.is_up_at(
       plan.works[work],
-      plan.slots[slot].wall.place(),
+      plan.slots[slot].place,
       plan.slots[0].display.days.first - 1,
     )
 }

@@ -1,6 +1,6 @@
 import ./days { Span }
-import ./helpers { drawing, lit, period, slot }
-import ./work { Commitment, Work }
+import ./helpers { drawing, hung_at, period, slot }
+import ./work { Work }
 
 // Fills one position from nothing, with these choices for each period.
 fn filled(works: [Work], wanted: [List<Size>]) -> List<Size?> {
@@ -10,8 +10,7 @@ fn filled(works: [Work], wanted: [List<Size>]) -> List<Size?> {
 }
 
 fn up_already() -> Work {
-  entry = Commitment { kind: :hung("North"), gallery: "Hall", display: lit(period(-1)) }
-  Work { ..drawing(999), rest_days: 365, commitments: [entry] }
+  Work { ..drawing(999), rest_days: 365, commitments: [hung_at("North")] }
 }
 
 test "a work stays up from hung, through periods that it couldn't have alone" {

@@ -1,7 +1,8 @@
 // A work that's wanted at a position too soon after its stay there can't rest in between, but it
 // can stay up. This finds the slots that it would take on the way.
 import ./days { Span }
-import ./handling { Place, Spell, is_at }
+import ./handling { Spell, is_at }
+import ./place { Place }
 import ./plan { Plan, is_in_date_order }
 
 // The work is never at the slot's position, from the day that `start` begins.
@@ -79,7 +80,7 @@ pub fn might_stay_up(plan: Plan, way: [Size], slot: Size, work: Size) -> Bool {
     days = Span { first: min(days.first, more.first), last: max(days.last, more.last) }
   }
 
-  stay = Spell { days, place: goal.wall.place() }
+  stay = Spell { days, place: goal.place }
   if handling.objection(plan.works[work], plan.spells_of(work), stay) is not none { return false }
   displays = plan.displays_of(work) + way.map(step => plan.slots[step].display)
   plan.works[work].can_take(displays, goal.display)

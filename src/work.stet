@@ -1,6 +1,7 @@
 // A work on paper, and whether it can take one more display.
 import ./days { Span }
 import ./light { Display }
+import ./place { Place }
 import ./windows { Windows, longest_month }
 
 pub type LuxHours = Int where it >= 0
@@ -8,7 +9,7 @@ pub type RestDays = Int where 0 <= it <= 3660
 pub type LongestDays = Int where 1 <= it <= 3660
 pub type TravelDays = Int where 0 <= it <= 366
 
-pub type CommitmentKind = shown | hung(position: Text) | loan(travel_days: TravelDays)
+pub type CommitmentKind = shown | hung(Place) | loan(travel_days: TravelDays)
 
 pub fn CommitmentKind.phrase(self) -> Str {
   if self is :loan(_) { "on loan to" } else { "on display in" }

@@ -33,12 +33,12 @@ fn replan_position(edit plan: Plan, gap: Size) -> Bool {
   claim keeps_filled(old plan.hung, plan.hung)
   claim if result { plan.gap_count() < (old plan).gap_count() } else { plan.hung == old plan.hung }
 
-  place = plan.slots[gap].wall.place()
+  place = plan.slots[gap].place
   var slots = List<Size>()
   for at, slot in plan.slots {
     invariant at <= gap or slots.has(gap)
 
-    if at == gap or (plan.hung[at] is not none and slot.wall.place() == place) { slots.push(at) }
+    if at == gap or (plan.hung[at] is not none and slot.place == place) { slots.push(at) }
   }
 
   var attempt = Attempt {}

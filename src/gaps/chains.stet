@@ -59,9 +59,14 @@ const short_period_days = 21
 // hold. A gap there may be many periods long, and each may need the same slots to give up their
 // work. So a pass may use those again, or else the gap would take a whole pass for each period.
 fn changes_often(plan: Plan, slot: Size) -> Bool {
-  wall = plan.slots[slot].wall
-  plan.slots.count(other => other.display.days.size() <= short_period_days and other.wall == wall)
-    > largest_group
+  gap = plan.slots[slot]
+  short_periods = plan.slots.count(other => {
+    other.display.days.size() <= short_period_days
+      and other.place == gap.place
+      and other.exhibition == gap.exhibition
+  })
+
+  short_periods > largest_group
 }
 
 // Finds a work for an empty slot, or else leaves the plan as it was.

@@ -70,7 +70,7 @@ proof fn hung_work_is_handled_with_care(museum: Museum, plan: Plan, slot: Size, 
   spec planned = planned_spells(plan.slots, plan.hung, work)
   spec spells = all_spells(plan.works[work], planned)
   spec days = plan.slots[slot].display.days
-  spec place = Place { gallery: plan.slots[slot].wall.gallery, name: plan.slots[slot].wall.name }
+  spec place = plan.slots[slot].place
   prove spells.has(Spell { days, place })
     and handling.allows(plan.works[work], spells, Spell { days, place })
   spells_are_the_files(museum, plan, work)

@@ -53,7 +53,7 @@ proof fn only_the_heir_can_object(
   require is_handover(plan, after, opening, days, work, heir)
   require has_room_for_stay(plan, days, work, heir)
 
-  spec stay = Spell { days, place: plan.slots[opening].wall.place() }
+  spec stay = Spell { days, place: plan.slots[opening].place }
   claim handles_works_well(plan.works, plan.slots, after)
     == allows(plan.works[heir], plan.spells(heir), stay)
 
@@ -76,7 +76,7 @@ proof fn giving_way(plan: Plan, after: [Size?], opening: Size, days: Span, work:
 
   slots_make_up_the_stay(plan, opening, days, work)
   spec more = planned_spells(plan.slots, plan.hung, work)
-  spec stay = Spell { days, place: plan.slots[opening].wall.place() }
+  spec stay = Spell { days, place: plan.slots[opening].place }
   handling.a_stay_can_be_dropped(plan.works[work], fewer, more, stay)
 }
 
@@ -92,7 +92,7 @@ proof fn taking_over(
   require has_room_for_stay(plan, days, work, heir)
 
   spec more = planned_spells(plan.slots, after, heir)
-  spec stay = Spell { days, place: plan.slots[opening].wall.place() }
+  spec stay = Spell { days, place: plan.slots[opening].place }
   claim is_well_handled(plan.works[heir], more) == allows(plan.works[heir], plan.spells(heir), stay)
 
   slots_make_up_the_stay(plan, opening, days, work)
