@@ -1,7 +1,7 @@
-// Says why a work can't have a slot.
+// Says why a work can't have a slot. The warnings use the same words.
 import ./handling { Objection }
 import ./plan { Plan }
-import ./work { Work }
+import ./work { Peak, Work }
 
 // The work mustn't be free to hang there, so that one of these reasons applies.
 pub fn why_not(plan: Plan, index: Size, wanted_for: Size) -> Text {
@@ -17,14 +17,16 @@ pub fn why_not(plan: Plan, index: Size, wanted_for: Size) -> Text {
   }
 
   peak = work.peak(plan.displays_of(index) + [display], display.days)
-  if peak.lux_hours > work.allowance {
-    return "would get {peak.lux_hours.with_commas()} lux-hours in {peak.window}, "
-      + "and is allowed {work.allowance.with_commas()}"
-  }
+  if peak.lux_hours > work.allowance { return "would get {overexposure_text(work, peak)}" }
 
   if plan.objection(wanted_for, index) is some(objection) { return objection_text(work, objection) }
   chosen = plan.hung[wanted_for] else panic("a wall isn't left empty while a choice is free")
   "would interrupt {plan.works[chosen].id}"
+}
+
+pub fn overexposure_text(work: Work, peak: Peak) -> Text {
+  "{peak.lux_hours.with_commas()} lux-hours in {peak.window}, "
+    + "and is allowed {work.allowance.with_commas()}"
 }
 
 pub fn objection_text(work: Work, objection: Objection) -> Text {

@@ -107,6 +107,6 @@ fn section(title: Str, rows: [List<Text>]) -> Text {
   if rows.is_empty() { "" } else { "\n{title}\n" + indented(unicode.format_table(rows, [])) }
 }
 
-fn indented(text: Str) -> Text {
+pub fn indented(text: Str) -> Text {
   text.lines().map(line => if line.is_empty() { "\n" } else { "  {line}\n" }).join("")
 }

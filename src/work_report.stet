@@ -8,6 +8,7 @@ import ./light { Display }
 import ./museum { Museum }
 import ./plan { Plan }
 import ./reasons
+import ./report { indented }
 import ./work { Work }
 
 pub fn availability_table(museum: Museum, plan: Plan, trial: Trial, outlooks: [Outlook]) -> Text {
@@ -36,7 +37,7 @@ pub fn availability_table(museum: Museum, plan: Plan, trial: Trial, outlooks: [O
 
   length = trial.days.with_noun("day", "days")
   "\nAvailability for {length} in {trial.gallery.name} at {trial.gallery.lux} lux\n"
-    + unicode.format_table(rows, []).lines().map(line => "  {line}\n").join("")
+    + indented(unicode.format_table(rows, []))
 }
 
 // `note` follows each of the answers.
@@ -68,8 +69,7 @@ pub fn overexposure_warnings(plan: Plan) -> Text {
   for work in plan.works {
     peak = work.peak([], work.windows.reach)
     if peak.lux_hours > work.allowance {
-      text.add("  {work.id} gets {peak.lux_hours.with_commas()} lux-hours in {peak.window}, ")
-      text.add("and is allowed {work.allowance.with_commas()}\n")
+      text.add("{work.id} gets {reasons.overexposure_text(work, peak)}\n")
     }
   }
 
@@ -82,12 +82,12 @@ pub fn handling_warnings(museum: Museum, plan: Plan) -> Text {
   var text = ""
   for index, work in plan.works {
     objection = handling.objection_if_left_up(work, plan.spells_of(index), today) else continue
-    text.add("  {work.id} {reasons.objection_text(work, objection)}\n")
+    text.add("{work.id} {reasons.objection_text(work, objection)}\n")
   }
 
   warning("handling limits broken if left up", text)
 }
 
 fn warning(title: Str, lines: Str) -> Text {
-  if lines.is_empty() { "" } else { "\nWarning: {title}\n{lines}" }
+  if lines.is_empty() { "" } else { "\nWarning: {title}\n{indented(lines)}" }
 }
