@@ -1,13 +1,66 @@
 # Light Budget for Drawings
 
-Plans when works on paper can hang, keeping each within its rolling light allowance and swapping in substitutes on an exhibition's changeover days. It prints the plan, why any higher choice was passed over, and when each work is next available. Python's `calendar` counts the open days and the month spans.
+Drawings and other works on paper fade in the light, so a museum limits how much each may receive. This command plans which work hangs on which wall, and when a substitute takes over, so that the plan takes no work over its limit. It also says when each work could next be shown.
 
-Building it needs Python 3.11 or later and a C compiler. Keep the folder tmp/main.foreign beside the program.
+You describe the museum in one JSON file, and the command prints the plan. It saves nothing, so read [Planning again](#planning-again) before you change the file for an exhibition that has opened.
+
+## Making a plan
+Light is counted in *lux-hours*, which are the brightness in lux times the hours that the gallery is open. A work's *allowance* is the most lux-hours that it may get in any *window*, which is a span of so many months that can start on any day.
+
+An exhibition has *positions*, which are places on a wall for one work. Each position has a list of *choices*, best first. Works are swapped only on the exhibition's *changeover days*, which cut it into *periods*.
+
+This is examples/museum.json. Planning starts from its `as_of` date. It has one exhibition, with two positions and three periods. Hare has already used about half of its allowance, and Harbour at Dusk is promised to Basel from October.
+
+```json
+{
+  "as_of": "2027-01-07",
+  "galleries": [
+    {
+      "name": "Print Room",
+      "lux": 50,
+      "hours": {
+        "tuesday": "10:00-17:00", "wednesday": "10:00-17:00", "thursday": "10:00-17:00",
+        "friday": "10:00-20:30", "saturday": "10:00-17:00", "sunday": "11:00-17:00"
+      },
+      "exceptions": { "2027-03-26": "closed", "2027-05-31": "10:00-17:00" }
+    },
+    {
+      "name": "Basel",
+      "lux": 40,
+      "hours": { "thursday": "10:00-18:00", "friday": "10:00-18:00", "saturday": "10:00-18:00" }
+    }
+  ],
+  "works": [
+    {
+      "id": "D1", "title": "Hare", "allowance": 75000, "window_months": 60,
+      "history": [{ "gallery": "Print Room", "from": "2023-09-01", "to": "2023-12-31" }]
+    },
+    {
+      "id": "D2", "title": "Harbour at Dusk", "allowance": 150000, "window_months": 60,
+      "loans": [{ "gallery": "Basel", "from": "2027-10-01", "to": "2028-01-31" }]
+    },
+    { "id": "D3", "title": "Study of Hands", "allowance": 100000, "window_months": 36 },
+    { "id": "D4", "title": "Irises", "allowance": 60000, "window_months": 60 }
+  ],
+  "exhibitions": [
+    {
+      "name": "Lines of Light", "from": "2027-03-02", "to": "2027-11-28",
+      "changeover_days": ["2027-06-01", "2027-08-31"],
+      "positions": [
+        { "name": "North", "gallery": "Print Room", "choices": ["D1", "D3"] },
+        { "name": "Alcove", "gallery": "Print Room", "lux": 35, "choices": ["D2", "D4"] }
+      ]
+    }
+  ]
+}
+```
+
+To build the program, you need Stet, a C compiler and Python 3.11 or later, whose calendar it uses. Keep the folder tmp/main.foreign beside the program.
 
     stet build
     tmp/main examples/museum.json
 
-```
+```text
 Hanging plan as of 2027-01-07
 
 Lines of Light, 2027-03-02 to 2027-11-28
@@ -34,151 +87,126 @@ Availability for 90 days in Print Room at 50 lux
   D4 Irises           resting        2027-01-07      2027-11-28       2027-11-29
 ```
 
-A work is *available* from the first date on which it could hang for 90 days in the file's first gallery, without upsetting its loans or the plan. To ask about another display:
+Hare has enough light for only the first period at North, so Study of Hands replaces it on 1 June. "Swaps" lists the jobs for the staff, and "Higher choices passed over" says why a position didn't get a work that it prefers. A full wall beats a first choice, so a position may also give up a work to fill a period that would be empty. A period that still has no work is printed as `EMPTY`.
+
+The last table says where each work is on the plan's date, and "resting" means that it isn't on show. It also says when the work is *available*, which means that it could hang for 90 calendar days in the file's first gallery without upsetting its loans or the plan. It gives the first such date, and the first after everything that's booked for the work. An answer of "not by DATE" means that the display is too much light for the work, even once all of its other light has left its windows. You can ask about another display:
 
     tmp/main examples/museum.json --days 30 --gallery Basel
 
-Those are calendar days. Where the gallery is closed for more than 14 days in a row, counting its usual closed weekdays and days before `as_of`, that display is charged the usual weekly hours, so a refit doesn't make a spent work available. Shorter closures count as dark. History, loans and the plan always use the real hours.
-
-The exit code is 0 for a full plan, 1 if a position is left `EMPTY`, 2 for a mistake in the file or the options, and 3 if the calendar's answer was wrong or the output failed. If the calendar can't start, as when main.foreign is missing, the code is 2 too. If its Python process is killed, the program panics with code 101. Neither prints a plan.
+| Exit code | Meaning |
+|-|-|
+| 0 | The plan is full. |
+| 1 | The plan has an `EMPTY` period. |
+| 2 | There's no plan, because the file or the options have a mistake, or Python can't start, as when main.foreign is missing. |
+| 3 | Python's calendar gave a wrong answer, so there's no plan, or the output couldn't be written. |
+| 101 | The program crashed with no plan, as it does if its Python process is killed. |
 
 ## The file
-It's JSON, as in [examples/museum.json](examples/museum.json). Fields in brackets may be left out, and unknown ones are refused. Every `from` and `to` includes both days.
+Fields in brackets may be left out, and unknown ones are refused. Every `from` and `to` includes both days.
 
 | Record | Fields |
 |-|-|
 | The file | `as_of`, the day that planning starts from; `galleries`; `works`; [`exhibitions`] |
-| A gallery, yours or a borrower's | `name`; `lux`; `hours` for each weekday that it opens, as `"10:00-17:30"`; [`exceptions`], the hours or `"closed"` on particular dates |
-| A work | `id`; `title`; `allowance`, in lux-hours for any `window_months` months; [`rest_days`]; [`longest_days`]; [`history`] and [`loans`], which are lists of showings |
-| A showing | `gallery`; `from`; `to`; [`lux`], if it differs from the gallery's; [`travel_days`], for a loan only |
+| A gallery, yours or a borrower's | `name`; `lux`; `hours` for each weekday that it opens; [`exceptions`], the hours or `"closed"` on particular dates |
+| A work | `id`; `title`; `allowance`; `window_months`; [`history`], its past displays; [`loans`], those that are promised; [`rest_days`]; [`longest_days`] |
+| A history entry or a loan | `gallery`; `from`; `to`; [`lux`], if it differs from the gallery's; [`travel_days`], for a loan only |
 | An exhibition | `name`; `from`; `to`; [`changeover_days`]; `positions` |
-| A position | `name`; `gallery`; [`lux`]; `choices`, which are ids of works, best first; [`hung`], what hung in each period that has begun; [`hung_light`], the light that it had; [`announced`], what the public has been told will hang |
+| A position | `name`; `gallery`; [`lux`]; `choices`; [`announced`]; [`hung`]; [`hung_light`] |
 
-A gallery whose weekly `hours` never open is refused, whatever its `exceptions`, since a loan there would count as dark. For a dark store, give it any hours and a `lux` of 0.
+A gallery whose weekly hours never open is refused, since a loan there would count as no light. For a dark store, give it any hours and a `lux` of 0.
 
-A title may have the direction marks U+200E, U+200F and U+061C, which aren't printed. One that's blank without them is refused, and so is a name or an id that has any.
+### Limiting how a work is handled
+A *stay* is a work's unbroken time at one position, even across exhibitions. Each history entry and each loan is a stay of its own. You can set three *handling limits*, in calendar days, and both the plan and the available dates keep them.
 
-The program saves nothing, so the file has to say what hung at each position in every period that began before `as_of`, even once the exhibition has closed. Otherwise it's refused. Each key is such a period's first day, and its value is any work's id, or `null` for an empty wall:
+- A work's `rest_days`, from 0 to 3,660, is how many days must lie between a planned day and any other stay.
+- A work's `longest_days`, from 1 to 3,660, is how long it may be on show without a break, anywhere. If that's less than `--days`, availability is for the shorter display, as in `2027-04-06 (42 days)`.
+- A loan's `travel_days`, from 0 to 366, keeps the work off the walls for that long before and after the loan. Those days add no light, and count as rest.
 
-    "hung": { "2027-03-02": "D1", "2027-06-01": null }
+### Announcing a work
+If you've told the public that a work will hang, give its position the period's first day and the work's id, which must be one of its choices:
 
-An entry counts as history for its whole period, with the position's gallery and lux unless it's in `hung_light`, including the days from `as_of` on. Don't list it in the work's `history` too, since an overlap is refused. If you delete an old exhibition, move its entries to the histories, or their light won't be counted.
+    "announced": { "2027-08-31": "D1" }
 
-## Changing the lux or the hours
-A gallery's or a position's figures are taken as true of the past too. The program saves nothing, so **it can't notice a change that you don't record**. It would count the past again at the new figures, and a work could be overexposed with no warning.
+The work hangs there for that whole period, even if another wall stays empty, and it may hang in other periods too. If it couldn't rest after its last stay at that position, it stays up through the periods between. An announcement never overrides an allowance, a loan or a handling limit. If no plan can keep all of the announcements, the file is refused with the reason.
 
-To dim a wall from 50 lux to 30, give it the new `lux`, and put the old one in `hung_light` for each of its entries in `hung`:
+### Closures
+A period is *dark* if its gallery never opens in it. A work isn't hung just for dark periods if the work before it, or failing that the one after, is a choice for them and can take them all within its limits. So a filled dark period may have a lower choice, with no reason printed.
+
+For availability alone, a closure of more than 14 days counts at the usual weekly hours, so a refit doesn't make a spent work available.
+
+## Planning again
+1. Move `as_of` to today.
+2. Give each position a field `hung`, which says what hung there in every period that began before `as_of`, even if the exhibition has closed. The file is refused without it. Each key is a period's first day, and its value is any work's id, or `null` for an empty wall:
+
+       "hung": { "2027-03-02": "D1", "2027-06-01": null }
+
+   An entry counts for its whole period, including the days still to come. Don't list it in the work's `history` too.
+3. Record any of the changes below, and run the command again.
+
+> **The program can't notice a change of lux or hours that you don't record.** It would count the past at the new figures, and a work could be overexposed with no warning.
+>
+> **If you delete an old exhibition, first move its entries in `hung` to the works' histories.** Otherwise their light is no longer counted.
+
+**If a work came down early,** give its period `null`, and put the days that it hung in the work's `history`. If another work replaced it, add that day as a changeover day instead, and give each period its entry.
+
+**If a wall's brightness changed,** give the position its new `lux`, and put the old one in `hung_light` for each of its entries in `hung`:
 
     "lux": 30,
     "hung": { "2027-03-02": "D1" },
     "hung_light": { "2027-03-02": { "lux": 50 } }
 
-If the weekly hours change, copy the gallery under another name first, with its old hours and exceptions. Leave the position in its real gallery, and name the copy in `hours_of`:
+**If a gallery's weekly hours changed,** copy the gallery under another name, with its old hours and exceptions. Leave the position in its real gallery, and name the copy in `hours_of`. The `lux` is always required:
 
     "hung_light": { "2027-03-02": { "lux": 50, "hours_of": "Old hours" } }
 
-The entry's whole period counts at that `lux`, which is required. Only the light changes, and the work's place and stay don't. A key that isn't in `hung` is refused, and so is an unknown gallery. For a change partway through a period, add its date as a changeover day.
+If either change came partway through a period, add its date as a changeover day. A change to a gallery also reaches the histories and loans that name it, so give those their own `lux`, and the copy as their `gallery`.
 
-A change to a gallery reaches the histories and loans that name it too. Give those their own `lux`, and the copy as their `gallery`.
+The plan can't change the past, a loan or a period that's under way, but it ends with a warning if those alone put a work over its allowance. It also warns of a work that's up now and would break a handling limit if left there. Neither warning changes the plan or the exit code.
 
-## Rest, longest showing and travel
-Three fields limit how a work is handled. They're whole calendar days, lit or not.
+## Where the planner falls short
+**It may leave a wall empty that could have been filled.** Positions are in one *group* if they share a choice, directly or through other positions, in any exhibition. A group's size is the number of periods that they still have to plan, so four walls changed quarterly for a year make 16. A group of 16 or fewer gets a full plan if it has one. In a larger group, the planner moves works around, but doesn't try every arrangement. Another choice or changeover day usually closes the gap.
 
-| Field | Values | Rule |
-|-|-|-|
-| A work's `rest_days` | 0 to 3,660, or 0 if left out | At least this many days lie between each planned day and every other stay of the work, earlier or later. |
-| A work's `longest_days` | 1 to 3,660, or no limit if left out | No planned day is in a longer run of days on show, counting stays of every kind, anywhere. |
-| A loan's `travel_days` | 0 to 366, or 0 if left out | No planned day falls in this many days just before the loan, or just after it. They add no light, aren't part of a stay, and count as rest. |
+It doesn't promise the fewest gaps, the fewest swaps or the highest choices overall. Even in a small group, it won't empty one period to fill two others.
 
-A *stay* is a work's unbroken time at one position (the same gallery and name), through `hung`, the plan and back-to-back exhibitions. Each history entry and each loan is a stay of its own. History, `hung`, loans and travel days may break these rules among themselves. Only a work that's still up gets a warning: its entry in `hung` is judged from `as_of` on, as if those days were planned. If they break a rule, the output ends with a line for the work, giving the first that applies of travel, rest and longest showing. The plan and the exit code don't change.
+**Some files are slow.** A museum of 3,000 works and 960 positions takes up to about 15 seconds. Ten or twenty walls that change daily for a year, or weekly for five, usually take under 10. Two things can take minutes:
+- Frequent changeovers can be slow when the handling limits are tight. Twenty walls changed every other day for two years took over a minute.
+- One distant loan slows availability for every work, since the search runs past the last date in the file. So give an open-ended loan a realistic end, and not one in 2999.
 
-    Warning: handling limits broken if left up
-      D4 would be on show for 181 days, and is allowed 92
+## What is proved, and what is only tested
+The proofs start from the file's records, once the JSON has been read, and stop at the plan and the dates that are handed over for printing. They take the file's lux and hours as true. A *planned day* is one in a period that hasn't begun.
 
-A choice is free only if the whole plan would keep every rule with just that period's work replaced. If one is passed over, though it's nowhere else and has the light, the plan gives the first of these that applies:
+**These are proved of how the file is counted** (src/collection.stet, src/exhibitions.stet, src/hangings.stet):
+- A day's light is lux times hours lit, rounded up, and a window's light is the sum of its days.
+- Every history entry, loan and entry in `hung` is counted exactly once, and one in `hung_light` counts just as recorded.
+- There's no plan if a gallery's weekly hours never open, if the file has a work in two places at once, if `hung` lacks an entry, or if `hung` or `announced` has a key or an id that isn't allowed.
+- Each position is planned for just the periods that haven't begun, with its own light and choices, and never gets two works at once.
 
-    D1 travels for its loan to Basel
-    D1 needs 180 days of rest
-    D1 would be on show for 182 days, and is allowed 120
-    D1 would interrupt D3
+**These are proved of every plan** (src/budget.stet, src/planner.stet, src/plan.stet):
+- No window that includes a planned day is over the work's allowance, counting all of its light.
+- No planned day has a work in two places, or breaks a handling limit.
+- An announced period that hasn't begun has its announced work. Announcements are only refused as impossible if no plan could keep them all.
+- A choice is never passed over, for a lower one or an empty wall, if changing just that period to it would keep every rule. That leaves out announced periods and filled dark ones.
+- No planned stay is wholly dark if the work before or after it could take its place.
+- In a group of 16 or fewer, no period is empty that some plan fills along with all those that are filled.
+- Moving works to fill a gap or end a dark stay never empties another period.
+- The planner always ends, though the proof says nothing of how long it takes.
 
-The last means that D3, which was chosen, would come down and return without its rest. A full wall beats a first choice, so a substitute may stay up through a period that a higher choice could have had.
+**These are proved of availability** (src/availability.stet), counting long closures as described above:
+- A work really could hang from each date that's given, within its allowance and its handling limits. That date is the first from `as_of` on, or the first after the last booked day.
+- "not by DATE" means that no date up to DATE would do. No later one would either, unless the display is longer than one of the work's windows.
 
-For availability, the display is a stay of its own, and keeps all three rules. A work whose `longest_days` is less than `--days` is asked about that shorter display, and its answers say so, as in `2027-04-06 (42 days)`. Travel days count for "Last booked day". If `as_of` is one, and the work isn't on show, it's `travelling`.
+**Two things are checked on every run.** Nothing is proved of the Python code, so the program compares each of its answers with a calendar of its own, and that check is proved to let no wrong answer through. The plan that's picked for a small group is also checked against the rules as it's hung. If either check failed, there would be no plan.
 
-## Announced dates
-A position's `announced` says what you've told the public. Each key is the first day of one of the exhibition's periods, and its value is the id of one of the position's choices. List any of the periods, or none:
+**These are only tested:**
+- The JSON and the options are read correctly, and other mistakes in them are refused.
+- A valid file gives a plan, and not an error or a crash.
+- Moving works does fill gaps in a large group, and a small group that can't be fuller is left as it was.
+- The right position wins a tie, and a dark stay goes to the work before it in preference to the one after.
+- Everything is printed correctly, including the figures, the swaps, the reasons and the warnings, and the exit code is right.
 
-    "announced": { "2027-08-31": "D1" }
+## Working on the program
+Run `stet prove --thorough` for the proofs, and `stet test --thorough --scripts` for the tests. NOTES.md has the rules that must always hold, and the finer ones that aren't given here.
 
-The work hangs there for that whole period, however it's ranked, here or elsewhere. The other periods are planned around it, and it isn't moved to fill a gap, even if one stays `EMPTY`. It's printed like any other display, but its period has no lines under "Higher choices passed over".
+Start reading at `plan_for` in src/budget.stet, which turns the file into works and periods, and then at `arrange` in src/planner.stet, which calls each stage of planning. A module's tests are beside it. Tests of the whole command are in src/main.tests and src/command/, by feature, and build their files with src/samples.tests.
 
-The work may hang in other periods too, even earlier ones. If it couldn't rest between an announced period and its last stay at that position, it stays up through the periods between. Once a period has begun, `hung` says what hung. Its announcement may stay in the file, and changes nothing.
-
-Any other key or value is refused, even for a period that has begun. An announcement doesn't override an allowance, a loan or a handling limit. If no plan could keep all of the announcements, the file is refused with exit code 2:
-
-    light-budget: Lines of Light: Print Room, Alcove has D2 announced for 2027-08-31, but D2 is on loan to Basel, 2027-10-01 to 2028-01-31
-
-## Closures
-A period is *dark* if the position's gallery never opens in it, whatever its lux. A planned stay that's wholly dark, with no announced period, gives way to the work that's at the position the day before, or failing that the day after. That work has to be a choice for all of those periods, and keep every other rule in taking them. If neither can, the stay remains.
-
-So ranking doesn't bind a filled dark period, and it has no lines under "Higher choices passed over".
-
-## Empty walls
-Positions are in one *group* if they share a choice, directly or through other positions, in any exhibition. A group's size is the total of the periods that they still have to plan, so four walls changed quarterly make 16.
-
-In a group of **16 or fewer**, a period stays `EMPTY` only if no plan that keeps every rule and announcement fills it along with all those that are filled. So the group gets a full plan if it has one, however large the rest of the file is.
-
-A larger group may miss a full plan when allowances or handling limits are tight. There the planner moves works along chains of positions and periods, and plans a position afresh if its choices have a rest or a longest showing, but it doesn't try every arrangement. Another choice or changeover day usually closes the gap.
-
-## How sure it is
-The proofs start from the file's records, once the JSON has been read, and stop at the plan and the dates that are handed over for printing. They hold for every run that gives a plan, with two limits:
-- They take the file's lux and hours as true for past days too. A change that you haven't recorded can't be noticed.
-- A *planned day* is one in a period that hasn't begun. History, loans and the rest of a period that's under way are counted, but the plan can't keep them within a work's limits.
-
-**Proved of the file's light** (src/collection.stet, src/exhibitions.stet, src/hangings.stet, src/museum.stet):
-- A day's exposure is lux times hours lit, rounded up, and a window's is the sum of its days. The hours are the gallery's for that date or else its weekday, and the lux is the showing's or position's own if it has one.
-- There's no plan unless every gallery opens on some day of the week.
-- There's no plan unless each position's `hung` has an entry for every period that has begun, with no other key and no unknown id.
-- There's no plan unless each key in `announced` is a period's first day, and each value is one of the position's choices.
-- Every history entry and loan is counted once, with its own days and light, and so is every entry in `hung`, for its whole period. One that's in `hung_light` has the lux and hours recorded there, whatever the wall's are now. A file that has a work in two places at once is refused.
-- Each position is planned for each period that hasn't begun, with its own light and its choices in their order, and nothing else is. An announced period's only choice is the announced work. A period runs from the opening or a changeover day to the next one or the close. No position gets two works at once. A period counts as dark just when its gallery never opens in it.
-
-**Proved of the plan** (src/announcements.stet, src/budget.stet, src/dark_stays.stet, src/handling.stet, src/plan.stet, src/planner.stet, src/gaps.stet, src/small_groups.stet):
-- No rolling window that includes a planned day is over the work's allowance, counting its history, its entries in `hung`, its loans and the rest of the plan. That's every such window in the calendar, however long before `as_of` it opens.
-- A planned display never shares a day with another display or loan of the same work.
-- No planned day cuts a work's rest short, keeps it on show too long, or falls while it travels, even after works are moved to fill gaps.
-- On every day of an announced period that hasn't begun, the position has the announced work, and no other.
-- If some plan keeps all of the announcements and the rules above, none of them is refused as impossible to keep.
-- A position only gets its own choices. In a period that isn't announced, a choice is never passed over, for a lower one or an empty wall, if changing just that period to it would keep every rule. That leaves out a filled dark period.
-- No planned stay is wholly dark, if the work that's there the day before or the day after is a choice for all of it, and could take it while keeping the rules above. Giving way never empties a wall.
-- In a group of 16 periods or fewer, no period is empty if some plan that keeps the rules above fills it along with all those that are filled.
-- Moving works to fill a gap never empties another wall. In a group of more than 16, an attempt that fails leaves the plan as it was.
-- The planner can't go on for ever. That says nothing of how long it takes.
-
-**Proved of availability** (src/availability.stet, src/hours.stet):
-- The display that's asked about counts the gallery's usual weekly hours during a closure of more than 14 days, and its real hours on every other day. So its light is never undercounted. The rules below count it that way.
-- A work really could hang from each date given as available, keeping its rest, longest showing and travel days too. That's for `--days`, or its `longest_days` if that's less.
-- "Next available" is the first such date from `as_of` on. "Available after that" is the first after the work's last booked day, counting travel.
-- "not by DATE" means that there's no such date up to and including DATE. The display is too much light for the work even when it has fully recovered, whichever day of the week it starts on. No later date would do either, unless the display is longer than one of the work's windows.
-
-**Checked on every run:** nothing is proved of the Python code. Stet compares each day's lit minutes and each window's end with its own calendar, and prints no plan if one differs. The checks are proved to let no wrong answer through. The search through a group of 16 or fewer is proved to miss no plan. The plan that it picks is checked against the rules one work at a time, and the program would stop with no plan if a check failed.
-
-**Only tested:**
-- Reading the JSON and the options, including hours such as `10:00-17:30`, the marks in a title, a repeated key in `hung`, `hung_light` or `announced`, the ranges of the three handling fields, and the other refusals.
-- That a valid file gives a plan, and not an error or a crash.
-- That moving works does fill gaps in a group of more than 16, that a smaller group is left as it was if it can't be fuller, and which position wins a tie.
-- That a dark stay gives way to the work before it, if the one after could take it too.
-- All of the printing: the rows and their figures, the swaps, the reasons for passing a choice over or refusing an announcement, where each work is on `as_of`, the warnings and the exit code.
-
-test/model.py runs the built program on 300 random museums, with windows of up to ten years, long closures, recorded light, and exhibitions that are under way or closed. Half of them have rest, longest showings, travel and back-to-back exhibitions. Another 400 have a few walls and only just enough works, and 200 more like those have many dark periods. It checks the plan against a separate day-by-day model, which tries every plan for each small group that has a gap, and then checks every printed line. Half of all those museums are planned again with announcements, and if they're refused, the model searches for a plan that keeps them.
-
-**Not promised:** the fewest possible gaps, the fewest swaps or the highest choices overall. Even in a small group, one period isn't emptied to fill two others.
-
-A file of 3,000 works and 960 positions with six periods each takes under 10 seconds, or up to about 15 with the three handling fields on every work (test/large.py). That script also replans with a third of the periods announced, and with what hung after following the plan for two years.
-
-Ten or twenty walls with too few works, and a changeover every day for a year or every week for up to five, usually take under 10 seconds (test/frequent.py). Tight handling limits can still be slow: twenty walls changed every other day for two years took over a minute.
-
-One work's distant loan slows availability for all the others, since a search for a date runs to the end of the file. In the file of 3,000 works, a loan that ends in 2999 turns seconds into minutes with `--days 365`. So give an open-ended loan a realistic end.
-
-A group of 16 with no full plan usually takes a tenth of a second or less, even with hundreds of choices, and a file of 200 such groups takes 2 or 3 seconds (test/small_groups.py). The slowest found took about 2 seconds.
+test/model.py runs the built program on 900 random museums, and checks every printed line against a separate day-by-day model. test/example.sh checks the example on this page, and the other scripts time large museums.

@@ -1,6 +1,9 @@
 #!/bin/sh
-# The README shows just what the built program prints for the example.
+# The README shows the example's file, and just what the built program prints for it.
 set -eu
 project=$(dirname "$0")/..
+block() { sed -n '/^```'"$1"'$/,/^```$/p' "$project/README.md" | grep -v '^```'; }
+
+block json | diff - "$project/examples/museum.json"
 "$PROGRAM" "$project/examples/museum.json" > printed
-sed -n '/^```$/,/^```$/p' "$project/README.md" | grep -v '^```$' | diff - printed
+block text | diff - printed

@@ -1,5 +1,5 @@
 #!/usr/bin/env python3
-"""Runs the built program on random museums, and checks what it prints against NOTES.md's rules.
+"""Runs the built program on random museums, and checks what it prints against the rules in README.md and NOTES.md.
 
 The model reads which work hangs where, checks that, and works out every other line for itself. It
 goes through every day and every window, and shares no code with the program. Days are ordinals."""
