@@ -66,8 +66,9 @@ pub fn way_to(plan: Plan, slot: Size, work: Size) -> List<Size> {
     }
   }
 
-  wanted_between(plan, work, goal.place, from else goal.days.first, goal.days.first)
-    + wanted_between(plan, work, goal.place, goal.days.last, to else goal.days.last).reversed()
+  place = plan.slots[slot].place
+  wanted_between(plan, work, place, from else goal.days.first, goal.days.first)
+    + wanted_between(plan, work, place, goal.days.last, to else goal.days.last).reversed()
 }
 
 // This is false if the work lacks the light or the handling for the way and the slot together.
@@ -86,7 +87,7 @@ pub fn might_stay_up(plan: Plan, way: [Size], slot: Size, work: Size) -> Bool {
   plan.works[work].can_take(displays, goal.display)
 }
 
-fn wanted_between(plan: Plan, work: Size, place: Place?, after: Int, before: Int) -> List<Size> {
+fn wanted_between(plan: Plan, work: Size, place: Place, after: Int, before: Int) -> List<Size> {
   claim every slot in result {
     slot < plan.slots.size and plan.slots[slot].choices.has(work)
   }
@@ -97,7 +98,7 @@ fn wanted_between(plan: Plan, work: Size, place: Place?, after: Int, before: Int
       result.has(at)
         == (slot.choices.has(work)
           and after < slot.display.days.first < before
-          and slot.spell().place == place)
+          and slot.place == place)
     }
   }
 
@@ -114,5 +115,5 @@ fn wanted_between(plan: Plan, work: Size, place: Place?, after: Int, before: Int
   }
 
   between = later[..later.partition_point(slot => plan.slots[slot].display.days.first < before)]
-  between.filter(slot => plan.slots[slot].spell().place == place)
+  between.filter(slot => plan.slots[slot].place == place)
 }
