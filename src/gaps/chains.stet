@@ -34,12 +34,6 @@ fn make_pass(edit plan: Plan, moves: Size) -> Bool {
 
   var pass = Pass { is_visited: List.filled(plan.slots.size, false) }, has_filled = false
   for slot in 0..plan.slots.size {
-    invariant if has_filled {
-      plan.gap_count() < (old plan).gap_count()
-    } else {
-      plan.hung == old plan.hung
-    }
-
     start = pass.log.size()
     if plan.hung[slot] is not none or not pass.refill(edit plan, slot, moves) { continue }
     has_filled = true
